@@ -8,10 +8,19 @@ import server/auth
 import server/config
 import server/http
 import server/members
+import server/private_rows
 import server/saved_state
+import ./access
 import ./accounts
 import ./families
 import ./state { database }
+
+// These are the only ways to look inside a family's rows.
+claim never uses private_rows.read_as except [
+  access.viewer_for,
+  access.membership,
+  state.State.rules,
+]
 
 fn add_routes(edit router: http.Router<Text>) {
   accounts.add_routes(edit router)

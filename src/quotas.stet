@@ -1,0 +1,12 @@
+// How much one caller or one family may store.
+import error
+
+pub const families_per_restorer = 100
+pub const members = 1_000
+
+// Refuses to add one more to `count` things if that would pass `limit`.
+pub fn check_room(count: Int, limit: Int, things: Literal) {
+  if count >= limit {
+    fail error.conflict("the limit is {limit} {things}", code: "quota")
+  }
+}

@@ -1,0 +1,37 @@
+// These tests break each rule in `State.rules` on purpose, which the routes never do.
+
+fn seat(edit state: State, member: Str, role: Role) {
+  state.seats.put(("byrne", member), Private("byrne", Seat { name: member, role }))
+}
+
+// Rita restores the Byrnes' pictures. Ann is a relative, and Ivy has been invited.
+fn byrnes() -> State {
+  var state = State {}
+  state.families.put("byrne", Private("byrne", Family { name: "Byrne" }))
+  seat(edit state, "rita", :restorer)
+  seat(edit state, "ann", :relative)
+  seat(edit state, "ivy", :invited)
+  state
+}
+
+fn is_allowed(user_id: Str, make_edit: fn(edit State)) -> Bool {
+  before = byrnes()
+  var after = copy before, tx = saved_state.fake_tx(user_id, Moment.epoch())
+  make_edit(edit after)
+  saved_state.run_rules(before, after, edit tx)
+  tx.broken_rule is none
+}
+
+test "a family is never replaced" {
+  expect not is_allowed("rita", state => state.families.remove("byrne"))
+}
+
+test "a relative joins by accepting the restorer's invitation" {
+  expect is_allowed("rita", state => seat(edit state, "bob", :invited))
+  expect is_allowed("ivy", state => seat(edit state, "ivy", :relative))
+  expect not is_allowed("ann", state => seat(edit state, "bob", :invited))
+  expect not is_allowed("rita", state => seat(edit state, "ivy", :relative))
+  expect not is_allowed("bob", state => seat(edit state, "bob", each(Role.all)))
+  expect not is_allowed("ivy", state => state.seats.remove(("byrne", "ann")))
+  expect not is_allowed("rita", state => state.seats.remove(("byrne", "rita")))
+}
