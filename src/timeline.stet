@@ -130,6 +130,15 @@ fn trace_conflict(start: Size, raised_by: [Size?], links: [Link]) -> Conflict {
   Conflict { links: chain }
 }
 
+// Returns a conflict if, and only if, there's no way to date the events.
+pub fn find_conflict(limits: [Span], links: [Link]) -> Conflict? {
+  require every link in links { link.from < limits.size and link.to < limits.size }
+  claim (result is none) == any years: List<Int> { satisfies(years, limits, links) }
+
+  _ = earliest_years(limits, links) catch conflict { return conflict }
+  none
+}
+
 // Returns the years that each event can have, or fails with a Conflict.
 pub fn solve(limits: [Span], links: [Link]) -> List<Span> {
   require every link in links { link.from < limits.size and link.to < limits.size }

@@ -13,12 +13,7 @@ test "a circle is reported without the links that only lead out of it" {
     Link { from: 1, to: 0, gap: 0 },
   ]
 
-  expect conflict_in([span(1900, 2000); 3], links)?.sorted() == [0, 2]
-}
-
-fn conflict_in(limits: [Span], links: [Link]) -> List<Size>? {
-  _ = solve(limits, links) catch conflict { return conflict.links }
-  none
+  expect find_conflict([span(1900, 2000); 3], links)?.links.sorted() == [0, 2]
 }
 
 // A world of four events and five years is small enough to try every dating.
@@ -48,8 +43,8 @@ test "the spans are just the years that some dating has, and a conflict has no d
   var links = List<Link>()
   for (from, to, gap) in drawn.first_items(12) {
     links.push(Link { from, to, gap })
-    if conflict_in(limits, links) is some(conflict) {
-      expect every_dating(limits, conflict.map(index => links[index])).is_empty()
+    if find_conflict(limits, links) is some(conflict) {
+      expect every_dating(limits, conflict.links.map(index => links[index])).is_empty()
       _ = links.pop()
       continue
     }

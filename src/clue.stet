@@ -1,0 +1,60 @@
+// What a clue can say. Pictures and people are named by their ids.
+import json { Json }
+
+pub const first_year = 1700
+pub const last_year = 9999
+pub const first_photograph = 1826
+
+pub type Year = Int where first_year <= it <= last_year
+pub type YearCount = Int where 0 <= it <= last_year - first_year
+pub type Age = Int where 0 <= it <= 125
+
+pub type Statement = taken(Taken)
+  | before(Before)
+  | same_occasion(SameOccasion)
+  | age(LooksAged)
+  | born(Born)
+  | remark(Remark)
+
+pub Statement is Json { tag = :member("kind") }
+
+// An end that's left out is open.
+pub data Taken { picture: Text, from: Year? = none, to: Year? = none }
+  where is_range(from, to), "needs `from`, `to` or both, in order"
+
+pub data Born { person: Text, from: Year? = none, to: Year? = none }
+  where is_range(from, to), "needs `from`, `to` or both, in order"
+
+fn is_range(from: Year?, to: Year?) -> Bool {
+  (from is not none or to is not none) and (from else first_year) <= (to else last_year)
+}
+
+// `picture` came before `other`, though perhaps in the same year unless `at_least` says otherwise.
+pub data Before { picture: Text, other: Text, at_least: YearCount = 0, at_most: YearCount? = none }
+  where picture != other and at_least <= (at_most else at_least), "needs two different pictures, and `at_least` no more than `at_most`"
+
+pub data SameOccasion { picture: Text, other: Text }
+  where picture != other, "needs two different pictures"
+
+pub data LooksAged { picture: Text, person: Text, about: Age, give_or_take: Age? = none }
+
+// A comment that doesn't narrow anything.
+pub data Remark { picture: Text }
+
+// It's harder to guess the age of someone older.
+pub fn LooksAged.margin(self) -> Int { @give_or_take else max(1, @about / 5) }
+
+pub fn Statement.pictures(self) -> List<Text> {
+  match self {
+    :taken(Taken { picture, .. }) | :age(LooksAged { picture, .. }) | :remark(Remark { picture }) => [picture]
+    :before(Before { picture, other, .. }) | :same_occasion(SameOccasion { picture, other }) => [picture, other]
+    :born(_) => []
+  }
+}
+
+pub fn Statement.person(self) -> Str? {
+  match self {
+    :age(LooksAged { person, .. }) | :born(Born { person, .. }) => person
+    :taken(_) | :before(_) | :same_occasion(_) | :remark(_) => none
+  }
+}
