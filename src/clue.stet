@@ -9,7 +9,8 @@ pub type Year = Int where first_year <= it <= last_year
 pub type YearCount = Int where 0 <= it <= last_year - first_year
 pub type Age = Int where 0 <= it <= 125
 
-pub type Statement = taken(Taken)
+pub type Statement =
+  | taken(Taken)
   | before(Before)
   | same_occasion(SameOccasion)
   | age(LooksAged)
@@ -31,7 +32,8 @@ fn is_range(from: Year?, to: Year?) -> Bool {
 
 // `picture` came before `other`, though perhaps in the same year unless `at_least` says otherwise.
 pub data Before { picture: Text, other: Text, at_least: YearCount = 0, at_most: YearCount? = none }
-  where picture != other and at_least <= (at_most else at_least), "needs two different pictures, and `at_least` no more than `at_most`"
+  where picture != other and at_least <= (at_most else at_least),
+    "needs two different pictures, and `at_least` no more than `at_most`"
 
 pub data SameOccasion { picture: Text, other: Text }
   where picture != other, "needs two different pictures"
@@ -46,8 +48,13 @@ pub fn LooksAged.margin(self) -> Int { @give_or_take else max(1, @about / 5) }
 
 pub fn Statement.pictures(self) -> List<Text> {
   match self {
-    :taken(Taken { picture, .. }) | :age(LooksAged { picture, .. }) | :remark(Remark { picture }) => [picture]
-    :before(Before { picture, other, .. }) | :same_occasion(SameOccasion { picture, other }) => [picture, other]
+    :taken(Taken { picture, .. })
+      | :age(LooksAged { picture, .. })
+      | :remark(Remark { picture }) => [picture]
+    :before(Before { picture, other, .. }) | :same_occasion(SameOccasion { picture, other }) => [
+      picture,
+      other,
+    ]
     :born(_) => []
   }
 }

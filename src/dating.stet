@@ -15,6 +15,8 @@ pub type Dating {
   sources: List<Text> = [],  // the id of each link's clue
 }
 
+pub fn Dating.new() -> Dating { Dating {} }
+
 pub fn Dating.add_picture(edit self, id: Str, posted_in: Year) {
   @add_event(id, Span { earliest: first_photograph, latest: posted_in })
 }

@@ -5,6 +5,7 @@ import server/http { Created, Reply, Request, Response, SignedIn }
 import server/private_rows { Private }
 import server/verbs { Verbs }
 import ./access
+import ./paging { Paging }
 import ./quotas
 import ./state { database, Family, Name, Role, Seat }
 
@@ -35,9 +36,6 @@ fn create(caller: SignedIn<Text>, request: Request, new: Named) -> Response {
     Created(FamilyView { id, name: new.name, role: :restorer }).respond()
   })
 }
-
-pub type PageSize = Int where 1 <= it <= 100
-pub data Paging is http.Query { from: Text = "", limit: PageSize = 50 }
 
 data FamilyPage { families: List<FamilyView>, next: Text? }
 FamilyPage is Json { writes_null = true }

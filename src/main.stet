@@ -13,6 +13,8 @@ import server/saved_state
 import ./access
 import ./accounts
 import ./families
+import ./people
+import ./pictures
 import ./state { database }
 
 // These are the only ways to look inside a family's rows.
@@ -25,6 +27,8 @@ claim never uses private_rows.read_as except [
 fn add_routes(edit router: http.Router<Text>) {
   accounts.add_routes(edit router)
   families.add_routes(edit router)
+  pictures.add_routes(edit router)
+  people.add_routes(edit router)
   router.health("/healthz", () => true)
 }
 

@@ -89,15 +89,56 @@ test "a relative can leave or be removed, but the restorer stays" with scenarios
   })
 }
 
+fn TestFamily.add_picture(self, description: Str) -> Text {
+  body = json.object().put("description", description).finish()
+  @restorer.post("{@path}/pictures", body).text_at("id")
+}
+
+fn TestFamily.add_person(self, name: Str) -> Text {
+  @restorer.post("{@path}/people", named(name)).text_at("id")
+}
+
+// A picture's possible years, as "1955-1958".
+fn TestFamily.years(self, picture: Str) -> Text {
+  reply = @restorer.get("{@path}/pictures/{picture}")
+  "{reply.int_at("years.earliest")}-{reply.int_at("years.latest")}"
+}
+
+test "the restorer posts pictures, which start undated" with scenarios {
+  with_server(() => {
+    family = start_family("rita")
+    (ann, _) = family.add_relative("ann")
+    pony = family.add_picture("A girl on a pony")
+    expect family.years(pony) == "1826-2027"
+    expect ann.get("{family.path}/pictures").text_at("pictures.0.description") == "A girl on a pony"
+    expect ann.post("{family.path}/pictures", `{"description":"A porch"}`).status() == 403
+    expect ann.get("{family.path}/pictures/{family.add_person("Rose")}").status() == 404
+  })
+}
+
+test "any member can name someone who is in the pictures" with scenarios {
+  with_server(() => {
+    family = start_family("rita")
+    (ann, _) = family.add_relative("ann")
+    expect ann.post("{family.path}/people", named("Rose")).status() == 201
+    expect family.restorer.get("{family.path}/people").text_at("people.0.name") == "Rose"
+  })
+}
+
 // One family, for the next two tests, which find every route by themselves.
 fn set_up_customer(name: Str) -> Customer {
   family = start_family(name)
   (relative, _) = family.add_relative("{name}-cousin")
   (leaver, leaver_id) = family.add_relative("{name}-leaver")
+  _ = family.add_picture("{name} on a pony")
+  _ = family.add_person("{name}'s aunt")
   spare = log_in(name)
   Customer {
     people: [family.restorer, relative],
-    refused: [(relative, "POST /families/:family/invitations")],
+    refused: [
+      (relative, "POST /families/:family/invitations"),
+      (relative, "POST /families/:family/pictures"),
+    ],
     leavers: [
       (spare, spare.new_request("POST", "/logout", "")),
       (leaver, family.restorer.new_request("DELETE", "{family.path}/members/{leaver_id}", "")),

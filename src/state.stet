@@ -1,11 +1,16 @@
 // The stored data, and the rules that every change to it follows.
 import json { Json }
-import server/private_rows { Private }
+import time
+import server/private_rows { Private, Reader }
 import server/saved_state { Tx }
 import server/store
+import ./clue { Year }
 
 pub type Name = Text
   where it.char_count() <= 200 and not it.is_blank(), "must have 1 to 200 characters"
+
+pub type Description = Text
+  where it.char_count() <= 4_000 and not it.is_blank(), "must have 1 to 4,000 characters"
 
 pub data Family { name: Name }
 
@@ -22,29 +27,48 @@ pub SeatIndexes is store.Indexes<(Text, Text), Private<Seat>> {
   fn add_keys(edit self, key: (Text, Text), _seat: Private<Seat>) { @member.add(key.1) }
 }
 
+pub data Picture { description: Description, posted_in: Year }
+
+// Someone who appears in pictures. They needn't be a member, or still alive.
+pub data Person { name: Name, added_in: Year }
+
+pub fn year_of(moment: Moment) -> Year {
+  Year.of(time.date(moment).year) else panic("the clock is set before 1700")
+}
+
 // Every key begins with a family's id, and that family owns the row.
 pub type State {
   pub families: store.Table<Text, Private<Family>> = store.Table(),
   pub seats: store.Table<(Text, Text), Private<Seat>, store.InMemory, SeatIndexes> = store.Table(),
+  pub pictures: store.Table<(Text, Text), Private<Picture>> = store.Table(),
+  pub people: store.Table<(Text, Text), Private<Person>> = store.Table(),
 }
 
 pub State is store.Tables
 
 pub const database = saved_state.Database<State>.new()
 
+fn State.role(self, reader: Reader, member: Str) -> Role? {
+  @seats.get((reader.owner, member))?.read(reader)?.role
+}
+
+fn State.belongs(self, reader: Reader, member: Str) -> Bool {
+  @role(reader, member) is some(:restorer | :relative)
+}
+
 pub State is saved_state.Stored {
   keeps_members = true
 
   fn rules(before: State, after: State, edit tx: Tx) {
     // A new table won't compile until it's listed here.
-    State { families, seats } = after
+    State { families, seats, pictures, people } = after
 
     tx.guard_rule("a family is never replaced", families.all_old_rows(before.families, _ => false))
 
     by_right = seats.all_changes(before.seats, ((family, member), old_seat, new_seat) => {
       reader = private_rows.read_as(family)
       is_own = member == tx.user_id
-      by_restorer = before.seats.get((family, tx.user_id))?.read(reader)?.role == :restorer
+      by_restorer = before.role(reader, tx.user_id) == :restorer
       match (old_seat?.read(reader)?.role, new_seat?.read(reader)?.role) {
         (none, some(:restorer)) => is_own and not before.families.has(family)
         (none, some(:invited)) => by_restorer
@@ -55,5 +79,18 @@ pub State is saved_state.Stored {
     })
 
     tx.guard_rule("a relative joins by accepting the restorer's invitation", by_right)
+
+    // Clues name pictures and people, and rely on their years.
+    pictures_stay = pictures.all_changes(before.pictures, ((family, _), old_row, _) => {
+      old_row is none and before.role(private_rows.read_as(family), tx.user_id) == :restorer
+    })
+
+    tx.guard_rule("the restorer adds pictures, and nobody changes them", pictures_stay)
+
+    people_stay = people.all_changes(before.people, ((family, _), old_row, _) => {
+      old_row is none and before.belongs(private_rows.read_as(family), tx.user_id)
+    })
+
+    tx.guard_rule("members add people, and nobody changes them", people_stay)
   }
 }

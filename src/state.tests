@@ -4,6 +4,14 @@ fn seat(edit state: State, member: Str, role: Role) {
   state.seats.put(("byrne", member), Private("byrne", Seat { name: member, role }))
 }
 
+fn add_picture(edit state: State, id: Str, posted_in: Year) {
+  state.pictures.put(("byrne", id), Private("byrne", Picture { description: "A pony", posted_in }))
+}
+
+fn add_person(edit state: State, id: Str, added_in: Year) {
+  state.people.put(("byrne", id), Private("byrne", Person { name: "Rose", added_in }))
+}
+
 // Rita restores the Byrnes' pictures. Ann is a relative, and Ivy has been invited.
 fn byrnes() -> State {
   var state = State {}
@@ -11,6 +19,8 @@ fn byrnes() -> State {
   seat(edit state, "rita", :restorer)
   seat(edit state, "ann", :relative)
   seat(edit state, "ivy", :invited)
+  add_picture(edit state, "pony", 2027)
+  add_person(edit state, "rose", 2027)
   state
 }
 
@@ -34,4 +44,16 @@ test "a relative joins by accepting the restorer's invitation" {
   expect not is_allowed("bob", state => seat(edit state, "bob", each(Role.all)))
   expect not is_allowed("ivy", state => state.seats.remove(("byrne", "ann")))
   expect not is_allowed("rita", state => state.seats.remove(("byrne", "rita")))
+}
+
+test "the restorer adds pictures, and nobody changes them" {
+  expect is_allowed("rita", state => add_picture(edit state, "porch", 2027))
+  expect not is_allowed("ann", state => add_picture(edit state, "porch", 2027))
+  expect not is_allowed("rita", state => add_picture(edit state, "pony", 2000))
+}
+
+test "members add people, and nobody changes them" {
+  expect is_allowed("ann", state => add_person(edit state, "joe", 2027))
+  expect not is_allowed(each("ivy", "bob"), state => add_person(edit state, "joe", 2027))
+  expect not is_allowed("rita", state => state.people.remove(("byrne", "rose")))
 }

@@ -1,10 +1,11 @@
 // Works out the possible years of some events, from limits on each and the gaps between them. It
 // knows nothing of pictures or people, and an event is just an index.
+import json { Json }
 
 pub type Offset = Int where -100_000 <= it <= 100_000
 
 // The years from `earliest` to `latest`, including both.
-pub data Span { earliest: Offset, latest: Offset } where earliest <= latest
+pub data Span is Json { earliest: Offset, latest: Offset } where earliest <= latest
 
 // Event `to` came at least `gap` years after event `from`. The gap may be negative, so "at most 5
 // years after" is a link in the other direction, with a gap of -5.

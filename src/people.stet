@@ -1,0 +1,48 @@
+// The routes for the people who appear in a family's pictures.
+import json { Json }
+import server/http { Created, Reply, Request, Response, SignedIn }
+import server/private_rows { Private }
+import server/verbs { Verbs }
+import ./access
+import ./album
+import ./paging { Paging }
+import ./quotas
+import ./state { database, year_of, Name, Person }
+import ./timeline { Span }
+
+pub fn add_routes(edit router: http.Router<Text>) {
+  router.write("POST /families/:family/people", create)
+  router.read("GET /families/:family/people", list)
+}
+
+data NewPerson is Json { name: Name }
+data Added is Json { id: Text, name: Text }
+
+// Two people may have the same name, as is common in a family.
+fn create(caller: SignedIn<Text>, request: Request, family: Str, new: NewPerson) -> Response {
+  database.write(request, caller, (state, tx) => {
+    viewer = access.viewer_for(state, caller, family)
+    quotas.check_room(state.people.count_under(family), quotas.people, "people")
+    id = tx.new_id()
+    person = Person { name: new.name, added_in: year_of(tx.now) }
+    state.people.insert(viewer.key(id), Private(family, person))
+    Created(Added { id, name: new.name }).respond()
+  })
+}
+
+data PersonView is Json { id: Text, name: Text, born: Span }
+
+data PersonPage { people: List<PersonView>, next: Text? }
+PersonPage is Json { writes_null = true }
+
+fn list(caller: SignedIn<Text>, request: Request, family: Str, paging: Paging) -> PersonPage {
+  database.read(request, state => {
+    viewer = access.viewer_for(state, caller, family)
+    findings = album.load(state, viewer).findings()
+    page = state.people.all().under(family).page(paging.from, paging.limit, ((_, id), stored) => {
+      PersonView { id, name: viewer.open(stored).name, born: findings.years_of(id) }
+    })
+
+    PersonPage { people: page.items, next: page.next }
+  })
+}

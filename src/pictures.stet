@@ -1,0 +1,63 @@
+// The routes for a family's pictures.
+import error
+import json { Json }
+import server/http { Created, Reply, Request, Response, SignedIn }
+import server/private_rows { Private }
+import server/verbs { Verbs }
+import ./access { Viewer }
+import ./album { Findings }
+import ./paging { Paging }
+import ./quotas
+import ./state { database, year_of, Description, Picture, State }
+import ./timeline { Span }
+
+pub fn add_routes(edit router: http.Router<Text>) {
+  router.write("POST /families/:family/pictures", create)
+  router.read("GET /families/:family/pictures", list)
+  router.read("GET /families/:family/pictures/:picture", show)
+}
+
+pub data PictureView { id: Text, description: Text, years: Span }
+pub PictureView is Json { writes_null = true }
+
+// Fails with 404 if the family has no such picture.
+pub fn view(state: State, viewer: Viewer, findings: Findings, id: Str) -> PictureView {
+  stored = error.found(state.pictures.get(viewer.key(id)))
+  PictureView { id, description: viewer.open(stored).description, years: findings.years_of(id) }
+}
+
+data NewPicture is Json { description: Description }
+data Posted is Json { id: Text, description: Text }
+
+fn create(caller: SignedIn<Text>, request: Request, family: Str, new: NewPicture) -> Response {
+  database.write(request, caller, (state, tx) => {
+    viewer = access.viewer_for(state, caller, family)
+    viewer.permit_restorer()
+    quotas.check_room(state.pictures.count_under(family), quotas.pictures, "pictures")
+    id = tx.new_id()
+    picture = Picture { description: new.description, posted_in: year_of(tx.now) }
+    state.pictures.insert(viewer.key(id), Private(family, picture))
+    Created(Posted { id, description: new.description }).respond()
+  })
+}
+
+data PicturePage { pictures: List<PictureView>, next: Text? }
+PicturePage is Json { writes_null = true }
+
+fn list(caller: SignedIn<Text>, request: Request, family: Str, paging: Paging) -> PicturePage {
+  database.read(request, state => {
+    viewer = access.viewer_for(state, caller, family)
+    findings = album.load(state, viewer).findings()
+    rows = state.pictures.all().under(family)
+    page =
+      rows.page(paging.from, paging.limit, ((_, id), _) => some(view(state, viewer, findings, id)))
+    PicturePage { pictures: page.items, next: page.next }
+  })
+}
+
+fn show(caller: SignedIn<Text>, request: Request, family: Str, picture: Str) -> PictureView {
+  database.read(request, state => {
+    viewer = access.viewer_for(state, caller, family)
+    view(state, viewer, album.load(state, viewer).findings(), picture)
+  })
+}
