@@ -65,3 +65,7 @@ pub fn Statement.person(self) -> Str? {
     :taken(_) | :before(_) | :same_occasion(_) | :remark(_) => none
   }
 }
+
+// An accepted clue counts toward the pictures' years and places, and a disputed one doesn't count
+// at all. `against` has the ids of the accepted clues that it contradicts.
+pub type Standing = accepted | disputed(against: List<Text>)

@@ -12,6 +12,7 @@ import server/private_rows
 import server/saved_state
 import ./access
 import ./accounts
+import ./clues
 import ./families
 import ./people
 import ./pictures
@@ -29,6 +30,7 @@ fn add_routes(edit router: http.Router<Text>) {
   families.add_routes(edit router)
   pictures.add_routes(edit router)
   people.add_routes(edit router)
+  clues.add_routes(edit router)
   router.health("/healthz", () => true)
 }
 

@@ -1,8 +1,9 @@
 // These tests run the real server on a simulated network, disk and clock.
 import json
+import tasks
 import server/access_test { Customer }
 import server/request_search
-import server/scenarios { TestClient, anonymous, as_user }
+import server/scenarios { Reply, TestClient, anonymous, as_user }
 
 fn with_server(scenario: fn()) { scenarios.run(main, scenario) }
 
@@ -125,13 +126,113 @@ test "any member can name someone who is in the pictures" with scenarios {
   })
 }
 
+fn TestFamily.say(self, client: TestClient, statement: Str, comment: Str = "") -> Reply {
+  client.post("{@path}/clues", "\{\"says\":{statement},\"comment\":{json.quote(comment)}}")
+}
+
+fn kind(name: Str, picture: Str) -> json.Writer {
+  json.object().put("kind", name).put("picture", picture)
+}
+
+fn taken(picture: Str, from: Int, to: Int) -> Text {
+  kind("taken", picture).put("from", from).put("to", to).finish()
+}
+
+fn precedes(picture: Str, other: Str) -> Text {
+  kind("before", picture).put("other", other).finish()
+}
+
+fn looks(picture: Str, person: Str, about: Int) -> Text {
+  kind("age", picture).put("person", person).put("about", about).finish()
+}
+
+fn born(person: Str, year: Int) -> Text {
+  json.object().put("kind", "born").put("person", person).put("from", year).put("to", year).finish()
+}
+
+test "one clue narrows every picture that's linked to it" with scenarios {
+  with_server(() => {
+    family = start_family("rita")
+    (ann, _) = family.add_relative("ann")
+    (porch, pony) = (family.add_picture("A porch"), family.add_picture("A girl on a pony"))
+    (unrelated, rose) = (family.add_picture("A dog"), family.add_person("Rose"))
+    expect family.say(ann, precedes(porch, pony)).int_at("narrowed.size") == 0
+    expect family.say(ann, looks(pony, rose, 6)).text_at("clue.status") == "accepted"
+
+    expect family.say(ann, born(rose, 1950)).json_at("narrowed") == json.encode([porch, pony])
+    expect family.years(pony) == "1955-1958"
+    expect family.years(porch) == "1826-1958"
+    expect family.years(unrelated) == "1826-2027"
+    expect ann.get("{family.path}/people").int_at("people.0.born.latest") == 1950
+    expect ann.get("{family.path}/clues").int_at("clues.size") == 3
+    expect ann.get("{family.path}/clues?picture={porch}").int_at("clues.size") == 1
+  })
+}
+
+test "a contradictory clue is kept beside those it contradicts, and moves nothing" with scenarios {
+  with_server(() => {
+    family = start_family("rita")
+    ((ann, _), (bob, _)) = (family.add_relative("ann"), family.add_relative("bob"))
+    pony = family.add_picture("A girl on a pony")
+    _ = family.say(ann, taken(pony, 1950, 1952))
+
+    reply = family.say(bob, taken(pony, 1960, 1962))
+    expect reply.status() == 201 and reply.text_at("clue.status") == "disputed"
+    expect reply.int_at("contradicts.size") == 1 and reply.text_at("contradicts.0.by") == "ann"
+    expect family.years(pony) == "1950-1952"
+  })
+}
+
+test "a clue has to be possible, and about the family's own pictures and people" with scenarios {
+  with_server(() => {
+    (family, other) = (start_family("rita"), start_family("olga"))
+    (pony, rose) = (family.add_picture("A girl on a pony"), family.add_person("Rose"))
+    refusal = each(
+      (taken(pony, 2028, 2030), 422),
+      (taken(pony, 1700, 1825), 422),
+      (taken(pony, 1960, 1950), 400),
+      (taken(rose, 1950, 1960), 404),
+      (born(pony, 1950), 404),
+      (precedes(pony, other.add_picture("A dog")), 404),
+      (looks(pony, other.add_person("Joe"), 6), 404),
+    )
+
+    expect family.say(family.restorer, refusal.0).status() == refusal.1
+    expect family.restorer.get("{family.path}/clues").int_at("clues.size") == 0
+  })
+}
+
+test "of two contradictory clues sent at once, just one is accepted" with scenarios {
+  with_server(() => {
+    family = start_family("rita")
+    relatives = [family.add_relative("ann").0, family.add_relative("bob").0]
+    pony = family.add_picture("A girl on a pony")
+    statuses = simulate(only: [], () => tasks.map_index(2, i => {
+      family.say(relatives[i], taken(pony, 1950 + i, 1950 + i)).text_at("clue.status")
+    }))
+
+    expect statuses.sorted() == ["accepted", "disputed"]
+  })
+}
+
 // One family, for the next two tests, which find every route by themselves.
 fn set_up_customer(name: Str) -> Customer {
   family = start_family(name)
   (relative, _) = family.add_relative("{name}-cousin")
   (leaver, leaver_id) = family.add_relative("{name}-leaver")
-  _ = family.add_picture("{name} on a pony")
-  _ = family.add_person("{name}'s aunt")
+  (pony, porch) = (family.add_picture("{name} on a pony"), family.add_picture("{name}'s porch"))
+  aunt = family.add_person("{name}'s aunt")
+  for statement in [
+    precedes(porch, pony),
+    looks(pony, aunt, 6),
+    born(aunt, 1950),
+    taken(porch, 1960, 1961),
+  ] {
+    _ = family.say(relative, statement)
+  }
+
+  _ = family.say(relative, kind("same_occasion", pony).put("other", porch).finish())
+  _ = family.say(relative, kind("remark", pony).finish(), "{name} remembers")
   spare = log_in(name)
   Customer {
     people: [family.restorer, relative],

@@ -4,13 +4,15 @@ import time
 import server/private_rows { Private, Reader }
 import server/saved_state { Tx }
 import server/store
-import ./clue { Year }
+import ./clue { Standing, Statement, Year }
 
 pub type Name = Text
   where it.char_count() <= 200 and not it.is_blank(), "must have 1 to 200 characters"
 
 pub type Description = Text
   where it.char_count() <= 4_000 and not it.is_blank(), "must have 1 to 4,000 characters"
+
+pub type Comment = Text where it.char_count() <= 2_000, "can have at most 2,000 characters"
 
 pub data Family { name: Name }
 
@@ -32,6 +34,15 @@ pub data Picture { description: Description, posted_in: Year }
 // Someone who appears in pictures. They needn't be a member, or still alive.
 pub data Person { name: Name, added_in: Year }
 
+// `comment` is the author's own words, which are shown but never interpreted.
+pub data Clue {
+  author: Text,
+  author_name: Text,
+  says: Statement,
+  comment: Comment,
+  standing: Standing,
+}
+
 pub fn year_of(moment: Moment) -> Year {
   Year.of(time.date(moment).year) else panic("the clock is set before 1700")
 }
@@ -42,6 +53,7 @@ pub type State {
   pub seats: store.Table<(Text, Text), Private<Seat>, store.InMemory, SeatIndexes> = store.Table(),
   pub pictures: store.Table<(Text, Text), Private<Picture>> = store.Table(),
   pub people: store.Table<(Text, Text), Private<Person>> = store.Table(),
+  pub clues: store.Table<(Text, Text), Private<Clue>> = store.Table(),
 }
 
 pub State is store.Tables
@@ -61,7 +73,7 @@ pub State is saved_state.Stored {
 
   fn rules(before: State, after: State, edit tx: Tx) {
     // A new table won't compile until it's listed here.
-    State { families, seats, pictures, people } = after
+    State { families, seats, pictures, people, clues } = after
 
     tx.guard_rule("a family is never replaced", families.all_old_rows(before.families, _ => false))
 
@@ -92,5 +104,15 @@ pub State is saved_state.Stored {
     })
 
     tx.guard_rule("members add people, and nobody changes them", people_stay)
+
+    clues_are_own = clues.all_changes(before.clues, ((family, _), old_row, new_row) => {
+      reader = private_rows.read_as(family)
+      before.belongs(reader, tx.user_id) and match (old_row?.read(reader), new_row?.read(reader)) {
+        (none, some(added)) => added.author == tx.user_id
+        else => false
+      }
+    })
+
+    tx.guard_rule("a clue is its author's, and nobody rewrites it", clues_are_own)
   }
 }

@@ -12,6 +12,12 @@ fn add_person(edit state: State, id: Str, added_in: Year) {
   state.people.put(("byrne", id), Private("byrne", Person { name: "Rose", added_in }))
 }
 
+fn add_clue(edit state: State, id: Str, author: Str, standing: Standing) {
+  says: Statement = :remark(clue.Remark { picture: "pony" })
+  row = Clue { author, author_name: author, says, comment: "", standing }
+  state.clues.put(("byrne", id), Private("byrne", row))
+}
+
 // Rita restores the Byrnes' pictures. Ann is a relative, and Ivy has been invited.
 fn byrnes() -> State {
   var state = State {}
@@ -21,6 +27,7 @@ fn byrnes() -> State {
   seat(edit state, "ivy", :invited)
   add_picture(edit state, "pony", 2027)
   add_person(edit state, "rose", 2027)
+  add_clue(edit state, "anns", "ann", :accepted)
   state
 }
 
@@ -56,4 +63,12 @@ test "members add people, and nobody changes them" {
   expect is_allowed("ann", state => add_person(edit state, "joe", 2027))
   expect not is_allowed(each("ivy", "bob"), state => add_person(edit state, "joe", 2027))
   expect not is_allowed("rita", state => state.people.remove(("byrne", "rose")))
+}
+
+test "a clue is its author's, and nobody rewrites it" {
+  expect is_allowed("ann", state => add_clue(edit state, "new", "ann", :accepted))
+  expect not is_allowed("rita", state => add_clue(edit state, "new", "ann", :accepted))
+  expect not is_allowed("ivy", state => add_clue(edit state, "new", "ivy", :accepted))
+  expect not is_allowed("rita", state => add_clue(edit state, "anns", "rita", :accepted))
+  expect not is_allowed("ann", state => add_clue(edit state, "anns", "ann", :disputed(["other"])))
 }

@@ -1,0 +1,108 @@
+// The routes for relatives' clues.
+import error
+import json { Json }
+import server/http { Created, Reply, Request, Response, SignedIn }
+import server/private_rows { Private }
+import server/verbs { Verbs }
+import ./access { Viewer }
+import ./album
+import ./clue { Statement }
+import ./paging { Paging }
+import ./quotas
+import ./state { database, Clue, Comment, State }
+
+pub fn add_routes(edit router: http.Router<Text>) {
+  router.write("POST /families/:family/clues", create)
+  router.read("GET /families/:family/clues", list)
+}
+
+type Status = accepted | disputed
+data ClueView is Json { id: Text, by: Text, says: Statement, comment: Text, status: Status }
+
+fn view(id: Str, clue: Clue) -> ClueView {
+  status: Status = if clue.standing is :accepted { :accepted } else { :disputed }
+  ClueView { id, by: clue.author_name, says: clue.says, comment: clue.comment, status }
+}
+
+// The accepted clues that `clue` contradicts.
+fn opponents(state: State, viewer: Viewer, clue: Clue) -> List<ClueView> {
+  :disputed(against) = clue.standing else return []
+  against.map(id => view(id, album.stored_clue(state, viewer, id)))
+}
+
+data NewClue is Json { says: Statement, comment: Comment = "" }
+
+// `narrowed` has the ids of the pictures that are now better known.
+data Weighed is Json { clue: ClueView, contradicts: List<ClueView>, narrowed: List<Text> }
+
+fn create(caller: SignedIn<Text>, request: Request, family: Str, new: NewClue) -> Response {
+  database.write(request, caller, (state, tx) => {
+    viewer = access.viewer_for(state, caller, family)
+    check_subjects(state, viewer, new.says)
+    quotas.check_room(state.clues.count_under(family), quotas.clues, "clues")
+
+    var family_album = album.load(state, viewer)
+    (earlier, dispute_count) = (family_album.findings(), family_album.disputes.size)
+    id = tx.new_id()
+    standing = family_album.weigh(id, new.says)
+    if standing is :disputed(against) {
+      if against.is_empty() {
+        fail error.new(422, "that's before photography, or in the future", code: "impossible")
+      }
+
+      quotas.check_room(dispute_count, quotas.disputed_clues, "disputed clues")
+    }
+
+    later = family_album.findings()
+    pictures = state.pictures.all().under(family).map(row => row.key().1)
+    narrowed = pictures.filter(picture => later.years_of(picture) != earlier.years_of(picture))
+
+    clue = Clue {
+      author: viewer.id,
+      author_name: viewer.name,
+      says: new.says,
+      comment: new.comment,
+      standing,
+    }
+
+    state.clues.insert(viewer.key(id), Private(family, clue))
+    Created(Weighed { clue: view(id, clue), contradicts: opponents(state, viewer, clue), narrowed })
+      .respond()
+  })
+}
+
+// Fails with 404 if the statement names something that the family doesn't have.
+fn check_subjects(state: State, viewer: Viewer, says: Statement) {
+  if not says.pictures().all(id => state.pictures.has(viewer.key(id))) {
+    fail error.not_found("the family has no such picture")
+  }
+
+  if says.person() is some(id) and not state.people.has(viewer.key(id)) {
+    fail error.not_found("the family has no such person")
+  }
+}
+
+data About is http.Query { picture: Text? }
+
+fn About.matches(self, says: Statement) -> Bool { says.pictures().has(@picture else return true) }
+
+data CluePage { clues: List<ClueView>, next: Text? }
+CluePage is Json { writes_null = true }
+
+fn list(
+  caller: SignedIn<Text>,
+  request: Request,
+  family: Str,
+  paging: Paging,
+  about: About,
+) -> CluePage {
+  database.read(request, state => {
+    viewer = access.viewer_for(state, caller, family)
+    page = state.clues.all().under(family).page(paging.from, paging.limit, ((_, id), stored) => {
+      clue = viewer.open(stored)
+      if about.matches(clue.says) { view(id, clue) } else { none }
+    })
+
+    CluePage { clues: page.items, next: page.next }
+  })
+}
