@@ -2,7 +2,7 @@
 import error
 import server/http { SignedIn }
 import server/private_rows { Private, Reader }
-import ./state { Role, State }
+import ./state { Clue, Role, State }
 
 // A member of one family, who may read all of its rows.
 pub check Viewer { reader: Reader, pub readonly id: Text, pub readonly name: Text, role: Role }
@@ -61,4 +61,8 @@ pub fn role_to_remove(state: State, caller: SignedIn<Text>, family: Str, member:
   viewer = viewer_for(state, caller, family)
   viewer.permit_restorer()
   viewer.open(error.found(state.seats.get(viewer.key(member)))).role
+}
+
+pub fn Viewer.permit_withdrawal(self, clue: Clue) {
+  if clue.author != @id { @permit_restorer() }
 }

@@ -7,7 +7,11 @@ import ./dating { Dating }
 import ./state { Clue, State }
 import ./timeline { Span }
 
-pub type Album { dating: Dating = Dating(), pub readonly disputes: List<Dispute> = [] }
+pub type Album {
+  dating: Dating = Dating(),
+  accepted: List<(Text, Statement)> = [],
+  pub readonly disputes: List<Dispute> = [],
+}
 
 // A disputed clue, and the accepted ones that it contradicts.
 pub data Dispute { id: Text, says: Statement, against: List<Text> }
@@ -37,7 +41,10 @@ pub fn stored_clue(state: State, viewer: Viewer, id: Str) -> Clue {
 
 fn Album.record(edit self, id: Str, says: Statement, standing: Standing) {
   match standing {
-    :accepted => @dating.add_clue(id, says)
+    :accepted => {
+      @dating.add_clue(id, says)
+      @accepted.push((id, says))
+    }
     :disputed(against) => @disputes.push(Dispute { id, says, against })
   }
 }
@@ -54,9 +61,37 @@ pub fn Album.weigh(edit self, id: Str, says: Statement) -> Standing {
   standing
 }
 
-pub type Findings { years: Map<Text, Span> }
+// Once a clue has been withdrawn, weighs each clue that it stood against again, oldest first.
+// Returns their new standings.
+pub fn Album.reconsider(edit self, withdrawn: Str) -> List<(Text, Standing)> {
+  reopened = @disputes.filter(dispute => dispute.against.has(withdrawn))
+  @disputes.retain(dispute => not dispute.against.has(withdrawn))
+  var standings = List<(Text, Standing)>()
+  for dispute in reopened {
+    standings.push((dispute.id, @weigh(dispute.id, dispute.says)))
+  }
 
-pub fn Album.findings(self) -> Findings { Findings { years: @dating.years() } }
+  standings
+}
+
+// `contested` has the pictures that a contradiction names, on either side.
+pub type Findings { years: Map<Text, Span>, contested: Set<Text> }
+
+pub fn Album.findings(self) -> Findings {
+  var contested = Set<Text>(), opposed = Set<Str>()
+  for dispute in @disputes {
+    contested.extend(dispute.says.pictures())
+    for id in dispute.against { opposed.add(id) }
+  }
+
+  for (id, says) in @accepted {
+    if opposed.has(id) { contested.extend(says.pictures()) }
+  }
+
+  Findings { years: @dating.years(), contested }
+}
+
+pub fn Findings.is_contested(self, picture: Str) -> Bool { @contested.has(picture) }
 
 // The possible years of a picture, or of a person's birth.
 pub fn Findings.years_of(self, id: Str) -> Span {

@@ -14,6 +14,8 @@ import ./state { database, Clue, Comment, State }
 pub fn add_routes(edit router: http.Router<Text>) {
   router.write("POST /families/:family/clues", create)
   router.read("GET /families/:family/clues", list)
+  router.write("DELETE /families/:family/clues/:clue", withdraw)
+  router.read("GET /families/:family/contradictions", list_contradictions)
 }
 
 type Status = accepted | disputed
@@ -82,6 +84,23 @@ fn check_subjects(state: State, viewer: Viewer, says: Statement) {
   }
 }
 
+// This is how a contradiction is resolved.
+fn withdraw(caller: SignedIn<Text>, request: Request, family: Str, clue: Str) -> Response {
+  database.write(request, caller, (state, _) => {
+    viewer = access.viewer_for(state, caller, family)
+    viewer.permit_withdrawal(viewer.open(error.found(state.clues.get(viewer.key(clue)))))
+    state.clues.remove(viewer.key(clue))
+
+    var family_album = album.load(state, viewer)
+    for (id, standing) in family_album.reconsider(clue) {
+      weighed = Clue { ..album.stored_clue(state, viewer, id), standing }
+      state.clues.put(viewer.key(id), Private(family, weighed))
+    }
+
+    http.empty(204)
+  })
+}
+
 data About is http.Query { picture: Text? }
 
 fn About.matches(self, says: Statement) -> Bool { says.pictures().has(@picture else return true) }
@@ -104,5 +123,31 @@ fn list(
     })
 
     CluePage { clues: page.items, next: page.next }
+  })
+}
+
+data Contradiction is Json { disputed: ClueView, contradicts: List<ClueView> }
+
+data ContradictionPage { contradictions: List<Contradiction>, next: Text? }
+ContradictionPage is Json { writes_null = true }
+
+fn list_contradictions(
+  caller: SignedIn<Text>,
+  request: Request,
+  family: Str,
+  paging: Paging,
+  about: About,
+) -> ContradictionPage {
+  database.read(request, state => {
+    viewer = access.viewer_for(state, caller, family)
+    page = state.clues.all().under(family).page(paging.from, paging.limit, ((_, id), stored) => {
+      clue = viewer.open(stored)
+      if clue.standing is :accepted { return none }
+      contradicts = opponents(state, viewer, clue)
+      is_wanted = about.matches(clue.says) or contradicts.any(other => about.matches(other.says))
+      if is_wanted { Contradiction { disputed: view(id, clue), contradicts } } else { none }
+    })
+
+    ContradictionPage { contradictions: page.items, next: page.next }
   })
 }

@@ -215,6 +215,86 @@ test "of two contradictory clues sent at once, just one is accepted" with scenar
   })
 }
 
+test "a contradiction shows its whole chain, from any picture in it" with scenarios {
+  with_server(() => {
+    family = start_family("rita")
+    (ann, _) = family.add_relative("ann")
+    (porch, pony) = (family.add_picture("A porch"), family.add_picture("A girl on a pony"))
+    (dog, rose) = (family.add_picture("A dog"), family.add_person("Rose"))
+    for statement in [precedes(porch, pony), taken(dog, 1940, 1941), born(rose, 1950)] {
+      _ = family.say(ann, statement)
+    }
+
+    _ = family.say(ann, looks(pony, rose, 6), "She's lost a front tooth")
+    _ = family.say(family.restorer, taken(porch, 1965, 1969), "The car is a 1965 model")
+    for picture in [porch, pony] {
+      shown = ann.get("{family.path}/contradictions?picture={picture}")
+      expect shown.text_at("contradictions.0.disputed.comment") == "The car is a 1965 model"
+      expect shown.int_at("contradictions.0.contradicts.size") == 3
+        and shown.contains("front tooth")
+      expect ann.get("{family.path}/pictures/{picture}").json_at("is_contested") == "true"
+    }
+
+    expect ann.get("{family.path}/contradictions").int_at("contradictions.size") == 1
+    expect ann.get("{family.path}/contradictions?picture={dog}").int_at("contradictions.size") == 0
+    expect ann.get("{family.path}/pictures/{dog}").json_at("is_contested") == "false"
+  })
+}
+
+test "withdrawing a clue lets in the oldest one that it kept out" with scenarios {
+  with_server(() => {
+    family = start_family("rita")
+    ((ann, _), (bob, _)) = (family.add_relative("ann"), family.add_relative("bob"))
+    pony = family.add_picture("A girl on a pony")
+    ids = [1950, 1960, 1970].map(
+      year => family.say(ann, taken(pony, year, year)).text_at("clue.id")
+    )
+    expect bob.delete("{family.path}/clues/{ids[0]}").status() == 403
+
+    expect ann.delete("{family.path}/clues/{ids[0]}").status() == 204
+    expect family.years(pony) == "1960-1960"
+    left = ann.get("{family.path}/contradictions")
+    expect left.text_at("contradictions.0.disputed.id") == ids[2]
+    expect left.text_at("contradictions.0.contradicts.0.id") == ids[1]
+
+    for id in [ids[2], ids[1]] {
+      expect family.restorer.delete("{family.path}/clues/{id}").status() == 204
+    }
+
+    expect family.years(pony) == "1826-2027"
+    expect ann.delete("{family.path}/clues/{ids[0]}").status() == 404
+  })
+}
+
+test "an accepted clue isn't displaced by an older one that was disputed" with scenarios {
+  with_server(() => {
+    family = start_family("rita")
+    pony = family.add_picture("A girl on a pony")
+    ids = [(1950, 1955), (1960, 1960), (1940, 1952)].map(((from, to)) => {
+      family.say(family.restorer, taken(pony, from, to)).text_at("clue.id")
+    })
+
+    _ = family.restorer.delete("{family.path}/clues/{ids[0]}")
+    expect family.years(pony) == "1940-1952"
+    shown = family.restorer.get("{family.path}/contradictions")
+    expect shown.text_at("contradictions.0.contradicts.0.id") == ids[2]
+  })
+}
+
+test "at 200 disputed clues, only a clue that fits is taken" with scenarios {
+  with_server(() => {
+    family = start_family("rita")
+    (rita, pony) = (family.restorer, family.add_picture("A girl on a pony"))
+    _ = family.say(rita, taken(pony, 1950, 1955))
+    for _ in 0..200 {
+      expect family.say(rita, taken(pony, 1960, 1960)).status() == 201
+    }
+
+    expect family.say(rita, taken(pony, 1960, 1960)).status() == 409
+    expect family.say(rita, taken(pony, 1951, 1951)).status() == 201
+  })
+}
+
 // One family, for the next two tests, which find every route by themselves.
 fn set_up_customer(name: Str) -> Customer {
   family = start_family(name)

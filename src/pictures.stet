@@ -17,13 +17,18 @@ pub fn add_routes(edit router: http.Router<Text>) {
   router.read("GET /families/:family/pictures/:picture", show)
 }
 
-pub data PictureView { id: Text, description: Text, years: Span }
+pub data PictureView { id: Text, description: Text, years: Span, is_contested: Bool }
 pub PictureView is Json { writes_null = true }
 
 // Fails with 404 if the family has no such picture.
 pub fn view(state: State, viewer: Viewer, findings: Findings, id: Str) -> PictureView {
   stored = error.found(state.pictures.get(viewer.key(id)))
-  PictureView { id, description: viewer.open(stored).description, years: findings.years_of(id) }
+  PictureView {
+    id,
+    description: viewer.open(stored).description,
+    years: findings.years_of(id),
+    is_contested: findings.is_contested(id),
+  }
 }
 
 data NewPicture is Json { description: Description }

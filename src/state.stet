@@ -109,7 +109,11 @@ pub State is saved_state.Stored {
       reader = private_rows.read_as(family)
       before.belongs(reader, tx.user_id) and match (old_row?.read(reader), new_row?.read(reader)) {
         (none, some(added)) => added.author == tx.user_id
-        else => false
+        (some(removed), none) =>
+          removed.author == tx.user_id or before.role(reader, tx.user_id) == :restorer
+        (some(was), some(now)) => was.standing is :disputed(_)
+          and now == Clue { ..was, standing: now.standing }
+        (none, none) => false
       }
     })
 

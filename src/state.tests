@@ -18,12 +18,13 @@ fn add_clue(edit state: State, id: Str, author: Str, standing: Standing) {
   state.clues.put(("byrne", id), Private("byrne", row))
 }
 
-// Rita restores the Byrnes' pictures. Ann is a relative, and Ivy has been invited.
+// Rita restores the Byrnes' pictures. Ann and Cal are relatives, and Ivy has been invited.
 fn byrnes() -> State {
   var state = State {}
   state.families.put("byrne", Private("byrne", Family { name: "Byrne" }))
   seat(edit state, "rita", :restorer)
   seat(edit state, "ann", :relative)
+  seat(edit state, "cal", :relative)
   seat(edit state, "ivy", :invited)
   add_picture(edit state, "pony", 2027)
   add_person(edit state, "rose", 2027)
@@ -71,4 +72,9 @@ test "a clue is its author's, and nobody rewrites it" {
   expect not is_allowed("ivy", state => add_clue(edit state, "new", "ivy", :accepted))
   expect not is_allowed("rita", state => add_clue(edit state, "anns", "rita", :accepted))
   expect not is_allowed("ann", state => add_clue(edit state, "anns", "ann", :disputed(["other"])))
+}
+
+test "only its author or the restorer withdraws a clue" {
+  expect is_allowed(each("ann", "rita"), state => state.clues.remove(("byrne", "anns")))
+  expect not is_allowed(each("cal", "ivy", "bob"), state => state.clues.remove(("byrne", "anns")))
 }
