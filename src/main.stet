@@ -16,6 +16,7 @@ import ./clues
 import ./families
 import ./people
 import ./pictures
+import ./places
 import ./state { database }
 
 // These are the only ways to look inside a family's rows.
@@ -30,6 +31,7 @@ fn add_routes(edit router: http.Router<Text>) {
   families.add_routes(edit router)
   pictures.add_routes(edit router)
   people.add_routes(edit router)
+  places.add_routes(edit router)
   clues.add_routes(edit router)
   router.health("/healthz", () => true)
 }

@@ -295,6 +295,36 @@ test "at 200 disputed clues, only a clue that fits is taken" with scenarios {
   })
 }
 
+fn TestFamily.post_place(self, name: Str, within: Str? = none) -> Reply {
+  body = if within is some(id) {
+    json.object().put("name", name).put("within", id).finish()
+  } else {
+    named(name)
+  }
+
+  @restorer.post("{@path}/places", body)
+}
+
+fn TestFamily.add_place(self, name: Str, within: Str? = none) -> Text {
+  @post_place(name, within).text_at("id")
+}
+
+test "a family lists each place once, inside the one around it" with scenarios {
+  with_server(() => {
+    family = start_family("rita")
+    (france, texas) = (family.add_place("France"), family.add_place("Texas"))
+    expect family.post_place("Paris", france).text_at("name") == "Paris, France"
+    expect family.post_place("Paris", texas).status() == 201
+    expect family.post_place(" PARIS ", france).status() == 409
+    expect family.post_place("Cork", "nowhere").status() == 404
+    expect family.restorer.get("{family.path}/places").int_at("places.size") == 4
+
+    var inner = copy france
+    for _ in 0..5 { inner = family.add_place("Room", inner) }
+    expect family.post_place("Cupboard", inner).status() == 409
+  })
+}
+
 // One family, for the next two tests, which find every route by themselves.
 fn set_up_customer(name: Str) -> Customer {
   family = start_family(name)
@@ -302,6 +332,7 @@ fn set_up_customer(name: Str) -> Customer {
   (leaver, leaver_id) = family.add_relative("{name}-leaver")
   (pony, porch) = (family.add_picture("{name} on a pony"), family.add_picture("{name}'s porch"))
   aunt = family.add_person("{name}'s aunt")
+  _ = family.add_place("{name}'s farm", family.add_place("{name}'s county"))
   for statement in [
     precedes(porch, pony),
     looks(pony, aunt, 6),

@@ -5,6 +5,8 @@ pub const families_per_restorer = 100
 pub const members = 1_000
 pub const pictures = 5_000
 pub const people = 2_000
+pub const places = 2_000
+pub const place_depth = 6
 pub const clues = 20_000
 pub const disputed_clues = 200
 

@@ -1,6 +1,7 @@
 // The stored data, and the rules that every change to it follows.
 import json { Json }
 import time
+import unicode
 import server/private_rows { Private, Reader }
 import server/saved_state { Tx }
 import server/store
@@ -34,6 +35,18 @@ pub data Picture { description: Description, posted_in: Year }
 // Someone who appears in pictures. They needn't be a member, or still alive.
 pub data Person { name: Name, added_in: Year }
 
+// `full_name` ends with the places around it, as in "Cork, Ireland". `around` is the Area that it's
+// in, or "" if there is none.
+pub data Place { full_name: Text, around: Text }
+
+pub data PlaceIndexes { name: store.Index<(Text, Text)> }
+
+pub PlaceIndexes is store.Indexes<(Text, Text), Private<Place>> {
+  fn add_keys(edit self, key: (Text, Text), place: Private<Place>) {
+    @name.add_unique((key.0, unicode.name_key(place.read_for_index(@name).full_name)))
+  }
+}
+
 // `comment` is the author's own words, which are shown but never interpreted.
 pub data Clue {
   author: Text,
@@ -53,6 +66,8 @@ pub type State {
   pub seats: store.Table<(Text, Text), Private<Seat>, store.InMemory, SeatIndexes> = store.Table(),
   pub pictures: store.Table<(Text, Text), Private<Picture>> = store.Table(),
   pub people: store.Table<(Text, Text), Private<Person>> = store.Table(),
+  pub places: store.Table<(Text, Text), Private<Place>, store.InMemory, PlaceIndexes> =
+    store.Table(),
   pub clues: store.Table<(Text, Text), Private<Clue>> = store.Table(),
 }
 
@@ -73,7 +88,7 @@ pub State is saved_state.Stored {
 
   fn rules(before: State, after: State, edit tx: Tx) {
     // A new table won't compile until it's listed here.
-    State { families, seats, pictures, people, clues } = after
+    State { families, seats, pictures, people, places, clues } = after
 
     tx.guard_rule("a family is never replaced", families.all_old_rows(before.families, _ => false))
 
@@ -92,7 +107,7 @@ pub State is saved_state.Stored {
 
     tx.guard_rule("a relative joins by accepting the restorer's invitation", by_right)
 
-    // Clues name pictures and people, and rely on their years.
+    // Clues name pictures, people and places, and were weighed against them as they are.
     pictures_stay = pictures.all_changes(before.pictures, ((family, _), old_row, _) => {
       old_row is none and before.role(private_rows.read_as(family), tx.user_id) == :restorer
     })
@@ -104,6 +119,12 @@ pub State is saved_state.Stored {
     })
 
     tx.guard_rule("members add people, and nobody changes them", people_stay)
+
+    places_stay = places.all_changes(before.places, ((family, _), old_row, _) => {
+      old_row is none and before.belongs(private_rows.read_as(family), tx.user_id)
+    })
+
+    tx.guard_rule("members add places, and nobody changes them", places_stay)
 
     clues_are_own = clues.all_changes(before.clues, ((family, _), old_row, new_row) => {
       reader = private_rows.read_as(family)

@@ -29,6 +29,11 @@ fn byrnes() -> State {
   add_picture(edit state, "pony", 2027)
   add_person(edit state, "rose", 2027)
   add_clue(edit state, "anns", "ann", :accepted)
+  state.places.put(("byrne", "ireland"), Private("byrne", Place {
+    full_name: "Ireland",
+    around: "",
+  }))
+
   state
 }
 
@@ -77,4 +82,11 @@ test "a clue is its author's, and nobody rewrites it" {
 test "only its author or the restorer withdraws a clue" {
   expect is_allowed(each("ann", "rita"), state => state.clues.remove(("byrne", "anns")))
   expect not is_allowed(each("cal", "ivy", "bob"), state => state.clues.remove(("byrne", "anns")))
+}
+
+test "members add places, and nobody changes them" {
+  cork = Private("byrne", Place { full_name: "Cork", around: "" })
+  expect is_allowed("ann", state => state.places.insert(("byrne", "cork"), cork))
+  expect not is_allowed("ivy", state => state.places.insert(("byrne", "cork"), cork))
+  expect not is_allowed("rita", state => state.places.put(("byrne", "ireland"), cork))
 }
