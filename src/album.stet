@@ -2,13 +2,17 @@
 //
 // No conclusion is ever saved. Each request works them out afresh, so none can be out of date.
 import ./access { Viewer }
+import ./area { Area }
 import ./clue { Standing, Statement }
 import ./dating { Dating }
+import ./evidence { Evidence }
 import ./state { Clue, State }
 import ./timeline { Span }
+import ./whereabouts { Whereabouts }
 
 pub type Album {
   dating: Dating = Dating(),
+  whereabouts: Whereabouts = Whereabouts(),
   accepted: List<(Text, Statement)> = [],
   pub readonly disputes: List<Dispute> = [],
 }
@@ -24,6 +28,10 @@ pub fn load(state: State, viewer: Viewer) -> Album {
 
   for row in state.people.all().under(viewer.family()) {
     album.dating.add_person(row.key().1, viewer.open(row.value()).added_in)
+  }
+
+  for row in state.places.all().under(viewer.family()) {
+    album.whereabouts.add_place(row.key().1, viewer.open(row.value()).around)
   }
 
   for row in state.clues.all().under(viewer.family()) {
@@ -43,6 +51,7 @@ fn Album.record(edit self, id: Str, says: Statement, standing: Standing) {
   match standing {
     :accepted => {
       @dating.add_clue(id, says)
+      @whereabouts.add_clue(id, says)
       @accepted.push((id, says))
     }
     :disputed(against) => @disputes.push(Dispute { id, says, against })
@@ -51,12 +60,8 @@ fn Album.record(edit self, id: Str, says: Statement, standing: Standing) {
 
 // Adds a clue, which is accepted unless it contradicts those that already are.
 pub fn Album.weigh(edit self, id: Str, says: Statement) -> Standing {
-  standing: Standing = if @dating.clues_against(says) is some(against) {
-    :disputed(against)
-  } else {
-    :accepted
-  }
-
+  opponents = @dating.clues_against(says) else @whereabouts.clues_against(says)
+  standing: Standing = if opponents is some(against) { :disputed(against) } else { :accepted }
   @record(id, says, standing)
   standing
 }
@@ -75,7 +80,7 @@ pub fn Album.reconsider(edit self, withdrawn: Str) -> List<(Text, Standing)> {
 }
 
 // `contested` has the pictures that a contradiction names, on either side.
-pub type Findings { years: Map<Text, Span>, contested: Set<Text> }
+pub type Findings { years: Map<Text, Span>, places: Map<Text, List<Area>>, contested: Set<Text> }
 
 pub fn Album.findings(self) -> Findings {
   var contested = Set<Text>(), opposed = Set<Str>()
@@ -88,7 +93,7 @@ pub fn Album.findings(self) -> Findings {
     if opposed.has(id) { contested.extend(says.pictures()) }
   }
 
-  Findings { years: @dating.years(), contested }
+  Findings { years: @dating.years(), places: @whereabouts.places(), contested }
 }
 
 pub fn Findings.is_contested(self, picture: Str) -> Bool { @contested.has(picture) }
@@ -96,4 +101,8 @@ pub fn Findings.is_contested(self, picture: Str) -> Bool { @contested.has(pictur
 // The possible years of a picture, or of a person's birth.
 pub fn Findings.years_of(self, id: Str) -> Span {
   @years.get(id) else panic("every picture and person is in the album")
+}
+
+pub fn Findings.evidence(self, picture: Str) -> Evidence {
+  Evidence { years: @years_of(picture), places: @places.get(picture) }
 }

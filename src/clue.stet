@@ -1,4 +1,4 @@
-// What a clue can say. Pictures and people are named by their ids.
+// What a clue can say. Pictures, people and places are named by their ids.
 import json { Json }
 
 pub const first_year = 1700
@@ -15,6 +15,7 @@ pub type Statement =
   | same_occasion(SameOccasion)
   | age(LooksAged)
   | born(Born)
+  | place(TakenAt)
   | remark(Remark)
 
 pub Statement is Json { tag = :member("kind") }
@@ -40,6 +41,11 @@ pub data SameOccasion { picture: Text, other: Text }
 
 pub data LooksAged { picture: Text, person: Text, about: Age, give_or_take: Age? = none }
 
+pub const most_places = 10
+
+pub data TakenAt { picture: Text, one_of: List<Text> }
+  where 1 <= one_of.size <= most_places, "needs 1 to 10 places in `one_of`"
+
 // A comment that doesn't narrow anything.
 pub data Remark { picture: Text }
 
@@ -50,6 +56,7 @@ pub fn Statement.pictures(self) -> List<Text> {
   match self {
     :taken(Taken { picture, .. })
       | :age(LooksAged { picture, .. })
+      | :place(TakenAt { picture, .. })
       | :remark(Remark { picture }) => [picture]
     :before(Before { picture, other, .. }) | :same_occasion(SameOccasion { picture, other }) => [
       picture,
@@ -62,7 +69,7 @@ pub fn Statement.pictures(self) -> List<Text> {
 pub fn Statement.person(self) -> Str? {
   match self {
     :age(LooksAged { person, .. }) | :born(Born { person, .. }) => person
-    :taken(_) | :before(_) | :same_occasion(_) | :remark(_) => none
+    :taken(_) | :before(_) | :same_occasion(_) | :place(_) | :remark(_) => none
   }
 }
 

@@ -57,7 +57,7 @@ fn create(caller: SignedIn<Text>, request: Request, family: Str, new: NewClue) -
 
     later = family_album.findings()
     pictures = state.pictures.all().under(family).map(row => row.key().1)
-    narrowed = pictures.filter(picture => later.years_of(picture) != earlier.years_of(picture))
+    narrowed = pictures.filter(picture => later.evidence(picture) != earlier.evidence(picture))
 
     clue = Clue {
       author: viewer.id,
@@ -81,6 +81,10 @@ fn check_subjects(state: State, viewer: Viewer, says: Statement) {
 
   if says.person() is some(id) and not state.people.has(viewer.key(id)) {
     fail error.not_found("the family has no such person")
+  }
+
+  if says is :place(at) and not at.one_of.all(id => state.places.has(viewer.key(id))) {
+    fail error.not_found("the family has no such place")
   }
 }
 

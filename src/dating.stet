@@ -77,7 +77,7 @@ spec fn is_true(statement: Statement, events: Map<Text, Size>, years: [Int]) -> 
       looks_like(turns, look.about, look.margin())
         or looks_like(turns - 1, look.about, look.margin())
     }
-    :remark(_) => true
+    :place(_) | :remark(_) => true
   }
 }
 
@@ -129,7 +129,7 @@ fn links_for(statement: Statement, events: Map<Text, Size>) -> List<Link> {
       (least, most) = (max(look.about - look.margin(), 0), look.about + look.margin() + 1)
       between(event_of(look.person, events), event_of(look.picture, events), least, most)
     }
-    :remark(_) => []
+    :place(_) | :remark(_) => []
   }
 }
 

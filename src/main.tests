@@ -325,6 +325,50 @@ test "a family lists each place once, inside the one around it" with scenarios {
   })
 }
 
+fn taken_in(picture: Str, places: List<Text>) -> Text {
+  kind("place", picture).put("one_of", places).finish()
+}
+
+fn same_occasion(picture: Str, other: Str) -> Text {
+  kind("same_occasion", picture).put("other", other).finish()
+}
+
+test "pictures of one occasion share their years and places" with scenarios {
+  with_server(() => {
+    family = start_family("rita")
+    (rita, ireland, wales) =
+      (family.restorer, family.add_place("Ireland"), family.add_place("Wales"))
+    (cake, toast) = (family.add_picture("A cake"), family.add_picture("A toast"))
+    expect rita.get("{family.path}/pictures/{toast}").json_at("places") == "null"
+    _ = family.say(rita, same_occasion(cake, toast))
+    _ = family.say(rita, taken(cake, 1970, 1971))
+    expect family.say(rita, taken_in(toast, [ireland, wales])).int_at("narrowed.size") == 2
+    _ = family.say(rita, taken_in(cake, [family.add_place("Cork", ireland)]))
+
+    shown = rita.get("{family.path}/pictures/{toast}")
+    expect shown.int_at("places.size") == 1 and shown.text_at("places.0.name") == "Cork, Ireland"
+    expect family.years(toast) == "1970-1971"
+    expect family.say(rita, taken_in(toast, [wales])).int_at("contradicts.size") == 2
+    expect family.say(rita, taken_in(toast, ["nowhere"])).status() == 404
+    expect family.say(rita, taken_in(toast, [])).status() == 400
+  })
+}
+
+test "a clue that's disputed for its place doesn't pass on its years" with scenarios {
+  with_server(() => {
+    family = start_family("rita")
+    (rita, cake, toast) =
+      (family.restorer, family.add_picture("A cake"), family.add_picture("A toast"))
+    _ = family.say(rita, taken(cake, 1970, 1971))
+    for (picture, place) in [(cake, "Cork"), (toast, "Paris")] {
+      _ = family.say(rita, taken_in(picture, [family.add_place(place)]))
+    }
+
+    expect family.say(rita, same_occasion(cake, toast)).text_at("clue.status") == "disputed"
+    expect family.years(toast) == "1826-2027"
+  })
+}
+
 // One family, for the next two tests, which find every route by themselves.
 fn set_up_customer(name: Str) -> Customer {
   family = start_family(name)
@@ -332,17 +376,18 @@ fn set_up_customer(name: Str) -> Customer {
   (leaver, leaver_id) = family.add_relative("{name}-leaver")
   (pony, porch) = (family.add_picture("{name} on a pony"), family.add_picture("{name}'s porch"))
   aunt = family.add_person("{name}'s aunt")
-  _ = family.add_place("{name}'s farm", family.add_place("{name}'s county"))
+  farm = family.add_place("{name}'s farm", family.add_place("{name}'s county"))
   for statement in [
     precedes(porch, pony),
     looks(pony, aunt, 6),
     born(aunt, 1950),
+    same_occasion(pony, porch),
+    taken_in(pony, [farm]),
     taken(porch, 1960, 1961),
   ] {
     _ = family.say(relative, statement)
   }
 
-  _ = family.say(relative, kind("same_occasion", pony).put("other", porch).finish())
   _ = family.say(relative, kind("remark", pony).finish(), "{name} remembers")
   spare = log_in(name)
   Customer {

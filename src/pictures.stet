@@ -6,7 +6,9 @@ import server/private_rows { Private }
 import server/verbs { Verbs }
 import ./access { Viewer }
 import ./album { Findings }
+import ./area
 import ./paging { Paging }
+import ./places { PlaceView }
 import ./quotas
 import ./state { database, year_of, Description, Picture, State }
 import ./timeline { Span }
@@ -17,16 +19,28 @@ pub fn add_routes(edit router: http.Router<Text>) {
   router.read("GET /families/:family/pictures/:picture", show)
 }
 
-pub data PictureView { id: Text, description: Text, years: Span, is_contested: Bool }
+// `places` is none if the picture could be from anywhere.
+pub data PictureView {
+  id: Text,
+  description: Text,
+  years: Span,
+  places: List<PlaceView>?,
+  is_contested: Bool,
+}
+
 pub PictureView is Json { writes_null = true }
 
 // Fails with 404 if the family has no such picture.
 pub fn view(state: State, viewer: Viewer, findings: Findings, id: Str) -> PictureView {
   stored = error.found(state.pictures.get(viewer.key(id)))
+  evidence = findings.evidence(id)
   PictureView {
     id,
     description: viewer.open(stored).description,
-    years: findings.years_of(id),
+    years: evidence.years,
+    places: evidence.places.map(
+      areas => areas.map(each => places.view(state, viewer, area.place_id(each)))
+    ),
     is_contested: findings.is_contested(id),
   }
 }
