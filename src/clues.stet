@@ -8,6 +8,7 @@ import ./access { Viewer }
 import ./album
 import ./clue { Statement }
 import ./paging { Paging }
+import ./places
 import ./quotas
 import ./state { database, Clue, Comment, State }
 
@@ -83,8 +84,8 @@ fn check_subjects(state: State, viewer: Viewer, says: Statement) {
     fail error.not_found("the family has no such person")
   }
 
-  if says is :place(at) and not at.one_of.all(id => state.places.has(viewer.key(id))) {
-    fail error.not_found("the family has no such place")
+  if says is :place(at) {
+    for id in at.one_of { places.check_exists(state, viewer, id) }
   }
 }
 

@@ -102,6 +102,7 @@ fn remove_member(caller: SignedIn<Text>, request: Request, family: Str, member: 
     }
 
     state.seats.remove((family, member))
+    state.lives.remove((family, member))
     tx.withhold_stored_responses(member)
     http.empty(204)
   })

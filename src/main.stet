@@ -14,6 +14,7 @@ import ./access
 import ./accounts
 import ./clues
 import ./families
+import ./lives
 import ./people
 import ./pictures
 import ./places
@@ -32,6 +33,7 @@ fn add_routes(edit router: http.Router<Text>) {
   pictures.add_routes(edit router)
   people.add_routes(edit router)
   places.add_routes(edit router)
+  lives.add_routes(edit router)
   clues.add_routes(edit router)
   router.health("/healthz", () => true)
 }

@@ -369,6 +369,43 @@ test "a clue that's disputed for its place doesn't pass on its years" with scena
   })
 }
 
+data LifeBody is json.Json { born: Int? = none, stays: List<StayBody> }
+data StayBody { place: Text, from: Int, to: Int? }
+
+fn TestFamily.put_life(
+  self,
+  client: TestClient,
+  stays: [(Str, Int, Int?)],
+  born_in: Int? = none,
+) -> Reply {
+  life = LifeBody {
+    born: born_in,
+    stays: stays.map(((place, from, to)) => StayBody { place, from, to }),
+  }
+
+  client.put("{@path}/life", json.encode(life))
+}
+
+test "a member records their own life, which leaves when they do" with scenarios {
+  with_server(() => {
+    family = start_family("rita")
+    ((ann, ann_id), cork) = (family.add_relative("ann"), family.add_place("Cork"))
+    expect family.put_life(ann, [(cork, 1950, 1960), (cork, 1990, none)], 1950).status() == 200
+    expect family.put_life(ann, [(cork, 1960, 1950)]).status() == 400
+    expect family.put_life(ann, [(cork, 1949, 1960)], 1950).status() == 400
+    expect family.put_life(ann, [(cork, 2028, none)]).status() == 400
+    expect family.put_life(ann, [], 2028).status() == 400
+    expect family.put_life(ann, [("nowhere", 1950, 1960)]).status() == 404
+    expect ann.get("{family.path}/life").int_at("stays.1.from") == 1990
+    expect family.restorer.get("{family.path}/life").int_at("stays.size") == 0
+
+    expect family.restorer.delete("{family.path}/members/{ann_id}").status() == 204
+    _ = family.restorer.post("{family.path}/invitations", named("ann"))
+    _ = ann.post("{family.path}/acceptance", "")
+    expect ann.get("{family.path}/life").int_at("stays.size") == 0
+  })
+}
+
 // One family, for the next two tests, which find every route by themselves.
 fn set_up_customer(name: Str) -> Customer {
   family = start_family(name)
@@ -389,6 +426,10 @@ fn set_up_customer(name: Str) -> Customer {
   }
 
   _ = family.say(relative, kind("remark", pony).finish(), "{name} remembers")
+  for member in [family.restorer, relative] {
+    _ = family.put_life(member, [(farm, 1940, 1990)], 1940)
+  }
+
   spare = log_in(name)
   Customer {
     people: [family.restorer, relative],
@@ -413,5 +454,6 @@ test "each route keeps families apart" with scenarios {
 }
 
 test "no sequence of requests breaks a rule" (seed: request_search.Seed) with scenarios {
+  set_time_limit(5m)
   request_search.run(with_server, seed, set_up_customer)
 }

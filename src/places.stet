@@ -24,6 +24,8 @@ pub fn view(state: State, viewer: Viewer, id: Str) -> PlaceView {
   PlaceView { id, name: find(state, viewer, id).full_name }
 }
 
+pub fn check_exists(state: State, viewer: Viewer, id: Str) { _ = find(state, viewer, id) }
+
 pub fn area_of(state: State, viewer: Viewer, id: Str) -> Area {
   area.of(id, find(state, viewer, id).around)
 }

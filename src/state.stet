@@ -47,6 +47,15 @@ pub PlaceIndexes is store.Indexes<(Text, Text), Private<Place>> {
   }
 }
 
+// `to` is none if they still live there. Stays may overlap, and be in any order.
+pub data Stay { place: Text, from: Year, to: Year? = none }
+  where from <= (to else from), "can't end before it begins"
+
+pub type Stays = List<Stay> where it.size <= 100, "can have at most 100 stays"
+
+// When and where a member has lived.
+pub data Life is Json { born: Year? = none, stays: Stays }
+
 // `comment` is the author's own words, which are shown but never interpreted.
 pub data Clue {
   author: Text,
@@ -64,6 +73,7 @@ pub fn year_of(moment: Moment) -> Year {
 pub type State {
   pub families: store.Table<Text, Private<Family>> = store.Table(),
   pub seats: store.Table<(Text, Text), Private<Seat>, store.InMemory, SeatIndexes> = store.Table(),
+  pub lives: store.Table<(Text, Text), Private<Life>> = store.Table(),
   pub pictures: store.Table<(Text, Text), Private<Picture>> = store.Table(),
   pub people: store.Table<(Text, Text), Private<Person>> = store.Table(),
   pub places: store.Table<(Text, Text), Private<Place>, store.InMemory, PlaceIndexes> =
@@ -88,7 +98,7 @@ pub State is saved_state.Stored {
 
   fn rules(before: State, after: State, edit tx: Tx) {
     // A new table won't compile until it's listed here.
-    State { families, seats, pictures, people, places, clues } = after
+    State { families, seats, lives, pictures, people, places, clues } = after
 
     tx.guard_rule("a family is never replaced", families.all_old_rows(before.families, _ => false))
 
@@ -106,6 +116,16 @@ pub State is saved_state.Stored {
     })
 
     tx.guard_rule("a relative joins by accepting the restorer's invitation", by_right)
+
+    lives_are_own = lives.all_changes(before.lives, ((family, member), _, new_row) => {
+      is_member = after.belongs(private_rows.read_as(family), member)
+      if is_member { member == tx.user_id } else { new_row is none }
+    })
+
+    tx.guard_rule("a member records only their own life", lives_are_own)
+    lives_leave =
+      seats.all_changes(before.seats, (key, _, _) => seats.has(key) or not lives.has(key))
+    tx.guard_rule("a member's life isn't kept once they've left", lives_leave)
 
     // Clues name pictures, people and places, and were weighed against them as they are.
     pictures_stay = pictures.all_changes(before.pictures, ((family, _), old_row, _) => {

@@ -18,6 +18,10 @@ fn add_clue(edit state: State, id: Str, author: Str, standing: Standing) {
   state.clues.put(("byrne", id), Private("byrne", row))
 }
 
+fn add_life(edit state: State, member: Str) {
+  state.lives.put(("byrne", member), Private("byrne", Life { stays: [] }))
+}
+
 // Rita restores the Byrnes' pictures. Ann and Cal are relatives, and Ivy has been invited.
 fn byrnes() -> State {
   var state = State {}
@@ -34,6 +38,7 @@ fn byrnes() -> State {
     around: "",
   }))
 
+  add_life(edit state, "cal")
   state
 }
 
@@ -89,4 +94,19 @@ test "members add places, and nobody changes them" {
   expect is_allowed("ann", state => state.places.insert(("byrne", "cork"), cork))
   expect not is_allowed("ivy", state => state.places.insert(("byrne", "cork"), cork))
   expect not is_allowed("rita", state => state.places.put(("byrne", "ireland"), cork))
+}
+
+test "a member records only their own life" {
+  expect is_allowed("ann", state => add_life(edit state, "ann"))
+  expect not is_allowed("rita", state => add_life(edit state, "ann"))
+  expect not is_allowed("ivy", state => add_life(edit state, "ivy"))
+  expect not is_allowed("rita", state => state.lives.remove(("byrne", "cal")))
+}
+
+test "a member's life isn't kept once they've left" {
+  expect not is_allowed("rita", state => state.seats.remove(("byrne", "cal")))
+  expect is_allowed("rita", state => {
+    state.seats.remove(("byrne", "cal"))
+    state.lives.remove(("byrne", "cal"))
+  })
 }
