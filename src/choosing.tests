@@ -1,0 +1,76 @@
+fn lived(area: Str, earliest: Int, latest: Int) -> Residence {
+  Residence { area, years: Span { earliest, latest } }
+}
+
+fn known(earliest: Int, latest: Int, take places: List<Area>?) -> Evidence {
+  Evidence { years: Span { earliest, latest }, places }
+}
+
+fn fresh(picture: Str, take evidence: Evidence) -> Candidate {
+  Candidate { picture, evidence, is_contested: false, has_commented: false, unrecognized: [] }
+}
+
+fn chosen(candidates: [Candidate]) -> List<Text> {
+  choose(candidates, [lived("ie/cork/", 1950, 1959)]).map(ask => ask.candidate.picture)
+}
+
+test "the pictures that best fit a life come first" {
+  expect chosen([
+    fresh("undated", known(1826, 2027, none)),
+    fresh("too late", known(1960, 1970, ["ie/cork/"])),
+    fresh("elsewhere", known(1950, 1955, ["ie/dublin/"])),
+    fresh("anywhere", known(1950, 1955, none)),
+    fresh("half the years", known(1955, 1964, ["ie/"])),
+    fresh("next door", known(1951, 1952, ["ie/cork/quay/"])),
+  ]) == ["next door", "half the years", "anywhere", "undated"]
+}
+
+test "five are chosen, and a tie goes to the earlier picture" {
+  candidates =
+    List.filled_by(7, i => fresh("{i}", known(1950, if i == 6 { 1951 } else { 1970 }, none)))
+  expect chosen(candidates) == ["6", "0", "1", "2", "3"]
+}
+
+test "someone who has recorded no stays isn't asked" {
+  expect choose([fresh("a", known(1826, 2027, none))], []).is_empty()
+}
+
+test "a picture that wasn't recognized comes back only with evidence that's new to them" {
+  (wide, narrow) = (known(1950, 1959, none), known(1950, 1955, none))
+  expect chosen([Candidate { ..fresh("a", narrow), unrecognized: [wide] }]) == ["a"]
+  expect chosen([Candidate { ..fresh("a", wide), unrecognized: [wide, narrow] }]) == []
+}
+
+test "a picture isn't shown once they've commented, or it's settled beyond dispute" {
+  expect chosen([Candidate { ..fresh("a", known(1950, 1959, none)), has_commented: true }]) == []
+  settled = fresh("a", known(1955, 1955, ["ie/cork/"]))
+  expect chosen([settled]) == []
+  expect chosen([Candidate { ..settled, is_contested: true }]) == ["a"]
+  expect chosen([fresh("a", known(1955, 1955, none))]) == ["a"]
+}
+
+type SmallYear = Int where 0 <= it < 8
+
+test "a likelihood is the share of years and places, counted one by one" (
+  stays: List<(Bool, SmallYear, SmallYear)>,
+  first: SmallYear,
+  second: SmallYear,
+) {
+  residences = stays.map(
+    ((in_cork, a, b)) => lived(if in_cork { "ie/cork/" } else { "us/" }, min(a, b), max(a, b))
+  )
+  evidence = known(min(first, second), max(first, second), ["fr/", "ie/", "us/boston/"])
+  var seen = 0, cases = 0
+  for year in evidence.years.earliest..=evidence.years.latest {
+    cases += 3
+    for in_cork in [true, false] {
+      if stays.any(((where_, a, b)) => where_ == in_cork and min(a, b) <= year <= max(a, b)) {
+        seen += 1
+      }
+    }
+  }
+
+  ask = consider(fresh("a", evidence), residences)
+  expect (ask is none) == (seen == 0)
+  expect (ask?.likelihood else 0) == (seen * 1_000_000).ceil_div(cases)
+}
