@@ -12,6 +12,7 @@ import server/private_rows
 import server/saved_state
 import ./access
 import ./accounts
+import ./asks
 import ./clues
 import ./families
 import ./lives
@@ -35,6 +36,7 @@ fn add_routes(edit router: http.Router<Text>) {
   places.add_routes(edit router)
   lives.add_routes(edit router)
   clues.add_routes(edit router)
+  asks.add_routes(edit router)
   router.health("/healthz", () => true)
 }
 

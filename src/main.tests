@@ -406,12 +406,56 @@ test "a member records their own life, which leaves when they do" with scenarios
   })
 }
 
+// The ids of the pictures that are before this relative.
+fn TestFamily.asks(self, client: TestClient) -> List<Text> {
+  reply = client.get("{@path}/asks")
+  List.filled_by(reply.int_at("asks.size"), i => reply.text_at("asks.{i}.picture.id"))
+}
+
+test "a clue on one picture changes who is asked about another" with scenarios {
+  with_server(() => {
+    family = start_family("rita")
+    (rita, ann, bob) = (family.restorer, family.add_relative("ann").0, family.add_relative("bob").0)
+    ireland = family.add_place("Ireland")
+    (cork, boston) = (family.add_place("Cork", ireland), family.add_place("Boston"))
+    (dog, cake, toast) =
+      (family.add_picture("A dog"), family.add_picture("A cake"), family.add_picture("A toast"))
+    _ = family.say(rita, same_occasion(cake, toast))
+    expect family.asks(ann) == []
+
+    _ = family.put_life(ann, [(cork, 1940, 1980)])
+    _ = family.put_life(bob, [(cork, 1975, 1980), (boston, 1980, none)])
+    for relative in [ann, bob] { expect family.asks(relative) == [dog, cake, toast] }
+
+    _ = family.say(rita, taken(cake, 1960, 1965))
+    expect family.asks(ann) == [cake, toast, dog] and family.asks(bob) == [dog]
+
+    _ = family.say(rita, taken_in(dog, [boston]))
+    _ = family.say(ann, taken_in(cake, [ireland]))
+    expect family.asks(ann) == [toast] and family.asks(bob) == [dog]
+    expect ann.get("{family.path}/asks").json_at("asks.0.likelihood") == "1"
+  })
+}
+
+test "nobody is asked about the years of their infancy" with scenarios {
+  with_server(() => {
+    family = start_family("rita")
+    (ann, cork) = (family.add_relative("ann").0, family.add_place("Cork"))
+    (pram, pony) = (family.add_picture("A pram"), family.add_picture("A pony"))
+    _ = family.say(family.restorer, taken(pram, 1950, 1953))
+    _ = family.say(family.restorer, taken(pony, 1950, 1954))
+    _ = family.put_life(ann, [(cork, 1950, 1951), (cork, 1952, 1970)], 1950)
+    expect family.asks(ann) == [pony]
+  })
+}
+
 // One family, for the next two tests, which find every route by themselves.
 fn set_up_customer(name: Str) -> Customer {
   family = start_family(name)
   (relative, _) = family.add_relative("{name}-cousin")
   (leaver, leaver_id) = family.add_relative("{name}-leaver")
   (pony, porch) = (family.add_picture("{name} on a pony"), family.add_picture("{name}'s porch"))
+  _ = family.add_picture("{name}'s dog")
   aunt = family.add_person("{name}'s aunt")
   farm = family.add_place("{name}'s farm", family.add_place("{name}'s county"))
   for statement in [

@@ -65,6 +65,16 @@ pub data Clue {
   standing: Standing,
 }
 
+// `commenter` is a family, an author and a picture that the clue names.
+pub data ClueIndexes { commenter: store.Index<(Text, Text, Text)> }
+
+pub ClueIndexes is store.Indexes<(Text, Text), Private<Clue>> {
+  fn add_keys(edit self, key: (Text, Text), stored: Private<Clue>) {
+    clue = stored.read_for_index(@commenter)
+    for picture in clue.says.pictures() { @commenter.add((key.0, clue.author, picture)) }
+  }
+}
+
 pub fn year_of(moment: Moment) -> Year {
   Year.of(time.date(moment).year) else panic("the clock is set before 1700")
 }
@@ -78,7 +88,7 @@ pub type State {
   pub people: store.Table<(Text, Text), Private<Person>> = store.Table(),
   pub places: store.Table<(Text, Text), Private<Place>, store.InMemory, PlaceIndexes> =
     store.Table(),
-  pub clues: store.Table<(Text, Text), Private<Clue>> = store.Table(),
+  pub clues: store.Table<(Text, Text), Private<Clue>, store.InMemory, ClueIndexes> = store.Table(),
 }
 
 pub State is store.Tables

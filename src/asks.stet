@@ -1,0 +1,78 @@
+// The routes that put pictures before relatives.
+import json { Json }
+import server/http { Request, SignedIn }
+import server/verbs { Verbs }
+import ./access { Viewer }
+import ./album { Findings }
+import ./choosing { Ask, Candidate, Residence }
+import ./clue { last_year }
+import ./lives
+import ./pictures { PictureView }
+import ./places
+import ./state { database, State }
+import ./timeline { Span }
+
+pub fn add_routes(edit router: http.Router<Text>) {
+  router.read("GET /families/:family/asks", list_own)
+}
+
+// Nobody is expected to remember the years before the one in which they reach this age.
+const age_of_first_memories = 4
+
+fn residences(state: State, viewer: Viewer, member: Str) -> List<Residence> {
+  life = lives.life_of(state, viewer, member)
+  life.stays.filter_map(stay => {
+    earliest: Int = if life.born is some(born) {
+      max(stay.from, born + age_of_first_memories)
+    } else {
+      stay.from
+    }
+
+    latest = stay.to else last_year
+    if earliest > latest { return none }
+    Residence { area: places.area_of(state, viewer, stay.place), years: Span { earliest, latest } }
+  })
+}
+
+fn candidate(
+  state: State,
+  viewer: Viewer,
+  findings: Findings,
+  member: Str,
+  picture: Str,
+) -> Candidate {
+  Candidate {
+    picture,
+    evidence: findings.evidence(picture),
+    is_contested: findings.is_contested(picture),
+    has_commented: state.clues.count_by(it => it.commenter, (viewer.family(), member, picture)) > 0,
+    unrecognized: [],
+  }
+}
+
+fn asks_for(state: State, viewer: Viewer, findings: Findings, member: Str) -> List<Ask> {
+  candidates = state.pictures.all()
+    .under(viewer.family())
+    .map(row => candidate(state, viewer, findings, member, row.key().1))
+  choosing.choose(candidates, residences(state, viewer, member))
+}
+
+fn share(ask: Ask) -> F64 { F64(ask.likelihood) / F64(choosing.certain) }
+
+data AskView is Json { picture: PictureView, likelihood: F64 }
+data AskList is Json { asks: List<AskView> }
+
+fn list_own(caller: SignedIn<Text>, request: Request, family: Str) -> AskList {
+  database.read(request, state => {
+    viewer = access.viewer_for(state, caller, family)
+    findings = album.load(state, viewer).findings()
+    asks = asks_for(state, viewer, findings, viewer.id).map(ask => {
+      AskView {
+        picture: pictures.view(state, viewer, findings, ask.candidate.picture),
+        likelihood: share(ask),
+      }
+    })
+
+    AskList { asks }
+  })
+}
