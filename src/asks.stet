@@ -1,19 +1,24 @@
 // The routes that put pictures before relatives.
+import error
 import json { Json }
-import server/http { Request, SignedIn }
+import server/http { Request, Response, SignedIn }
+import server/private_rows { Private }
 import server/verbs { Verbs }
 import ./access { Viewer }
 import ./album { Findings }
 import ./choosing { Ask, Candidate, Residence }
 import ./clue { last_year }
+import ./evidence { Evidence }
 import ./lives
 import ./pictures { PictureView }
 import ./places
+import ./quotas
 import ./state { database, State }
 import ./timeline { Span }
 
 pub fn add_routes(edit router: http.Router<Text>) {
   router.read("GET /families/:family/asks", list_own)
+  router.write("POST /families/:family/pictures/:picture/unrecognized", pass)
 }
 
 // Nobody is expected to remember the years before the one in which they reach this age.
@@ -34,6 +39,10 @@ fn residences(state: State, viewer: Viewer, member: Str) -> List<Residence> {
   })
 }
 
+fn passes(state: State, viewer: Viewer, member: Str, picture: Str) -> List<Evidence> {
+  state.passes.all().under((viewer.family(), member, picture)).map(row => viewer.open(row.value()))
+}
+
 fn candidate(
   state: State,
   viewer: Viewer,
@@ -46,7 +55,7 @@ fn candidate(
     evidence: findings.evidence(picture),
     is_contested: findings.is_contested(picture),
     has_commented: state.clues.count_by(it => it.commenter, (viewer.family(), member, picture)) > 0,
-    unrecognized: [],
+    unrecognized: passes(state, viewer, member, picture),
   }
 }
 
@@ -74,5 +83,21 @@ fn list_own(caller: SignedIn<Text>, request: Request, family: Str) -> AskList {
     })
 
     AskList { asks }
+  })
+}
+
+// Records that the caller doesn't recognize the picture, as its evidence now stands.
+fn pass(caller: SignedIn<Text>, request: Request, family: Str, picture: Str) -> Response {
+  database.write(request, caller, (state, tx) => {
+    viewer = access.viewer_for(state, caller, family)
+    if not state.pictures.has(viewer.key(picture)) { fail error.not_found() }
+    evidence = album.load(state, viewer).findings().evidence(picture)
+    if not passes(state, viewer, viewer.id, picture).has(evidence) {
+      count = state.passes.count_under((family, viewer.id))
+      quotas.check_room(count, quotas.passes_per_member, "unrecognized pictures for one member")
+      state.passes.insert((family, viewer.id, picture, tx.new_id()), Private(family, evidence))
+    }
+
+    http.empty(204)
   })
 }

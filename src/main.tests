@@ -3,7 +3,7 @@ import json
 import tasks
 import server/access_test { Customer }
 import server/request_search
-import server/scenarios { Reply, TestClient, anonymous, as_user }
+import server/scenarios { Reply, TestClient, anonymous, as_user, day, kill, start, wait }
 
 fn with_server(scenario: fn()) { scenarios.run(main, scenario) }
 
@@ -446,6 +446,74 @@ test "nobody is asked about the years of their infancy" with scenarios {
     _ = family.say(family.restorer, taken(pony, 1950, 1954))
     _ = family.put_life(ann, [(cork, 1950, 1951), (cork, 1952, 1970)], 1950)
     expect family.asks(ann) == [pony]
+  })
+}
+
+fn TestFamily.pass(self, client: TestClient, picture: Str) {
+  expect client.post("{@path}/pictures/{picture}/unrecognized", "").status() == 204
+}
+
+test "a picture that wasn't recognized stays away until its evidence changes" with scenarios {
+  with_server(() => {
+    family = start_family("rita")
+    (rita, ann, bob) = (family.restorer, family.add_relative("ann").0, family.add_relative("bob").0)
+    (cork, porch, pony) =
+      (family.add_place("Cork"), family.add_picture("A porch"), family.add_picture("A pony"))
+    for relative in [ann, bob] { _ = family.put_life(relative, [(cork, 1940, none)]) }
+    _ = family.say(rita, taken(porch, 1950, 1970))
+    for picture in [porch, pony] { family.pass(ann, picture) }
+    expect family.asks(ann) == [] and family.asks(bob) == [porch, pony]
+
+    // None of these changes what's known of the porch.
+    _ = family.say(bob, kind("remark", porch).finish(), "I love this one")
+    _ = family.say(bob, taken(porch, 1940, 1980))
+    _ = family.say(bob, taken(porch, 1990, 1991))
+    _ = family.put_life(ann, [(cork, 1930, none)])
+    kill()
+    start([])
+    expect family.asks(ann) == []
+
+    _ = family.say(rita, precedes(porch, pony))
+    expect family.asks(ann) == [pony]
+    family.pass(ann, pony)
+
+    // This one reaches the porch only through the pony.
+    id = family.say(rita, taken(pony, 1950, 1960)).text_at("clue.id")
+    expect family.asks(ann) == [porch, pony]
+    family.pass(ann, porch)
+
+    // The evidence goes back to what she has already seen.
+    _ = rita.delete("{family.path}/clues/{id}")
+    expect family.asks(ann) == []
+
+    _ = family.say(rita, taken_in(porch, [cork]))
+    expect family.asks(ann) == [porch]
+    expect ann.post("{family.path}/pictures/nothing/unrecognized", "").status() == 404
+  })
+}
+
+test "a new year isn't new evidence" with scenarios {
+  with_server(() => {
+    family = start_family("rita")
+    (ann, pony) = (family.add_relative("ann").0, family.add_picture("A pony"))
+    _ = family.put_life(ann, [(family.add_place("Cork"), 1940, none)])
+    family.pass(ann, pony)
+    kill()
+    wait(day * 400)
+    start([])
+    expect family.asks(log_in("ann")) == []
+  })
+}
+
+test "passing on one picture makes room for the next" with scenarios {
+  with_server(() => {
+    family = start_family("rita")
+    ann = family.add_relative("ann").0
+    pictures = List.filled_by(7, i => family.add_picture("Picture {i}"))
+    _ = family.put_life(ann, [(family.add_place("Cork"), 1940, none)])
+    expect family.asks(ann) == pictures[..5]
+    family.pass(ann, pictures[0])
+    expect family.asks(ann) == pictures[1..6]
   })
 }
 

@@ -9,6 +9,7 @@ pub const places = 2_000
 pub const place_depth = 6
 pub const clues = 20_000
 pub const disputed_clues = 200
+pub const passes_per_member = 50_000
 
 // Refuses to add one more to `count` things if that would pass `limit`.
 pub fn check_room(count: Int, limit: Int, things: Literal) {

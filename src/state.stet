@@ -6,6 +6,7 @@ import server/private_rows { Private, Reader }
 import server/saved_state { Tx }
 import server/store
 import ./clue { Standing, Statement, Year }
+import ./evidence { Evidence }
 
 pub type Name = Text
   where it.char_count() <= 200 and not it.is_blank(), "must have 1 to 200 characters"
@@ -89,6 +90,10 @@ pub type State {
   pub places: store.Table<(Text, Text), Private<Place>, store.InMemory, PlaceIndexes> =
     store.Table(),
   pub clues: store.Table<(Text, Text), Private<Clue>, store.InMemory, ClueIndexes> = store.Table(),
+
+  // The evidence that a picture had each time a member didn't recognize it, by family, member,
+  // picture and an id.
+  pub passes: store.Table<(Text, Text, Text, Text), Private<Evidence>> = store.Table(),
 }
 
 pub State is store.Tables
@@ -108,7 +113,7 @@ pub State is saved_state.Stored {
 
   fn rules(before: State, after: State, edit tx: Tx) {
     // A new table won't compile until it's listed here.
-    State { families, seats, lives, pictures, people, places, clues } = after
+    State { families, seats, lives, pictures, people, places, clues, passes } = after
 
     tx.guard_rule("a family is never replaced", families.all_old_rows(before.families, _ => false))
 
@@ -169,5 +174,16 @@ pub State is saved_state.Stored {
     })
 
     tx.guard_rule("a clue is its author's, and nobody rewrites it", clues_are_own)
+
+    passes_stay = passes.all_changes(before.passes, ((family, member, _, _), old_row, _) => {
+      old_row is none
+        and member == tx.user_id
+        and before.belongs(private_rows.read_as(family), member)
+    })
+
+    tx.guard_rule(
+      "a member passes on a picture for themselves, and that's never forgotten",
+      passes_stay,
+    )
   }
 }

@@ -1,4 +1,5 @@
 // These tests break each rule in `State.rules` on purpose, which the routes never do.
+import ./timeline
 
 fn seat(edit state: State, member: Str, role: Role) {
   state.seats.put(("byrne", member), Private("byrne", Seat { name: member, role }))
@@ -22,6 +23,11 @@ fn add_life(edit state: State, member: Str) {
   state.lives.put(("byrne", member), Private("byrne", Life { stays: [] }))
 }
 
+fn add_pass(edit state: State, member: Str) {
+  seen = Evidence { years: timeline.Span { earliest: 1826, latest: 2027 }, places: none }
+  state.passes.put(("byrne", member, "pony", "1"), Private("byrne", seen))
+}
+
 // Rita restores the Byrnes' pictures. Ann and Cal are relatives, and Ivy has been invited.
 fn byrnes() -> State {
   var state = State {}
@@ -39,6 +45,7 @@ fn byrnes() -> State {
   }))
 
   add_life(edit state, "cal")
+  add_pass(edit state, "cal")
   state
 }
 
@@ -109,4 +116,11 @@ test "a member's life isn't kept once they've left" {
     state.seats.remove(("byrne", "cal"))
     state.lives.remove(("byrne", "cal"))
   })
+}
+
+test "a member passes on a picture for themselves, and that's never forgotten" {
+  expect is_allowed("ann", state => add_pass(edit state, "ann"))
+  expect not is_allowed("rita", state => add_pass(edit state, "ann"))
+  expect not is_allowed("ivy", state => add_pass(edit state, "ivy"))
+  expect not is_allowed("cal", state => state.passes.remove(("byrne", "cal", "pony", "1")))
 }
