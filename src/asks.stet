@@ -19,6 +19,7 @@ import ./timeline { Span }
 pub fn add_routes(edit router: http.Router<Text>) {
   router.read("GET /families/:family/asks", list_own)
   router.write("POST /families/:family/pictures/:picture/unrecognized", pass)
+  router.read("GET /families/:family/pictures/:picture/relatives", list_relatives)
 }
 
 // Nobody is expected to remember the years before the one in which they reach this age.
@@ -99,5 +100,47 @@ fn pass(caller: SignedIn<Text>, request: Request, family: Str, picture: Str) -> 
     }
 
     http.empty(204)
+  })
+}
+
+const relatives_shown = 10
+
+// `is_asked` is false if the picture is still waiting behind others that suit them better.
+data RelativeView is Json { id: Text, name: Text, likelihood: F64, is_asked: Bool }
+data RelativeList is Json { relatives: List<RelativeView> }
+
+// Who might remember this picture, likeliest first, of those who have yet to answer.
+fn list_relatives(
+  caller: SignedIn<Text>,
+  request: Request,
+  family: Str,
+  picture: Str,
+) -> RelativeList {
+  database.read(request, state => {
+    viewer = access.viewer_for(state, caller, family)
+    if not state.pictures.has(viewer.key(picture)) { fail error.not_found() }
+    findings = album.load(state, viewer).findings()
+    var hopefuls = state.seats.all().under(family).filter_map(row => {
+      (_, id) = row.key()
+      ask = try choosing.consider(
+        candidate(state, viewer, findings, id, picture),
+        residences(state, viewer, id),
+      )
+      RelativeView {
+        id,
+        name: viewer.open(row.value()).name,
+        likelihood: share(ask),
+        is_asked: false,
+      }
+    })
+
+    hopefuls.sort_by(relative => -relative.likelihood)
+    hopefuls.truncate(relatives_shown)
+    for edit relative in hopefuls {
+      relative.is_asked =
+        asks_for(state, viewer, findings, relative.id).any(ask => ask.candidate.picture == picture)
+    }
+
+    RelativeList { relatives: hopefuls }
   })
 }

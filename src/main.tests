@@ -517,6 +517,38 @@ test "passing on one picture makes room for the next" with scenarios {
   })
 }
 
+test "a picture lists who might remember it, and who is being asked" with scenarios {
+  with_server(() => {
+    family = start_family("rita")
+    (rita, cork, pony) = (family.restorer, family.add_place("Cork"), family.add_picture("A pony"))
+    (ann, bob, cal) =
+      (family.add_relative("ann").0, family.add_relative("bob").0, family.add_relative("cal").0)
+    for (relative, from) in [(ann, 1955), (bob, 1940), (cal, 1960)] {
+      _ = family.put_life(relative, [(cork, from, none)])
+    }
+
+    _ = family.say(rita, taken(pony, 1950, 1959))
+    _ = family.say(rita, taken_in(pony, [cork]))
+
+    // Ann is certain to have been there for each of these, so they come first for her.
+    for i in 0..5 {
+      later = family.add_picture("Picture {i}")
+      _ = family.say(rita, taken(later, 1970, 1975))
+      _ = family.say(rita, taken_in(later, [cork]))
+    }
+
+    path = "{family.path}/pictures/{pony}/relatives"
+    shown = rita.get(path)
+    expect shown.int_at("relatives.size") == 2
+    expect shown.text_at("relatives.0.name") == "bob"
+      and shown.json_at("relatives.0.is_asked") == "true"
+    expect shown.json_at("relatives.1.likelihood") == "0.5"
+      and shown.json_at("relatives.1.is_asked") == "false"
+    family.pass(bob, pony)
+    expect rita.get(path).text_at("relatives.0.name") == "ann"
+  })
+}
+
 // One family, for the next two tests, which find every route by themselves.
 fn set_up_customer(name: Str) -> Customer {
   family = start_family(name)
