@@ -4,6 +4,7 @@ import tasks
 import server/access_test { Customer }
 import server/request_search
 import server/scenarios { Reply, TestClient, anonymous, as_user, day, kill, start, wait }
+import ./model { Fact, Model, PictureNumber }
 
 fn with_server(scenario: fn()) { scenarios.run(main, scenario) }
 
@@ -195,6 +196,7 @@ test "a clue has to be possible, and about the family's own pictures and people"
       (born(pony, 1950), 404),
       (precedes(pony, other.add_picture("A dog")), 404),
       (looks(pony, other.add_person("Joe"), 6), 404),
+      (taken_in(pony, [other.add_place("Cork")]), 404),
     )
 
     expect family.say(family.restorer, refusal.0).status() == refusal.1
@@ -547,6 +549,151 @@ test "a picture lists who might remember it, and who is being asked" with scenar
     family.pass(bob, pony)
     expect rita.get(path).text_at("relatives.0.name") == "ann"
   })
+}
+
+// The family that model.tests describes.
+data SmallFamily {
+  family: TestFamily,
+  ann: TestClient,
+  pictures: List<Text>,
+  child: Text,
+  places: List<Text>,
+}
+
+fn small_family() -> SmallFamily {
+  family = start_family("rita")
+  (ann, ireland) = (family.add_relative("ann").0, family.add_place("Ireland"))
+  places = [
+    ireland,
+    family.add_place("Cork", ireland),
+    family.add_place("Dublin", ireland),
+    family.add_place("France"),
+  ]
+  _ = family.put_life(ann, [(places[1], 1952, 1953)])
+  pictures = List.filled_by(3, i => family.add_picture("Picture {i}"))
+  SmallFamily { family, ann, pictures, child: family.add_person("Rose"), places }
+}
+
+fn SmallFamily.say(self, fact: Fact) -> Reply {
+  @family.say(@family.restorer, match fact {
+    :taken(picture, a, b) => taken(@pictures[picture], min(a, b), max(a, b))
+    :born(a, b) => json.object()
+      .put("kind", "born")
+      .put("person", @child)
+      .put("from", min(a, b))
+      .put("to", max(a, b))
+      .finish()
+    :before(first, second, gap) =>
+      kind("before", @pictures[first]).put("other", @pictures[second]).put("at_least", gap).finish()
+    :same_occasion(first, second) => same_occasion(@pictures[first], @pictures[second])
+    :age(picture, about) => looks(@pictures[picture], @child, about)
+    :place(picture, a, b) => taken_in(@pictures[picture], [@places[Int(a)], @places[Int(b)]])
+  })
+}
+
+// Checks that each disputed clue is shown beside accepted ones that really contradict it, and
+// returns the pictures that they name.
+fn SmallFamily.check_contradictions(self, expected: Model) -> Set<PictureNumber> {
+  shown = @ann.get("{@family.path}/contradictions?limit=100")
+  disputed = expected.entries.filter(entry => not entry.is_accepted)
+  expect shown.int_at("contradictions.size") == disputed.size
+  var contested = Set<PictureNumber>()
+  for i, entry in disputed {
+    expect shown.text_at("contradictions.{i}.disputed.id") == entry.id
+    var facts: List<Fact> = [entry.fact]
+    for j in 0..shown.int_at("contradictions.{i}.contradicts.size") {
+      id = shown.text_at("contradictions.{i}.contradicts.{j}.id")
+      opponent = expected.entries.first_where(other => other.id == id) else panic("no such clue")
+      expect opponent.is_accepted
+      facts.push(opponent.fact)
+    }
+
+    expect not model.can_all_be_true(facts)
+    for fact in facts { contested.extend(fact.pictures()) }
+  }
+
+  contested
+}
+
+fn SmallFamily.check(self, expected: Model) {
+  (contested, asks) = (@check_contradictions(expected), @family.asks(@ann))
+  for picture, possible in model.possibilities(expected.accepted()) {
+    shown = @ann.get("{@family.path}/pictures/{@pictures[picture]}")
+    (earliest, latest) = (shown.int_at("years.earliest"), shown.int_at("years.latest"))
+    expect possible.years == Set.of(List.filled_by(latest - earliest + 1, i => earliest + i))
+
+    places = model.Place.all.filter(place => shown.json_at("places").contains(@places[Int(place)]))
+    spots = model.Spot.all.filter(
+      spot => places.is_empty() or places.any(place => model.contains(place, spot))
+    )
+    expect possible.spots == Set.of(spots)
+
+    is_open = earliest < latest or places.size != 1 or contested.has(picture)
+    expect asks.has(@pictures[picture]) == (is_open and expected.could_ask_ann(picture, possible))
+  }
+}
+
+type Step = say(Fact) | withdraw(u8) | pass(PictureNumber)
+
+test "the service agrees with a model that tries every year and place" (steps: List<Step>)
+    with scenarios {
+  set_time_limit(5m)
+  with_server(() => {
+    small = small_family()
+    var expected = Model {}
+
+    // These keep the world small, so they're never withdrawn.
+    bounds: [Fact; 4] = [
+      :taken(0, 1950, 1954),
+      :taken(1, 1950, 1954),
+      :taken(2, 1950, 1954),
+      :born(1946, 1950),
+    ]
+    for fact in bounds { expected.add(small.say(fact).text_at("clue.id"), fact) }
+
+    for step in steps.first_items(40) {
+      match step {
+        :say(fact) if fact.pictures() is [first, second] and first == second =>
+          expect small.say(fact).status() == 400
+        :say(fact) => expected.add(small.say(fact).text_at("clue.id"), fact)
+        :withdraw(choice) => if expected.entries.size > bounds.size {
+          id = copy expected.entries[
+            bounds.size + choice % (expected.entries.size - bounds.size)
+          ].id
+          expect small.family.restorer.delete("{small.family.path}/clues/{id}").status() == 204
+          expected.withdraw(id)
+        }
+        :pass(picture) => {
+          small.family.pass(small.ann, small.pictures[picture])
+          expected.pass(picture)
+        }
+      }
+
+      small.check(expected)
+    }
+  })
+}
+
+// This runs many times, each with a crash, a power loss or a bad disk at another moment.
+test "whatever fails, an acknowledged clue is kept and a retry doesn't add it twice"
+    with scenarios {
+  with_server(() => {
+    family = start_family("rita")
+    pony = family.add_picture("A pony")
+    replies = simulate(() => tasks.map_index(2, i => family.date_once(pony, 1950 + i)))
+    saved = family.restorer.get("{family.path}/clues")
+    for reply in replies {
+      if reply.end is :status(201) { expect saved.contains(reply.text_at("clue.id")) }
+    }
+
+    statuses = tasks.map_index(2, i => family.date_once(pony, 1950 + i).text_at("clue.status"))
+    expect statuses.sorted() == ["accepted", "disputed"]
+    expect family.restorer.get("{family.path}/clues").int_at("clues.size") == 2
+  })
+}
+
+fn TestFamily.date_once(self, picture: Str, year: Int) -> Reply {
+  @say(@restorer.with_header("idempotency-key", "key-{year}"), taken(picture, year, year))
 }
 
 // One family, for the next two tests, which find every route by themselves.
