@@ -1,5 +1,6 @@
 // These tests run the real server on a simulated network, disk and clock.
 import json
+import random
 import tasks
 import server/access_test { Customer }
 import server/request_search
@@ -635,9 +636,7 @@ fn SmallFamily.check(self, expected: Model) {
 
 type Step = say(Fact) | withdraw(u8) | pass(PictureNumber)
 
-test "the service agrees with a model that tries every year and place" (steps: List<Step>)
-    with scenarios {
-  set_time_limit(5m)
+fn compare_with_model(steps: [Step]) {
   with_server(() => {
     small = small_family()
     var expected = Model {}
@@ -651,7 +650,7 @@ test "the service agrees with a model that tries every year and place" (steps: L
     ]
     for fact in bounds { expected.add(small.say(fact).text_at("clue.id"), fact) }
 
-    for step in steps.first_items(40) {
+    for step in steps {
       match step {
         :say(fact) if fact.pictures() is [first, second] and first == second =>
           expect small.say(fact).status() == 400
@@ -672,6 +671,26 @@ test "the service agrees with a model that tries every year and place" (steps: L
       small.check(expected)
     }
   })
+}
+
+test "the service agrees with a model that tries every year and place" (steps: List<Step>)
+    with scenarios {
+  set_time_limit(5m)
+  compare_with_model(steps.first_items(40))
+}
+
+// A generated scene gets only a few short runs, which seldom build a chain of clues. These walks
+// are long, and keep few enough clues standing that a new one often fits.
+test "the service agrees with the model over a long walk" with scenarios {
+  set_time_limit(5m)
+  var rng = random.new(each(1, 2, 3)), steps = List<Step>()
+  for round in 0..150 {
+    steps.push(:say(model.random_fact(edit rng)))
+    if round >= 7 { steps.push(:withdraw(u8(rng.below(256)))) }
+    if rng.below(4) == 0 { steps.push(:pass(rng.below(3))) }
+  }
+
+  compare_with_model(steps)
 }
 
 // This runs many times, each with a crash, a power loss or a bad disk at another moment.

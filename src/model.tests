@@ -2,6 +2,7 @@
 // written from the spec, and uses none of the service's code. main.tests compares the two.
 
 import arrays
+import random
 
 // There are three pictures from 1950 to 1954, and one child who was born from 1946 to 1950.
 pub type PictureNumber = Int where 0 <= it < 3
@@ -29,6 +30,21 @@ pub type Fact =
   | same_occasion(PictureNumber, PictureNumber)
   | age(PictureNumber, Few)
   | place(PictureNumber, Place, Place)
+
+// A fact that names two pictures names two different ones.
+pub fn random_fact(edit rng: random.Rng) -> Fact {
+  picture = rng.below(3)
+  other = (picture + 1 + rng.below(2)) % 3
+  (a, b) = (rng.below(5), rng.below(5))
+  match rng.below(7) {
+    0 => :taken(picture, 1950 + a, 1950 + b)
+    1 => :born(1946 + a, 1946 + b)
+    2 => :before(picture, other, min(a, b))
+    3 => :same_occasion(picture, other)
+    4 => :age(picture, a)
+    else => :place(picture, Place.all[rng.below(4)], Place.all[rng.below(4)])
+  }
+}
 
 pub fn Fact.pictures(self) -> List<PictureNumber> {
   match self {
