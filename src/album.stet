@@ -31,7 +31,7 @@ pub fn load(state: State, viewer: Viewer) -> Album {
   }
 
   for row in state.places.all().under(viewer.family()) {
-    album.whereabouts.add_place(row.key().1, viewer.open(row.value()).around)
+    album.whereabouts.add_place(row.key().1, viewer.open(row.value()).area)
   }
 
   for row in state.clues.all().under(viewer.family()) {

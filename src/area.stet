@@ -1,23 +1,43 @@
 // How places contain one another.
 
-// A place, written as the ids of the places around it and then its own, each followed by a slash.
-// So Cork's begins with Ireland's.
-pub type Area = Text
+pub const most_levels = 6
 
-pub fn of(id: Str, around: Str) -> Area { "{around}{id}/" }
+// Each of a family's places has a number, counting from 1. An Area has the numbers of the places
+// around it and then its own, so Cork's begins with Ireland's. Zeros fill the rest.
+//
+// It's a plain value because every request compares and copies many thousands of them.
+pub data Area { numbers: [u16; most_levels], depth: Int } where 0 <= depth <= most_levels
 
-pub fn place_id(area: Str) -> Str {
-  area.trim_suffix("/").split('/').last() else panic("a split has a part")
+// What a place is in if it's in no other.
+pub const world = Area { numbers: [0; most_levels], depth: 0 }
+
+// The area of a new place inside this one.
+pub fn Area.inner(self, number: u16) -> Area {
+  require @depth < most_levels
+
+  var numbers = @numbers
+  numbers[@depth] = number
+  Area { numbers, depth: @depth + 1 }
 }
 
-pub fn depth(area: Str) -> Int { area.count("/") }
+pub fn Area.number(self) -> u16 {
+  require @depth > 0
 
-// Whether `spot` is one of the areas, or inside one.
-pub fn covers(areas: [Area], spot: Str) -> Bool { areas.any(area => spot.starts_with(area)) }
+  @numbers[@depth - 1]
+}
+
+// Whether `other` is this area, or inside it.
+pub fn Area.contains(self, other: Area) -> Bool {
+  @depth <= other.depth and every level in 0..@depth { @numbers[level] == other.numbers[level] }
+}
+
+pub fn Area.overlaps(self, other: Area) -> Bool { @contains(other) or other.contains(self) }
+
+pub fn covers(areas: [Area], spot: Area) -> Bool { areas.any(area => area.contains(spot)) }
 
 // Returns the ground that both lists cover, as `outermost` writes it.
 pub fn common(first: [Area], second: [Area]) -> List<Area> {
-  claim every spot: Text {
+  claim every spot: Area {
     covers(result, spot) == (covers(first, spot) and covers(second, spot))
   }
 
@@ -26,9 +46,9 @@ pub fn common(first: [Area], second: [Area]) -> List<Area> {
 
 // Sorts the areas, and drops those inside another. The same ground is then always the same list.
 pub fn outermost(areas: [Area]) -> List<Area> {
-  claim every spot: Text { covers(result, spot) == covers(areas, spot) }
+  claim every spot: Area { covers(result, spot) == covers(areas, spot) }
 
-  sorted = areas.sorted()
+  sorted = areas.sorted_by(area => area.numbers)
   var kept = List<Area>()
   for done, area in sorted {
     invariant every earlier in kept { areas.has(earlier) }

@@ -1,15 +1,16 @@
-test "a town is inside its country, and not inside a place whose id begins the same" {
-  (ireland, cork) = (of("ie", ""), of("cork", of("ie", "")))
-  expect covers([ireland], cork) and not covers([cork], ireland)
-  expect not covers([of("i", "")], cork)
-  expect place_id(cork) == "cork" and place_id(ireland) == "ie" and depth(cork) == 2
+import ./atlas { america, cork, dublin, france, ireland, paris }
+
+test "a town is inside its country, and no other" {
+  expect ireland.contains(cork) and not cork.contains(ireland) and not france.contains(cork)
+  expect cork.overlaps(ireland) and not cork.overlaps(dublin)
+  expect cork.number() == 4 and ireland.number() == 1
 }
 
 test "what two lists have in common is the narrower of each pair that overlaps" {
-  expect common(["ie/", "fr/paris/"], ["ie/cork/", "us/", "fr/"]) == ["fr/paris/", "ie/cork/"]
-  expect common(["ie/cork/"], ["ie/dublin/"]) == []
+  expect common([ireland, paris], [cork, america, france]) == [cork, paris]
+  expect common([cork], [dublin]) == []
 }
 
 test "the same ground is written one way" {
-  expect outermost(["ie/cork/", "us/", "ie/", "us/"]) == ["ie/", "us/"]
+  expect outermost([cork, america, ireland, america]) == [ireland, america]
 }

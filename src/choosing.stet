@@ -79,21 +79,14 @@ fn is_settled(evidence: Evidence) -> Bool {
 pub fn could_have_seen(residence: Residence, evidence: Evidence) -> Bool {
   residence.years.earliest <= evidence.years.latest
     and evidence.years.earliest <= residence.years.latest
-    and (evidence.places else return true).any(place => overlaps(place, residence.area))
-}
-
-fn overlaps(first: Str, second: Str) -> Bool {
-  first.starts_with(second) or second.starts_with(first)
+    and (evidence.places else return true).any(place => place.overlaps(residence.area))
 }
 
 // The share of the picture's possible years and places in which the relative was there to see it.
 fn likelihood(evidence: Evidence, residences: [Residence]) -> Int {
   years = evidence.years
   (seen, place_count) = if evidence.places is some(places) {
-    (
-      places.sum(place => years_lived(years, residences, home => overlaps(place, home))),
-      places.size,
-    )
+    (places.sum(place => years_lived(years, residences, home => place.overlaps(home))), places.size)
   } else {
     (years_lived(years, residences, _ => true), unknown_place_odds)
   }
@@ -103,7 +96,7 @@ fn likelihood(evidence: Evidence, residences: [Residence]) -> Int {
 
 // Counts the years of `span` that were spent in a home that matches. A year counts once, however
 // many homes they had in it.
-fn years_lived(span: Span, residences: [Residence], matches: fn(Str) -> Bool) -> Int {
+fn years_lived(span: Span, residences: [Residence], matches: fn(Area) -> Bool) -> Int {
   var stays =
     residences.filter_map(home => if matches(home.area) { some(home.years) } else { none })
   stays.sort_by(stay => stay.earliest)

@@ -1,4 +1,6 @@
-fn lived(area: Str, earliest: Int, latest: Int) -> Residence {
+import ./atlas { america, boston, cork, cork_quay, dublin, france, ireland }
+
+fn lived(area: Area, earliest: Int, latest: Int) -> Residence {
   Residence { area, years: Span { earliest, latest } }
 }
 
@@ -11,17 +13,17 @@ fn fresh(picture: Str, take evidence: Evidence) -> Candidate {
 }
 
 fn chosen(candidates: [Candidate]) -> List<Text> {
-  choose(candidates, [lived("ie/cork/", 1950, 1959)]).map(ask => ask.candidate.picture)
+  choose(candidates, [lived(cork, 1950, 1959)]).map(ask => ask.candidate.picture)
 }
 
 test "the pictures that best fit a life come first" {
   expect chosen([
     fresh("undated", known(1826, 2027, none)),
-    fresh("too late", known(1960, 1970, ["ie/cork/"])),
-    fresh("elsewhere", known(1950, 1955, ["ie/dublin/"])),
+    fresh("too late", known(1960, 1970, [cork])),
+    fresh("elsewhere", known(1950, 1955, [dublin])),
     fresh("anywhere", known(1950, 1955, none)),
-    fresh("half the years", known(1955, 1964, ["ie/"])),
-    fresh("next door", known(1951, 1952, ["ie/cork/quay/"])),
+    fresh("half the years", known(1955, 1964, [ireland])),
+    fresh("next door", known(1951, 1952, [cork_quay])),
   ]) == ["next door", "half the years", "anywhere", "undated"]
 }
 
@@ -43,7 +45,7 @@ test "a picture that wasn't recognized comes back only with evidence that's new 
 
 test "a picture isn't shown once they've commented, or it's settled beyond dispute" {
   expect chosen([Candidate { ..fresh("a", known(1950, 1959, none)), has_commented: true }]) == []
-  settled = fresh("a", known(1955, 1955, ["ie/cork/"]))
+  settled = fresh("a", known(1955, 1955, [cork]))
   expect chosen([settled]) == []
   expect chosen([Candidate { ..settled, is_contested: true }]) == ["a"]
   expect chosen([fresh("a", known(1955, 1955, none))]) == ["a"]
@@ -57,9 +59,9 @@ test "a likelihood is the share of years and places, counted one by one" (
   second: SmallYear,
 ) {
   residences = stays.map(
-    ((in_cork, a, b)) => lived(if in_cork { "ie/cork/" } else { "us/" }, min(a, b), max(a, b))
+    ((in_cork, a, b)) => lived(if in_cork { cork } else { america }, min(a, b), max(a, b))
   )
-  evidence = known(min(first, second), max(first, second), ["fr/", "ie/", "us/boston/"])
+  evidence = known(min(first, second), max(first, second), [france, ireland, boston])
   var seen = 0, cases = 0
   for year in evidence.years.earliest..=evidence.years.latest {
     cases += 3

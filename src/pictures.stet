@@ -6,7 +6,6 @@ import server/private_rows { Private }
 import server/verbs { Verbs }
 import ./access { Viewer }
 import ./album { Findings }
-import ./area
 import ./paging { Paging }
 import ./places { PlaceView }
 import ./quotas
@@ -38,9 +37,7 @@ pub fn view(state: State, viewer: Viewer, findings: Findings, id: Str) -> Pictur
     id,
     description: viewer.open(stored).description,
     years: evidence.years,
-    places: evidence.places.map(
-      areas => areas.map(each => places.view(state, viewer, area.place_id(each)))
-    ),
+    places: evidence.places.map(areas => areas.map(each => places.view(state, viewer, each))),
     is_contested: findings.is_contested(id),
   }
 }

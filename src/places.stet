@@ -19,16 +19,15 @@ pub fn add_routes(edit router: http.Router<Text>) {
 
 pub data PlaceView is Json { id: Text, name: Text }
 
-// Fails with 404 if the family has no such place.
-pub fn view(state: State, viewer: Viewer, id: Str) -> PlaceView {
-  PlaceView { id, name: find(state, viewer, id).full_name }
+pub fn view(state: State, viewer: Viewer, place: Area) -> PlaceView {
+  ((_, id), stored) = state.places.find(it => it.number, (viewer.family(), place.number()))
+    else panic("an area is that of a stored place")
+  PlaceView { id, name: viewer.open(stored).full_name }
 }
 
 pub fn check_exists(state: State, viewer: Viewer, id: Str) { _ = find(state, viewer, id) }
 
-pub fn area_of(state: State, viewer: Viewer, id: Str) -> Area {
-  area.of(id, find(state, viewer, id).around)
-}
+pub fn area_of(state: State, viewer: Viewer, id: Str) -> Area { find(state, viewer, id).area }
 
 fn find(state: State, viewer: Viewer, id: Str) -> Place {
   viewer.open(
@@ -41,21 +40,25 @@ data NewPlace is Json { name: Name, within: Text? = none }
 fn create(caller: SignedIn<Text>, request: Request, family: Str, new: NewPlace) -> Response {
   database.write(request, caller, (state, tx) => {
     viewer = access.viewer_for(state, caller, family)
-    var place = Place { full_name: unicode.trim(new.name), around: "" }
-    if new.within is some(outer) {
-      place.full_name += ", {find(state, viewer, outer).full_name}"
-      place.around = area_of(state, viewer, outer)
+    var full_name: Text = unicode.trim(new.name), around = area.world
+    if new.within is some(outer_id) {
+      outer = find(state, viewer, outer_id)
+      full_name += ", {outer.full_name}"
+      around = outer.area
     }
+
+    count = state.places.count_under(family)
+    quotas.check_room(count, quotas.places, "places")
+    quotas.check_room(around.depth, area.most_levels, "levels of places")
+    place = Place { full_name, area: around.inner(u16(count + 1)) }
 
     (id, row) = (tx.new_id(), Private(family, place))
     if state.places.has_conflict(viewer.key(id), row) {
       fail error.conflict("the family already has that place", code: "taken")
     }
 
-    quotas.check_room(area.depth(place.around), quotas.place_depth, "levels of places")
-    quotas.check_room(state.places.count_under(family), quotas.places, "places")
     state.places.insert(viewer.key(id), row)
-    Created(view(state, viewer, id)).respond()
+    Created(PlaceView { id, name: full_name }).respond()
   })
 }
 

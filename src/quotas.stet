@@ -6,7 +6,6 @@ pub const members = 1_000
 pub const pictures = 5_000
 pub const people = 2_000
 pub const places = 2_000
-pub const place_depth = 6
 pub const clues = 20_000
 pub const disputed_clues = 200
 pub const passes_per_member = 50_000

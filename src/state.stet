@@ -5,6 +5,7 @@ import unicode
 import server/private_rows { Private, Reader }
 import server/saved_state { Tx }
 import server/store
+import ./area { Area }
 import ./clue { Standing, Statement, Year }
 import ./evidence { Evidence }
 
@@ -36,15 +37,15 @@ pub data Picture { description: Description, posted_in: Year }
 // Someone who appears in pictures. They needn't be a member, or still alive.
 pub data Person { name: Name, added_in: Year }
 
-// `full_name` ends with the places around it, as in "Cork, Ireland". `around` is the Area that it's
-// in, or "" if there is none.
-pub data Place { full_name: Text, around: Text }
+// `full_name` ends with the places around it, as in "Cork, Ireland".
+pub data Place { full_name: Text, area: Area }
 
-pub data PlaceIndexes { name: store.Index<(Text, Text)> }
+pub data PlaceIndexes { name: store.Index<(Text, Text)>, number: store.Index<(Text, Int)> }
 
 pub PlaceIndexes is store.Indexes<(Text, Text), Private<Place>> {
   fn add_keys(edit self, key: (Text, Text), place: Private<Place>) {
     @name.add_unique((key.0, unicode.name_key(place.read_for_index(@name).full_name)))
+    @number.add_unique((key.0, place.read_for_index(@number).area.number()))
   }
 }
 

@@ -1,4 +1,5 @@
 // These tests break each rule in `State.rules` on purpose, which the routes never do.
+import ./atlas
 import ./timeline
 
 fn seat(edit state: State, member: Str, role: Role) {
@@ -41,7 +42,7 @@ fn byrnes() -> State {
   add_clue(edit state, "anns", "ann", :accepted)
   state.places.put(("byrne", "ireland"), Private("byrne", Place {
     full_name: "Ireland",
-    around: "",
+    area: atlas.ireland,
   }))
 
   add_life(edit state, "cal")
@@ -97,7 +98,7 @@ test "only its author or the restorer withdraws a clue" {
 }
 
 test "members add places, and nobody changes them" {
-  cork = Private("byrne", Place { full_name: "Cork", around: "" })
+  cork = Private("byrne", Place { full_name: "Cork", area: atlas.cork })
   expect is_allowed("ann", state => state.places.insert(("byrne", "cork"), cork))
   expect not is_allowed("ivy", state => state.places.insert(("byrne", "cork"), cork))
   expect not is_allowed("rita", state => state.places.put(("byrne", "ireland"), cork))

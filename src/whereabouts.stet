@@ -18,9 +18,9 @@ pub type Whereabouts {
 
 pub fn Whereabouts.new() -> Whereabouts { Whereabouts {} }
 
-pub fn Whereabouts.add_place(edit self, id: Str, around: Str) { @areas[id] = area.of(id, around) }
+pub fn Whereabouts.add_place(edit self, id: Str, place: Area) { @areas[id] = place }
 
-pub fn Whereabouts.area_of(self, place: Str) -> Area {
+fn Whereabouts.area_of(self, place: Str) -> Area {
   @areas.get(place) else panic("only the family's own places are named")
 }
 
@@ -107,12 +107,12 @@ fn Whereabouts.sightings_in(self, occasion: Occasion) -> List<Sighting> {
 }
 
 // Whether a picture that's in one of these areas, or anywhere if that's none, could be at `spot`.
-spec fn allows(possible: List<Area>?, spot: Str) -> Bool {
+spec fn allows(possible: List<Area>?, spot: Area) -> Bool {
   if possible is some(areas) { covers(areas, spot) } else { true }
 }
 
 fn narrow(possible: List<Area>?, areas: [Area]) -> List<Area> {
-  claim every spot: Text {
+  claim every spot: Area {
     covers(result, spot) == (allows(possible, spot) and covers(areas, spot))
   }
 
@@ -121,14 +121,14 @@ fn narrow(possible: List<Area>?, areas: [Area]) -> List<Area> {
 
 // What's left of `start` once every sighting has had its say.
 fn left_by(start: List<Area>?, sightings: [Sighting]) -> List<Area>? {
-  claim every spot: Text {
+  claim every spot: Area {
     allows(result, spot)
       == (allows(start, spot) and every sighting in sightings { covers(sighting.areas, spot) })
   }
 
   var possible = copy start
   for done, sighting in sightings {
-    invariant every spot: Text {
+    invariant every spot: Area {
       allows(possible, spot)
         == (allows(start, spot) and every at in 0..done { covers(sightings[at].areas, spot) })
     }

@@ -1,3 +1,5 @@
+import ./atlas { america, cork, dublin, france, ireland }
+
 fn at(picture: Str, one_of: List<Text>) -> Statement { :place(clue.TakenAt { picture, one_of }) }
 
 fn together(picture: Str, other: Str) -> Statement {
@@ -7,8 +9,16 @@ fn together(picture: Str, other: Str) -> Statement {
 // The clues' ids are their positions.
 fn whereabouts_with(clues: [Statement]) -> Whereabouts {
   var whereabouts = Whereabouts()
-  for country in ["ie", "fr", "us"] { whereabouts.add_place(country, "") }
-  for town in ["cork", "dublin"] { whereabouts.add_place(town, "ie/") }
+  for (id, place) in [
+    ("ie", ireland),
+    ("fr", france),
+    ("us", america),
+    ("cork", cork),
+    ("dublin", dublin),
+  ] {
+    whereabouts.add_place(id, place)
+  }
+
   for id, statement in clues {
     expect whereabouts.clues_against(statement) is none
     whereabouts.add_clue("{id}", statement)
@@ -25,7 +35,7 @@ test "pictures of one occasion share what's known of its place" {
     at("c", ["cork", "us"]),
     together("d", "e"),
   ]).places()
-  for picture in ["a", "b", "c"] { expect places.get(picture) == ["ie/cork/"] }
+  for picture in ["a", "b", "c"] { expect places.get(picture) == [cork] }
   expect places.size == 3
 }
 
