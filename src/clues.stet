@@ -30,7 +30,10 @@ fn view(id: Str, clue: Clue) -> ClueView {
 // The accepted clues that `clue` contradicts.
 fn opponents(state: State, viewer: Viewer, clue: Clue) -> List<ClueView> {
   :disputed(against) = clue.standing else return []
-  against.map(id => view(id, album.stored_clue(state, viewer, id)))
+  against.map(id => {
+    row = state.clues.get(viewer.key(id)) else panic("a dispute names only clues that stand")
+    view(id, viewer.open(row))
+  })
 }
 
 data NewClue is Json { says: Statement, comment: Comment = "" }
@@ -45,7 +48,7 @@ fn create(caller: SignedIn<Text>, request: Request, family: Str, new: NewClue) -
     quotas.check_room(state.clues.count_under(family), quotas.clues, "clues")
 
     var family_album = album.load(state, viewer)
-    (earlier, dispute_count) = (family_album.findings(), family_album.disputes.size)
+    earlier = family_album.findings()
     id = tx.new_id()
     standing = family_album.weigh(id, new.says)
     if standing is :disputed(against) {
@@ -53,7 +56,7 @@ fn create(caller: SignedIn<Text>, request: Request, family: Str, new: NewClue) -
         fail error.new(422, "that's before photography, or in the future", code: "impossible")
       }
 
-      quotas.check_room(dispute_count, quotas.disputed_clues, "disputed clues")
+      quotas.check_room(family_album.dispute_count, quotas.disputed_clues, "disputed clues")
     }
 
     later = family_album.findings()
@@ -89,7 +92,7 @@ fn check_subjects(state: State, viewer: Viewer, says: Statement) {
   }
 }
 
-// This is how a contradiction is resolved.
+// This is how a contradiction is resolved. Each clue that it kept out is weighed again.
 fn withdraw(caller: SignedIn<Text>, request: Request, family: Str, clue: Str) -> Response {
   database.write(request, caller, (state, _) => {
     viewer = access.viewer_for(state, caller, family)
@@ -97,13 +100,24 @@ fn withdraw(caller: SignedIn<Text>, request: Request, family: Str, clue: Str) ->
     state.clues.remove(viewer.key(clue))
 
     var family_album = album.load(state, viewer)
-    for (id, standing) in family_album.reconsider(clue) {
-      weighed = Clue { ..album.stored_clue(state, viewer, id), standing }
+    for (id, reopened) in disputed_by(state, viewer, clue) {
+      weighed = Clue { ..reopened, standing: family_album.weigh(id, reopened.says) }
       state.clues.put(viewer.key(id), Private(family, weighed))
     }
 
     http.empty(204)
   })
+}
+
+// The clues that contradict this one, oldest first.
+fn disputed_by(state: State, viewer: Viewer, opponent: Str) -> List<(Text, Clue)> {
+  var found = List<(Text, Clue)>()
+  state.clues.with_prefix(viewer.family(), ((_, id), row) => {
+    clue = viewer.open(row)
+    if clue.standing is :disputed(against) and against.has(opponent) { found.push((id, clue)) }
+  })
+
+  found
 }
 
 data About is http.Query { picture: Text? }
@@ -145,12 +159,16 @@ fn list_contradictions(
 ) -> ContradictionPage {
   database.read(request, state => {
     viewer = access.viewer_for(state, caller, family)
+    var wanted = Set<Text>()
+    state.clues.with_prefix(family, ((_, id), row) => {
+      if about.matches(viewer.open(row).says) { wanted.add(id) }
+    })
+
     page = state.clues.all().under(family).page(paging.from, paging.limit, ((_, id), stored) => {
       clue = viewer.open(stored)
-      if clue.standing is :accepted { return none }
-      contradicts = opponents(state, viewer, clue)
-      is_wanted = about.matches(clue.says) or contradicts.any(other => about.matches(other.says))
-      if is_wanted { Contradiction { disputed: view(id, clue), contradicts } } else { none }
+      :disputed(against) = clue.standing else return none
+      if not wanted.has(id) and not against.any(other => wanted.has(other)) { return none }
+      Contradiction { disputed: view(id, clue), contradicts: opponents(state, viewer, clue) }
     })
 
     ContradictionPage { contradictions: page.items, next: page.next }
