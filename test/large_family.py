@@ -1,0 +1,113 @@
+#!/usr/bin/env python3
+"""Fills one family in the built server, times each route on it, and kills and restarts the server.
+
+The argument is the share of each quota to fill. slow/full_family.sh passes 1.
+"""
+import http.client, json, os, random, subprocess, sys, time
+
+SHARE = float(sys.argv[1]) if len(sys.argv) > 1 else 0.1
+PICTURES, PEOPLE, PLACES, CLUES = (int(n * SHARE) for n in (5000, 2000, 2000, 20000))
+DISPUTES = 200
+rng = random.Random(1)
+
+
+def start():
+    server = subprocess.Popen([os.environ["PROGRAM"]], stdout=subprocess.PIPE, stderr=open("log", "a"))
+    assert server.stdout.readline(), "the server didn't start"
+    return server, http.client.HTTPConnection("127.0.0.1", int(os.environ["PORT"]), timeout=60)
+
+
+def call(token, method, path, body=None, label=None):
+    headers = {"content-type": "application/json"}
+    if token:
+        headers["authorization"] = "Bearer " + token
+    began = time.monotonic()
+    connection.request(method, path, None if body is None else json.dumps(body), headers)
+    reply = connection.getresponse()
+    text = reply.read()
+    assert reply.status < 300, (method, path, reply.status, text)
+    if label:
+        print(f"{label}: {(time.monotonic() - began) * 1000:.0f} ms, {len(text)} bytes", flush=True)
+    return json.loads(text) if text else None
+
+
+def join(name):
+    return call(None, "POST", "/join", {"name": name, "password": "a long password"})["token"]
+
+
+def add(kind, **fields):
+    return call(rita, "POST", f"{family}/{kind}", fields)["id"]
+
+
+def say(kind, label=None, comment="", **fields):
+    body = {"says": {"kind": kind, **fields}, "comment": comment}
+    return call(rita, "POST", family + "/clues", body, label)
+
+
+server, connection = start()
+try:
+    rita = join("rita")
+    family = "/families/" + call(rita, "POST", "/families", {"name": "Byrne"})["id"]
+    pictures = [add("pictures", description="é" * 4000) for _ in range(PICTURES)]
+    people = [add("people", name="é" * 200) for _ in range(PEOPLE)]
+
+    # The first five places are each inside the one before, and the rest are inside the fifth.
+    places = []
+    for n in range(PLACES):
+        places.append(add("places", name=f"{n:é>200}", within=places[:5][-1] if places else None))
+    towns = places[5:]
+
+    relatives = [join(f"cousin{n}") for n in range(10)]
+    for n, token in enumerate(relatives):
+        add("invitations", name=f"cousin{n}")
+        call(token, "POST", family + "/acceptance")
+        stays = [{"place": rng.choice(towns[:20]), "from": year, "to": year + 1} for year in range(1900, 2000)]
+        call(token, "PUT", family + "/life", {"stays": stays})
+
+    # All of the pictures make one chain, in an order that's unrelated to their posting.
+    rng.shuffle(pictures)
+    pairs = list(zip(pictures, pictures[1:]))
+    for first, second in rng.sample(pairs, len(pairs)):
+        say("before", picture=first, other=second, comment="é" * 200)
+    for first, second in pairs[::2]:
+        say("same_occasion", picture=first, other=second)
+    for n in range(CLUES - len(pairs) - len(pairs[::2]) - DISPUTES - 1):
+        if n % 2:
+            say("age", picture=rng.choice(pictures), person=rng.choice(people), about=30)
+        else:
+            say("place", picture=rng.choice(pictures), one_of=towns[:9] + [rng.choice(towns)])
+
+    circle = say("before", "a clue that closes a circle", picture=pictures[-1], other=pictures[0], at_least=1)
+    assert len(circle["contradicts"]) == len(pairs)
+    call(rita, "DELETE", f"{family}/clues/{circle['clue']['id']}")
+
+    anchor = say("taken", "a clue that narrows every picture", picture=pictures[0], **{"from": 1950, "to": 1950})
+    assert len(anchor["narrowed"]) == PICTURES
+    for n in range(DISPUTES):
+        disputed = say("taken", "a disputed clue" if n == DISPUTES - 1 else None, picture=pictures[-1], to=1949)
+        assert disputed["clue"]["status"] == "disputed"
+
+    last = f"{family}/pictures/{pictures[-1]}"
+    for path in ["pictures?limit=100", "people", "places", "members", "clues", "contradictions?limit=100"]:
+        assert call(rita, "GET", f"{family}/{path}", label=path)
+    assert call(rita, "GET", f"{family}/contradictions?picture=none", label="no contradictions")["contradictions"] == []
+    assert len(call(rita, "GET", last + "/relatives", label="relatives")["relatives"]) == 10
+    asks = call(relatives[0], "GET", family + "/asks", label="asks")["asks"]
+    passed = asks[0]["picture"]["id"]
+    call(relatives[0], "POST", f"{family}/pictures/{passed}/unrecognized", label="unrecognized")
+
+    server.kill()
+    server.wait()
+    server, connection = start()
+    later_asks = call(relatives[0], "GET", family + "/asks")["asks"]
+    assert len(later_asks) == 5 and later_asks[:4] == asks[1:]
+    assert call(rita, "GET", last, label="one picture")["years"]["earliest"] == 1950
+
+    call(rita, "DELETE", f"{family}/clues/{anchor['clue']['id']}", label="reopening every dispute")
+    assert call(rita, "GET", family + "/contradictions")["contradictions"] == []
+    assert call(rita, "GET", last)["years"]["latest"] == 1949
+
+    server.terminate()
+    assert server.wait(30) == 0, "the server didn't stop cleanly"
+finally:
+    server.kill()
