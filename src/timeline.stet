@@ -49,7 +49,7 @@ fn earliest_years(limits: [Span], links: [Link]) -> List<Int> {
 
   outgoing = links_by_source(limits.size, links)
   var years: List<Int> = limits.map(limit => Int(limit.earliest))
-  var raised_by = List<Size?>.filled(limits.size, none)
+  var raised_by = List<Size?>.filled(limits.size, none), moves = 0
 
   // An event is pending if it has moved since its outgoing links were last followed. Each move is
   // by a year or more, so even links that chase each other in a circle soon reach a limit.
@@ -88,6 +88,15 @@ fn earliest_years(limits: [Span], links: [Link]) -> List<Int> {
       raised_by[link.to] = index
       if year > limits[link.to].latest { fail trace_conflict(link.to, raised_by, links) }
       years[link.to] = year
+
+      // A circle would reach a limit too, but only after hundreds of laps, so look for one now and
+      // then.
+      moves += 1
+      if moves % limits.size == 0 {
+        suspect = trace_conflict(link.to, raised_by, links)
+        if is_impossible_circle(suspect.links, links) { fail suspect }
+      }
+
       if not is_pending[link.to] {
         is_pending[link.to] = true
         pending.push_back(link.to)
@@ -117,7 +126,7 @@ fn links_by_source(event_count: Size, links: [Link]) -> List<List<Size>> {
   outgoing
 }
 
-// Follows the links that pushed an event past its limit, back to an event that never moved. If they
+// Follows the links that moved an event, back to an event that never moved. If they
 // run into a circle instead, that circle is the whole conflict.
 fn trace_conflict(start: Size, raised_by: [Size?], links: [Link]) -> Conflict {
   var chain = List<Size>(), positions = Map<Size, Size>(), event = start
@@ -129,6 +138,32 @@ fn trace_conflict(start: Size, raised_by: [Size?], links: [Link]) -> Conflict {
   }
 
   Conflict { links: chain }
+}
+
+// Whether these links, followed backward, lead to where they began and put it after itself.
+fn is_impossible_circle(chain: [Size], links: [Link]) -> Bool {
+  claim every years: List<Int> {
+    if result {
+      not every link in links { holds(link, years) }
+    }
+  }
+
+  start = links[chain.first() else return false].to
+  var event = start, total = 0
+  for index in chain {
+    invariant every years: List<Int> {
+      if every link in links { holds(link, years) } {
+        event < years.size and start < years.size and years[event] + total <= years[start]
+      }
+    }
+
+    link = links[index]
+    if link.to != event { return false }
+    total += link.gap
+    event = link.from
+  }
+
+  event == start and total > 0
 }
 
 // Returns a conflict if, and only if, there's no way to date the events.

@@ -58,3 +58,14 @@ test "the spans are just the years that some dating has, and a conflict has no d
     }
   }
 }
+
+test "a long circle is found without going around it for every year of its limits" {
+  size = 20_000
+  links = List.filled_by(size, at => Link {
+    from: at,
+    to: (at + 1) % size,
+    gap: if at == 0 { 1 } else { 0 },
+  })
+
+  expect find_conflict(List.filled(size, span(-100_000, 100_000)), links)?.links.size == size
+}
