@@ -15,3 +15,19 @@
 4. I'm not asked again about a picture that I didn't recognize, unless its evidence has changed.
 5. I'm only asked about a few pictures at a time, and they're the ones that I'm likeliest to remember.
 6. Nobody outside my family sees or changes its pictures, its clues or where I've lived, and nobody answers in my name.
+
+## Other rules
+
+- No picture is from before 1826 or after the year it was posted, and no birth is from before 1700 or after the year that the person was added. A clue that's impossible by itself gets 422.
+- Someone who is six was born six or seven calendar years ago, so "about six" puts a picture five to eight years after the birth.
+- When a clue is withdrawn, those that it kept out are weighed again, oldest first. A clue that's accepted stays accepted until it's withdrawn.
+- A disputed clue is shown with one chain of clues that rules it out. If there are several, the next appears once that one is broken.
+- "I don't recognize it" applies to the evidence at the moment it's sent. If a withdrawal restores evidence that someone has already passed on, they aren't asked again.
+- A relative isn't asked about a picture that one of their own clues names, even a disputed clue or a remark.
+- Nobody is asked about a picture that's down to one year and one place, unless it's in a contradiction.
+- A relative counts as remembering from the year they turn four, if they've given their year of birth. Someone who has recorded no stays is asked nothing.
+- A stay in Ireland matches a picture from Cork, and the other way around. A picture that could be from anywhere counts a tenth as much as one from a place where they lived.
+- Equally likely pictures are shown in the order they were posted. Any number of relatives may be asked about one picture, so one who never answers holds nobody up.
+- Where people have lived decides only who is asked. It never narrows a picture.
+- When a member leaves or is removed, their stays are deleted. Their clues and their passes are kept. The restorer can't leave.
+- Pictures, people and places can't be edited or deleted, and nor can a family or an account.
