@@ -41,7 +41,34 @@ pub fn common(first: [Area], second: [Area]) -> List<Area> {
     covers(result, spot) == (covers(first, spot) and covers(second, spot))
   }
 
-  outermost(first.filter(area => covers(second, area)) + second.filter(area => covers(first, area)))
+  narrower = first.filter(area => covers(second, area)) + second.filter(area => covers(first, area))
+  prove every spot: Area {
+    covers(narrower, spot) == (covers(first, spot) and covers(second, spot))
+  } by {
+    narrower_is_common(first, second, spot)
+  }
+
+  outermost(narrower)
+}
+
+proof fn narrower_is_common(first: [Area], second: [Area], spot: Area) {
+  claim (covers(first, spot) and covers(second, spot))
+    == ((any area in first { covers(second, area) and area.contains(spot) })
+      or (any area in second { covers(first, area) and area.contains(spot) }))
+
+  // Two areas that hold one spot are nested, and an area holds whatever those inside it do.
+  prove every a in first {
+    every b in second {
+      if a.contains(spot) and b.contains(spot) { a.contains(b) or b.contains(a) }
+    }
+  }
+
+  prove every a in first {
+    every b in second {
+      (if a.contains(b) and b.contains(spot) { a.contains(spot) })
+        and (if b.contains(a) and a.contains(spot) { b.contains(spot) })
+    }
+  }
 }
 
 // Sorts the areas, and drops those inside another. The same ground is then always the same list.
