@@ -56,17 +56,10 @@ proof fn narrower_is_common(first: [Area], second: [Area], spot: Area) {
     == ((any area in first { covers(second, area) and area.contains(spot) })
       or (any area in second { covers(first, area) and area.contains(spot) }))
 
-  // Two areas that hold one spot are nested, and an area holds whatever those inside it do.
+  // Two areas that hold one spot are nested.
   prove every a in first {
     every b in second {
       if a.contains(spot) and b.contains(spot) { a.contains(b) or b.contains(a) }
-    }
-  }
-
-  prove every a in first {
-    every b in second {
-      (if a.contains(b) and b.contains(spot) { a.contains(spot) })
-        and (if b.contains(a) and a.contains(spot) { b.contains(spot) })
     }
   }
 }

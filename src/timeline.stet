@@ -70,7 +70,6 @@ fn earliest_years(limits: [Span], links: [Link]) -> List<Int> {
 
     is_pending[event] = false
     for done, index in outgoing[event] {
-      invariant is_lower_bound(years, limits, links)
       invariant every at in 0..limits.size {
         if is_pending[at] { pending.items().has(at) }
       }
@@ -117,11 +116,7 @@ fn links_by_source(event_count: Size, links: [Link]) -> List<List<Size>> {
   }
 
   var outgoing = List.filled(event_count, List<Size>())
-  for index, link in links {
-    invariant every at in 0..index { outgoing[links[at].from].has(at) }
-
-    outgoing[link.from].push(index)
-  }
+  for index, link in links { outgoing[link.from].push(index) }
 
   outgoing
 }

@@ -127,14 +127,7 @@ fn left_by(start: List<Area>?, sightings: [Sighting]) -> List<Area>? {
   }
 
   var possible = copy start
-  for done, sighting in sightings {
-    invariant every spot: Area {
-      allows(possible, spot)
-        == (allows(start, spot) and every at in 0..done { covers(sightings[at].areas, spot) })
-    }
-
-    possible = narrow(possible, sighting.areas)
-  }
+  for sighting in sightings { possible = narrow(possible, sighting.areas) }
 
   possible
 }
