@@ -83,7 +83,7 @@ Proved, for calls that return:
 Only tested:
 - Gathering the stored clues, stays and answers that those functions are given, and building the replies.
 - Finding the pictures of one occasion, disputing a clue about a place, choosing the clues shown in a contradiction, and reopening disputes. These, and the whole path from a clue to a range and an ask, are compared with a model that tries every year and place.
-- The likelihood itself.
+- The likelihood itself, the default margin of an age, and which place is inside which.
 - That families are kept apart, and that an acknowledged clue survives a crash or a bad disk.
 
 Checked on every write: who may change each kind of row, that no clue is rewritten, and that no pass is forgotten.

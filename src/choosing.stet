@@ -77,6 +77,18 @@ fn is_settled(evidence: Evidence) -> Bool {
 }
 
 pub fn could_have_seen(residence: Residence, evidence: Evidence) -> Bool {
+  // The picture could be from a year in which they lived there, and from a spot in that place.
+  claim if result {
+    any year in [residence.years.earliest, evidence.years.earliest] {
+      residence.years.earliest <= year <= residence.years.latest
+        and evidence.years.earliest <= year <= evidence.years.latest
+    }
+  }
+
+  claim if result and evidence.places is some(places) {
+    any spot: Area { residence.area.contains(spot) and area.covers(places, spot) }
+  }
+
   residence.years.earliest <= evidence.years.latest
     and evidence.years.earliest <= residence.years.latest
     and (evidence.places else return true).any(place => place.overlaps(residence.area))
