@@ -1,7 +1,6 @@
 // A slow model of the service, which tries every year and place of a very small family. It's
 // written from the spec, and uses none of the service's code. main.tests compares the two.
 
-import arrays
 import random
 
 // There are three pictures from 1950 to 1954, and one child who was born from 1946 to 1950.
@@ -54,7 +53,7 @@ pub fn Fact.pictures(self) -> List<PictureNumber> {
   }
 }
 
-fn Fact.fits_years(self, years: [Int; 3], birth: Int) -> Bool {
+fn Fact.fits_years(self, years: [Int], birth: Int) -> Bool {
   match self {
     :taken(picture, a, b) => min(a, b) <= years[picture] <= max(a, b)
     :born(a, b) => min(a, b) <= birth <= max(a, b)
@@ -68,7 +67,7 @@ fn Fact.fits_years(self, years: [Int; 3], birth: Int) -> Bool {
   }
 }
 
-fn Fact.fits_spots(self, spots: [Spot; 3]) -> Bool {
+fn Fact.fits_spots(self, spots: [Spot]) -> Bool {
   match self {
     :place(picture, a, b) => contains(a, spots[picture]) or contains(b, spots[picture])
     :same_occasion(first, second) => spots[first] == spots[second]
@@ -83,14 +82,14 @@ pub fn possibilities(facts: [Fact]) -> List<Possible> {
   var found = List.filled(3, Possible {})
   for n in 0..125 {
     digits = [n % 5, n / 5 % 5, n / 25]
-    years = arrays.map(digits, digit => 1950 + digit)
+    years = digits.map(digit => 1950 + digit)
     if [1946, 1947, 1948, 1949, 1950].any(
       birth => facts.all(fact => fact.fits_years(years, birth))
     ) {
       for picture in 0..3 { found[picture].years.add(years[picture]) }
     }
 
-    spots = arrays.map(digits, digit => Spot.all[digit])
+    spots = digits.map(digit => Spot.all[digit])
     if facts.all(fact => fact.fits_spots(spots)) {
       for picture in 0..3 { found[picture].spots.add(spots[picture]) }
     }
