@@ -1,4 +1,7 @@
 // How places contain one another.
+part proofs/area
+
+import server/store
 
 pub const most_levels = 6
 
@@ -6,14 +9,25 @@ pub const most_levels = 6
 // around it and then its own, so Cork's begins with Ireland's. Zeros fill the rest.
 //
 // It's a plain value because every request compares and copies many thousands of them.
-pub data Area { numbers: [u16; most_levels], depth: Int } where 0 <= depth <= most_levels
+pub type Area { pub readonly numbers: [u16; most_levels], pub readonly depth: Int }
+  where 0 <= depth <= most_levels
+  claim every level in 0..most_levels { (@numbers[level] > 0) == (level < @depth) }
+
+pub Area is store.Row
 
 // What a place is in if it's in no other.
 pub const world = Area { numbers: [0; most_levels], depth: 0 }
 
 // The area of a new place inside this one.
 pub fn Area.inner(self, number: u16) -> Area {
-  require @depth < most_levels
+  require @depth < most_levels, number > 0
+
+  // It's inside just this area and those around it.
+  claim every outer: Area {
+    outer.contains(result) == (outer == result or outer.contains(self))
+  }
+
+  claim result != self and result.number() == number
 
   var numbers = @numbers
   numbers[@depth] = number
@@ -41,6 +55,8 @@ pub fn common(first: [Area], second: [Area]) -> List<Area> {
     covers(result, spot) == (covers(first, spot) and covers(second, spot))
   }
 
+  claim is_canonical(result)
+
   narrower = first.filter(area => covers(second, area)) + second.filter(area => covers(first, area))
   prove every spot: Area {
     covers(narrower, spot) == (covers(first, spot) and covers(second, spot))
@@ -51,28 +67,55 @@ pub fn common(first: [Area], second: [Area]) -> List<Area> {
   outermost(narrower)
 }
 
-proof fn narrower_is_common(first: [Area], second: [Area], spot: Area) {
-  claim (covers(first, spot) and covers(second, spot))
-    == ((any area in first { covers(second, area) and area.contains(spot) })
-      or (any area in second { covers(first, area) and area.contains(spot) }))
-
-  // Two areas that hold one spot are nested.
-  prove every a in first {
-    every b in second {
-      if a.contains(spot) and b.contains(spot) { a.contains(b) or b.contains(a) }
+// Whether the areas are in order, and none is inside another.
+pub spec fn is_canonical(areas: [Area]) -> Bool {
+  every later in 0..areas.size {
+    every earlier in 0..later {
+      areas[earlier].numbers < areas[later].numbers and not areas[earlier].overlaps(areas[later])
     }
+  }
+}
+
+pub spec fn is_same_ground(first: [Area], second: [Area]) -> Bool {
+  every spot: Area { covers(first, spot) == covers(second, spot) }
+}
+
+// Evidence is compared by `==`, so a second way to write the same ground would pass for news.
+pub proof fn ground_has_one_canonical_list(first: [Area], second: [Area]) {
+  require is_canonical(first), is_canonical(second)
+  claim (first == second) == is_same_ground(first, second)
+
+  if is_same_ground(first, second) {
+    prove every area in first { second.has(area) } by { is_listed(first, second, area) }
+    prove every area in second { first.has(area) } by { is_listed(second, first, area) }
+    same_members_sorted(first, second, (a, b) => a.numbers < b.numbers)
   }
 }
 
 // Sorts the areas, and drops those inside another. The same ground is then always the same list.
 pub fn outermost(areas: [Area]) -> List<Area> {
   claim every spot: Area { covers(result, spot) == covers(areas, spot) }
+  claim is_canonical(result)
 
   sorted = areas.sorted_by(area => area.numbers)
+  prove every at in 1..sorted.size { not (sorted[at].numbers < sorted[at - 1].numbers) }
+  prove every later in 0..sorted.size {
+    every at in 0..later { not (sorted[later].numbers < sorted[at].numbers) }
+  }
+
   var kept = List<Area>()
   for done, area in sorted {
     invariant every earlier in kept { areas.has(earlier) }
     invariant every at in 0..done { covers(kept, sorted[at]) }
+    invariant is_canonical(kept)
+    invariant every earlier in kept { sorted[..done].has(earlier) }
+
+    prove every earlier in kept { not (area.numbers < earlier.numbers) }
+    prove every earlier in kept {
+      earlier.contains(area) or (earlier.numbers < area.numbers and not area.contains(earlier))
+    } by {
+      outer_sorts_first(area, earlier)
+    }
 
     if not covers(kept, area) { kept.push(area) }
   }

@@ -1,4 +1,4 @@
-import ./atlas { america, cork, dublin, france, ireland, paris }
+import ./atlas { america, cork, cork_quay, dublin, france, ireland, paris }
 
 test "a town is inside its country, and no other" {
   expect ireland.contains(cork) and not cork.contains(ireland) and not france.contains(cork)
@@ -13,4 +13,9 @@ test "what two lists have in common is the narrower of each pair that overlaps" 
 
 test "the same ground is written one way" {
   expect outermost([cork, america, ireland, america]) == [ireland, america]
+}
+
+test "places that fill a country aren't the country" {
+  expect outermost([dublin, cork]) == [cork, dublin]
+  expect outermost([dublin, cork_quay, ireland]) == [ireland]
 }
