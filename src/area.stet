@@ -49,6 +49,11 @@ pub fn Area.overlaps(self, other: Area) -> Bool { @contains(other) or other.cont
 
 pub fn covers(areas: [Area], spot: Area) -> Bool { areas.any(area => area.contains(spot)) }
 
+// Whether a picture that's in one of these areas, or anywhere if that's none, could be at `spot`.
+pub spec fn allows(possible: List<Area>?, spot: Area) -> Bool {
+  if possible is some(areas) { covers(areas, spot) } else { true }
+}
+
 // Returns the ground that both lists cover, as `outermost` writes it.
 pub fn common(first: [Area], second: [Area]) -> List<Area> {
   claim every spot: Area {

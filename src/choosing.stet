@@ -1,4 +1,6 @@
 // Decides which pictures to put before a relative.
+part proofs/choosing
+
 import ./area { Area }
 import ./evidence { Evidence }
 import ./timeline { Span }
@@ -27,10 +29,28 @@ pub data Candidate {
 
 pub data Ask { candidate: Candidate, likelihood: Int }
 
+spec fn outranks(ask: Ask, other: Ask, candidates: [Candidate]) -> Bool {
+  ask.likelihood > other.likelihood
+    or (ask.likelihood == other.likelihood
+      and appears_before(candidates, ask.candidate, other.candidate))
+}
+
 // Returns the pictures to ask a relative about, likeliest first. Ties keep the candidates' order.
 pub fn choose(candidates: [Candidate], residences: [Residence]) -> List<Ask> {
   claim result.size <= pictures_at_once
-  claim every ask in result { candidates.has(ask.candidate) }
+  claim every ask in result {
+    candidates.has(ask.candidate) and consider(ask.candidate, residences) == ask
+  }
+
+  // The likeliest comes first, and of two that are equally likely, the earlier candidate.
+  claim every later in 0..result.size {
+    every earlier in 0..later { outranks(result[earlier], result[later], candidates) }
+  }
+
+  // No picture comes twice.
+  claim if candidates.all_distinct(candidate => candidate.picture) {
+    result.all_distinct(ask => ask.candidate.picture)
+  }
 
   // Nobody is asked again about a picture they didn't recognize, unless its evidence has changed.
   claim every ask in result {
@@ -42,17 +62,36 @@ pub fn choose(candidates: [Candidate], residences: [Residence]) -> List<Ask> {
     any residence in residences { could_have_seen(residence, ask.candidate.evidence) }
   }
 
-  // A picture that they could be asked about only gives way to a full list of likelier ones.
+  // A picture that they could be asked about only gives way to a full list that outranks it.
   claim every candidate in candidates {
     if consider(candidate, residences) is some(wanted) {
       result.has(wanted)
         or (result.size == pictures_at_once
-          and every ask in result { ask.likelihood >= wanted.likelihood })
+          and every ask in result { outranks(ask, wanted, candidates) })
     }
   }
 
   var asks = candidates.filter_map(candidate => consider(candidate, residences))
+  spec unsorted = asks
+  prove every later in 0..asks.size {
+    every earlier in 0..later {
+      appears_before(candidates, asks[earlier].candidate, asks[later].candidate)
+    }
+  }
+
   asks.sort_by(ask => -ask.likelihood)
+  prove every later in 0..asks.size {
+    every earlier in 0..later {
+      if asks[earlier].likelihood == asks[later].likelihood {
+        appears_before(unsorted, asks[earlier], asks[later])
+      }
+    }
+  }
+
+  prove every later in 0..asks.size {
+    every earlier in 0..later { outranks(asks[earlier], asks[later], candidates) }
+  }
+
   asks.truncate(pictures_at_once)
   asks
 }
@@ -64,6 +103,10 @@ pub fn consider(candidate: Candidate, residences: [Residence]) -> Ask? {
       and not candidate.unrecognized.has(candidate.evidence)
       and (candidate.is_contested or not is_settled(candidate.evidence))
       and any residence in residences { could_have_seen(residence, candidate.evidence) })
+
+  claim if result is some(ask) {
+    ask.candidate == candidate and ask.likelihood == likelihood(candidate.evidence, residences)
+  }
 
   evidence = candidate.evidence
   if candidate.has_commented or candidate.unrecognized.has(evidence) { return none }
@@ -78,15 +121,19 @@ fn is_settled(evidence: Evidence) -> Bool {
 
 pub fn could_have_seen(residence: Residence, evidence: Evidence) -> Bool {
   // The picture could be from a year in which they lived there, and from a spot in that place.
-  claim if result {
-    any year in [residence.years.earliest, evidence.years.earliest] {
-      residence.years.earliest <= year <= residence.years.latest
-        and evidence.years.earliest <= year <= evidence.years.latest
-    }
-  }
+  claim result
+    == ((any year: Int { residence.years.has(year) and evidence.years.has(year) })
+      and any spot: Area {
+        residence.area.contains(spot) and area.allows(evidence.places, spot)
+      })
 
-  claim if result and evidence.places is some(places) {
-    any spot: Area { residence.area.contains(spot) and area.covers(places, spot) }
+  spec first_shared = max(residence.years.earliest, evidence.years.earliest)
+  prove (residence.years.has(first_shared) and evidence.years.has(first_shared))
+    == (residence.years.earliest <= evidence.years.latest
+      and evidence.years.earliest <= residence.years.latest)
+  prove residence.area.contains(residence.area)
+  prove if evidence.places is some(places) {
+    every place in places { place.contains(place) }
   }
 
   residence.years.earliest <= evidence.years.latest
@@ -96,30 +143,69 @@ pub fn could_have_seen(residence: Residence, evidence: Evidence) -> Bool {
 
 // The share of the picture's possible years and places in which the relative was there to see it.
 fn likelihood(evidence: Evidence, residences: [Residence]) -> Int {
+  spec span = evidence.years
+  spec year_count = span.latest - span.earliest + 1
+  claim result
+    == if evidence.places is some(places) {
+      in_millionths(
+        places.sum(place => years_near(place, span, residences)),
+        year_count * places.size,
+      )
+    } else {
+      in_millionths(years_near(area.world, span, residences), year_count * 10)
+    }
+
   years = evidence.years
   (seen, place_count) = if evidence.places is some(places) {
-    (places.sum(place => years_lived(years, residences, home => place.overlaps(home))), places.size)
+    (places.sum(place => years_lived(place, years, residences)), places.size)
   } else {
-    (years_lived(years, residences, _ => true), unknown_place_odds)
+    (years_lived(area.world, years, residences), unknown_place_odds)
   }
 
   (seen * certain).ceil_div((years.latest - years.earliest + 1) * place_count)
 }
 
-// Counts the years of `span` that were spent in a home that matches. A year counts once, however
+// This rounds up, so that no chance is shown as none.
+spec fn in_millionths(part: Int, whole: Int) -> Int {
+  if whole > 0 { (part * 1_000_000).ceil_div(whole) } else { 0 }
+}
+
+// The years of `span` in which the relative had a home in or around this place, counted one by one.
+spec fn years_near(place: Area, span: Span, residences: [Residence]) -> Int {
+  range_list(span.earliest, span.latest + 1).count(year => {
+    any home in residences { home.area.overlaps(place) and home.years.has(year) }
+  })
+}
+
+// Counts the years of `span` that were spent in or around a place. A year counts once, however
 // many homes they had in it.
-fn years_lived(span: Span, residences: [Residence], matches: fn(Area) -> Bool) -> Int {
+fn years_lived(place: Area, span: Span, residences: [Residence]) -> Int {
+  claim result == years_near(place, span, residences)
+
   var stays =
-    residences.filter_map(home => if matches(home.area) { some(home.years) } else { none })
+    residences.filter_map(home => if place.overlaps(home.area) { some(home.years) } else { none })
   stays.sort_by(stay => stay.earliest)
+  prove every year in span.earliest..=span.latest {
+    is_in_any(stays, year)
+      == any home in residences { home.area.overlaps(place) and home.years.has(year) }
+  }
 
   var count = 0, uncounted_from: Int = span.earliest
-  for stay in stays {
+  for done, stay in stays {
+    invariant span.earliest <= uncounted_from <= span.latest + 1
+    invariant count == years_in_any(stays, span.earliest, uncounted_from)
+    invariant every at in 0..done {
+      max(stays[at].earliest, uncounted_from) > min(stays[at].latest, span.latest)
+    }
+
     (from, to) = (max(stay.earliest, uncounted_from), min(stay.latest, span.latest))
     if from > to { continue }
+    prove every year in uncounted_from..from { not is_in_any(stays, year) }
+    proof count_run(stays, span.earliest, uncounted_from, from, to + 1)
     count += to - from + 1
     uncounted_from = to + 1
   }
 
+  proof count_run(stays, span.earliest, uncounted_from, span.latest + 1, span.latest + 1)
   count
 }

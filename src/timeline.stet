@@ -7,6 +7,8 @@ pub type Offset = Int where -100_000 <= it <= 100_000
 // The years from `earliest` to `latest`, including both.
 pub data Span is Json { earliest: Offset, latest: Offset } where earliest <= latest
 
+pub spec fn Span.has(self, year: Int) -> Bool { @earliest <= year <= @latest }
+
 // Event `to` came at least `gap` years after event `from`. The gap may be negative, so "at most 5
 // years after" is a link in the other direction, with a gap of -5.
 pub data Link { from: Size, to: Size, gap: Offset }

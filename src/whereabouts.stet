@@ -1,7 +1,7 @@
 // Turns clues into the possible places of a family's pictures.
 //
 // Pictures of one occasion share a place, so a clue about any of them applies to them all.
-import ./area { Area, covers }
+import ./area { Area, allows, covers }
 import ./clue { Statement }
 
 // A clue that a picture was taken in one of these areas.
@@ -104,11 +104,6 @@ fn Whereabouts.sightings_in(self, occasion: Occasion) -> List<Sighting> {
   var found = List<Sighting>()
   for picture, _ in occasion { found.extend(@sightings.get(picture) else continue) }
   found
-}
-
-// Whether a picture that's in one of these areas, or anywhere if that's none, could be at `spot`.
-spec fn allows(possible: List<Area>?, spot: Area) -> Bool {
-  if possible is some(areas) { covers(areas, spot) } else { true }
 }
 
 fn narrow(possible: List<Area>?, areas: [Area]) -> List<Area> {
