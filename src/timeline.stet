@@ -1,5 +1,7 @@
 // Works out the possible years of some events, from limits on each and the gaps between them. It
 // knows nothing of pictures or people, and an event is just an index.
+part proofs/timeline
+
 import json { Json }
 
 pub type Offset = Int where -100_000 <= it <= 100_000
@@ -30,6 +32,17 @@ pub spec fn satisfies(years: [Int], limits: [Span], links: [Link]) -> Bool {
   is_within(years, limits) and every link in links { holds(link, years) }
 }
 
+// Whether the links with these indexes can't all hold within the limits, whatever the others say.
+pub spec fn is_conflict(chain: [Size], limits: [Span], links: [Link]) -> Bool {
+  (every index in chain { index < links.size }) and every years: List<Int> {
+    not (is_within(years, limits) and all_hold(chain, links, years))
+  }
+}
+
+pub spec fn all_hold(chain: [Size], links: [Link], years: [Int]) -> Bool {
+  every index in chain { index < links.size and holds(links[index], years) }
+}
+
 // Whether no event can be earlier than `years` has it.
 spec fn is_lower_bound(years: [Int], limits: [Span], links: [Link]) -> Bool {
   is_within(years, limits) and every other: List<Int> {
@@ -49,9 +62,12 @@ fn earliest_years(limits: [Span], links: [Link]) -> List<Int> {
     }
   }
 
+  claim if fails Conflict { links: chain } { is_conflict(chain, limits, links) }
+
   outgoing = links_by_source(limits.size, links)
   var years: List<Int> = limits.map(limit => Int(limit.earliest))
   var raised_by = List<Size?>.filled(limits.size, none), moves = 0
+  spec var moved_at = years.map(_ => 0)
 
   // An event is pending if it has moved since its outgoing links were last followed. Each move is
   // by a year or more, so even links that chase each other in a circle soon reach a limit.
@@ -64,6 +80,8 @@ fn earliest_years(limits: [Span], links: [Link]) -> List<Int> {
 
   while pending.pop_front() is some(event) {
     invariant is_lower_bound(years, limits, links)
+    invariant is_explained(years, raised_by, moved_at, limits, links)
+    invariant moves >= 0 and every move in moved_at { move <= moves }
     invariant every at in 0..limits.size {
       if is_pending[at] { pending.items().has(at) }
     }
@@ -72,6 +90,8 @@ fn earliest_years(limits: [Span], links: [Link]) -> List<Int> {
 
     is_pending[event] = false
     for done, index in outgoing[event] {
+      invariant is_explained(years, raised_by, moved_at, limits, links)
+      invariant moves >= 0 and every move in moved_at { move <= moves }
       invariant every at in 0..limits.size {
         if is_pending[at] { pending.items().has(at) }
       }
@@ -87,8 +107,14 @@ fn earliest_years(limits: [Span], links: [Link]) -> List<Int> {
       year = years[link.from] + link.gap
       if year <= years[link.to] { continue }
       raised_by[link.to] = index
-      if year > limits[link.to].latest { fail trace_conflict(link.to, raised_by, links) }
       years[link.to] = year
+      spec moved_at = moved_at.with_item_at(link.to, moves + 1)
+      prove is_explained(years, raised_by, moved_at, limits, links)
+      if year > limits[link.to].latest {
+        conflict = trace_conflict(link.to, raised_by, links)
+        proof trace_is_conflict(conflict.links, link.to, years, raised_by, moved_at, limits, links)
+        fail conflict
+      }
 
       // A circle would reach a limit too, but only after hundreds of laps, so look for one now and
       // then.
@@ -126,8 +152,16 @@ fn links_by_source(event_count: Size, links: [Link]) -> List<List<Size>> {
 // Follows the links that moved an event, back to an event that never moved. If they
 // run into a circle instead, that circle is the whole conflict.
 fn trace_conflict(start: Size, raised_by: [Size?], links: [Link]) -> Conflict {
+  proved require are_links_into(raised_by, links)
+  claim is_trace(result.links, start, raised_by, links)
+
   var chain = List<Size>(), positions = Map<Size, Size>(), event = start
   while raised_by[event] is some(index) {
+    invariant leads_back(chain, start, event, raised_by, links)
+    invariant every passed, position in positions {
+      position < chain.size and links[chain[position]].to == passed
+    }
+
     if positions.get(event) is some(position) { return Conflict { links: chain[position..] } }
     positions[event] = chain.size
     chain.push(index)
@@ -139,17 +173,17 @@ fn trace_conflict(start: Size, raised_by: [Size?], links: [Link]) -> Conflict {
 
 // Whether these links, followed backward, lead to where they began and put it after itself.
 fn is_impossible_circle(chain: [Size], links: [Link]) -> Bool {
-  claim every years: List<Int> {
-    if result {
-      not every link in links { holds(link, years) }
-    }
+  claim if result {
+    (every index in chain { index < links.size })
+      and every years: List<Int> { not all_hold(chain, links, years) }
   }
 
   start = links[chain.first() else return false].to
   var event = start, total = 0
-  for index in chain {
+  for done, index in chain {
+    invariant every at in 0..done { chain[at] < links.size }
     invariant every years: List<Int> {
-      if every link in links { holds(link, years) } {
+      if all_hold(chain, links, years) {
         event < years.size and start < years.size and years[event] + total <= years[start]
       }
     }
@@ -167,6 +201,7 @@ fn is_impossible_circle(chain: [Size], links: [Link]) -> Bool {
 pub fn find_conflict(limits: [Span], links: [Link]) -> Conflict? {
   require every link in links { link.from < limits.size and link.to < limits.size }
   claim (result is none) == any years: List<Int> { satisfies(years, limits, links) }
+  claim if result is some(conflict) { is_conflict(conflict.links, limits, links) }
 
   _ = earliest_years(limits, links) catch conflict { return conflict }
   none
