@@ -76,3 +76,16 @@ pub fn Statement.person(self) -> Str? {
 // An accepted clue counts toward the pictures' years and places, and a disputed one doesn't count
 // at all. `against` has the ids of the accepted clues that it contradicts.
 pub type Standing = accepted | disputed(against: List<Text>)
+
+// A clue that counts. Claims use this to speak of all the clues so far.
+pub data Accepted { id: Text, says: Statement }
+
+pub spec fn named(ids: [Text], clues: [Accepted]) -> [Accepted] {
+  clues.filter(clue => ids.has(clue.id))
+}
+
+pub spec fn names_only(ids: [Text], clues: [Accepted]) -> Bool {
+  every id in ids {
+    any clue in clues { clue.id == id }
+  }
+}
