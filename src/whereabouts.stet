@@ -1,8 +1,10 @@
 // Turns clues into the possible places of a family's pictures.
 //
 // Pictures of one occasion share a place, so a clue about any of them applies to them all.
-import ./area { Area, allows, covers }
-import ./clue { Statement }
+part proofs/whereabouts
+
+import ./area { Area, allows, covers, is_canonical }
+import ./clue { Accepted, Statement, named, names_only }
 
 // A clue that a picture was taken in one of these areas.
 data Sighting { clue: Text, picture: Text, areas: List<Area> }
@@ -14,11 +16,75 @@ pub type Whereabouts {
   areas: Map<Text, Area> = Map(),                  // by the id of a place
   sightings: Map<Text, List<Sighting>> = Map(),    // by the id of a picture
   companions: Map<Text, List<Companion>> = Map(),  // by the id of a picture
+  pub readonly clues: ProofOnly<List<Accepted>> = proof_only([]),
+}
+  // The sightings and companions say just what the clues do.
+  claim every placing: Placing {
+    if keeps(placing, @sightings, @companions) {
+      every clue in @clues { is_true(clue.says, @areas, placing) }
+    }
+  }
+
+  claim every picture: Text {
+    every sighting in listed(@sightings, picture) {
+      sighting.picture == picture and is_sighted(sighting, @clues, @areas)
+    }
+  }
+
+  claim every picture: Text {
+    every companion in listed(@companions, picture) { is_joined(picture, companion, @clues) }
+  }
+
+  claim is_mutual(@companions)
+  claim if @sightings.is_empty() {
+    every clue in @clues { clue.says is not :place(_) }
+  }
+
+// One way that things could have been, with a spot for each picture.
+pub spec data Placing { spots: SpecMap<Text, Area> }
+
+pub spec fn Placing.spot(self, picture: Str) -> Area { @spots.get(picture) else area.world }
+
+spec fn is_true(statement: Statement, areas: Map<Text, Area>, placing: Placing) -> Bool {
+  match statement {
+    :place(at) => any id in at.one_of {
+      areas.get(id) is some(place) and place.contains(placing.spot(at.picture))
+    }
+    :same_occasion(pair) => placing.spot(pair.picture) == placing.spot(pair.other)
+    :taken(_) | :before(_) | :age(_) | :born(_) | :remark(_) => true
+  }
+}
+
+// Whether the placing makes each of these clues true.
+pub spec fn Whereabouts.fits(self, placing: Placing, clues: [Accepted]) -> Bool {
+  every clue in clues { is_true(clue.says, @areas, placing) }
+}
+
+// Whether the statement could be true along with these clues.
+pub spec fn Whereabouts.admits(self, statement: Statement, clues: [Accepted]) -> Bool {
+  any placing: Placing {
+    @fits(placing, clues) and is_true(statement, @areas, placing)
+  }
+}
+
+pub spec fn Whereabouts.could_be_at(self, picture: Str, spot: Area) -> Bool {
+  any placing: Placing { @fits(placing, @clues) and placing.spot(picture) == spot }
+}
+
+pub spec fn Whereabouts.is_possible(self) -> Bool {
+  any placing: Placing { @fits(placing, @clues) }
 }
 
 pub fn Whereabouts.new() -> Whereabouts { Whereabouts {} }
 
-pub fn Whereabouts.add_place(edit self, id: Str, place: Area) { @areas[id] = place }
+// Every place has to be added before the clues.
+pub fn Whereabouts.add_place(edit self, id: Str, place: Area) {
+  require @sightings.is_empty()
+  claim @areas.get(id) == place and @clues == old @clues
+  claim every other: Text { other == id or @areas.get(other) == (old @areas).get(other) }
+
+  @areas[id] = place
+}
 
 fn Whereabouts.area_of(self, place: Str) -> Area {
   @areas.get(place) else panic("only the family's own places are named")
@@ -26,6 +92,12 @@ fn Whereabouts.area_of(self, place: Str) -> Area {
 
 // Adds a clue that's known to agree with the others.
 pub fn Whereabouts.add_clue(edit self, id: Str, statement: Statement) {
+  claim @clues == old @clues + [Accepted { id, says: statement }]
+  claim identical(@areas, old @areas)
+  claim @is_possible() == (old self).admits(statement, old @clues)
+
+  spec clues = @clues + [Accepted { id, says: statement }]
+  prove clues.has(Accepted { id, says: statement })
   match statement {
     :place(at) => {
       sighting = Sighting {
@@ -34,24 +106,114 @@ pub fn Whereabouts.add_clue(edit self, id: Str, statement: Statement) {
         areas: at.one_of.map(place => @area_of(place)),
       }
 
+      spec added = sighting
+      prove every placing: Placing {
+        is_true(statement, @areas, placing) == covers(added.areas, placing.spot(at.picture))
+      }
+
+      prove is_sighted(added, clues, @areas)
       @sightings.get_or_insert(at.picture, []).push(sighting)
+      prove every picture: Text {
+        listed(@sightings, picture)
+          == if picture == at.picture {
+            listed(old @sightings, picture) + [added]
+          } else {
+            listed(old @sightings, picture)
+          }
+      }
+
+      prove every placing: Placing {
+        if keeps(placing, @sightings, @companions) {
+          keeps(placing, old @sightings, old @companions) and is_true(statement, @areas, placing)
+        }
+      }
     }
     :same_occasion(pair) => {
       @companions.get_or_insert(pair.picture, []).push(Companion { clue: id, picture: pair.other })
       @companions.get_or_insert(pair.other, []).push(Companion { clue: id, picture: pair.picture })
+      prove every picture: Text {
+        every companion: Companion {
+          listed(@companions, picture).has(companion)
+            == (listed(old @companions, picture).has(companion)
+              or (companion.clue == id
+                and ((picture == pair.picture and companion.picture == pair.other)
+                  or (picture == pair.other and companion.picture == pair.picture))))
+        }
+      }
+
+      prove listed(@companions, pair.picture).has(Companion { clue: id, picture: pair.other })
+      prove listed(@companions, pair.other).has(Companion { clue: id, picture: pair.picture })
+      prove every placing: Placing {
+        if keeps(placing, @sightings, @companions) {
+          keeps(placing, old @sightings, old @companions) and is_true(statement, @areas, placing)
+        }
+      }
     }
     :taken(_) | :before(_) | :age(_) | :born(_) | :remark(_) => {}
+  }
+
+  @clues = proof_only(clues)
+  prove every placing: Placing {
+    @fits(placing, @clues)
+      == ((old self).fits(placing, old @clues) and is_true(statement, @areas, placing))
   }
 }
 
 // The possible places of each picture, by its id. One that could be anywhere is left out.
 pub fn Whereabouts.places(self) -> Map<Text, List<Area>> {
+  claim every _, areas in result { is_canonical(areas) }
+
+  // No spot that the clues allow is left out.
+  claim every placing: Placing {
+    if @fits(placing, @clues) {
+      every picture: Text { allows(result.get(picture), placing.spot(picture)) }
+    }
+  }
+
+  // Every spot that's given is one at which all of the clues could be true.
+  claim if @is_possible() {
+    every picture: Text {
+      every spot: Area {
+        if allows(result.get(picture), spot) { @could_be_at(picture, spot) }
+      }
+    }
+  }
+
   var places = Map<Text, List<Area>>()
   for picture, _ in @sightings {
+    invariant every _, areas in places { is_canonical(areas) }
+    invariant every sighted, _ in @sightings { _rest.has(sighted) or places.has(sighted) }
+    invariant is_shared(places, @companions)
+    invariant every member, areas in places { @is_exactly(member, areas) }
+
     if places.has(picture) { continue }
     occasion = @occasion_of([picture])
     possible = left_by(none, @sightings_in(occasion)) else panic("this picture has a sighting")
-    for member, _ in occasion { places[member] = possible }
+    prove every member, _ in occasion { @is_exactly(member, possible) } by {
+      occasion_has_ground(self, picture, occasion, possible)
+    }
+
+    spec before = places
+    for member, _ in occasion {
+      invariant every other: Text {
+        places.get(other)
+          == if occasion.has(other) and not _rest.has(other) {
+            some(possible)
+          } else {
+            before.get(other)
+          }
+      }
+
+      places[member] = possible
+    }
+  }
+
+  prove every picture: Text {
+    every spot: Area {
+      if @is_possible() and allows(places.get(picture), spot) { @could_be_at(picture, spot) }
+    }
+  } by {
+    could_be_anywhere_in(self, places, picture, spot)
   }
 
   places
@@ -83,14 +245,43 @@ pub fn Whereabouts.clues_against(self, statement: Statement) -> List<Text>? {
 type Occasion = Map<Text, Companion?>
 
 fn Whereabouts.occasion_of(self, starts: [Text]) -> Occasion {
+  claim every picture in starts { result.has(picture) }
+  claim is_closed(result, @companions)
+  claim leads_back(result, starts, @companions)
+
   var occasion: Occasion = Map(), waiting = Deque<Str>()
-  for picture in starts {
+  for done, picture in starts {
+    invariant every at in 0..done { occasion.has(starts[at]) }
+    invariant every member, way_back in occasion {
+      way_back is none and starts.has(member) and waiting.items().has(member)
+    }
+
+    invariant every member in waiting.items() { occasion.has(member) }
+
     occasion[picture] = none
     waiting.push_back(picture)
   }
 
   while waiting.pop_front() is some(picture) {
-    for companion in @companions.get(picture) else continue {
+    invariant every start in starts { occasion.has(start) }
+    invariant every member in waiting.items() { occasion.has(member) }
+    invariant leads_back(occasion, starts, @companions)
+    invariant every member, _ in occasion {
+      waiting.items().has(member) or has_companions_of(member, occasion, @companions)
+    }
+
+    for done, companion in @companions.get(picture) else continue {
+      invariant occasion.has(picture) and every start in starts { occasion.has(start) }
+      invariant every member in waiting.items() { occasion.has(member) }
+      invariant leads_back(occasion, starts, @companions)
+      invariant every member, _ in occasion {
+        member == picture
+          or waiting.items().has(member)
+          or has_companions_of(member, occasion, @companions)
+      }
+
+      invariant every at in 0..done { occasion.has(listed(@companions, picture)[at].picture) }
+
       if occasion.has(companion.picture) { continue }
       occasion[companion.picture] = Companion { clue: companion.clue, picture }
       waiting.push_back(companion.picture)
@@ -101,8 +292,23 @@ fn Whereabouts.occasion_of(self, starts: [Text]) -> Occasion {
 }
 
 fn Whereabouts.sightings_in(self, occasion: Occasion) -> List<Sighting> {
+  claim every sighting: Sighting {
+    result.has(sighting)
+      == (occasion.has(sighting.picture) and listed(@sightings, sighting.picture).has(sighting))
+  }
+
   var found = List<Sighting>()
-  for picture, _ in occasion { found.extend(@sightings.get(picture) else continue) }
+  for picture, _ in occasion {
+    invariant every sighting: Sighting {
+      found.has(sighting)
+        == (occasion.has(sighting.picture)
+          and not _rest.has(sighting.picture)
+          and listed(@sightings, sighting.picture).has(sighting))
+    }
+
+    found.extend(@sightings.get(picture) else continue)
+  }
+
   found
 }
 
@@ -110,6 +316,8 @@ fn narrow(possible: List<Area>?, areas: [Area]) -> List<Area> {
   claim every spot: Area {
     covers(result, spot) == (allows(possible, spot) and covers(areas, spot))
   }
+
+  claim is_canonical(result)
 
   area.common(possible else return area.outermost(areas), areas)
 }
@@ -120,6 +328,8 @@ fn left_by(start: List<Area>?, sightings: [Sighting]) -> List<Area>? {
     allows(result, spot)
       == (allows(start, spot) and every sighting in sightings { covers(sighting.areas, spot) })
   }
+
+  claim if start is none and result is some(areas) { is_canonical(areas) }
 
   var possible = copy start
   for sighting in sightings { possible = narrow(possible, sighting.areas) }
