@@ -222,23 +222,94 @@ pub fn Whereabouts.places(self) -> Map<Text, List<Area>> {
 // Returns none if the statement agrees with the clues so far. Otherwise it returns the ids of some
 // clues that rule it out together, none of which could be left out.
 pub fn Whereabouts.clues_against(self, statement: Statement) -> List<Text>? {
+  claim if @is_possible() { (result is none) == @admits(statement, @clues) }
+  claim if result is some(ids) {
+    names_only(ids, @clues) and not @admits(statement, named(ids, @clues))
+  }
+
   proposed: List<Area>? = match statement {
     :place(at) => at.one_of.map(place => @area_of(place))
     :same_occasion(_) => none
     :taken(_) | :before(_) | :age(_) | :born(_) | :remark(_) => return none
   }
 
-  occasion = @occasion_of(statement.pictures())
-  var against = Set<Text>()
-  for sighting in try culprits(proposed, @sightings_in(occasion)) {
-    against.add(sighting.clue)
+  starts = statement.pictures()
+  prove every placing: Placing {
+    is_true(statement, @areas, placing) == are_together(starts, proposed, placing)
+  }
+
+  occasion = @occasion_of(starts)
+  sightings = @sightings_in(occasion)
+  guilty = culprits(proposed, sightings) else {
+    prove every spot: Area {
+      if @is_possible() and is_left(spot, proposed, sightings) { @admits(statement, @clues) }
+    } by {
+      prove every member, _ in occasion { @is_sighted_at(member, spot) }
+      can_move(self, occasion.keys(), spot)
+    }
+
+    return none
+  }
+
+  ids = clues_behind(guilty, occasion)
+  prove every picture, way in occasion {
+    if way is some(way_back) { listed(@companions, picture).has(way_back) }
+  }
+
+  prove names_only(ids, @clues)
+  prove every placing: Placing {
+    if @fits(placing, named(ids, @clues)) { not are_together(starts, proposed, placing) }
+  } by {
+    if are_together(starts, proposed, placing) {
+      named_clues_meet(self, ids, guilty, occasion, starts, placing)
+    }
+  }
+
+  ids
+}
+
+// The ids of these sightings' clues, and of those that lead back from their pictures.
+fn clues_behind(sightings: [Sighting], occasion: Occasion) -> List<Text> {
+  claim any traced: List<Text> {
+    (every picture in traced { is_traced(picture, traced, result, occasion) })
+      and every sighting in sightings { result.has(sighting.clue) and traced.has(sighting.picture) }
+  }
+
+  claim every id in result { is_behind(id, sightings, occasion) }
+
+  var ids = Set<Text>(), traced = Set<Text>()
+  for done, sighting in sightings {
+    invariant every picture in traced { is_traced(picture, traced.keys(), ids.keys(), occasion) }
+    invariant every at in 0..done {
+      ids.has(sightings[at].clue) and traced.has(sightings[at].picture)
+    }
+
+    invariant every id in ids { is_behind(id, sightings, occasion) }
+
+    ids.add(sighting.clue)
     var picture: Str = sighting.picture
-    while occasion.get(picture) is some(some(way_back)) and against.add(way_back.clue) {
+    while traced.add(picture) and occasion.get(picture) is some(some(way_back)) {
+      invariant every other in traced {
+        if occasion.get(other) is some(some(way)) {
+          ids.has(way.clue) and (traced.has(way.picture) or way.picture == picture)
+        }
+      }
+
+      invariant every at in 0..done {
+        ids.has(sightings[at].clue) and traced.has(sightings[at].picture)
+      }
+
+      invariant ids.has(sighting.clue)
+        and (traced.has(sighting.picture) or picture == sighting.picture)
+      invariant every id in ids { is_behind(id, sightings, occasion) }
+
+      ids.add(way_back.clue)
       picture = way_back.picture
     }
   }
 
-  against.keys()
+  prove every picture in traced.keys() { is_traced(picture, traced.keys(), ids.keys(), occasion) }
+  ids.keys()
 }
 
 // The pictures of one occasion. Each has the clue that leads back toward where the search began.
@@ -322,13 +393,13 @@ fn narrow(possible: List<Area>?, areas: [Area]) -> List<Area> {
   area.common(possible else return area.outermost(areas), areas)
 }
 
+spec fn is_left(spot: Area, start: List<Area>?, sightings: [Sighting]) -> Bool {
+  allows(start, spot) and every sighting in sightings { covers(sighting.areas, spot) }
+}
+
 // What's left of `start` once every sighting has had its say.
 fn left_by(start: List<Area>?, sightings: [Sighting]) -> List<Area>? {
-  claim every spot: Area {
-    allows(result, spot)
-      == (allows(start, spot) and every sighting in sightings { covers(sighting.areas, spot) })
-  }
-
+  claim every spot: Area { allows(result, spot) == is_left(spot, start, sightings) }
   claim if start is none and result is some(areas) { is_canonical(areas) }
 
   var possible = copy start
@@ -339,17 +410,33 @@ fn left_by(start: List<Area>?, sightings: [Sighting]) -> List<Area>? {
 
 // If the sightings leave nothing of `start`, returns some that do so and that are all needed.
 fn culprits(start: List<Area>?, sightings: [Sighting]) -> List<Sighting>? {
+  claim (result is none) == any spot: Area { is_left(spot, start, sightings) }
+  claim if result is some(guilty) {
+    (every sighting in guilty { sightings.has(sighting) })
+      and every spot: Area { not is_left(spot, start, guilty) }
+  }
+
   // Few sightings can narrow a short list, so this keeps the search below small.
   var suspects = List<Sighting>(), possible = copy start
-  for sighting in sightings {
+  for done, sighting in sightings {
+    invariant every suspect in suspects { sightings.has(suspect) }
+    invariant every spot: Area { allows(possible, spot) == is_left(spot, start, suspects) }
+    invariant every spot: Area {
+      allows(possible, spot) == is_left(spot, start, sightings[..done])
+    }
+
     narrower = narrow(possible, sighting.areas)
     if possible != narrower { suspects.push(sighting) }
     possible = narrower
     if narrower.is_empty() { break }
   }
 
+  prove if possible != [] { allows(possible, possible?.first() else area.world) }
   if possible != [] { return none }
   for at in reverse 0..suspects.size {
+    invariant every suspect in suspects { sightings.has(suspect) }
+    invariant every spot: Area { not is_left(spot, start, suspects) }
+
     if left_by(start, suspects[..at] + suspects[at + 1..]) == [] { _ = suspects.remove(at) }
   }
 

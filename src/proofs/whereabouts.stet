@@ -236,3 +236,80 @@ proof fn could_be_anywhere_in(
 
   can_move(whereabouts, alike, spot)
 }
+
+// Whether the pictures are all at one spot, which `ground` allows.
+spec fn are_together(pictures: [Text], ground: List<Area>?, placing: Placing) -> Bool {
+  pictures.size > 0
+    and allows(ground, placing.spot(pictures[0]))
+    and every picture in pictures { placing.spot(picture) == placing.spot(pictures[0]) }
+}
+
+// Whether the step back from this picture, if there is one, has been taken and its clue named.
+spec fn is_traced(picture: Str, traced: [Text], ids: [Text], occasion: Occasion) -> Bool {
+  if occasion.get(picture) is some(some(way_back)) {
+    ids.has(way_back.clue) and traced.has(way_back.picture)
+  }
+}
+
+spec fn is_behind(id: Str, sightings: [Sighting], occasion: Occasion) -> Bool {
+  (any sighting in sightings { sighting.clue == id })
+    or any _, way in occasion { way is some(way_back) and way_back.clue == id }
+}
+
+// If the clues that `clues_behind` names are true, its sightings all cover one spot.
+proof fn named_clues_meet(
+  whereabouts: Whereabouts,
+  ids: [Text],
+  sightings: [Sighting],
+  occasion: Occasion,
+  starts: [Text],
+  placing: Placing,
+) {
+  require starts.size > 0, leads_back(occasion, starts, whereabouts.companions)
+  require every start in starts { placing.spot(start) == placing.spot(starts[0]) }
+  require whereabouts.fits(placing, named(ids, whereabouts.clues))
+  require every sighting in sightings {
+    occasion.has(sighting.picture) and listed(whereabouts.sightings, sighting.picture).has(sighting)
+  }
+
+  require any traced: List<Text> {
+    (every picture in traced { is_traced(picture, traced, ids, occasion) })
+      and every sighting in sightings { ids.has(sighting.clue) and traced.has(sighting.picture) }
+  }
+
+  claim every sighting in sightings { covers(sighting.areas, placing.spot(starts[0])) }
+
+  prove every clue in whereabouts.clues {
+    if ids.has(clue.id) { is_true(clue.says, whereabouts.areas, placing) }
+  }
+
+  prove every sighting in sightings { covers(sighting.areas, placing.spot(sighting.picture)) }
+  prove every picture, way in occasion {
+    if way is some(way_back) and ids.has(way_back.clue) {
+      placing.spot(way_back.picture) == placing.spot(picture)
+    }
+  } by {
+    prove if way is some(step) {
+      listed(whereabouts.companions, picture).has(step)
+        and is_joined(picture, step, whereabouts.clues)
+    }
+  }
+
+  prove every traced: List<Text> {
+    if every picture in traced { is_traced(picture, traced, ids, occasion) } {
+      every picture, _ in occasion {
+        if traced.has(picture) { placing.spot(picture) == placing.spot(starts[0]) }
+      }
+    }
+  } by {
+    traced_are_together(
+      occasion,
+      starts,
+      whereabouts.companions,
+      traced,
+      placing,
+      placing.spot(starts[0]),
+      occasion.size,
+    )
+  }
+}
