@@ -2,8 +2,8 @@
 //
 // No conclusion is ever saved. Each request works them out afresh, so none can be out of date.
 import ./access { Viewer }
-import ./area { Area }
-import ./clue { Standing, Statement }
+import ./area { Area, allows }
+import ./clue { Accepted, Standing, Statement, named, names_only }
 import ./dating { Dating }
 import ./evidence { Evidence }
 import ./state { State }
@@ -15,6 +15,17 @@ pub type Album {
   whereabouts: Whereabouts = Whereabouts(),
   pub readonly dispute_count: Int = 0,
   contested: Set<Text> = Set(),  // the pictures that a contradiction names, on either side
+}
+  claim @dating.clues == @whereabouts.clues
+
+spec fn Album.accepted(self) -> [Accepted] { @dating.clues }
+
+// Whether the accepted clues could all be true.
+spec fn Album.is_possible(self) -> Bool { @dating.is_possible() and @whereabouts.is_possible() }
+
+// Whether the statement could be true along with these clues.
+spec fn Album.admits(self, says: Statement, clues: [Accepted]) -> Bool {
+  @dating.admits(says, clues) and @whereabouts.admits(says, clues)
 }
 
 // `with_prefix` lends each row, where a walk would copy it. One family's id can't begin with
@@ -66,6 +77,22 @@ fn Album.accept(edit self, id: Str, says: Statement) {
 
 // Accepts a clue, unless it contradicts those that already are. Only `load` counts disputes.
 pub fn Album.weigh(edit self, id: Str, says: Statement) -> Standing {
+  // A clue is accepted just if it could be true, so the accepted clues go on agreeing.
+  claim if (old self).is_possible() {
+    @is_possible() and (result is :accepted) == (old self).admits(says, (old self).accepted())
+  }
+
+  claim if result is :accepted {
+    @accepted() == (old self).accepted() + [Accepted { id, says }]
+  }
+
+  // A disputed clue moves nothing, and the accepted clues that are shown with it rule it out.
+  claim if result is :disputed(against) {
+    identical(self, old self)
+      and names_only(against, @accepted())
+      and not @admits(says, named(against, @accepted()))
+  }
+
   opponents = @dating.clues_against(says) else @whereabouts.clues_against(says)
   if opponents is some(against) { return :disputed(against) }
   @accept(id, says)
@@ -73,8 +100,24 @@ pub fn Album.weigh(edit self, id: Str, says: Statement) -> Standing {
 }
 
 pub type Findings { years: Map<Text, Span>, places: Map<Text, List<Area>>, contested: Set<Text> }
+  claim every _, areas in @places {
+    area.is_canonical(areas) and not area.covers(areas, area.world)
+  }
 
 pub fn Album.findings(self) -> Findings {
+  // A picture has just the years and the places at which all of the accepted clues could be true.
+  claim every id, span in result.years {
+    every year: Int { span.has(year) == @dating.could_be_in(id, year) }
+  }
+
+  claim if @is_possible() {
+    every picture: Text {
+      every spot: Area {
+        allows(result.places.get(picture), spot) == @whereabouts.could_be_at(picture, spot)
+      }
+    }
+  }
+
   Findings { years: @dating.years(), places: @whereabouts.places(), contested: @contested }
 }
 
@@ -86,5 +129,8 @@ pub fn Findings.years_of(self, id: Str) -> Span {
 }
 
 pub fn Findings.evidence(self, picture: Str) -> Evidence {
+  claim result.years == @years.get(picture) and result.places == @places.get(picture)
+  claim result.is_canonical()
+
   Evidence { years: @years_of(picture), places: @places.get(picture) }
 }

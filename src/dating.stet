@@ -56,6 +56,10 @@ pub spec fn Dating.admits(self, statement: Statement, clues: [Accepted]) -> Bool
   any years: List<Int> { @fits(years, clues) and is_true(statement, @events, years) }
 }
 
+pub spec fn Dating.could_be_in(self, id: Str, year: Int) -> Bool {
+  any years: List<Int> { @fits(years, @clues) and @year_in(years, id) == year }
+}
+
 pub spec fn Dating.is_possible(self) -> Bool {
   any years: List<Int> { @fits(years, @clues) }
 }
@@ -171,9 +175,7 @@ pub fn Dating.years(self) -> Map<Text, Span> {
 
   // Every year that's given is one in which all of the clues could be true.
   claim every id, span in result {
-    every year in span.earliest..=span.latest {
-      any years: List<Int> { @fits(years, @clues) and @year_in(years, id) == year }
-    }
+    every year in span.earliest..=span.latest { @could_be_in(id, year) }
   }
 
   spans = timeline.solve(@limits, @links) catch _ { panic("accepted clues agree with each other") }

@@ -1,6 +1,28 @@
 // What the accepted clues say of one picture, all told.
-import ./area { Area }
+import ./area { Area, allows, covers, is_canonical }
 import ./timeline { Span }
 
 // `places` is none if the picture could be from anywhere.
 pub data Evidence { years: Span, places: List<Area>? }
+
+// "Anywhere" is always none, and never a list that has the whole world.
+pub spec fn Evidence.is_canonical(self) -> Bool {
+  if @places is some(areas) { is_canonical(areas) and not covers(areas, area.world) }
+}
+
+// So a picture can't come back to a relative just because its evidence is written another way.
+pub proof fn differs_only_if_changed(first: Evidence, second: Evidence) {
+  require first.is_canonical(), second.is_canonical()
+  claim (first == second)
+    == ((every year: Int { first.years.has(year) == second.years.has(year) })
+      and every spot: Area { allows(first.places, spot) == allows(second.places, spot) })
+
+  prove first.years.has(first.years.earliest) and first.years.has(first.years.latest)
+  prove second.years.has(second.years.earliest) and second.years.has(second.years.latest)
+  prove allows(first.places, area.world) == (first.places is none)
+  prove allows(second.places, area.world) == (second.places is none)
+
+  if first.places is some(a) and second.places is some(b) {
+    area.ground_has_one_canonical_list(a, b)
+  }
+}

@@ -36,6 +36,10 @@ pub type Whereabouts {
   }
 
   claim is_mutual(@companions)
+  claim every _, place in @areas { place.depth > 0 }
+  claim every picture: Text {
+    every sighting in listed(@sightings, picture) { not covers(sighting.areas, area.world) }
+  }
   claim if @sightings.is_empty() {
     every clue in @clues { clue.says is not :place(_) }
   }
@@ -79,7 +83,7 @@ pub fn Whereabouts.new() -> Whereabouts { Whereabouts {} }
 
 // Every place has to be added before the clues.
 pub fn Whereabouts.add_place(edit self, id: Str, place: Area) {
-  require @sightings.is_empty()
+  require @sightings.is_empty(), place.depth > 0
   claim @areas.get(id) == place and @clues == old @clues
   claim every other: Text { other == id or @areas.get(other) == (old @areas).get(other) }
 
@@ -161,7 +165,7 @@ pub fn Whereabouts.add_clue(edit self, id: Str, statement: Statement) {
 
 // The possible places of each picture, by its id. One that could be anywhere is left out.
 pub fn Whereabouts.places(self) -> Map<Text, List<Area>> {
-  claim every _, areas in result { is_canonical(areas) }
+  claim every _, areas in result { is_canonical(areas) and not covers(areas, area.world) }
 
   // No spot that the clues allow is left out.
   claim every placing: Placing {
@@ -181,7 +185,7 @@ pub fn Whereabouts.places(self) -> Map<Text, List<Area>> {
 
   var places = Map<Text, List<Area>>()
   for picture, _ in @sightings {
-    invariant every _, areas in places { is_canonical(areas) }
+    invariant every _, areas in places { is_canonical(areas) and not covers(areas, area.world) }
     invariant every sighted, _ in @sightings { _rest.has(sighted) or places.has(sighted) }
     invariant is_shared(places, @companions)
     invariant every member, areas in places { @is_exactly(member, areas) }
@@ -400,7 +404,7 @@ spec fn is_left(spot: Area, start: List<Area>?, sightings: [Sighting]) -> Bool {
 // What's left of `start` once every sighting has had its say.
 fn left_by(start: List<Area>?, sightings: [Sighting]) -> List<Area>? {
   claim every spot: Area { allows(result, spot) == is_left(spot, start, sightings) }
-  claim if start is none and result is some(areas) { is_canonical(areas) }
+  claim if start is none and result is some(areas) { sightings.size > 0 and is_canonical(areas) }
 
   var possible = copy start
   for sighting in sightings { possible = narrow(possible, sighting.areas) }
