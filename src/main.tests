@@ -557,7 +557,7 @@ data SmallFamily {
   family: TestFamily,
   ann: TestClient,
   pictures: List<Text>,
-  child: Text,
+  people: List<Text>,
   places: List<Text>,
 }
 
@@ -572,24 +572,42 @@ fn small_family() -> SmallFamily {
   ]
   _ = family.put_life(ann, [(places[1], 1952, 1953)])
   pictures = List.filled_by(3, i => family.add_picture("Picture {i}"))
-  SmallFamily { family, ann, pictures, child: family.add_person("Rose"), places }
+  people = model.Person.all.map(person => family.add_person(person.name))
+  SmallFamily { family, ann, pictures, people, places }
+}
+
+// Finishes a statement with those of the numbers that are given.
+fn with_numbers(take statement: json.Writer, numbers: [(Str, Int?)]) -> Text {
+  var written = statement
+  for (name, number) in numbers { written = written.put(name, number else continue) }
+  written.finish()
 }
 
 fn SmallFamily.say(self, fact: Fact) -> Reply {
   @family.say(@family.restorer, match fact {
-    :taken(picture, a, b) => taken(@pictures[picture], min(a, b), max(a, b))
-    :born(a, b) => json.object()
-      .put("kind", "born")
-      .put("person", @child)
-      .put("from", min(a, b))
-      .put("to", max(a, b))
-      .finish()
-    :before(first, second, gap) =>
-      kind("before", @pictures[first]).put("other", @pictures[second]).put("at_least", gap).finish()
+    :taken(picture, from, to) =>
+      with_numbers(kind("taken", @pictures[picture]), [("from", from), ("to", to)])
+    :born(person, from, to) => with_numbers(
+      json.object().put("kind", "born").put("person", @people[Int(person)]),
+      [("from", from.map(n => person.first_year + n)), ("to", to.map(n => person.first_year + n))],
+    )
+    :before(first, second, at_least, at_most) => with_numbers(
+      kind("before", @pictures[first]).put("other", @pictures[second]),
+      [("at_least", at_least), ("at_most", at_most)],
+    )
     :same_occasion(first, second) => same_occasion(@pictures[first], @pictures[second])
-    :age(picture, about) => looks(@pictures[picture], @child, about)
+    :age(picture, person, about, give_or_take) => with_numbers(
+      kind("age", @pictures[picture]).put("person", @people[Int(person)]),
+      [("about", about), ("give_or_take", give_or_take)],
+    )
     :place(picture, a, b) => taken_in(@pictures[picture], [@places[Int(a)], @places[Int(b)]])
+    :remark(picture) => kind("remark", @pictures[picture]).finish()
   })
+}
+
+fn years_at(reply: Reply, path: Str) -> Set<Int> {
+  (earliest, latest) = (reply.int_at("{path}.earliest"), reply.int_at("{path}.latest"))
+  Set.of(List.filled_by(latest - earliest + 1, i => earliest + i))
 }
 
 // Checks that each disputed clue is shown beside accepted ones that really contradict it, and
@@ -618,10 +636,16 @@ fn SmallFamily.check_contradictions(self, expected: Model) -> Set<PictureNumber>
 
 fn SmallFamily.check(self, expected: Model) {
   (contested, asks) = (@check_contradictions(expected), @family.asks(@ann))
-  for picture, possible in model.possibilities(expected.accepted()) {
+  possibilities = model.possibilities(expected.accepted())
+  people = @ann.get("{@family.path}/people")
+  for person, births in possibilities.births {
+    expect years_at(people, "people.{person}.born") == births
+  }
+
+  for picture, possible in possibilities.pictures {
     shown = @ann.get("{@family.path}/pictures/{@pictures[picture]}")
-    (earliest, latest) = (shown.int_at("years.earliest"), shown.int_at("years.latest"))
-    expect possible.years == Set.of(List.filled_by(latest - earliest + 1, i => earliest + i))
+    expect possible.years == years_at(shown, "years")
+    expect shown.json_at("is_contested") == "{contested.has(picture)}"
 
     places = model.Place.all.filter(place => shown.json_at("places").contains(@places[Int(place)]))
     spots = model.Spot.all.filter(
@@ -629,7 +653,7 @@ fn SmallFamily.check(self, expected: Model) {
     )
     expect possible.spots == Set.of(spots)
 
-    is_open = earliest < latest or places.size != 1 or contested.has(picture)
+    is_open = possible.years.size > 1 or places.size != 1 or contested.has(picture)
     expect asks.has(@pictures[picture]) == (is_open and expected.could_ask_ann(picture, possible))
   }
 }
@@ -640,25 +664,20 @@ fn compare_with_model(steps: [Step]) {
   with_server(() => {
     small = small_family()
     var expected = Model {}
-
-    // These keep the world small, so they're never withdrawn.
-    bounds: [Fact; 4] = [
-      :taken(0, 1950, 1954),
-      :taken(1, 1950, 1954),
-      :taken(2, 1950, 1954),
-      :born(1946, 1950),
-    ]
-    for fact in bounds { expected.add(small.say(fact).text_at("clue.id"), fact) }
+    for fact in model.bounds { _ = expected.add(small.say(fact).text_at("clue.id"), fact) }
 
     for step in steps {
       match step {
-        :say(fact) if fact.pictures() is [first, second] and first == second =>
-          expect small.say(fact).status() == 400
-        :say(fact) => expected.add(small.say(fact).text_at("clue.id"), fact)
-        :withdraw(choice) => if expected.entries.size > bounds.size {
-          id = copy expected.entries[
-            bounds.size + choice % (expected.entries.size - bounds.size)
-          ].id
+        :say(fact) if not fact.makes_sense() => expect small.say(fact).status() == 400
+        :say(fact) => {
+          reply = small.say(fact)
+          narrowed = expected.add(reply.text_at("clue.id"), fact)
+          expect reply.json_at("narrowed")
+            == json.encode(narrowed.map(picture => copy small.pictures[picture]))
+        }
+        :withdraw(choice) => if expected.entries.size > model.bounds.size {
+          later = expected.entries[model.bounds.size..]
+          id = copy later[choice % later.size].id
           expect small.family.restorer.delete("{small.family.path}/clues/{id}").status() == 204
           expected.withdraw(id)
         }

@@ -3,11 +3,17 @@
 
 import random
 
-// There are three pictures from 1950 to 1954, and one child who was born from 1946 to 1950.
+// There are three pictures from 1950 to 1954, and two people.
 pub type PictureNumber = Int where 0 <= it < 3
 pub type PictureYear = Int where 1950 <= it <= 1954
-pub type BirthYear = Int where 1946 <= it <= 1950
 pub type Few = Int where 0 <= it <= 4
+pub type Age = Int where 0 <= it <= 24
+
+// Each was born in `first_year`, or up to four years after it.
+pub table Person | first_year: Int {
+  child          | 1946
+  teenager       | 1935
+}
 
 pub type Place = ireland | cork | dublin | france
 
@@ -22,48 +28,100 @@ pub table contains(place: Place, spot: Spot) -> Bool {
   _                   | _                   => false
 }
 
+// A none is left out of the request. A birth's years count from the person's `first_year`.
 pub type Fact =
-  | taken(PictureNumber, PictureYear, PictureYear)
-  | born(BirthYear, BirthYear)
-  | before(PictureNumber, PictureNumber, Few)
+  | taken(PictureNumber, from: PictureYear?, to: PictureYear?)
+  | born(Person, from: Few?, to: Few?)
+  | before(PictureNumber, PictureNumber, at_least: Few?, at_most: Few?)
   | same_occasion(PictureNumber, PictureNumber)
-  | age(PictureNumber, Few)
+  | age(PictureNumber, Person, about: Age, give_or_take: Few?)
   | place(PictureNumber, Place, Place)
+  | remark(PictureNumber)
 
-// A fact that names two pictures names two different ones.
+// These keep the world small, so they're said first and never withdrawn.
+pub const bounds: List<Fact> = [
+  :taken(0, 1950, 1954),
+  :taken(1, 1950, 1954),
+  :taken(2, 1950, 1954),
+  :born(:child, 0, 4),
+  :born(:teenager, 0, 4),
+]
+
 pub fn random_fact(edit rng: random.Rng) -> Fact {
-  picture = rng.below(3)
+  (picture, person) = (rng.below(3), Person.all[rng.below(2)])
   other = (picture + 1 + rng.below(2)) % 3
   (a, b) = (rng.below(5), rng.below(5))
-  match rng.below(7) {
-    0 => :taken(picture, 1950 + a, 1950 + b)
-    1 => :born(1946 + a, 1946 + b)
-    2 => :before(picture, other, min(a, b))
-    3 => :same_occasion(picture, other)
-    4 => :age(picture, a)
-    else => :place(picture, Place.all[rng.below(4)], Place.all[rng.below(4)])
+  (low, high) = (maybe(edit rng, min(a, b)), maybe(edit rng, max(a, b)))
+  match rng.below(10) {
+    0 => :taken(picture, low.map(n => PictureYear(1950 + n)), high.map(n => PictureYear(1950 + n)))
+    1 => :born(person, low, high)
+    2 | 3 => :before(picture, other, low, high)
+    4 => :same_occasion(picture, other)
+    5 | 6 => :age(picture, person, 1946 - person.first_year + rng.below(9), low)
+    7 | 8 => :place(picture, Place.all[rng.below(4)], Place.all[rng.below(4)])
+    else => :remark(picture)
   }
+}
+
+fn maybe(edit rng: random.Rng, value: Few) -> Few? {
+  if rng.below(3) > 0 { value } else { none }
+}
+
+// The service refuses a fact that doesn't.
+pub fn Fact.makes_sense(self) -> Bool {
+  match self {
+    :taken(_, from, to) => is_range(from, to)
+    :born(_, from, to) => is_range(from, to)
+    :before(first, second, at_least, at_most) =>
+      first != second and is_range(at_least else 0, at_most)
+    :same_occasion(first, second) => first != second
+    :age(_, _, _, _) | :place(_, _, _) | :remark(_) => true
+  }
+}
+
+fn is_range(from: Int?, to: Int?) -> Bool {
+  if from is some(first) { is_between(first, none, to) } else { to is not none }
+}
+
+fn is_between(number: Int, from: Int?, to: Int?) -> Bool {
+  (from else number) <= number <= (to else number)
 }
 
 pub fn Fact.pictures(self) -> List<PictureNumber> {
   match self {
-    :taken(picture, _, _) | :age(picture, _) | :place(picture, _, _) => [picture]
-    :before(first, second, _) | :same_occasion(first, second) => [first, second]
-    :born(_, _) => []
+    :taken(picture, _, _) | :age(picture, _, _, _) | :place(picture, _, _) | :remark(picture) => [
+      picture,
+    ]
+    :before(first, second, _, _) | :same_occasion(first, second) => [first, second]
+    :born(_, _, _) => []
   }
 }
 
-fn Fact.fits_years(self, years: [Int], birth: Int) -> Bool {
+fn Fact.fits_years(self, years: [Int]) -> Bool {
   match self {
-    :taken(picture, a, b) => min(a, b) <= years[picture] <= max(a, b)
-    :born(a, b) => min(a, b) <= birth <= max(a, b)
-    :before(first, second, gap) => years[first] + gap <= years[second]
+    :taken(picture, from, to) => is_between(years[picture], from, to)
+    :before(first, second, at_least, at_most) =>
+      is_between(years[second] - years[first], at_least else 0, at_most)
     :same_occasion(first, second) => years[first] == years[second]
-    :age(picture, about) => [0, 1].any(birthday_to_come => {
+    :born(_, _, _) | :age(_, _, _, _) | :place(_, _, _) | :remark(_) => true
+  }
+}
+
+fn Fact.fits_birth(self, years: [Int], person: Person, birth: Int) -> Bool {
+  match self {
+    :born(who, from, to) => who != person or is_between(birth - person.first_year, from, to)
+    :age(picture, who, about, give_or_take) => who != person or [0, 1].any(birthday_to_come => {
       age = years[picture] - birth - birthday_to_come
-      age >= 0 and about - 1 <= age <= about + 1
+      error = (age - about).abs()
+      age >= 0
+        and if give_or_take is some(most) {
+          error <= most
+        } else {
+          error <= 1 or error * 5 <= about
+        }
     })
-    :place(_, _, _) => true
+    :taken(_, _, _) | :before(_, _, _, _) | :same_occasion(_, _) | :place(_, _, _) | :remark(_) =>
+      true
   }
 }
 
@@ -71,35 +129,43 @@ fn Fact.fits_spots(self, spots: [Spot]) -> Bool {
   match self {
     :place(picture, a, b) => contains(a, spots[picture]) or contains(b, spots[picture])
     :same_occasion(first, second) => spots[first] == spots[second]
-    :taken(_, _, _) | :born(_, _) | :before(_, _, _) | :age(_, _) => true
+    :taken(_, _, _) | :born(_, _, _) | :before(_, _, _, _) | :age(_, _, _, _) | :remark(_) => true
   }
 }
 
 pub data Possible { years: Set<Int> = Set(), spots: Set<Spot> = Set() }
 
-// What each picture could be if all of the facts are true.
-pub fn possibilities(facts: [Fact]) -> List<Possible> {
-  var found = List.filled(3, Possible {})
+pub data Possibilities { pictures: List<Possible>, births: List<Set<Int>> }
+
+// What each picture and birth could be if all of the facts are true.
+pub fn possibilities(facts: [Fact]) -> Possibilities {
+  var pictures = List.filled(3, Possible {}), births = List.filled(2, Set<Int>())
   for n in 0..125 {
     digits = [n % 5, n / 5 % 5, n / 25]
-    years = digits.map(digit => 1950 + digit)
-    if [1946, 1947, 1948, 1949, 1950].any(
-      birth => facts.all(fact => fact.fits_years(years, birth))
-    ) {
-      for picture in 0..3 { found[picture].years.add(years[picture]) }
-    }
-
     spots = digits.map(digit => Spot.all[digit])
     if facts.all(fact => fact.fits_spots(spots)) {
-      for picture in 0..3 { found[picture].spots.add(spots[picture]) }
+      for picture in 0..3 { pictures[picture].spots.add(spots[picture]) }
     }
+
+    years = digits.map(digit => 1950 + digit)
+    if not facts.all(fact => fact.fits_years(years)) { continue }
+    fitting = Person.all.map(person => {
+      List
+        .filled_by(5, later => person.first_year + later)
+        .filter(birth => facts.all(fact => fact.fits_birth(years, person, birth)))
+    })
+
+    if fitting.any(choices => choices.is_empty()) { continue }
+    for picture in 0..3 { pictures[picture].years.add(years[picture]) }
+    for person, choices in fitting { births[person].extend(choices) }
   }
 
-  found
+  Possibilities { pictures, births }
 }
 
 pub fn can_all_be_true(facts: [Fact]) -> Bool {
-  possibilities(facts).all(picture => not picture.years.is_empty() and not picture.spots.is_empty())
+  possibilities(facts).pictures
+    .all(picture => not picture.years.is_empty() and not picture.spots.is_empty())
 }
 
 pub data Entry { id: Text, fact: Fact, is_accepted: Bool }
@@ -111,9 +177,13 @@ pub fn Model.accepted(self) -> List<Fact> {
   @entries.filter(entry => entry.is_accepted).map(entry => entry.fact)
 }
 
-pub fn Model.add(edit self, id: Str, fact: Fact) {
+// Returns the pictures that the fact narrowed.
+pub fn Model.add(edit self, id: Str, fact: Fact) -> List<Int> {
+  earlier = possibilities(@accepted()).pictures
   is_accepted = can_all_be_true(@accepted() + [fact])
   @entries.push(Entry { id, fact, is_accepted })
+  later = possibilities(@accepted()).pictures
+  [0, 1, 2].filter(picture => later[picture] != earlier[picture])
 }
 
 pub fn Model.withdraw(edit self, id: Str) {
@@ -124,7 +194,7 @@ pub fn Model.withdraw(edit self, id: Str) {
 }
 
 pub fn Model.pass(edit self, picture: PictureNumber) {
-  @passes.push((picture, possibilities(@accepted())[picture]))
+  @passes.push((picture, possibilities(@accepted()).pictures[picture]))
 }
 
 pub fn Model.could_ask_ann(self, picture: PictureNumber, possible: Possible) -> Bool {
