@@ -5,7 +5,7 @@ import tasks
 import server/access_test { Customer }
 import server/request_search
 import server/scenarios { Reply, TestClient, anonymous, as_user, day, kill, start, wait }
-import ./model { Fact, Model, PictureNumber }
+import ./model { Fact, Member, Model, Position, Roll }
 
 fn with_server(scenario: fn()) { scenarios.run(main, scenario) }
 
@@ -552,10 +552,28 @@ test "a picture lists who might remember it, and who is being asked" with scenar
   })
 }
 
-// The family that model.tests describes.
+test "of twelve relatives, a picture lists the ten likeliest" with scenarios {
+  with_server(() => {
+    family = start_family("rita")
+    (cork, pony) = (family.add_place("Cork"), family.add_picture("A pony"))
+    _ = family.say(family.restorer, taken(pony, 1950, 1969))
+    for i in 0..12 {
+      _ = family.put_life(family.add_relative("cousin{i}").0, [(cork, 1950, 1950 + i)])
+    }
+
+    shown = family.restorer.get("{family.path}/pictures/{pony}/relatives")
+    expect shown.int_at("relatives.size") == 10
+    for rank in 0..10 {
+      expect shown.text_at("relatives.{rank}.name") == "cousin{11 - rank}"
+    }
+  })
+}
+
+// The family that model.tests describes. Each list is in the model's order.
 data SmallFamily {
   family: TestFamily,
-  ann: TestClient,
+  members: List<TestClient>,
+  member_ids: List<Text>,
   pictures: List<Text>,
   people: List<Text>,
   places: List<Text>,
@@ -563,17 +581,27 @@ data SmallFamily {
 
 fn small_family() -> SmallFamily {
   family = start_family("rita")
-  (ann, ireland) = (family.add_relative("ann").0, family.add_place("Ireland"))
-  places = [
-    ireland,
-    family.add_place("Cork", ireland),
-    family.add_place("Dublin", ireland),
-    family.add_place("France"),
-  ]
-  _ = family.put_life(ann, [(places[1], 1952, 1953)])
-  pictures = List.filled_by(3, i => family.add_picture("Picture {i}"))
-  people = model.Person.all.map(person => family.add_person(person.name))
-  SmallFamily { family, ann, pictures, people, places }
+  rita_id = family.restorer.get("{family.path}/members").text_at("members.0.id")
+  members = [(copy family.restorer, rita_id)]
+    + Member.all[1..].map(member => family.add_relative(member.name))
+  ireland = family.add_place("Ireland")
+  SmallFamily {
+    family,
+    members: members.map(member => member.0),
+    member_ids: members.map(member => member.1),
+    pictures: List.filled_by(9, i => family.add_picture("Picture {i}")),
+    people: List.filled_by(6, i => family.add_person("Person {i}")),
+    places: [
+      ireland,
+      family.add_place("Cork", ireland),
+      family.add_place("Dublin", ireland),
+      family.add_place("France"),
+    ],
+  }
+}
+
+fn SmallFamily.get(self, path: Str, member: Member = :ann) -> Reply {
+  @members[Int(member)].get("{@family.path}/{path}")
 }
 
 // Finishes a statement with those of the numbers that are given.
@@ -583,110 +611,181 @@ fn with_numbers(take statement: json.Writer, numbers: [(Str, Int?)]) -> Text {
   written.finish()
 }
 
-fn SmallFamily.say(self, fact: Fact) -> Reply {
-  @family.say(@family.restorer, match fact {
+fn SmallFamily.say(self, author: Member, roll: Roll, fact: Fact) -> Reply {
+  pictures = List.filled_by(3, picture => copy @pictures[model.position(roll, picture)])
+  people = @people[roll * 2..]
+  @family.say(@members[Int(author)], match fact {
     :taken(picture, from, to) =>
-      with_numbers(kind("taken", @pictures[picture]), [("from", from), ("to", to)])
+      with_numbers(kind("taken", pictures[picture]), [("from", from), ("to", to)])
     :born(person, from, to) => with_numbers(
-      json.object().put("kind", "born").put("person", @people[Int(person)]),
+      json.object().put("kind", "born").put("person", people[Int(person)]),
       [("from", from.map(n => person.first_year + n)), ("to", to.map(n => person.first_year + n))],
     )
     :before(first, second, at_least, at_most) => with_numbers(
-      kind("before", @pictures[first]).put("other", @pictures[second]),
+      kind("before", pictures[first]).put("other", pictures[second]),
       [("at_least", at_least), ("at_most", at_most)],
     )
-    :same_occasion(first, second) => same_occasion(@pictures[first], @pictures[second])
+    :same_occasion(first, second) => same_occasion(pictures[first], pictures[second])
     :age(picture, person, about, give_or_take) => with_numbers(
-      kind("age", @pictures[picture]).put("person", @people[Int(person)]),
+      kind("age", pictures[picture]).put("person", people[Int(person)]),
       [("about", about), ("give_or_take", give_or_take)],
     )
-    :place(picture, a, b) => taken_in(@pictures[picture], [@places[Int(a)], @places[Int(b)]])
-    :remark(picture) => kind("remark", @pictures[picture]).finish()
+    :place(picture, a, b) => taken_in(pictures[picture], [@places[Int(a)], @places[Int(b)]])
+    :remark(picture) => kind("remark", pictures[picture]).finish()
   })
-}
-
-fn years_at(reply: Reply, path: Str) -> Set<Int> {
-  (earliest, latest) = (reply.int_at("{path}.earliest"), reply.int_at("{path}.latest"))
-  Set.of(List.filled_by(latest - earliest + 1, i => earliest + i))
 }
 
 // Checks that each disputed clue is shown beside accepted ones that really contradict it, and
 // returns the pictures that they name.
-fn SmallFamily.check_contradictions(self, expected: Model) -> Set<PictureNumber> {
-  shown = @ann.get("{@family.path}/contradictions?limit=100")
+fn SmallFamily.check_contradictions(self, expected: Model) -> Set<Position> {
+  shown = @get("contradictions?limit=100")
   disputed = expected.entries.filter(entry => not entry.is_accepted)
   expect shown.int_at("contradictions.size") == disputed.size
-  var contested = Set<PictureNumber>()
+  var contested = Set<Position>()
   for i, entry in disputed {
     expect shown.text_at("contradictions.{i}.disputed.id") == entry.id
     var facts: List<Fact> = [entry.fact]
+    contested.extend(entry.pictures())
     for j in 0..shown.int_at("contradictions.{i}.contradicts.size") {
       id = shown.text_at("contradictions.{i}.contradicts.{j}.id")
       opponent = expected.entries.first_where(other => other.id == id) else panic("no such clue")
-      expect opponent.is_accepted
+      expect opponent.is_accepted and opponent.roll == entry.roll
       facts.push(opponent.fact)
+      contested.extend(opponent.pictures())
     }
 
     expect not model.can_all_be_true(facts)
-    for fact in facts { contested.extend(fact.pictures()) }
   }
 
   contested
 }
 
+data SpanReply { earliest: Int, latest: Int }
+data PlaceReply { id: Text }
+
+data PictureReply is json.Json {
+  id: Text,
+  years: SpanReply,
+  places: List<PlaceReply>?,
+  is_contested: Bool,
+}
+
+data PersonReply is json.Json { born: SpanReply }
+data AskReply is json.Json { picture: PictureReply, likelihood: F64 }
+data RelativeReply is json.Json { id: Text, name: Text, likelihood: F64, is_asked: Bool }
+
+fn SpanReply.years(self) -> Set<Int> {
+  Set.of(List.filled_by(@latest - @earliest + 1, i => @earliest + i))
+}
+
+fn share(millionths: Int) -> F64 { F64(millionths) / 1_000_000.0 }
+
 fn SmallFamily.check(self, expected: Model) {
-  (contested, asks) = (@check_contradictions(expected), @family.asks(@ann))
-  possibilities = model.possibilities(expected.accepted())
-  people = @ann.get("{@family.path}/people")
-  for person, births in possibilities.births {
-    expect years_at(people, "people.{person}.born") == births
+  contested = @check_contradictions(expected)
+  people = json.decode<List<PersonReply>>(@get("people").json_at("people"))
+  expect people.map(person => person.born.years()) == expected.rolls.flat_map(roll => roll.births)
+
+  pictures = json.decode<List<PictureReply>>(@get("pictures").json_at("pictures"))
+  expect pictures.map(picture => picture.id) == @pictures
+  for picture, shown in pictures {
+    possible = expected.possible(picture)
+    expect shown.years.years() == possible.years and shown.is_contested == contested.has(picture)
+    expect shown.places.map(places => places.map(place => place.id))
+      == possible.places().map(places => places.map(place => copy @places[Int(place)]))
   }
 
-  for picture, possible in possibilities.pictures {
-    shown = @ann.get("{@family.path}/pictures/{@pictures[picture]}")
-    expect possible.years == years_at(shown, "years")
-    expect shown.json_at("is_contested") == "{contested.has(picture)}"
+  asks = Member.all.map(member => expected.asks(member, contested))
+  for member in Member.all {
+    expect json.decode<List<AskReply>>(@get("asks", member).json_at("asks"))
+      == asks[Int(member)].map(((picture, chance)) => AskReply {
+        picture: pictures[picture],
+        likelihood: share(chance),
+      })
+  }
 
-    places = model.Place.all.filter(place => shown.json_at("places").contains(@places[Int(place)]))
-    spots = model.Spot.all.filter(
-      spot => places.is_empty() or places.any(place => model.contains(place, spot))
-    )
-    expect possible.spots == Set.of(spots)
-
-    is_open = possible.years.size > 1 or places.size != 1 or contested.has(picture)
-    expect asks.has(@pictures[picture]) == (is_open and expected.could_ask_ann(picture, possible))
+  for picture, id in @pictures {
+    shown = json.decode<List<RelativeReply>>(@get("pictures/{id}/relatives").json_at("relatives"))
+    expect shown.map(relative => -relative.likelihood).is_sorted()
+    expect shown.sorted_by(relative => relative.name[..])
+      == Member.all.sorted_by(member => member.name).filter_map(member => {
+        chance = expected.chance(member, picture, contested)
+        if chance == 0 { return none }
+        RelativeReply {
+          id: @member_ids[Int(member)],
+          name: member.name,
+          likelihood: share(chance),
+          is_asked: asks[Int(member)].has((picture, chance)),
+        }
+      })
   }
 }
 
-type Step = say(Fact) | withdraw(u8) | pass(PictureNumber)
+type Step =
+  | say(Member, Roll, Fact)
+  | withdraw(u8)
+  | pass(Member, Position)
+  | live(Member, model.Life)
+  | leave_and_return(Member)
+
+fn SmallFamily.take_step(self, step: Step, edit expected: Model) {
+  family = @family
+  match step {
+    :say(author, roll, fact) if not fact.makes_sense() =>
+      expect @say(author, roll, fact).status() == 400
+    :say(author, roll, fact) => {
+      reply = @say(author, roll, fact)
+      narrowed = expected.add(reply.text_at("clue.id"), author, roll, fact)
+      expect reply.json_at("narrowed")
+        == json.encode(narrowed.map(picture => copy @pictures[picture]))
+    }
+    :withdraw(choice) => {
+      kept = 3 * model.bounds.size
+      if expected.entries.size == kept { return }
+      index = kept + choice % (expected.entries.size - kept)
+      expect family.restorer.delete("{family.path}/clues/{expected.entries[index].id}").status()
+        == 204
+      expected.withdraw(index)
+    }
+    :pass(member, picture) => {
+      family.pass(@members[Int(member)], @pictures[picture])
+      expected.pass(member, picture)
+    }
+    :live(member, life) => {
+      stays = life.stays.map(
+        stay => (
+          @places[Int(stay.place)][..],
+          Int(stay.from),
+          stay.years.map(years => stay.from + years),
+        )
+      )
+      expect family.put_life(@members[Int(member)], stays, life.born).status() == 200
+      expected.lives[Int(member)] = life
+    }
+    :leave_and_return(:rita) => {}
+    :leave_and_return(member) => {
+      client = @members[Int(member)]
+      expect client.delete("{family.path}/members/{@member_ids[Int(member)]}").status() == 204
+      _ = family.restorer.post("{family.path}/invitations", named(member.name))
+      _ = client.post("{family.path}/acceptance", "")
+      expected.lives[Int(member)] = model.Life {}
+    }
+  }
+}
 
 fn compare_with_model(steps: [Step]) {
   with_server(() => {
     small = small_family()
     var expected = Model {}
-    for fact in model.bounds { _ = expected.add(small.say(fact).text_at("clue.id"), fact) }
-
-    for step in steps {
-      match step {
-        :say(fact) if not fact.makes_sense() => expect small.say(fact).status() == 400
-        :say(fact) => {
-          reply = small.say(fact)
-          narrowed = expected.add(reply.text_at("clue.id"), fact)
-          expect reply.json_at("narrowed")
-            == json.encode(narrowed.map(picture => copy small.pictures[picture]))
-        }
-        :withdraw(choice) => if expected.entries.size > model.bounds.size {
-          later = expected.entries[model.bounds.size..]
-          id = copy later[choice % later.size].id
-          expect small.family.restorer.delete("{small.family.path}/clues/{id}").status() == 204
-          expected.withdraw(id)
-        }
-        :pass(picture) => {
-          small.family.pass(small.ann, small.pictures[picture])
-          expected.pass(picture)
-        }
+    for roll in 0..3 {
+      for fact in model.bounds {
+        _ = expected.add(small.say(:rita, roll, fact).text_at("clue.id"), :rita, roll, fact)
       }
+    }
 
+    life = model.Life { stays: [model.Stay { place: :cork, from: 1952, years: 1 }] }
+    small.take_step(:live(:ann, life), edit expected)
+    for step in steps {
+      small.take_step(step, edit expected)
       small.check(expected)
     }
   })
@@ -699,14 +798,30 @@ test "the service agrees with a model that tries every year and place" (steps: L
 }
 
 // A generated scene gets only a few short runs, which seldom build a chain of clues. These walks
-// are long, and keep few enough clues standing that a new one often fits.
+// are long, and keep few enough clues standing that a new one often fits. Most of their clues are
+// Rita's and about one roll, so that chains form and the others still have pictures to be asked.
 test "the service agrees with the model over a long walk" with scenarios {
   set_time_limit(5m)
-  var rng = random.new(each(1, 2, 3)), steps = List<Step>()
-  for round in 0..150 {
-    steps.push(:say(model.random_fact(edit rng)))
-    if round >= 7 { steps.push(:withdraw(u8(rng.below(256)))) }
-    if rng.below(4) == 0 { steps.push(:pass(rng.below(3))) }
+  seed = each(0, 1, 2)
+  var rng = random.new(seed), steps = List<Step>(), standing = 0
+  for _ in 0..200 {
+    author: Member = if rng.below(4) == 0 { Member.all[rng.below(4)] } else { :rita }
+    roll = if rng.below(3) == 0 { rng.below(3) } else { seed }
+    fact = model.random_fact(edit rng)
+    steps.push(:say(author, roll, fact))
+    if fact.makes_sense() { standing += 1 }
+    if standing > 12 {
+      steps.push(:withdraw(u8(rng.below(256))))
+      standing -= 1
+    }
+
+    relative = Member.all[1 + rng.below(3)]
+    match rng.below(40) {
+      0..=9 => steps.push(:pass(relative, rng.below(9)))
+      10..=15 => steps.push(:live(relative, model.random_life(edit rng)))
+      16 => steps.push(:leave_and_return(relative))
+      else => {}
+    }
   }
 
   compare_with_model(steps)

@@ -3,7 +3,9 @@
 
 import random
 
-// There are three pictures from 1950 to 1954, and two people.
+// The family has three rolls of film, which no clue joins, so that each can be tried by itself. A
+// roll has three pictures from 1950 to 1954, and two people.
+pub type Roll = Int where 0 <= it < 3
 pub type PictureNumber = Int where 0 <= it < 3
 pub type PictureYear = Int where 1950 <= it <= 1954
 pub type Few = Int where 0 <= it <= 4
@@ -168,37 +170,132 @@ pub fn can_all_be_true(facts: [Fact]) -> Bool {
     .all(picture => not picture.years.is_empty() and not picture.spots.is_empty())
 }
 
-pub data Entry { id: Text, fact: Fact, is_accepted: Bool }
+// The rolls' pictures were posted in turn, so a picture's position is its roll's and its own.
+pub type Position = Int where 0 <= it < 9
 
-// `passes` are those of Ann, who lived in Cork from 1952 to 1953, and never comments.
-pub data Model { entries: List<Entry> = [], passes: List<(PictureNumber, Possible)> = [] }
+pub fn position(roll: Roll, picture: PictureNumber) -> Position { picture * 3 + roll }
 
-pub fn Model.accepted(self) -> List<Fact> {
-  @entries.filter(entry => entry.is_accepted).map(entry => entry.fact)
+// Rita is the restorer.
+pub type Member = rita | ann | bob | cal
+
+// `years` is none if they still live there.
+pub data Stay { place: Place, from: PictureYear, years: Few? }
+pub type Stays = List<Stay> where it.size <= 4
+pub type BirthYear = Int where 1945 <= it <= 1950
+pub data Life { born: BirthYear? = none, stays: Stays = [] }
+
+pub fn random_life(edit rng: random.Rng) -> Life {
+  stays = List.filled_by(1 + rng.below(3), _ => {
+    years = rng.below(3)
+    Stay {
+      place: Place.all[rng.below(4)],
+      from: 1950 + rng.below(5),
+      years: maybe(edit rng, years),
+    }
+  })
+
+  Life { born: if rng.below(2) == 0 { some(1945 + rng.below(6)) } else { none }, stays }
+}
+
+// With no place, this asks whether they remember that year anywhere.
+fn Life.remembers(self, year: Int, place: Place?) -> Bool {
+  if @born is some(born) and year - born < 4 { return false }
+  @stays.any(stay => {
+    is_between(year - stay.from, 0, stay.years)
+      and Spot.all.any(spot => contains(stay.place, spot) and contains(place else stay.place, spot))
+  })
+}
+
+// The widest places that make up these spots, or none if the picture could be from anywhere.
+pub fn Possible.places(self) -> List<Place>? {
+  if @spots.has(:elsewhere) { return none }
+  whole =
+    Place.all.filter(place => Spot.all.all(spot => @spots.has(spot) or not contains(place, spot)))
+  whole.filter(place => not (whole.has(:ireland) and place is :cork | :dublin))
+}
+
+// In millionths, rounded up.
+fn Life.likelihood(self, possible: Possible) -> Int {
+  years = possible.years.keys()
+  (seen, places) = if possible.places() is some(places) {
+    (places.sum(place => years.count(year => @remembers(year, place))), places.size)
+  } else {
+    (years.count(year => @remembers(year, none)), 10)
+  }
+
+  (seen * 1_000_000).ceil_div(years.size * places)
+}
+
+pub data Entry { id: Text, author: Member, roll: Roll, fact: Fact, is_accepted: Bool }
+
+pub fn Entry.pictures(self) -> List<Position> {
+  @fact.pictures().map(picture => position(@roll, picture))
+}
+
+pub data Model {
+  entries: List<Entry> = [],
+  rolls: List<Possibilities> = List.filled(3, possibilities([])),
+  lives: List<Life> = List.filled(Member.all.size, Life {}),
+  passes: List<(Member, Position, Possible)> = [],
+}
+
+fn Model.accepted(self, roll: Roll) -> List<Fact> {
+  @entries.filter(entry => entry.is_accepted and entry.roll == roll).map(entry => entry.fact)
+}
+
+pub fn Model.possible(self, picture: Position) -> Possible {
+  @rolls[picture % 3].pictures[picture / 3]
 }
 
 // Returns the pictures that the fact narrowed.
-pub fn Model.add(edit self, id: Str, fact: Fact) -> List<Int> {
-  earlier = possibilities(@accepted()).pictures
-  is_accepted = can_all_be_true(@accepted() + [fact])
-  @entries.push(Entry { id, fact, is_accepted })
-  later = possibilities(@accepted()).pictures
-  [0, 1, 2].filter(picture => later[picture] != earlier[picture])
+pub fn Model.add(edit self, id: Str, author: Member, roll: Roll, fact: Fact) -> List<Position> {
+  earlier = copy @rolls[roll].pictures
+  is_accepted = can_all_be_true(@accepted(roll) + [fact])
+  @entries.push(Entry { id, author, roll, fact, is_accepted })
+  @rolls[roll] = possibilities(@accepted(roll))
+  [0, 1, 2]
+    .filter(picture => @rolls[roll].pictures[picture] != earlier[picture])
+    .map(picture => position(roll, picture))
 }
 
-pub fn Model.withdraw(edit self, id: Str) {
-  @entries.retain(entry => entry.id != id)
+pub fn Model.withdraw(edit self, index: Size) {
+  roll = @entries.remove(index).roll
   for at in 0..@entries.size {
-    if can_all_be_true(@accepted() + [@entries[at].fact]) { @entries[at].is_accepted = true }
+    if @entries[at].roll != roll or @entries[at].is_accepted { continue }
+    @entries[at].is_accepted = can_all_be_true(@accepted(roll) + [@entries[at].fact])
   }
+
+  @rolls[roll] = possibilities(@accepted(roll))
 }
 
-pub fn Model.pass(edit self, picture: PictureNumber) {
-  @passes.push((picture, possibilities(@accepted()).pictures[picture]))
+pub fn Model.pass(edit self, member: Member, picture: Position) {
+  @passes.push((member, picture, @possible(picture)))
 }
 
-pub fn Model.could_ask_ann(self, picture: PictureNumber, possible: Possible) -> Bool {
-  (possible.years.has(1952) or possible.years.has(1953))
-    and possible.spots.has(:in_cork)
-    and not @passes.has((picture, possible))
+// How likely the member is to remember the picture, or 0 if they mustn't be asked about it.
+pub fn Model.chance(self, member: Member, picture: Position, contested: Set<Position>) -> Int {
+  possible = @possible(picture)
+  is_settled = possible.years.size == 1 and possible.places()?.size == 1
+  has_answered = @passes.has((member, picture, possible))
+    or @entries.any(entry => entry.author == member and entry.pictures().has(picture))
+  if has_answered or (is_settled and not contested.has(picture)) { return 0 }
+  @lives[Int(member)].likelihood(possible)
+}
+
+// Takes the likeliest picture that's left, five times. Each comes with its likelihood.
+pub fn Model.asks(self, member: Member, contested: Set<Position>) -> List<(Position, Int)> {
+  var chances = List.filled_by(9, picture => @chance(member, picture, contested))
+  var asks = List<(Position, Int)>()
+  for _ in 0..5 {
+    var best: Position = 0
+    for picture in 0..9 {
+      if chances[picture] > chances[best] { best = picture }
+    }
+
+    if chances[best] == 0 { break }
+    asks.push((best, chances[best]))
+    chances[best] = 0
+  }
+
+  asks
 }
