@@ -2,6 +2,7 @@
 import error
 import server/http { SignedIn }
 import server/private_rows { Private, Reader }
+import server/saved_state { Tx }
 import ./state { Clue, Role, State }
 
 // A member of one family, who may read all of its rows.
@@ -9,18 +10,31 @@ pub check Viewer { reader: Reader, pub readonly id: Text, pub readonly name: Tex
 
 // Fails with 404 unless the caller belongs to the family.
 pub fn viewer_for(state: State, caller: SignedIn<Text>, family: Str) -> Viewer {
-  claim if succeeds {
-    result.reader.owner == family
-      and result.id == caller.id
-      and state.seats.has((family, caller.id))
-      and result.role is not :invited
-  }
+  claim succeeds == is_member(state, caller.id, family)
+  claim if succeeds { result.reader.owner == family and result.id == caller.id }
 
+  admit(state, caller.id, family)
+}
+
+// The same, for whoever a change is made for. That's whom `State.rules` judges.
+pub fn writer_for(state: State, tx: Tx, family: Str) -> Viewer {
+  claim succeeds == is_member(state, tx.user_id, family)
+  claim if succeeds { result.reader.owner == family and result.id == tx.user_id }
+
+  admit(state, tx.user_id, family)
+}
+
+spec fn is_member(state: State, account: Str, family: Str) -> Bool {
+  state.seats.row((family, account))?.read(private_rows.read_as(family))?.role
+    is some(:restorer | :relative)
+}
+
+fn admit(state: State, account: Str, family: Str) -> Viewer {
   reader = private_rows.read_as(family)
-  stored = error.found(state.seats.get((family, caller.id)))
+  stored = error.found(state.seats.get((family, account)))
   seat = error.found(stored.read(reader))
   if seat.role is :invited { fail error.not_found() }
-  Viewer { reader, id: caller.id, name: seat.name, role: seat.role }
+  Viewer { reader, id: account, name: seat.name, role: seat.role }
 }
 
 pub fn Viewer.family(self) -> Str { @reader.owner }
@@ -31,6 +45,9 @@ pub fn Viewer.key(self, id: Str) -> (Text, Text) { (@family(), id) }
 pub fn Viewer.open<T>(self, stored: Private<T>) -> read T {
   stored.read(@reader) else panic("a row belongs to the family in its key")
 }
+
+// What `open` would give, for claims.
+pub spec fn Viewer.peek(self, stored: Private<Clue>?) -> Clue? { (try stored).read(@reader) }
 
 pub fn Viewer.permit_restorer(self) {
   if @role is not :restorer {
@@ -44,9 +61,20 @@ pub data Membership { family_name: Text, own_name: Text, role: Role }
 pub fn membership(state: State, caller: SignedIn<Text>, family: Str) -> Membership? {
   claim if result is not none { state.seats.has((family, caller.id)) }
 
+  membership_of(state, caller.id, family)
+}
+
+// The same, for whoever a change is made for.
+pub fn writers_membership(state: State, tx: Tx, family: Str) -> Membership? {
+  claim if result is not none { state.seats.has((family, tx.user_id)) }
+
+  membership_of(state, tx.user_id, family)
+}
+
+fn membership_of(state: State, account: Str, family: Str) -> Membership? {
   reader = private_rows.read_as(family)
   (stored_seat, stored_family) =
-    (try state.seats.get((family, caller.id)), try state.families.get(family))
+    (try state.seats.get((family, account)), try state.families.get(family))
   seat = try stored_seat.read(reader)
   Membership {
     family_name: (try stored_family.read(reader)).name,
@@ -56,9 +84,12 @@ pub fn membership(state: State, caller: SignedIn<Text>, family: Str) -> Membersh
 }
 
 // Returns the member's role, if the caller is that member or the restorer.
-pub fn role_to_remove(state: State, caller: SignedIn<Text>, family: Str, member: Str) -> Role {
-  if member == caller.id { return error.found(membership(state, caller, family)).role }
-  viewer = viewer_for(state, caller, family)
+pub fn role_to_remove(state: State, tx: Tx, family: Str, member: Str) -> Role {
+  if member == tx.user_id {
+    return error.found(writers_membership(state, tx, family)).role
+  }
+
+  viewer = writer_for(state, tx, family)
   viewer.permit_restorer()
   viewer.open(error.found(state.seats.get(viewer.key(member)))).role
 }

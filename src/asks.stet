@@ -90,7 +90,7 @@ fn list_own(caller: SignedIn<Text>, request: Request, family: Str) -> AskList {
 // Records that the caller doesn't recognize the picture, as its evidence now stands.
 fn pass(caller: SignedIn<Text>, request: Request, family: Str, picture: Str) -> Response {
   database.write(request, caller, (state, tx) => {
-    viewer = access.viewer_for(state, caller, family)
+    viewer = access.writer_for(state, tx, family)
     if not state.pictures.has(viewer.key(picture)) { fail error.not_found() }
     evidence = album.load(state, viewer).findings().evidence(picture)
     if not passes(state, viewer, viewer.id, picture).has(evidence) {

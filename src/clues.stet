@@ -43,7 +43,7 @@ data Weighed is Json { clue: ClueView, contradicts: List<ClueView>, narrowed: Li
 
 fn create(caller: SignedIn<Text>, request: Request, family: Str, new: NewClue) -> Response {
   database.write(request, caller, (state, tx) => {
-    viewer = access.viewer_for(state, caller, family)
+    viewer = access.writer_for(state, tx, family)
     check_subjects(state, viewer, new.says)
     quotas.check_room(state.clues.count_under(family), quotas.clues, "clues")
 
@@ -94,27 +94,56 @@ fn check_subjects(state: State, viewer: Viewer, says: Statement) {
 
 // This is how a contradiction is resolved. Each clue that it kept out is weighed again.
 fn withdraw(caller: SignedIn<Text>, request: Request, family: Str, clue: Str) -> Response {
-  database.write(request, caller, (state, _) => {
-    viewer = access.viewer_for(state, caller, family)
+  database.write(request, caller, (state, tx) => {
+    viewer = access.writer_for(state, tx, family)
     viewer.permit_withdrawal(viewer.open(error.found(state.clues.get(viewer.key(clue)))))
     state.clues.remove(viewer.key(clue))
-
-    var family_album = album.load(state, viewer)
-    for (id, reopened) in disputed_by(state, viewer, clue) {
-      weighed = Clue { ..reopened, standing: family_album.weigh(id, reopened.says) }
-      state.clues.put(viewer.key(id), Private(family, weighed))
-    }
-
+    reopen(edit state, viewer, disputed_by(state, viewer, clue))
     http.empty(204)
   })
 }
 
-// The clues that contradict this one, oldest first.
-fn disputed_by(state: State, viewer: Viewer, opponent: Str) -> List<(Text, Clue)> {
-  var found = List<(Text, Clue)>()
+// Weighs these disputed clues again, in order.
+fn reopen(edit state: State, viewer: Viewer, ids: [Text]) {
+  claim identical(state, State { ..old state, clues: state.clues })
+  claim every key: (Text, Text) {
+    is_kept_or_reweighed(viewer, key, (old state.clues).row(key), state.clues.row(key))
+  }
+
+  var family_album = album.load(state, viewer)
+  for id in ids {
+    invariant every key: (Text, Text) {
+      is_kept_or_reweighed(viewer, key, (old state.clues).row(key), state.clues.row(key))
+    }
+
+    reopened =
+      viewer.open(state.clues.get(viewer.key(id)) else panic("only a stored clue is reopened"))
+    if reopened.standing is :accepted { panic("only a disputed clue is reopened") }
+    weighed = Clue { ..reopened, standing: family_album.weigh(id, reopened.says) }
+    state.clues.put(viewer.key(id), Private(viewer.family(), weighed))
+  }
+}
+
+// Whether a row is as it was, or is the family's disputed clue with nothing new but its standing.
+spec fn is_kept_or_reweighed(
+  viewer: Viewer,
+  key: (Text, Text),
+  before: Private<Clue>?,
+  after: Private<Clue>?,
+) -> Bool {
+  identical(before, after)
+    or (key.0 == viewer.family()
+      and viewer.peek(before) is some(was)
+      and was.standing is :disputed(_)
+      and viewer.peek(after) is some(now)
+      and now == Clue { ..was, standing: now.standing })
+}
+
+// The ids of the clues that contradict this one, oldest first.
+fn disputed_by(state: State, viewer: Viewer, opponent: Str) -> List<Text> {
+  var found = List<Text>()
   state.clues.with_prefix(viewer.family(), ((_, id), row) => {
-    clue = viewer.open(row)
-    if clue.standing is :disputed(against) and against.has(opponent) { found.push((id, clue)) }
+    if viewer.open(row).standing is :disputed(against) and against.has(opponent) { found.push(id) }
   })
 
   found

@@ -30,9 +30,9 @@ fn create(caller: SignedIn<Text>, request: Request, new: Named) -> Response {
       .count(((family, _)) => { access.membership(state, caller, family)?.role == :restorer })
 
     quotas.check_room(restored, quotas.families_per_restorer, "families for one restorer")
-    (id, account) = (tx.new_id(), error.found(tx.members.get(caller.id)))
+    (id, account) = (tx.new_id(), error.found(tx.members.get(tx.user_id)))
     state.families.insert(id, Private(id, Family { name: new.name }))
-    state.seats.insert((id, caller.id), Private(id, Seat { name: account.name, role: :restorer }))
+    state.seats.insert((id, tx.user_id), Private(id, Seat { name: account.name, role: :restorer }))
     Created(FamilyView { id, name: new.name, role: :restorer }).respond()
   })
 }
@@ -54,7 +54,7 @@ fn list(caller: SignedIn<Text>, request: Request, paging: Paging) -> FamilyPage 
 
 fn invite(caller: SignedIn<Text>, request: Request, family: Str, guest: Named) -> Response {
   database.write(request, caller, (state, tx) => {
-    viewer = access.viewer_for(state, caller, family)
+    viewer = access.writer_for(state, tx, family)
     viewer.permit_restorer()
     account = tx.members.by_name(guest.name) else fail error.not_found("nobody has that name")
     if state.seats.has(viewer.key(account.id)) {
@@ -69,11 +69,11 @@ fn invite(caller: SignedIn<Text>, request: Request, family: Str, guest: Named) -
 }
 
 fn accept(caller: SignedIn<Text>, request: Request, family: Str) -> Response {
-  database.write(request, caller, (state, _) => {
-    membership = error.found(access.membership(state, caller, family))
+  database.write(request, caller, (state, tx) => {
+    membership = error.found(access.writers_membership(state, tx, family))
     if membership.role is :invited {
       seat = Seat { name: membership.own_name, role: :relative }
-      state.seats.put((family, caller.id), Private(family, seat))
+      state.seats.put((family, tx.user_id), Private(family, seat))
     }
 
     http.empty(204)
@@ -97,7 +97,7 @@ fn list_members(caller: SignedIn<Text>, request: Request, family: Str) -> Member
 // A relative may leave or turn down an invitation, and the restorer may remove them.
 fn remove_member(caller: SignedIn<Text>, request: Request, family: Str, member: Str) -> Response {
   database.write(request, caller, (state, tx) => {
-    if access.role_to_remove(state, caller, family, member) is :restorer {
+    if access.role_to_remove(state, tx, family, member) is :restorer {
       fail error.conflict("a family needs its restorer", code: "restorer_stays")
     }
 

@@ -20,7 +20,7 @@ pub fn life_of(state: State, viewer: Viewer, member: Str) -> Life {
 
 fn replace_own(caller: SignedIn<Text>, request: Request, family: Str, life: Life) -> Response {
   database.write(request, caller, (state, tx) => {
-    viewer = access.viewer_for(state, caller, family)
+    viewer = access.writer_for(state, tx, family)
     this_year = year_of(tx.now)
     error.check((life.born else this_year) <= this_year, "a birth can't be in the future")
     for stay in life.stays {

@@ -24,7 +24,9 @@ import ./state { database }
 // These are the only ways to look inside a family's rows.
 claim never uses private_rows.read_as except [
   access.viewer_for,
+  access.writer_for,
   access.membership,
+  access.writers_membership,
   state.State.rules,
 ]
 

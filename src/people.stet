@@ -21,7 +21,7 @@ data Added is Json { id: Text, name: Text }
 // Two people may have the same name, as is common in a family.
 fn create(caller: SignedIn<Text>, request: Request, family: Str, new: NewPerson) -> Response {
   database.write(request, caller, (state, tx) => {
-    viewer = access.viewer_for(state, caller, family)
+    viewer = access.writer_for(state, tx, family)
     quotas.check_room(state.people.count_under(family), quotas.people, "people")
     id = tx.new_id()
     person = Person { name: new.name, added_in: year_of(tx.now) }

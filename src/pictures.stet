@@ -47,7 +47,7 @@ data Posted is Json { id: Text, description: Text }
 
 fn create(caller: SignedIn<Text>, request: Request, family: Str, new: NewPicture) -> Response {
   database.write(request, caller, (state, tx) => {
-    viewer = access.viewer_for(state, caller, family)
+    viewer = access.writer_for(state, tx, family)
     viewer.permit_restorer()
     quotas.check_room(state.pictures.count_under(family), quotas.pictures, "pictures")
     id = tx.new_id()

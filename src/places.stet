@@ -39,7 +39,7 @@ data NewPlace is Json { name: Name, within: Text? = none }
 
 fn create(caller: SignedIn<Text>, request: Request, family: Str, new: NewPlace) -> Response {
   database.write(request, caller, (state, tx) => {
-    viewer = access.viewer_for(state, caller, family)
+    viewer = access.writer_for(state, tx, family)
     var full_name: Text = unicode.trim(new.name), around = area.world
     if new.within is some(outer_id) {
       outer = find(state, viewer, outer_id)

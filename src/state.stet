@@ -116,7 +116,11 @@ pub State is saved_state.Stored {
     // A new table won't compile until it's listed here.
     State { families, seats, lives, pictures, people, places, clues, passes } = after
 
-    tx.guard_rule("a family is never replaced", families.all_old_rows(before.families, _ => false))
+    kept_families = tx.keeps_rule(
+      "a family is never replaced",
+      families.all_old_rows(before.families, _ => false),
+    )
+    proved require kept_families
 
     by_right = seats.all_changes(before.seats, ((family, member), old_seat, new_seat) => {
       reader = private_rows.read_as(family)
@@ -131,36 +135,45 @@ pub State is saved_state.Stored {
       }
     })
 
-    tx.guard_rule("a relative joins by accepting the restorer's invitation", by_right)
+    kept_by_right =
+      tx.keeps_rule("a relative joins by accepting the restorer's invitation", by_right)
+    proved require kept_by_right
 
     lives_are_own = lives.all_changes(before.lives, ((family, member), _, new_row) => {
       is_member = after.belongs(private_rows.read_as(family), member)
       if is_member { member == tx.user_id } else { new_row is none }
     })
 
-    tx.guard_rule("a member records only their own life", lives_are_own)
+    kept_lives_are_own = tx.keeps_rule("a member records only their own life", lives_are_own)
+    proved require kept_lives_are_own
+
     lives_leave =
       seats.all_changes(before.seats, (key, _, _) => seats.has(key) or not lives.has(key))
-    tx.guard_rule("a member's life isn't kept once they've left", lives_leave)
+    kept_lives_leave = tx.keeps_rule("a member's life isn't kept once they've left", lives_leave)
+    proved require kept_lives_leave
 
     // Clues name pictures, people and places, and were weighed against them as they are.
     pictures_stay = pictures.all_changes(before.pictures, ((family, _), old_row, _) => {
       old_row is none and before.role(private_rows.read_as(family), tx.user_id) == :restorer
     })
 
-    tx.guard_rule("the restorer adds pictures, and nobody changes them", pictures_stay)
+    kept_pictures_stay =
+      tx.keeps_rule("the restorer adds pictures, and nobody changes them", pictures_stay)
+    proved require kept_pictures_stay
 
     people_stay = people.all_changes(before.people, ((family, _), old_row, _) => {
       old_row is none and before.belongs(private_rows.read_as(family), tx.user_id)
     })
 
-    tx.guard_rule("members add people, and nobody changes them", people_stay)
+    kept_people_stay = tx.keeps_rule("members add people, and nobody changes them", people_stay)
+    proved require kept_people_stay
 
     places_stay = places.all_changes(before.places, ((family, _), old_row, _) => {
       old_row is none and before.belongs(private_rows.read_as(family), tx.user_id)
     })
 
-    tx.guard_rule("members add places, and nobody changes them", places_stay)
+    kept_places_stay = tx.keeps_rule("members add places, and nobody changes them", places_stay)
+    proved require kept_places_stay
 
     clues_are_own = clues.all_changes(before.clues, ((family, _), old_row, new_row) => {
       reader = private_rows.read_as(family)
@@ -174,7 +187,9 @@ pub State is saved_state.Stored {
       }
     })
 
-    tx.guard_rule("a clue is its author's, and nobody rewrites it", clues_are_own)
+    kept_clues_are_own =
+      tx.keeps_rule("a clue is its author's, and nobody rewrites it", clues_are_own)
+    proved require kept_clues_are_own
 
     passes_stay = passes.all_changes(before.passes, ((family, member, _, _), old_row, _) => {
       old_row is none
@@ -182,9 +197,10 @@ pub State is saved_state.Stored {
         and before.belongs(private_rows.read_as(family), member)
     })
 
-    tx.guard_rule(
+    kept_passes_stay = tx.keeps_rule(
       "a member passes on a picture for themselves, and that's never forgotten",
       passes_stay,
     )
+    proved require kept_passes_stay
   }
 }
