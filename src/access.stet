@@ -1,4 +1,6 @@
 // Who may do what. Handlers look inside rows only through this module.
+part proofs/access
+
 import error
 import server/http { SignedIn }
 import server/private_rows { Private, Reader }

@@ -5,6 +5,7 @@ import tasks
 import server/access_test { Customer }
 import server/request_search
 import server/scenarios { Reply, TestClient, anonymous, as_user, day, kill, start, wait }
+import server/two_worlds
 import ./model { Fact, Member, Model, Position, Roll }
 
 fn with_server(scenario: fn()) { scenarios.run(main, scenario) }
@@ -870,9 +871,10 @@ fn set_up_customer(name: Str) -> Customer {
   }
 
   _ = family.say(relative, kind("remark", pony).finish(), "{name} remembers")
-  for member in [family.restorer, relative] {
-    _ = family.put_life(member, [(farm, 1940, 1990)], 1940)
-  }
+
+  // The access test makes up a `to` of 1700, which only suits a stay that begins that early.
+  _ = family.put_life(family.restorer, [(farm, 1700, 1990)], 1700)
+  _ = family.put_life(relative, [(farm, 1700, 1990), (farm, 1995, none)], 1700)
 
   spare = log_in(name)
   Customer {
@@ -900,4 +902,84 @@ test "each route keeps families apart" with scenarios {
 test "no sequence of requests breaks a rule" (seed: request_search.Seed) with scenarios {
   set_time_limit(5m)
   request_search.run(with_server, seed, set_up_customer)
+}
+
+// A clue of each kind, for each of the ids that it has. That one is `theirs`, and any other `ours`.
+fn clues_naming(ours: Subjects, theirs: Subjects) -> List<Text> {
+  [
+    taken(theirs.picture, 1950, 1960),
+    precedes(theirs.picture, ours.other),
+    precedes(ours.picture, theirs.other),
+    same_occasion(theirs.picture, ours.other),
+    same_occasion(ours.picture, theirs.other),
+    looks(theirs.picture, ours.person, 6),
+    looks(ours.picture, theirs.person, 6),
+    born(theirs.person, 1950),
+    taken_in(theirs.picture, [ours.place]),
+    taken_in(ours.picture, [ours.place, theirs.place]),
+    kind("remark", theirs.picture).finish(),
+  ]
+}
+
+data Subjects { picture: Text, other: Text, person: Text, place: Text }
+
+fn TestFamily.add_subjects(self, place: Str = "Cork") -> Subjects {
+  Subjects {
+    picture: @add_picture("A pony"),
+    other: @add_picture("A porch"),
+    person: @add_person("Rose"),
+    place: @add_place(place),
+  }
+}
+
+// The access test can't try a `born` clue, since the one that it makes up has no years.
+test "no kind of clue gets into another family, or names what's theirs" with scenarios {
+  with_server(() => {
+    (byrnes, olsens) = (start_family("rita"), start_family("olga"))
+    (ours, theirs) = (byrnes.add_subjects(), olsens.add_subjects())
+    (ann, _) = byrnes.add_relative("ann")
+    _ = olsens.restorer.post("{olsens.path}/invitations", named("ann"))
+    for statement in clues_naming(theirs, theirs) {
+      for outsider in [byrnes.restorer, ann] {
+        expect olsens.say(outsider, statement).status() == 404
+      }
+    }
+
+    // Belonging to both families doesn't let her mix them.
+    expect ann.post("{olsens.path}/acceptance", "").status() == 204
+    for statement in clues_naming(ours, theirs) {
+      expect byrnes.say(ann, statement).status() == 404
+    }
+
+    expect byrnes.put_life(ann, [(theirs.place, 1950, 1960)]).status() == 404
+    for family in [byrnes, olsens] {
+      expect ann.get("{family.path}/clues").int_at("clues.size") == 0
+    }
+
+    for statement in clues_naming(ours, ours) { expect byrnes.say(ann, statement).status() == 201 }
+  })
+}
+
+// The outsiders are another family's restorer, someone who has only been invited, someone who has
+// been removed, and a stranger.
+test "an outsider can't tell what a family has stored" with scenarios {
+  set_time_limit(5m)
+  two_worlds.run(with_server, worlds => {
+    (family, other, ivy) = (start_family("rita"), start_family("olga"), sign_up("ivy"))
+    ((ann, _), (lee, lee_id)) = (family.add_relative("ann"), family.add_relative("lee"))
+    _ = family.restorer.post("{family.path}/invitations", named("ivy"))
+    _ = family.restorer.delete("{family.path}/members/{lee_id}")
+    _ = other.add_subjects()
+    ours = family.add_subjects()
+    _ = family.put_life(ann, [(ours.place, 1940, none)])
+    outsiders = [other.restorer, ivy, lee, anonymous()]
+    _ = worlds.secretly(ann, outsiders, () => {
+      hidden = family.add_subjects("Paris")
+      _ = family.put_life(ann, [(hidden.place, 1950, 1960)], 1950)
+      family.pass(ann, ours.picture)
+      _ = family.say(ann, born(hidden.person, 1950))
+      _ = family.say(ann, taken(hidden.picture, 1950, 1950))
+      family.say(ann, taken(hidden.picture, 1960, 1960))
+    })
+  })
 }
