@@ -15,6 +15,10 @@ pub type Album {
   whereabouts: Whereabouts = Whereabouts(),
   pub readonly dispute_count: Int = 0,
   contested: Set<Text> = Set(),  // the pictures that a contradiction names, on either side
+
+  // Whether each dispute names some clues, all of which are stored and accepted. That's only
+  // false partway through a withdrawal.
+  pub readonly do_disputes_stand: Bool = true,
 }
   claim @dating.clues == @whereabouts.clues
 
@@ -51,6 +55,7 @@ pub fn load(state: State, viewer: Viewer) -> Album {
       :accepted => album.accept(id, clue.says)
       :disputed(against) => {
         album.dispute_count += 1
+        if against.is_empty() { album.do_disputes_stand = false }
         album.contested.extend(clue.says.pictures())
         for other in against {
           if not opposed.has(other) { opposed.add(other) }
@@ -59,12 +64,14 @@ pub fn load(state: State, viewer: Viewer) -> Album {
     }
   })
 
-  // One may be missing while it's being withdrawn.
   for id in opposed {
-    _ = state.clues.read(
-      viewer.key(id),
-      row => album.contested.extend(viewer.open(row).says.pictures()),
-    )
+    is_accepted = state.clues.read(viewer.key(id), row => {
+      opponent = viewer.open(row)
+      album.contested.extend(opponent.says.pictures())
+      opponent.standing is :accepted
+    })
+
+    if is_accepted != true { album.do_disputes_stand = false }
   }
 
   album
@@ -97,6 +104,17 @@ pub fn Album.weigh(edit self, id: Str, says: Statement) -> Standing {
   if opponents is some(against) { return :disputed(against) }
   @accept(id, says)
   :accepted
+}
+
+// Whether the accepted clues could all be true, if they could before the `latest` of them came.
+pub fn Album.still_agrees(self, latest: [Statement]) -> Bool {
+  spec is_dated = latest.any(says => says.bears_on_years())
+  spec is_placed = latest.any(says => says.bears_on_places())
+  claim result
+    == ((@dating.is_possible() or not is_dated) and (@whereabouts.is_possible() or not is_placed))
+
+  if latest.any(says => says.bears_on_years()) and not @dating.agrees() { return false }
+  not latest.any(says => says.bears_on_places()) or @whereabouts.agrees()
 }
 
 pub type Findings { years: Map<Text, Span>, places: Map<Text, List<Area>>, contested: Set<Text> }

@@ -66,6 +66,20 @@ pub fn Statement.pictures(self) -> List<Text> {
   }
 }
 
+pub fn Statement.bears_on_years(self) -> Bool {
+  match self {
+    :taken(_) | :before(_) | :same_occasion(_) | :age(_) | :born(_) => true
+    :place(_) | :remark(_) => false
+  }
+}
+
+pub fn Statement.bears_on_places(self) -> Bool {
+  match self {
+    :place(_) | :same_occasion(_) => true
+    :taken(_) | :before(_) | :age(_) | :born(_) | :remark(_) => false
+  }
+}
+
 pub fn Statement.person(self) -> Str? {
   match self {
     :age(LooksAged { person, .. }) | :born(Born { person, .. }) => person

@@ -79,6 +79,8 @@ fn create(caller: SignedIn<Text>, request: Request, family: Str, new: NewClue) -
 
 // Fails with 404 if the statement names something that the family doesn't have.
 fn check_subjects(state: State, viewer: Viewer, says: Statement) {
+  claim if succeeds { state.has_subjects(viewer.family(), says) }
+
   if not says.pictures().all(id => state.pictures.has(viewer.key(id))) {
     fail error.not_found("the family has no such picture")
   }
@@ -88,7 +90,11 @@ fn check_subjects(state: State, viewer: Viewer, says: Statement) {
   }
 
   if says is :place(at) {
-    for id in at.one_of { places.check_exists(state, viewer, id) }
+    for done, id in at.one_of {
+      invariant every earlier in at.one_of[..done] { state.places.has((viewer.family(), earlier)) }
+
+      places.check_exists(state, viewer, id)
+    }
   }
 }
 
@@ -110,6 +116,7 @@ fn reopen(edit state: State, viewer: Viewer, ids: [Text]) {
     is_kept_or_reweighed(viewer, key, (old state.clues).row(key), state.clues.row(key))
   }
 
+  if ids.is_empty() { return }
   var family_album = album.load(state, viewer)
   for id in ids {
     invariant every key: (Text, Text) {

@@ -38,7 +38,7 @@ pub type Dating {
   }
 
   claim if @links.is_empty() {
-    every clue in @clues { clue.says is :place(_) | :remark(_) }
+    every clue in @clues { not clue.says.bears_on_years() }
   }
 
 // In the claims below, a dating is a list that gives each event a year.
@@ -162,6 +162,14 @@ pub fn Dating.clues_against(self, statement: Statement) -> List<Text>? {
   ids
 }
 
+// Whether the clues could all be true.
+pub fn Dating.agrees(self) -> Bool {
+  claim result == @is_possible()
+
+  proof links_mean_clues(self)
+  timeline.find_conflict(@limits, @links) is none
+}
+
 // The possible years of each picture, and of each person's birth, by id.
 pub fn Dating.years(self) -> Map<Text, Span> {
   claim every id: Text { result.has(id) == (@limit_of(id) is not none) }
@@ -244,7 +252,7 @@ fn links_for(statement: Statement, events: Map<Text, Size>) -> List<Link> {
     }
   }
 
-  claim result.is_empty() == (statement is :place(_) | :remark(_))
+  claim result.is_empty() == not statement.bears_on_years()
   claim every link in result {
     every end in [link.from, link.to] {
       end == year_zero or any _, event in events { event == end }

@@ -5,6 +5,8 @@ import unicode
 import server/private_rows { Private, Reader }
 import server/saved_state { Tx }
 import server/store
+import ./access
+import ./album
 import ./area { Area }
 import ./clue { Standing, Statement, Year }
 import ./evidence { Evidence }
@@ -109,6 +111,36 @@ fn State.belongs(self, reader: Reader, member: Str) -> Bool {
   @role(reader, member) is some(:restorer | :relative)
 }
 
+pub fn State.has_subjects(self, family: Str, says: Statement) -> Bool {
+  says.pictures().all(id => @pictures.has((family, id)))
+    and (if says.person() is some(id) { @people.has((family, id)) } else { true })
+    and (if says is :place(at) { at.one_of.all(id => @places.has((family, id))) } else { true })
+}
+
+// Reads the clues of each family that had one changed, just as a later request will. A proof can't
+// follow that reading, so these rules are only checked.
+fn guard_clues(before: State, after: State, edit tx: Tx) {
+  var newly_accepted = Map<Text, List<Statement>>()  // by family
+  _ = after.clues.all_changes(before.clues, ((family, _), _, new_row) => {
+    edit statements = newly_accepted.get_or_insert(family, [])
+    if new_row?.read(private_rows.read_as(family)) is some(clue) and clue.standing is :accepted {
+      statements.push(clue.says)
+    }
+
+    true
+  })
+
+  for family, statements in newly_accepted {
+    viewer = access.writer_for(after, tx, family) catch _ {
+      return tx.guard_rule("only a member changes a family's clues", false)
+    }
+
+    family_album = album.load(after, viewer)
+    tx.guard_rule("a family's accepted clues agree", family_album.still_agrees(statements))
+    tx.guard_rule("a dispute names accepted clues that still stand", family_album.do_disputes_stand)
+  }
+}
+
 pub State is saved_state.Stored {
   keeps_members = true
 
@@ -202,5 +234,20 @@ pub State is saved_state.Stored {
       passes_stay,
     )
     proved require kept_passes_stay
+
+    subjects_exist = clues.all_changes(before.clues, ((family, _), old_row, new_row) => {
+      if old_row is none and new_row is some(row) {
+        row.read(private_rows.read_as(family)) is some(clue)
+          and after.has_subjects(family, clue.says)
+      } else {
+        true
+      }
+    })
+
+    kept_subjects_exist =
+      tx.keeps_rule("a clue names only its family's pictures, people and places", subjects_exist)
+    proved require kept_subjects_exist
+
+    if subjects_exist and clues_are_own { guard_clues(before, after, edit tx) }
   }
 }

@@ -51,11 +51,14 @@ fn byrnes() -> State {
 }
 
 fn is_allowed(user_id: Str, make_edit: fn(edit State)) -> Bool {
-  before = byrnes()
+  broken_rule(byrnes(), user_id, make_edit) is none
+}
+
+fn broken_rule(before: State, user_id: Str, make_edit: fn(edit State)) -> Text? {
   var after = copy before, tx = saved_state.fake_tx(user_id, Moment.epoch())
   make_edit(edit after)
   saved_state.run_rules(before, after, edit tx)
-  tx.broken_rule is none
+  tx.broken_rule.map(failure => "{failure}")
 }
 
 test "a family is never replaced" {
@@ -124,4 +127,77 @@ test "a member passes on a picture for themselves, and that's never forgotten" {
   expect not is_allowed("rita", state => add_pass(edit state, "ann"))
   expect not is_allowed("ivy", state => add_pass(edit state, "ivy"))
   expect not is_allowed("cal", state => state.passes.remove(("byrne", "cal", "pony", "1")))
+}
+
+fn put_clue(edit state: State, id: Str, says: Statement, standing: Standing = :accepted) {
+  row = Clue { author: "ann", author_name: "ann", says, comment: "", standing }
+  state.clues.put(("byrne", id), Private("byrne", row))
+}
+
+fn taken(picture: Str, year: Year) -> Statement {
+  :taken(clue.Taken { picture, from: year, to: year })
+}
+
+fn taken_in(picture: Str, place: Str) -> Statement {
+  :place(clue.TakenAt { picture, one_of: [place] })
+}
+
+test "a clue names only its family's pictures, people and places" {
+  says: Statement = each(
+    taken("porch", 1950),
+    taken("rose", 1950),
+    taken_in("pony", "france"),
+    Statement.born(clue.Born { person: "pony", from: 1950 }),
+  )
+
+  expect broken_rule(byrnes(), "ann", state => put_clue(edit state, "new", says))
+    == "a clue names only its family's pictures, people and places"
+}
+
+// The pony is from Ireland in 1950, which keeps out a clue that says 1960. The porch is from
+// France.
+fn byrnes_in_dispute() -> State {
+  var state = byrnes()
+  add_picture(edit state, "porch", 2027)
+  state.places.put(("byrne", "france"), Private("byrne", Place {
+    full_name: "France",
+    area: atlas.france,
+  }))
+
+  put_clue(edit state, "1950", taken("pony", 1950))
+  put_clue(edit state, "1960", taken("pony", 1960), :disputed(["1950"]))
+  put_clue(edit state, "ireland", taken_in("pony", "ireland"))
+  put_clue(edit state, "france", taken_in("porch", "france"))
+  state
+}
+
+fn broken_by_ann(make_edit: fn(edit State)) -> Text? {
+  broken_rule(byrnes_in_dispute(), "ann", make_edit)
+}
+
+test "a family's accepted clues agree" {
+  expect broken_by_ann(state => put_clue(edit state, "new", taken("porch", 1960))) is none
+  (id, says) = each(
+    ("new", taken("pony", 1951)),
+    ("new", taken("porch", 2028)),
+    ("new", taken_in("pony", "france")),
+    ("new", Statement.same_occasion(clue.SameOccasion { picture: "pony", other: "porch" })),
+    ("1960", taken("pony", 1960)),
+  )
+
+  expect broken_by_ann(state => put_clue(edit state, id, says)) == "a family's accepted clues agree"
+}
+
+test "a dispute names accepted clues that still stand" {
+  rule = "a dispute names accepted clues that still stand"
+  late = taken("pony", 1970)
+  expect broken_by_ann(state => put_clue(edit state, "new", late, :disputed(["1950"]))) is none
+  against = each<List<Text>>([], ["1960"], ["new"], ["1950", "missing"])
+  expect broken_by_ann(state => put_clue(edit state, "new", late, :disputed(against))) == rule
+
+  expect broken_by_ann(state => state.clues.remove(("byrne", "1950"))) == rule
+  expect broken_by_ann(state => {
+    state.clues.remove(("byrne", "1950"))
+    put_clue(edit state, "1960", taken("pony", 1960))
+  }) is none
 }

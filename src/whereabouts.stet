@@ -98,6 +98,8 @@ fn Whereabouts.area_of(self, place: Str) -> Area {
 pub fn Whereabouts.add_clue(edit self, id: Str, statement: Statement) {
   claim @clues == old @clues + [Accepted { id, says: statement }]
   claim identical(@areas, old @areas)
+  claim statement.bears_on_places()
+    or (identical(@sightings, old @sightings) and identical(@companions, old @companions))
   claim @is_possible() == (old self).admits(statement, old @clues)
 
   spec clues = @clues + [Accepted { id, says: statement }]
@@ -167,6 +169,8 @@ pub fn Whereabouts.add_clue(edit self, id: Str, statement: Statement) {
 pub fn Whereabouts.places(self) -> Map<Text, List<Area>> {
   claim every _, areas in result { is_canonical(areas) and not covers(areas, area.world) }
 
+  claim @is_possible() == every _, areas in result { not areas.is_empty() }
+
   // No spot that the clues allow is left out.
   claim every placing: Placing {
     if @fits(placing, @clues) {
@@ -220,7 +224,15 @@ pub fn Whereabouts.places(self) -> Map<Text, List<Area>> {
     could_be_anywhere_in(self, places, picture, spot)
   }
 
+  proof is_possible_unless_empty(self, places)
   places
+}
+
+// Whether the clues could all be true.
+pub fn Whereabouts.agrees(self) -> Bool {
+  claim result == @is_possible()
+
+  @places().all((_, areas) => not areas.is_empty())
 }
 
 // Returns none if the statement agrees with the clues so far. Otherwise it returns the ids of some

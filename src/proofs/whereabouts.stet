@@ -313,3 +313,34 @@ proof fn named_clues_meet(
     )
   }
 }
+
+// Puts each of these pictures in the first of its places.
+spec fn in_first_places(places: Map<Text, List<Area>>, pictures: [Text]) -> Placing {
+  claim every picture: Text {
+    result.spot(picture)
+      == if pictures.has(picture) { first_place(places, picture) } else { area.world }
+  }
+
+  last = pictures.last() else return Placing { spots: SpecMap<Text, Area>() }
+  earlier = in_first_places(places, pictures[..pictures.size - 1])
+  Placing { spots: earlier.spots.with_entry(last, first_place(places, last)) }
+}
+
+spec fn first_place(places: Map<Text, List<Area>>, picture: Str) -> Area {
+  listed(places, picture).first() else area.world
+}
+
+proof fn is_possible_unless_empty(whereabouts: Whereabouts, places: Map<Text, List<Area>>) {
+  require is_shared(places, whereabouts.companions)
+  require every member, areas in places { whereabouts.is_exactly(member, areas) }
+  require every sighted, _ in whereabouts.sightings { places.has(sighted) }
+  claim whereabouts.is_possible() == every _, areas in places { not areas.is_empty() }
+
+  spec placing = in_first_places(places, places.keys())
+  if every _, areas in places { not areas.is_empty() } {
+    prove every picture: Text { placing.spot(picture) == first_place(places, picture) }
+    prove every picture, areas in places { covers(areas, placing.spot(picture)) }
+    prove keeps(placing, whereabouts.sightings, whereabouts.companions)
+    prove whereabouts.fits(placing, whereabouts.clues)
+  }
+}
