@@ -117,6 +117,25 @@ pub fn Album.still_agrees(self, latest: [Statement]) -> Bool {
   not latest.any(says => says.bears_on_places()) or @whereabouts.agrees()
 }
 
+// The years or the places that one statement could narrow. The others aren't worked out.
+pub type Ranges { years: Map<Text, Span>, places: Map<Text, List<Area>> }
+
+pub fn Album.ranges_at_stake(self, says: Statement) -> Ranges {
+  Ranges {
+    years: if says.bears_on_years() { @dating.years() } else { Map() },
+    places: if says.bears_on_places() {
+      @whereabouts.places_around(says.pictures())
+    } else {
+      Map()
+    },
+  }
+}
+
+pub fn Ranges.differs_at(self, other: Ranges, picture: Str) -> Bool {
+  @years.get(picture) != other.years.get(picture)
+    or @places.get(picture) != other.places.get(picture)
+}
+
 pub type Findings { years: Map<Text, Span>, places: Map<Text, List<Area>>, contested: Set<Text> }
   claim every _, areas in @places {
     area.is_canonical(areas) and not area.covers(areas, area.world)

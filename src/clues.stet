@@ -48,7 +48,7 @@ fn create(caller: SignedIn<Text>, request: Request, family: Str, new: NewClue) -
     quotas.check_room(state.clues.count_under(family), quotas.clues, "clues")
 
     var family_album = album.load(state, viewer)
-    earlier = family_album.findings()
+    earlier = family_album.ranges_at_stake(new.says)
     id = tx.new_id()
     standing = family_album.weigh(id, new.says)
     if standing is :disputed(against) {
@@ -59,9 +59,9 @@ fn create(caller: SignedIn<Text>, request: Request, family: Str, new: NewClue) -
       quotas.check_room(family_album.dispute_count, quotas.disputed_clues, "disputed clues")
     }
 
-    later = family_album.findings()
+    later = family_album.ranges_at_stake(new.says)
     pictures = state.pictures.all().under(family).map(row => row.key().1)
-    narrowed = pictures.filter(picture => later.evidence(picture) != earlier.evidence(picture))
+    narrowed = pictures.filter(picture => later.differs_at(earlier, picture))
 
     clue = Clue {
       author: viewer.id,

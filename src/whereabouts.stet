@@ -228,6 +228,18 @@ pub fn Whereabouts.places(self) -> Map<Text, List<Area>> {
   places
 }
 
+// What `places` gives for just these pictures, and the others of their occasions.
+pub fn Whereabouts.places_around(self, pictures: [Text]) -> Map<Text, List<Area>> {
+  var places = Map<Text, List<Area>>()
+  for picture in pictures {
+    occasion = @occasion_of([picture])
+    possible = left_by(none, @sightings_in(occasion)) else continue
+    for member, _ in occasion { places[member] = possible }
+  }
+
+  places
+}
+
 // Whether the clues could all be true.
 pub fn Whereabouts.agrees(self) -> Bool {
   claim result == @is_possible()
