@@ -270,6 +270,28 @@ test "withdrawing a clue lets in the oldest one that it kept out" with scenarios
   })
 }
 
+test "a clue that's sent while its opponent is withdrawn ends up against one that stands"
+    with scenarios {
+  with_server(() => {
+    family = start_family("rita")
+    (rita, ann, pony) =
+      (family.restorer, family.add_relative("ann").0, family.add_picture("A pony"))
+    ids = [1950, 1960].map(year => family.say(rita, taken(pony, year, year)).text_at("clue.id"))
+    statuses = simulate(only: [], () => tasks.map_index(3, i => {
+      if i == 0 {
+        family.say(ann, taken(pony, 1970, 1970)).status()
+      } else {
+        rita.delete("{family.path}/clues/{ids[0]}").status()
+      }
+    }))
+
+    expect statuses.sorted() == [201, 204, 404] and family.years(pony) == "1960-1960"
+    shown = ann.get("{family.path}/contradictions")
+    expect shown.int_at("contradictions.size") == 1
+    expect shown.text_at("contradictions.0.contradicts.0.id") == ids[1]
+  })
+}
+
 test "an accepted clue isn't displaced by an older one that was disputed" with scenarios {
   with_server(() => {
     family = start_family("rita")
