@@ -37,7 +37,7 @@ spec fn outranks(ask: Ask, other: Ask, candidates: [Candidate]) -> Bool {
 
 // Returns the pictures to ask a relative about, likeliest first. Ties keep the candidates' order.
 pub fn choose(candidates: [Candidate], residences: [Residence]) -> List<Ask> {
-  claim result.size <= pictures_at_once
+  claim result.size <= 5
   claim every ask in result {
     candidates.has(ask.candidate) and consider(ask.candidate, residences) == ask
   }
@@ -66,8 +66,7 @@ pub fn choose(candidates: [Candidate], residences: [Residence]) -> List<Ask> {
   claim every candidate in candidates {
     if consider(candidate, residences) is some(wanted) {
       result.has(wanted)
-        or (result.size == pictures_at_once
-          and every ask in result { outranks(ask, wanted, candidates) })
+        or (result.size == 5 and every ask in result { outranks(ask, wanted, candidates) })
     }
   }
 
