@@ -63,11 +63,6 @@ pub fn common(first: [Area], second: [Area]) -> List<Area> {
   claim is_canonical(result)
 
   narrower = first.filter(area => covers(second, area)) + second.filter(area => covers(first, area))
-  prove every spot: Area {
-    covers(narrower, spot) == (covers(first, spot) and covers(second, spot))
-  } by {
-    narrower_is_common(first, second, spot)
-  }
 
   outermost(narrower)
 }
@@ -91,6 +86,7 @@ pub proof fn ground_has_one_canonical_list(first: [Area], second: [Area]) {
   claim (first == second) == is_same_ground(first, second)
 
   if is_same_ground(first, second) {
+    // Each list has every area of the other, and they're in the same order.
     prove every area in first { second.has(area) } by { is_listed(first, second, area) }
     prove every area in second { first.has(area) } by { is_listed(second, first, area) }
     same_members_sorted(first, second, (a, b) => a.numbers < b.numbers)

@@ -71,7 +71,6 @@ pub fn choose(candidates: [Candidate], residences: [Residence]) -> List<Ask> {
   }
 
   var asks = candidates.filter_map(candidate => consider(candidate, residences))
-  spec unsorted = asks
   prove every later in 0..asks.size {
     every earlier in 0..later {
       appears_before(candidates, asks[earlier].candidate, asks[later].candidate)
@@ -79,13 +78,6 @@ pub fn choose(candidates: [Candidate], residences: [Residence]) -> List<Ask> {
   }
 
   asks.sort_by(ask => -ask.likelihood)
-  prove every later in 0..asks.size {
-    every earlier in 0..later {
-      if asks[earlier].likelihood == asks[later].likelihood {
-        appears_before(unsorted, asks[earlier], asks[later])
-      }
-    }
-  }
 
   prove every later in 0..asks.size {
     every earlier in 0..later { outranks(asks[earlier], asks[later], candidates) }
@@ -130,10 +122,6 @@ pub fn could_have_seen(residence: Residence, evidence: Evidence) -> Bool {
   prove (residence.years.has(first_shared) and evidence.years.has(first_shared))
     == (residence.years.earliest <= evidence.years.latest
       and evidence.years.earliest <= residence.years.latest)
-  prove residence.area.contains(residence.area)
-  prove if evidence.places is some(places) {
-    every place in places { place.contains(place) }
-  }
 
   residence.years.earliest <= evidence.years.latest
     and evidence.years.earliest <= residence.years.latest
@@ -191,7 +179,6 @@ fn years_lived(place: Area, span: Span, residences: [Residence]) -> Int {
 
   var count = 0, uncounted_from: Int = span.earliest
   for done, stay in stays {
-    invariant span.earliest <= uncounted_from <= span.latest + 1
     invariant count == years_in_any(stays, span.earliest, uncounted_from)
     invariant every at in 0..done {
       max(stays[at].earliest, uncounted_from) > min(stays[at].latest, span.latest)
@@ -199,7 +186,6 @@ fn years_lived(place: Area, span: Span, residences: [Residence]) -> Int {
 
     (from, to) = (max(stay.earliest, uncounted_from), min(stay.latest, span.latest))
     if from > to { continue }
-    prove every year in uncounted_from..from { not is_in_any(stays, year) }
     proof count_run(stays, span.earliest, uncounted_from, from, to + 1)
     count += to - from + 1
     uncounted_from = to + 1

@@ -90,11 +90,7 @@ fn check_subjects(state: State, viewer: Viewer, says: Statement) {
   }
 
   if says is :place(at) {
-    for done, id in at.one_of {
-      invariant every earlier in at.one_of[..done] { state.places.has((viewer.family(), earlier)) }
-
-      places.check_exists(state, viewer, id)
-    }
+    for id in at.one_of { places.check_exists(state, viewer, id) }
   }
 }
 

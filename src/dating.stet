@@ -136,11 +136,6 @@ pub fn Dating.clues_against(self, statement: Statement) -> List<Text>? {
       == (@fits(years, []) and is_true(statement, @events, years))
   }
 
-  prove every years: List<Int> {
-    satisfies(years, @limits, all_links)
-      == (@fits(years, @clues) and is_true(statement, @events, years))
-  }
-
   if new_links.is_empty() { return none }
   if timeline.find_conflict(@limits, new_links) is not none { return some([]) }
   conflict = try timeline.find_conflict(@limits, @links + new_links)
@@ -153,10 +148,6 @@ pub fn Dating.clues_against(self, statement: Statement) -> List<Text>? {
     if @fits(years, named(ids, @clues)) and is_true(statement, @events, years) {
       timeline.all_hold(conflict.links, all_links, years)
     }
-  } by {
-    prove every at in 0..@links.size {
-      if ids.has(@sources[at]) { holds(@links[at], years) }
-    }
   }
 
   ids
@@ -166,7 +157,6 @@ pub fn Dating.clues_against(self, statement: Statement) -> List<Text>? {
 pub fn Dating.agrees(self) -> Bool {
   claim result == @is_possible()
 
-  proof links_mean_clues(self)
   timeline.find_conflict(@limits, @links) is none
 }
 

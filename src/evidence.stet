@@ -19,8 +19,6 @@ pub proof fn differs_only_if_changed(first: Evidence, second: Evidence) {
 
   prove first.years.has(first.years.earliest) and first.years.has(first.years.latest)
   prove second.years.has(second.years.earliest) and second.years.has(second.years.latest)
-  prove allows(first.places, area.world) == (first.places is none)
-  prove allows(second.places, area.world) == (second.places is none)
 
   if first.places is some(a) and second.places is some(b) {
     area.ground_has_one_canonical_list(a, b)

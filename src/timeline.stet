@@ -80,8 +80,6 @@ fn earliest_years(limits: [Span], links: [Link]) -> List<Int> {
 
   while pending.pop_front() is some(event) {
     invariant is_lower_bound(years, limits, links)
-    invariant is_explained(years, raised_by, moved_at, limits, links)
-    invariant moves >= 0 and every move in moved_at { move <= moves }
     invariant every at in 0..limits.size {
       if is_pending[at] { pending.items().has(at) }
     }
@@ -92,9 +90,6 @@ fn earliest_years(limits: [Span], links: [Link]) -> List<Int> {
     for done, index in outgoing[event] {
       invariant is_explained(years, raised_by, moved_at, limits, links)
       invariant moves >= 0 and every move in moved_at { move <= moves }
-      invariant every at in 0..limits.size {
-        if is_pending[at] { pending.items().has(at) }
-      }
 
       invariant every link in links {
         link.from == event or is_pending[link.from] or holds(link, years)
@@ -109,6 +104,8 @@ fn earliest_years(limits: [Span], links: [Link]) -> List<Int> {
       raised_by[link.to] = index
       years[link.to] = year
       spec moved_at = moved_at.with_item_at(link.to, moves + 1)
+
+      // Each event's year is still accounted for by the link that last moved it.
       prove is_explained(years, raised_by, moved_at, limits, links)
       if year > limits[link.to].latest {
         conflict = trace_conflict(link.to, raised_by, links)
@@ -180,8 +177,7 @@ fn is_impossible_circle(chain: [Size], links: [Link]) -> Bool {
 
   start = links[chain.first() else return false].to
   var event = start, total = 0
-  for done, index in chain {
-    invariant every at in 0..done { chain[at] < links.size }
+  for index in chain {
     invariant every years: List<Int> {
       if all_hold(chain, links, years) {
         event < years.size and start < years.size and years[event] + total <= years[start]

@@ -280,11 +280,7 @@ pub fn Whereabouts.clues_against(self, statement: Statement) -> List<Text>? {
   }
 
   ids = clues_behind(guilty, occasion)
-  prove every picture, way in occasion {
-    if way is some(way_back) { listed(@companions, picture).has(way_back) }
-  }
 
-  prove names_only(ids, @clues)
   prove every placing: Placing {
     if @fits(placing, named(ids, @clues)) { not are_together(starts, proposed, placing) }
   } by {

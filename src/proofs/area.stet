@@ -1,23 +1,12 @@
 // Lemmas for area.stet.
 part of area
 
-proof fn narrower_is_common(first: [Area], second: [Area], spot: Area) {
-  claim (covers(first, spot) and covers(second, spot))
-    == ((any area in first { covers(second, area) and area.contains(spot) })
-      or (any area in second { covers(first, area) and area.contains(spot) }))
-
-  // Two areas that hold one spot are nested.
-  prove every a in first {
-    every b in second {
-      if a.contains(spot) and b.contains(spot) { a.contains(b) or b.contains(a) }
-    }
-  }
-}
-
 proof fn is_listed(first: [Area], second: [Area], area: Area) {
   require is_canonical(first), is_same_ground(first, second), first.has(area)
   claim second.has(area)
 
+  // Some area of `second` holds this one, and some area of `first` holds that. None of `first` is
+  // inside another, so all three are the same.
   prove covers(first, area)
   prove every outer in second {
     if outer.contains(area) { outer == area }

@@ -74,10 +74,6 @@ proof fn trace_is_conflict(
   require start < limits.size and years[start] > limits[start].latest
   claim is_conflict(chain, limits, links)
 
-  prove every index in chain {
-    index < links.size and explains(links[index], years, moved_at)
-  }
-
   prove every other: List<Int> {
     if is_within(other, limits) { not all_hold(chain, links, other) }
   } by {

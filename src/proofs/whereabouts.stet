@@ -111,8 +111,6 @@ proof fn traced_are_together(
 
   if count > 0 {
     traced_are_together(occasion, starts, companions, traced, placing, spot, count - 1)
-    prove occasion.get(occasion.entry_list()[count - 1].key)
-      == some(occasion.entry_list()[count - 1].value)
   }
 }
 
@@ -153,7 +151,6 @@ proof fn occasion_has_ground(
 
   claim every member, _ in occasion { whereabouts.is_exactly(member, areas) }
 
-  keeps_means_fits(whereabouts)
   prove every placing: Placing {
     if whereabouts.fits(placing, whereabouts.clues) {
       covers(areas, placing.spot(start))
@@ -288,11 +285,6 @@ proof fn named_clues_meet(
     if way is some(way_back) and ids.has(way_back.clue) {
       placing.spot(way_back.picture) == placing.spot(picture)
     }
-  } by {
-    prove if way is some(step) {
-      listed(whereabouts.companions, picture).has(step)
-        and is_joined(picture, step, whereabouts.clues)
-    }
   }
 
   prove every traced: List<Text> {
@@ -301,16 +293,6 @@ proof fn named_clues_meet(
         if traced.has(picture) { placing.spot(picture) == placing.spot(starts[0]) }
       }
     }
-  } by {
-    traced_are_together(
-      occasion,
-      starts,
-      whereabouts.companions,
-      traced,
-      placing,
-      placing.spot(starts[0]),
-      occasion.size,
-    )
   }
 }
 
