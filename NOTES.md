@@ -27,6 +27,7 @@
 - Nobody is asked about a picture that's down to one year and one place, unless it's in a contradiction.
 - A relative counts as remembering from the year they turn four, if they've given their year of birth. Someone who has recorded no stays is asked nothing.
 - A stay in Ireland matches a picture from Cork, and the other way around. A picture that could be from anywhere counts a tenth as much as one from a place where they lived.
+- A picture lists its ten likeliest relatives, and those who are equally likely come in no promised order.
 - Equally likely pictures are shown in the order they were posted. Any number of relatives may be asked about one picture, so one who never answers holds nobody up.
 - Where people have lived decides only who is asked. It never narrows a picture.
 - When a member leaves or is removed, their stays are deleted. Their clues and their passes are kept. The restorer can't leave.
