@@ -79,7 +79,7 @@ A family may have 1,000 members, 5,000 pictures, 2,000 people, 2,000 places in s
 - **Years.** A picture or a birth is given exactly the years in which all of the accepted clues could be true together.
 - **Places.** A picture is given exactly the places at which all of the accepted clues could be true together, including those about other pictures of its occasion.
 - **Contradictions.** If the accepted clues agree, a new one is accepted just when it could be true along with them, so they go on agreeing. Otherwise it moves nothing, and the clues named against it are accepted ones that really rule it out.
-- **Asking.** At most five pictures are chosen, each once, likeliest first, with ties in the order given. A likelihood is the share of years and places that NOTES.md describes. None has evidence that the relative has passed on, or is from outside the years and places of their stays. Any other picture that isn't settled and that they haven't commented on is left out only for five that outrank it.
+- **Asking.** At most five pictures are chosen, each once, likeliest first, with ties in the order given. A likelihood is exactly the share of years and places in which they were there, or a tenth of the share of years if the picture could be from anywhere. None has evidence that the relative has passed on, or is from outside the years and places of their stays. Any other picture that isn't settled and that they haven't commented on is left out only for five that outrank it.
 - **Evidence.** Two pieces of evidence that the service works out are equal exactly when they allow the same years and the same ground. So a picture can't come back just because its places are written another way.
 - **Who changes what,** for every route. Only a family's members change its pictures, people, places and clues, and only its restorer posts pictures. A clue, a pass or a life is saved only in its sender's name. No clue is rewritten, no pass is forgotten, and a clue names only its own family's pictures, people and places. These are also checked on every write.
 - **Who reads.** A family's rows can be opened only through src/access.stet and the store's rules. A request is let in exactly when its caller is a member, and that refusal is the same whatever is stored. Someone who is invited can learn the family's name.
@@ -91,7 +91,7 @@ The proofs take the store's word for what it holds, and sign-in's for who is cal
 **Only tested:**
 - Reading the stored clues, stays and answers that the proved functions are given, saving what they return, and building the replies. That includes the years of a relative's infancy, reopening disputes, what a clue `narrowed`, `is_contested` and a picture's list of relatives.
 - The default margin of an age, and when a picture counts as settled.
-- Those two groups are compared, after every step, with a model that tries every year and place. Its family has nine pictures, six people and four members, but no chain of clues in it joins more than three pictures.
+- All of the above is compared, after every step, with a model that tries every year and place. Its family has nine pictures, six people and four members, but no chain of clues in it joins more than three pictures.
 - That a place clue is shown with no needless clue against it.
 - That every route asks for membership before it tells anything. One test tries each route as another family, and another compares what outsiders are sent with and without a family's data. Neither measures timing. The first can't make up a `born` clue, and prints a note about that, so a scene tries every kind of clue across families.
 - That valid requests are accepted, that requests at the same time don't interfere, and that an acknowledged clue survives a crash or a bad disk.

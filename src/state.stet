@@ -161,7 +161,8 @@ pub State is saved_state.Stored {
       match (old_seat?.read(reader)?.role, new_seat?.read(reader)?.role) {
         (none, some(:restorer)) => is_own and not before.families.has(family)
         (none, some(:invited)) => by_restorer
-        (some(:invited), some(:relative)) => is_own
+        (some(:invited), some(:relative)) =>
+          is_own and old_seat?.read(reader)?.name == new_seat?.read(reader)?.name
         (some(:invited) | some(:relative), none) => is_own or by_restorer
         else => false
       }
@@ -211,6 +212,7 @@ pub State is saved_state.Stored {
       reader = private_rows.read_as(family)
       before.belongs(reader, tx.user_id) and match (old_row?.read(reader), new_row?.read(reader)) {
         (none, some(added)) => added.author == tx.user_id
+          and before.seats.get((family, tx.user_id))?.read(reader)?.name == added.author_name
         (some(removed), none) =>
           removed.author == tx.user_id or before.role(reader, tx.user_id) == :restorer
         (some(was), some(now)) => was.standing is :disputed(_)

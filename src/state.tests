@@ -95,6 +95,14 @@ test "a clue is its author's, and nobody rewrites it" {
   expect not is_allowed("ann", state => add_clue(edit state, "anns", "ann", :disputed(["other"])))
 }
 
+test "nobody takes another member's name" {
+  says: Statement = :remark(clue.Remark { picture: "pony" })
+  forged = Clue { author: "cal", author_name: "ann", says, comment: "", standing: :accepted }
+  expect not is_allowed("cal", state => state.clues.put(("byrne", "new"), Private("byrne", forged)))
+  renamed = Private("byrne", Seat { name: "ann", role: :relative })
+  expect not is_allowed("ivy", state => state.seats.put(("byrne", "ivy"), renamed))
+}
+
 test "only its author or the restorer withdraws a clue" {
   expect is_allowed(each("ann", "rita"), state => state.clues.remove(("byrne", "anns")))
   expect not is_allowed(each("cal", "ivy", "bob"), state => state.clues.remove(("byrne", "anns")))
