@@ -3,51 +3,19 @@
 
 The argument is the share of each quota to fill. slow/full_family.sh passes 1.
 """
-import http.client, json, os, random, subprocess, sys, time
+import random, sys
+from service import Family, call, join, start
 
 SHARE = float(sys.argv[1]) if len(sys.argv) > 1 else 0.1
 PICTURES, PEOPLE, PLACES, CLUES = (int(n * SHARE) for n in (5000, 2000, 2000, 20000))
 DISPUTES = 200
 rng = random.Random(1)
 
-
-def start():
-    server = subprocess.Popen([os.environ["PROGRAM"]], stdout=subprocess.PIPE, stderr=open("log", "a"))
-    assert server.stdout.readline(), "the server didn't start"
-    return server, http.client.HTTPConnection("127.0.0.1", int(os.environ["PORT"]), timeout=60)
-
-
-def call(token, method, path, body=None, label=None):
-    headers = {"content-type": "application/json"}
-    if token:
-        headers["authorization"] = "Bearer " + token
-    began = time.monotonic()
-    connection.request(method, path, None if body is None else json.dumps(body), headers)
-    reply = connection.getresponse()
-    text = reply.read()
-    assert reply.status < 300, (method, path, reply.status, text)
-    if label:
-        print(f"{label}: {(time.monotonic() - began) * 1000:.0f} ms, {len(text)} bytes", flush=True)
-    return json.loads(text) if text else None
-
-
-def join(name):
-    return call(None, "POST", "/join", {"name": name, "password": "a long password"})["token"]
-
-
-def add(kind, **fields):
-    return call(rita, "POST", f"{family}/{kind}", fields)["id"]
-
-
-def say(kind, label=None, comment="", **fields):
-    body = {"says": {"kind": kind, **fields}, "comment": comment}
-    return call(rita, "POST", family + "/clues", body, label)
-
-
-server, connection = start()
+server = start()
 try:
     rita = join("rita")
-    family = "/families/" + call(rita, "POST", "/families", {"name": "Byrne"})["id"]
+    byrnes = Family(rita)
+    family, add, say = byrnes.path, byrnes.add, byrnes.say
     pictures = [add("pictures", description="é" * 4000) for _ in range(PICTURES)]
     people = [add("people", name="é" * 200) for _ in range(PEOPLE)]
 
@@ -98,7 +66,7 @@ try:
 
     server.kill()
     server.wait()
-    server, connection = start()
+    server = start()
     later_asks = call(relatives[0], "GET", family + "/asks")["asks"]
     assert len(later_asks) == 5 and later_asks[:4] == asks[1:]
     assert call(rita, "GET", last, label="one picture")["years"]["earliest"] == 1950

@@ -1,0 +1,41 @@
+"""Starts and calls the built server, for the scripts in this folder."""
+import http.client, json, os, subprocess, time
+
+
+def start():
+    server = subprocess.Popen([os.environ["PROGRAM"]], stdout=subprocess.PIPE, stderr=open("log", "a"))
+    assert server.stdout.readline(), "the server didn't start"
+    global connection
+    connection = http.client.HTTPConnection("127.0.0.1", int(os.environ["PORT"]), timeout=60)
+    return server
+
+
+def call(token, method, path, body=None, label=None):
+    headers = {"content-type": "application/json"}
+    if token:
+        headers["authorization"] = "Bearer " + token
+    began = time.monotonic()
+    connection.request(method, path, None if body is None else json.dumps(body), headers)
+    reply = connection.getresponse()
+    text = reply.read()
+    assert reply.status < 300, (method, path, reply.status, text)
+    if label:
+        print(f"{label}: {(time.monotonic() - began) * 1000:.0f} ms, {len(text)} bytes", flush=True)
+    return json.loads(text) if text else None
+
+
+def join(name):
+    return call(None, "POST", "/join", {"name": name, "password": "a long password"})["token"]
+
+
+class Family:
+    def __init__(self, restorer):
+        self.restorer = restorer
+        self.path = "/families/" + call(restorer, "POST", "/families", {"name": "Byrne"})["id"]
+
+    def add(self, kind, **fields):
+        return call(self.restorer, "POST", f"{self.path}/{kind}", fields)["id"]
+
+    def say(self, kind, label=None, comment="", **fields):
+        body = {"says": {"kind": kind, **fields}, "comment": comment}
+        return call(self.restorer, "POST", self.path + "/clues", body, label)
