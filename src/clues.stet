@@ -43,6 +43,8 @@ data Weighed is Json { clue: ClueView, contradicts: List<ClueView>, narrowed: Li
 
 fn create(caller: SignedIn<Text>, request: Request, family: Str, new: NewClue) -> Response {
   database.write(request, caller, (state, tx) => {
+    claim album.Album.weigh.calls.size <= 1
+
     viewer = access.writer_for(state, tx, family)
     check_subjects(state, viewer, new.says)
     quotas.check_room(state.clues.count_under(family), quotas.clues, "clues")

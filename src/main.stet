@@ -12,6 +12,7 @@ import server/private_rows
 import server/saved_state
 import ./access
 import ./accounts
+import ./album
 import ./asks
 import ./clues
 import ./families
@@ -29,6 +30,10 @@ claim never uses private_rows.read_as except [
   access.writers_membership,
   state.State.rules,
 ]
+
+// Weighing a clue goes over all of a family's others. A change has about a second, and every
+// family's writes wait for it, so only a new clue is weighed in one.
+claim before album.Album.weigh(_, _, _) inside saved_state.Database.read, clues.create { true }
 
 fn add_routes(edit router: http.Router<Text>) {
   accounts.add_routes(edit router)
