@@ -21,6 +21,7 @@
 - No picture is from before 1826 or after the year it was posted, and no birth is from before 1700 or after the year that the person was added. A clue that's impossible by itself gets 422.
 - Someone who is six was born six or seven calendar years ago, so "about six" puts a picture five to eight years after the birth.
 - When a clue is withdrawn, those that it kept out are weighed again, oldest first. A clue that's accepted stays accepted until it's withdrawn.
+- In a large family that weighing can take some seconds. Nobody else waits for it, and it starts over if another of the family's clues comes or goes meanwhile.
 - A disputed clue is shown with one chain of clues that rules it out. If there are several, the next appears once that one is broken.
 - "I don't recognize it" applies to the evidence at the moment it's sent. If a withdrawal restores evidence that someone has already passed on, they aren't asked again.
 - A relative isn't asked about a picture that one of their own clues names, even a disputed clue or a remark.

@@ -292,6 +292,50 @@ test "a clue that's sent while its opponent is withdrawn ends up against one tha
   })
 }
 
+// A withdrawal weighs its disputes outside the change that saves them, so others can come between.
+test "a dispute is reopened against the clues that stand when the withdrawal is saved"
+    with scenarios {
+  with_server(() => {
+    family = start_family("rita")
+    (rita, pony) = (family.restorer, family.add_picture("A pony"))
+    ids = [(1950, 1955), (1940, 1965), (1960, 1960), (1970, 1970)].map(((from, to)) => {
+      family.say(rita, taken(pony, from, to)).text_at("clue.id")
+    })
+
+    // The other request is a new clue that keeps 1960 out, or the withdrawal of any other clue.
+    (other, outcomes) = each<(Size?, List<Text>)>(
+      (none, ["1960-1960", "1940-1952"]),
+      (1, ["1960-1960"]),
+      (2, ["1940-1965"]),
+      (3, ["1960-1960"]),
+    )
+
+    statuses = simulate(only: [], () => tasks.map_index(2, i => {
+      if i == 0 { return rita.delete("{family.path}/clues/{ids[0]}").status() }
+      at = other else return family.say(rita, taken(pony, 1940, 1952)).status()
+      rita.delete("{family.path}/clues/{ids[at]}").status()
+    }))
+
+    expect statuses == [204, if other is none { 201 } else { 204 }]
+    expect outcomes.has(family.years(pony))
+  })
+}
+
+test "a repeat of a withdrawal that reopened a dispute gets the first reply" with scenarios {
+  with_server(() => {
+    family = start_family("rita")
+    (rita, pony) = (family.restorer, family.add_picture("A pony"))
+    ids = [1950, 1960].map(year => family.say(rita, taken(pony, year, year)).text_at("clue.id"))
+    for _ in 0..2 {
+      expect rita.with_header("idempotency-key", "k")
+          .delete("{family.path}/clues/{ids[0]}")
+          .status()
+        == 204
+      expect family.years(pony) == "1960-1960"
+    }
+  })
+}
+
 test "an accepted clue isn't displaced by an older one that was disputed" with scenarios {
   with_server(() => {
     family = start_family("rita")
