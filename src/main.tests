@@ -1049,3 +1049,17 @@ test "an outsider can't tell what a family has stored" with scenarios {
     })
   })
 }
+
+test "a stranger's canceled invitation doesn't cost a relative the reply to a retry"
+    with scenarios {
+  with_server(() => {
+    (byrnes, olsens) = (start_family("rita"), start_family("olga"))
+    ((ann, ann_id), pony) = (byrnes.add_relative("ann"), byrnes.add_picture("A pony"))
+    send = ann.with_header("idempotency-key", "k")
+    first = byrnes.say(send, taken(pony, 1950, 1960))
+
+    _ = olsens.restorer.post("{olsens.path}/invitations", named("ann"))
+    expect olsens.restorer.delete("{olsens.path}/members/{ann_id}").status() == 204
+    expect byrnes.say(send, taken(pony, 1950, 1960)).body == first.body
+  })
+}
