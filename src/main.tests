@@ -1063,3 +1063,68 @@ test "a stranger's canceled invitation doesn't cost a relative the reply to a re
     expect byrnes.say(send, taken(pony, 1950, 1960)).body == first.body
   })
 }
+
+// What can happen to Ann from outside her family, as long as she accepts no invitation. Olga runs
+// the other family, and also tries each step on Ann's.
+type Meddling = invite | uninvite | decline | add_person | withdraw_clue | start_family
+
+// Each kind of write that a relative can make, with a key, and then each of their lists.
+fn TestFamily.replies_to(self, relative: TestClient, ours: Subjects, clue: Str) -> List<Text> {
+  keyed = List.filled_by(7, n => relative.with_header("idempotency-key", "key-{n}"))
+  writes: List<Reply> = [
+    keyed[0].post("{@path}/acceptance", ""),
+    keyed[1].post("{@path}/people", named("Joe")),
+    keyed[2].post("{@path}/places", named("Paris")),
+    @put_life(keyed[3], [(ours.place, 1940, none)]),
+    @say(keyed[4], taken(ours.picture, 1950, 1960)),
+    keyed[5].post("{@path}/pictures/{ours.other}/unrecognized", ""),
+    keyed[6].delete("{@path}/clues/{clue}"),
+  ]
+
+  lists = ["members", "people", "places", "life", "pictures", "clues", "contradictions", "asks"]
+  (writes + lists.map(list => relative.get("{@path}/{list}"))).map(
+    reply => "{reply.status()} {reply.body}"
+  )
+}
+
+test "nothing that's done outside her family changes what a relative is sent, even on a retry" (
+  steps: List<Meddling>,
+) with scenarios {
+  set_time_limit(2m)
+  with_server(() => {
+    (byrnes, olsens) = (start_family("rita"), start_family("olga"))
+    ((ann, ann_id), ours, olga) =
+      (byrnes.add_relative("ann"), byrnes.add_subjects(), olsens.restorer)
+    mistake = byrnes.say(ann, born(ours.person, 1900)).text_at("clue.id")
+    kept = byrnes.say(ann, born(ours.person, 1950)).text_at("clue.id")
+    first = byrnes.replies_to(ann, ours, mistake)
+    expect first.all(reply => reply.starts_with("20"))
+
+    for step in steps.first_items(12) {
+      for path in [byrnes.path, olsens.path] {
+        _ = match step {
+          :invite => olga.post("{path}/invitations", named("ann"))
+          :uninvite => olga.delete("{path}/members/{ann_id}")
+          :decline => ann.delete("{olsens.path}/members/{ann_id}")
+          :add_person => olga.post("{path}/people", named("Joe"))
+          :withdraw_clue => olga.delete("{path}/clues/{kept}")
+          :start_family =>
+            olga.with_header("idempotency-key", "key-1").post("/families", named("B"))
+        }
+      }
+
+      expect byrnes.replies_to(ann, ours, mistake) == first
+    }
+  })
+}
+
+test "someone who has left or been removed isn't sent a family's replies again" with scenarios {
+  with_server(() => {
+    family = start_family("rita")
+    ((ann, ann_id), pony) = (family.add_relative("ann"), family.add_picture("A pony"))
+    send = ann.with_header("idempotency-key", "k")
+    expect family.say(send, taken(pony, 1950, 1960)).status() == 201
+    expect each(ann, family.restorer).delete("{family.path}/members/{ann_id}").status() == 204
+    expect family.say(send, taken(pony, 1950, 1960)).text_at("error") == "already_done"
+  })
+}
