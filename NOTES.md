@@ -32,4 +32,5 @@
 - Equally likely pictures are shown in the order they were posted. Any number of relatives may be asked about one picture, so one who never answers holds nobody up.
 - Where people have lived decides only who is asked. It never narrows a picture.
 - When a member leaves or is removed, their stays are deleted. Their clues and their passes are kept. The restorer can't leave.
+- After a member leaves or is removed, a repeat of any write that they sent before, to any family, gets 409 `already_done`. An invitation that's canceled or turned down has no such effect.
 - Pictures, people and places can't be edited or deleted, and nor can a family or an account.

@@ -97,13 +97,16 @@ fn list_members(caller: SignedIn<Text>, request: Request, family: Str) -> Member
 // A relative may leave or turn down an invitation, and the restorer may remove them.
 fn remove_member(caller: SignedIn<Text>, request: Request, family: Str, member: Str) -> Response {
   database.write(request, caller, (state, tx) => {
-    if access.role_to_remove(state, tx, family, member) is :restorer {
+    role = access.role_to_remove(state, tx, family, member)
+    if role is :restorer {
       fail error.conflict("a family needs its restorer", code: "restorer_stays")
     }
 
     state.seats.remove((family, member))
     state.lives.remove((family, member))
-    tx.withhold_stored_responses(member)
+
+    // This reaches their other families too, and anyone can invite anyone.
+    if role is not :invited { tx.withhold_stored_responses(member) }
     http.empty(204)
   })
 }
