@@ -6,6 +6,9 @@
 - **What is a picture's evidence?** It's taken to be the picture's possible years and places. A comment that changes neither doesn't bring the picture back to someone who didn't recognize it.
 - **How are pictures sent?** Each relative fetches their own short list, which is chosen afresh every time. No mail is sent.
 - **How is a comment understood?** The relative says what kind of clue it is, and gives its numbers. Their own words are kept and shown, but not interpreted.
+- **Who may sign up, and how much may one account use?** Anyone may, and the quotas let one account store over 20 GB, all in memory. Once that's full, every family's additions get 507, and a family's pictures can't be deleted. An account can also contrive clues that make each of its writes hold up everyone else's, for up to a second. Closing sign-up, or limiting each account's bytes and writes, would stop both.
+- **May a place be corrected?** It can't be moved or deleted. If Cork is added before Ireland, or not `within` it, the two count as different ground for good: "Cork" contradicts "Ireland", and a stay in one doesn't match a picture from the other. The alternative is to let the restorer move a place, and weigh the clues again.
+- **Is a wide place as good as a narrow one?** It's taken to be. A relative from Cork gets a likelihood of 1 for a picture from "Europe" in their years, and nobody is asked about one from "Europe, 1955". The alternative is to discount a place that has others within it, and to keep asking.
 
 ## Rules that must always hold
 
@@ -22,7 +25,7 @@
 - Someone who is six was born six or seven calendar years ago, so "about six" puts a picture five to eight years after the birth.
 - When a clue is withdrawn, those that it kept out are weighed again, oldest first. A clue that's accepted stays accepted until it's withdrawn.
 - In a large family that weighing can take some seconds. Nobody else waits for it, and it starts over if another of the family's clues comes or goes meanwhile.
-- A disputed clue is shown with one chain of clues that rules it out. If there are several, the next appears once that one is broken.
+- A disputed clue is shown with one chain of clues that rules it out. If there are several, the next appears once that one is broken. Rarely, a chain of years has a clue that isn't needed, because the rest already put a picture before 1826 or a birth before 1700.
 - "I don't recognize it" applies to the evidence at the moment it's sent. If a withdrawal restores evidence that someone has already passed on, they aren't asked again.
 - A relative isn't asked about a picture that one of their own clues names, even a disputed clue or a remark.
 - Nobody is asked about a picture that's down to one year and one place, unless it's in a contradiction.

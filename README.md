@@ -79,10 +79,11 @@ A family may have 1,000 members, 5,000 pictures, 2,000 people, 2,000 places in s
 - **Years.** A picture or a birth is given exactly the years in which all of the accepted clues could be true together.
 - **Places.** A picture is given exactly the places at which all of the accepted clues could be true together, including those about other pictures of its occasion.
 - **Contradictions.** If the accepted clues agree, a new one is accepted just when it could be true along with them, so they go on agreeing. Otherwise it moves nothing, and the clues named against it are accepted ones that really rule it out.
-- **Asking.** At most five pictures are chosen, each once, likeliest first, with ties in the order given. A likelihood is exactly the share of years and places in which they were there, or a tenth of the share of years if the picture could be from anywhere. None has evidence that the relative has passed on, or is from outside the years and places of their stays. Any other picture that isn't settled and that they haven't commented on is left out only for five that outrank it.
+- **Asking.** At most five pictures are chosen, each once, likeliest first, with ties in the order given. A likelihood is the share of years and places in which they lived in or around the place, or a tenth of the share of years if the picture could be from anywhere, rounded up to a millionth. None has evidence that the relative has passed on, or is from outside the years and places of their stays. Any other picture that isn't settled and that they haven't commented on is left out only for five that outrank it.
 - **Evidence.** Two pieces of evidence that the service works out are equal exactly when they allow the same years and the same ground. So a picture can't come back just because its places are written another way.
 - **Who changes what,** for every route. Only a family's members change its pictures, people, places and clues, and only its restorer posts pictures. A clue, a pass or a life is saved only in its sender's name. No clue is rewritten, no pass is forgotten, and a clue names only its own family's pictures, people and places. These are also checked on every write.
 - **Who reads.** A family's rows can be opened only through src/access.stet and the store's rules. A request is let in exactly when its caller is a member, and that refusal is the same whatever is stored. Someone who is invited can learn the family's name.
+- **Waiting.** Every family's writes take turns, and no turn weighs more than one clue, however many disputes a withdrawal reopens. How long one clue takes isn't proved.
 
 The proofs take the store's word for what it holds, and sign-in's for who is calling.
 
@@ -94,4 +95,5 @@ The proofs take the store's word for what it holds, and sign-in's for who is cal
 - All of the above is compared, after every step, with a model that tries every year and place. Its family has nine pictures, six people and four members, but no chain of clues in it joins more than three pictures.
 - That a place clue is shown with no needless clue against it.
 - That every route asks for membership before it tells anything. One test tries each route as another family, and another compares what outsiders are sent with and without a family's data. Neither measures timing. The first can't make up a `born` clue, and prints a note about that, so a scene tries every kind of clue across families.
+- That an outsider can't spoil a relative's retry, and that someone who has left isn't sent old replies again.
 - That valid requests are accepted, that requests at the same time don't interfere, and that an acknowledged clue survives a crash or a bad disk.
