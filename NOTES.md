@@ -6,9 +6,6 @@
 - **What is a picture's evidence?** It's taken to be the picture's possible years and places. A comment that changes neither doesn't bring the picture back to someone who didn't recognize it.
 - **How are pictures sent?** Each relative fetches their own short list, which is chosen afresh every time. No mail is sent.
 - **How is a comment understood?** The relative says what kind of clue it is, and gives its numbers. Their own words are kept and shown, but not interpreted.
-- **Who may sign up, and how much may one account use?** Anyone may, and the quotas let one account store over 20 GB, all in memory. Once that's full, every family's additions get 507, and a family's pictures can't be deleted. An account can also contrive clues that make each of its writes hold up everyone else's, for up to a second. Closing sign-up, or limiting each account's bytes and writes, would stop both.
-- **May a place be corrected?** It can't be moved or deleted. If Cork is added before Ireland, or not `within` it, the two count as different ground for good: "Cork" contradicts "Ireland", and a stay in one doesn't match a picture from the other. The alternative is to let the restorer move a place, and weigh the clues again.
-- **Is a wide place as good as a narrow one?** It's taken to be. A relative from Cork gets a likelihood of 1 for a picture from "Europe" in their years, and nobody is asked about one from "Europe, 1955". The alternative is to discount a place that has others within it, and to keep asking.
 
 ## Rules that must always hold
 
@@ -18,22 +15,28 @@
 4. I'm not asked again about a picture that I didn't recognize, unless its evidence has changed.
 5. I'm only asked about a few pictures at a time, and they're the ones that I'm likeliest to remember.
 6. Nobody outside my family sees or changes its pictures, its clues or where I've lived, and nobody answers in my name.
+7. After a place is corrected, every picture's places still satisfy every accepted clue, and no clue stays disputed without cause.
+8. Correcting a place never brings back a picture that I didn't recognize, unless its evidence has changed.
+9. While a code is set, nobody joins without it.
 
 ## Other rules
 
 - No picture is from before 1826 or after the year it was posted, and no birth is from before 1700 or after the year that the person was added. A clue that's impossible by itself gets 422.
 - Someone who is six was born six or seven calendar years ago, so "about six" puts a picture five to eight years after the birth.
 - When a clue is withdrawn, those that it kept out are weighed again, oldest first. A clue that's accepted stays accepted until it's withdrawn.
-- In a large family that weighing can take some seconds. Nobody else waits for it, and it starts over if another of the family's clues comes or goes meanwhile.
+- When a place is moved, the disputed clues that bear on places are weighed again, oldest first. Renaming a place changes no dispute.
+- In a large family either weighing can take some seconds. Nobody else waits for it, and it starts over if another of the family's clues comes or goes meanwhile, or another place is moved.
 - A disputed clue is shown with one chain of clues that rules it out. If there are several, the next appears once that one is broken. Rarely, a chain of years has a clue that isn't needed, because the rest already put a picture before 1826 or a birth before 1700.
 - "I don't recognize it" applies to the evidence at the moment it's sent. If a withdrawal restores evidence that someone has already passed on, they aren't asked again.
+- A pass is read with its places where they now are, so one on "Cork or Ireland" holds for "Ireland" while Cork is within it. Passing again on "Ireland" is a second pass, which still holds if Cork is moved out.
 - A relative isn't asked about a picture that one of their own clues names, even a disputed clue or a remark.
-- Nobody is asked about a picture that's down to one year and one place, unless it's in a contradiction.
+- Nobody is asked about a picture that's down to one year and one place that has no other within it, unless it's in a contradiction.
 - A relative counts as remembering from the year they turn four, if they've given their year of birth. Someone who has recorded no stays is asked nothing.
-- A stay in Ireland matches a picture from Cork, and the other way around. A picture that could be from anywhere counts a tenth as much as one from a place where they lived.
+- A year's stay in Ireland or in Cork counts in full toward a picture from Cork. Stays in Cork and Dublin, however many, count half toward one from Ireland. A picture that could be from anywhere counts a tenth as much as one from a place where they lived.
 - A picture lists its ten likeliest relatives, and those who are equally likely come in no promised order.
 - Equally likely pictures are shown in the order they were posted. Any number of relatives may be asked about one picture, so one who never answers holds nobody up.
 - Where people have lived decides only who is asked. It never narrows a picture.
 - When a member leaves or is removed, their stays are deleted. Their clues and their passes are kept. The restorer can't leave.
 - After a member leaves or is removed, a repeat of any write that they sent before, to any family, gets 409 `already_done`. An invitation that's canceled or turned down has no such effect.
-- Pictures, people and places can't be edited or deleted, and nor can a family or an account.
+- Pictures and people can't be edited or deleted, and nor can a family or an account. Places can't be merged or deleted.
+- A wrong or missing code gets the same 403 whatever else the request has. Accounts that exist need no code to log in, and code holders are trusted, so an account has no limit on its bytes or writes.
