@@ -7,6 +7,8 @@ An HTTP service that puts a restorer's undated family photographs before the rel
 
 It serves http://127.0.0.1:8080 and keeps its data in data/. Set `HOST`, `PORT` or `DATA` to change those.
 
+**Set `JOIN_CODE` before strangers can reach the service.** Otherwise anyone can join, and fill the memory that every family needs. It has to have at least 16 characters, or the service won't start. Give it only to people you trust, and restart with another if it gets out. Accounts that exist need no code to log in.
+
 ## A first session
 
 ```sh
@@ -40,7 +42,7 @@ api $ann $f/asks
 
 ## Routes
 
-`POST /join` and `POST /login` take a `name` and a `password`, and return the `token` that the other routes need. `POST /logout` ends it. `POST /families` takes a `name` and makes the caller that family's restorer, and `GET /families` lists the caller's families and invitations. The rest are under `/families/:family`:
+`POST /join` and `POST /login` take a `name` and a `password`, and return the `token` that the other routes need. If `JOIN_CODE` is set, joining also takes that text as `code`, and gets 403 without it. `POST /logout` ends it. `POST /families` takes a `name` and makes the caller that family's restorer, and `GET /families` lists the caller's families and invitations. The rest are under `/families/:family`:
 
 | Route | What it does |
 |-|-|

@@ -4,6 +4,7 @@
 import cores
 import settings
 import system
+import server/account
 import server/auth
 import server/config
 import server/http
@@ -35,6 +36,9 @@ claim never uses private_rows.read_as except [
 // family's writes wait for it, so only a new clue is weighed in one.
 claim before album.Album.weigh(_, _, _) inside saved_state.Database.read, clues.create { true }
 
+// Only the route that asks for the code makes an account.
+claim never uses account.sign_up_with_rules except [accounts.join]
+
 fn add_routes(edit router: http.Router<Text>) {
   accounts.add_routes(edit router)
   families.add_routes(edit router)
@@ -59,7 +63,8 @@ fn main() {
 
   // Check the settings first, since opening the data may upgrade it, and that can't be undone.
   http_config.validate(host)
-  with saved_state.Store = database.open() {
+  sign_up = accounts.sign_up_from_settings()
+  with saved_state.Store = database.open(), settings.Given = settings.give(sign_up) {
     cores.each(config.core_count(port), _ => {
       http.serve(
         host,
