@@ -61,7 +61,7 @@ api $ann $f/asks
 | `GET /clues`, `GET /contradictions` | Clues, or each disputed one beside those it contradicts. Add `?picture=ID` for one picture's |
 | `DELETE /clues/:id` | Its author or the restorer withdraws a clue, which is how a contradiction is resolved |
 
-A `likelihood` is the share of a picture's possible years and places in which the relative was there to see it. A list that has a `next` goes on at `?from=NEXT`, and takes a `limit` of up to 100.
+A `likelihood` is the share of a picture's possible years and places in which the relative was there to see it. A year counts in full toward a place if they had a stay in it or in one around it, and otherwise half if they had one within it. A list that has a `next` goes on at `?from=NEXT`, and takes a `limit` of up to 100.
 
 | A clue's `kind` | Its other fields |
 |-|-|

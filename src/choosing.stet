@@ -135,21 +135,21 @@ fn likelihood(evidence: Evidence, residences: [Residence]) -> Int {
   claim result
     == if evidence.places is some(places) {
       in_millionths(
-        places.sum(place => years_near(place, span, residences)),
-        year_count * places.size,
+        places.sum(place => halves_for(place, span, residences)),
+        2 * year_count * places.size,
       )
     } else {
       in_millionths(years_near(area.world, span, residences), year_count * 10)
     }
 
   years = evidence.years
-  (seen, place_count) = if evidence.places is some(places) {
-    (places.sum(place => years_lived(place, years, residences)), places.size)
+  (seen, most_in_a_year) = if evidence.places is some(places) {
+    (places.sum(place => half_years_lived(place, years, residences)), 2 * places.size)
   } else {
     (years_lived(area.world, years, residences), unknown_place_odds)
   }
 
-  (seen * certain).ceil_div((years.latest - years.earliest + 1) * place_count)
+  (seen * certain).ceil_div((years.latest - years.earliest + 1) * most_in_a_year)
 }
 
 // This rounds up, so that no chance is shown as none.
@@ -162,6 +162,26 @@ spec fn years_near(place: Area, span: Span, residences: [Residence]) -> Int {
   range_list(span.earliest, span.latest + 1).count(year => {
     any home in residences { home.area.overlaps(place) and home.years.has(year) }
   })
+}
+
+// A year counts in full if they had a home in that very place, or in one around it. Otherwise it
+// counts half if they had any within it.
+spec fn halves_in(year: Int, place: Area, residences: [Residence]) -> Int {
+  if any home in residences { home.area.contains(place) and home.years.has(year) } { return 2 }
+  if any home in residences { place.contains(home.area) and home.years.has(year) } { 1 } else { 0 }
+}
+
+spec fn halves_for(place: Area, span: Span, residences: [Residence]) -> Int {
+  range_list(span.earliest, span.latest + 1).sum(year => halves_in(year, place, residences))
+}
+
+// A year near the place counts once, and a second time if a home of theirs took in all of it.
+fn half_years_lived(place: Area, span: Span, residences: [Residence]) -> Int {
+  claim result == halves_for(place, span, residences)
+
+  near = years_lived(place, span, residences)
+  if near == 0 { return 0 }
+  near + years_lived(place, span, residences.filter(home => home.area.contains(place)))
 }
 
 // Counts the years of `span` that were spent in or around a place. A year counts once, however

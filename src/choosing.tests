@@ -51,6 +51,18 @@ test "a picture isn't shown once they've commented, or it's settled beyond dispu
   expect chosen([fresh("a", known(1955, 1955, none))]) == ["a"]
 }
 
+test "homes within a place count half, however many, unless another takes in all of it" {
+  (homes, expected) = each<(List<Residence>, Int)>(
+    ([lived(ireland, 1950, 1959)], 1_000_000),
+    ([lived(cork, 1950, 1959)], 500_000),
+    ([lived(cork, 1950, 1959), lived(dublin, 1950, 1959), lived(cork_quay, 1955, 1955)], 500_000),
+    ([lived(cork, 1950, 1959), lived(ireland, 1958, 1958)], 625_000),
+    ([lived(cork, 1955, 1955), lived(ireland, 1957, 1960), lived(ireland, 1958, 1958)], 625_000),
+  )
+
+  expect consider(fresh("a", known(1955, 1958, [ireland])), homes)?.likelihood == expected
+}
+
 type SmallYear = Int where 0 <= it < 8
 
 test "a likelihood is the share of years and places, counted one by one" (
@@ -62,12 +74,12 @@ test "a likelihood is the share of years and places, counted one by one" (
     ((in_cork, a, b)) => lived(if in_cork { cork } else { america }, min(a, b), max(a, b))
   )
   evidence = known(min(first, second), max(first, second), [france, ireland, boston])
-  var seen = 0, cases = 0
+  var seen = 0, cases = 0  // in halves, since Cork is only part of Ireland
   for year in evidence.years.earliest..=evidence.years.latest {
-    cases += 3
+    cases += 6
     for in_cork in [true, false] {
       if stays.any(((where_, a, b)) => where_ == in_cork and min(a, b) <= year <= max(a, b)) {
-        seen += 1
+        seen += if in_cork { 1 } else { 2 }
       }
     }
   }

@@ -567,7 +567,48 @@ test "a clue on one picture changes who is asked about another" with scenarios {
     _ = family.say(rita, taken_in(dog, [boston]))
     _ = family.say(ann, taken_in(cake, [ireland]))
     expect family.asks(ann) == [toast] and family.asks(bob) == [dog]
-    expect ann.get("{family.path}/asks").json_at("asks.0.likelihood") == "1"
+    expect ann.get("{family.path}/asks").json_at("asks.0.likelihood") == "0.5"
+  })
+}
+
+// The same, each with its likelihood.
+fn TestFamily.chances(self, client: TestClient) -> List<(Text, F64)> {
+  asks = json.decode<List<AskReply>>(client.get("{@path}/asks").json_at("asks"))
+  asks.map(ask => (ask.picture.id, ask.likelihood))
+}
+
+// Ann was born in 1945, and lived in this place until 1970.
+fn TestFamily.add_ann(self, home: Str) -> TestClient {
+  (ann, _) = @add_relative("ann")
+  expect @put_life(ann, [(home, 1945, 1970)], 1945).status() == 200
+  ann
+}
+
+// A picture that the restorer says is from one of these places, if any are given.
+fn TestFamily.add_picture_from(self, places: List<Text>, latest: Int = 1958) -> Text {
+  picture = @add_picture("A street")
+  expect @say(@restorer, taken(picture, 1955, latest)).status() == 201
+  if not places.is_empty() {
+    expect @say(@restorer, taken_in(picture, places)).status() == 201
+  }
+
+  picture
+}
+
+test "a picture from a relative's own town comes before one from their country" with scenarios {
+  with_server(() => {
+    family = start_family("rita")
+    ireland = family.add_place("Ireland")
+    cork = family.add_place("Cork", ireland)
+    (ann, bob) = (family.add_ann(cork), family.add_relative("bob").0)
+    _ = family.put_life(bob, [(ireland, 1950, none)])
+    a = family.add_picture_from([])
+    (b, c) = (family.add_picture_from([ireland]), family.add_picture_from([cork]))
+    expect family.chances(ann) == [(c, 1.0), (b, 0.5), (a, 0.1)]
+    expect family.chances(bob) == [(b, 1.0), (c, 1.0), (a, 0.1)]
+
+    _ = family.put_life(ann, [(cork, 1945, 1970), (ireland, 1958, 1958)], 1945)
+    expect family.chances(ann) == [(c, 1.0), (b, 0.625), (a, 0.1)]
   })
 }
 

@@ -197,13 +197,20 @@ pub fn random_life(edit rng: random.Rng) -> Life {
   Life { born: if rng.below(2) == 0 { some(1945 + rng.below(6)) } else { none }, stays }
 }
 
-// With no place, this asks whether they remember that year anywhere.
-fn Life.remembers(self, year: Int, place: Place?) -> Bool {
-  if @born is some(born) and year - born < 4 { return false }
-  @stays.any(stay => {
-    is_between(year - stay.from, 0, stay.years)
-      and Spot.all.any(spot => contains(stay.place, spot) and contains(place else stay.place, spot))
-  })
+// The places where they stayed in a year, if they're old enough to remember it.
+fn Life.homes_in(self, year: Int) -> List<Place> {
+  if @born is some(born) and year - born < 4 { return [] }
+  @stays.filter(stay => is_between(year - stay.from, 0, stay.years)).map(stay => stay.place)
+}
+
+fn is_all_in(inner: Place, outer: Place) -> Bool {
+  Spot.all.all(spot => contains(outer, spot) or not contains(inner, spot))
+}
+
+fn Life.halves(self, year: Int, place: Place) -> Int {
+  homes = @homes_in(year)
+  if homes.any(home => is_all_in(place, home)) { return 2 }
+  if homes.any(home => is_all_in(home, place)) { 1 } else { 0 }
 }
 
 // The widest places that make up these spots, or none if the picture could be from anywhere.
@@ -218,9 +225,9 @@ pub fn Possible.places(self) -> List<Place>? {
 fn Life.likelihood(self, possible: Possible) -> Int {
   years = possible.years.keys()
   (seen, places) = if possible.places() is some(places) {
-    (places.sum(place => years.count(year => @remembers(year, place))), places.size)
+    (places.sum(place => years.sum(year => @halves(year, place))), 2 * places.size)
   } else {
-    (years.count(year => @remembers(year, none)), 10)
+    (years.count(year => not @homes_in(year).is_empty()), 10)
   }
 
   (seen * 1_000_000).ceil_div(years.size * places)
