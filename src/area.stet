@@ -34,6 +34,18 @@ pub fn Area.inner(self, number: u16) -> Area {
   Area { numbers, depth: @depth + 1 }
 }
 
+// The area around this one that's so many levels deep.
+pub fn Area.outer_at(self, depth: Int) -> Area {
+  require 0 <= depth <= @depth
+  claim every outer: Area {
+    (outer.numbers == result.numbers) == (outer.depth == depth and outer.contains(self))
+  }
+
+  var numbers = @numbers
+  for level in depth..most_levels { numbers[level] = 0 }
+  Area { numbers, depth }
+}
+
 pub fn Area.number(self) -> u16 {
   require @depth > 0
 

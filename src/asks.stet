@@ -9,6 +9,7 @@ import ./album { Findings }
 import ./choosing { Ask, Candidate, Residence }
 import ./clue { last_year }
 import ./evidence { Evidence }
+import ./gazetteer { Gazetteer }
 import ./lives
 import ./pictures { PictureView }
 import ./places
@@ -48,22 +49,31 @@ fn candidate(
   state: State,
   viewer: Viewer,
   findings: Findings,
+  gazetteer: Gazetteer,
   member: Str,
   picture: Str,
 ) -> Candidate {
+  evidence = findings.evidence(picture)
   Candidate {
     picture,
-    evidence: findings.evidence(picture),
+    is_settled: evidence.is_settled(gazetteer),
+    evidence,
     is_contested: findings.is_contested(picture),
     has_commented: state.clues.count_by(it => it.commenter, (viewer.family(), member, picture)) > 0,
     unrecognized: passes(state, viewer, member, picture),
   }
 }
 
-fn asks_for(state: State, viewer: Viewer, findings: Findings, member: Str) -> List<Ask> {
+fn asks_for(
+  state: State,
+  viewer: Viewer,
+  findings: Findings,
+  gazetteer: Gazetteer,
+  member: Str,
+) -> List<Ask> {
   candidates = state.pictures.all()
     .under(viewer.family())
-    .map(row => candidate(state, viewer, findings, member, row.key().1))
+    .map(row => candidate(state, viewer, findings, gazetteer, member, row.key().1))
   choosing.choose(candidates, residences(state, viewer, member))
 }
 
@@ -76,7 +86,8 @@ fn list_own(caller: SignedIn<Text>, request: Request, family: Str) -> AskList {
   database.read(request, state => {
     viewer = access.viewer_for(state, caller, family)
     findings = album.load(state, viewer).findings()
-    asks = asks_for(state, viewer, findings, viewer.id).map(ask => {
+    gazetteer = places.gazetteer_of(state, viewer)
+    asks = asks_for(state, viewer, findings, gazetteer, viewer.id).map(ask => {
       AskView {
         picture: pictures.view(state, viewer, findings, ask.candidate.picture),
         likelihood: share(ask),
@@ -120,10 +131,11 @@ fn list_relatives(
     viewer = access.viewer_for(state, caller, family)
     if not state.pictures.has(viewer.key(picture)) { fail error.not_found() }
     findings = album.load(state, viewer).findings()
+    gazetteer = places.gazetteer_of(state, viewer)
     var hopefuls = state.seats.all().under(family).filter_map(row => {
       (_, id) = row.key()
       ask = try choosing.consider(
-        candidate(state, viewer, findings, id, picture),
+        candidate(state, viewer, findings, gazetteer, id, picture),
         residences(state, viewer, id),
       )
       RelativeView {
@@ -137,8 +149,8 @@ fn list_relatives(
     hopefuls.sort_by(relative => -relative.likelihood)
     hopefuls.truncate(relatives_shown)
     for edit relative in hopefuls {
-      relative.is_asked =
-        asks_for(state, viewer, findings, relative.id).any(ask => ask.candidate.picture == picture)
+      relative.is_asked = asks_for(state, viewer, findings, gazetteer, relative.id)
+        .any(ask => ask.candidate.picture == picture)
     }
 
     RelativeList { relatives: hopefuls }

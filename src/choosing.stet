@@ -22,6 +22,7 @@ pub data Residence { area: Area, years: Span }
 pub data Candidate {
   picture: Text,
   evidence: Evidence,
+  is_settled: Bool,
   is_contested: Bool,
   has_commented: Bool,
   unrecognized: List<Evidence>,
@@ -92,7 +93,7 @@ pub fn consider(candidate: Candidate, residences: [Residence]) -> Ask? {
   claim (result is not none)
     == (not candidate.has_commented
       and not candidate.unrecognized.has(candidate.evidence)
-      and (candidate.is_contested or not is_settled(candidate.evidence))
+      and (candidate.is_contested or not candidate.is_settled)
       and any residence in residences { could_have_seen(residence, candidate.evidence) })
 
   claim if result is some(ask) {
@@ -101,13 +102,9 @@ pub fn consider(candidate: Candidate, residences: [Residence]) -> Ask? {
 
   evidence = candidate.evidence
   if candidate.has_commented or candidate.unrecognized.has(evidence) { return none }
-  if is_settled(evidence) and not candidate.is_contested { return none }
+  if candidate.is_settled and not candidate.is_contested { return none }
   if not residences.any(residence => could_have_seen(residence, evidence)) { return none }
   Ask { candidate, likelihood: likelihood(evidence, residences) }
-}
-
-fn is_settled(evidence: Evidence) -> Bool {
-  evidence.years.earliest == evidence.years.latest and evidence.places?.size == 1
 }
 
 pub fn could_have_seen(residence: Residence, evidence: Evidence) -> Bool {

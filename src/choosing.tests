@@ -1,4 +1,5 @@
 import ./atlas { america, boston, cork, cork_quay, dublin, france, ireland }
+import ./gazetteer { Gazetteer }
 
 fn lived(area: Area, earliest: Int, latest: Int) -> Residence {
   Residence { area, years: Span { earliest, latest } }
@@ -9,7 +10,15 @@ fn known(earliest: Int, latest: Int, take places: List<Area>?) -> Evidence {
 }
 
 fn fresh(picture: Str, take evidence: Evidence) -> Candidate {
-  Candidate { picture, evidence, is_contested: false, has_commented: false, unrecognized: [] }
+  is_settled = evidence.is_settled(Gazetteer([ireland, cork, dublin]))
+  Candidate {
+    picture,
+    evidence,
+    is_settled,
+    is_contested: false,
+    has_commented: false,
+    unrecognized: [],
+  }
 }
 
 fn chosen(candidates: [Candidate]) -> List<Text> {

@@ -1,9 +1,20 @@
 // What the accepted clues say of one picture, all told.
 import ./area { Area, allows, covers, is_canonical }
+import ./gazetteer { Gazetteer, has_within }
 import ./timeline { Span }
 
 // `places` is none if the picture could be from anywhere.
 pub data Evidence { years: Span, places: List<Area>? }
+
+// Whether it's down to one year, and one place that has no other within it.
+pub fn Evidence.is_settled(self, gazetteer: Gazetteer) -> Bool {
+  claim result
+    == (@years.earliest == @years.latest
+      and @places is some([only])
+      and not has_within(only, gazetteer.places))
+
+  @years.earliest == @years.latest and @places is some([only]) and not gazetteer.is_wide(only)
+}
 
 // "Anywhere" is always none, and never a list that has the whole world.
 pub spec fn Evidence.is_canonical(self) -> Bool {

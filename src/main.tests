@@ -612,6 +612,20 @@ test "a picture from a relative's own town comes before one from their country" 
   })
 }
 
+test "a picture of one year is asked about while its place has another within it" with scenarios {
+  with_server(() => {
+    family = start_family("rita")
+    ireland = family.add_place("Ireland")
+    cork = family.add_place("Cork", ireland)
+    ann = family.add_ann(cork)
+    (a, b) = (family.add_picture_from([ireland], 1955), family.add_picture_from([cork], 1955))
+    expect family.chances(ann) == [(a, 0.5)]
+
+    _ = family.add_place("Cobh", cork)
+    expect family.chances(ann) == [(b, 1.0), (a, 0.5)]
+  })
+}
+
 test "nobody is asked about the years of their infancy" with scenarios {
   with_server(() => {
     family = start_family("rita")

@@ -282,7 +282,9 @@ pub fn Model.pass(edit self, member: Member, picture: Position) {
 // How likely the member is to remember the picture, or 0 if they mustn't be asked about it.
 pub fn Model.chance(self, member: Member, picture: Position, contested: Set<Position>) -> Int {
   possible = @possible(picture)
-  is_settled = possible.years.size == 1 and possible.places()?.size == 1
+  is_settled = possible.years.size == 1
+    and possible.places() is some([only])
+    and not Place.all.any(other => other != only and is_all_in(other, only))
   has_answered = @passes.has((member, picture, possible))
     or @entries.any(entry => entry.author == member and entry.pictures().has(picture))
   if has_answered or (is_settled and not contested.has(picture)) { return 0 }

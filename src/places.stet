@@ -8,6 +8,7 @@ import server/private_rows { Private }
 import server/verbs { Verbs }
 import ./access { Viewer }
 import ./area { Area }
+import ./gazetteer { Gazetteer }
 import ./paging { Paging }
 import ./quotas
 import ./state { database, Name, Place, State }
@@ -28,6 +29,12 @@ pub fn view(state: State, viewer: Viewer, place: Area) -> PlaceView {
 pub fn check_exists(state: State, viewer: Viewer, id: Str) { _ = find(state, viewer, id) }
 
 pub fn area_of(state: State, viewer: Viewer, id: Str) -> Area { find(state, viewer, id).area }
+
+pub fn gazetteer_of(state: State, viewer: Viewer) -> Gazetteer {
+  var areas = List<Area>()
+  state.places.with_prefix(viewer.family(), (_, row) => areas.push(viewer.open(row).area))
+  Gazetteer(areas)
+}
 
 fn find(state: State, viewer: Viewer, id: Str) -> Place {
   viewer.open(
