@@ -60,7 +60,7 @@ fn candidate(
     evidence,
     is_contested: findings.is_contested(picture),
     has_commented: state.clues.count_by(it => it.commenter, (viewer.family(), member, picture)) > 0,
-    unrecognized: passes(state, viewer, member, picture),
+    unrecognized: passes(state, viewer, member, picture).map(seen => seen.relocated(gazetteer)),
   }
 }
 
@@ -104,7 +104,9 @@ fn pass(caller: SignedIn<Text>, request: Request, family: Str, picture: Str) -> 
     viewer = access.writer_for(state, tx, family)
     if not state.pictures.has(viewer.key(picture)) { fail error.not_found() }
     evidence = album.load(state, viewer).findings().evidence(picture)
-    if not passes(state, viewer, viewer.id, picture).has(evidence) {
+
+    // A pass on "Cork or Ireland" can't stand in for one on "Ireland", as Cork may be moved out.
+    if not passes(state, viewer, viewer.id, picture).any(seen => seen.is_always_same_as(evidence)) {
       count = state.passes.count_under((family, viewer.id))
       quotas.check_room(count, quotas.passes_per_member, "unrecognized pictures for one member")
       state.passes.insert((family, viewer.id, picture, tx.new_id()), Private(family, evidence))

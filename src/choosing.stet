@@ -18,7 +18,7 @@ const unknown_place_odds = 10
 pub data Residence { area: Area, years: Span }
 
 // One picture, as it stands for one relative. `unrecognized` has the evidence that it had each time
-// they said that they didn't recognize it.
+// they said that they didn't recognize it, with its places where they now are.
 pub data Candidate {
   picture: Text,
   evidence: Evidence,

@@ -16,6 +16,38 @@ pub fn Evidence.is_settled(self, gazetteer: Gazetteer) -> Bool {
   @years.earliest == @years.latest and @places is some([only]) and not gazetteer.is_wide(only)
 }
 
+// Reads earlier evidence with its places where they now are.
+pub fn Evidence.relocated(take self, gazetteer: Gazetteer) -> Evidence {
+  claim result.years == old @years
+  claim every spot: Area {
+    allows(result.places, spot)
+      == if old @places is some(earlier) {
+        any place in earlier { gazetteer.locate(place).contains(spot) }
+      } else {
+        true
+      }
+  }
+
+  // So `differs_only_if_changed` applies to it.
+  claim if (old self).is_canonical() { result.is_canonical() }
+
+  if @places is some(earlier) and earlier.any(place => gazetteer.locate(place) != place) {
+    places = area.outermost(earlier.map(place => gazetteer.locate(place)))
+    return Evidence { years: @years, places }
+  }
+
+  self
+}
+
+// Whether the two will be the same wherever their places are moved.
+pub fn Evidence.is_always_same_as(self, other: Evidence) -> Bool {
+  @years == other.years and @place_numbers() == other.place_numbers()
+}
+
+fn Evidence.place_numbers(self) -> List<u16>? {
+  (try @places).map(place => place.number()).sorted()
+}
+
 // "Anywhere" is always none, and never a list that has the whole world.
 pub spec fn Evidence.is_canonical(self) -> Bool {
   if @places is some(areas) { is_canonical(areas) and not covers(areas, area.world) }
