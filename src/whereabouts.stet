@@ -247,6 +247,36 @@ pub fn Whereabouts.agrees(self) -> Bool {
   @places().all((_, areas) => not areas.is_empty())
 }
 
+// Returns none if the clues could all be true, as they may not once a place has moved. Otherwise it
+// returns the ids of some that contradict each other, none of which could be left out.
+pub fn Whereabouts.contradiction(self) -> List<Text>? {
+  claim (result is none) == @is_possible()
+  claim if result is some(ids) {
+    names_only(ids, @clues) and every placing: Placing { not @fits(placing, named(ids, @clues)) }
+  }
+
+  places = @places()
+  nowhere = try places.keys().first_where(picture => places.get(picture) == [])
+  guilty = culprits(none, @sightings_in(@occasion_of([nowhere])))
+    else panic("its sightings leave this picture nowhere")
+
+  // Tracing back to any other picture could name a clue that isn't needed.
+  starts: List<Text> = [guilty[0].picture]
+  occasion = @occasion_of(starts)
+  if not guilty.all(sighting => occasion.has(sighting.picture)) {
+    panic("an occasion is the same from any of its pictures")
+  }
+
+  ids = clues_behind(guilty, occasion)
+  prove every placing: Placing { not @fits(placing, named(ids, @clues)) } by {
+    if @fits(placing, named(ids, @clues)) {
+      named_clues_meet(self, ids, guilty, occasion, starts, placing)
+    }
+  }
+
+  ids
+}
+
 // Returns none if the statement agrees with the clues so far. Otherwise it returns the ids of some
 // clues that rule it out together, none of which could be left out.
 pub fn Whereabouts.clues_against(self, statement: Statement) -> List<Text>? {

@@ -6,8 +6,7 @@ fn together(picture: Str, other: Str) -> Statement {
   :same_occasion(clue.SameOccasion { picture, other })
 }
 
-// The clues' ids are their positions.
-fn whereabouts_with(clues: [Statement]) -> Whereabouts {
+fn with_no_clues() -> Whereabouts {
   var whereabouts = Whereabouts()
   for (id, place) in [
     ("ie", ireland),
@@ -19,6 +18,12 @@ fn whereabouts_with(clues: [Statement]) -> Whereabouts {
     whereabouts.add_place(id, place)
   }
 
+  whereabouts
+}
+
+// The clues' ids are their positions.
+fn whereabouts_with(clues: [Statement]) -> Whereabouts {
+  var whereabouts = with_no_clues()
   for id, statement in clues {
     expect whereabouts.clues_against(statement) is none
     whereabouts.add_clue("{id}", statement)
@@ -58,4 +63,22 @@ test "pictures from different places aren't of one occasion" {
 test "three clues can contradict each other though any two agree" {
   whereabouts = whereabouts_with([at("a", ["ie", "fr"]), at("a", ["fr", "us"])])
   expect whereabouts.clues_against(at("a", ["us", "ie"]))?.sorted() == ["0", "1"]
+}
+
+test "clues that no longer agree are named, with those that join them and no idle one" {
+  var whereabouts = with_no_clues()
+  for id, statement in [
+    at("a", ["ie", "fr"]),
+    together("a", "b"),
+    together("b", "c"),
+    together("c", "d"),
+    at("b", ["ie"]),
+    at("e", ["us"]),
+  ] {
+    whereabouts.add_clue("{id}", statement)
+    expect whereabouts.contradiction() is none
+  }
+
+  whereabouts.add_clue("6", at("c", ["fr"]))
+  expect whereabouts.contradiction()?.sorted() == ["2", "4", "6"]
 }
