@@ -6,10 +6,11 @@ import server/private_rows { Private }
 import server/verbs { Verbs }
 import ./access { Viewer }
 import ./album
-import ./clue { Standing, Statement }
+import ./clue { Statement }
 import ./paging { Paging }
 import ./places
 import ./quotas
+import ./reopening { Reopening }
 import ./state { database, Clue, Comment, State }
 
 pub fn add_routes(edit router: http.Router<Text>) {
@@ -96,27 +97,25 @@ fn check_subjects(state: State, viewer: Viewer, says: Statement) {
   }
 }
 
-// This is how a contradiction is resolved. Each clue that it kept out is weighed again, which can
-// take seconds. So a change that finds such clues backs out, and is tried again once a read has
-// weighed them. It only backs out a second time if another clue has come or gone meanwhile.
+// This is how a contradiction is resolved. Each clue that it kept out is weighed again.
 fn withdraw(caller: SignedIn<Text>, request: Request, family: Str, clue: Str) -> Response {
-  var reopening: Reopening? = none
+  var weighed: Reopening? = none
   loop {
     return database.write(request, caller, (state, tx) => {
       viewer = access.writer_for(state, tx, family)
       viewer.permit_withdrawal(viewer.open(error.found(state.clues.get(viewer.key(clue)))))
-      if reopening is some(ready) and ready.clues == ids_of_clues(state, viewer) {
-        save_standings(edit state, viewer, ready.standings)
-      } else if not disputed_by(state, viewer, clue).is_empty() {
-        tx.rollback()
-        fail error.conflict(code: "unweighed")
+      state.clues.remove(viewer.key(clue))
+      disputes = disputed_by(state, viewer, clue)
+      if weighed is some(ready) and ready.is_current(state, viewer, disputes) {
+        reopening.save_standings(edit state, viewer, ready.standings)
+      } else if not disputes.is_empty() {
+        reopening.back_out(edit tx)
       }
 
-      state.clues.remove(viewer.key(clue))
       http.empty(204)
     }) catch error.Error { code: "unweighed", .. } {
-      reopening = database.read(request, state => {
-        reopen(state, access.viewer_for(state, caller, family), clue)
+      weighed = database.read(request, state => {
+        weigh_without(state, access.viewer_for(state, caller, family), clue)
       })
 
       continue
@@ -124,59 +123,13 @@ fn withdraw(caller: SignedIn<Text>, request: Request, family: Str, clue: Str) ->
   }
 }
 
-// The new standings of the clues that a withdrawn one kept out. They're right while the family's
-// clues have just these ids, since no standing changes unless a clue is removed.
-data Reopening { clues: List<Text>, standings: List<(Text, Standing)> }
-
-fn ids_of_clues(state: State, viewer: Viewer) -> List<Text> {
-  state.clues.all().under(viewer.family()).map(row => row.key().1)
-}
-
-fn reopen(state: State, viewer: Viewer, withdrawn: Str) -> Reopening {
+fn weigh_without(state: State, viewer: Viewer, withdrawn: Str) -> Reopening {
   var without = copy state
 
   // allow(lost-edit): this is a dry run, and `withdraw` makes the change.
   without.clues.remove(viewer.key(withdrawn))
-  var family_album = album.load(without, viewer), standings = List<(Text, Standing)>()
-  for id in disputed_by(state, viewer, withdrawn) {
-    row = state.clues.get(viewer.key(id)) else panic("only a stored clue is reopened")
-    standings.push((id, family_album.weigh(id, viewer.open(row).says)))
-  }
-
-  Reopening { clues: ids_of_clues(state, viewer), standings }
-}
-
-fn save_standings(edit state: State, viewer: Viewer, standings: [(Text, Standing)]) {
-  claim identical(state, State { ..old state, clues: state.clues })
-  claim every key: (Text, Text) {
-    is_kept_or_reweighed(viewer, key, (old state.clues).row(key), state.clues.row(key))
-  }
-
-  for (id, standing) in standings {
-    invariant every key: (Text, Text) {
-      is_kept_or_reweighed(viewer, key, (old state.clues).row(key), state.clues.row(key))
-    }
-
-    reopened =
-      viewer.open(state.clues.get(viewer.key(id)) else panic("only a stored clue is reopened"))
-    if reopened.standing is :accepted { panic("only a disputed clue is reopened") }
-    state.clues.put(viewer.key(id), Private(viewer.family(), Clue { ..reopened, standing }))
-  }
-}
-
-// Whether a row is as it was, or is the family's disputed clue with nothing new but its standing.
-spec fn is_kept_or_reweighed(
-  viewer: Viewer,
-  key: (Text, Text),
-  before: Private<Clue>?,
-  after: Private<Clue>?,
-) -> Bool {
-  identical(before, after)
-    or (key.0 == viewer.family()
-      and viewer.peek(before) is some(was)
-      and was.standing is :disputed(_)
-      and viewer.peek(after) is some(now)
-      and now == Clue { ..was, standing: now.standing })
+  var family_album = album.load(without, viewer)
+  reopening.weigh(without, viewer, edit family_album, disputed_by(without, viewer, withdrawn))
 }
 
 // The ids of the clues that contradict this one, oldest first.
