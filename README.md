@@ -50,6 +50,7 @@ api $ann $f/asks
 | `POST /acceptance` | Accepts an invitation |
 | `GET /members`, `DELETE /members/:id` | Lists members. One may leave, or be removed by the restorer |
 | `POST /places`, `GET /places` | A place has a `name`, and may be `within` another |
+| `PUT /places/:id` | The restorer corrects a place's `name`, and what it's `within` (the top level if left out). Those within it go along, and disputed clues are weighed again |
 | `POST /people`, `GET /people` | Those who appear in pictures, each with a `name` and the years they could have been born |
 | `PUT /life`, `GET /life` | The caller's `stays` (`place`, `from`, and `to` unless they're still there), and optionally when they were `born` |
 | `POST /pictures` | The restorer posts a `description` |
@@ -60,6 +61,8 @@ api $ann $f/asks
 | `POST /clues` | Takes what a clue `says`, and optionally a `comment`. Returns its `status`, the clues it `contradicts` and the pictures it `narrowed` |
 | `GET /clues`, `GET /contradictions` | Clues, or each disputed one beside those it contradicts. Add `?picture=ID` for one picture's |
 | `DELETE /clues/:id` | Its author or the restorer withdraws a clue, which is how a contradiction is resolved |
+
+A correction gets the first of these refusals that applies, and then changes nothing: 403 for another relative, 404 for a place that isn't the family's, 422 for one put within itself, 409 `quota` if any would be below the sixth level, 409 `taken` if two would have the same full name, and 409 `contradiction`, with the accepted `clues` that couldn't all be true after the move.
 
 A `likelihood` is the share of a picture's possible years and places in which the relative was there to see it. A year counts in full toward a place if they had a stay in it or in one around it, and otherwise half if they had one within it. A list that has a `next` goes on at `?from=NEXT`, and takes a `limit` of up to 100.
 

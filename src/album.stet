@@ -8,7 +8,7 @@ import ./dating { Dating }
 import ./evidence { Evidence }
 import ./state { State }
 import ./timeline { Span }
-import ./whereabouts { Whereabouts }
+import ./whereabouts { Placing, Whereabouts }
 
 pub type Album {
   dating: Dating = Dating(),
@@ -106,15 +106,28 @@ pub fn Album.weigh(edit self, id: Str, says: Statement) -> Standing {
   :accepted
 }
 
-// Whether the accepted clues could all be true, if they could before the `latest` of them came.
-pub fn Album.still_agrees(self, latest: [Statement]) -> Bool {
+// Whether the accepted clues could all be true, if they could before the `latest` of them came,
+// and before any move.
+pub fn Album.still_agrees(self, latest: [Statement], has_moved: Bool) -> Bool {
   spec is_dated = latest.any(says => says.bears_on_years())
-  spec is_placed = latest.any(says => says.bears_on_places())
+  spec is_placed = has_moved or latest.any(says => says.bears_on_places())
   claim result
     == ((@dating.is_possible() or not is_dated) and (@whereabouts.is_possible() or not is_placed))
 
   if latest.any(says => says.bears_on_years()) and not @dating.agrees() { return false }
-  not latest.any(says => says.bears_on_places()) or @whereabouts.agrees()
+  not (has_moved or latest.any(says => says.bears_on_places())) or @whereabouts.agrees()
+}
+
+// Returns none if the accepted clues could all be true with the places where they are. Otherwise it
+// returns the ids of some that couldn't.
+pub fn Album.contradiction_of_places(self) -> List<Text>? {
+  claim (result is none) == @whereabouts.is_possible()
+  claim if result is some(ids) {
+    names_only(ids, @accepted())
+      and every placing: Placing { not @whereabouts.fits(placing, named(ids, @accepted())) }
+  }
+
+  @whereabouts.contradiction()
 }
 
 // The years or the places that one statement could narrow. The others aren't worked out.

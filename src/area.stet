@@ -34,6 +34,21 @@ pub fn Area.inner(self, number: u16) -> Area {
   Area { numbers, depth: @depth + 1 }
 }
 
+// Where this area ends up when `from`, which contains it, is moved to `to`.
+pub fn Area.moved(self, from: Area, to: Area) -> Area {
+  require from.contains(self), @depth - from.depth + to.depth <= most_levels
+
+  // It lies within `to` just as it did within `from`.
+  claim to.contains(result) and result.depth - to.depth == @depth - from.depth
+  claim every level in from.depth..@depth {
+    result.numbers[level - from.depth + to.depth] == @numbers[level]
+  }
+
+  var numbers = to.numbers
+  for level in from.depth..@depth { numbers[level - from.depth + to.depth] = @numbers[level] }
+  Area { numbers, depth: @depth - from.depth + to.depth }
+}
+
 // The area around this one that's so many levels deep.
 pub fn Area.outer_at(self, depth: Int) -> Area {
   require 0 <= depth <= @depth

@@ -19,3 +19,9 @@ test "places that fill a country aren't the country" {
   expect outermost([dublin, cork]) == [cork, dublin]
   expect outermost([dublin, cork_quay, ireland]) == [ireland]
 }
+
+test "a place goes along with the one around it" {
+  expect cork_quay.moved(cork, paris.inner(4)) == paris.inner(4).inner(8)
+  expect cork_quay.moved(cork, world.inner(4)) == world.inner(4).inner(8)
+  expect cork.moved(cork, france.inner(4)) == france.inner(4)
+}

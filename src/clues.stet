@@ -20,8 +20,8 @@ pub fn add_routes(edit router: http.Router<Text>) {
   router.read("GET /families/:family/contradictions", list_contradictions)
 }
 
-type Status = accepted | disputed
-data ClueView is Json { id: Text, by: Text, says: Statement, comment: Text, status: Status }
+pub type Status = accepted | disputed
+pub data ClueView is Json { id: Text, by: Text, says: Statement, comment: Text, status: Status }
 
 fn view(id: Str, clue: Clue) -> ClueView {
   status: Status = if clue.standing is :accepted { :accepted } else { :disputed }
@@ -31,8 +31,12 @@ fn view(id: Str, clue: Clue) -> ClueView {
 // The accepted clues that `clue` contradicts.
 fn opponents(state: State, viewer: Viewer, clue: Clue) -> List<ClueView> {
   :disputed(against) = clue.standing else return []
-  against.map(id => {
-    row = state.clues.get(viewer.key(id)) else panic("a dispute names only clues that stand")
+  views(state, viewer, against)
+}
+
+pub fn views(state: State, viewer: Viewer, ids: [Text]) -> List<ClueView> {
+  ids.map(id => {
+    row = state.clues.get(viewer.key(id)) else panic("a contradiction names only clues that stand")
     view(id, viewer.open(row))
   })
 }

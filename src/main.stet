@@ -16,6 +16,7 @@ import ./accounts
 import ./album
 import ./asks
 import ./clues
+import ./corrections
 import ./families
 import ./lives
 import ./people
@@ -45,6 +46,7 @@ fn add_routes(edit router: http.Router<Text>) {
   pictures.add_routes(edit router)
   people.add_routes(edit router)
   places.add_routes(edit router)
+  corrections.add_routes(edit router)
   lives.add_routes(edit router)
   clues.add_routes(edit router)
   asks.add_routes(edit router)

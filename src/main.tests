@@ -429,14 +429,12 @@ test "at 200 disputed clues, only a clue that fits is taken" with scenarios {
   })
 }
 
-fn TestFamily.post_place(self, name: Str, within: Str? = none) -> Reply {
-  body = if within is some(id) {
-    json.object().put("name", name).put("within", id).finish()
-  } else {
-    named(name)
-  }
+fn place_body(name: Str, within: Str?) -> Text {
+  json.object().put("name", name).put("within", within else return named(name)).finish()
+}
 
-  @restorer.post("{@path}/places", body)
+fn TestFamily.post_place(self, name: Str, within: Str? = none) -> Reply {
+  @restorer.post("{@path}/places", place_body(name, within))
 }
 
 fn TestFamily.add_place(self, name: Str, within: Str? = none) -> Text {
@@ -755,6 +753,109 @@ test "of twelve relatives, a picture lists the ten likeliest" with scenarios {
   })
 }
 
+fn TestFamily.correct(self, place: Str, name: Str, within: Str? = none) -> Reply {
+  @restorer.put("{@path}/places/{place}", place_body(name, within))
+}
+
+// The full names of the places in a list of the family's, or in one of its pictures.
+fn TestFamily.place_names(self, path: Str) -> List<Text> {
+  shown = json.decode<List<PlaceReply>>(@restorer.get("{@path}/{path}").json_at("places"))
+  shown.map(place => place.name)
+}
+
+fn refusal_in(reply: Reply) -> Text { "{reply.status()} {reply.text_at("error")}" }
+
+test "a corrected place lets in the clue that it kept out, and can't then be moved from under it"
+    with scenarios {
+  with_server(() => {
+    family = start_family("rita")
+    (rita, cork, ireland) = (family.restorer, family.add_place("Cork"), family.add_place("Ireland"))
+    (ann, bob) = (family.add_ann(cork), family.add_relative("bob").0)
+    picture = family.add_picture_from([ireland])
+    expect family.say(bob, taken_in(picture, [cork])).text_at("clue.status") == "disputed"
+    expect family.asks(ann) == []
+
+    moved = family.correct(cork, "Cork", ireland)
+    expect moved.status() == 200
+    expect json.decode<PlaceReply>(moved.body) == PlaceReply { id: cork, name: "Cork, Ireland" }
+    clues = rita.get("{family.path}/clues")
+    expect clues.text_at("clues.2.status") == "accepted"
+    expect rita.get("{family.path}/contradictions").int_at("contradictions.size") == 0
+    expect family.place_names("pictures/{picture}") == ["Cork, Ireland"]
+    expect family.chances(ann) == [(picture, 1.0)]
+
+    refused = family.correct(cork, "Cork")
+    expect refusal_in(refused) == "409 contradiction"
+    expect refused.json_at("clues") == "[{clues.json_at("clues.1")},{clues.json_at("clues.2")}]"
+    expect family.correct(ireland, "Ireland", cork).status() == 422
+    expect ann.put("{family.path}/places/{cork}", place_body("Corcaigh", ireland)).status() == 403
+    expect refusal_in(family.correct(family.add_place("Cork"), "Cork", ireland)) == "409 taken"
+    var fifth = family.add_place("France")
+    for _ in 0..4 { fifth = family.add_place("Part", fifth) }
+    expect refusal_in(family.correct(ireland, "Ireland", fifth)) == "409 quota"
+    expect family.place_names("pictures/{picture}") == ["Cork, Ireland"]
+  })
+}
+
+test "the places within a corrected one go along, and their names follow" with scenarios {
+  with_server(() => {
+    family = start_family("rita")
+    (cork, ireland) = (family.add_place("Cork"), family.add_place("Ireland"))
+    inner = family.add_place("Quay, North", family.add_place("Cork", cork))
+    expect family.correct(cork, " Co. Cork ", ireland).text_at("name") == "Co. Cork, Ireland"
+    expect family.correct(ireland, "IRELAND").status() == 200
+    expect family.place_names("places") == [
+      "Co. Cork, IRELAND",
+      "IRELAND",
+      "Cork, Co. Cork, IRELAND",
+      "Quay, North, Cork, Co. Cork, IRELAND",
+    ]
+
+    // It takes the full name that the place within it gives up.
+    expect family.correct(cork, "Cork, Co. Cork", ireland).status() == 200
+    expect family.correct(inner, "Quay").text_at("name") == "Quay"
+    expect family.place_names("places")
+      == ["Cork, Co. Cork, IRELAND", "IRELAND", "Cork, Cork, Co. Cork, IRELAND", "Quay"]
+  })
+}
+
+test "a correction gets the first refusal that applies, and changes nothing" with scenarios {
+  with_server(() => {
+    (family, other) = (start_family("rita"), start_family("olga"))
+    (ann, ireland) = (family.add_relative("ann").0, family.add_place("Ireland"))
+    var levels: List<Text> = [family.add_place("France")]
+    for _ in 0..5 {
+      levels.push(family.add_place("Part", levels[levels.size - 1]))
+    }
+
+    cork = family.add_place("Cork", ireland)
+    _ = (family.add_place("Cobh", cork), family.add_place("cobh, cork"))
+    _ = family.say(ann, taken_in(family.add_picture_from([ireland]), [cork]))
+    (theirs, names) = (other.add_place("Oslo"), family.place_names("places"))
+
+    expect ann.put("{family.path}/places/nowhere", named("Cork")).status() == 403
+    expect other.restorer.put("{family.path}/places/{cork}", named("Cork")).status() == 404
+    for (reply, expected) in [
+      (family.correct(theirs, "Cork", theirs), "404 not_found"),
+      (family.correct(cork, "Cork", theirs), "404 not_found"),
+      (family.correct(cork, "Cork", cork), "422 impossible"),
+      (family.correct(levels[0], "France", levels[5]), "422 impossible"),
+      (family.correct(cork, "Cork", levels[5]), "409 quota"),
+      (family.correct(cork, "Part", levels[4]), "409 quota"),
+      (family.correct(cork, "Part", levels[3]), "409 taken"),
+      (family.correct(cork, "Cork"), "409 taken"),  // Only Cobh's name is.
+      (family.correct(ireland, "FRANCE"), "409 taken"),
+      (family.correct(cork, "Cork", levels[3]), "409 contradiction"),
+    ] {
+      expect refusal_in(reply) == expected
+    }
+
+    expect family.correct(cork, " ").status() == 400
+    expect family.place_names("places") == names
+    expect family.correct(ireland, "Ireland", levels[2]).status() == 200
+  })
+}
+
 // The family that model.tests describes. Each list is in the model's order.
 data SmallFamily {
   family: TestFamily,
@@ -847,7 +948,7 @@ fn SmallFamily.check_contradictions(self, expected: Model) -> Set<Position> {
 }
 
 data SpanReply { earliest: Int, latest: Int }
-data PlaceReply { id: Text }
+data PlaceReply is json.Json { id: Text, name: Text }
 
 data PictureReply is json.Json {
   id: Text,
@@ -1067,6 +1168,7 @@ fn set_up_customer(name: Str) -> Customer {
     refused: [
       (relative, "POST /families/:family/invitations"),
       (relative, "POST /families/:family/pictures"),
+      (relative, "PUT /families/:family/places/:place"),
     ],
     leavers: [
       (spare, spare.new_request("POST", "/logout", "")),

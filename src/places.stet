@@ -30,40 +30,52 @@ pub fn check_exists(state: State, viewer: Viewer, id: Str) { _ = find(state, vie
 
 pub fn area_of(state: State, viewer: Viewer, id: Str) -> Area { find(state, viewer, id).area }
 
+pub fn area_named(state: State, viewer: Viewer, full_name: Str) -> Area? {
+  (_, stored) = try state.places.find(it => it.name, (viewer.family(), unicode.name_key(full_name)))
+  viewer.open(stored).area
+}
+
 pub fn gazetteer_of(state: State, viewer: Viewer) -> Gazetteer {
   var areas = List<Area>()
   state.places.with_prefix(viewer.family(), (_, row) => areas.push(viewer.open(row).area))
   Gazetteer(areas)
 }
 
-fn find(state: State, viewer: Viewer, id: Str) -> Place {
+pub fn find(state: State, viewer: Viewer, id: Str) -> Place {
   viewer.open(
     state.places.get(viewer.key(id)) else fail error.not_found("the family has no such place")
   )
 }
 
-data NewPlace is Json { name: Name, within: Text? = none }
+pub data NewPlace is Json { name: Name, within: Text? = none }
+
+// Returns the place's full name, and the area around it.
+pub fn NewPlace.resolve(self, state: State, viewer: Viewer) -> (Text, Area) {
+  name = unicode.trim(@name)
+  outer = find(state, viewer, @within else return (name, area.world))
+  ("{name}, {outer.full_name}", outer.area)
+}
+
+// Refuses a place that has so many others around it that it would be below the last level.
+pub fn check_levels(levels_around: Int) {
+  quotas.check_room(levels_around, area.most_levels, "levels of places")
+}
+
+pub fn taken() -> error.Error {
+  error.conflict("the family already has that place", code: "taken")
+}
 
 fn create(caller: SignedIn<Text>, request: Request, family: Str, new: NewPlace) -> Response {
   database.write(request, caller, (state, tx) => {
     viewer = access.writer_for(state, tx, family)
-    var full_name: Text = unicode.trim(new.name), around = area.world
-    if new.within is some(outer_id) {
-      outer = find(state, viewer, outer_id)
-      full_name += ", {outer.full_name}"
-      around = outer.area
-    }
-
+    (full_name, around) = new.resolve(state, viewer)
     count = state.places.count_under(family)
     quotas.check_room(count, quotas.places, "places")
-    quotas.check_room(around.depth, area.most_levels, "levels of places")
+    check_levels(around.depth)
     place = Place { full_name, area: around.inner(u16(count + 1)) }
 
     (id, row) = (tx.new_id(), Private(family, place))
-    if state.places.has_conflict(viewer.key(id), row) {
-      fail error.conflict("the family already has that place", code: "taken")
-    }
-
+    if state.places.has_conflict(viewer.key(id), row) { fail taken() }
     state.places.insert(viewer.key(id), row)
     Created(PlaceView { id, name: full_name }).respond()
   })

@@ -117,8 +117,8 @@ pub fn State.has_subjects(self, family: Str, says: Statement) -> Bool {
     and (if says is :place(at) { at.one_of.all(id => @places.has((family, id))) } else { true })
 }
 
-// Reads the clues of each family that had one changed, just as a later request will. A proof can't
-// follow that reading, so these rules are only checked.
+// Reads the clues of each family that had one changed or a place moved, just as a later request
+// will. A proof can't follow that reading, so these rules are only checked.
 fn guard_clues(before: State, after: State, edit tx: Tx) {
   var newly_accepted = Map<Text, List<Statement>>()  // by family
   _ = after.clues.all_changes(before.clues, ((family, _), _, new_row) => {
@@ -130,13 +130,25 @@ fn guard_clues(before: State, after: State, edit tx: Tx) {
     true
   })
 
+  var with_moves = Set<Text>()
+  _ = after.places.all_changes(before.places, ((family, _), old_row, new_row) => {
+    reader = private_rows.read_as(family)
+    if old_row?.read(reader) is some(was) and new_row?.read(reader)?.area != was.area {
+      with_moves.add(family)
+      _ = newly_accepted.get_or_insert(family, [])
+    }
+
+    true
+  })
+
   for family, statements in newly_accepted {
     viewer = access.writer_for(after, tx, family) catch _ {
       return tx.guard_rule("only a member changes a family's clues", false)
     }
 
     family_album = album.load(after, viewer)
-    tx.guard_rule("a family's accepted clues agree", family_album.still_agrees(statements))
+    do_agree = family_album.still_agrees(statements, with_moves.has(family))
+    tx.guard_rule("a family's accepted clues agree", do_agree)
     tx.guard_rule("a dispute names accepted clues that still stand", family_album.do_disputes_stand)
   }
 }
@@ -185,7 +197,7 @@ pub State is saved_state.Stored {
     kept_lives_leave = tx.keeps_rule("a member's life isn't kept once they've left", lives_leave)
     proved require kept_lives_leave
 
-    // Clues name pictures, people and places, and were weighed against them as they are.
+    // Clues name pictures and people, and were weighed against them as they are.
     pictures_stay = pictures.all_changes(before.pictures, ((family, _), old_row, _) => {
       old_row is none and before.role(private_rows.read_as(family), tx.user_id) == :restorer
     })
@@ -201,11 +213,18 @@ pub State is saved_state.Stored {
     kept_people_stay = tx.keeps_rule("members add people, and nobody changes them", people_stay)
     proved require kept_people_stay
 
-    places_stay = places.all_changes(before.places, ((family, _), old_row, _) => {
-      old_row is none and before.belongs(private_rows.read_as(family), tx.user_id)
+    // Clues and stays name a place by its id, and passes by its number.
+    places_stay = places.all_changes(before.places, ((family, _), old_row, new_row) => {
+      reader = private_rows.read_as(family)
+      if old_row is none { return before.belongs(reader, tx.user_id) }
+      before.role(reader, tx.user_id) == :restorer
+        and old_row?.read(reader) is some(was)
+        and new_row?.read(reader) is some(now)
+        and now.area.number() == was.area.number()
     })
 
-    kept_places_stay = tx.keeps_rule("members add places, and nobody changes them", places_stay)
+    kept_places_stay =
+      tx.keeps_rule("members add places, and only the restorer corrects them", places_stay)
     proved require kept_places_stay
 
     clues_are_own = clues.all_changes(before.clues, ((family, _), old_row, new_row) => {
@@ -250,6 +269,6 @@ pub State is saved_state.Stored {
       tx.keeps_rule("a clue names only its family's pictures, people and places", subjects_exist)
     proved require kept_subjects_exist
 
-    if subjects_exist and clues_are_own { guard_clues(before, after, edit tx) }
+    if subjects_exist and clues_are_own and places_stay { guard_clues(before, after, edit tx) }
   }
 }

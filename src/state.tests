@@ -108,11 +108,15 @@ test "only its author or the restorer withdraws a clue" {
   expect not is_allowed(each("cal", "ivy", "bob"), state => state.clues.remove(("byrne", "anns")))
 }
 
-test "members add places, and nobody changes them" {
+test "members add places, and only the restorer corrects them" {
   cork = Private("byrne", Place { full_name: "Cork", area: atlas.cork })
   expect is_allowed("ann", state => state.places.insert(("byrne", "cork"), cork))
   expect not is_allowed("ivy", state => state.places.insert(("byrne", "cork"), cork))
   expect not is_allowed("rita", state => state.places.put(("byrne", "ireland"), cork))
+  expect not is_allowed("rita", state => state.places.remove(("byrne", "ireland")))
+  eire = Private("byrne", Place { full_name: "Eire", area: atlas.ireland })
+  expect is_allowed("rita", state => state.places.put(("byrne", "ireland"), eire))
+  expect not is_allowed(each("ann", "ivy"), state => state.places.put(("byrne", "ireland"), eire))
 }
 
 test "a member records only their own life" {
@@ -194,6 +198,19 @@ test "a family's accepted clues agree" {
   )
 
   expect broken_by_ann(state => put_clue(edit state, id, says)) == "a family's accepted clues agree"
+}
+
+fn put_cork(edit state: State, area: Area) {
+  state.places.put(("byrne", "cork"), Private("byrne", Place { full_name: "Cork", area }))
+}
+
+test "a family's accepted clues still agree after a move" {
+  var before = byrnes_in_dispute()
+  put_cork(edit before, atlas.cork)
+  expect broken_rule(before, "rita", state => put_cork(edit state, atlas.france.inner(4))) is none
+  put_clue(edit before, "cork", taken_in("pony", "cork"))
+  expect broken_rule(before, "rita", state => put_cork(edit state, atlas.france.inner(4)))
+    == "a family's accepted clues agree"
 }
 
 test "a dispute names accepted clues that still stand" {

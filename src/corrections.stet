@@ -1,0 +1,130 @@
+// The route by which the restorer renames a place, or moves it.
+import error
+import json { Json }
+import server/http { Request, Response, SignedIn }
+import server/private_rows { Private }
+import server/verbs { Verbs }
+import ./access { Viewer }
+import ./album
+import ./clues { ClueView }
+import ./places { NewPlace, PlaceView }
+import ./reopening { Reopening }
+import ./state { database, Place, State }
+
+pub fn add_routes(edit router: http.Router<Text>) {
+  router.write("PUT /families/:family/places/:place", correct)
+}
+
+fn correct(
+  caller: SignedIn<Text>,
+  request: Request,
+  family: Str,
+  place: Str,
+  new: NewPlace,
+) -> Response {
+  var weighed: Reopening? = none
+  loop {
+    return database.write(request, caller, (state, tx) => {
+      viewer = access.writer_for(state, tx, family)
+      correction = plan(state, viewer, place, new)
+      rewrite(edit state, viewer, correction.rows)
+      if correction.is_move {
+        if weighed is some(ready) and ready.is_current(state, viewer, at_stake(state, viewer)) {
+          reopening.save_standings(edit state, viewer, ready.standings)
+        } else {
+          reopening.back_out(edit tx)
+        }
+      }
+
+      http.json_of(200, PlaceView { id: place, name: correction.full_name })
+    }) catch error.Error { code: "unweighed", .. } {
+      trial = database.read(request, state => {
+        viewer = access.viewer_for(state, caller, family)
+        try_out(state, viewer, plan(state, viewer, place, new))
+      })
+
+      match take trial {
+        :agrees(ready) => weighed = ready
+        :contradicts(shown) => return refusal(shown)
+      }
+
+      continue
+    }
+  }
+}
+
+// `rows` has the place and those within it, by id, as they're to be saved.
+data Correction { full_name: Text, is_move: Bool, rows: List<(Text, Place)> }
+
+// Makes every refusal but that for a contradiction.
+fn plan(state: State, viewer: Viewer, place: Str, new: NewPlace) -> Correction {
+  viewer.permit_restorer()
+  was = places.find(state, viewer, place)
+  (full_name, around) = new.resolve(state, viewer)
+  if was.area.contains(around) {
+    fail error.new(422, "a place can't be within itself", code: "impossible")
+  }
+
+  places.check_levels(around.depth)
+  new_area = around.inner(was.area.number())
+  var rows = List<(Text, Place)>()
+  state.places.with_prefix(viewer.family(), ((_, id), row) => {
+    inner = viewer.open(row)
+    if not was.area.contains(inner.area) { return }
+    places.check_levels(around.depth + inner.area.depth - was.area.depth)
+    own_part = inner.full_name.strip_suffix(was.full_name)
+      else panic("a full name ends with those around it")
+    area = inner.area.moved(was.area, new_area)
+    rows.push((id, Place { full_name: own_part + full_name, area }))
+  })
+
+  // One of them may take a name that another gives up.
+  for (_, inner) in rows {
+    holder = places.area_named(state, viewer, inner.full_name) else continue
+    if not was.area.contains(holder) { fail places.taken() }
+  }
+
+  Correction { full_name, is_move: new_area != was.area, rows }
+}
+
+fn rewrite(edit state: State, viewer: Viewer, rows: [(Text, Place)]) {
+  for (id, now) in rows {
+    was = places.find(state, viewer, id)
+    if now.area.number() != was.area.number() { panic("a place keeps its number") }
+    state.places.put(viewer.key(id), Private(viewer.family(), now))
+  }
+}
+
+// The disputed clues that a move could let in, or give other opponents, oldest first.
+fn at_stake(state: State, viewer: Viewer) -> List<Text> {
+  var found = List<Text>()
+  state.clues.with_prefix(viewer.family(), ((_, id), row) => {
+    clue = viewer.open(row)
+    if clue.standing is :disputed(_) and clue.says.bears_on_places() { found.push(id) }
+  })
+
+  found
+}
+
+type Trial = agrees(Reopening) | contradicts(List<ClueView>)
+
+fn try_out(state: State, viewer: Viewer, correction: Correction) -> Trial {
+  var corrected = copy state
+
+  // allow(lost-edit): this is a dry run, and `correct` makes the change.
+  rewrite(edit corrected, viewer, correction.rows)
+  var family_album = album.load(corrected, viewer)
+  if family_album.contradiction_of_places() is some(ids) {
+    return :contradicts(clues.views(state, viewer, ids))
+  }
+
+  :agrees(reopening.weigh(corrected, viewer, edit family_album, at_stake(corrected, viewer)))
+}
+
+// This is an error's usual body, with the clues added.
+data Refusal is Json { error: Text, message: Text, clues: List<ClueView> }
+
+fn refusal(take shown: List<ClueView>) -> Response {
+  message = "these accepted clues would contradict each other"
+  http.json(409, json.encode(Refusal { error: "contradiction", message, clues: shown }))
+}
