@@ -856,6 +856,180 @@ test "a correction gets the first refusal that applies, and changes nothing" wit
   })
 }
 
+test "a pass on two places holds for the one that takes in the other" with scenarios {
+  with_server(() => {
+    family = start_family("rita")
+    (cork, ireland) = (family.add_place("Cork"), family.add_place("Ireland"))
+    (ann, bob) = (family.add_ann(cork), family.add_relative("bob").0)
+    picture = family.add_picture_from([cork, ireland])
+    expect family.chances(ann) == [(picture, 0.5)]
+    family.pass(ann, picture)
+
+    expect family.correct(cork, "Cork", ireland).status() == 200
+    expect family.correct(ireland, "Eire").status() == 200
+    for _ in 0..2 {
+      expect family.place_names("places") == ["Cork, Eire", "Eire"]
+      expect family.place_names("pictures/{picture}") == ["Eire"] and family.asks(ann) == []
+      kill()
+      start([])
+    }
+
+    _ = family.say(bob, taken_in(picture, [cork]))
+    expect family.chances(ann) == [(picture, 1.0)]
+  })
+}
+
+test "a correction that changes a picture's places brings it back" with scenarios {
+  with_server(() => {
+    family = start_family("rita")
+    (cork, ireland, boston) =
+      (family.add_place("Cork"), family.add_place("Ireland"), family.add_place("Boston"))
+    (bob, picture) = (family.add_relative("bob").0, family.add_picture_from([cork, boston]))
+    _ = family.say(family.restorer, taken_in(picture, [ireland, boston]))
+    _ = family.put_life(bob, [(boston, 1950, none)])
+    expect family.place_names("pictures/{picture}") == ["Boston"]
+    family.pass(bob, picture)
+    expect family.asks(bob) == []
+
+    expect family.correct(cork, "Cork", ireland).status() == 200
+    expect family.place_names("pictures/{picture}") == ["Cork, Ireland", "Boston"]
+    expect family.chances(bob) == [(picture, 0.5)]
+  })
+}
+
+test "a second pass holds once a move has parted it from the first" with scenarios {
+  with_server(() => {
+    family = start_family("rita")
+    (cork, ireland) = (family.add_place("Cork"), family.add_place("Ireland"))
+    (ann, picture) = (family.add_ann(ireland), family.add_picture_from([cork, ireland]))
+    family.pass(ann, picture)
+    expect family.correct(cork, "Cork", ireland).status() == 200
+    _ = family.say(family.restorer, taken_in(picture, [ireland]))
+    family.pass(ann, picture)
+
+    expect family.correct(cork, "Cork").status() == 200
+    expect family.place_names("pictures/{picture}") == ["Ireland"] and family.asks(ann) == []
+  })
+}
+
+// A picture is from Ireland. Cork and then Dublin, which are beside it, are disputed.
+data Muddle {
+  family: TestFamily,
+  picture: Text,
+  ireland: Text,
+  cork: Text,
+  dublin: Text,
+  clues: List<Text>,
+}
+
+fn muddle() -> Muddle {
+  family = start_family("rita")
+  (ireland, cork, dublin) =
+    (family.add_place("Ireland"), family.add_place("Cork"), family.add_place("Dublin"))
+  picture = family.add_picture("A street")
+  clues = [ireland, cork, dublin].map(place => {
+    family.say(family.restorer, taken_in(picture, [place])).text_at("clue.id")
+  })
+
+  Muddle { family, picture, ireland, cork, dublin, clues }
+}
+
+type Edit = cork_in | cork_out | dublin_in | ireland_in_cork | withdraw(Size) | say_dublin
+
+fn Muddle.make(self, change: Edit) -> Int {
+  reply = match change {
+    :cork_in => @family.correct(@cork, "Cork", @ireland)
+    :cork_out => @family.correct(@cork, "Cork")
+    :dublin_in => @family.correct(@dublin, "Dublin", @ireland)
+    :ireland_in_cork => @family.correct(@ireland, "Ireland", @cork)
+    :withdraw(at) => @family.restorer.delete("{@family.path}/clues/{@clues[at]}")
+    :say_dublin => @family.say(@family.restorer, taken_in(@picture, [@dublin]))
+  }
+
+  reply.status()
+}
+
+// The picture's places, and then each clue's status.
+fn Muddle.outcome(self) -> Text {
+  clues = @family.restorer.get("{@family.path}/clues")
+  statuses = List.filled_by(clues.int_at("clues.size"), i => clues.text_at("clues.{i}.status"))
+  "{@family.place_names("pictures/{@picture}").join("; ")}: {statuses.join(" ")}"
+}
+
+// A correction weighs its disputes outside the change that saves them, so others can come between.
+test "a correction and another change at once end as if one had come first" with scenarios {
+  with_server(() => {
+    muddled = muddle()
+    (other, outcomes) = each<(Edit, List<Text>)>(
+      (:cork_in, ["200 200 Cork, Ireland: accepted accepted disputed"]),
+      (
+        :cork_out,
+        [
+          "200 200 Cork, Ireland: accepted accepted disputed",
+          "200 409 Cork, Ireland: accepted accepted disputed",
+        ],
+      ),
+      (
+        :dublin_in,
+        [
+          "200 200 Cork, Ireland: accepted accepted disputed",
+          "200 200 Dublin, Ireland: accepted disputed accepted",
+        ],
+      ),
+      (
+        :ireland_in_cork,
+        [
+          "200 422 Cork, Ireland: accepted accepted disputed",
+          "422 200 Ireland, Cork: accepted accepted disputed",
+        ],
+      ),
+      (:withdraw(0), ["200 204 Cork, Ireland: accepted disputed"]),
+      (:withdraw(1), ["200 204 Ireland: accepted disputed"]),
+      (:say_dublin, ["200 201 Cork, Ireland: accepted accepted disputed disputed"]),
+    )
+
+    statuses = simulate(
+      only: [],
+      () => tasks.map_index(2, i => muddled.make(if i == 0 { :cork_in } else { other })),
+    )
+    expect outcomes.has("{statuses[0]} {statuses[1]} {muddled.outcome()}")
+  })
+}
+
+// This move changes no clue's status, so only the areas show that the withdrawal has to start over.
+test "a dispute is reopened with the places where they are when the withdrawal is saved"
+    with scenarios {
+  with_server(() => {
+    muddled = muddle()
+    statuses = simulate(only: [], () => tasks.map_index(2, i => {
+      if i == 0 { return muddled.make(:withdraw(0)) }
+      muddled.family.correct(muddled.dublin, "Dublin", muddled.cork).status()
+    }))
+
+    expect statuses == [204, 200] and muddled.outcome() == "Dublin, Cork: accepted accepted"
+  })
+}
+
+test "whatever fails, a correction is saved whole or not at all, and a retry gets its reply"
+    with scenarios {
+  with_server(() => {
+    muddled = muddle()
+    send = muddled.family.restorer.with_header("idempotency-key", "k")
+    (path, body) =
+      ("{muddled.family.path}/places/{muddled.cork}", place_body("Cork", muddled.ireland))
+    reply = simulate(() => send.put(path, body))
+    if muddled.outcome() != "Cork, Ireland: accepted accepted disputed" {
+      expect reply.end is not :status(200)
+      expect muddled.outcome() == "Ireland: accepted disputed disputed"
+    }
+
+    expect send.put(path, body).text_at("name") == "Cork, Ireland"
+    expect muddled.family.correct(muddled.ireland, "Eire").status() == 200
+    expect send.put(path, body).text_at("name") == "Cork, Ireland"
+    expect muddled.outcome() == "Cork, Eire: accepted accepted disputed"
+  })
+}
+
 // The family that model.tests describes. Each list is in the model's order.
 data SmallFamily {
   family: TestFamily,
