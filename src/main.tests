@@ -9,7 +9,7 @@ import server/scenarios {
   run_command, start, wait,
 }
 import server/two_worlds
-import ./model { Fact, Member, Model, Position, Roll }
+import ./model { Fact, Member, Model, Place, Position, Roll }
 
 fn with_server(scenario: fn()) { scenarios.run(main, scenario) }
 
@@ -1045,7 +1045,7 @@ fn small_family() -> SmallFamily {
   rita_id = family.restorer.get("{family.path}/members").text_at("members.0.id")
   members = [(copy family.restorer, rita_id)]
     + Member.all[1..].map(member => family.add_relative(member.name))
-  ireland = family.add_place("Ireland")
+  ireland = family.add_place("ireland")
   SmallFamily {
     family,
     members: members.map(member => member.0),
@@ -1054,9 +1054,9 @@ fn small_family() -> SmallFamily {
     people: List.filled_by(6, i => family.add_person("Person {i}")),
     places: [
       ireland,
-      family.add_place("Cork", ireland),
-      family.add_place("Dublin", ireland),
-      family.add_place("France"),
+      family.add_place("cork", ireland),
+      family.add_place("dublin", ireland),
+      family.add_place("france"),
     ],
   }
 }
@@ -1115,7 +1115,7 @@ fn SmallFamily.check_contradictions(self, expected: Model) -> Set<Position> {
       contested.extend(opponent.pictures())
     }
 
-    expect not model.can_all_be_true(facts)
+    expect not model.can_all_be_true(facts, expected.geography)
   }
 
   contested
@@ -1151,8 +1151,11 @@ fn SmallFamily.check(self, expected: Model) {
   for picture, shown in pictures {
     possible = expected.possible(picture)
     expect shown.years.years() == possible.years and shown.is_contested == contested.has(picture)
-    expect shown.places.map(places => places.map(place => place.id))
-      == possible.places().map(places => places.map(place => copy @places[Int(place)]))
+    expect shown.places
+      == possible.places(expected.geography).map(places => places.map(place => PlaceReply {
+        id: @places[Int(place)],
+        name: expected.geography.outward_from(place).map(outer => outer.name).join(", "),
+      }))
   }
 
   asks = Member.all.map(member => expected.asks(member, contested))
@@ -1187,6 +1190,36 @@ type Step =
   | pass(Member, Position)
   | live(Member, model.Life)
   | leave_and_return(Member)
+  | move(Place, within: Place?)
+
+fn SmallFamily.move(self, place: Place, within: Place?, edit expected: Model) {
+  reply =
+    @family.correct(@places[Int(place)], place.name, within.map(outer => @places[Int(outer)][..]))
+  if expected.geography.is_all_in(within, place) {
+    expect reply.status() == 422
+    return
+  }
+
+  var geography = copy expected.geography
+  geography.within[Int(place)] = within
+  if expected.move_to(geography) {
+    expect reply.status() == 200
+    return
+  }
+
+  expect refusal_in(reply) == "409 contradiction"
+  shown = List.filled_by(reply.int_at("clues.size"), i => {
+    expected.entries.first_where(entry => entry.id == reply.text_at("clues.{i}.id"))
+      else panic("no such clue")
+  })
+
+  expect shown.all(entry => entry.is_accepted and entry.roll == shown[0].roll)
+  facts = shown.map(entry => entry.fact)
+  expect not model.can_all_be_true(facts, geography)
+  for at in 0..facts.size {
+    expect model.can_all_be_true(facts[..at] + facts[at + 1..], geography)
+  }
+}
 
 fn SmallFamily.take_step(self, step: Step, edit expected: Model) {
   family = @family
@@ -1222,6 +1255,7 @@ fn SmallFamily.take_step(self, step: Step, edit expected: Model) {
       expect family.put_life(@members[Int(member)], stays, life.born).status() == 200
       expected.lives[Int(member)] = life
     }
+    :move(place, within) => @move(place, within, edit expected)
     :leave_and_return(:rita) => {}
     :leave_and_return(member) => {
       client = @members[Int(member)]
@@ -1282,6 +1316,35 @@ test "the service agrees with the model over a long walk" with scenarios {
       10..=15 => steps.push(:live(relative, model.random_life(edit rng)))
       16 => steps.push(:leave_and_return(relative))
       else => {}
+    }
+  }
+
+  compare_with_model(steps)
+}
+
+// Here most clues are about places, which keep moving, and the relatives pass on their pictures.
+test "the service agrees with the model over a long walk of corrections" with scenarios {
+  set_time_limit(5m)
+  seed = each(0, 1, 2)
+  var rng = random.new(seed), steps = List<Step>(), standing = 0
+  for _ in 0..250 {
+    (relative, picture) = (Member.all[1 + rng.below(3)], rng.below(3))
+    (place, other) = (Place.all[rng.below(4)], Place.all[rng.below(4)])
+    step: Step = match rng.below(20) {
+      0..=3 => :say(:rita, seed, :place(picture, place, other))
+      4 => :say(:rita, seed, :same_occasion(picture, (picture + 1) % 3))
+      5 => :say(:rita, seed, :taken(picture, 1952, 1952))
+      6..=10 => :move(place, other)
+      11..=13 => :move(place, none)
+      14..=18 => :pass(relative, model.position(seed, picture))
+      else => :live(relative, model.random_life(edit rng))
+    }
+
+    if step is :say(_, _, _) { standing += 1 }
+    steps.push(step)
+    if standing > 8 {
+      steps.push(:withdraw(u8(rng.below(256))))
+      standing -= 1
     }
   }
 

@@ -19,15 +19,39 @@ pub table Person | first_year: Int {
 
 pub type Place = ireland | cork | dublin | france
 
-// Every spot on earth is one of these.
-pub type Spot = in_cork | in_dublin | in_rest_of_ireland | in_france | elsewhere
+// Every spot on earth is one of these. `place` is the narrowest that it's in.
+pub table Spot | place: Place? {
+  in_ireland   | :ireland
+  in_cork      | :cork
+  in_dublin    | :dublin
+  in_france    | :france
+  elsewhere    | none
+}
 
-pub table contains(place: Place, spot: Spot) -> Bool {
-  :cork or :ireland   | :in_cork            => true
-  :dublin or :ireland | :in_dublin          => true
-  :ireland            | :in_rest_of_ireland => true
-  :france             | :in_france          => true
-  _                   | _                   => false
+// What each place is directly within, in the order of `Place.all`.
+pub data Geography { within: List<Place?> = [none, :ireland, :ireland, none] }
+
+// A place, and then each of those around it.
+pub fn Geography.outward_from(self, place: Place?) -> List<Place> {
+  inner = place else return []
+  [inner] + @outward_from(@within[Int(inner)])
+}
+
+pub fn Geography.is_all_in(self, inner: Place?, outer: Place) -> Bool {
+  var next = inner
+  while next is some(place) {
+    if place == outer { return true }
+    next = @within[Int(place)]
+  }
+
+  false
+}
+
+// Those of the places that are in none of the others.
+fn Geography.widest(self, places: [Place]) -> Set<Place> {
+  Set.of(
+    places.filter(place => places.all(other => other == place or not @is_all_in(place, other)))
+  )
 }
 
 // A none is left out of the request. A birth's years count from the person's `first_year`.
@@ -127,9 +151,9 @@ fn Fact.fits_birth(self, years: [Int], person: Person, birth: Int) -> Bool {
   }
 }
 
-fn Fact.fits_spots(self, spots: [Spot]) -> Bool {
+fn Fact.fits_spots(self, spots: [Spot], geography: Geography) -> Bool {
   match self {
-    :place(picture, a, b) => contains(a, spots[picture]) or contains(b, spots[picture])
+    :place(picture, a, b) => [a, b].any(place => geography.is_all_in(spots[picture].place, place))
     :same_occasion(first, second) => spots[first] == spots[second]
     :taken(_, _, _) | :born(_, _, _) | :before(_, _, _, _) | :age(_, _, _, _) | :remark(_) => true
   }
@@ -140,12 +164,12 @@ pub data Possible { years: Set<Int> = Set(), spots: Set<Spot> = Set() }
 pub data Possibilities { pictures: List<Possible>, births: List<Set<Int>> }
 
 // What each picture and birth could be if all of the facts are true.
-pub fn possibilities(facts: [Fact]) -> Possibilities {
+pub fn possibilities(facts: [Fact], geography: Geography) -> Possibilities {
   var pictures = List.filled(3, Possible {}), births = List.filled(2, Set<Int>())
   for n in 0..125 {
     digits = [n % 5, n / 5 % 5, n / 25]
     spots = digits.map(digit => Spot.all[digit])
-    if facts.all(fact => fact.fits_spots(spots)) {
+    if facts.all(fact => fact.fits_spots(spots, geography)) {
       for picture in 0..3 { pictures[picture].spots.add(spots[picture]) }
     }
 
@@ -165,8 +189,8 @@ pub fn possibilities(facts: [Fact]) -> Possibilities {
   Possibilities { pictures, births }
 }
 
-pub fn can_all_be_true(facts: [Fact]) -> Bool {
-  possibilities(facts).pictures
+pub fn can_all_be_true(facts: [Fact], geography: Geography) -> Bool {
+  possibilities(facts, geography).pictures
     .all(picture => not picture.years.is_empty() and not picture.spots.is_empty())
 }
 
@@ -203,29 +227,30 @@ fn Life.homes_in(self, year: Int) -> List<Place> {
   @stays.filter(stay => is_between(year - stay.from, 0, stay.years)).map(stay => stay.place)
 }
 
-fn is_all_in(inner: Place, outer: Place) -> Bool {
-  Spot.all.all(spot => contains(outer, spot) or not contains(inner, spot))
-}
-
-fn Life.halves(self, year: Int, place: Place) -> Int {
+fn Life.halves(self, year: Int, place: Place, geography: Geography) -> Int {
   homes = @homes_in(year)
-  if homes.any(home => is_all_in(place, home)) { return 2 }
-  if homes.any(home => is_all_in(home, place)) { 1 } else { 0 }
+  if homes.any(home => geography.is_all_in(place, home)) { return 2 }
+  if homes.any(home => geography.is_all_in(home, place)) { 1 } else { 0 }
 }
 
 // The widest places that make up these spots, or none if the picture could be from anywhere.
-pub fn Possible.places(self) -> List<Place>? {
+pub fn Possible.places(self, geography: Geography) -> List<Place>? {
   if @spots.has(:elsewhere) { return none }
-  whole =
-    Place.all.filter(place => Spot.all.all(spot => @spots.has(spot) or not contains(place, spot)))
-  whole.filter(place => not (whole.has(:ireland) and place is :cork | :dublin))
+  whole = Place.all.filter(place => {
+    Spot.all.all(spot => @spots.has(spot) or not geography.is_all_in(spot.place, place))
+  })
+
+  // They're shown as in an outline, with the places of each level in the order they were added.
+  geography.widest(whole)
+    .keys()
+    .sorted_by(place => geography.outward_from(place).reversed().map(outer => Int(outer)))
 }
 
 // In millionths, rounded up.
-fn Life.likelihood(self, possible: Possible) -> Int {
+fn Life.likelihood(self, possible: Possible, geography: Geography) -> Int {
   years = possible.years.keys()
-  (seen, places) = if possible.places() is some(places) {
-    (places.sum(place => years.sum(year => @halves(year, place))), 2 * places.size)
+  (seen, places) = if possible.places(geography) is some(places) {
+    (places.sum(place => years.sum(year => @halves(year, place, geography))), 2 * places.size)
   } else {
     (years.count(year => not @homes_in(year).is_empty()), 10)
   }
@@ -239,11 +264,15 @@ pub fn Entry.pictures(self) -> List<Position> {
   @fact.pictures().map(picture => position(@roll, picture))
 }
 
+// The years and the places that a picture was shown with when it wasn't recognized.
+pub data Pass { member: Member, picture: Position, years: Set<Int>, places: List<Place>? }
+
 pub data Model {
+  geography: Geography = Geography {},
   entries: List<Entry> = [],
-  rolls: List<Possibilities> = List.filled(3, possibilities([])),
+  rolls: List<Possibilities> = List.filled(3, possibilities([], Geography {})),
   lives: List<Life> = List.filled(Member.all.size, Life {}),
-  passes: List<(Member, Position, Possible)> = [],
+  passes: List<Pass> = [],
 }
 
 fn Model.accepted(self, roll: Roll) -> List<Fact> {
@@ -257,9 +286,9 @@ pub fn Model.possible(self, picture: Position) -> Possible {
 // Returns the pictures that the fact narrowed.
 pub fn Model.add(edit self, id: Str, author: Member, roll: Roll, fact: Fact) -> List<Position> {
   earlier = copy @rolls[roll].pictures
-  is_accepted = can_all_be_true(@accepted(roll) + [fact])
+  is_accepted = can_all_be_true(@accepted(roll) + [fact], @geography)
   @entries.push(Entry { id, author, roll, fact, is_accepted })
-  @rolls[roll] = possibilities(@accepted(roll))
+  @rolls[roll] = possibilities(@accepted(roll), @geography)
   [0, 1, 2]
     .filter(picture => @rolls[roll].pictures[picture] != earlier[picture])
     .map(picture => position(roll, picture))
@@ -267,28 +296,52 @@ pub fn Model.add(edit self, id: Str, author: Member, roll: Roll, fact: Fact) -> 
 
 pub fn Model.withdraw(edit self, index: Size) {
   roll = @entries.remove(index).roll
+  @weigh_again(roll)
+}
+
+// Returns false, and changes nothing, if the accepted clues couldn't all be true there.
+pub fn Model.move_to(edit self, geography: Geography) -> Bool {
+  if not [0, 1, 2].all(roll => can_all_be_true(@accepted(roll), geography)) { return false }
+  @geography = geography
+  for roll in 0..3 { @weigh_again(roll) }
+  true
+}
+
+fn Model.weigh_again(edit self, roll: Roll) {
   for at in 0..@entries.size {
     if @entries[at].roll != roll or @entries[at].is_accepted { continue }
-    @entries[at].is_accepted = can_all_be_true(@accepted(roll) + [@entries[at].fact])
+    @entries[at].is_accepted = can_all_be_true(@accepted(roll) + [@entries[at].fact], @geography)
   }
 
-  @rolls[roll] = possibilities(@accepted(roll))
+  @rolls[roll] = possibilities(@accepted(roll), @geography)
 }
 
 pub fn Model.pass(edit self, member: Member, picture: Position) {
-  @passes.push((member, picture, @possible(picture)))
+  possible = @possible(picture)
+  @passes.push(Pass { member, picture, years: possible.years, places: possible.places(@geography) })
+}
+
+fn Model.has_passed(self, member: Member, picture: Position) -> Bool {
+  possible = @possible(picture)
+  @passes.any(pass => {
+    pass.member == member
+      and pass.picture == picture
+      and pass.years == possible.years
+      and pass.places.map(places => @geography.widest(places))
+        == possible.places(@geography).map(places => Set.of(places))
+  })
 }
 
 // How likely the member is to remember the picture, or 0 if they mustn't be asked about it.
 pub fn Model.chance(self, member: Member, picture: Position, contested: Set<Position>) -> Int {
   possible = @possible(picture)
   is_settled = possible.years.size == 1
-    and possible.places() is some([only])
-    and not Place.all.any(other => other != only and is_all_in(other, only))
-  has_answered = @passes.has((member, picture, possible))
+    and possible.places(@geography) is some([only])
+    and not Place.all.any(other => other != only and @geography.is_all_in(other, only))
+  has_answered = @has_passed(member, picture)
     or @entries.any(entry => entry.author == member and entry.pictures().has(picture))
   if has_answered or (is_settled and not contested.has(picture)) { return 0 }
-  @lives[Int(member)].likelihood(possible)
+  @lives[Int(member)].likelihood(possible, @geography)
 }
 
 // Takes the likeliest picture that's left, five times. Each comes with its likelihood.
