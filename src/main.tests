@@ -797,6 +797,21 @@ test "a corrected place lets in the clue that it kept out, and can't then be mov
   })
 }
 
+test "a move lets in a disputed occasion, which then passes on its years" with scenarios {
+  with_server(() => {
+    family = start_family("rita")
+    (cork, ireland) = (family.add_place("Cork"), family.add_place("Ireland"))
+    (cake, toast) = (family.add_picture_from([cork], 1955), family.add_picture_from([ireland]))
+    expect family.say(family.restorer, same_occasion(cake, toast)).text_at("clue.status")
+      == "disputed"
+
+    expect family.correct(cork, "Cork", ireland).status() == 200
+    expect family.years(toast) == "1955-1955"
+    expect family.place_names("pictures/{toast}") == ["Cork, Ireland"]
+    expect family.correct(cork, "Cork").int_at("clues.size") == 3
+  })
+}
+
 test "the places within a corrected one go along, and their names follow" with scenarios {
   with_server(() => {
     family = start_family("rita")
