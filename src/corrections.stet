@@ -27,17 +27,21 @@ fn correct(
     return database.write(request, caller, (state, tx) => {
       viewer = access.writer_for(state, tx, family)
       correction = plan(state, viewer, place, new)
+      if correction.is_move and weighed is none { reopening.back_out(edit tx) }
       rewrite(edit state, viewer, correction.rows)
-      if correction.is_move {
-        if weighed is some(ready) and ready.is_current(state, viewer, at_stake(state, viewer)) {
-          reopening.save_standings(edit state, viewer, ready.standings)
-        } else {
+      if correction.is_move and weighed is some(ready) {
+        if not ready.is_current(state, viewer, at_stake(state, viewer)) {
           reopening.back_out(edit tx)
         }
+
+        reopening.save_standings(edit state, viewer, ready.standings)
       }
 
       http.json_of(200, PlaceView { id: place, name: correction.full_name })
-    }) catch error.Error { code: "unweighed", .. } {
+    }) catch failure {
+      // A change leaves this to the store's index, since it's slow to look up many long names.
+      if failure.server_kind() is :duplicate_key { fail places.taken() }
+      if failure.code != "unweighed" { fail failure }
       trial = database.read(request, state => {
         viewer = access.viewer_for(state, caller, family)
         try_out(state, viewer, plan(state, viewer, place, new))
@@ -56,7 +60,6 @@ fn correct(
 // `rows` has the place and those within it, by id, as they're to be saved.
 data Correction { full_name: Text, is_move: Bool, rows: List<(Text, Place)> }
 
-// Makes every refusal but that for a contradiction.
 fn plan(state: State, viewer: Viewer, place: Str, new: NewPlace) -> Correction {
   viewer.permit_restorer()
   was = places.find(state, viewer, place)
@@ -77,12 +80,6 @@ fn plan(state: State, viewer: Viewer, place: Str, new: NewPlace) -> Correction {
     area = inner.area.moved(was.area, new_area)
     rows.push((id, Place { full_name: own_part + full_name, area }))
   })
-
-  // One of them may take a name that another gives up.
-  for (_, inner) in rows {
-    holder = places.area_named(state, viewer, inner.full_name) else continue
-    if not was.area.contains(holder) { fail places.taken() }
-  }
 
   Correction { full_name, is_move: new_area != was.area, rows }
 }
@@ -109,6 +106,14 @@ fn at_stake(state: State, viewer: Viewer) -> List<Text> {
 type Trial = agrees(Reopening) | contradicts(List<ClueView>)
 
 fn try_out(state: State, viewer: Viewer, correction: Correction) -> Trial {
+  // This refusal comes before a contradiction. One of the rows may take a name that another gives
+  // up.
+  rewritten = Set.of(correction.rows.map(((id, _)) => copy id))
+  for (_, now) in correction.rows {
+    holder = places.id_named(state, viewer, now.full_name) else continue
+    if not rewritten.has(holder) { fail places.taken() }
+  }
+
   var corrected = copy state
 
   // allow(lost-edit): this is a dry run, and `correct` makes the change.

@@ -1011,6 +1011,23 @@ test "a correction and another change at once end as if one had come first" with
   })
 }
 
+test "of a move and a new place that want one name at once, just one gets it" with scenarios {
+  with_server(() => {
+    Muddle { family, cork, ireland, .. } = muddle()
+    replies = simulate(only: [], () => tasks.map_index(2, i => {
+      if i == 0 {
+        family.correct(cork, "Cork", ireland)
+      } else {
+        family.post_place("Cork", ireland)
+      }
+    }))
+
+    expect replies.filter(reply => reply.status() >= 300).map(reply => refusal_in(reply))
+      == ["409 taken"]
+    expect family.place_names("places").count(name => name == "Cork, Ireland") == 1
+  })
+}
+
 // This move changes no clue's status, so only the areas show that the withdrawal has to start over.
 test "a dispute is reopened with the places where they are when the withdrawal is saved"
     with scenarios {

@@ -30,9 +30,10 @@ pub fn check_exists(state: State, viewer: Viewer, id: Str) { _ = find(state, vie
 
 pub fn area_of(state: State, viewer: Viewer, id: Str) -> Area { find(state, viewer, id).area }
 
-pub fn area_named(state: State, viewer: Viewer, full_name: Str) -> Area? {
-  (_, stored) = try state.places.find(it => it.name, (viewer.family(), unicode.name_key(full_name)))
-  viewer.open(stored).area
+pub fn id_named(state: State, viewer: Viewer, full_name: Str) -> Text? {
+  ((_, id), _) =
+    try state.places.find(it => it.name, (viewer.family(), unicode.name_key(full_name)))
+  id
 }
 
 pub fn gazetteer_of(state: State, viewer: Viewer) -> Gazetteer {
