@@ -64,6 +64,13 @@ try:
     passed = asks[0]["picture"]["id"]
     call(relatives[0], "POST", f"{family}/pictures/{passed}/unrecognized", label="unrecognized")
 
+    # Each of these rewrites nearly every place, and none changes a picture's evidence.
+    byrnes.correct(places[0], "renaming the widest place", name="É" * 200)
+    byrnes.correct(places[1], "moving every town out", name="ü" * 200)
+    byrnes.correct(places[1], "moving every town back", name="ü" * 200, within=places[0])
+    town = byrnes.correct(towns[0], "moving one town", name="Cork", within=places[3])
+    assert town["name"].endswith(f"{'ü' * 200}, {'É' * 200}")
+
     server.kill()
     server.wait()
     server = start()

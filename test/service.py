@@ -10,7 +10,7 @@ def start():
     return server
 
 
-def call(token, method, path, body=None, label=None):
+def call(token, method, path, body=None, label=None, refusal=None):
     headers = {"content-type": "application/json"}
     if token:
         headers["authorization"] = "Bearer " + token
@@ -18,7 +18,7 @@ def call(token, method, path, body=None, label=None):
     connection.request(method, path, None if body is None else json.dumps(body), headers)
     reply = connection.getresponse()
     text = reply.read()
-    assert reply.status < 300, (method, path, reply.status, text)
+    assert reply.status == refusal if refusal else reply.status < 300, (method, path, reply.status, text)
     if label:
         print(f"{label}: {(time.monotonic() - began) * 1000:.0f} ms, {len(text)} bytes", flush=True)
     return json.loads(text) if text else None
@@ -35,6 +35,9 @@ class Family:
 
     def add(self, kind, **fields):
         return call(self.restorer, "POST", f"{self.path}/{kind}", fields)["id"]
+
+    def correct(self, place, label=None, refusal=None, **fields):
+        return call(self.restorer, "PUT", f"{self.path}/places/{place}", fields, label, refusal)
 
     def say(self, kind, label=None, comment="", **fields):
         body = {"says": {"kind": kind, **fields}, "comment": comment}

@@ -1,5 +1,6 @@
 #!/usr/bin/env python3
-"""Withdraws a clue that keeps out 200 others, in families where each of those is slow to weigh.
+"""Withdraws a clue that keeps out 200 others, in families where each of those is slow to weigh, and
+lets as many in by moving a place.
 
 That takes seconds, which is more than a change to the store may. The disputes are posted early,
 while they're still quick.
@@ -23,7 +24,11 @@ def slow_years(family):
 
 
 def slow_places(family):
-    """A picture that the clues leave in any of over a hundred small places."""
+    return divided_field(family, [2, 2, 3, 3, 3])[0]
+
+
+def divided_field(family, parts_by_level):
+    """A picture that the clues leave in any of about a hundred small places."""
     picture = family.add("pictures", description="A field")
     west, east = (family.add("places", name=name) for name in ["West", "East"])
     wrong = family.say("place", picture=picture, one_of=[west])
@@ -38,10 +43,10 @@ def slow_places(family):
         for part in parts:
             divide(part, others + [other for other in parts if other != part], counts[1:])
 
-    divide(east, [west], [2, 2, 3, 3, 3])
+    divide(east, [family.add("places", name="Farm", within=west)], parts_by_level)
     for _ in range(400):
         family.say("place", picture=picture, one_of=[west, east])
-    return wrong
+    return wrong, west, east
 
 
 server = start()
@@ -54,5 +59,11 @@ try:
         assert len(call(rita, "GET", contradictions)["contradictions"]) == 100
         call(rita, "DELETE", f"{family.path}/clues/{wrong}", label=fill.__name__)
         assert call(rita, "GET", contradictions)["contradictions"] == []
+
+    family = Family(rita)
+    _, west, east = divided_field(family, [3, 3, 3, 3])  # This leaves a level to move down to.
+    family.correct(east, "slow_move", name="East", within=west)
+    assert call(rita, "GET", family.path + "/contradictions")["contradictions"] == []
+    assert family.correct(east, "slow_refusal", refusal=409, name="East")["error"] == "contradiction"
 finally:
     server.kill()
