@@ -176,9 +176,11 @@ spec fn halves_for(place: Area, span: Span, residences: [Residence]) -> Int {
 fn half_years_lived(place: Area, span: Span, residences: [Residence]) -> Int {
   claim result == halves_for(place, span, residences)
 
-  near = years_lived(place, span, residences)
-  if near == 0 { return 0 }
-  near + years_lived(place, span, residences.filter(home => home.area.contains(place)))
+  near = residences.filter(home => place.overlaps(home.area))
+  if near.is_empty() { return 0 }
+  years_near_it = years_lived(place, span, near)
+  if near.all(home => home.area.contains(place)) { return 2 * years_near_it }
+  years_near_it + years_lived(place, span, near.filter(home => home.area.contains(place)))
 }
 
 // Counts the years of `span` that were spent in or around a place. A year counts once, however
