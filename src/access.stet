@@ -49,7 +49,7 @@ pub fn Viewer.open<T>(self, stored: Private<T>) -> read T {
 }
 
 // What `open` would give, for claims.
-pub spec fn Viewer.peek(self, stored: Private<Clue>?) -> Clue? { (try stored).read(@reader) }
+pub spec fn Viewer.peek<T: Copy>(self, stored: Private<T>?) -> T? { (try stored).read(@reader) }
 
 pub fn Viewer.permit_restorer(self) {
   if @role is not :restorer {

@@ -85,11 +85,36 @@ fn plan(state: State, viewer: Viewer, place: Str, new: NewPlace) -> Correction {
 }
 
 fn rewrite(edit state: State, viewer: Viewer, rows: [(Text, Place)]) {
+  claim identical(state, State { ..old state, places: state.places })
+  claim every key: (Text, Text) {
+    is_kept_or_corrected(viewer, key, (old state.places).row(key), state.places.row(key))
+  }
+
   for (id, now) in rows {
+    invariant every key: (Text, Text) {
+      is_kept_or_corrected(viewer, key, (old state.places).row(key), state.places.row(key))
+    }
+
     was = places.find(state, viewer, id)
     if now.area.number() != was.area.number() { panic("a place keeps its number") }
     state.places.put(viewer.key(id), Private(viewer.family(), now))
   }
+}
+
+// Whether a row is as it was, or is the family's place and has the number that it had.
+spec fn is_kept_or_corrected(
+  viewer: Viewer,
+  key: (Text, Text),
+  before: Private<Place>?,
+  after: Private<Place>?,
+) -> Bool {
+  identical(before, after)
+    or (key.0 == viewer.family()
+      and viewer.peek(before) is some(was)
+      and viewer.peek(after) is some(now)
+      and was.area.depth > 0
+      and now.area.depth > 0
+      and now.area.number() == was.area.number())
 }
 
 // The disputed clues that a move could let in, or give other opponents, oldest first.
