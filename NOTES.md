@@ -6,6 +6,7 @@
 - **What is a picture's evidence?** It's taken to be the picture's possible years and places. A comment that changes neither doesn't bring the picture back to someone who didn't recognize it.
 - **How are pictures sent?** Each relative fetches their own short list, which is chosen afresh every time. No mail is sent.
 - **How is a comment understood?** The relative says what kind of clue it is, and gives its numbers. Their own words are kept and shown, but not interpreted.
+- **May a move start over, as a withdrawal does?** It's taken that it may. In a huge family whose clues keep arriving, it could then time out, and change nothing.
 
 ## Rules that must always hold
 
@@ -29,6 +30,7 @@
 - A disputed clue is shown with one chain of clues that rules it out. If there are several, the next appears once that one is broken. Rarely, a chain of years has a clue that isn't needed, because the rest already put a picture before 1826 or a birth before 1700.
 - "I don't recognize it" applies to the evidence at the moment it's sent. If a withdrawal restores evidence that someone has already passed on, they aren't asked again.
 - A pass is read with its places where they now are, so one on "Cork or Ireland" holds for "Ireland" while Cork is within it. Passing again on "Ireland" is a second pass, which still holds if Cork is moved out.
+- A pass keeps the places that the picture was shown with. So if a clue said "Cork or Ireland" while Cork was within Ireland, the pass is on "Ireland", and moving Cork out brings the picture back.
 - A relative isn't asked about a picture that one of their own clues names, even a disputed clue or a remark.
 - Nobody is asked about a picture that's down to one year and one place that has no other within it, unless it's in a contradiction.
 - A relative counts as remembering from the year they turn four, if they've given their year of birth. Someone who has recorded no stays is asked nothing.
@@ -39,4 +41,4 @@
 - When a member leaves or is removed, their stays are deleted. Their clues and their passes are kept. The restorer can't leave.
 - After a member leaves or is removed, a repeat of any write that they sent before, to any family, gets 409 `already_done`. An invitation that's canceled or turned down has no such effect.
 - Pictures and people can't be edited or deleted, and nor can a family or an account. Places can't be merged or deleted.
-- A wrong or missing code gets the same 403 whatever else the request has. Accounts that exist need no code to log in, and code holders are trusted, so an account has no limit on its bytes or writes.
+- A wrong or missing code gets the same 403 whatever name and password come with it. Accounts that exist need no code to log in, and code holders are trusted, so an account has no limit on its bytes or writes.

@@ -80,25 +80,30 @@ A family may have 1,000 members, 5,000 pictures, 2,000 people, 2,000 places in s
 
 ## What's proved, and what's tested
 
-**Proved,** for calls that return. The first four take a family's clues, or a relative's stays and answers, as given.
+**Proved,** for calls that return. The first six take a family's clues and places, or a relative's stays and answers, as given.
 - **Years.** A picture or a birth is given exactly the years in which all of the accepted clues could be true together.
 - **Places.** A picture is given exactly the places at which all of the accepted clues could be true together, including those about other pictures of its occasion.
 - **Contradictions.** If the accepted clues agree, a new one is accepted just when it could be true along with them, so they go on agreeing. Otherwise it moves nothing, and the clues named against it are accepted ones that really rule it out.
-- **Asking.** At most five pictures are chosen, each once, likeliest first, with ties in the order given. A likelihood is the share of years and places in which they lived in or around the place, or a tenth of the share of years if the picture could be from anywhere, rounded up to a millionth. None has evidence that the relative has passed on, or is from outside the years and places of their stays. Any other picture that isn't settled and that they haven't commented on is left out only for five that outrank it.
-- **Evidence.** Two pieces of evidence that the service works out are equal exactly when they allow the same years and the same ground. So a picture can't come back just because its places are written another way.
-- **Who changes what,** for every route. Only a family's members change its pictures, people, places and clues, and only its restorer posts pictures. A clue, a pass or a life is saved only in its sender's name. No clue is rewritten, no pass is forgotten, and a clue names only its own family's pictures, people and places. These are also checked on every write.
+- **Corrections.** With the places where a move would put them, a contradiction is found just when the accepted clues about places couldn't all be true, and the clues named are accepted ones that couldn't.
+- **Asking.** At most five pictures are chosen, each once, likeliest first, with ties in the order given. A likelihood is the share of years and places in which they lived in or around the place, with half for a year spent only in places within it, or a tenth of the share of years if the picture could be from anywhere, rounded up to a millionth. None has evidence that the relative has passed on, or is from outside the years and places of their stays. Any other picture that isn't settled and that they haven't commented on is left out only for five that outrank it. A picture is settled just when it has one year, and one place with no other within it.
+- **Evidence.** Two pieces of evidence that the service works out are equal exactly when they allow the same years and the same ground. So a picture can't come back just because its places are written another way. A pass is read as the same years and the ground that its places now cover, and is compared as exactly.
+- **Who changes what,** for every route. Only a family's members change its pictures, people, places and clues, and only its restorer posts pictures or corrects a place. No place is deleted. A clue, a pass or a life is saved only in its sender's name. No clue is rewritten, no pass is forgotten, and a clue names only its own family's pictures, people and places. These are also checked on every write.
 - **Who reads.** A family's rows can be opened only through src/access.stet and the store's rules. A request is let in exactly when its caller is a member, and that refusal is the same whatever is stored. Someone who is invited can learn the family's name.
-- **Waiting.** Every family's writes take turns, and no turn weighs more than one clue, however many disputes a withdrawal reopens. How long one clue takes isn't proved.
+- **Joining.** Only `POST /join` signs anyone up, and only once a code has been accepted. If one is set, just that text is.
+- **Waiting.** Every family's writes take turns, and no turn weighs more than one clue, however many disputes a withdrawal or a move reopens. How long a turn takes isn't proved. Correcting a place with 2,000 others within it took 30 ms with the longest names in ASCII, and 0.6 s with the slowest names that were tried.
 
 The proofs take the store's word for what it holds, and sign-in's for who is calling.
 
-**Checked on every change to a clue,** and not proved: that a family's accepted clues agree, and that each dispute names accepted clues that still stand. A change that would break either gets 500, and saves nothing.
+**Checked on every change to a clue and every move of a place,** and not proved: that a family's accepted clues agree, and that each dispute names accepted clues that still stand. A change that would break either gets 500, and saves nothing.
 
 **Only tested:**
-- Reading the stored clues, stays and answers that the proved functions are given, saving what they return, and building the replies. That includes the years of a relative's infancy, reopening disputes, what a clue `narrowed`, `is_contested` and a picture's list of relatives.
-- The default margin of an age, and when a picture counts as settled.
-- All of the above is compared, after every step, with a model that tries every year and place. Its family has nine pictures, six people and four members, but no chain of clues in it joins more than three pictures.
-- That a place clue is shown with no needless clue against it.
+- Reading the stored clues, places, stays and answers that the proved functions are given, saving what they return, and building the replies. That includes the years of a relative's infancy, reopening disputes, what a clue `narrowed`, `is_contested` and a picture's list of relatives.
+- The default margin of an age.
+- That a correction takes along the places within it and their names, and that no clue stays disputed without cause after it.
+- All of the above is compared, after every step, with a model that tries every year and place. Its family has nine pictures, six people, four members and four places that move, but no chain of clues in it joins more than three pictures.
+- That a place clue, or a move that's refused, is shown with no needless clue against it.
+- A correction's other refusals, and their order.
+- Reading `JOIN_CODE` and a request's `code`, refusing to start with a short one, and that it's never logged, saved or sent back.
 - That every route asks for membership before it tells anything. One test tries each route as another family, and another compares what outsiders are sent with and without a family's data. Neither measures timing. The first can't make up a `born` clue, and prints a note about that, so a scene tries every kind of clue across families.
 - That an outsider can't spoil a relative's retry, and that someone who has left isn't sent old replies again.
-- That valid requests are accepted, that requests at the same time don't interfere, and that an acknowledged clue survives a crash or a bad disk.
+- That valid requests are accepted, that requests at the same time don't interfere, and that an acknowledged clue or correction survives a crash or a bad disk.
