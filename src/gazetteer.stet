@@ -21,6 +21,7 @@ pub fn Gazetteer.new(take places: List<Area>) -> Gazetteer {
 
   var wide = Set<[u16; most_levels]>()
   for done, place in places {
+    // Each place marks every area around it, from the world inward.
     invariant every outer: Area { wide.has(outer.numbers) == has_within(outer, places[..done]) }
 
     for depth in 0..place.depth {
