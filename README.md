@@ -72,6 +72,7 @@ A `likelihood` is the share of a picture's possible years and places in which th
 | `before` | `picture` and a later `other`, optionally by `at_least` (0 if left out) or `at_most` so many years |
 | `same_occasion` | `picture` and `other`, which share a year and a place |
 | `age` | `picture`, `person` and `about`, optionally `give_or_take` (a fifth of the age if left out, and at least 1) |
+| `shows` | `picture` and a `person` who is in it, so it isn't from before the year of their birth |
 | `born` | `person`, and the years `from`, `to` or both |
 | `place` | `picture`, and `one_of` up to ten places |
 | `remark` | `picture`. It narrows nothing |
@@ -100,7 +101,7 @@ The proofs take the store's word for what it holds, and sign-in's for who is cal
 - Reading the stored clues, places, stays and answers that the proved functions are given, saving what they return, and building the replies. That includes the years of a relative's infancy, reopening disputes, what a clue `narrowed`, `is_contested` and a picture's list of relatives.
 - The default margin of an age.
 - That a correction takes along the places within it and their names, and that no clue stays disputed without cause after it.
-- All of the above is compared, after every step, with a model that tries every year and place. Its family has nine pictures, six people, four members and four places that move, but no chain of clues in it joins more than three pictures.
+- All of the above is compared, after every step, with a model that tries every year and place. Its family has nine pictures, nine people, four members and four places that move, but no chain of clues in it joins more than three pictures.
 - That a place clue, or a move that's refused, is shown with no needless clue against it.
 - A correction's other refusals, and their order.
 - Reading `JOIN_CODE` and a request's `code`, refusing to start with a short one, and that it's never logged, saved or sent back.

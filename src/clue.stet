@@ -17,6 +17,7 @@ pub type Statement =
   | born(Born)
   | place(TakenAt)
   | remark(Remark)
+  | shows(Shows)
 
 pub Statement is Json { tag = :member("kind") }
 
@@ -41,6 +42,9 @@ pub data SameOccasion { picture: Text, other: Text }
 
 pub data LooksAged { picture: Text, person: Text, about: Age, give_or_take: Age? = none }
 
+// The person is in the picture, so it isn't from before the year of their birth.
+pub data Shows { picture: Text, person: Text }
+
 pub const most_places = 10
 
 pub data TakenAt { picture: Text, one_of: List<Text> }
@@ -56,6 +60,7 @@ pub fn Statement.pictures(self) -> List<Text> {
   match self {
     :taken(Taken { picture, .. })
       | :age(LooksAged { picture, .. })
+      | :shows(Shows { picture, .. })
       | :place(TakenAt { picture, .. })
       | :remark(Remark { picture }) => [picture]
     :before(Before { picture, other, .. }) | :same_occasion(SameOccasion { picture, other }) => [
@@ -68,7 +73,7 @@ pub fn Statement.pictures(self) -> List<Text> {
 
 pub fn Statement.bears_on_years(self) -> Bool {
   match self {
-    :taken(_) | :before(_) | :same_occasion(_) | :age(_) | :born(_) => true
+    :taken(_) | :before(_) | :same_occasion(_) | :age(_) | :shows(_) | :born(_) => true
     :place(_) | :remark(_) => false
   }
 }
@@ -76,13 +81,14 @@ pub fn Statement.bears_on_years(self) -> Bool {
 pub fn Statement.bears_on_places(self) -> Bool {
   match self {
     :place(_) | :same_occasion(_) => true
-    :taken(_) | :before(_) | :age(_) | :born(_) | :remark(_) => false
+    :taken(_) | :before(_) | :age(_) | :shows(_) | :born(_) | :remark(_) => false
   }
 }
 
 pub fn Statement.person(self) -> Str? {
   match self {
-    :age(LooksAged { person, .. }) | :born(Born { person, .. }) => person
+    :age(LooksAged { person, .. }) | :shows(Shows { person, .. }) | :born(Born { person, .. }) =>
+      person
     :taken(_) | :before(_) | :same_occasion(_) | :place(_) | :remark(_) => none
   }
 }

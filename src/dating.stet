@@ -222,6 +222,7 @@ spec fn is_true(statement: Statement, events: Map<Text, Size>, years: [Int]) -> 
       looks_like(turns, look.about, look.margin())
         or looks_like(turns - 1, look.about, look.margin())
     }
+    :shows(shown) => year_of(shown.person, events, years) <= year_of(shown.picture, events, years)
     :place(_) | :remark(_) => true
   }
 }
@@ -281,6 +282,8 @@ fn links_for(statement: Statement, events: Map<Text, Size>) -> List<Link> {
       (least, most) = (max(look.about - look.margin(), 0), look.about + look.margin() + 1)
       between(event_of(look.person, events), event_of(look.picture, events), least, most)
     }
+    :shows(shown) =>
+      between(event_of(shown.person, events), event_of(shown.picture, events), 0, none)
     :place(_) | :remark(_) => []
   }
 }

@@ -48,6 +48,18 @@ test "a baby's picture isn't from before the birth" {
   expect dating_with([rose_born_1950, baby]).span("pony") == (1950, 1952)
 }
 
+test "a picture isn't from before the birth of someone it shows, though it may be from that year" {
+  shows_rose = `{"kind":"shows","picture":"pony","person":"rose"}`
+  dating = dating_with([rose_born_1950, shows_rose])
+  expect dating.span("pony") == (1950, 2027)
+  expect dating.clues_against(says(`{"kind":"taken","picture":"pony","to":1950}`)) is none
+  against = dating.clues_against(says(`{"kind":"taken","picture":"pony","to":1949}`))
+  expect against?.sorted() == ["0", "1"]
+
+  pony_by_1930 = `{"kind":"taken","picture":"pony","to":1930}`
+  expect dating_with([shows_rose, pony_by_1930]).span("rose") == (1700, 1930)
+}
+
 test "a contradiction names the chain of clues behind it, and no others" {
   dating = dating_with([porch_then_pony, rose_is_twenty, rose_is_six, rose_born_1950])
   against = dating.clues_against(says(`{"kind":"taken","picture":"porch","from":1959}`))

@@ -213,6 +213,10 @@ fn looks(picture: Str, person: Str, about: Int) -> Text {
   kind("age", picture).put("person", person).put("about", about).finish()
 }
 
+fn shows(picture: Str, person: Str) -> Text {
+  kind("shows", picture).put("person", person).finish()
+}
+
 fn born(person: Str, year: Int) -> Text {
   json.object().put("kind", "born").put("person", person).put("from", year).put("to", year).finish()
 }
@@ -262,6 +266,8 @@ test "a clue has to be possible, and about the family's own pictures and people"
       (born(pony, 1950), 404),
       (precedes(pony, other.add_picture("A dog")), 404),
       (looks(pony, other.add_person("Joe"), 6), 404),
+      (shows(pony, other.add_person("Joe")), 404),
+      (kind("shows", pony).finish(), 400),
       (taken_in(pony, [other.add_place("Cork")]), 404),
     )
 
@@ -1083,7 +1089,7 @@ fn small_family() -> SmallFamily {
     members: members.map(member => member.0),
     member_ids: members.map(member => member.1),
     pictures: List.filled_by(9, i => family.add_picture("Picture {i}")),
-    people: List.filled_by(6, i => family.add_person("Person {i}")),
+    people: List.filled_by(9, i => family.add_person("Person {i}")),
     places: [
       ireland,
       family.add_place("cork", ireland),
@@ -1106,7 +1112,7 @@ fn with_numbers(take statement: json.Writer, numbers: [(Str, Int?)]) -> Text {
 
 fn SmallFamily.say(self, author: Member, roll: Roll, fact: Fact) -> Reply {
   pictures = List.filled_by(3, picture => copy @pictures[model.position(roll, picture)])
-  people = @people[roll * 2..]
+  people = @people[roll * 3..]
   @family.say(@members[Int(author)], match fact {
     :taken(picture, from, to) =>
       with_numbers(kind("taken", pictures[picture]), [("from", from), ("to", to)])
@@ -1123,6 +1129,7 @@ fn SmallFamily.say(self, author: Member, roll: Roll, fact: Fact) -> Reply {
       kind("age", pictures[picture]).put("person", people[Int(person)]),
       [("about", about), ("give_or_take", give_or_take)],
     )
+    :shows(picture, person) => shows(pictures[picture], people[Int(person)])
     :place(picture, a, b) => taken_in(pictures[picture], [@places[Int(a)], @places[Int(b)]])
     :remark(picture) => kind("remark", pictures[picture]).finish()
   })
@@ -1417,6 +1424,7 @@ fn set_up_customer(name: Str) -> Customer {
   for statement in [
     precedes(porch, pony),
     looks(pony, aunt, 6),
+    shows(porch, aunt),
     born(aunt, 1950),
     same_occasion(pony, porch),
     taken_in(pony, [farm]),
@@ -1470,6 +1478,8 @@ fn clues_naming(ours: Subjects, theirs: Subjects) -> List<Text> {
     same_occasion(ours.picture, theirs.other),
     looks(theirs.picture, ours.person, 6),
     looks(ours.picture, theirs.person, 6),
+    shows(theirs.picture, ours.person),
+    shows(ours.picture, theirs.person),
     born(theirs.person, 1950),
     taken_in(theirs.picture, [ours.place]),
     taken_in(ours.picture, [ours.place, theirs.place]),

@@ -4,10 +4,10 @@
 import random
 
 // The family has three rolls of film, which no clue joins, so that each can be tried by itself. A
-// roll has three pictures from 1950 to 1954, and two people.
+// roll has three pictures from 1950 to 1956, and three people.
 pub type Roll = Int where 0 <= it < 3
 pub type PictureNumber = Int where 0 <= it < 3
-pub type PictureYear = Int where 1950 <= it <= 1954
+pub type PictureYear = Int where 1950 <= it <= 1956
 pub type Few = Int where 0 <= it <= 4
 pub type Age = Int where 0 <= it <= 24
 
@@ -15,6 +15,7 @@ pub type Age = Int where 0 <= it <= 24
 pub table Person | first_year: Int {
   child          | 1946
   teenager       | 1935
+  baby           | 1951
 }
 
 pub type Place = ireland | cork | dublin | france
@@ -61,30 +62,36 @@ pub type Fact =
   | before(PictureNumber, PictureNumber, at_least: Few?, at_most: Few?)
   | same_occasion(PictureNumber, PictureNumber)
   | age(PictureNumber, Person, about: Age, give_or_take: Few?)
+  | shows(PictureNumber, Person)
   | place(PictureNumber, Place, Place)
   | remark(PictureNumber)
 
 // These keep the world small, so they're said first and never withdrawn.
 pub const bounds: List<Fact> = [
-  :taken(0, 1950, 1954),
-  :taken(1, 1950, 1954),
-  :taken(2, 1950, 1954),
+  :taken(0, 1950, 1956),
+  :taken(1, 1950, 1956),
+  :taken(2, 1950, 1956),
   :born(:child, 0, 4),
   :born(:teenager, 0, 4),
+  :born(:baby, 0, 4),
 ]
 
 pub fn random_fact(edit rng: random.Rng) -> Fact {
-  (picture, person) = (rng.below(3), Person.all[rng.below(2)])
+  (picture, person) = (rng.below(3), Person.all[rng.below(3)])
   other = (picture + 1 + rng.below(2)) % 3
   (a, b) = (rng.below(5), rng.below(5))
   (low, high) = (maybe(edit rng, min(a, b)), maybe(edit rng, max(a, b)))
-  match rng.below(10) {
-    0 => :taken(picture, low.map(n => PictureYear(1950 + n)), high.map(n => PictureYear(1950 + n)))
+  match rng.below(11) {
+    0 => {
+      start = 1950 + rng.below(3)
+      :taken(picture, low.map(n => PictureYear(start + n)), high.map(n => PictureYear(start + n)))
+    }
     1 => :born(person, low, high)
     2 | 3 => :before(picture, other, low, high)
     4 => :same_occasion(picture, other)
-    5 | 6 => :age(picture, person, 1946 - person.first_year + rng.below(9), low)
+    5 | 6 => :age(picture, person, max(1946 - person.first_year + rng.below(11), 0), low)
     7 | 8 => :place(picture, Place.all[rng.below(4)], Place.all[rng.below(4)])
+    9 => :shows(picture, person)
     else => :remark(picture)
   }
 }
@@ -101,7 +108,7 @@ pub fn Fact.makes_sense(self) -> Bool {
     :before(first, second, at_least, at_most) =>
       first != second and is_range(at_least else 0, at_most)
     :same_occasion(first, second) => first != second
-    :age(_, _, _, _) | :place(_, _, _) | :remark(_) => true
+    :age(_, _, _, _) | :shows(_, _) | :place(_, _, _) | :remark(_) => true
   }
 }
 
@@ -115,9 +122,11 @@ fn is_between(number: Int, from: Int?, to: Int?) -> Bool {
 
 pub fn Fact.pictures(self) -> List<PictureNumber> {
   match self {
-    :taken(picture, _, _) | :age(picture, _, _, _) | :place(picture, _, _) | :remark(picture) => [
-      picture,
-    ]
+    :taken(picture, _, _)
+      | :age(picture, _, _, _)
+      | :shows(picture, _)
+      | :place(picture, _, _)
+      | :remark(picture) => [picture]
     :before(first, second, _, _) | :same_occasion(first, second) => [first, second]
     :born(_, _, _) => []
   }
@@ -129,7 +138,7 @@ fn Fact.fits_years(self, years: [Int]) -> Bool {
     :before(first, second, at_least, at_most) =>
       is_between(years[second] - years[first], at_least else 0, at_most)
     :same_occasion(first, second) => years[first] == years[second]
-    :born(_, _, _) | :age(_, _, _, _) | :place(_, _, _) | :remark(_) => true
+    :born(_, _, _) | :age(_, _, _, _) | :shows(_, _) | :place(_, _, _) | :remark(_) => true
   }
 }
 
@@ -146,6 +155,7 @@ fn Fact.fits_birth(self, years: [Int], person: Person, birth: Int) -> Bool {
           error <= 1 or error * 5 <= about
         }
     })
+    :shows(picture, who) => who != person or years[picture] >= birth
     :taken(_, _, _) | :before(_, _, _, _) | :same_occasion(_, _) | :place(_, _, _) | :remark(_) =>
       true
   }
@@ -155,7 +165,12 @@ fn Fact.fits_spots(self, spots: [Spot], geography: Geography) -> Bool {
   match self {
     :place(picture, a, b) => [a, b].any(place => geography.is_all_in(spots[picture].place, place))
     :same_occasion(first, second) => spots[first] == spots[second]
-    :taken(_, _, _) | :born(_, _, _) | :before(_, _, _, _) | :age(_, _, _, _) | :remark(_) => true
+    :taken(_, _, _)
+      | :born(_, _, _)
+      | :before(_, _, _, _)
+      | :age(_, _, _, _)
+      | :shows(_, _)
+      | :remark(_) => true
   }
 }
 
@@ -165,15 +180,16 @@ pub data Possibilities { pictures: List<Possible>, births: List<Set<Int>> }
 
 // What each picture and birth could be if all of the facts are true.
 pub fn possibilities(facts: [Fact], geography: Geography) -> Possibilities {
-  var pictures = List.filled(3, Possible {}), births = List.filled(2, Set<Int>())
+  var pictures = List.filled(3, Possible {}), births = List.filled(3, Set<Int>())
   for n in 0..125 {
-    digits = [n % 5, n / 5 % 5, n / 25]
-    spots = digits.map(digit => Spot.all[digit])
+    spots = [n % 5, n / 5 % 5, n / 25].map(digit => Spot.all[digit])
     if facts.all(fact => fact.fits_spots(spots, geography)) {
       for picture in 0..3 { pictures[picture].spots.add(spots[picture]) }
     }
+  }
 
-    years = digits.map(digit => 1950 + digit)
+  for n in 0..343 {
+    years = [n % 7, n / 7 % 7, n / 49].map(digit => 1950 + digit)
     if not facts.all(fact => fact.fits_years(years)) { continue }
     fitting = Person.all.map(person => {
       List
@@ -213,7 +229,7 @@ pub fn random_life(edit rng: random.Rng) -> Life {
     years = rng.below(3)
     Stay {
       place: Place.all[rng.below(4)],
-      from: 1950 + rng.below(5),
+      from: 1950 + rng.below(7),
       years: maybe(edit rng, years),
     }
   })

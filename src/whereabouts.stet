@@ -55,7 +55,7 @@ spec fn is_true(statement: Statement, areas: Map<Text, Area>, placing: Placing) 
       areas.get(id) is some(place) and place.contains(placing.spot(at.picture))
     }
     :same_occasion(pair) => placing.spot(pair.picture) == placing.spot(pair.other)
-    :taken(_) | :before(_) | :age(_) | :born(_) | :remark(_) => true
+    :taken(_) | :before(_) | :age(_) | :shows(_) | :born(_) | :remark(_) => true
   }
 }
 
@@ -155,7 +155,7 @@ pub fn Whereabouts.add_clue(edit self, id: Str, statement: Statement) {
         }
       }
     }
-    :taken(_) | :before(_) | :age(_) | :born(_) | :remark(_) => {}
+    :taken(_) | :before(_) | :age(_) | :shows(_) | :born(_) | :remark(_) => {}
   }
 
   @clues = proof_only(clues)
@@ -288,7 +288,7 @@ pub fn Whereabouts.clues_against(self, statement: Statement) -> List<Text>? {
   proposed: List<Area>? = match statement {
     :place(at) => at.one_of.map(place => @area_of(place))
     :same_occasion(_) => none
-    :taken(_) | :before(_) | :age(_) | :born(_) | :remark(_) => return none
+    :taken(_) | :before(_) | :age(_) | :shows(_) | :born(_) | :remark(_) => return none
   }
 
   starts = statement.pictures()
