@@ -54,7 +54,7 @@ api $ann $f/asks
 | `POST /people`, `GET /people` | Those who appear in pictures, each with a `name` and the years they could have been born |
 | `PUT /life`, `GET /life` | The caller's `stays` (`place`, `from`, and `to` unless they're still there), and optionally when they were `born` |
 | `POST /pictures` | The restorer posts a `description` |
-| `GET /pictures`, `GET /pictures/:id` | Possible `years` and `places` (null if anywhere), and whether it `is_contested` |
+| `GET /pictures`, `GET /pictures/:id` | Possible `years` and `places` (null if anywhere), the `people` in it, and whether it `is_contested`. Add `?person=ID` to list only one person's pictures |
 | `GET /asks` | Up to five pictures for the caller, likeliest first |
 | `POST /pictures/:id/unrecognized` | The caller doesn't recognize it |
 | `GET /pictures/:id/relatives` | The ten likeliest relatives who have yet to answer, and whether each `is_asked` now |

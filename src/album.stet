@@ -3,7 +3,8 @@
 // No conclusion is ever saved. Each request works them out afresh, so none can be out of date.
 import ./access { Viewer }
 import ./area { Area, allows }
-import ./clue { Accepted, Standing, Statement, named, names_only }
+import ./cast { Cast, is_listed }
+import ./clue { Accepted, Standing, Statement, named, names_only, puts_in }
 import ./dating { Dating }
 import ./evidence { Evidence }
 import ./state { State }
@@ -13,6 +14,7 @@ import ./whereabouts { Placing, Whereabouts }
 pub type Album {
   dating: Dating = Dating(),
   whereabouts: Whereabouts = Whereabouts(),
+  cast: Cast = Cast(),
   pub readonly dispute_count: Int = 0,
   contested: Set<Text> = Set(),  // the pictures that a contradiction names, on either side
 
@@ -20,7 +22,7 @@ pub type Album {
   // false partway through a withdrawal.
   pub readonly do_disputes_stand: Bool = true,
 }
-  claim @dating.clues == @whereabouts.clues
+  claim @dating.clues == @whereabouts.clues and @dating.clues == @cast.clues
 
 spec fn Album.accepted(self) -> [Accepted] { @dating.clues }
 
@@ -80,6 +82,7 @@ pub fn load(state: State, viewer: Viewer) -> Album {
 fn Album.accept(edit self, id: Str, says: Statement) {
   @dating.add_clue(id, says)
   @whereabouts.add_clue(id, says)
+  @cast.add_clue(id, says)
 }
 
 // Accepts a clue, unless it contradicts those that already are. Only `load` counts disputes.
@@ -149,7 +152,12 @@ pub fn Ranges.differs_at(self, other: Ranges, picture: Str) -> Bool {
     or @places.get(picture) != other.places.get(picture)
 }
 
-pub type Findings { years: Map<Text, Span>, places: Map<Text, List<Area>>, contested: Set<Text> }
+pub type Findings {
+  years: Map<Text, Span>,
+  places: Map<Text, List<Area>>,
+  people: Map<Text, List<Text>>,
+  contested: Set<Text>,
+}
   claim every _, areas in @places {
     area.is_canonical(areas) and not area.covers(areas, area.world)
   }
@@ -168,7 +176,20 @@ pub fn Album.findings(self) -> Findings {
     }
   }
 
-  Findings { years: @dating.years(), places: @whereabouts.places(), contested: @contested }
+  // Only an accepted clue puts a person in a picture, and every one that names them both does.
+  claim every picture: Text {
+    every person: Text {
+      is_listed(result.people, picture, person)
+        == any clue in @accepted() { puts_in(clue.says, picture, person) }
+    }
+  }
+
+  Findings {
+    years: @dating.years(),
+    places: @whereabouts.places(),
+    people: @cast.people(),
+    contested: @contested,
+  }
 }
 
 pub fn Findings.is_contested(self, picture: Str) -> Bool { @contested.has(picture) }
@@ -176,6 +197,13 @@ pub fn Findings.is_contested(self, picture: Str) -> Bool { @contested.has(pictur
 // The possible years of a picture, or of a person's birth.
 pub fn Findings.years_of(self, id: Str) -> Span {
   @years.get(id) else panic("every picture and person is in the album")
+}
+
+// The ids of those in a picture, in the order that they were added to the family.
+pub fn Findings.people_in(self, picture: Str) -> [Text] {
+  claim every person: Text { result.has(person) == is_listed(@people, picture, person) }
+
+  @people.get(picture) else return []
 }
 
 pub fn Findings.evidence(self, picture: Str) -> Evidence {

@@ -93,6 +93,12 @@ pub fn Statement.person(self) -> Str? {
   }
 }
 
+// Whether the statement says that this person is in this picture.
+pub spec fn puts_in(says: Statement, picture: Str, person: Str) -> Bool {
+  (says is :shows(shown) and shown.picture == picture and shown.person == person)
+    or (says is :age(look) and look.picture == picture and look.person == person)
+}
+
 // An accepted clue counts toward the pictures' years and places, and a disputed one doesn't count
 // at all. `against` has the ids of the accepted clues that it contradicts.
 pub type Standing = accepted | disputed(against: List<Text>)

@@ -507,6 +507,60 @@ test "a clue that's disputed for its place doesn't pass on its years" with scena
   })
 }
 
+// The names of those who are in a picture.
+fn TestFamily.people_in(self, picture: Str) -> List<Text> {
+  json.decode<PictureReply>(@restorer.get("{@path}/pictures/{picture}").body).people
+    .map(person => person.name)
+}
+
+fn picture_ids(page: Reply) -> List<Text> {
+  List.filled_by(page.int_at("pictures.size"), i => page.text_at("pictures.{i}.id"))
+}
+
+test "a picture has each of its people once, in the order they were added, while a clue stands"
+    with scenarios {
+  with_server(() => {
+    family = start_family("rita")
+    (rita, pony) = (family.restorer, family.add_picture("A pony"))
+    (tom, rose) = (family.add_person("Tom"), family.add_person("Rose"))
+    expect rita.get("{family.path}/pictures/{pony}").json_at("people") == "[]"
+    ids = [shows(pony, rose), shows(pony, tom), looks(pony, rose, 6)].map(
+      statement => family.say(rita, statement).text_at("clue.id")
+    )
+    expect family.people_in(pony) == ["Tom", "Rose"]
+
+    // This takes the place of the other guess at her age once that's withdrawn.
+    disputed = family.say(rita, looks(pony, rose, 60)).text_at("clue.id")
+    for id in [ids[0], ids[2]] {
+      _ = rita.delete("{family.path}/clues/{id}")
+      expect family.people_in(pony) == ["Tom", "Rose"]
+    }
+
+    _ = rita.delete("{family.path}/clues/{disputed}")
+    expect family.people_in(pony) == ["Tom"]
+  })
+}
+
+test "one person's pictures are listed in the usual order and pages" with scenarios {
+  with_server(() => {
+    (family, other) = (start_family("rita"), start_family("olga"))
+    (rita, rose, joe) = (family.restorer, family.add_person("Rose"), other.add_person("Joe"))
+    _ = other.say(other.restorer, shows(other.add_picture("A dog"), joe))
+    pictures = List.filled_by(7, i => family.add_picture("Picture {i}"))
+    for at in [5, 1, 2] { _ = family.say(rita, shows(pictures[at], rose)) }
+
+    path = "{family.path}/pictures?person={rose}&limit=2"
+    first = rita.get(path)
+    expect picture_ids(first) == pictures[1..3]
+    second = rita.get("{path}&from={first.text_at("next")}")
+    expect picture_ids(second) == [pictures[5]] and second.json_at("next") == "null"
+    for unknown in ["nobody", joe, pictures[1]] {
+      expect rita.get("{family.path}/pictures?person={unknown}").body
+        == `{"pictures":[],"next":null}`
+    }
+  })
+}
+
 data LifeBody is json.Json { born: Int? = none, stays: List<StayBody> }
 data StayBody { place: Text, from: Int, to: Int? }
 
@@ -1162,11 +1216,13 @@ fn SmallFamily.check_contradictions(self, expected: Model) -> Set<Position> {
 
 data SpanReply { earliest: Int, latest: Int }
 data PlaceReply is json.Json { id: Text, name: Text }
+data NameReply { id: Text, name: Text }
 
 data PictureReply is json.Json {
   id: Text,
   years: SpanReply,
   places: List<PlaceReply>?,
+  people: List<NameReply>,
   is_contested: Bool,
 }
 
@@ -1195,6 +1251,14 @@ fn SmallFamily.check(self, expected: Model) {
         id: @places[Int(place)],
         name: expected.geography.outward_from(place).map(outer => outer.name).join(", "),
       }))
+
+    expect shown.people == expected.people_in(picture)
+      .map(who => NameReply { id: @people[who], name: "Person {who}" })
+  }
+
+  for id in @people {
+    expect json.decode<List<PictureReply>>(@get("pictures?person={id}").json_at("pictures"))
+      == pictures.filter(shown => shown.people.any(person => person.id == id))
   }
 
   asks = Member.all.map(member => expected.asks(member, contested))

@@ -215,6 +215,11 @@ pub type Position = Int where 0 <= it < 9
 
 pub fn position(roll: Roll, picture: PictureNumber) -> Position { picture * 3 + roll }
 
+// The people were added a roll at a time.
+pub type Someone = Int where 0 <= it < 9
+
+pub fn someone(roll: Roll, person: Person) -> Someone { roll * 3 + Int(person) }
+
 // Rita is the restorer.
 pub type Member = rita | ann | bob | cal
 
@@ -297,6 +302,17 @@ fn Model.accepted(self, roll: Roll) -> List<Fact> {
 
 pub fn Model.possible(self, picture: Position) -> Possible {
   @rolls[picture % 3].pictures[picture / 3]
+}
+
+// Those of its roll's people who are in a picture, in the order that they were added.
+pub fn Model.people_in(self, picture: Position) -> List<Someone> {
+  facts = @accepted(picture % 3)
+  Person.all
+    .filter(person => facts.any(fact => match fact {
+      :shows(shown, who) | :age(shown, who, _, _) => shown == picture / 3 and who == person
+      else => false
+    }))
+    .map(person => someone(picture % 3, person))
 }
 
 // Returns the pictures that the fact narrowed.

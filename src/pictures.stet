@@ -18,12 +18,15 @@ pub fn add_routes(edit router: http.Router<Text>) {
   router.read("GET /families/:family/pictures/:picture", show)
 }
 
+pub data PersonInPicture { id: Text, name: Text }
+
 // `places` is none if the picture could be from anywhere.
 pub data PictureView {
   id: Text,
   description: Text,
   years: Span,
   places: List<PlaceView>?,
+  people: List<PersonInPicture>,
   is_contested: Bool,
 }
 
@@ -38,6 +41,10 @@ pub fn view(state: State, viewer: Viewer, findings: Findings, id: Str) -> Pictur
     description: viewer.open(stored).description,
     years: evidence.years,
     places: evidence.places.map(areas => areas.map(each => places.view(state, viewer, each))),
+    people: findings.people_in(id).map(person => {
+      row = state.people.get(viewer.key(person)) else panic("a clue names only stored people")
+      PersonInPicture { id: person, name: viewer.open(row).name }
+    }),
     is_contested: findings.is_contested(id),
   }
 }
@@ -57,16 +64,27 @@ fn create(caller: SignedIn<Text>, request: Request, family: Str, new: NewPicture
   })
 }
 
+data Showing is http.Query { person: Text? }
+
 data PicturePage { pictures: List<PictureView>, next: Text? }
 PicturePage is Json { writes_null = true }
 
-fn list(caller: SignedIn<Text>, request: Request, family: Str, paging: Paging) -> PicturePage {
+fn list(
+  caller: SignedIn<Text>,
+  request: Request,
+  family: Str,
+  paging: Paging,
+  showing: Showing,
+) -> PicturePage {
   database.read(request, state => {
     viewer = access.viewer_for(state, caller, family)
     findings = album.load(state, viewer).findings()
     rows = state.pictures.all().under(family)
-    page =
-      rows.page(paging.from, paging.limit, ((_, id), _) => some(view(state, viewer, findings, id)))
+    page = rows.page(paging.from, paging.limit, ((_, id), _) => {
+      if showing.person is some(person) and not findings.people_in(id).has(person) { return none }
+      view(state, viewer, findings, id)
+    })
+
     PicturePage { pictures: page.items, next: page.next }
   })
 }
