@@ -52,7 +52,7 @@ api $ann $f/asks
 | `POST /places`, `GET /places` | A place has a `name`, and may be `within` another |
 | `PUT /places/:id` | The restorer corrects a place's `name`, and what it's `within` (the top level if left out). Those within it go along, and disputed clues are weighed again |
 | `POST /people`, `GET /people` | Those who appear in pictures, each with a `name` and the years they could have been born |
-| `PUT /life`, `GET /life` | The caller's `stays` (`place`, `from`, and `to` unless they're still there), and optionally when they were `born` |
+| `PUT /life`, `GET /life` | The caller's `stays` (`place`, `from`, and `to` unless they're still there), and optionally when they were `born`, and the ids of the people they `knew`, whom they'd know in a photograph |
 | `POST /pictures` | The restorer posts a `description` |
 | `GET /pictures`, `GET /pictures/:id` | Possible `years` and `places` (null if anywhere), the `people` in it, and whether it `is_contested`. Add `?person=ID` to list only one person's pictures |
 | `GET /asks` | Up to five pictures for the caller, likeliest first |
@@ -77,7 +77,7 @@ A `likelihood` is the share of a picture's possible years and places in which th
 | `place` | `picture`, and `one_of` up to ten places |
 | `remark` | `picture`. It narrows nothing |
 
-A family may have 1,000 members, 5,000 pictures, 2,000 people, 2,000 places in six levels, and 20,000 clues, of which 200 may be disputed. A member may record 100 stays and pass 50,000 times, and a restorer may have 100 families. NOTES.md has the finer rules.
+A family may have 1,000 members, 5,000 pictures, 2,000 people, 2,000 places in six levels, and 20,000 clues, of which 200 may be disputed. A member may record 100 stays and 500 people they knew, and pass 50,000 times, and a restorer may have 100 families. NOTES.md has the finer rules.
 
 ## What's proved, and what's tested
 

@@ -8,6 +8,7 @@ import ./access { Viewer }
 import ./album
 import ./clue { Statement }
 import ./paging { Paging }
+import ./people
 import ./places
 import ./quotas
 import ./reopening { Reopening }
@@ -92,10 +93,7 @@ fn check_subjects(state: State, viewer: Viewer, says: Statement) {
     fail error.not_found("the family has no such picture")
   }
 
-  if says.person() is some(id) and not state.people.has(viewer.key(id)) {
-    fail error.not_found("the family has no such person")
-  }
-
+  if says.person() is some(id) { people.check_exists(state, viewer, id) }
   if says is :place(at) {
     for id in at.one_of { places.check_exists(state, viewer, id) }
   }

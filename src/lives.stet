@@ -1,9 +1,10 @@
-// The routes by which a member records when and where they've lived.
+// The routes by which a member records when and where they've lived, and whom they knew.
 import error
 import server/http { Request, Response, SignedIn }
 import server/private_rows { Private }
 import server/verbs { Verbs }
 import ./access { Viewer }
+import ./people
 import ./places
 import ./state { database, year_of, Life, State }
 
@@ -29,6 +30,7 @@ fn replace_own(caller: SignedIn<Text>, request: Request, family: Str, life: Life
       error.check(stay.from <= this_year, "a stay can't begin in the future")
     }
 
+    for person in life.knew else [] { people.check_exists(state, viewer, person) }
     state.lives.put(viewer.key(viewer.id), Private(family, life))
     http.json_of(200, life)
   })

@@ -561,7 +561,7 @@ test "one person's pictures are listed in the usual order and pages" with scenar
   })
 }
 
-data LifeBody is json.Json { born: Int? = none, stays: List<StayBody> }
+data LifeBody is json.Json { born: Int? = none, stays: List<StayBody>, knew: List<Text>? = none }
 data StayBody { place: Text, from: Int, to: Int? }
 
 fn TestFamily.put_life(
@@ -569,10 +569,12 @@ fn TestFamily.put_life(
   client: TestClient,
   stays: [(Str, Int, Int?)],
   born_in: Int? = none,
+  knew: List<Text>? = none,
 ) -> Reply {
   life = LifeBody {
     born: born_in,
     stays: stays.map(((place, from, to)) => StayBody { place, from, to }),
+    knew,
   }
 
   client.put("{@path}/life", json.encode(life))
@@ -595,6 +597,77 @@ test "a member records their own life, which leaves when they do" with scenarios
     _ = family.restorer.post("{family.path}/invitations", named("ann"))
     _ = ann.post("{family.path}/acceptance", "")
     expect ann.get("{family.path}/life").int_at("stays.size") == 0
+  })
+}
+
+test "whom a member knew is given back as it was sent, only to them, until it's replaced"
+    with scenarios {
+  with_server(() => {
+    family = start_family("rita")
+    (ann, nora, rose) =
+      (family.add_relative("ann").0, family.add_person("Nora"), family.add_person("Rose"))
+    lists: List<List<Text>?> = [[rose, nora, rose], [], List.filled(500, nora), none]
+    for knew in lists {
+      sent = json.encode(LifeBody { stays: [], knew })
+      expect ann.put("{family.path}/life", sent).body == sent
+      expect ann.get("{family.path}/life").body == sent
+      expect family.restorer.get("{family.path}/life").body == `{"stays":[]}`
+    }
+  })
+}
+
+// The family of the cases below. Nora was born in 1900 and Rose in 1950. Ann was born in 1945,
+// lived in Cork until 1970, and knew only Nora. Bob has recorded nothing.
+data Byrnes {
+  family: TestFamily,
+  rita: TestClient,
+  ann: TestClient,
+  ann_id: Text,
+  bob: TestClient,
+  cork: Text,
+  nora: Text,
+  rose: Text,
+}
+
+fn start_byrnes() -> Byrnes {
+  family = start_family("rita")
+  ((ann, ann_id), (bob, _)) = (family.add_relative("ann"), family.add_relative("bob"))
+  (cork, nora, rose) =
+    (family.add_place("Cork"), family.add_person("Nora"), family.add_person("Rose"))
+  made = Byrnes { family, rita: family.restorer, ann, ann_id, bob, cork, nora, rose }
+  for (person, year) in [(nora, 1900), (rose, 1950)] {
+    _ = made.tell(made.rita, born(person, year))
+  }
+
+  expect made.ann_knew([nora]).status() == 200
+  made
+}
+
+fn Byrnes.ann_knew(self, take people: List<Text>) -> Reply {
+  @family.put_life(@ann, [(@cork, 1945, 1970)], 1945, people)
+}
+
+// Gives a clue that has to be accepted, and returns its id.
+fn Byrnes.tell(self, author: TestClient, statement: Str) -> Text {
+  reply = @family.say(author, statement)
+  expect reply.text_at("clue.status") == "accepted"
+  reply.text_at("clue.id")
+}
+
+test "a member knew only the family's people, up to 500, and nobody once they've left"
+    with scenarios {
+  with_server(() => {
+    b = start_byrnes()
+    (family, joe) = (b.family, start_family("olga").add_person("Joe"))
+    expect b.ann_knew([b.rose, joe]).status() == 404
+    expect b.ann_knew(List.filled(501, b.rose)).status() == 400
+    expect b.ann.get("{family.path}/life").json_at("knew") == json.encode([b.nora])
+    expect family.say(b.rita, shows(family.add_picture("A pony"), joe)).status() == 404
+
+    expect b.ann.delete("{family.path}/members/{b.ann_id}").status() == 204
+    _ = b.rita.post("{family.path}/invitations", named("ann"))
+    _ = b.ann.post("{family.path}/acceptance", "")
+    expect b.ann.get("{family.path}/life").body == `{"stays":[]}`
   })
 }
 
@@ -1500,8 +1573,8 @@ fn set_up_customer(name: Str) -> Customer {
   _ = family.say(relative, kind("remark", pony).finish(), "{name} remembers")
 
   // The access test makes up a `to` of 1700, which only suits a stay that begins that early.
-  _ = family.put_life(family.restorer, [(farm, 1700, 1990)], 1700)
-  _ = family.put_life(relative, [(farm, 1700, 1990), (farm, 1995, none)], 1700)
+  _ = family.put_life(family.restorer, [(farm, 1700, 1990)], 1700, [aunt])
+  _ = family.put_life(relative, [(farm, 1700, 1990), (farm, 1995, none)], 1700, [aunt])
 
   spare = log_in(name)
   Customer {
@@ -1582,6 +1655,7 @@ test "no kind of clue gets into another family, or names what's theirs" with sce
     }
 
     expect byrnes.put_life(ann, [(theirs.place, 1950, 1960)]).status() == 404
+    expect byrnes.put_life(ann, [], knew: [theirs.person]).status() == 404
     for family in [byrnes, olsens] {
       expect ann.get("{family.path}/clues").int_at("clues.size") == 0
     }
@@ -1605,9 +1679,10 @@ test "an outsider can't tell what a family has stored" with scenarios {
     outsiders = [other.restorer, ivy, lee, anonymous()]
     _ = worlds.secretly(ann, outsiders, () => {
       hidden = family.add_subjects("Paris")
-      _ = family.put_life(ann, [(hidden.place, 1950, 1960)], 1950)
+      _ = family.put_life(ann, [(hidden.place, 1950, 1960)], 1950, [hidden.person])
       family.pass(ann, ours.picture)
       _ = family.say(ann, born(hidden.person, 1950))
+      _ = family.say(ann, shows(ours.picture, hidden.person))
       _ = family.say(ann, taken(hidden.picture, 1950, 1950))
       family.say(ann, taken(hidden.picture, 1960, 1960))
     })

@@ -1,18 +1,23 @@
 // The routes for the people who appear in a family's pictures.
+import error
 import json { Json }
 import server/http { Created, Reply, Request, Response, SignedIn }
 import server/private_rows { Private }
 import server/verbs { Verbs }
-import ./access
+import ./access { Viewer }
 import ./album
 import ./paging { Paging }
 import ./quotas
-import ./state { database, year_of, Name, Person }
+import ./state { database, year_of, Name, Person, State }
 import ./timeline { Span }
 
 pub fn add_routes(edit router: http.Router<Text>) {
   router.write("POST /families/:family/people", create)
   router.read("GET /families/:family/people", list)
+}
+
+pub fn check_exists(state: State, viewer: Viewer, id: Str) {
+  if not state.people.has(viewer.key(id)) { fail error.not_found("the family has no such person") }
 }
 
 data NewPerson is Json { name: Name }

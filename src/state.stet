@@ -57,8 +57,11 @@ pub data Stay { place: Text, from: Year, to: Year? = none }
 
 pub type Stays = List<Stay> where it.size <= 100, "can have at most 100 stays"
 
-// When and where a member has lived.
-pub data Life is Json { born: Year? = none, stays: Stays }
+// The ids of the people whom a member would know in a photograph. An id may be repeated.
+pub type Knew = List<Text> where it.size <= 500, "can have at most 500 ids"
+
+// When and where a member has lived, and whom they knew. `knew` is none if they left it out.
+pub data Life is Json { born: Year? = none, stays: Stays, knew: Knew? = none }
 
 // `comment` is the author's own words, which are shown but never interpreted.
 pub data Clue {
