@@ -55,14 +55,16 @@ api $ann $f/asks
 | `PUT /life`, `GET /life` | The caller's `stays` (`place`, `from`, and `to` unless they're still there), and optionally when they were `born`, and the ids of the people they `knew`, whom they'd know in a photograph |
 | `POST /pictures` | The restorer posts a `description` |
 | `GET /pictures`, `GET /pictures/:id` | Possible `years` and `places` (null if anywhere), the `people` in it, and whether it `is_contested`. Add `?person=ID` to list only one person's pictures |
-| `GET /asks` | Up to five pictures for the caller, likeliest first |
+| `GET /asks` | Up to five pictures for the caller, each with whether it `is_familiar`. Familiar ones come first, and then it goes by `likelihood` |
 | `POST /pictures/:id/unrecognized` | The caller doesn't recognize it |
-| `GET /pictures/:id/relatives` | The ten likeliest relatives who have yet to answer, and whether each `is_asked` now |
+| `GET /pictures/:id/relatives` | Up to ten relatives who have yet to answer, in that same order, and whether each `is_asked` now |
 | `POST /clues` | Takes what a clue `says`, and optionally a `comment`. Returns its `status`, the clues it `contradicts` and the pictures it `narrowed` |
 | `GET /clues`, `GET /contradictions` | Clues, or each disputed one beside those it contradicts. Add `?picture=ID` for one picture's |
 | `DELETE /clues/:id` | Its author or the restorer withdraws a clue, which is how a contradiction is resolved |
 
 A correction gets the first of these refusals that applies, and then changes nothing: 403 for another relative, 404 for a place that isn't the family's, 422 for one put within itself, 409 `quota` if any would be below the sixth level, 409 `taken` if two would have the same full name, and 409 `contradiction`, with the accepted `clues` that couldn't all be true after the move.
+
+A picture `is_familiar` to a relative if someone they knew is in it, and it has more than five possible years. They're asked about it wherever and whenever they lived. A person is in a picture if an accepted `shows` or `age` clue names them both.
 
 A `likelihood` is the share of a picture's possible years and places in which the relative was there to see it. A year counts in full toward a place if they had a stay in it or in one around it, and otherwise half if they had one within it. A list that has a `next` goes on at `?from=NEXT`, and takes a `limit` of up to 100.
 

@@ -26,9 +26,12 @@ pub fn add_routes(edit router: http.Router<Text>) {
 // Nobody is expected to remember the years before the one in which they reach this age.
 const age_of_first_memories = 4
 
-fn residences(state: State, viewer: Viewer, member: Str) -> List<Residence> {
+// A member's life, in the form that choosing needs.
+data Relative { id: Text, residences: List<Residence>, knew: Set<Text> }
+
+fn relative_of(state: State, viewer: Viewer, member: Str) -> Relative {
   life = lives.life_of(state, viewer, member)
-  life.stays.filter_map(stay => {
+  residences = life.stays.filter_map(stay => {
     earliest: Int = if life.born is some(born) {
       max(stay.from, born + age_of_first_memories)
     } else {
@@ -39,6 +42,8 @@ fn residences(state: State, viewer: Viewer, member: Str) -> List<Residence> {
     if earliest > latest { return none }
     Residence { area: places.area_of(state, viewer, stay.place), years: Span { earliest, latest } }
   })
+
+  Relative { id: member, residences, knew: Set.of(life.knew else []) }
 }
 
 fn passes(state: State, viewer: Viewer, member: Str, picture: Str) -> List<Evidence> {
@@ -50,14 +55,15 @@ fn candidate(
   viewer: Viewer,
   findings: Findings,
   gazetteer: Gazetteer,
-  member: Str,
+  relative: Relative,
   picture: Str,
 ) -> Candidate {
-  evidence = findings.evidence(picture)
+  (member, evidence) = (relative.id, findings.evidence(picture))
   Candidate {
     picture,
     is_settled: evidence.is_settled(gazetteer),
     evidence,
+    known_faces: findings.people_in(picture).filter(person => relative.knew.has(person)),
     is_contested: findings.is_contested(picture),
     has_commented: state.clues.count_by(it => it.commenter, (viewer.family(), member, picture)) > 0,
     unrecognized: passes(state, viewer, member, picture).map(seen => seen.relocated(gazetteer)),
@@ -71,15 +77,16 @@ fn asks_for(
   gazetteer: Gazetteer,
   member: Str,
 ) -> List<Ask> {
+  relative = relative_of(state, viewer, member)
   candidates = state.pictures.all()
     .under(viewer.family())
-    .map(row => candidate(state, viewer, findings, gazetteer, member, row.key().1))
-  choosing.choose(candidates, residences(state, viewer, member))
+    .map(row => candidate(state, viewer, findings, gazetteer, relative, row.key().1))
+  choosing.choose(candidates, relative.residences)
 }
 
 fn share(ask: Ask) -> F64 { F64(ask.likelihood) / F64(choosing.certain) }
 
-data AskView is Json { picture: PictureView, likelihood: F64 }
+data AskView is Json { picture: PictureView, is_familiar: Bool, likelihood: F64 }
 data AskList is Json { asks: List<AskView> }
 
 fn list_own(caller: SignedIn<Text>, request: Request, family: Str) -> AskList {
@@ -90,6 +97,7 @@ fn list_own(caller: SignedIn<Text>, request: Request, family: Str) -> AskList {
     asks = asks_for(state, viewer, findings, gazetteer, viewer.id).map(ask => {
       AskView {
         picture: pictures.view(state, viewer, findings, ask.candidate.picture),
+        is_familiar: ask.is_familiar,
         likelihood: share(ask),
       }
     })
@@ -119,10 +127,18 @@ fn pass(caller: SignedIn<Text>, request: Request, family: Str, picture: Str) -> 
 const relatives_shown = 10
 
 // `is_asked` is false if the picture is still waiting behind others that suit them better.
-data RelativeView is Json { id: Text, name: Text, likelihood: F64, is_asked: Bool }
+data RelativeView is Json {
+  id: Text,
+  name: Text,
+  is_familiar: Bool,
+  likelihood: F64,
+  is_asked: Bool,
+}
+
 data RelativeList is Json { relatives: List<RelativeView> }
 
-// Who might remember this picture, likeliest first, of those who have yet to answer.
+// Who might remember this picture, of those who have yet to answer. Those to whom it's familiar
+// come before the others, and each group has its likeliest first.
 fn list_relatives(
   caller: SignedIn<Text>,
   request: Request,
@@ -136,19 +152,21 @@ fn list_relatives(
     gazetteer = places.gazetteer_of(state, viewer)
     var hopefuls = state.seats.all().under(family).filter_map(row => {
       (_, id) = row.key()
+      relative = relative_of(state, viewer, id)
       ask = try choosing.consider(
-        candidate(state, viewer, findings, gazetteer, id, picture),
-        residences(state, viewer, id),
+        candidate(state, viewer, findings, gazetteer, relative, picture),
+        relative.residences,
       )
       RelativeView {
         id,
         name: viewer.open(row.value()).name,
+        is_familiar: ask.is_familiar,
         likelihood: share(ask),
         is_asked: false,
       }
     })
 
-    hopefuls.sort_by(relative => -relative.likelihood)
+    hopefuls.sort_by(relative => (not relative.is_familiar, -relative.likelihood))
     hopefuls.truncate(relatives_shown)
     for edit relative in hopefuls {
       relative.is_asked = asks_for(state, viewer, findings, gazetteer, relative.id)

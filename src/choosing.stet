@@ -14,36 +14,50 @@ pub const certain = 1_000_000
 // relative had lived in one.
 const unknown_place_odds = 10
 
+// A picture with no more possible years than this is never familiar, so that it doesn't crowd out
+// those that need dating.
+const years_when_closely_dated = 5
+
 // Somewhere a relative lived, and the years there that they're old enough to remember.
 pub data Residence { area: Area, years: Span }
 
-// One picture, as it stands for one relative. `unrecognized` has the evidence that it had each time
-// they said that they didn't recognize it, with its places where they now are.
+// One picture, as it stands for one relative. `known_faces` has the ids of those in it whom they
+// knew. `unrecognized` has the evidence that it had each time they said that they didn't recognize
+// it, with its places where they now are.
 pub data Candidate {
   picture: Text,
   evidence: Evidence,
+  known_faces: List<Text>,
   is_settled: Bool,
   is_contested: Bool,
   has_commented: Bool,
   unrecognized: List<Evidence>,
 }
 
-pub data Ask { candidate: Candidate, likelihood: Int }
+// Someone they knew is in it, and it has more than five possible years.
+spec fn Candidate.is_familiar(self) -> Bool {
+  @known_faces.size > 0
+    and range_list(@evidence.years.earliest, @evidence.years.latest + 1).size > 5
+}
+
+pub data Ask { candidate: Candidate, is_familiar: Bool, likelihood: Int }
 
 spec fn outranks(ask: Ask, other: Ask, candidates: [Candidate]) -> Bool {
+  if ask.is_familiar != other.is_familiar { return ask.is_familiar }
   ask.likelihood > other.likelihood
     or (ask.likelihood == other.likelihood
       and appears_before(candidates, ask.candidate, other.candidate))
 }
 
-// Returns the pictures to ask a relative about, likeliest first. Ties keep the candidates' order.
+// Returns the pictures to ask a relative about. The familiar ones come before the others, and each
+// group has its likeliest first. Ties keep the candidates' order.
 pub fn choose(candidates: [Candidate], residences: [Residence]) -> List<Ask> {
   claim result.size <= 5
   claim every ask in result {
     candidates.has(ask.candidate) and consider(ask.candidate, residences) == ask
   }
 
-  // The likeliest comes first, and of two that are equally likely, the earlier candidate.
+  // A familiar picture comes first, then the likelier, and then the earlier candidate.
   claim every later in 0..result.size {
     every earlier in 0..later { outranks(result[earlier], result[later], candidates) }
   }
@@ -58,9 +72,20 @@ pub fn choose(candidates: [Candidate], residences: [Residence]) -> List<Ask> {
     every earlier in ask.candidate.unrecognized { earlier != ask.candidate.evidence }
   }
 
-  // Nobody is asked about a picture from a time or a place that they couldn't remember.
+  // Nobody is asked about a picture from a time or a place that they couldn't remember, unless
+  // it's familiar.
   claim every ask in result {
-    any residence in residences { could_have_seen(residence, ask.candidate.evidence) }
+    ask.candidate.is_familiar()
+      or any residence in residences { could_have_seen(residence, ask.candidate.evidence) }
+  }
+
+  // Nobody is asked about an unfamiliar picture while a familiar one is left out.
+  claim if any ask in result { not ask.candidate.is_familiar() } {
+    every candidate in candidates {
+      if candidate.is_familiar() and consider(candidate, residences) is some(wanted) {
+        result.has(wanted)
+      }
+    }
   }
 
   // A picture that they could be asked about only gives way to a full list that outranks it.
@@ -78,7 +103,7 @@ pub fn choose(candidates: [Candidate], residences: [Residence]) -> List<Ask> {
     }
   }
 
-  asks.sort_by(ask => -ask.likelihood)
+  asks.sort_by(ask => (not ask.is_familiar, -ask.likelihood))
 
   prove every later in 0..asks.size {
     every earlier in 0..later { outranks(asks[earlier], asks[later], candidates) }
@@ -94,17 +119,25 @@ pub fn consider(candidate: Candidate, residences: [Residence]) -> Ask? {
     == (not candidate.has_commented
       and not candidate.unrecognized.has(candidate.evidence)
       and (candidate.is_contested or not candidate.is_settled)
-      and any residence in residences { could_have_seen(residence, candidate.evidence) })
+      and (candidate.is_familiar()
+        or any residence in residences { could_have_seen(residence, candidate.evidence) }))
 
   claim if result is some(ask) {
-    ask.candidate == candidate and ask.likelihood == likelihood(candidate.evidence, residences)
+    ask.candidate == candidate
+      and ask.is_familiar == candidate.is_familiar()
+      and ask.likelihood == likelihood(candidate.evidence, residences)
   }
 
   evidence = candidate.evidence
   if candidate.has_commented or candidate.unrecognized.has(evidence) { return none }
   if candidate.is_settled and not candidate.is_contested { return none }
-  if not residences.any(residence => could_have_seen(residence, evidence)) { return none }
-  Ask { candidate, likelihood: likelihood(evidence, residences) }
+  is_familiar = not candidate.known_faces.is_empty()
+    and evidence.years.latest - evidence.years.earliest + 1 > years_when_closely_dated
+  if not is_familiar and not residences.any(residence => could_have_seen(residence, evidence)) {
+    return none
+  }
+
+  Ask { candidate, is_familiar, likelihood: likelihood(evidence, residences) }
 }
 
 pub fn could_have_seen(residence: Residence, evidence: Evidence) -> Bool {

@@ -14,6 +14,7 @@ fn fresh(picture: Str, take evidence: Evidence) -> Candidate {
   Candidate {
     picture,
     evidence,
+    known_faces: [],
     is_settled,
     is_contested: false,
     has_commented: false,
@@ -42,8 +43,24 @@ test "five are chosen, and a tie goes to the earlier picture" {
   expect chosen(candidates) == ["6", "0", "1", "2", "3"]
 }
 
-test "someone who has recorded no stays isn't asked" {
-  expect choose([fresh("a", known(1826, 2027, none))], []).is_empty()
+test "someone who has recorded no stays is asked only about a familiar picture" {
+  undated = fresh("a", known(1826, 2027, none))
+  expect choose([undated], []).is_empty()
+  familiar = Candidate { ..undated, known_faces: ["nora"] }
+  expect choose([familiar], []) == [Ask { candidate: familiar, is_familiar: true, likelihood: 0 }]
+}
+
+test "familiar pictures come first, however unlikely, and there are still five in all" {
+  likely = fresh("likely", known(1950, 1951, [cork]))
+  faces = List.filled_by(6, i => {
+    latest = if i == 5 { 1950 } else { 1905 }
+    Candidate { ..fresh("{i}", known(1900, latest, none)), known_faces: ["nora"] }
+  })
+
+  expect chosen([likely] + faces) == ["5", "0", "1", "2", "3"]
+  expect chosen([likely] + faces[..2]) == ["0", "1", "likely"]
+  expect chosen([Candidate { ..faces[0], has_commented: true }]) == []
+  expect chosen([Candidate { ..faces[0], evidence: known(1900, 1904, none) }]) == []
 }
 
 test "a picture that wasn't recognized comes back only with evidence that's new to them" {

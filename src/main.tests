@@ -886,6 +886,141 @@ test "of twelve relatives, a picture lists the ten likeliest" with scenarios {
   })
 }
 
+// The pictures that are before this relative, each with whether it's familiar, and its likelihood.
+fn Byrnes.asks(self, client: TestClient) -> List<(Text, Bool, F64)> {
+  asks = json.decode<List<AskReply>>(client.get("{@family.path}/asks").json_at("asks"))
+  asks.map(ask => (ask.picture.id, ask.is_familiar, ask.likelihood))
+}
+
+// The same of a picture's relatives, by name. All of them have to be asked.
+fn Byrnes.relatives(self, picture: Str) -> List<(Text, Bool, F64)> {
+  reply = @rita.get("{@family.path}/pictures/{picture}/relatives")
+  shown = json.decode<List<RelativeReply>>(reply.json_at("relatives"))
+  expect shown.all(relative => relative.is_asked)
+  shown.map(relative => (relative.name, relative.is_familiar, relative.likelihood))
+}
+
+fn Byrnes.add_dated(self, from: Int, to: Int, is_from_cork: Bool = false) -> Text {
+  picture = @family.add_picture("A group")
+  _ = @tell(@rita, taken(picture, from, to))
+  if is_from_cork { _ = @tell(@rita, taken_in(picture, [@cork])) }
+  picture
+}
+
+fn Byrnes.withdraw(self, author: TestClient, clue: Str) {
+  expect author.delete("{@family.path}/clues/{clue}").status() == 204
+}
+
+fn taken_by(picture: Str, year: Int) -> Text { kind("taken", picture).put("to", year).finish() }
+
+test "a picture from before anyone's time is put to those who knew someone in it" with scenarios {
+  with_server(() => {
+    b = start_byrnes()
+    (family, picture) = (b.family, b.family.add_picture("A lady in a hat"))
+    _ = family.put_life(b.bob, [], knew: [b.nora])
+    _ = b.tell(b.rita, taken_by(picture, 1930))
+    expect family.people_in(picture) == [] and b.asks(b.ann) == []
+
+    reply = family.say(b.rita, shows(picture, b.nora))
+    expect reply.text_at("clue.status") == "accepted"
+    expect reply.json_at("narrowed") == json.encode([picture])
+    expect family.years(picture) == "1900-1930" and family.people_in(picture) == ["Nora"]
+    for relative in [b.ann, b.bob] { expect b.asks(relative) == [(picture, true, 0.0)] }
+    expect b.relatives(picture).sorted_by(relative => relative.0[..])
+      == [("ann", true, 0.0), ("bob", true, 0.0)]
+
+    b.withdraw(b.rita, reply.text_at("clue.id"))
+    expect family.years(picture) == "1826-1930" and b.asks(b.ann) == [] and b.asks(b.bob) == []
+  })
+}
+
+test "familiar pictures and relatives come first, unless the picture is closely dated"
+    with scenarios {
+  with_server(() => {
+    b = start_byrnes()
+    pictures = [
+      b.add_dated(1955, 1958, is_from_cork: true),
+      b.add_dated(1920, 1925),
+      b.add_dated(1920, 1924),
+      b.add_dated(1945, 1954, is_from_cork: true),
+      b.add_dated(1955, 1959),
+    ]
+
+    for picture in pictures[1..] { _ = b.tell(b.rita, shows(picture, b.nora)) }
+    expect b.asks(b.ann) == [
+      (pictures[3], true, 0.6),
+      (pictures[1], true, 0.0),
+      (pictures[0], false, 1.0),
+      (pictures[4], false, 0.1),
+    ]
+
+    _ = b.family.put_life(b.bob, [(b.cork, 1940, none)])
+    expect b.relatives(pictures[3]) == [("ann", true, 0.6), ("bob", false, 1.0)]
+  })
+}
+
+test "ten likelier relatives don't keep one who knew someone off a picture's list" with scenarios {
+  with_server(() => {
+    b = start_byrnes()
+    picture = b.add_dated(1920, 1930, is_from_cork: true)
+    _ = b.tell(b.rita, shows(picture, b.nora))
+    for i in 0..10 {
+      _ = b.family.put_life(b.family.add_relative("cousin{i}").0, [(b.cork, 1920, none)])
+    }
+
+    _ = b.family.put_life(b.family.add_relative("zoe").0, [], knew: [b.nora])
+    expect b.relatives(picture).map(relative => (relative.1, relative.2))
+      == List.filled(2, (true, 0.0)) + List.filled(8, (false, 1.0))
+  })
+}
+
+test "a disputed clue puts nobody in a picture until it's accepted" with scenarios {
+  with_server(() => {
+    b = start_byrnes()
+    (family, picture) = (b.family, b.family.add_picture("A girl"))
+    _ = b.ann_knew([b.nora, b.rose])
+    dated = b.tell(b.rita, taken(picture, 1940, 1945))
+    birth = b.rita.get("{family.path}/clues").text_at("clues.1.id")
+
+    reply = family.say(b.bob, shows(picture, b.rose))
+    expect reply.text_at("clue.status") == "disputed"
+    against =
+      List.filled_by(reply.int_at("contradicts.size"), i => reply.text_at("contradicts.{i}.id"))
+    expect against.sorted() == [birth, dated]
+    expect family.people_in(picture) == [] and b.asks(b.ann) == []
+
+    b.withdraw(b.rita, dated)
+    expect b.rita.get("{family.path}/clues").text_at("clues.2.status") == "accepted"
+    expect family.years(picture) == "1950-2027" and family.people_in(picture) == ["Rose"]
+    expect b.asks(b.ann) == [(picture, true, 0.026924)]
+  })
+}
+
+test "a picture's people aren't in the others of its occasion" with scenarios {
+  with_server(() => {
+    b = start_byrnes()
+    (family, cake, toast) = (b.family, b.add_dated(1920, 1930), b.family.add_picture("A toast"))
+    _ = b.tell(b.rita, same_occasion(cake, toast))
+    tom = family.add_person("Tom")
+
+    // Looking about 25 puts Nora 20 to 31 years after her birth.
+    for statement in [shows(cake, tom), looks(cake, b.nora, 25), shows(cake, b.nora)] {
+      reply = family.say(b.rita, statement)
+      expect reply.text_at("clue.status") == "accepted" and reply.json_at("narrowed") == "[]"
+    }
+
+    expect b.ann.get("{family.path}/people").json_at("people.2.born")
+      == `{"earliest":1700,"latest":1930}`
+    expect family.people_in(cake) == ["Nora", "Tom"] and family.people_in(toast) == []
+    expect picture_ids(b.ann.get("{family.path}/pictures?person={b.nora}")) == [cake]
+    expect picture_ids(b.ann.get("{family.path}/pictures?person={b.rose}")) == []
+    expect family.asks(b.ann) == [cake]
+
+    _ = b.tell(b.ann, shows(cake, tom))
+    expect family.asks(b.ann) == []
+  })
+}
+
 fn TestFamily.correct(self, place: Str, name: Str, within: Str? = none) -> Reply {
   @restorer.put("{@path}/places/{place}", place_body(name, within))
 }
@@ -1300,8 +1435,15 @@ data PictureReply is json.Json {
 }
 
 data PersonReply is json.Json { born: SpanReply }
-data AskReply is json.Json { picture: PictureReply, likelihood: F64 }
-data RelativeReply is json.Json { id: Text, name: Text, likelihood: F64, is_asked: Bool }
+data AskReply is json.Json { picture: PictureReply, is_familiar: Bool, likelihood: F64 }
+
+data RelativeReply is json.Json {
+  id: Text,
+  name: Text,
+  is_familiar: Bool,
+  likelihood: F64,
+  is_asked: Bool,
+}
 
 fn SpanReply.years(self) -> Set<Int> {
   Set.of(List.filled_by(@latest - @earliest + 1, i => @earliest + i))
@@ -1339,21 +1481,22 @@ fn SmallFamily.check(self, expected: Model) {
     expect json.decode<List<AskReply>>(@get("asks", member).json_at("asks"))
       == asks[Int(member)].map(((picture, chance)) => AskReply {
         picture: pictures[picture],
-        likelihood: share(chance),
+        is_familiar: chance.is_familiar,
+        likelihood: share(chance.likelihood),
       })
   }
 
   for picture, id in @pictures {
     shown = json.decode<List<RelativeReply>>(@get("pictures/{id}/relatives").json_at("relatives"))
-    expect shown.map(relative => -relative.likelihood).is_sorted()
+    expect shown.map(relative => (not relative.is_familiar, -relative.likelihood)).is_sorted()
     expect shown.sorted_by(relative => relative.name[..])
       == Member.all.sorted_by(member => member.name).filter_map(member => {
-        chance = expected.chance(member, picture, contested)
-        if chance == 0 { return none }
+        chance = try expected.chance(member, picture, contested)
         RelativeReply {
           id: @member_ids[Int(member)],
           name: member.name,
-          likelihood: share(chance),
+          is_familiar: chance.is_familiar,
+          likelihood: share(chance.likelihood),
           is_asked: asks[Int(member)].has((picture, chance)),
         }
       })
@@ -1428,7 +1571,8 @@ fn SmallFamily.take_step(self, step: Step, edit expected: Model) {
           stay.years.map(years => stay.from + years),
         )
       )
-      expect family.put_life(@members[Int(member)], stays, life.born).status() == 200
+      knew = life.knew.map(who => copy @people[who])
+      expect family.put_life(@members[Int(member)], stays, life.born, knew).status() == 200
       expected.lives[Int(member)] = life
     }
     :move(place, within) => @move(place, within, edit expected)
@@ -1453,7 +1597,11 @@ fn compare_with_model(steps: [Step]) {
       }
     }
 
-    life = model.Life { stays: [model.Stay { place: :cork, from: 1952, years: 1 }] }
+    life = model.Life {
+      stays: [model.Stay { place: :cork, from: 1952, years: 1 }],
+      knew: [0, 2, 4],
+    }
+
     small.take_step(:live(:ann, life), edit expected)
     for step in steps {
       small.take_step(step, edit expected)

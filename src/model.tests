@@ -227,7 +227,8 @@ pub type Member = rita | ann | bob | cal
 pub data Stay { place: Place, from: PictureYear, years: Few? }
 pub type Stays = List<Stay> where it.size <= 4
 pub type BirthYear = Int where 1945 <= it <= 1950
-pub data Life { born: BirthYear? = none, stays: Stays = [] }
+pub type Knew = List<Someone> where it.size <= 6
+pub data Life { born: BirthYear? = none, stays: Stays = [], knew: Knew = [] }
 
 pub fn random_life(edit rng: random.Rng) -> Life {
   stays = List.filled_by(1 + rng.below(3), _ => {
@@ -239,7 +240,8 @@ pub fn random_life(edit rng: random.Rng) -> Life {
     }
   })
 
-  Life { born: if rng.below(2) == 0 { some(1945 + rng.below(6)) } else { none }, stays }
+  knew = List.filled_by(rng.below(7), _ => Someone(rng.below(9)))
+  Life { born: if rng.below(2) == 0 { some(1945 + rng.below(6)) } else { none }, stays, knew }
 }
 
 // The places where they stayed in a year, if they're old enough to remember it.
@@ -364,31 +366,38 @@ fn Model.has_passed(self, member: Member, picture: Position) -> Bool {
   })
 }
 
-// How likely the member is to remember the picture, or 0 if they mustn't be asked about it.
-pub fn Model.chance(self, member: Member, picture: Position, contested: Set<Position>) -> Int {
-  possible = @possible(picture)
+pub data Chance { is_familiar: Bool, likelihood: Int }
+
+// How well the picture suits the member, or none if they mustn't be asked about it.
+pub fn Model.chance(self, member: Member, picture: Position, contested: Set<Position>) -> Chance? {
+  (possible, life) = (@possible(picture), @lives[Int(member)])
   is_settled = possible.years.size == 1
     and possible.places(@geography) is some([only])
     and not Place.all.any(other => other != only and @geography.is_all_in(other, only))
   has_answered = @has_passed(member, picture)
     or @entries.any(entry => entry.author == member and entry.pictures().has(picture))
-  if has_answered or (is_settled and not contested.has(picture)) { return 0 }
-  @lives[Int(member)].likelihood(possible, @geography)
+  if has_answered or (is_settled and not contested.has(picture)) { return none }
+  is_familiar = possible.years.size > 5 and @people_in(picture).any(who => life.knew.has(who))
+  likelihood = life.likelihood(possible, @geography)
+  if is_familiar or likelihood > 0 { Chance { is_familiar, likelihood } } else { none }
 }
 
-// Takes the likeliest picture that's left, five times. Each comes with its likelihood.
-pub fn Model.asks(self, member: Member, contested: Set<Position>) -> List<(Position, Int)> {
+// Takes the likeliest picture that's left, from the familiar ones while there are any, five times.
+pub fn Model.asks(self, member: Member, contested: Set<Position>) -> List<(Position, Chance)> {
   var chances = List.filled_by(9, picture => @chance(member, picture, contested))
-  var asks = List<(Position, Int)>()
+  var asks = List<(Position, Chance)>()
   for _ in 0..5 {
-    var best: Position = 0
+    wants_familiar = chances.any(chance => chance?.is_familiar == true)
+    var best: (Position, Chance)? = none
     for picture in 0..9 {
-      if chances[picture] > chances[best] { best = picture }
+      chance = chances[picture] else continue
+      if best is some((_, leader)) and leader.likelihood >= chance.likelihood { continue }
+      if chance.is_familiar == wants_familiar { best = (picture, chance) }
     }
 
-    if chances[best] == 0 { break }
-    asks.push((best, chances[best]))
-    chances[best] = 0
+    (picture, chance) = best else break
+    asks.push((picture, chance))
+    chances[picture] = none
   }
 
   asks
