@@ -56,7 +56,7 @@ api $ann $f/asks
 | `POST /pictures` | The restorer posts a `description` |
 | `GET /pictures`, `GET /pictures/:id` | Possible `years` and `places` (null if anywhere), the `people` in it, and whether it `is_contested`. Add `?person=ID` to list only one person's pictures |
 | `GET /asks` | Up to five pictures for the caller, each with whether it `is_familiar`. Familiar ones come first, and then it goes by `likelihood` |
-| `POST /pictures/:id/unrecognized` | The caller doesn't recognize it |
+| `POST /pictures/:id/unrecognized` | The caller doesn't recognize it. It stays away until its years or places change, or someone they knew is newly named in it |
 | `GET /pictures/:id/relatives` | Up to ten relatives who have yet to answer, in that same order, and whether each `is_asked` now |
 | `POST /clues` | Takes what a clue `says`, and optionally a `comment`. Returns its `status`, the clues it `contradicts` and the pictures it `narrowed` |
 | `GET /clues`, `GET /contradictions` | Clues, or each disputed one beside those it contradicts. Add `?picture=ID` for one picture's |

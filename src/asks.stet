@@ -8,9 +8,9 @@ import ./access { Viewer }
 import ./album { Findings }
 import ./choosing { Ask, Candidate, Residence }
 import ./clue { last_year }
-import ./evidence { Evidence }
 import ./gazetteer { Gazetteer }
 import ./lives
+import ./passing { Pass }
 import ./pictures { PictureView }
 import ./places
 import ./quotas
@@ -46,7 +46,7 @@ fn relative_of(state: State, viewer: Viewer, member: Str) -> Relative {
   Relative { id: member, residences, knew: Set.of(life.knew else []) }
 }
 
-fn passes(state: State, viewer: Viewer, member: Str, picture: Str) -> List<Evidence> {
+fn passes(state: State, viewer: Viewer, member: Str, picture: Str) -> List<Pass> {
   state.passes.all().under((viewer.family(), member, picture)).map(row => viewer.open(row.value()))
 }
 
@@ -66,7 +66,9 @@ fn candidate(
     known_faces: findings.people_in(picture).filter(person => relative.knew.has(person)),
     is_contested: findings.is_contested(picture),
     has_commented: state.clues.count_by(it => it.commenter, (viewer.family(), member, picture)) > 0,
-    unrecognized: passes(state, viewer, member, picture).map(seen => seen.relocated(gazetteer)),
+    unrecognized: passes(state, viewer, member, picture).map(seen => {
+      Pass { ..seen, evidence: seen.evidence.relocated(gazetteer) }
+    }),
   }
 }
 
@@ -106,18 +108,25 @@ fn list_own(caller: SignedIn<Text>, request: Request, family: Str) -> AskList {
   })
 }
 
-// Records that the caller doesn't recognize the picture, as its evidence now stands.
+// Records that the caller doesn't recognize the picture, with its present evidence and people.
 fn pass(caller: SignedIn<Text>, request: Request, family: Str, picture: Str) -> Response {
   database.write(request, caller, (state, tx) => {
     viewer = access.writer_for(state, tx, family)
     if not state.pictures.has(viewer.key(picture)) { fail error.not_found() }
-    evidence = album.load(state, viewer).findings().evidence(picture)
+    findings = album.load(state, viewer).findings()
+    (evidence, people) = (findings.evidence(picture), findings.people_in(picture))
 
     // A pass on "Cork or Ireland" can't stand in for one on "Ireland", as Cork may be moved out.
-    if not passes(state, viewer, viewer.id, picture).any(seen => seen.is_always_same_as(evidence)) {
+    // Nor can one that lacks a stranger, whom they may yet add to those they knew.
+    is_repeat = passes(state, viewer, viewer.id, picture).any(seen => {
+      seen.evidence.is_always_same_as(evidence) and people.all(person => seen.had(person))
+    })
+
+    if not is_repeat {
       count = state.passes.count_under((family, viewer.id))
       quotas.check_room(count, quotas.passes_per_member, "unrecognized pictures for one member")
-      state.passes.insert((family, viewer.id, picture, tx.new_id()), Private(family, evidence))
+      seen = Pass { evidence, people: Frozen.of(Set.of(people)) }
+      state.passes.insert((family, viewer.id, picture, tx.new_id()), Private(family, seen))
     }
 
     http.empty(204)

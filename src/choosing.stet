@@ -3,6 +3,7 @@ part proofs/choosing
 
 import ./area { Area }
 import ./evidence { Evidence }
+import ./passing { Pass }
 import ./timeline { Span }
 
 pub const pictures_at_once = 5
@@ -22,8 +23,7 @@ const years_when_closely_dated = 5
 pub data Residence { area: Area, years: Span }
 
 // One picture, as it stands for one relative. `known_faces` has the ids of those in it whom they
-// knew. `unrecognized` has the evidence that it had each time they said that they didn't recognize
-// it, with its places where they now are.
+// knew. `unrecognized` has their passes on it, with the places where they now are.
 pub data Candidate {
   picture: Text,
   evidence: Evidence,
@@ -31,13 +31,20 @@ pub data Candidate {
   is_settled: Bool,
   is_contested: Bool,
   has_commented: Bool,
-  unrecognized: List<Evidence>,
+  unrecognized: List<Pass>,
 }
 
 // Someone they knew is in it, and it has more than five possible years.
 spec fn Candidate.is_familiar(self) -> Bool {
   @known_faces.size > 0
     and range_list(@evidence.years.earliest, @evidence.years.latest + 1).size > 5
+}
+
+// One of their passes has its years and places, and had everyone in it whom they knew.
+spec fn Candidate.is_passed(self) -> Bool {
+  any pass in @unrecognized {
+    pass.evidence == @evidence and every person in @known_faces { pass.had(person) }
+  }
 }
 
 pub data Ask { candidate: Candidate, is_familiar: Bool, likelihood: Int }
@@ -67,9 +74,14 @@ pub fn choose(candidates: [Candidate], residences: [Residence]) -> List<Ask> {
     result.all_distinct(ask => ask.candidate.picture)
   }
 
-  // Nobody is asked again about a picture they didn't recognize, unless its evidence has changed.
+  // Nobody is asked again about a picture they didn't recognize, unless its years or places have
+  // changed, or someone they knew has since been named in it.
   claim every ask in result {
-    every earlier in ask.candidate.unrecognized { earlier != ask.candidate.evidence }
+    every earlier in ask.candidate.unrecognized {
+      earlier.evidence != ask.candidate.evidence
+        or (earlier.people is some(seen)
+          and any person in ask.candidate.known_faces { not seen.has(person) })
+    }
   }
 
   // Nobody is asked about a picture from a time or a place that they couldn't remember, unless
@@ -117,7 +129,7 @@ pub fn choose(candidates: [Candidate], residences: [Residence]) -> List<Ask> {
 pub fn consider(candidate: Candidate, residences: [Residence]) -> Ask? {
   claim (result is not none)
     == (not candidate.has_commented
-      and not candidate.unrecognized.has(candidate.evidence)
+      and not candidate.is_passed()
       and (candidate.is_contested or not candidate.is_settled)
       and (candidate.is_familiar()
         or any residence in residences { could_have_seen(residence, candidate.evidence) }))
@@ -129,7 +141,11 @@ pub fn consider(candidate: Candidate, residences: [Residence]) -> Ask? {
   }
 
   evidence = candidate.evidence
-  if candidate.has_commented or candidate.unrecognized.has(evidence) { return none }
+  has_passed = candidate.unrecognized.any(pass => {
+    pass.evidence == evidence and candidate.known_faces.all(person => pass.had(person))
+  })
+
+  if candidate.has_commented or has_passed { return none }
   if candidate.is_settled and not candidate.is_contested { return none }
   is_familiar = not candidate.known_faces.is_empty()
     and evidence.years.latest - evidence.years.earliest + 1 > years_when_closely_dated

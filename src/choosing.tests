@@ -63,10 +63,30 @@ test "familiar pictures come first, however unlikely, and there are still five i
   expect chosen([Candidate { ..faces[0], evidence: known(1900, 1904, none) }]) == []
 }
 
+fn passed(take evidence: Evidence, people: [Text] = []) -> Pass {
+  Pass { evidence, people: Frozen.of(Set.of(people)) }
+}
+
 test "a picture that wasn't recognized comes back only with evidence that's new to them" {
   (wide, narrow) = (known(1950, 1959, none), known(1950, 1955, none))
-  expect chosen([Candidate { ..fresh("a", narrow), unrecognized: [wide] }]) == ["a"]
-  expect chosen([Candidate { ..fresh("a", wide), unrecognized: [wide, narrow] }]) == []
+  expect chosen([Candidate { ..fresh("a", narrow), unrecognized: [passed(wide)] }]) == ["a"]
+  expect chosen([Candidate { ..fresh("a", wide), unrecognized: [passed(wide), passed(narrow)] }])
+    == []
+}
+
+test "one pass has to have a picture's years and places, and everyone in it whom they knew" {
+  (now, other) = (known(1950, 1959, none), known(1950, 1958, none))
+  (unrecognized, is_asked) = each<(List<Pass>, Bool)>(
+    ([passed(now, ["rose", "joe", "nora"])], false),
+    ([passed(now, ["nora", "joe"])], true),
+    ([passed(now, ["nora"]), passed(now, ["rose"])], true),
+    ([passed(now), passed(other, ["nora", "rose"])], true),
+    ([Pass { evidence: now, people: none }], false),
+    ([Pass { evidence: other, people: none }], true),
+  )
+
+  candidate = Candidate { ..fresh("a", now), known_faces: ["nora", "rose"], unrecognized }
+  expect chosen([candidate]).has("a") == is_asked
 }
 
 test "a picture isn't shown once they've commented, or it's settled beyond dispute" {

@@ -1021,6 +1021,62 @@ test "a picture's people aren't in the others of its occasion" with scenarios {
   })
 }
 
+test "a pass holds until someone they knew is named who wasn't in the picture" with scenarios {
+  with_server(() => {
+    b = start_byrnes()
+    picture = b.add_dated(1955, 1964, is_from_cork: true)
+    b.family.pass(b.ann, picture)
+    rose_named = b.tell(b.bob, shows(picture, b.rose))
+    expect b.asks(b.ann) == []
+    nora_named = b.tell(b.bob, shows(picture, b.nora))
+    expect b.asks(b.ann) == [(picture, true, 1.0)]
+
+    b.family.pass(b.ann, picture)
+    for clue in [rose_named, nora_named] {
+      b.withdraw(b.bob, clue)
+      expect b.asks(b.ann) == []
+    }
+
+    _ = b.tell(b.bob, shows(picture, b.nora))
+    expect b.asks(b.ann) == []
+    kill()
+    start([])
+    expect b.asks(b.ann) == []
+  })
+}
+
+test "knowing someone who was already in a picture doesn't bring it back" with scenarios {
+  with_server(() => {
+    b = start_byrnes()
+    picture = b.add_dated(1955, 1964, is_from_cork: true)
+    _ = b.tell(b.rita, shows(picture, b.rose))
+    expect b.asks(b.ann) == [(picture, false, 1.0)]
+    b.family.pass(b.ann, picture)
+    _ = b.ann_knew([b.nora, b.rose])
+    expect b.asks(b.ann) == []
+
+    for (year, is_familiar) in [(1960, true), (1959, false)] {
+      _ = b.tell(b.bob, taken_by(picture, year))
+      expect b.asks(b.ann) == [(picture, is_familiar, 1.0)]
+    }
+  })
+}
+
+test "a second pass counts though only a stranger has been named since the first" with scenarios {
+  with_server(() => {
+    b = start_byrnes()
+    pictures = List.filled_by(2, _ => b.add_dated(1955, 1964, is_from_cork: true))
+    for picture in pictures {
+      b.family.pass(b.ann, picture)
+      _ = b.tell(b.bob, shows(picture, b.rose))
+    }
+
+    b.family.pass(b.ann, pictures[0])
+    _ = b.ann_knew([b.rose])
+    expect b.family.asks(b.ann) == [pictures[1]]
+  })
+}
+
 fn TestFamily.correct(self, place: Str, name: Str, within: Str? = none) -> Reply {
   @restorer.put("{@path}/places/{place}", place_body(name, within))
 }
@@ -1667,6 +1723,32 @@ test "the service agrees with the model over a long walk of corrections" with sc
     if step is :say(_, _, _) { standing += 1 }
     steps.push(step)
     if standing > 8 {
+      steps.push(:withdraw(u8(rng.below(256))))
+      standing -= 1
+    }
+  }
+
+  compare_with_model(steps)
+}
+
+// Here most clues name people, so the pictures stay loosely dated, and who is in them decides.
+test "the service agrees with the model over a long walk of faces" with scenarios {
+  set_time_limit(5m)
+  seed = each(0, 1, 2)
+  var rng = random.new(seed), steps = List<Step>(), standing = 0
+  for _ in 0..250 {
+    (relative, picture) = (Member.all[1 + rng.below(3)], rng.below(3))
+    roll = if rng.below(2) == 0 { rng.below(3) } else { seed }
+    step: Step = match rng.below(20) {
+      0..=8 => :say(:rita, roll, :shows(picture, model.Person.all[rng.below(3)]))
+      9 | 10 => :say(Member.all[rng.below(4)], roll, model.random_fact(edit rng))
+      11..=15 => :pass(relative, model.position(roll, picture))
+      else => :live(relative, model.random_life(edit rng))
+    }
+
+    if step is :say(_, _, fact) and fact.makes_sense() { standing += 1 }
+    steps.push(step)
+    if standing > 16 {
       steps.push(:withdraw(u8(rng.below(256))))
       standing -= 1
     }

@@ -287,8 +287,14 @@ pub fn Entry.pictures(self) -> List<Position> {
   @fact.pictures().map(picture => position(@roll, picture))
 }
 
-// The years and the places that a picture was shown with when it wasn't recognized.
-pub data Pass { member: Member, picture: Position, years: Set<Int>, places: List<Place>? }
+// The years, the places and the people that a picture was shown with when it wasn't recognized.
+pub data Pass {
+  member: Member,
+  picture: Position,
+  years: Set<Int>,
+  places: List<Place>?,
+  people: List<Someone>,
+}
 
 pub data Model {
   geography: Geography = Geography {},
@@ -352,7 +358,13 @@ fn Model.weigh_again(edit self, roll: Roll) {
 
 pub fn Model.pass(edit self, member: Member, picture: Position) {
   possible = @possible(picture)
-  @passes.push(Pass { member, picture, years: possible.years, places: possible.places(@geography) })
+  @passes.push(Pass {
+    member,
+    picture,
+    years: possible.years,
+    places: possible.places(@geography),
+    people: @people_in(picture),
+  })
 }
 
 fn Model.has_passed(self, member: Member, picture: Position) -> Bool {
@@ -363,6 +375,9 @@ fn Model.has_passed(self, member: Member, picture: Position) -> Bool {
       and pass.years == possible.years
       and pass.places.map(places => @geography.widest(places))
         == possible.places(@geography).map(places => Set.of(places))
+      and @lives[Int(member)].knew.all(
+        who => pass.people.has(who) or not @people_in(picture).has(who)
+      )
   })
 }
 

@@ -9,7 +9,7 @@ import ./access
 import ./album
 import ./area { Area }
 import ./clue { Standing, Statement, Year }
-import ./evidence { Evidence }
+import ./passing { Pass }
 
 pub type Name = Text
   where it.char_count() <= 200 and not it.is_blank(), "must have 1 to 200 characters"
@@ -97,9 +97,8 @@ pub type State {
     store.Table(),
   pub clues: store.Table<(Text, Text), Private<Clue>, store.InMemory, ClueIndexes> = store.Table(),
 
-  // The evidence that a picture had each time a member didn't recognize it, by family, member,
-  // picture and an id.
-  pub passes: store.Table<(Text, Text, Text, Text), Private<Evidence>> = store.Table(),
+  // Each time that a member didn't recognize a picture, by family, member, picture and an id.
+  pub passes: store.Table<(Text, Text, Text, Text), Private<Pass>> = store.Table(),
 }
 
 pub State is store.Tables
