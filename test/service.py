@@ -28,6 +28,10 @@ def join(name):
     return call(None, "POST", "/join", {"name": name, "password": "a long password"})["token"]
 
 
+def log_in(name):
+    return call(None, "POST", "/login", {"name": name, "password": "a long password"})["token"]
+
+
 class Family:
     def __init__(self, restorer):
         self.restorer = restorer

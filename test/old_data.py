@@ -1,0 +1,46 @@
+#!/usr/bin/env python3
+"""Opens data that was saved before passes kept people and lives had `knew`.
+
+The build of commit 63cdd0e wrote the archive. Nora was born in 1900 and Rose in 1950. Rita said that
+the one picture is from Cork, and that Rose looks about 10 in it. Ann didn't recognize it.
+"""
+import pathlib, tarfile
+from service import call, log_in, start
+
+with tarfile.open(pathlib.Path(__file__).with_name("saved_before_people.tar.gz")) as archive:
+    pathlib.Path("data").mkdir(0o700)
+    for member in archive:
+        pathlib.Path(member.name).write_bytes(archive.extractfile(member).read())
+
+server = start()
+try:
+    ann, bob = log_in("ann"), log_in("bob")
+    family = "/families/" + call(ann, "GET", "/families")["families"][0]["id"]
+    nora, rose = (person["id"] for person in call(ann, "GET", family + "/people")["people"])
+    [picture] = call(ann, "GET", family + "/pictures")["pictures"]
+    assert picture["years"] == {"earliest": 1958, "latest": 1963}
+    assert picture["people"] == [{"id": rose, "name": "Rose"}]
+    life = call(ann, "GET", family + "/life")
+    assert life == {"born": 1945, "stays": [{"place": picture["places"][0]["id"], "from": 1945, "to": 1970}]}
+
+    def bob_says(kind, **fields):
+        body = {"says": {"kind": kind, "picture": picture["id"], **fields}}
+        assert call(bob, "POST", family + "/clues", body)["clue"]["status"] == "accepted"
+
+    def asks():
+        shown = call(ann, "GET", family + "/asks")["asks"]
+        return [(ask["picture"]["id"], ask["is_familiar"], ask["likelihood"]) for ask in shown]
+
+    call(ann, "PUT", family + "/life", {**life, "knew": [nora, rose]})
+    bob_says("shows", person=nora)
+    assert asks() == []
+
+    server.kill()
+    server.wait()
+    server = start()
+    assert asks() == []
+
+    bob_says("taken", to=1962)
+    assert asks() == [(picture["id"], False, 1)]
+finally:
+    server.kill()
