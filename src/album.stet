@@ -184,6 +184,15 @@ pub fn Album.findings(self) -> Findings {
     }
   }
 
+  // No picture is from before the birth of someone in it.
+  claim every picture, taken in result.years {
+    every person, born in result.years {
+      if is_listed(result.people, picture, person) {
+        born.earliest <= taken.earliest and born.latest <= taken.latest
+      }
+    }
+  }
+
   Findings {
     years: @dating.years(),
     places: @whereabouts.places(),

@@ -39,12 +39,39 @@ pub fn Cast.people(self) -> Map<Text, List<Text>> {
     every person: Text { is_listed(result, picture, person) == @has(picture, person) }
   }
 
+  claim every _, ids in result { is_in_order(ids) }
+
   var people = Map<Text, List<Text>>()
-  for seen in @appearances { people.get_or_insert(seen.picture, []).push(seen.person) }
+  for done, seen in @appearances {
+    invariant every picture: Text {
+      every person: Text {
+        is_listed(people, picture, person)
+          == @appearances[..done].has(Appearance { picture, person })
+      }
+    }
+
+    people.get_or_insert(seen.picture, []).push(seen.person)
+  }
+
   for _, edit ids in people {
-    ids.sort()
-    ids.dedup()
+    invariant every picture: Text {
+      every person: Text { is_listed(people, picture, person) == @has(picture, person) }
+    }
+
+    put_in_order(edit ids)
   }
 
   people
+}
+
+spec fn is_in_order(ids: [Text]) -> Bool {
+  every at in 1..ids.size { ids[at - 1] < ids[at] }
+}
+
+fn put_in_order(edit ids: List<Text>) {
+  claim every id: Text { ids.has(id) == (old ids).has(id) }
+  claim is_in_order(ids)
+
+  ids.sort()
+  ids.dedup()
 }

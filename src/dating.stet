@@ -5,7 +5,7 @@
 part proofs/dating
 
 import ./clue {
-  Accepted, Statement, Year, first_photograph, first_year, last_year, named, names_only,
+  Accepted, Statement, Year, first_photograph, first_year, last_year, named, names_only, puts_in,
 }
 import ./timeline { Link, Span, holds, is_within, satisfies }
 
@@ -174,6 +174,15 @@ pub fn Dating.years(self) -> Map<Text, Span> {
   // Every year that's given is one in which all of the clues could be true.
   claim every id, span in result {
     every year in span.earliest..=span.latest { @could_be_in(id, year) }
+  }
+
+  // No picture is from before the birth of someone in it.
+  claim every picture, taken in result {
+    every person, born in result {
+      if any clue in @clues { puts_in(clue.says, picture, person) } {
+        born.earliest <= taken.earliest and born.latest <= taken.latest
+      }
+    }
   }
 
   spans = timeline.solve(@limits, @links) catch _ { panic("accepted clues agree with each other") }
