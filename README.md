@@ -7,6 +7,8 @@ An HTTP service that puts a restorer's undated family photographs before the rel
 
 It serves http://127.0.0.1:8080 and keeps its data in data/. Set `HOST`, `PORT` or `DATA` to change those.
 
+Copy data/ before you first run this version on it. An earlier one, from before `shows` and `knew`, won't open it afterward.
+
 **Set `JOIN_CODE` before strangers can reach the service.** Otherwise anyone can join, and fill the memory that every family needs. It has to have at least 16 characters, or the service won't start. Give it only to people you trust, and restart with another if it gets out. Accounts that exist need no code to log in.
 
 ## A first session
@@ -83,12 +85,13 @@ A family may have 1,000 members, 5,000 pictures, 2,000 people, 2,000 places in s
 
 ## What's proved, and what's tested
 
-**Proved,** for calls that return. The first six take a family's clues and places, or a relative's stays and answers, as given.
+**Proved,** for calls that return. The first seven take a family's clues and places, or a relative's stays, answers and known faces, as given.
 - **Years.** A picture or a birth is given exactly the years in which all of the accepted clues could be true together.
 - **Places.** A picture is given exactly the places at which all of the accepted clues could be true together, including those about other pictures of its occasion.
+- **People.** A person is in a picture just when an accepted `shows` or `age` clue names them both. Neither the first nor the last of a picture's years is before that of the birth of someone in it.
 - **Contradictions.** If the accepted clues agree, a new one is accepted just when it could be true along with them, so they go on agreeing. Otherwise it moves nothing, and the clues named against it are accepted ones that really rule it out.
 - **Corrections.** With the places where a move would put them, a contradiction is found just when the accepted clues about places couldn't all be true, and the clues named are accepted ones that couldn't.
-- **Asking.** At most five pictures are chosen, each once, likeliest first, with ties in the order given. A likelihood is the share of years and places in which they lived in or around the place, with half for a year spent only in places within it, or a tenth of the share of years if the picture could be from anywhere, rounded up to a millionth. None has evidence that the relative has passed on, or is from outside the years and places of their stays. Any other picture that isn't settled and that they haven't commented on is left out only for five that outrank it. A picture is settled just when it has one year, and one place with no other within it.
+- **Asking.** At most five pictures are chosen, each once: the familiar ones and then the others, each group likeliest first, with ties in the order given. A picture is familiar just when it has someone they knew and more than five possible years. A likelihood is the share of years and places in which they lived in or around the place, with half for a year spent only in places within it, or a tenth of the share of years if the picture could be from anywhere, rounded up to a millionth. None has the years and places of one of their passes, unless that pass kept its people and lacks someone now in it whom they knew. None is from outside the years and places of their stays, unless it's familiar. Any other picture that isn't settled and that they haven't commented on is left out only for five that outrank it, so a familiar one never gives way to one that isn't. A picture is settled just when it has one year, and one place with no other within it.
 - **Evidence.** Two pieces of evidence that the service works out are equal exactly when they allow the same years and the same ground. So a picture can't come back just because its places are written another way. A pass is read as the same years and the ground that its places now cover, and is compared as exactly.
 - **Who changes what,** for every route. Only a family's members change its pictures, people, places and clues, and only its restorer posts pictures or corrects a place. No place is deleted. A clue, a pass or a life is saved only in its sender's name. No clue is rewritten, no pass is forgotten, and a clue names only its own family's pictures, people and places. These are also checked on every write.
 - **Who reads.** A family's rows can be opened only through src/access.stet and the store's rules. A request is let in exactly when its caller is a member, and that refusal is the same whatever is stored. Someone who is invited can learn the family's name.
@@ -100,10 +103,12 @@ The proofs take the store's word for what it holds, and sign-in's for who is cal
 **Checked on every change to a clue and every move of a place,** and not proved: that a family's accepted clues agree, and that each dispute names accepted clues that still stand. A change that would break either gets 500, and saves nothing.
 
 **Only tested:**
-- Reading the stored clues, places, stays and answers that the proved functions are given, saving what they return, and building the replies. That includes the years of a relative's infancy, reopening disputes, what a clue `narrowed`, `is_contested` and a picture's list of relatives.
+- Reading the stored clues, places, stays and answers that the proved functions are given, saving what they return, and building the replies. That includes the years of a relative's infancy, picking out those in a picture whom they knew, what a pass keeps, the order of a picture's `people`, `?person=`, reopening disputes, what a clue `narrowed`, `is_contested` and a picture's list of relatives.
 - The default margin of an age.
 - That a correction takes along the places within it and their names, and that no clue stays disputed without cause after it.
 - All of the above is compared, after every step, with a model that tries every year and place. Its family has nine pictures, nine people, four members and four places that move, but no chain of clues in it joins more than three pictures.
+- That `knew` has only the family's people, and is given back as it was sent, only to its member.
+- That data from before passes kept people still opens, and that those passes hold whoever is in the picture.
 - That a place clue, or a move that's refused, is shown with no needless clue against it.
 - A correction's other refusals, and their order.
 - Reading `JOIN_CODE` and a request's `code`, refusing to start with a short one, and that it's never logged, saved or sent back.
