@@ -46,6 +46,8 @@
 - Equally likely pictures are shown in the order they were posted. Any number of relatives may be asked about one picture, so one who never answers holds nobody up.
 - Where people have lived and whom they knew decide only who is asked. Neither narrows a picture.
 - `knew` is given back as it was sent, with its order and repeats. A life that was sent without it has none, which means nobody. `stays` is needed even if it's empty.
+- A page of pictures ends before its `limit` once it's large, as it may with crowded pictures, and its `next` goes on from there.
+- The reply to posting a picture has only its `id` and `description`, with no years, places or people.
 - When a member leaves or is removed, their stays and whom they knew are deleted. Their clues and their passes are kept. The restorer can't leave.
 - After a member leaves or is removed, a repeat of any write that they sent before, to any family, gets 409 `already_done`. An invitation that's canceled or turned down has no such effect.
 - Pictures and people can't be edited or deleted, and nor can a family or an account. Places can't be merged or deleted.

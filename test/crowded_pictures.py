@@ -26,6 +26,11 @@ try:
     stays = [{"place": cork, "from": year, "to": year + 1} for year in range(1900, 2000)]
     life = {"stays": stays, "knew": (people * 500)[-500:]}
     for n in range(RELATIVES):
+        if n == 500:  # One address may sign up 600 times an hour, and a restart forgets the count.
+            server.kill()
+            server.wait()
+            server = start()
+
         cousin, is_last = join(f"cousin{n}"), n == RELATIVES - 1
         add("invitations", name=f"cousin{n}")
         call(cousin, "POST", family + "/acceptance")
@@ -41,7 +46,14 @@ try:
     assert len(shown) == 10 and all(relative["is_familiar"] and relative["is_asked"] for relative in shown)
     asks = call(cousin, "GET", family + "/asks", label="asks")["asks"]
     assert [ask["picture"]["id"] for ask in asks] == pictures[:5]
-    page = call(rita, "GET", f"{family}/pictures?person={people[-1]}", label="one person's pictures")
-    assert [[person["id"] for person in picture["people"]] for picture in page["pictures"]] == [people] * 10
+
+    # A page ends early once it's large, so a full family has one of these pictures on each.
+    listed, cursor = [], ""
+    while cursor is not None:
+        label = None if listed else "one person's pictures"
+        page = call(rita, "GET", f"{family}/pictures?person={people[-1]}&from={cursor}", label=label)
+        listed, cursor = listed + page["pictures"], page["next"]
+    assert [picture["id"] for picture in listed] == pictures
+    assert all([person["id"] for person in picture["people"]] == people for picture in listed)
 finally:
     server.kill()
