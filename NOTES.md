@@ -5,8 +5,8 @@
 - **Who accepts a clue?** The spec doesn't say. A clue is accepted as it arrives, unless it contradicts accepted ones. The earlier clue then stands until its author or the restorer withdraws it.
 - **How are pictures sent?** Each relative fetches their own short list, which is chosen afresh every time. No mail is sent.
 - **How is a comment understood?** The relative says what kind of clue it is, and gives its numbers. Their own words are kept and shown, but not interpreted.
-- **May others work out whom I knew?** Only I am given my list. But any member can see that a picture is familiar to me in its list of relatives, and if one person is in it, that says that I knew them. It's taken that this is meant.
-- **Do repeats count toward the 500 ids in `knew`?** It's taken that they do, since the list is given back as it was sent. So 501 ids get 400 even if they're all one person's.
+- **May a pick bring back a picture that I didn't recognize?** It's taken that it may not, since rule 4 must always hold. While my pass holds, picking that picture for me gets 409 `cannot_ask`.
+- **What if an earlier pass comes to hold after the pick,** as when a withdrawal restores the evidence that I passed on? It's taken that the pick waits, since I haven't answered it. I'm not asked about the picture or listed among its relatives, and it comes first again once the pass stops holding.
 
 ## Rules that must always hold
 
@@ -14,13 +14,15 @@
 2. A picture's places satisfy every accepted clue about it, or about another picture of the same occasion.
 3. Clues that contradict each other are shown together. They're never averaged, and a clue is never disputed without cause.
 4. A picture that I didn't recognize comes back only if its evidence has changed: its years or places have, or someone I knew has since been named in it.
-5. I'm only asked about a few pictures at a time, and they're the ones that I'm likeliest to remember: the familiar ones, and then the others, each by likelihood.
+5. I'm asked about five pictures at most, each once. After any that's picked for me, they're the ones that I'm likeliest to remember: the familiar ones, and then the others, each by likelihood.
 6. Nobody outside my family sees or changes its pictures, its clues, where I've lived or whom I knew, and nobody answers in my name.
 7. After a place is corrected, every picture's places still satisfy every accepted clue, and no clue stays disputed without cause.
 8. Correcting a place never brings back a picture that I didn't recognize, unless its evidence has changed.
 9. While a code is set, nobody joins without it.
 10. No picture is from before the birth of someone in it, and only accepted clues put a person in a picture.
 11. I'm never asked about an unfamiliar picture while a familiar one that I could be asked about is left out.
+12. Only the restorer picks a picture for someone.
+13. A pick never changes a picture's years, places or people, or anyone else's asks.
 
 ## Other rules
 
@@ -38,17 +40,19 @@
 - A pass is read with its places where they now are, so one on "Cork or Ireland" holds for "Ireland" while Cork is within it. Passing again on "Ireland" is a second pass, which still holds if Cork is moved out.
 - A pass keeps the places that the picture was shown with. So if a clue said "Cork or Ireland" while Cork was within Ireland, the pass is on "Ireland", and moving Cork out brings the picture back.
 - A relative isn't asked about a picture that one of their own clues names, even a disputed clue or a remark.
-- Nobody is asked about a picture that's down to one year and one place that has no other within it, unless it's in a contradiction.
-- A picture is familiar to a relative if someone they knew is in it, and it has more than five possible years. They're asked about it whenever and wherever it was taken, so its likelihood may be 0.
+- Nobody is asked about a picture that's down to one year and one place that has no other within it, unless it's in a contradiction or is picked for them.
+- A picture is familiar to a relative if it's picked for them, or if someone they knew is in it and it has more than five possible years. They're asked about it whenever and wherever it was taken, so its likelihood may be 0.
 - A relative counts as remembering from the year they turn four, if they've given their year of birth. Someone who has recorded no stays is asked only about familiar pictures.
 - A year's stay in Ireland or in Cork counts in full toward a picture from Cork. Stays in Cork and Dublin, however many, count half toward one from Ireland. A picture that could be from anywhere counts a tenth as much as one from a place where they lived.
-- A picture lists ten relatives at most: those to whom it's familiar, and then the others, each by likelihood. Those who tie come in no promised order.
+- A picture lists ten relatives at most, even if it's picked for more: those for whom it's picked, then those to whom it's familiar, and then the others, each by likelihood. Those who tie come in no promised order.
+- A member has one pick at most, and the restorer may pick for themselves. It ends for good when the member passes on that picture, or gives a clue that names it, as `picture` or as `other`. A clue or a pass that's refused ends nothing.
+- A pick whose body can't be read gets 400, ahead of its other refusals.
 - Equally likely pictures are shown in the order they were posted. Any number of relatives may be asked about one picture, so one who never answers holds nobody up.
 - Where people have lived and whom they knew decide only who is asked. Neither narrows a picture.
-- `knew` is given back as it was sent, with its order and repeats. A life that was sent without it has none, which means nobody. `stays` is needed even if it's empty.
+- `knew` is given back only to its member, though others may infer it from `is_familiar`. It's given as it was sent, with its order and its repeats, which count toward the 500. A life that was sent without it has none, which means nobody. `stays` is needed even if it's empty.
 - A page of pictures ends before its `limit` once it's large, as it may with crowded pictures, and its `next` goes on from there.
 - The reply to posting a picture has only its `id` and `description`, with no years, places or people.
-- When a member leaves or is removed, their stays and whom they knew are deleted. Their clues and their passes are kept. The restorer can't leave.
+- When a member leaves or is removed, their stays, whom they knew and their pick are deleted. Their clues and their passes are kept. The restorer can't leave.
 - After a member leaves or is removed, a repeat of any write that they sent before, to any family, gets 409 `already_done`. An invitation that's canceled or turned down has no such effect.
 - Pictures and people can't be edited or deleted, and nor can a family or an account. Places can't be merged or deleted.
 - A wrong or missing code gets the same 403 whatever name and password come with it. Accounts that exist need no code to log in, and code holders are trusted, so an account has no limit on its bytes or writes.
