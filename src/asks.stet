@@ -11,6 +11,7 @@ import ./clue { last_year }
 import ./gazetteer { Gazetteer }
 import ./lives
 import ./passing { Pass }
+import ./picks
 import ./pictures { PictureView }
 import ./places
 import ./quotas
@@ -26,8 +27,8 @@ pub fn add_routes(edit router: http.Router<Text>) {
 // Nobody is expected to remember the years before the one in which they reach this age.
 const age_of_first_memories = 4
 
-// A member's life, in the form that choosing needs.
-data Relative { id: Text, residences: List<Residence>, knew: Set<Text> }
+// A member's life and pick, in the form that choosing needs.
+data Relative { id: Text, residences: List<Residence>, knew: Set<Text>, pick: Text? }
 
 fn relative_of(state: State, viewer: Viewer, member: Str) -> Relative {
   life = lives.life_of(state, viewer, member)
@@ -43,7 +44,8 @@ fn relative_of(state: State, viewer: Viewer, member: Str) -> Relative {
     Residence { area: places.area_of(state, viewer, stay.place), years: Span { earliest, latest } }
   })
 
-  Relative { id: member, residences, knew: Set.of(life.knew else []) }
+  pick = picks.picture_for(state, viewer, member)
+  Relative { id: member, residences, knew: Set.of(life.knew else []), pick }
 }
 
 fn passes(state: State, viewer: Viewer, member: Str, picture: Str) -> List<Pass> {
@@ -61,6 +63,7 @@ fn candidate(
   (member, evidence) = (relative.id, findings.evidence(picture))
   Candidate {
     picture,
+    is_picked: relative.pick == picture,
     is_settled: evidence.is_settled(gazetteer),
     evidence,
     known_faces: findings.people_in(picture).filter(person => relative.knew.has(person)),
@@ -88,7 +91,7 @@ fn asks_for(
 
 fn share(ask: Ask) -> F64 { F64(ask.likelihood) / F64(choosing.certain) }
 
-data AskView is Json { picture: PictureView, is_familiar: Bool, likelihood: F64 }
+data AskView is Json { picture: PictureView, is_picked: Bool, is_familiar: Bool, likelihood: F64 }
 data AskList is Json { asks: List<AskView> }
 
 fn list_own(caller: SignedIn<Text>, request: Request, family: Str) -> AskList {
@@ -99,6 +102,7 @@ fn list_own(caller: SignedIn<Text>, request: Request, family: Str) -> AskList {
     asks = asks_for(state, viewer, findings, gazetteer, viewer.id).map(ask => {
       AskView {
         picture: pictures.view(state, viewer, findings, ask.candidate.picture),
+        is_picked: ask.candidate.is_picked,
         is_familiar: ask.is_familiar,
         likelihood: share(ask),
       }
@@ -139,6 +143,7 @@ const relatives_shown = 10
 data RelativeView is Json {
   id: Text,
   name: Text,
+  is_picked: Bool,
   is_familiar: Bool,
   likelihood: F64,
   is_asked: Bool,
@@ -146,8 +151,8 @@ data RelativeView is Json {
 
 data RelativeList is Json { relatives: List<RelativeView> }
 
-// Who might remember this picture, of those who have yet to answer. Those to whom it's familiar
-// come before the others, and each group has its likeliest first.
+// Who might remember this picture, of those who have yet to answer. Those for whom it's picked
+// come first, and then those to whom it's familiar. Each group has its likeliest first.
 fn list_relatives(
   caller: SignedIn<Text>,
   request: Request,
@@ -169,13 +174,16 @@ fn list_relatives(
       RelativeView {
         id,
         name: viewer.open(row.value()).name,
+        is_picked: ask.candidate.is_picked,
         is_familiar: ask.is_familiar,
         likelihood: share(ask),
         is_asked: false,
       }
     })
 
-    hopefuls.sort_by(relative => (not relative.is_familiar, -relative.likelihood))
+    hopefuls.sort_by(
+      relative => (not relative.is_picked, not relative.is_familiar, -relative.likelihood)
+    )
     hopefuls.truncate(relatives_shown)
     for edit relative in hopefuls {
       relative.is_asked = asks_for(state, viewer, findings, gazetteer, relative.id)

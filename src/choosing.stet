@@ -15,8 +15,8 @@ pub const certain = 1_000_000
 // relative had lived in one.
 const unknown_place_odds = 10
 
-// A picture with no more possible years than this is never familiar, so that it doesn't crowd out
-// those that need dating.
+// A picture with no more possible years than this is only familiar if it's picked, so that it
+// doesn't crowd out those that need dating.
 const years_when_closely_dated = 5
 
 // Somewhere a relative lived, and the years there that they're old enough to remember.
@@ -28,16 +28,18 @@ pub data Candidate {
   picture: Text,
   evidence: Evidence,
   known_faces: List<Text>,
+  is_picked: Bool,
   is_settled: Bool,
   is_contested: Bool,
   has_commented: Bool,
   unrecognized: List<Pass>,
 }
 
-// Someone they knew is in it, and it has more than five possible years.
+// It's picked for them, or someone they knew is in it and it has more than five possible years.
 spec fn Candidate.is_familiar(self) -> Bool {
-  @known_faces.size > 0
-    and range_list(@evidence.years.earliest, @evidence.years.latest + 1).size > 5
+  @is_picked
+    or (@known_faces.size > 0
+      and range_list(@evidence.years.earliest, @evidence.years.latest + 1).size > 5)
 }
 
 // One of their passes has its years and places, and had everyone in it whom they knew.
@@ -50,21 +52,22 @@ spec fn Candidate.is_passed(self) -> Bool {
 pub data Ask { candidate: Candidate, is_familiar: Bool, likelihood: Int }
 
 spec fn outranks(ask: Ask, other: Ask, candidates: [Candidate]) -> Bool {
+  if ask.candidate.is_picked != other.candidate.is_picked { return ask.candidate.is_picked }
   if ask.is_familiar != other.is_familiar { return ask.is_familiar }
   ask.likelihood > other.likelihood
     or (ask.likelihood == other.likelihood
       and appears_before(candidates, ask.candidate, other.candidate))
 }
 
-// Returns the pictures to ask a relative about. The familiar ones come before the others, and each
-// group has its likeliest first. Ties keep the candidates' order.
+// Returns the pictures to ask a relative about. A picked one comes first, then the familiar ones
+// and then the others, and each group has its likeliest first. Ties keep the candidates' order.
 pub fn choose(candidates: [Candidate], residences: [Residence]) -> List<Ask> {
   claim result.size <= 5
   claim every ask in result {
     candidates.has(ask.candidate) and consider(ask.candidate, residences) == ask
   }
 
-  // A familiar picture comes first, then the likelier, and then the earlier candidate.
+  // A picked picture comes first, then a familiar one, then the likelier, and then the earlier.
   claim every later in 0..result.size {
     every earlier in 0..later { outranks(result[earlier], result[later], candidates) }
   }
@@ -115,7 +118,7 @@ pub fn choose(candidates: [Candidate], residences: [Residence]) -> List<Ask> {
     }
   }
 
-  asks.sort_by(ask => (not ask.is_familiar, -ask.likelihood))
+  asks.sort_by(ask => (not ask.candidate.is_picked, not ask.is_familiar, -ask.likelihood))
 
   prove every later in 0..asks.size {
     every earlier in 0..later { outranks(asks[earlier], asks[later], candidates) }
@@ -130,7 +133,7 @@ pub fn consider(candidate: Candidate, residences: [Residence]) -> Ask? {
   claim (result is not none)
     == (not candidate.has_commented
       and not candidate.is_passed()
-      and (candidate.is_contested or not candidate.is_settled)
+      and (candidate.is_picked or candidate.is_contested or not candidate.is_settled)
       and (candidate.is_familiar()
         or any residence in residences { could_have_seen(residence, candidate.evidence) }))
 
@@ -146,9 +149,10 @@ pub fn consider(candidate: Candidate, residences: [Residence]) -> Ask? {
   })
 
   if candidate.has_commented or has_passed { return none }
-  if candidate.is_settled and not candidate.is_contested { return none }
-  is_familiar = not candidate.known_faces.is_empty()
-    and evidence.years.latest - evidence.years.earliest + 1 > years_when_closely_dated
+  if candidate.is_settled and not candidate.is_contested and not candidate.is_picked { return none }
+  is_familiar = candidate.is_picked
+    or (not candidate.known_faces.is_empty()
+      and evidence.years.latest - evidence.years.earliest + 1 > years_when_closely_dated)
   if not is_familiar and not residences.any(residence => could_have_seen(residence, evidence)) {
     return none
   }

@@ -15,6 +15,7 @@ fn fresh(picture: Str, take evidence: Evidence) -> Candidate {
     picture,
     evidence,
     known_faces: [],
+    is_picked: false,
     is_settled,
     is_contested: false,
     has_commented: false,
@@ -95,6 +96,18 @@ test "a picture isn't shown once they've commented, or it's settled beyond dispu
   expect chosen([settled]) == []
   expect chosen([Candidate { ..settled, is_contested: true }]) == ["a"]
   expect chosen([fresh("a", known(1955, 1955, none))]) == ["a"]
+}
+
+test "a picked picture comes first, even if it's settled, but not once they've answered" {
+  faces = List.filled_by(5, i => {
+    Candidate { ..fresh("{i}", known(1950, 1959, [cork])), known_faces: ["nora"] }
+  })
+
+  picked = Candidate { ..fresh("picked", known(1900, 1900, [dublin])), is_picked: true }
+  expect chosen(faces + [picked]) == ["picked", "0", "1", "2", "3"]
+  expect choose([picked], []) == [Ask { candidate: picked, is_familiar: true, likelihood: 0 }]
+  expect chosen([Candidate { ..picked, has_commented: true }]) == []
+  expect chosen([Candidate { ..picked, unrecognized: [passed(picked.evidence)] }]) == []
 }
 
 test "homes within a place count half, however many, unless another takes in all of it" {

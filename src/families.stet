@@ -104,6 +104,7 @@ fn remove_member(caller: SignedIn<Text>, request: Request, family: Str, member: 
 
     state.seats.remove((family, member))
     state.lives.remove((family, member))
+    state.picks.remove((family, member))
 
     // This reaches their other families too, and anyone can invite anyone.
     if role is not :invited { tx.withhold_stored_responses(member) }

@@ -20,6 +20,7 @@ import ./corrections
 import ./families
 import ./lives
 import ./people
+import ./picks
 import ./pictures
 import ./places
 import ./state { database }
@@ -50,6 +51,7 @@ fn add_routes(edit router: http.Router<Text>) {
   lives.add_routes(edit router)
   clues.add_routes(edit router)
   asks.add_routes(edit router)
+  picks.add_routes(edit router)
   router.health("/healthz", () => true)
 }
 

@@ -624,6 +624,7 @@ data Byrnes {
   ann: TestClient,
   ann_id: Text,
   bob: TestClient,
+  bob_id: Text,
   cork: Text,
   nora: Text,
   rose: Text,
@@ -631,10 +632,10 @@ data Byrnes {
 
 fn start_byrnes() -> Byrnes {
   family = start_family("rita")
-  ((ann, ann_id), (bob, _)) = (family.add_relative("ann"), family.add_relative("bob"))
+  ((ann, ann_id), (bob, bob_id)) = (family.add_relative("ann"), family.add_relative("bob"))
   (cork, nora, rose) =
     (family.add_place("Cork"), family.add_person("Nora"), family.add_person("Rose"))
-  made = Byrnes { family, rita: family.restorer, ann, ann_id, bob, cork, nora, rose }
+  made = Byrnes { family, rita: family.restorer, ann, ann_id, bob, bob_id, cork, nora, rose }
   for (person, year) in [(nora, 1900), (rose, 1950)] {
     _ = made.tell(made.rita, born(person, year))
   }
@@ -1077,6 +1078,131 @@ test "a second pass counts though only a stranger has been named since the first
   })
 }
 
+fn pick_body(picture: Str) -> Text { json.object().put("picture", picture).finish() }
+
+fn TestFamily.pick_path(self, member: Str) -> Text { "{@path}/members/{member}/pick" }
+
+fn TestFamily.pick(self, member: Str, picture: Str) -> Reply {
+  @restorer.put(@pick_path(member), pick_body(picture))
+}
+
+fn Byrnes.pick(self, member: Str, picture: Str) {
+  expect @family.pick(member, picture).status() == 204
+}
+
+// A picture's id or a relative's name, whether it's picked and familiar, and its likelihood.
+type Entry = (Text, Bool, Bool, F64)
+
+fn picked(name: Str, likelihood: F64) -> Entry { (name, true, true, likelihood) }
+
+fn familiar(name: Str, likelihood: F64) -> Entry { (name, false, true, likelihood) }
+
+fn Byrnes.ask_entries(self, client: TestClient) -> List<Entry> {
+  asks = json.decode<List<AskReply>>(client.get("{@family.path}/asks").json_at("asks"))
+  asks.map(ask => (ask.picture.id, ask.is_picked, ask.is_familiar, ask.likelihood))
+}
+
+// All of these relatives have to be asked.
+fn Byrnes.relative_entries(self, picture: Str) -> List<Entry> {
+  reply = @rita.get("{@family.path}/pictures/{picture}/relatives")
+  shown = json.decode<List<RelativeReply>>(reply.json_at("relatives"))
+  expect shown.all(relative => relative.is_asked)
+  shown.map(one => (one.name, one.is_picked, one.is_familiar, one.likelihood))
+}
+
+// A picture that's familiar to Ann, who was there for all of its years.
+fn Byrnes.add_nora_in_cork(self) -> Text {
+  picture = @add_dated(1955, 1964, is_from_cork: true)
+  _ = @tell(@rita, shows(picture, @nora))
+  picture
+}
+
+test "a picked picture is put before that member alone, until the pick is deleted" with scenarios {
+  with_server(() => {
+    b = start_byrnes()
+    picture = b.add_dated(1920, 1930)
+    expect b.relative_entries(picture) == []
+    unpicked = b.rita.get("{b.family.path}/pictures/{picture}").body
+
+    b.pick(b.bob_id, picture)
+    for _ in 0..2 {
+      expect b.ask_entries(b.bob) == [picked(picture, 0.0)] and b.ask_entries(b.ann) == []
+      expect b.relative_entries(picture) == [picked("bob", 0.0)]
+      expect b.rita.get("{b.family.path}/pictures/{picture}").body == unpicked
+      kill()
+      start([])
+    }
+
+    for _ in 0..2 {
+      expect b.rita.delete(b.family.pick_path(b.bob_id)).status() == 204
+    }
+
+    expect b.ask_entries(b.bob) == []
+  })
+}
+
+test "a pick is the first of five asks, and replaces any other" with scenarios {
+  with_server(() => {
+    b = start_byrnes()
+    pictures = List.filled_by(5, _ => b.add_nora_in_cork())
+    early = b.add_dated(1920, 1922)
+    usual = pictures.map(picture => familiar(picture, 1.0))
+    expect b.ask_entries(b.ann) == usual
+
+    b.pick(b.ann_id, early)
+    expect b.ask_entries(b.ann) == [picked(early, 0.0)] + usual[..4]
+    waiting = b.rita.get("{b.family.path}/pictures/{pictures[4]}/relatives")
+    expect waiting.text_at("relatives.0.name") == "ann"
+      and waiting.json_at("relatives.0.is_asked") == "false"
+
+    b.pick(b.ann_id, pictures[2])
+    expect b.ask_entries(b.ann) == [picked(pictures[2], 1.0)] + usual[..2] + usual[3..]
+  })
+}
+
+test "a pick gets the first refusal that applies, and ends when its member goes" with scenarios {
+  with_server(() => {
+    b = start_byrnes()
+    (family, other) = (b.family, start_family("olga"))
+    (first, second, theirs) =
+      (b.add_dated(1920, 1930), b.add_dated(1920, 1930), other.add_picture("A dog"))
+    _ = sign_up("cat")
+    cat_id = b.rita.post("{family.path}/invitations", named("cat")).text_at("id")
+    (bobs, olga_id) = (
+      family.pick_path(b.bob_id),
+      other.restorer.get("{other.path}/members").text_at("members.0.id"),
+    )
+
+    b.pick(b.bob_id, first)
+    for (reply, expected) in [
+      (b.ann.put(bobs, pick_body(second)), "403 not_allowed"),
+      (b.bob.put(bobs, pick_body(second)), "403 not_allowed"),
+      (b.bob.delete(bobs), "403 not_allowed"),
+      (b.ann.put(family.pick_path(cat_id), pick_body(theirs)), "403 not_allowed"),
+      (b.ann.delete(family.pick_path("nobody")), "403 not_allowed"),
+      (other.restorer.put(bobs, pick_body(second)), "404 not_found"),
+      (other.restorer.delete(bobs), "404 not_found"),
+      (family.pick(b.bob_id, theirs), "404 not_found"),
+      (family.pick(b.bob_id, b.nora), "404 not_found"),
+      (family.pick(cat_id, second), "404 not_found"),
+      (family.pick(olga_id, second), "404 not_found"),
+      (b.rita.delete(family.pick_path(cat_id)), "404 not_found"),
+      (b.rita.delete(family.pick_path(olga_id)), "404 not_found"),
+    ] {
+      expect refusal_in(reply) == expected
+    }
+
+    expect b.rita.put(bobs, "\{}").status() == 400
+    expect family.asks(b.bob) == [first]
+
+    expect each(b.bob, b.rita).delete("{family.path}/members/{b.bob_id}").status() == 204
+    _ = b.rita.post("{family.path}/invitations", named("bob"))
+    expect b.relative_entries(first) == []
+    _ = b.bob.post("{family.path}/acceptance", "")
+    expect family.asks(b.bob) == []
+  })
+}
+
 fn TestFamily.correct(self, place: Str, name: Str, within: Str? = none) -> Reply {
   @restorer.put("{@path}/places/{place}", place_body(name, within))
 }
@@ -1491,11 +1617,18 @@ data PictureReply is json.Json {
 }
 
 data PersonReply is json.Json { born: SpanReply }
-data AskReply is json.Json { picture: PictureReply, is_familiar: Bool, likelihood: F64 }
+
+data AskReply is json.Json {
+  picture: PictureReply,
+  is_picked: Bool,
+  is_familiar: Bool,
+  likelihood: F64,
+}
 
 data RelativeReply is json.Json {
   id: Text,
   name: Text,
+  is_picked: Bool,
   is_familiar: Bool,
   likelihood: F64,
   is_asked: Bool,
@@ -1537,6 +1670,7 @@ fn SmallFamily.check(self, expected: Model) {
     expect json.decode<List<AskReply>>(@get("asks", member).json_at("asks"))
       == asks[Int(member)].map(((picture, chance)) => AskReply {
         picture: pictures[picture],
+        is_picked: false,
         is_familiar: chance.is_familiar,
         likelihood: share(chance.likelihood),
       })
@@ -1551,6 +1685,7 @@ fn SmallFamily.check(self, expected: Model) {
         RelativeReply {
           id: @member_ids[Int(member)],
           name: member.name,
+          is_picked: false,
           is_familiar: chance.is_familiar,
           likelihood: share(chance.likelihood),
           is_asked: asks[Int(member)].has((picture, chance)),
@@ -1782,10 +1917,10 @@ fn TestFamily.date_once(self, picture: Str, year: Int) -> Reply {
 // One family, for the next two tests, which find every route by themselves.
 fn set_up_customer(name: Str) -> Customer {
   family = start_family(name)
-  (relative, _) = family.add_relative("{name}-cousin")
+  (relative, relative_id) = family.add_relative("{name}-cousin")
   (leaver, leaver_id) = family.add_relative("{name}-leaver")
   (pony, porch) = (family.add_picture("{name} on a pony"), family.add_picture("{name}'s porch"))
-  _ = family.add_picture("{name}'s dog")
+  _ = family.pick(relative_id, family.add_picture("{name}'s dog"))
   aunt = family.add_person("{name}'s aunt")
   farm = family.add_place("{name}'s farm", family.add_place("{name}'s county"))
   for statement in [
@@ -1813,6 +1948,7 @@ fn set_up_customer(name: Str) -> Customer {
       (relative, "POST /families/:family/invitations"),
       (relative, "POST /families/:family/pictures"),
       (relative, "PUT /families/:family/places/:place"),
+      (relative, "PUT DELETE /families/:family/members/:member/pick"),
     ],
     leavers: [
       (spare, spare.new_request("POST", "/logout", "")),
@@ -1900,7 +2036,7 @@ test "an outsider can't tell what a family has stored" with scenarios {
   set_time_limit(5m)
   two_worlds.run(with_server, worlds => {
     (family, other, ivy) = (start_family("rita"), start_family("olga"), sign_up("ivy"))
-    ((ann, _), (lee, lee_id)) = (family.add_relative("ann"), family.add_relative("lee"))
+    ((ann, ann_id), (lee, lee_id)) = (family.add_relative("ann"), family.add_relative("lee"))
     _ = family.restorer.post("{family.path}/invitations", named("ivy"))
     _ = family.restorer.delete("{family.path}/members/{lee_id}")
     _ = other.add_subjects()
@@ -1911,6 +2047,7 @@ test "an outsider can't tell what a family has stored" with scenarios {
       hidden = family.add_subjects("Paris")
       _ = family.put_life(ann, [(hidden.place, 1950, 1960)], 1950, [hidden.person])
       family.pass(ann, ours.picture)
+      _ = family.pick(ann_id, ours.other)
       _ = family.say(ann, born(hidden.person, 1950))
       _ = family.say(ann, shows(ours.picture, hidden.person))
       _ = family.say(ann, taken(hidden.picture, 1950, 1950))

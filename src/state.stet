@@ -82,6 +82,9 @@ pub ClueIndexes is store.Indexes<(Text, Text), Private<Clue>> {
   }
 }
 
+// The picture that the restorer has chosen to put before a member.
+pub data Pick { picture: Text }
+
 pub fn year_of(moment: Moment) -> Year {
   Year.of(time.date(moment).year) else panic("the clock is set before 1700")
 }
@@ -99,6 +102,9 @@ pub type State {
 
   // Each time that a member didn't recognize a picture, by family, member, picture and an id.
   pub passes: store.Table<(Text, Text, Text, Text), Private<Pass>> = store.Table(),
+
+  // By family and member, so each has one at most.
+  pub picks: store.Table<(Text, Text), Private<Pick>> = store.Table(),
 }
 
 pub State is store.Tables
@@ -160,7 +166,7 @@ pub State is saved_state.Stored {
 
   fn rules(before: State, after: State, edit tx: Tx) {
     // A new table won't compile until it's listed here.
-    State { families, seats, lives, pictures, people, places, clues, passes } = after
+    State { families, seats, lives, pictures, people, places, clues, passes, picks } = after
 
     kept_families = tx.keeps_rule(
       "a family is never replaced",
@@ -257,6 +263,27 @@ pub State is saved_state.Stored {
       passes_stay,
     )
     proved require kept_passes_stay
+
+    picked_by_right = picks.all_changes(before.picks, ((family, member), _, new_row) => {
+      reader = private_rows.read_as(family)
+      by_restorer = before.role(reader, tx.user_id) == :restorer
+      if new_row is none { return by_restorer or member == tx.user_id }
+      by_restorer
+        and after.belongs(reader, member)
+        and new_row?.read(reader) is some(pick)
+        and pictures.has((family, pick.picture))
+    })
+
+    kept_picked_by_right = tx.keeps_rule(
+      "only the restorer picks one of the family's pictures for a member",
+      picked_by_right,
+    )
+    proved require kept_picked_by_right
+
+    picks_leave =
+      seats.all_changes(before.seats, (key, _, _) => seats.has(key) or not picks.has(key))
+    kept_picks_leave = tx.keeps_rule("a member's pick ends when they leave", picks_leave)
+    proved require kept_picks_leave
 
     subjects_exist = clues.all_changes(before.clues, ((family, _), old_row, new_row) => {
       if old_row is none and new_row is some(row) {

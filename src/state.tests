@@ -31,6 +31,10 @@ fn add_pass(edit state: State, member: Str) {
   state.passes.put(("byrne", member, "pony", "1"), Private("byrne", pass))
 }
 
+fn add_pick(edit state: State, member: Str, picture: Str = "pony") {
+  state.picks.put(("byrne", member), Private("byrne", Pick { picture }))
+}
+
 // Rita restores the Byrnes' pictures. Ann and Cal are relatives, and Ivy has been invited.
 fn byrnes() -> State {
   var state = State {}
@@ -141,6 +145,38 @@ test "a member passes on a picture for themselves, and that's never forgotten" {
   expect not is_allowed("rita", state => add_pass(edit state, "ann"))
   expect not is_allowed("ivy", state => add_pass(edit state, "ivy"))
   expect not is_allowed("cal", state => state.passes.remove(("byrne", "cal", "pony", "1")))
+}
+
+fn byrnes_with_pick() -> State {
+  var state = byrnes()
+  add_picture(edit state, "porch", 2027)
+  add_pick(edit state, "ann")
+  state
+}
+
+test "only the restorer picks one of the family's pictures for a member" {
+  expect is_allowed("rita", state => add_pick(edit state, each("ann", "rita")))
+  expect not is_allowed(each("ann", "cal", "ivy", "bob"), state => add_pick(edit state, "ann"))
+  expect not is_allowed("rita", state => add_pick(edit state, each("ivy", "bob")))
+  expect not is_allowed("rita", state => add_pick(edit state, "ann", "rose"))
+}
+
+test "a member can't change their pick, or end another's" {
+  before = byrnes_with_pick()
+  expect broken_rule(before, "rita", state => add_pick(edit state, "ann", "porch")) is none
+  expect broken_rule(before, "ann", state => add_pick(edit state, "ann", "porch")) is not none
+  expect broken_rule(before, "rita", state => state.picks.remove(("byrne", "ann"))) is none
+  expect broken_rule(before, "cal", state => state.picks.remove(("byrne", "ann"))) is not none
+}
+
+test "a member's pick ends when they leave" {
+  (before, user_id) = (byrnes_with_pick(), each("ann", "rita"))
+  expect broken_rule(before, user_id, state => state.seats.remove(("byrne", "ann")))
+    == "a member's pick ends when they leave"
+  expect broken_rule(before, user_id, state => {
+    state.seats.remove(("byrne", "ann"))
+    state.picks.remove(("byrne", "ann"))
+  }) is none
 }
 
 fn put_clue(edit state: State, id: Str, says: Statement, standing: Standing = :accepted) {

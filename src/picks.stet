@@ -1,0 +1,57 @@
+// The routes by which the restorer picks a picture for a member.
+import error
+import json { Json }
+import server/http { Request, Response, SignedIn }
+import server/private_rows { Private }
+import server/verbs { Verbs }
+import ./access { Viewer }
+import ./state { database, Pick, State }
+
+pub fn add_routes(edit router: http.Router<Text>) {
+  router.write("PUT /families/:family/members/:member/pick", replace_pick)
+  router.write("DELETE /families/:family/members/:member/pick", remove_pick)
+}
+
+data NewPick is Json { picture: Text }
+
+fn replace_pick(
+  caller: SignedIn<Text>,
+  request: Request,
+  family: Str,
+  member: Str,
+  new: NewPick,
+) -> Response {
+  database.write(request, caller, (state, tx) => {
+    viewer = access.writer_for(state, tx, family)
+    viewer.permit_restorer()
+    check_member(state, viewer, member)
+    if not state.pictures.has(viewer.key(new.picture)) {
+      fail error.not_found("the family has no such picture")
+    }
+
+    state.picks.put(viewer.key(member), Private(family, Pick { picture: new.picture }))
+    http.empty(204)
+  })
+}
+
+fn remove_pick(caller: SignedIn<Text>, request: Request, family: Str, member: Str) -> Response {
+  database.write(request, caller, (state, tx) => {
+    viewer = access.writer_for(state, tx, family)
+    viewer.permit_restorer()
+    check_member(state, viewer, member)
+    state.picks.remove(viewer.key(member))
+    http.empty(204)
+  })
+}
+
+// Someone who is only invited isn't a member.
+fn check_member(state: State, viewer: Viewer, member: Str) {
+  if not (state.seats.get(viewer.key(member)) is some(row) and viewer.open(row).role != :invited) {
+    fail error.not_found("the family has no such member")
+  }
+}
+
+// The id of the picture that's picked for a member.
+pub fn picture_for(state: State, viewer: Viewer, member: Str) -> Text? {
+  viewer.open(try state.picks.get(viewer.key(member))).picture
+}
