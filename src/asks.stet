@@ -89,6 +89,15 @@ fn asks_for(
   choosing.choose(candidates, relative.residences)
 }
 
+// Whether the member would be asked about this picture if it were picked for them.
+pub fn can_ask(state: State, viewer: Viewer, member: Str, picture: Str) -> Bool {
+  findings = album.load(state, viewer).findings()
+  gazetteer = places.gazetteer_of(state, viewer)
+  relative = Relative { ..relative_of(state, viewer, member), pick: picture }
+  if_picked = candidate(state, viewer, findings, gazetteer, relative, picture)
+  choosing.consider(if_picked, relative.residences) is not none
+}
+
 fn share(ask: Ask) -> F64 { F64(ask.likelihood) / F64(choosing.certain) }
 
 data AskView is Json { picture: PictureView, is_picked: Bool, is_familiar: Bool, likelihood: F64 }
@@ -133,6 +142,7 @@ fn pass(caller: SignedIn<Text>, request: Request, family: Str, picture: Str) -> 
       state.passes.insert((family, viewer.id, picture, tx.new_id()), Private(family, seen))
     }
 
+    picks.end_if_answered(edit state, viewer, [picture])
     http.empty(204)
   })
 }

@@ -9,6 +9,7 @@ import ./album
 import ./clue { Statement }
 import ./paging { Paging }
 import ./people
+import ./picks
 import ./places
 import ./quotas
 import ./reopening { Reopening }
@@ -80,6 +81,7 @@ fn create(caller: SignedIn<Text>, request: Request, family: Str, new: NewClue) -
     }
 
     state.clues.insert(viewer.key(id), Private(family, clue))
+    picks.end_if_answered(edit state, viewer, new.says.pictures())
     Created(Weighed { clue: view(id, clue), contradicts: opponents(state, viewer, clue), narrowed })
       .respond()
   })

@@ -1203,6 +1203,139 @@ test "a pick gets the first refusal that applies, and ends when its member goes"
   })
 }
 
+test "a settled picture can be picked, until the member has commented on it" with scenarios {
+  with_server(() => {
+    b = start_byrnes()
+    picture = b.add_dated(1955, 1955, is_from_cork: true)
+    expect b.ask_entries(b.ann) == []
+    b.pick(b.ann_id, picture)
+    expect b.ask_entries(b.ann) == [picked(picture, 1.0)]
+
+    remark = b.tell(b.ann, kind("remark", picture).finish())
+    expect b.ask_entries(b.ann) == []
+    expect refusal_in(b.family.pick(b.ann_id, picture)) == "409 cannot_ask"
+    b.withdraw(b.ann, remark)
+    expect b.ask_entries(b.ann) == []
+  })
+}
+
+test "a pick outlasts another's clue, and ends for good with a pass" with scenarios {
+  with_server(() => {
+    b = start_byrnes()
+    picture = b.add_dated(1920, 1930)
+    b.pick(b.bob_id, picture)
+    _ = b.tell(b.rita, taken_by(picture, 1925))
+    expect b.ask_entries(b.bob) == [picked(picture, 0.0)]
+
+    b.family.pass(b.bob, picture)
+    expect b.ask_entries(b.bob) == []
+    _ = b.tell(b.rita, taken_by(picture, 1923))
+    expect b.ask_entries(b.bob) == []
+  })
+}
+
+test "picked relatives come first, and a disputed clue ends only its author's pick" with scenarios {
+  with_server(() => {
+    b = start_byrnes()
+    picture = b.add_nora_in_cork()
+    b.pick(b.bob_id, picture)
+    expect b.relative_entries(picture) == [picked("bob", 0.0), familiar("ann", 1.0)]
+    b.pick(b.ann_id, picture)
+    expect b.relative_entries(picture) == [picked("ann", 1.0), picked("bob", 0.0)]
+
+    reply = b.family.say(b.bob, taken(picture, 1970, 1970))
+    expect reply.text_at("clue.status") == "disputed"
+    b.withdraw(b.bob, reply.text_at("clue.id"))
+    expect b.ask_entries(b.bob) == [] and b.relative_entries(picture) == [picked("ann", 1.0)]
+  })
+}
+
+test "a pick ends with a clue that names it second, but not with one that's refused or elsewhere"
+    with scenarios {
+  with_server(() => {
+    b = start_byrnes()
+    (picture, other) = (b.add_dated(1920, 1930), b.add_dated(1920, 1930))
+    b.pick(b.bob_id, picture)
+    expect b.family.say(b.bob, taken(picture, 2030, 2031)).status() == 422
+    b.family.pass(b.bob, other)
+    for statement in [taken_by(other, 1929), born(b.nora, 1900)] { _ = b.tell(b.bob, statement) }
+    expect refusal_in(b.family.pick(b.bob_id, other)) == "409 cannot_ask"
+    expect b.ask_entries(b.bob) == [picked(picture, 0.0)]
+
+    b.withdraw(b.bob, b.tell(b.bob, each(precedes(other, picture), same_occasion(other, picture))))
+    expect b.ask_entries(b.bob) == []
+  })
+}
+
+test "a pick never brings back a picture that wasn't recognized, unless its evidence has changed"
+    with scenarios {
+  with_server(() => {
+    b = start_byrnes()
+    picture = b.add_dated(1920, 1930)
+    b.family.pass(b.bob, picture)
+    expect refusal_in(b.family.pick(b.bob_id, picture)) == "409 cannot_ask"
+    narrowing = b.tell(b.rita, taken_by(picture, 1925))
+    expect b.ask_entries(b.bob) == []
+    b.pick(b.bob_id, picture)
+    expect b.ask_entries(b.bob) == [picked(picture, 0.0)]
+
+    // The evidence goes back to what he passed on, so the pick waits, unless he passes again.
+    b.withdraw(b.rita, narrowing)
+    expect b.ask_entries(b.bob) == [] and b.relative_entries(picture) == []
+    passes_again = each(false, true)
+    if passes_again { b.family.pass(b.bob, picture) }
+    _ = b.tell(b.rita, taken_by(picture, 1923))
+    expect b.family.asks(b.bob).has(picture) == not passes_again
+  })
+}
+
+type Parting = comment | pass | leave
+
+test "a pick that's sent as its member answers or leaves doesn't outlast that" with scenarios {
+  with_server(() => {
+    b = start_byrnes()
+    (family, picture, parting) = (b.family, b.add_dated(1920, 1930), each(Parting.all))
+    replies = simulate(only: [], () => tasks.map_index(2, i => {
+      if i == 0 { return family.pick(b.bob_id, picture) }
+      match parting {
+        :comment => family.say(b.bob, kind("remark", picture).finish())
+        :pass => b.bob.post("{family.path}/pictures/{picture}/unrecognized", "")
+        :leave => b.bob.delete("{family.path}/members/{b.bob_id}")
+      }
+    }))
+
+    expect [204, if parting is :leave { 404 } else { 409 }].has(replies[0].status())
+    expect replies[1].status() == if parting is :comment { 201 } else { 204 }
+
+    // Each of these would uncover a pick that had been left behind.
+    match parting {
+      :comment => b.withdraw(b.bob, replies[1].text_at("clue.id"))
+      :pass => _ = b.tell(b.rita, taken_by(picture, 1925))
+      :leave => {
+        _ = b.rita.post("{family.path}/invitations", named("bob"))
+        _ = b.bob.post("{family.path}/acceptance", "")
+      }
+    }
+
+    expect family.asks(b.bob) == []
+  })
+}
+
+test "whatever fails, an acknowledged pick is kept, and a late retry doesn't revive it"
+    with scenarios {
+  with_server(() => {
+    b = start_byrnes()
+    (picture, send) = (b.add_dated(1920, 1930), b.rita.with_header("idempotency-key", "k"))
+    (path, body) = (b.family.pick_path(b.bob_id), pick_body(picture))
+    reply = simulate(() => send.put(path, body))
+    if reply.end is :status(204) { expect b.family.asks(b.bob) == [picture] }
+    expect send.put(path, body).status() == 204 and b.family.asks(b.bob) == [picture]
+
+    b.withdraw(b.bob, b.tell(b.bob, kind("remark", picture).finish()))
+    expect send.put(path, body).status() == 204 and b.family.asks(b.bob) == []
+  })
+}
+
 fn TestFamily.correct(self, place: Str, name: Str, within: Str? = none) -> Reply {
   @restorer.put("{@path}/places/{place}", place_body(name, within))
 }

@@ -5,6 +5,7 @@ import server/http { Request, Response, SignedIn }
 import server/private_rows { Private }
 import server/verbs { Verbs }
 import ./access { Viewer }
+import ./asks
 import ./state { database, Pick, State }
 
 pub fn add_routes(edit router: http.Router<Text>) {
@@ -27,6 +28,10 @@ fn replace_pick(
     check_member(state, viewer, member)
     if not state.pictures.has(viewer.key(new.picture)) {
       fail error.not_found("the family has no such picture")
+    }
+
+    if not asks.can_ask(state, viewer, member, new.picture) {
+      fail error.conflict("they've already answered about that picture", code: "cannot_ask")
     }
 
     state.picks.put(viewer.key(member), Private(family, Pick { picture: new.picture }))
@@ -54,4 +59,11 @@ fn check_member(state: State, viewer: Viewer, member: Str) {
 // The id of the picture that's picked for a member.
 pub fn picture_for(state: State, viewer: Viewer, member: Str) -> Text? {
   viewer.open(try state.picks.get(viewer.key(member))).picture
+}
+
+// Ends the viewer's own pick, if it's one of the pictures that they've just answered about.
+pub fn end_if_answered(edit state: State, viewer: Viewer, answered: [Text]) {
+  if picture_for(state, viewer, viewer.id) is some(picture) and answered.has(picture) {
+    state.picks.remove(viewer.key(viewer.id))
+  }
 }

@@ -119,6 +119,10 @@ fn State.belongs(self, reader: Reader, member: Str) -> Bool {
   @role(reader, member) is some(:restorer | :relative)
 }
 
+fn State.is_picked(self, reader: Reader, member: Str, picture: Str) -> Bool {
+  @picks.get((reader.owner, member))?.read(reader) is some(pick) and pick.picture == picture
+}
+
 pub fn State.has_subjects(self, family: Str, says: Statement) -> Bool {
   says.pictures().all(id => @pictures.has((family, id)))
     and (if says.person() is some(id) { @people.has((family, id)) } else { true })
@@ -284,6 +288,23 @@ pub State is saved_state.Stored {
       seats.all_changes(before.seats, (key, _, _) => seats.has(key) or not picks.has(key))
     kept_picks_leave = tx.keeps_rule("a member's pick ends when they leave", picks_leave)
     proved require kept_picks_leave
+
+    clues_end_picks = clues.all_changes(before.clues, ((family, _), old_row, new_row) => {
+      reader = private_rows.read_as(family)
+      if old_row is none and new_row?.read(reader) is some(clue) {
+        clue.says.pictures().all(picture => not after.is_picked(reader, clue.author, picture))
+      } else {
+        true
+      }
+    })
+
+    passes_end_picks = passes.all_changes(before.passes, ((family, member, picture, _), _, _) => {
+      not after.is_picked(private_rows.read_as(family), member, picture)
+    })
+
+    kept_answers_end_picks =
+      tx.keeps_rule("a pick ends when its member answers it", clues_end_picks and passes_end_picks)
+    proved require kept_answers_end_picks
 
     subjects_exist = clues.all_changes(before.clues, ((family, _), old_row, new_row) => {
       if old_row is none and new_row is some(row) {

@@ -179,6 +179,25 @@ test "a member's pick ends when they leave" {
   }) is none
 }
 
+fn answer(edit state: State, member: Str, by_clue: Bool) {
+  if by_clue {
+    add_clue(edit state, "new", member, :accepted)
+  } else {
+    add_pass(edit state, member)
+  }
+}
+
+test "a pick ends when its member answers it" {
+  (before, by_clue) = (byrnes_with_pick(), each(true, false))
+  expect broken_rule(before, "rita", state => answer(edit state, "rita", by_clue)) is none
+  expect broken_rule(before, "ann", state => answer(edit state, "ann", by_clue))
+    == "a pick ends when its member answers it"
+  expect broken_rule(before, "ann", state => {
+    answer(edit state, "ann", by_clue)
+    state.picks.remove(("byrne", "ann"))
+  }) is none
+}
+
 fn put_clue(edit state: State, id: Str, says: Statement, standing: Standing = :accepted) {
   row = Clue { author: "ann", author_name: "ann", says, comment: "", standing }
   state.clues.put(("byrne", id), Private("byrne", row))
