@@ -1803,7 +1803,7 @@ fn SmallFamily.check(self, expected: Model) {
     expect json.decode<List<AskReply>>(@get("asks", member).json_at("asks"))
       == asks[Int(member)].map(((picture, chance)) => AskReply {
         picture: pictures[picture],
-        is_picked: false,
+        is_picked: chance.is_picked,
         is_familiar: chance.is_familiar,
         likelihood: share(chance.likelihood),
       })
@@ -1811,14 +1811,14 @@ fn SmallFamily.check(self, expected: Model) {
 
   for picture, id in @pictures {
     shown = json.decode<List<RelativeReply>>(@get("pictures/{id}/relatives").json_at("relatives"))
-    expect shown.map(relative => (not relative.is_familiar, -relative.likelihood)).is_sorted()
+    expect shown.map(one => (not one.is_picked, not one.is_familiar, -one.likelihood)).is_sorted()
     expect shown.sorted_by(relative => relative.name[..])
       == Member.all.sorted_by(member => member.name).filter_map(member => {
         chance = try expected.chance(member, picture, contested)
         RelativeReply {
           id: @member_ids[Int(member)],
           name: member.name,
-          is_picked: false,
+          is_picked: chance.is_picked,
           is_familiar: chance.is_familiar,
           likelihood: share(chance.likelihood),
           is_asked: asks[Int(member)].has((picture, chance)),
@@ -1834,6 +1834,8 @@ type Step =
   | live(Member, model.Life)
   | leave_and_return(Member)
   | move(Place, within: Place?)
+  | pick(Member, Position)
+  | unpick(Member)
 
 fn SmallFamily.move(self, place: Place, within: Place?, edit expected: Model) {
   reply =
@@ -1900,6 +1902,14 @@ fn SmallFamily.take_step(self, step: Step, edit expected: Model) {
       expected.lives[Int(member)] = life
     }
     :move(place, within) => @move(place, within, edit expected)
+    :pick(member, picture) => {
+      reply = family.pick(@member_ids[Int(member)], @pictures[picture])
+      expect reply.status() == if expected.pick(member, picture) { 204 } else { 409 }
+    }
+    :unpick(member) => {
+      expect family.restorer.delete(family.pick_path(@member_ids[Int(member)])).status() == 204
+      _ = expected.picks.swap_remove(member)
+    }
     :leave_and_return(:rita) => {}
     :leave_and_return(member) => {
       client = @members[Int(member)]
@@ -1907,6 +1917,7 @@ fn SmallFamily.take_step(self, step: Step, edit expected: Model) {
       _ = family.restorer.post("{family.path}/invitations", named(member.name))
       _ = client.post("{family.path}/acceptance", "")
       expected.lives[Int(member)] = model.Life {}
+      _ = expected.picks.swap_remove(member)
     }
   }
 }
@@ -2017,6 +2028,36 @@ test "the service agrees with the model over a long walk of faces" with scenario
     if step is :say(_, _, fact) and fact.makes_sense() { standing += 1 }
     steps.push(step)
     if standing > 16 {
+      steps.push(:withdraw(u8(rng.below(256))))
+      standing -= 1
+    }
+  }
+
+  compare_with_model(steps)
+}
+
+// Here picks keep coming, mostly from one roll, so that they meet answers, withdrawals and moves.
+test "the service agrees with the model over a long walk of picks" with scenarios {
+  set_time_limit(5m)
+  seed = each(0, 1, 2)
+  var rng = random.new(seed), steps = List<Step>(), standing = 0
+  for _ in 0..250 {
+    (member, roll) = (Member.all[rng.below(4)], if rng.below(4) == 0 { rng.below(3) } else { seed })
+    picture = model.position(roll, rng.below(3))
+    step: Step = match rng.below(24) {
+      0..=7 => :pick(member, picture)
+      8 => :unpick(member)
+      9..=12 => :say(:rita, roll, model.random_fact(edit rng))
+      13..=15 => :say(member, roll, model.random_fact(edit rng))
+      16..=19 => :pass(member, picture)
+      20 | 21 => :live(member, model.random_life(edit rng))
+      22 => :move(:cork, Place.all[rng.below(4)])
+      else => :leave_and_return(member)
+    }
+
+    if step is :say(_, _, fact) and fact.makes_sense() { standing += 1 }
+    steps.push(step)
+    if standing > 4 {
       steps.push(:withdraw(u8(rng.below(256))))
       standing -= 1
     }

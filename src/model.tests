@@ -302,6 +302,7 @@ pub data Model {
   rolls: List<Possibilities> = List.filled(3, possibilities([], Geography {})),
   lives: List<Life> = List.filled(Member.all.size, Life {}),
   passes: List<Pass> = [],
+  picks: Map<Member, Position> = Map(),
 }
 
 fn Model.accepted(self, roll: Roll) -> List<Fact> {
@@ -328,6 +329,7 @@ pub fn Model.add(edit self, id: Str, author: Member, roll: Roll, fact: Fact) -> 
   earlier = copy @rolls[roll].pictures
   is_accepted = can_all_be_true(@accepted(roll) + [fact], @geography)
   @entries.push(Entry { id, author, roll, fact, is_accepted })
+  for picture in fact.pictures() { @end_pick(author, position(roll, picture)) }
   @rolls[roll] = possibilities(@accepted(roll), @geography)
   [0, 1, 2]
     .filter(picture => @rolls[roll].pictures[picture] != earlier[picture])
@@ -357,6 +359,7 @@ fn Model.weigh_again(edit self, roll: Roll) {
 }
 
 pub fn Model.pass(edit self, member: Member, picture: Position) {
+  @end_pick(member, picture)
   possible = @possible(picture)
   @passes.push(Pass {
     member,
@@ -381,7 +384,23 @@ fn Model.has_passed(self, member: Member, picture: Position) -> Bool {
   })
 }
 
-pub data Chance { is_familiar: Bool, likelihood: Int }
+fn Model.has_answered(self, member: Member, picture: Position) -> Bool {
+  @has_passed(member, picture)
+    or @entries.any(entry => entry.author == member and entry.pictures().has(picture))
+}
+
+// Returns false, and changes nothing, if the picture can't be put before them.
+pub fn Model.pick(edit self, member: Member, picture: Position) -> Bool {
+  if @has_answered(member, picture) { return false }
+  @picks[member] = picture
+  true
+}
+
+fn Model.end_pick(edit self, member: Member, answered: Position) {
+  @picks.retain((who, picture) => (who, picture) != (member, answered))
+}
+
+pub data Chance { is_picked: Bool, is_familiar: Bool, likelihood: Int }
 
 // How well the picture suits the member, or none if they mustn't be asked about it.
 pub fn Model.chance(self, member: Member, picture: Position, contested: Set<Position>) -> Chance? {
@@ -389,19 +408,28 @@ pub fn Model.chance(self, member: Member, picture: Position, contested: Set<Posi
   is_settled = possible.years.size == 1
     and possible.places(@geography) is some([only])
     and not Place.all.any(other => other != only and @geography.is_all_in(other, only))
-  has_answered = @has_passed(member, picture)
-    or @entries.any(entry => entry.author == member and entry.pictures().has(picture))
-  if has_answered or (is_settled and not contested.has(picture)) { return none }
-  is_familiar = possible.years.size > 5 and @people_in(picture).any(who => life.knew.has(who))
+  if @has_answered(member, picture) { return none }
   likelihood = life.likelihood(possible, @geography)
-  if is_familiar or likelihood > 0 { Chance { is_familiar, likelihood } } else { none }
+  if @picks.get(member) == picture {
+    return Chance { is_picked: true, is_familiar: true, likelihood }
+  }
+
+  if is_settled and not contested.has(picture) { return none }
+  is_familiar = possible.years.size > 5 and @people_in(picture).any(who => life.knew.has(who))
+  if not is_familiar and likelihood == 0 { return none }
+  Chance { is_picked: false, is_familiar, likelihood }
 }
 
-// Takes the likeliest picture that's left, from the familiar ones while there are any, five times.
+// Takes their pick, and then the likeliest picture that's left, from the familiar ones while there
+// are any, until there are five.
 pub fn Model.asks(self, member: Member, contested: Set<Position>) -> List<(Position, Chance)> {
   var chances = List.filled_by(9, picture => @chance(member, picture, contested))
   var asks = List<(Position, Chance)>()
-  for _ in 0..5 {
+  if @picks.get(member) is some(picture) and chances[picture].take() is some(chance) {
+    asks.push((picture, chance))
+  }
+
+  while asks.size < 5 {
     wants_familiar = chances.any(chance => chance?.is_familiar == true)
     var best: (Position, Chance)? = none
     for picture in 0..9 {
