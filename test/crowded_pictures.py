@@ -1,6 +1,6 @@
 #!/usr/bin/env python3
 """Times the built server on ten pictures that each show all of a family's people, whose members each
-knew 500 of them and have passed on one.
+knew 500 of them, have passed on one and have another picked for them.
 
 The argument is the share of the members and people to add. slow/full_family.sh passes 1, which also
 fills the family's clues.
@@ -25,6 +25,7 @@ try:
 
     stays = [{"place": cork, "from": year, "to": year + 1} for year in range(1900, 2000)]
     life = {"stays": stays, "knew": (people * 500)[-500:]}
+    members = []
     for n in range(RELATIVES):
         if n == 500:  # One address may sign up 600 times an hour, and a restart forgets the count.
             server.kill()
@@ -32,7 +33,7 @@ try:
             server = start()
 
         cousin, is_last = join(f"cousin{n}"), n == RELATIVES - 1
-        add("invitations", name=f"cousin{n}")
+        members.append(add("invitations", name=f"cousin{n}"))
         call(cousin, "POST", family + "/acceptance")
         assert call(cousin, "PUT", family + "/life", life, "the longest life" if is_last else None) == life
         call(cousin, "POST", f"{family}/pictures/{pictures[0]}/unrecognized", label="unrecognized" if is_last else None)
@@ -46,6 +47,13 @@ try:
     assert len(shown) == 10 and all(relative["is_familiar"] and relative["is_asked"] for relative in shown)
     asks = call(cousin, "GET", family + "/asks", label="asks")["asks"]
     assert [ask["picture"]["id"] for ask in asks] == pictures[:5]
+
+    for member in members:
+        byrnes.pick(member, pictures[-1], "the last pick" if member == members[-1] else None)
+    shown = call(rita, "GET", f"{family}/pictures/{pictures[-1]}/relatives", label="relatives who are all picked")["relatives"]
+    assert len(shown) == 10 and all(relative["is_picked"] and relative["is_asked"] for relative in shown)
+    asks = call(cousin, "GET", family + "/asks", label="asks with a pick")["asks"]
+    assert [ask["picture"]["id"] for ask in asks] == pictures[-1:] + pictures[:4]
 
     # A page ends early once it's large, so a full family has one of these pictures on each.
     listed, cursor = [], ""

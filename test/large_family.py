@@ -26,8 +26,8 @@ try:
     towns = places[5:]
 
     relatives = [join(f"cousin{n}") for n in range(10)]
-    for n, token in enumerate(relatives):
-        add("invitations", name=f"cousin{n}")
+    ids = [add("invitations", name=f"cousin{n}") for n in range(10)]
+    for token in relatives:
         call(token, "POST", family + "/acceptance")
         stays = [{"place": rng.choice(towns[:20]), "from": year, "to": year + 1} for year in range(1900, 2000)]
         call(token, "PUT", family + "/life", {"stays": stays})
@@ -64,6 +64,13 @@ try:
     passed = asks[0]["picture"]["id"]
     call(relatives[0], "POST", f"{family}/pictures/{passed}/unrecognized", label="unrecognized")
 
+    byrnes.pick(ids[0], passed, "a pick that's refused", refusal=409)
+    for member in ids[1:]:
+        byrnes.pick(member, pictures[-1], "a pick" if member == ids[-1] else None)
+    shown = call(rita, "GET", last + "/relatives", label="relatives with picks")["relatives"]
+    assert [relative["is_picked"] for relative in shown] == [True] * 9 + [False]
+    call(rita, "DELETE", f"{family}/members/{ids[-1]}/pick", label="deleting a pick")
+
     # Each of these rewrites nearly every place, and none changes a picture's evidence.
     byrnes.correct(places[0], "renaming the widest place", name="É" * 200)
     byrnes.correct(places[1], "moving every town out", name="ü" * 200)
@@ -76,6 +83,8 @@ try:
     server = start()
     later_asks = call(relatives[0], "GET", family + "/asks")["asks"]
     assert len(later_asks) == 5 and later_asks[:4] == asks[1:]
+    first = call(relatives[1], "GET", family + "/asks", label="asks with a pick")["asks"][0]
+    assert first["is_picked"] and first["picture"]["id"] == pictures[-1]
     assert call(rita, "GET", last, label="one picture")["years"]["earliest"] == 1950
 
     call(rita, "DELETE", f"{family}/clues/{anchor['clue']['id']}", label="reopening every dispute")

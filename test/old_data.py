@@ -1,5 +1,5 @@
 #!/usr/bin/env python3
-"""Opens data that was saved before passes kept people and lives had `knew`.
+"""Opens data that was saved before passes kept people, lives had `knew` and members had picks.
 
 The build of commit 63cdd0e wrote the archive. Nora was born in 1900 and Rose in 1950. Rita said that
 the one picture is from Cork, and that Rose looks about 10 in it. Ann didn't recognize it.
@@ -40,7 +40,14 @@ try:
     server = start()
     assert asks() == []
 
+    rita = log_in("rita")
+    ann_id = next(member["id"] for member in call(ann, "GET", family + "/members")["members"] if member["name"] == "ann")
+    pick, body = f"{family}/members/{ann_id}/pick", {"picture": picture["id"]}
+    assert call(rita, "PUT", pick, body, refusal=409)["error"] == "cannot_ask"
+
     bob_says("taken", to=1962)
     assert asks() == [(picture["id"], False, 1)]
+    call(rita, "PUT", pick, body)
+    assert asks() == [(picture["id"], True, 1)]
 finally:
     server.kill()

@@ -43,6 +43,9 @@ class Family:
     def correct(self, place, label=None, refusal=None, **fields):
         return call(self.restorer, "PUT", f"{self.path}/places/{place}", fields, label, refusal)
 
+    def pick(self, member, picture, label=None, refusal=None):
+        return call(self.restorer, "PUT", f"{self.path}/members/{member}/pick", {"picture": picture}, label, refusal)
+
     def say(self, kind, label=None, comment="", **fields):
         body = {"says": {"kind": kind, **fields}, "comment": comment}
         return call(self.restorer, "POST", self.path + "/clues", body, label)
