@@ -72,6 +72,13 @@ pub fn choose(candidates: [Candidate], residences: [Residence]) -> List<Ask> {
     every earlier in 0..later { outranks(result[earlier], result[later], candidates) }
   }
 
+  // Nothing keeps a pick from the top of the list but their own answer, or another pick.
+  claim every candidate in candidates {
+    if candidate.is_picked and not candidate.has_commented and not candidate.is_passed() {
+      result.size > 0 and result[0].candidate.is_picked
+    }
+  }
+
   // No picture comes twice.
   claim if candidates.all_distinct(candidate => candidate.picture) {
     result.all_distinct(ask => ask.candidate.picture)

@@ -13,6 +13,12 @@ pub fn add_routes(edit router: http.Router<Text>) {
   router.write("DELETE /families/:family/members/:member/pick", remove_pick)
 }
 
+// Nothing that's stored has changed, except perhaps this member's pick.
+spec fn changes_only_pick(before: State, after: State, family: Str, member: Str) -> Bool {
+  identical(after, State { ..before, picks: after.picks })
+    and after.picks.differs_only_at(before.picks, (family, member))
+}
+
 data NewPick is Json { picture: Text }
 
 fn replace_pick(
@@ -23,6 +29,8 @@ fn replace_pick(
   new: NewPick,
 ) -> Response {
   database.write(request, caller, (state, tx) => {
+    claim changes_only_pick(old state, state, family, member)
+
     viewer = access.writer_for(state, tx, family)
     viewer.permit_restorer()
     check_member(state, viewer, member)
@@ -41,6 +49,8 @@ fn replace_pick(
 
 fn remove_pick(caller: SignedIn<Text>, request: Request, family: Str, member: Str) -> Response {
   database.write(request, caller, (state, tx) => {
+    claim changes_only_pick(old state, state, family, member)
+
     viewer = access.writer_for(state, tx, family)
     viewer.permit_restorer()
     check_member(state, viewer, member)
