@@ -221,3 +221,9 @@ pub fn Findings.evidence(self, picture: Str) -> Evidence {
 
   Evidence { years: @years_of(picture), places: @places.get(picture) }
 }
+
+// A pick never changes a picture's years, places or people.
+pub proof fn ignores_picks(before: State, after: State, viewer: Viewer) {
+  require identical(after, State { ..before, picks: after.picks })
+  claim identical(load(after, viewer).findings(), load(before, viewer).findings())
+}
