@@ -88,31 +88,39 @@ A family may have 1,000 members, 5,000 pictures, 2,000 people, 2,000 places in s
 
 ## What's proved, and what's tested
 
-**Proved,** for calls that return. The first seven take a family's clues and places, or a relative's stays, answers, known faces and pick, as given.
-- **Years.** A picture or a birth is given exactly the years in which all of the accepted clues could be true together.
-- **Places.** A picture is given exactly the places at which all of the accepted clues could be true together, including those about other pictures of its occasion.
-- **People.** A person is in a picture just when an accepted `shows` or `age` clue names them both. Neither the first nor the last of a picture's years is before that of the birth of someone in it.
-- **Contradictions.** If the accepted clues agree, a new one is accepted just when it could be true along with them, so they go on agreeing. Otherwise it moves nothing, and the clues named against it are accepted ones that really rule it out.
-- **Corrections.** With the places where a move would put them, a contradiction is found just when the accepted clues about places couldn't all be true, and the clues named are accepted ones that couldn't.
-- **Asking.** At most five pictures are chosen, each once: a picked one, then the familiar ones and then the others, each group likeliest first, with ties in the order given. A picked one is first, even if it's settled, unless they've commented on it or one of their passes holds. A picture is familiar just when it's picked, or has someone they knew and more than five possible years. A likelihood is the share of years and places in which they lived in or around the place, with half for a year spent only in places within it, or a tenth of the share of years if the picture could be from anywhere, rounded up to a millionth. None has the years and places of one of their passes, unless that pass kept its people and lacks someone now in it whom they knew. None is from outside the years and places of their stays, unless it's familiar. Any other picture that isn't settled and that they haven't commented on is left out only for five that outrank it, so a familiar one never gives way to one that isn't. A picture is settled just when it has one year, and one place with no other within it.
-- **Evidence.** Two pieces of evidence that the service works out are equal exactly when they allow the same years and the same ground. So a picture can't come back just because its places are written another way. A pass is read as the same years and the ground that its places now cover, and is compared as exactly.
-- **Who changes what,** for every route. Only a family's members change its pictures, people, places and clues, and only its restorer posts pictures or corrects a place. No place is deleted. A clue, a pass or a life is saved only in its sender's name. No clue is rewritten, no pass is forgotten, and a clue names only its own family's pictures, people and places. These are also checked on every write.
-- **Picks.** On every route, only the restorer picks a picture, which is one of the family's and for one of its members. Only the restorer or that member can end a pick. None outlasts the member's leaving, or a clue or a pass of theirs that's saved about that picture. These are also checked on every write. Making or deleting a pick changes nothing that's stored but that member's pick, and a picture's years, places and people come out the same whatever is picked.
-- **Who reads.** A family's rows can be opened only through src/access.stet and the store's rules. A request is let in exactly when its caller is a member, and that refusal is the same whatever is stored. Someone who is invited can learn the family's name.
-- **Joining.** Only `POST /join` signs anyone up, and only once a code has been accepted. If one is set, just that text is.
-- **Waiting.** Every family's writes take turns, and no turn weighs more than one clue, however many disputes a withdrawal or a move reopens. How long a turn takes isn't proved. Correcting a place with 2,000 others within it took 30 ms with the longest names in ASCII, and 0.6 s with the slowest names that were tried.
+The proofs cover calls that return, and don't say how long one takes. They take the store's word for what it holds, and sign-in's for who is calling.
 
-The proofs take the store's word for what it holds, and sign-in's for who is calling.
+**Proved of the reasoning.** These hold for the clues, places, lives, passes and picks that the reasoning is handed. Fetching those from the store, and turning its answers into replies, is only tested. A "pass" is a relative's answer that they don't recognize a picture.
+- **Years.** A picture or a birth is given exactly the years in which all of the accepted clues could be true together. Pictures run from 1826 to the year of posting, and births from 1700 to the year the person was added.
+- **Places.** A picture is given exactly the places at which all of the accepted clues could be true together, including those about other pictures of its occasion.
+- **People.** A person is in a picture just when an accepted `shows` or `age` clue names them both. The picture's earliest year isn't before their earliest year of birth, nor its latest before their latest.
+- **Contradictions.** If the accepted clues agree, a new one is accepted just when it could be true along with them, so they go on agreeing. Otherwise it changes no years, places or people, and the clues named against it are accepted ones that really rule it out.
+- **Corrections.** A move is found to cause a contradiction just when the accepted clues about places couldn't all be true after it. The clues that are named are accepted ones that really conflict.
+- **What a relative may be asked about.** Any picture that's familiar to them, or could be from a year and place in which they lived, except:
+  - one that a clue of theirs names;
+  - one for which a pass of theirs holds;
+  - one that's down to one year and one place with no other within it, unless it's contested or picked for them.
+- **What they are asked about.** The first five of those, each once: a picked one, then the familiar ones and then the others, each group likeliest first.
+- **Familiar and likely.** `is_familiar` and `likelihood` are as described under Routes. A picture that could be from anywhere gets a tenth of the share of its years in which they had a stay. Likelihoods are rounded up to a millionth.
+- **Passes.** A pass holds just while the picture has the years and places that the pass kept, and nobody they knew is in it who wasn't then. One from before passes kept people goes by years and places alone. A picture can't come back just because the same places are listed another way, and a pass is read with its places where they now are.
+
+**Proved of the routes.**
+- **Who changes what,** on every route, and also checked on every write. Only a family's members change its pictures, people, places and clues, and only its restorer posts pictures or corrects a place. A clue, a pass or a life is saved only in its sender's name. A clue is withdrawn only by its author or the restorer, is never reworded, and names only its own family's pictures, people and places. No place or pass is deleted.
+- **Who picks,** on every route, and also checked on every write. Only the restorer picks a picture, which is one of the family's and for one of its members. Only the restorer or that member can end a pick. It ends when the member leaves, or when a new clue or pass of theirs about that picture is saved.
+- **What a pick changes.** Making or deleting a pick changes nothing that's stored but that member's pick. A picture's years, places and people come out the same whatever is picked.
+- **Who reads.** The membership check lets in just a family's members, and refuses an outsider in the same way whatever is stored. No route can open a family's records without passing it, except that someone who is invited can learn the family's name. It's only tested that no route tells an outsider whether an id or a place's name exists, or shows one member another's life.
+- **Joining.** Only `POST /join` signs anyone up. While a code is set, it does so only for someone who gives that code.
+- **Waiting.** All families' writes take turns, and no turn weighs more than one clue, however many disputes a withdrawal or a move reopens. The withdrawal or move itself can still time out.
 
 **Checked on every change to a clue and every move of a place,** and not proved: that a family's accepted clues agree, and that each dispute names accepted clues that still stand. A change that would break either gets 500, and saves nothing.
 
 **Only tested:**
 - Reading the stored clues, places, stays, answers and picks that the proved functions are given, saving what they return, and building the replies. That includes the years of a relative's infancy, picking out those in a picture whom they knew, what a pass keeps, the order of a picture's `people`, `?person=`, reopening disputes, what a clue `narrowed`, `is_contested` and a picture's list of relatives.
-- The default margin of an age.
+- The default margin of an age, and that equally likely pictures come in the order they were posted.
 - That one member's pick has no bearing on another's asks, when a pick gets `cannot_ask`, and that it ends only as it should, even with a pass that repeats an earlier one.
 - That a correction takes along the places within it and their names, and that no clue stays disputed without cause after it.
 - All of the above is compared, after every step, with a model that tries every year and place. Its family has nine pictures, nine people, four members and four places that move, but no chain of clues in it joins more than three pictures.
-- That `knew` has only the family's people, and is given back as it was sent, only to its member.
+- That `knew` has only the family's people, and that a life is given back as it was sent, only to its member.
 - That data from before passes kept people still opens, and that those passes hold whoever is in the picture.
 - That a place clue, or a move that's refused, is shown with no needless clue against it.
 - A correction's or a pick's other refusals, and their order. That includes refusing a member who deletes their own pick.
@@ -120,3 +128,5 @@ The proofs take the store's word for what it holds, and sign-in's for who is cal
 - That every route asks for membership before it tells anything. One test tries each route as another family, and another compares what outsiders are sent with and without a family's data. Neither measures timing. The first can't make up a `born` clue, and prints a note about that, so a scene tries every kind of clue across families.
 - That an outsider can't spoil a relative's retry, and that someone who has left isn't sent old replies again.
 - That valid requests are accepted, that requests at the same time don't interfere, and that an acknowledged clue, correction or pick survives a crash or a bad disk.
+
+**Measured by hand:** correcting a place with nearly 2,000 others within it held up all writes for 30 ms with the longest names in ASCII, and 0.6 s with the slowest names that were tried.
