@@ -141,6 +141,22 @@ test "a relative gets in by accepting the restorer's invitation" with scenarios 
   })
 }
 
+test "someone who joins under an email address can be invited" with scenarios {
+  with_server(() => {
+    (family, name) = (start_family("rita"), each("cat@example.com", "Cat @ Cork"))
+    cat = as_user("cat").with_login(join_with(name, none))
+    invitations = "{family.path}/invitations"
+    expect family.restorer.post(invitations, named("nobody@example.com")).status() == 404
+    invited = family.restorer.post(invitations, named(name.upper_ascii()))
+    expect invited.status() == 201 and invited.text_at("name") == name
+
+    expect cat.post("{family.path}/acceptance", "").status() == 204
+    members = cat.get("{family.path}/members")
+    expect members.text_at("members.1.name") == name
+    expect members.text_at("members.1.role") == "relative"
+  })
+}
+
 test "a relative can leave or be removed, but the restorer stays" with scenarios {
   with_server(() => {
     family = start_family("rita")

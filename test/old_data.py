@@ -4,14 +4,9 @@
 The build of commit 63cdd0e wrote the archive. Nora was born in 1900 and Rose in 1950. Rita said that
 the one picture is from Cork, and that Rose looks about 10 in it. Ann didn't recognize it.
 """
-import pathlib, tarfile
-from service import call, log_in, start
+from service import call, log_in, restore, start
 
-with tarfile.open(pathlib.Path(__file__).with_name("saved_before_people.tar.gz")) as archive:
-    pathlib.Path("data").mkdir(0o700)
-    for member in archive:
-        pathlib.Path(member.name).write_bytes(archive.extractfile(member).read())
-
+restore("saved_before_people.tar.gz")
 server = start()
 try:
     ann, bob = log_in("ann"), log_in("bob")

@@ -1,5 +1,13 @@
 """Starts and calls the built server, for the scripts in this folder."""
-import http.client, json, os, subprocess, time
+import http.client, json, os, pathlib, subprocess, tarfile, time
+
+
+def restore(archive_name):
+    """Unpacks data that an earlier build saved, for `start` to open."""
+    with tarfile.open(pathlib.Path(__file__).with_name(archive_name)) as archive:
+        pathlib.Path("data").mkdir(0o700)
+        for member in archive:
+            pathlib.Path(member.name).write_bytes(archive.extractfile(member).read())
 
 
 def start():

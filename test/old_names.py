@@ -1,0 +1,29 @@
+#!/usr/bin/env python3
+"""Opens data with names that earlier builds let in, or couldn't find again.
+
+The build of commit 9202dc7 wrote the archive. Rita has one family, and dan@example.com has joined
+but isn't in it. "Rose" and "rose" are its people. These are its places, each by its own name:
+
+    Ireland
+      Cork                    The second picture is from Ireland, and from here.
+        Cobh
+    Kerry, Ireland            The first picture is from here.
+    cobh, cork
+    Clare, Munster, Ireland
+      Clare
+        Quay, North
+"""
+from service import call, log_in, restore, start
+
+restore("saved_before_namesakes.tar.gz")
+server = start()
+try:
+    rita, dan = log_in("rita"), log_in("dan@example.com")
+    family = "/families/" + call(rita, "GET", "/families")["families"][0]["id"]
+
+    assert call(rita, "POST", family + "/invitations", {"name": "DAN@example.com"})["name"] == "dan@example.com"
+    call(dan, "POST", family + "/acceptance")
+    members = call(rita, "GET", family + "/members")["members"]
+    assert {member["name"]: member["role"] for member in members} == {"rita": "restorer", "dan@example.com": "relative"}
+finally:
+    server.kill()
