@@ -23,6 +23,7 @@
 11. I'm never asked about an unfamiliar picture while a familiar one that I could be asked about is left out.
 12. Only the restorer picks a picture for someone.
 13. A pick never changes a picture's years, places or people, or anyone else's asks.
+14. Anyone who can log in can be invited by that name.
 
 ## Other rules
 

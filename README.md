@@ -11,6 +11,8 @@ Copy data/ before you first run this version on it. An earlier one won't open it
 
 **Set `JOIN_CODE` before strangers can reach the service.** Otherwise anyone can join, and fill the memory that every family needs. It has to have at least 16 characters, or the service won't start. Give it only to people you trust, and restart with another if it gets out. Accounts that exist need no code to log in.
 
+**Ask each relative which name they joined under, before you invite them.** A name doesn't prove who holds it, even if it's an email address, and whoever holds it gets into the family.
+
 ## A first session
 
 ```sh

@@ -56,7 +56,9 @@ fn invite(caller: SignedIn<Text>, request: Request, family: Str, guest: Named) -
   database.write(request, caller, (state, tx) => {
     viewer = access.writer_for(state, tx, family)
     viewer.permit_restorer()
-    account = tx.members.by_name(guest.name) else fail error.not_found("nobody has that name")
+
+    // An email address is a name like any other here. Neither proves who holds it.
+    account = tx.members.any_by_name(guest.name) else fail error.not_found("nobody has that name")
     if state.seats.has(viewer.key(account.id)) {
       fail error.conflict("they've already been invited", code: "already_invited")
     }

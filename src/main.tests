@@ -157,6 +157,31 @@ test "someone who joins under an email address can be invited" with scenarios {
   })
 }
 
+table NamePart | text: Str {
+  word         | "ann"
+  capitals     | "ANN"
+  at           | "@"
+  domain       | "example.com"
+  space        | " "
+  accent       | "é"
+  split_accent | "e\u{301}"
+}
+
+test "anyone who can log in can be invited by that name" (parts: List<NamePart>) with scenarios {
+  with_server(() => {
+    (family, name) = (start_family("rita"), parts.first_items(5).map(part => part.text).join(""))
+    _ = join_with(name, none)
+    for spelling in [copy name, " {name.upper_ascii()} "] {
+      body = json.object().put("name", spelling).put("password", "{name} password").finish()
+      login = anonymous().post("/login", body)
+      if login.status() != 200 { continue }
+      id = login.text_at("id")
+      expect family.restorer.post("{family.path}/invitations", named(spelling)).text_at("id") == id
+      expect family.restorer.delete("{family.path}/members/{id}").status() == 204
+    }
+  })
+}
+
 test "a relative can leave or be removed, but the restorer stays" with scenarios {
   with_server(() => {
     family = start_family("rita")
