@@ -1377,6 +1377,87 @@ test "whatever fails, an acknowledged pick is kept, and a late retry doesn't rev
   })
 }
 
+fn TestFamily.pass_version(self, client: TestClient, picture: Str, version: Str) -> Reply {
+  body = json.object().put("version", version).finish()
+  client.post("{@path}/pictures/{picture}/unrecognized", body)
+}
+
+// The version of the first picture that's before Ann.
+fn Byrnes.asked_version(self) -> Text {
+  @ann.get("{@family.path}/asks").text_at("asks.0.picture.version")
+}
+
+test "a late answer doesn't hide a picture that has since been narrowed" with scenarios {
+  with_server(() => {
+    b = start_byrnes()
+    (family, picture) = (b.family, b.family.add_picture("A street"))
+    undated = b.asked_version()
+    for statement in [taken_in(picture, [b.cork]), taken(picture, 1955, 1957)] {
+      _ = b.tell(b.rita, statement)
+    }
+
+    b.pick(b.ann_id, picture)
+    expect refusal_in(family.pass_version(b.ann, picture, undated)) == "409 changed"
+    expect b.ask_entries(b.ann) == [picked(picture, 1.0)]
+    narrowed = b.asked_version()
+    expect narrowed != undated
+
+    kill()
+    start([])
+    expect family.pass_version(b.ann, picture, narrowed).status() == 204
+    expect family.asks(b.ann) == []
+  })
+}
+
+test "a picture's version goes by its years, places and people alone" with scenarios {
+  with_server(() => {
+    b = start_byrnes()
+    (family, picture) = (b.family, b.add_dated(1955, 1957, is_from_cork: true))
+    version = b.asked_version()
+    expect b.bob.get("{family.path}/pictures").text_at("pictures.0.version") == version
+    expect b.bob.get("{family.path}/pictures/{picture}").text_at("version") == version
+
+    _ = b.tell(b.bob, kind("remark", picture).finish())
+    expect b.asked_version() == version
+    expect family.say(b.bob, taken(picture, 1970, 1970)).text_at("clue.status") == "disputed"
+    expect b.asked_version() == version
+    expect family.correct(b.cork, "Corcaigh").status() == 200
+    expect b.asked_version() == version
+
+    stranger_named = family.say(b.rita, shows(picture, family.add_person("Tom")))
+    expect stranger_named.json_at("narrowed") == "[]" and b.asked_version() != version
+    expect refusal_in(family.pass_version(b.ann, picture, version)) == "409 changed"
+
+    b.withdraw(b.rita, stranger_named.text_at("clue.id"))
+    expect b.asked_version() == version
+    expect family.pass_version(b.ann, picture, version).status() == 204
+    expect family.asks(b.ann) == []
+  })
+}
+
+test "an answer needn't say its version, but one that it says has to be right" with scenarios {
+  with_server(() => {
+    b = start_byrnes()
+    (family, theirs) = (b.family, start_family("olga").add_picture("A dog"))
+    pictures = List.filled_by(2, _ => family.add_picture("A street"))
+    paths = pictures.map(picture => "{family.path}/pictures/{picture}/unrecognized")
+    for wrong in ["nonsense", "", "x".repeat(101)] {
+      expect refusal_in(family.pass_version(b.ann, pictures[0], wrong)) == "409 changed"
+    }
+
+    for unreadable in [`{"version":3}`, `{"verison":"a"}`, "\{", "[]"] {
+      expect b.ann.post(paths[0], unreadable).status() == 400
+    }
+
+    expect family.asks(b.ann) == pictures
+    expect family.pass_version(b.ann, theirs, "nonsense").status() == 404
+
+    expect b.ann.post(paths[0], "").status() == 204
+    expect b.ann.post(paths[1], each("\{}", `{"version":null}`)).status() == 204
+    expect family.asks(b.ann) == []
+  })
+}
+
 fn TestFamily.correct(self, place: Str, name: Str, within: Str? = none) -> Reply {
   @restorer.put("{@path}/places/{place}", place_body(name, within))
 }
