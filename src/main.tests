@@ -1409,6 +1409,23 @@ test "a late answer doesn't hide a picture that has since been narrowed" with sc
   })
 }
 
+test "an answer that's sent as the picture is narrowed never counts for the narrowed one"
+    with scenarios {
+  with_server(() => {
+    b = start_byrnes()
+    (family, picture) = (b.family, b.family.add_picture("A street"))
+    undated = b.asked_version()
+    replies = simulate(only: [], () => tasks.map_index(2, i => {
+      if i == 0 { return family.pass_version(b.ann, picture, undated) }
+      family.say(b.rita, taken(picture, 1955, 1957))
+    }))
+
+    expect family.asks(b.ann) == [picture]
+    b.withdraw(b.rita, replies[1].text_at("clue.id"))
+    expect replies[0].status() == if family.asks(b.ann) == [] { 204 } else { 409 }
+  })
+}
+
 test "a picture's version goes by its years, places and people alone" with scenarios {
   with_server(() => {
     b = start_byrnes()
@@ -1868,6 +1885,7 @@ data PictureReply is json.Json {
   years: SpanReply,
   places: List<PlaceReply>?,
   people: List<NameReply>,
+  version: Text,
   is_contested: Bool,
 }
 
@@ -1895,7 +1913,18 @@ fn SpanReply.years(self) -> Set<Int> {
 
 fn share(millionths: Int) -> F64 { F64(millionths) / 1_000_000.0 }
 
-fn SmallFamily.check(self, expected: Model) {
+// A picture has the version that it had whenever it looked the same, and otherwise another.
+fn check_version(picture: Position, version: Str, edit expected: Model) {
+  sight = expected.sight(picture)
+  expect version.char_count() <= 100
+  for earlier in expected.showings_of(picture) {
+    expect (earlier.version == version) == (earlier.sight == sight)
+  }
+
+  expected.showings.push_unique(model.Showing { picture, sight, version })
+}
+
+fn SmallFamily.check(self, edit expected: Model) {
   contested = @check_contradictions(expected)
   people = json.decode<List<PersonReply>>(@get("people").json_at("people"))
   expect people.map(person => person.born.years()) == expected.rolls.flat_map(roll => roll.births)
@@ -1913,6 +1942,7 @@ fn SmallFamily.check(self, expected: Model) {
 
     expect shown.people == expected.people_in(picture)
       .map(who => NameReply { id: @people[who], name: "Person {who}" })
+    check_version(picture, shown.version, edit expected)
   }
 
   for id in @people {
@@ -1953,6 +1983,7 @@ type Step =
   | say(Member, Roll, Fact)
   | withdraw(u8)
   | pass(Member, Position)
+  | pass_as_shown(Member, Position, u8)
   | live(Member, model.Life)
   | leave_and_return(Member)
   | move(Place, within: Place?)
@@ -2011,6 +2042,12 @@ fn SmallFamily.take_step(self, step: Step, edit expected: Model) {
       family.pass(@members[Int(member)], @pictures[picture])
       expected.pass(member, picture)
     }
+    :pass_as_shown(member, picture, choice) => {
+      showings = expected.showings_of(picture)
+      shown = showings[showings.size - 1 - choice % showings.size]
+      reply = family.pass_version(@members[Int(member)], @pictures[picture], shown.version)
+      expect reply.status() == if expected.pass_as_shown(member, shown) { 204 } else { 409 }
+    }
     :live(member, life) => {
       stays = life.stays.map(
         stay => (
@@ -2060,9 +2097,10 @@ fn compare_with_model(steps: [Step]) {
     }
 
     small.take_step(:live(:ann, life), edit expected)
+    small.check(edit expected)
     for step in steps {
       small.take_step(step, edit expected)
-      small.check(expected)
+      small.check(edit expected)
     }
   })
 }
@@ -2175,6 +2213,35 @@ test "the service agrees with the model over a long walk of picks" with scenario
       20 | 21 => :live(member, model.random_life(edit rng))
       22 => :move(:cork, Place.all[rng.below(4)])
       else => :leave_and_return(member)
+    }
+
+    if step is :say(_, _, fact) and fact.makes_sense() { standing += 1 }
+    steps.push(step)
+    if standing > 4 {
+      steps.push(:withdraw(u8(rng.below(256))))
+      standing -= 1
+    }
+  }
+
+  compare_with_model(steps)
+}
+
+// Here relatives answer from lists that they fetched a while ago, as the pictures keep changing.
+test "the service agrees with the model over a long walk of late answers" with scenarios {
+  set_time_limit(5m)
+  seed = each(0, 1, 2)
+  var rng = random.new(seed), steps = List<Step>(), standing = 0
+  for _ in 0..200 {
+    (relative, picture) = (Member.all[1 + rng.below(3)], rng.below(3))
+    (place, other) = (Place.all[rng.below(4)], Place.all[rng.below(4)])
+    step: Step = match rng.below(20) {
+      0..=2 => :say(:rita, seed, model.random_fact(edit rng))
+      3 | 4 => :say(:rita, seed, :shows(picture, model.Person.all[rng.below(3)]))
+      5 | 6 => :say(:rita, seed, :place(picture, place, other))
+      7 | 8 => :move(place, if rng.below(3) == 0 { none } else { other })
+      9..=15 => :pass_as_shown(relative, model.position(seed, picture), u8(rng.below(3)))
+      16 | 17 => :pick(relative, model.position(seed, picture))
+      else => :live(relative, model.random_life(edit rng))
     }
 
     if step is :say(_, _, fact) and fact.makes_sense() { standing += 1 }

@@ -296,6 +296,12 @@ pub data Pass {
   people: List<Someone>,
 }
 
+// What a relative sees of a picture, apart from names and the order of its places.
+pub data Sight { years: Set<Int>, places: Set<Place>?, people: List<Someone> }
+
+// A way that a picture has been shown, and the version that the service gave it.
+pub data Showing { picture: Position, sight: Sight, version: Text }
+
 pub data Model {
   geography: Geography = Geography {},
   entries: List<Entry> = [],
@@ -303,6 +309,7 @@ pub data Model {
   lives: List<Life> = List.filled(Member.all.size, Life {}),
   passes: List<Pass> = [],
   picks: Map<Member, Position> = Map(),
+  showings: List<Showing> = [],
 }
 
 fn Model.accepted(self, roll: Roll) -> List<Fact> {
@@ -322,6 +329,16 @@ pub fn Model.people_in(self, picture: Position) -> List<Someone> {
       else => false
     }))
     .map(person => someone(picture % 3, person))
+}
+
+pub fn Model.sight(self, picture: Position) -> Sight {
+  possible = @possible(picture)
+  places = possible.places(@geography).map(places => Set.of(places))
+  Sight { years: possible.years, places, people: @people_in(picture) }
+}
+
+pub fn Model.showings_of(self, picture: Position) -> List<Showing> {
+  @showings.filter(showing => showing.picture == picture)
 }
 
 // Returns the pictures that the fact narrowed.
@@ -368,6 +385,13 @@ pub fn Model.pass(edit self, member: Member, picture: Position) {
     places: possible.places(@geography),
     people: @people_in(picture),
   })
+}
+
+// Returns false, and changes nothing, if the picture is no longer as it was shown.
+pub fn Model.pass_as_shown(edit self, member: Member, shown: Showing) -> Bool {
+  if shown.sight != @sight(shown.picture) { return false }
+  @pass(member, shown.picture)
+  true
 }
 
 fn Model.has_passed(self, member: Member, picture: Position) -> Bool {
