@@ -24,6 +24,7 @@
 12. Only the restorer picks a picture for someone.
 13. A pick never changes a picture's years, places or people, or anyone else's asks.
 14. Anyone who can log in can be invited by that name.
+15. When I say which version I didn't recognize, my answer is never saved against other years, places or people.
 
 ## Other rules
 
@@ -34,7 +35,8 @@
 - When a place is moved, the disputed clues that bear on places are weighed again, oldest first. Renaming a place changes no dispute.
 - In a large family either weighing can take some seconds. Nobody else waits for it, and it starts over if another of the family's clues comes or goes meanwhile, or another place is moved. In a huge family whose clues keep arriving, it could then time out, and change nothing.
 - A disputed clue is shown with one chain of clues that rules it out. If there are several, the next appears once that one is broken. Rarely, a chain of years has a clue that isn't needed, because the rest already put a picture before 1826 or a birth before 1700.
-- "I don't recognize it" applies to the evidence at the moment it's sent. If a withdrawal restores evidence that someone has already passed on, they aren't asked again.
+- A pass whose body can't be read gets 400, ahead of its other refusals. 409 `changed` comes after 404 and before `quota`. A `version` of null counts as left out, and one picture's version is never another's.
+- If a withdrawal restores evidence that someone has already passed on, they aren't asked again.
 - A pass keeps everyone who was in the picture. It holds while the picture has its years and places, and nobody in it whom the relative knew but the pass lacks. Two passes don't add up to one.
 - Whom they knew is read from their life as it now is. So adding someone to `knew` brings a picture back if that person was named in it after the pass, and not if before.
 - A pass from before passes kept people goes by years and places alone, whoever is in the picture.

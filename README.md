@@ -17,7 +17,7 @@ Copy data/ before you first run this version on it. An earlier one won't open it
 
 ```sh
 api() { curl -s "127.0.0.1:8080$2" -H "Authorization: Bearer $1" ${3:+--json "$3"} ${4:+-X "$4"}; echo; }
-field() { python3 -c "import json, sys; print(json.load(sys.stdin)['$1'])"; }
+field() { python3 -c "import json, sys; print(json.load(sys.stdin)['$1']$2)"; }
 sign_up() { curl -s 127.0.0.1:8080/join --json '{"name": "'$1'", "password": "a long password"}' | field token; }
 
 # Rita starts a family, invites Ann and posts two pictures.
@@ -39,8 +39,9 @@ api $ann $f/clues '{"says": {"kind": "born", "person": "'$rose'", "from": 1950, 
 api $rita $f/clues '{"says": {"kind": "before", "picture": "'$porch'", "other": "'$pony'", "at_most": 2}}'
 
 # Ann is asked about the porch, now 1953 to 1958, until she says that she doesn't know it.
-api $ann $f/asks
-api $ann $f/pictures/$porch/unrecognized '' POST
+asks=$(api $ann $f/asks); echo "$asks"
+version=$(echo "$asks" | field asks "[0]['picture']['version']")
+api $ann $f/pictures/$porch/unrecognized '{"version": "'$version'"}'
 api $ann $f/asks
 ```
 
@@ -58,10 +59,10 @@ api $ann $f/asks
 | `POST /people`, `GET /people` | Those who appear in pictures, each with a `name` and the years they could have been born |
 | `PUT /life`, `GET /life` | The caller's `stays` (`place`, `from`, and `to` unless they're still there), and optionally when they were `born`, and the ids of the people they `knew`, whom they'd know in a photograph |
 | `POST /pictures` | The restorer posts a `description` |
-| `GET /pictures`, `GET /pictures/:id` | Possible `years` and `places` (null if anywhere), the `people` in it, and whether it `is_contested`. Add `?person=ID` to list only one person's pictures |
+| `GET /pictures`, `GET /pictures/:id` | Possible `years` and `places` (null if anywhere), the `people` in it, its `version`, and whether it `is_contested`. Add `?person=ID` to list only one person's pictures |
 | `GET /asks` | Up to five pictures for the caller, each with whether it `is_picked` and `is_familiar`. A picked one comes first and then the familiar ones, and otherwise it goes by `likelihood` |
 | `PUT /members/:id/pick`, `DELETE /members/:id/pick` | The restorer picks one `picture` for a member, in place of any other, or ends their pick. It also ends when they answer it or leave |
-| `POST /pictures/:id/unrecognized` | The caller doesn't recognize it. It stays away until its years or places change, or someone they knew is newly named in it |
+| `POST /pictures/:id/unrecognized` | The caller doesn't recognize it, at the `version` that they were shown. It stays away until its years or places change, or someone they knew is newly named in it |
 | `GET /pictures/:id/relatives` | Up to ten relatives who have yet to answer, in that same order, and whether each `is_asked` now |
 | `POST /clues` | Takes what a clue `says`, and optionally a `comment`. Returns its `status`, the clues it `contradicts` and the pictures it `narrowed` |
 | `GET /clues`, `GET /contradictions` | Clues, or each disputed one beside those it contradicts. Add `?picture=ID` for one picture's |
@@ -70,6 +71,8 @@ api $ann $f/asks
 A correction gets the first of these refusals that applies, and then changes nothing: 403 for another relative, 404 for a place that isn't the family's, 422 for one put within itself, 409 `quota` if any would be below the sixth level, 409 `taken` if two would have the same full name, and 409 `contradiction`, with the accepted `clues` that couldn't all be true after the move.
 
 A pick gets the first of these refusals that applies, and then changes nothing: 403 for another relative, 404 for a member or a picture that isn't the family's, and 409 `cannot_ask` if one of the member's own clues names the picture, or they didn't recognize it and it has yet to come back.
+
+A picture's `version` is a text of up to 100 characters. It's the same whenever the picture has the same years, places and people, and otherwise differs. Renaming a place doesn't change it. An answer of `unrecognized` that sends any but the present version gets 409 `changed`, and changes nothing, so show the picture again. One with no body or no `version` applies to the picture as it is by then, which may not be what the relative saw.
 
 A picture `is_familiar` to a relative if it's picked for them, or if someone they knew is in it and it has more than five possible years. They're asked about it wherever and whenever they lived. A person is in a picture if an accepted `shows` or `age` clue names them both.
 

@@ -121,13 +121,27 @@ fn list_own(caller: SignedIn<Text>, request: Request, family: Str) -> AskList {
   })
 }
 
+// `version` is the one that the relative was shown.
+data Answer is Json { version: Text? = none }
+
 // Records that the caller doesn't recognize the picture, with its present evidence and people.
-fn pass(caller: SignedIn<Text>, request: Request, family: Str, picture: Str) -> Response {
+fn pass(
+  caller: SignedIn<Text>,
+  request: Request,
+  family: Str,
+  picture: Str,
+  body: http.Body,
+  sent: http.Later<Answer>,
+) -> Response {
+  answer = if body.bytes.is_empty() { Answer {} } else { sent.read() }
   database.write(request, caller, (state, tx) => {
     viewer = access.writer_for(state, tx, family)
     if not state.pictures.has(viewer.key(picture)) { fail error.not_found() }
     findings = album.load(state, viewer).findings()
     (evidence, people) = (findings.evidence(picture), findings.people_in(picture))
+    if answer.version is some(shown) and shown != evidence.version(picture, people) {
+      fail error.conflict("the picture has changed since that version", code: "changed")
+    }
 
     // A pass on "Cork or Ireland" can't stand in for one on "Ireland", as Cork may be moved out.
     // Nor can one that lacks a stranger, whom they may yet add to those they knew.

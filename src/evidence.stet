@@ -1,4 +1,7 @@
 // What the accepted clues say of one picture, all told.
+import codec
+import json { Json }
+import sha256
 import ./area { Area, allows, covers, is_canonical }
 import ./gazetteer { Gazetteer, has_within }
 import ./timeline { Span }
@@ -42,6 +45,15 @@ pub fn Evidence.relocated(take self, gazetteer: Gazetteer) -> Evidence {
 // Whether the two will be the same wherever their places are moved.
 pub fn Evidence.is_always_same_as(self, other: Evidence) -> Bool {
   @years == other.years and @place_numbers() == other.place_numbers()
+}
+
+data Sight is Json { picture: Text, years: Span, places: List<u16>?, people: List<Text> }
+
+// Names a picture as it's shown with this evidence and these people, whose ids are in order. A
+// place counts by its number, which it keeps when it's renamed or moved.
+pub fn Evidence.version(self, picture: Str, people: [Text]) -> Text {
+  sight = Sight { picture, years: @years, places: @place_numbers(), people }
+  codec.hex(sha256.sha256(json.encode(sight)))
 }
 
 fn Evidence.place_numbers(self) -> List<u16>? {

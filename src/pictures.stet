@@ -20,13 +20,15 @@ pub fn add_routes(edit router: http.Router<Text>) {
 
 pub data PersonInPicture { id: Text, name: Text }
 
-// `places` is none if the picture could be from anywhere.
+// `places` is none if the picture could be from anywhere. `version` stands for its years, places
+// and people together.
 pub data PictureView {
   id: Text,
   description: Text,
   years: Span,
   places: List<PlaceView>?,
   people: List<PersonInPicture>,
+  version: Text,
   is_contested: Bool,
 }
 
@@ -35,16 +37,17 @@ pub PictureView is Json { writes_null = true }
 // Fails with 404 if the family has no such picture.
 pub fn view(state: State, viewer: Viewer, findings: Findings, id: Str) -> PictureView {
   stored = error.found(state.pictures.get(viewer.key(id)))
-  evidence = findings.evidence(id)
+  (evidence, people) = (findings.evidence(id), findings.people_in(id))
   PictureView {
     id,
     description: viewer.open(stored).description,
     years: evidence.years,
     places: evidence.places.map(areas => areas.map(each => places.view(state, viewer, each))),
-    people: findings.people_in(id).map(person => {
+    people: people.map(person => {
       row = state.people.get(viewer.key(person)) else panic("a clue names only stored people")
       PersonInPicture { id: person, name: viewer.open(row).name }
     }),
+    version: evidence.version(id, people),
     is_contested: findings.is_contested(id),
   }
 }

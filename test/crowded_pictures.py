@@ -25,7 +25,7 @@ try:
 
     stays = [{"place": cork, "from": year, "to": year + 1} for year in range(1900, 2000)]
     life = {"stays": stays, "knew": (people * 500)[-500:]}
-    members = []
+    members, answer = [], {"version": call(rita, "GET", f"{family}/pictures/{pictures[0]}")["version"]}
     for n in range(RELATIVES):
         if n == 500:  # One address may sign up 600 times an hour, and a restart forgets the count.
             server.kill()
@@ -36,7 +36,7 @@ try:
         members.append(add("invitations", name=f"cousin{n}"))
         call(cousin, "POST", family + "/acceptance")
         assert call(cousin, "PUT", family + "/life", life, "the longest life" if is_last else None) == life
-        call(cousin, "POST", f"{family}/pictures/{pictures[0]}/unrecognized", label="unrecognized" if is_last else None)
+        call(cousin, "POST", f"{family}/pictures/{pictures[0]}/unrecognized", answer, "unrecognized" if is_last else None)
 
     relatives = f"{family}/pictures/{pictures[0]}/relatives"
     assert call(rita, "GET", relatives, label="relatives who have all passed")["relatives"] == []

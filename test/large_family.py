@@ -62,7 +62,7 @@ try:
     assert len(call(rita, "GET", last + "/relatives", label="relatives")["relatives"]) == 10
     asks = call(relatives[0], "GET", family + "/asks", label="asks")["asks"]
     passed = asks[0]["picture"]["id"]
-    call(relatives[0], "POST", f"{family}/pictures/{passed}/unrecognized", label="unrecognized")
+    call(relatives[0], "POST", f"{family}/pictures/{passed}/unrecognized", {"version": asks[0]["picture"]["version"]}, "unrecognized")
 
     byrnes.pick(ids[0], passed, "a pick that's refused", refusal=409)
     for member in ids[1:]:
