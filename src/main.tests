@@ -1593,6 +1593,36 @@ test "a correction gets the first refusal that applies, and changes nothing" wit
   })
 }
 
+test "a place that's sent back under its full name is refused, and stays where it is"
+    with scenarios {
+  with_server(() => {
+    family = start_family("rita")
+    (rita, ann, bob) = (family.restorer, family.add_relative("ann").0, family.add_relative("bob").0)
+    (places, ireland) = ("{family.path}/places", family.add_place("Ireland"))
+    cork = family.add_place("Cork", ireland)
+    listed = rita.get(places)
+    for (reply, expected) in [
+      (family.correct(cork, "Cork, Ireland"), "422 comma"),
+      (family.correct(cork, "Cork, Ireland", ireland), "422 comma"),
+      (ann.put("{places}/{cork}", named("Cork, Ireland")), "403 not_allowed"),
+      (ann.post(places, named("Dublin, Ireland")), "422 comma"),
+    ] {
+      expect refusal_in(reply) == expected
+    }
+
+    expect family.correct(cork, "Cork, Ireland").text_at("message").contains("`within`")
+    expect rita.get(places).body == listed.body
+    expect family.place_names("places") == ["Ireland", "Cork, Ireland"]
+    expect listed.json_at("places.0.within") == "null"
+    expect listed.text_at("places.1.within") == ireland
+
+    picture = family.add_picture_from([ireland])
+    expect family.say(bob, taken_in(picture, [cork])).text_at("clue.status") == "accepted"
+    shown = rita.get("{family.path}/pictures/{picture}")
+    expect shown.int_at("places.size") == 1 and shown.text_at("places.0.within") == ireland
+  })
+}
+
 test "a pass on two places holds for the one that takes in the other" with scenarios {
   with_server(() => {
     family = start_family("rita")

@@ -25,5 +25,22 @@ try:
     call(dan, "POST", family + "/acceptance")
     members = call(rita, "GET", family + "/members")["members"]
     assert {member["name"]: member["role"] for member in members} == {"rita": "restorer", "dan@example.com": "relative"}
+
+    def places():
+        return {place["name"]: place for place in call(rita, "GET", family + "/places")["places"]}
+
+    def correct(place, refusal=None, **fields):
+        return call(rita, "PUT", f"{family}/places/{place['id']}", fields, refusal=refusal)
+
+    def places_of_lake():
+        return call(rita, "GET", family + "/pictures")["pictures"][0]["places"]
+
+    saved = places()
+    ireland, kerry = saved["Ireland"]["id"], saved["Kerry, Ireland"]
+    assert correct(kerry, 422, name="Kerry, Ireland")["error"] == "comma"
+    assert kerry["within"] is None and places_of_lake() == [kerry]
+    assert call(rita, "POST", family + "/places", {"name": "Kerry", "within": ireland}, refusal=409)["error"] == "taken"
+    moved = correct(kerry, name="Kerry", within=ireland)
+    assert moved == {**kerry, "within": ireland} and places_of_lake() == [moved]
 finally:
     server.kill()
