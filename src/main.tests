@@ -1499,7 +1499,8 @@ test "a corrected place lets in the clue that it kept out, and can't then be mov
 
     moved = family.correct(cork, "Cork", ireland)
     expect moved.status() == 200
-    expect json.decode<PlaceReply>(moved.body) == PlaceReply { id: cork, name: "Cork, Ireland" }
+    expect json.decode<PlaceReply>(moved.body)
+      == PlaceReply { id: cork, name: "Cork, Ireland", within: ireland }
     clues = rita.get("{family.path}/clues")
     expect clues.text_at("clues.2.status") == "accepted"
     expect rita.get("{family.path}/contradictions").int_at("contradictions.size") == 0
@@ -1620,6 +1621,50 @@ test "a place that's sent back under its full name is refused, and stays where i
     expect family.say(bob, taken_in(picture, [cork])).text_at("clue.status") == "accepted"
     shown = rita.get("{family.path}/pictures/{picture}")
     expect shown.int_at("places.size") == 1 and shown.text_at("places.0.within") == ireland
+  })
+}
+
+fn TestFamily.places(self) -> List<PlaceReply> {
+  json.decode<List<PlaceReply>>(@restorer.get("{@path}/places").json_at("places"))
+}
+
+// Adds or corrects any place, within any other or none, under a name of its own or a listed one.
+fn TestFamily.write_any_place(self, edit rng: random.Rng) {
+  listed = @places()
+  (place, outer) = (listed[rng.below(listed.size)], listed[rng.below(listed.size)])
+  names: List<Text> = ["Cork", "Munster", place.name, "Kerry, {outer.name}"]
+  name = names[rng.below(names.size)]
+  within: Str? = if rng.below(2) == 0 { outer.id } else { none }
+  reply = if rng.below(3) == 0 {
+    @post_place(name, within)
+  } else {
+    @correct(place.id, name, within)
+  }
+
+  expect reply.status() < 500
+  if reply.status() >= 400 { expect @places() == listed }
+}
+
+// Whether the clues take the first place to be inside the second.
+fn TestFamily.is_inside(self, inner: Str, outer: Str) -> Bool {
+  picture = @add_picture_from([inner, outer])
+  shown = @restorer.get("{@path}/pictures/{picture}")
+  inner != outer and shown.int_at("places.size") == 1 and shown.text_at("places.0.id") == outer
+}
+
+test "whatever is added or corrected, the list of places says where each one is" with scenarios {
+  var rng = random.new(each(0..12))
+  with_server(() => {
+    family = start_family("rita")
+    _ = family.add_place("Cork", family.add_place("Ireland"))
+    for _ in 0..20 { family.write_any_place(edit rng) }
+
+    listed = family.places()
+    for place in listed {
+      around = listed.filter(outer => family.is_inside(place.id, outer.id))
+      expect listed.filter(outer => place.name.ends_with(", {outer.name}")) == around
+      expect place.within == around.max_by(outer => outer.name.size)?.id
+    }
   })
 }
 
@@ -1907,7 +1952,7 @@ fn SmallFamily.check_contradictions(self, expected: Model) -> Set<Position> {
 }
 
 data SpanReply { earliest: Int, latest: Int }
-data PlaceReply is json.Json { id: Text, name: Text }
+data PlaceReply is json.Json { id: Text, name: Text, within: Text? }
 data NameReply { id: Text, name: Text }
 
 data PictureReply is json.Json {
@@ -1968,6 +2013,7 @@ fn SmallFamily.check(self, edit expected: Model) {
       == possible.places(expected.geography).map(places => places.map(place => PlaceReply {
         id: @places[Int(place)],
         name: expected.geography.outward_from(place).map(outer => outer.name).join(", "),
+        within: expected.geography.within[Int(place)].map(outer => copy @places[Int(outer)]),
       }))
 
     expect shown.people == expected.people_in(picture)
