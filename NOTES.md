@@ -32,6 +32,7 @@
 - Someone who is six was born six or seven calendar years ago, so "about six" puts a picture five to eight years after the birth.
 - A person is in a picture just when an accepted `shows` or `age` clue names them both. Being in one picture of an occasion doesn't put them in the others, and `narrowed` speaks only of years and places.
 - When a clue is withdrawn, those that it kept out are weighed again, oldest first. A clue that's accepted stays accepted until it's withdrawn.
+- Only "," counts as a comma in a place's name. A body that can't be read gets 400 first, as does a name of over 200 characters.
 - When a place is moved, the disputed clues that bear on places are weighed again, oldest first. Renaming a place changes no dispute.
 - In a large family either weighing can take some seconds. Nobody else waits for it, and it starts over if another of the family's clues comes or goes meanwhile, or another place is moved. In a huge family whose clues keep arriving, it could then time out, and change nothing.
 - A disputed clue is shown with one chain of clues that rules it out. If there are several, the next appears once that one is broken. Rarely, a chain of years has a clue that isn't needed, because the rest already put a picture before 1826 or a birth before 1700.

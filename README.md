@@ -54,7 +54,7 @@ api $ann $f/asks
 | `POST /invitations` | The restorer invites an account, by its `name` |
 | `POST /acceptance` | Accepts an invitation |
 | `GET /members`, `DELETE /members/:id` | Lists members. One may leave, or be removed by the restorer |
-| `POST /places`, `GET /places` | A place has a `name`, and may be `within` another |
+| `POST /places`, `GET /places` | A place is added with its own `name`, which can't have a comma, and may be `within` another. It's shown with its full `name`, as in "Cork, Ireland", and the id of the place that it's directly `within`, or null |
 | `PUT /places/:id` | The restorer corrects a place's `name`, and what it's `within` (the top level if left out). Those within it go along, and disputed clues are weighed again |
 | `POST /people`, `GET /people` | Those who appear in pictures, each with a `name` and the years they could have been born |
 | `PUT /life`, `GET /life` | The caller's `stays` (`place`, `from`, and `to` unless they're still there), and optionally when they were `born`, and the ids of the people they `knew`, whom they'd know in a photograph |
@@ -68,7 +68,7 @@ api $ann $f/asks
 | `GET /clues`, `GET /contradictions` | Clues, or each disputed one beside those it contradicts. Add `?picture=ID` for one picture's |
 | `DELETE /clues/:id` | Its author or the restorer withdraws a clue, which is how a contradiction is resolved |
 
-A correction gets the first of these refusals that applies, and then changes nothing: 403 for another relative, 404 for a place that isn't the family's, 422 for one put within itself, 409 `quota` if any would be below the sixth level, 409 `taken` if two would have the same full name, and 409 `contradiction`, with the accepted `clues` that couldn't all be true after the move.
+A correction gets the first of these refusals that applies, and then changes nothing: 403 for another relative, 404 for a place that isn't the family's, 422 `comma` for a `name` that has one, 422 `impossible` for a place put within itself, 409 `quota` if any would be below the sixth level, 409 `taken` if two would have the same full name, and 409 `contradiction`, with the accepted `clues` that couldn't all be true after the move. So to correct Cork, send "Cork" and its `within`, and not its full name. Adding a place gets 422 `comma` too, after any 404. A place that was saved with a comma keeps working, but loses it when it's corrected.
 
 A pick gets the first of these refusals that applies, and then changes nothing: 403 for another relative, 404 for a member or a picture that isn't the family's, and 409 `cannot_ask` if one of the member's own clues names the picture, or they didn't recognize it and it has yet to come back.
 

@@ -37,7 +37,7 @@ fn correct(
         reopening.save_standings(edit state, viewer, ready.standings)
       }
 
-      http.json_of(200, PlaceView { id: place, name: correction.full_name })
+      http.json_of(200, PlaceView { id: place, name: correction.full_name, within: new.within })
     }) catch failure {
       // A change leaves this to the store's index, since it's slow to look up many long names.
       if failure.server_kind() is :duplicate_key { fail places.taken() }

@@ -493,7 +493,8 @@ test "a family lists each place once, inside the one around it" with scenarios {
     family = start_family("rita")
     (france, texas) = (family.add_place("France"), family.add_place("Texas"))
     expect family.post_place("Paris", france).text_at("name") == "Paris, France"
-    expect family.post_place("Paris", texas).status() == 201
+    added = family.post_place("Paris", texas)
+    expect added.status() == 201 and added.text_at("within") == texas
     expect family.post_place(" PARIS ", france).status() == 409
     expect family.post_place("Cork", "nowhere").status() == 404
     expect family.restorer.get("{family.path}/places").int_at("places.size") == 4
@@ -1539,21 +1540,19 @@ test "the places within a corrected one go along, and their names follow" with s
   with_server(() => {
     family = start_family("rita")
     (cork, ireland) = (family.add_place("Cork"), family.add_place("Ireland"))
-    inner = family.add_place("Quay, North", family.add_place("Cork", cork))
+    inner = family.add_place("North Quay", family.add_place("Cork", cork))
     expect family.correct(cork, " Co. Cork ", ireland).text_at("name") == "Co. Cork, Ireland"
     expect family.correct(ireland, "IRELAND").status() == 200
     expect family.place_names("places") == [
       "Co. Cork, IRELAND",
       "IRELAND",
       "Cork, Co. Cork, IRELAND",
-      "Quay, North, Cork, Co. Cork, IRELAND",
+      "North Quay, Cork, Co. Cork, IRELAND",
     ]
 
-    // It takes the full name that the place within it gives up.
-    expect family.correct(cork, "Cork, Co. Cork", ireland).status() == 200
     expect family.correct(inner, "Quay").text_at("name") == "Quay"
     expect family.place_names("places")
-      == ["Cork, Co. Cork, IRELAND", "IRELAND", "Cork, Cork, Co. Cork, IRELAND", "Quay"]
+      == ["Co. Cork, IRELAND", "IRELAND", "Cork, Co. Cork, IRELAND", "Quay"]
   })
 }
 
@@ -1567,7 +1566,7 @@ test "a correction gets the first refusal that applies, and changes nothing" wit
     }
 
     cork = family.add_place("Cork", ireland)
-    _ = (family.add_place("Cobh", cork), family.add_place("cobh, cork"))
+    _ = family.add_place("Cobh", cork)
     _ = family.say(ann, taken_in(family.add_picture_from([ireland]), [cork]))
     (theirs, names) = (other.add_place("Oslo"), family.place_names("places"))
 
@@ -1576,12 +1575,19 @@ test "a correction gets the first refusal that applies, and changes nothing" wit
     for (reply, expected) in [
       (family.correct(theirs, "Cork", theirs), "404 not_found"),
       (family.correct(cork, "Cork", theirs), "404 not_found"),
+      (family.correct(theirs, "Cork,"), "404 not_found"),
+      (family.correct(cork, "Cork,", theirs), "404 not_found"),
+      (family.post_place("Cork,", theirs), "404 not_found"),
+      (family.correct(cork, "Cork,", cork), "422 comma"),
+      (family.correct(cork, ",Cork", levels[5]), "422 comma"),
+      (family.post_place("Cork,City", levels[5]), "422 comma"),
+      (family.correct(cork, "Part, France"), "422 comma"),
+      (family.post_place("Cork, Ireland"), "422 comma"),
       (family.correct(cork, "Cork", cork), "422 impossible"),
       (family.correct(levels[0], "France", levels[5]), "422 impossible"),
       (family.correct(cork, "Cork", levels[5]), "409 quota"),
       (family.correct(cork, "Part", levels[4]), "409 quota"),
       (family.correct(cork, "Part", levels[3]), "409 taken"),
-      (family.correct(cork, "Cork"), "409 taken"),  // Only Cobh's name is.
       (family.correct(ireland, "FRANCE"), "409 taken"),
       (family.correct(cork, "Cork", levels[3]), "409 contradiction"),
     ] {

@@ -18,12 +18,21 @@ pub fn add_routes(edit router: http.Router<Text>) {
   router.read("GET /families/:family/places", list)
 }
 
-pub data PlaceView is Json { id: Text, name: Text }
+// `within` is the id of the place directly around it.
+pub data PlaceView { id: Text, name: Text, within: Text? }
+pub PlaceView is Json { writes_null = true }
 
 pub fn view(state: State, viewer: Viewer, place: Area) -> PlaceView {
-  ((_, id), stored) = state.places.find(it => it.number, (viewer.family(), place.number()))
+  id = id_of(state, viewer, place)
+  around = place.outer_at(place.depth - 1)
+  within: Text? = if around == area.world { none } else { id_of(state, viewer, around) }
+  PlaceView { id, name: find(state, viewer, id).full_name, within }
+}
+
+fn id_of(state: State, viewer: Viewer, place: Area) -> Text {
+  ((_, id), _) = state.places.find(it => it.number, (viewer.family(), place.number()))
     else panic("an area is that of a stored place")
-  PlaceView { id, name: viewer.open(stored).full_name }
+  id
 }
 
 pub fn check_exists(state: State, viewer: Viewer, id: Str) { _ = find(state, viewer, id) }
@@ -52,8 +61,18 @@ pub data NewPlace is Json { name: Name, within: Text? = none }
 
 // Returns the place's full name, and the area around it.
 pub fn NewPlace.resolve(self, state: State, viewer: Viewer) -> (Text, Area) {
-  name = unicode.trim(@name)
-  outer = find(state, viewer, @within else return (name, area.world))
+  (name, within) = (unicode.trim(@name), @within.map(id => find(state, viewer, id)))
+
+  // In a full name, a comma says that the place is within another.
+  if name.has(',') {
+    fail error.new(
+      422,
+      "give the place's own name, with no comma, and the id of the place around it as `within`",
+      code: "comma",
+    )
+  }
+
+  outer = within else return (name, area.world)
   ("{name}, {outer.full_name}", outer.area)
 }
 
@@ -78,7 +97,7 @@ fn create(caller: SignedIn<Text>, request: Request, family: Str, new: NewPlace) 
     (id, row) = (tx.new_id(), Private(family, place))
     if state.places.has_conflict(viewer.key(id), row) { fail taken() }
     state.places.insert(viewer.key(id), row)
-    Created(PlaceView { id, name: full_name }).respond()
+    Created(PlaceView { id, name: full_name, within: new.within }).respond()
   })
 }
 
@@ -88,8 +107,8 @@ PlacePage is Json { writes_null = true }
 fn list(caller: SignedIn<Text>, request: Request, family: Str, paging: Paging) -> PlacePage {
   database.read(request, state => {
     viewer = access.viewer_for(state, caller, family)
-    page = state.places.all().under(family).page(paging.from, paging.limit, ((_, id), stored) => {
-      PlaceView { id, name: viewer.open(stored).full_name }
+    page = state.places.all().under(family).page(paging.from, paging.limit, (_, stored) => {
+      view(state, viewer, viewer.open(stored).area)
     })
 
     PlacePage { places: page.items, next: page.next }

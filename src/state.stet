@@ -39,7 +39,8 @@ pub data Picture { description: Description, posted_in: Year }
 // Someone who appears in pictures. They needn't be a member, or still alive.
 pub data Person { name: Name, added_in: Year }
 
-// `full_name` ends with the places around it, as in "Cork, Ireland".
+// `full_name` ends with the places around it, as in "Cork, Ireland". An old place's own name may
+// have a comma too, so only `area` says where it is.
 pub data Place { full_name: Text, area: Area }
 
 pub data PlaceIndexes { name: store.Index<(Text, Text)>, number: store.Index<(Text, Int)> }

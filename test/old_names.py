@@ -42,5 +42,15 @@ try:
     assert call(rita, "POST", family + "/places", {"name": "Kerry", "within": ireland}, refusal=409)["error"] == "taken"
     moved = correct(kerry, name="Kerry", within=ireland)
     assert moved == {**kerry, "within": ireland} and places_of_lake() == [moved]
+
+    # Only Cobh's name is taken, and that comes before the contradiction.
+    assert correct(saved["Cork, Ireland"], 409, name="Cork")["error"] == "taken"
+
+    # The places within go along, commas and all, and one takes the full name that another gives up.
+    munster = saved["Clare, Munster, Ireland"]
+    correct(munster, name="Munster", within=ireland)
+    clare, quay = places()["Clare, Munster, Ireland"], places()["Quay, North, Clare, Munster, Ireland"]
+    assert clare["within"] == munster["id"] and quay["within"] == clare["id"]
+    assert correct(quay, name="Quay") == {"id": quay["id"], "name": "Quay", "within": None}
 finally:
     server.kill()
