@@ -912,6 +912,22 @@ test "a picture lists who might remember it, and who is being asked" with scenar
   })
 }
 
+test "only the restorer lists a picture's relatives" with scenarios {
+  with_server(() => {
+    b = start_byrnes()
+    (picture, outsider) = (b.add_dated(1955, 1957, is_from_cork: true), sign_up("olga"))
+    expect b.relatives(picture) == [("ann", false, 1.0)]
+    for id in [copy picture, "nothing"] {
+      path = "{b.family.path}/pictures/{id}/relatives"
+      for member in [b.bob, b.ann] { expect refusal_in(member.get(path)) == "403 not_allowed" }
+      expect outsider.get(path).status() == 404
+    }
+
+    expect b.rita.get("{b.family.path}/pictures/nothing/relatives").status() == 404
+    expect b.family.chances(b.ann) == [(picture, 1.0)]
+  })
+}
+
 test "of twelve relatives, a picture lists the ten likeliest" with scenarios {
   with_server(() => {
     family = start_family("rita")
