@@ -14,6 +14,7 @@ pub check Viewer { reader: Reader, pub readonly id: Text, pub readonly name: Tex
 pub fn viewer_for(state: State, caller: SignedIn<Text>, family: Str) -> Viewer {
   claim succeeds == is_member(state, caller.id, family)
   claim if succeeds { result.reader.owner == family and result.id == caller.id }
+  claim if succeeds { result.role == role_of(state, caller.id, family) }
 
   admit(state, caller.id, family)
 }
@@ -22,13 +23,17 @@ pub fn viewer_for(state: State, caller: SignedIn<Text>, family: Str) -> Viewer {
 pub fn writer_for(state: State, tx: Tx, family: Str) -> Viewer {
   claim succeeds == is_member(state, tx.user_id, family)
   claim if succeeds { result.reader.owner == family and result.id == tx.user_id }
+  claim if succeeds { result.role == role_of(state, tx.user_id, family) }
 
   admit(state, tx.user_id, family)
 }
 
-spec fn is_member(state: State, account: Str, family: Str) -> Bool {
+spec fn role_of(state: State, account: Str, family: Str) -> Role? {
   state.seats.row((family, account))?.read(private_rows.read_as(family))?.role
-    is some(:restorer | :relative)
+}
+
+spec fn is_member(state: State, account: Str, family: Str) -> Bool {
+  role_of(state, account, family) is some(:restorer | :relative)
 }
 
 fn admit(state: State, account: Str, family: Str) -> Viewer {
@@ -50,6 +55,11 @@ pub fn Viewer.open<T>(self, stored: Private<T>) -> read T {
 
 // What `open` would give, for claims.
 pub spec fn Viewer.peek<T: Copy>(self, stored: Private<T>?) -> T? { (try stored).read(@reader) }
+
+// Whether they may be sent something that depends on this member's life.
+pub spec fn Viewer.may_know_life_of(self, member: Str) -> Bool {
+  member == @id or @role is :restorer
+}
 
 pub fn Viewer.permit_restorer(self) {
   if @role is not :restorer {

@@ -31,6 +31,8 @@ const age_of_first_memories = 4
 data Relative { id: Text, residences: List<Residence>, knew: Set<Text>, pick: Text? }
 
 fn relative_of(state: State, viewer: Viewer, member: Str) -> Relative {
+  proved require viewer.may_know_life_of(member)
+
   life = lives.life_of(state, viewer, member)
   residences = life.stays.filter_map(stay => {
     earliest: Int = if life.born is some(born) {
@@ -82,6 +84,8 @@ fn asks_for(
   gazetteer: Gazetteer,
   member: Str,
 ) -> List<Ask> {
+  proved require viewer.may_know_life_of(member)
+
   relative = relative_of(state, viewer, member)
   candidates = state.pictures.all()
     .under(viewer.family())
@@ -91,6 +95,8 @@ fn asks_for(
 
 // Whether the member would be asked about this picture if it were picked for them.
 pub fn can_ask(state: State, viewer: Viewer, member: Str, picture: Str) -> Bool {
+  proved require viewer.may_know_life_of(member)
+
   findings = album.load(state, viewer).findings()
   gazetteer = places.gazetteer_of(state, viewer)
   relative = Relative { ..relative_of(state, viewer, member), pick: picture }

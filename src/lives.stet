@@ -16,6 +16,8 @@ pub fn add_routes(edit router: http.Router<Text>) {
 
 // Someone who has recorded nothing has a life with no stays.
 pub fn life_of(state: State, viewer: Viewer, member: Str) -> Life {
+  proved require viewer.may_know_life_of(member)
+
   viewer.open(state.lives.get(viewer.key(member)) else return Life { stays: [] })
 }
 

@@ -2060,7 +2060,8 @@ fn SmallFamily.check(self, edit expected: Model) {
   }
 
   for picture, id in @pictures {
-    shown = json.decode<List<RelativeReply>>(@get("pictures/{id}/relatives").json_at("relatives"))
+    reply = @get("pictures/{id}/relatives", :rita)
+    shown = json.decode<List<RelativeReply>>(reply.json_at("relatives"))
     expect shown.map(one => (not one.is_picked, not one.is_familiar, -one.likelihood)).is_sorted()
     expect shown.sorted_by(relative => relative.name[..])
       == Member.all.sorted_by(member => member.name).filter_map(member => {
@@ -2408,6 +2409,7 @@ fn set_up_customer(name: Str) -> Customer {
     refused: [
       (relative, "POST /families/:family/invitations"),
       (relative, "POST /families/:family/pictures"),
+      (relative, "GET /families/:family/pictures/:picture/relatives"),
       (relative, "PUT /families/:family/places/:place"),
       (relative, "PUT DELETE /families/:family/members/:member/pick"),
     ],
@@ -2513,6 +2515,25 @@ test "an outsider can't tell what a family has stored" with scenarios {
       _ = family.say(ann, shows(ours.picture, hidden.person))
       _ = family.say(ann, taken(hidden.picture, 1950, 1950))
       family.say(ann, taken(hidden.picture, 1960, 1960))
+    })
+  })
+}
+
+type LifeDifference = stays | knew
+
+// Between the two worlds, Ann's life differs in one way. Bob and Cal try every route.
+test "nothing that another relative is sent depends on a member's life" with scenarios {
+  set_time_limit(5m)
+  difference = each(LifeDifference.all)
+  two_worlds.run(with_server, worlds => {
+    b = start_byrnes()
+    (family, cal) = (b.family, b.family.add_relative("cal").0)
+    _ = family.put_life(cal, [(b.cork, 1950, none)], knew: [b.nora])
+    _ = b.tell(b.bob, shows(b.add_dated(1950, 1959, is_from_cork: true), b.nora))
+    _ = b.add_nora_in_cork()
+    _ = worlds.secretly(b.ann, [b.bob, cal], () => match difference {
+      :stays => family.put_life(b.ann, [(b.cork, 1945, 1956)], 1945, [b.nora])
+      :knew => b.ann_knew([b.rose])
     })
   })
 }
