@@ -25,6 +25,7 @@
 13. A pick never changes a picture's years, places or people, or anyone else's asks.
 14. Anyone who can log in can be invited by that name.
 15. When I say which version I didn't recognize, my answer is never saved against other years, places or people.
+16. Nothing that a member other than the restorer is sent depends on another member's life.
 
 ## Other rules
 
@@ -53,7 +54,7 @@
 - A pick whose body can't be read gets 400, ahead of its other refusals.
 - Equally likely pictures are shown in the order they were posted. Any number of relatives may be asked about one picture, so one who never answers holds nobody up.
 - Where people have lived and whom they knew decide only who is asked. Neither narrows a picture.
-- `knew` is given back only to its member, though others may infer it from `is_familiar`. It's given as it was sent, with its order and its repeats, which count toward the 500. A life that was sent without it has none, which means nobody. `stays` is needed even if it's empty.
+- `knew` is given back to its member as it was sent, with its order and its repeats, which count toward the 500. A life that was sent without it has none, which means nobody. `stays` is needed even if it's empty.
 - A page of pictures ends before its `limit` once it's large, as it may with crowded pictures, and its `next` goes on from there.
 - The reply to posting a picture has only its `id` and `description`, with no years, places or people.
 - When a member leaves or is removed, their stays, whom they knew and their pick are deleted. Their clues and their passes are kept. The restorer can't leave.

@@ -63,7 +63,7 @@ api $ann $f/asks
 | `GET /asks` | Up to five pictures for the caller, each with whether it `is_picked` and `is_familiar`. A picked one comes first and then the familiar ones, and otherwise it goes by `likelihood` |
 | `PUT /members/:id/pick`, `DELETE /members/:id/pick` | The restorer picks one `picture` for a member, in place of any other, or ends their pick. It also ends when they answer it or leave |
 | `POST /pictures/:id/unrecognized` | The caller doesn't recognize it, at the `version` that they were shown. It stays away until its years or places change, or someone they knew is newly named in it |
-| `GET /pictures/:id/relatives` | Up to ten relatives who have yet to answer, in that same order, and whether each `is_asked` now |
+| `GET /pictures/:id/relatives` | For the restorer, up to ten relatives who have yet to answer, in that same order, and whether each `is_asked` now. Any other member gets 403 |
 | `POST /clues` | Takes what a clue `says`, and optionally a `comment`. Returns its `status`, the clues it `contradicts` and the pictures it `narrowed` |
 | `GET /clues`, `GET /contradictions` | Clues, or each disputed one beside those it contradicts. Add `?picture=ID` for one picture's |
 | `DELETE /clues/:id` | Its author or the restorer withdraws a clue, which is how a contradiction is resolved |
@@ -75,6 +75,8 @@ A pick gets the first of these refusals that applies, and then changes nothing: 
 A picture's `version` is a text of up to 100 characters. It's the same whenever the picture has the same years, places and people, and otherwise differs. Renaming a place doesn't change it. An answer of `unrecognized` that sends any but the present version gets 409 `changed`, and changes nothing, so show the picture again. One with no body or no `version` applies to the picture as it is by then, which may not be what the relative saw.
 
 A picture `is_familiar` to a relative if it's picked for them, or if someone they knew is in it and it has more than five possible years. They're asked about it wherever and whenever they lived. A person is in a picture if an accepted `shows` or `age` clue names them both.
+
+**A member's life is hidden from the other relatives, but not from the restorer,** who can work out their stays, and whom they knew, by changing a picture's clues and listing its relatives.
 
 A `likelihood` is the share of a picture's possible years and places in which the relative was there to see it. A year counts in full toward a place if they had a stay in it or in one around it, and otherwise half if they had one within it. A list that has a `next` goes on at `?from=NEXT`, and takes a `limit` of up to 100.
 

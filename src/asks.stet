@@ -191,6 +191,7 @@ fn list_relatives(
 ) -> RelativeList {
   database.read(request, state => {
     viewer = access.viewer_for(state, caller, family)
+    viewer.permit_restorer()
     if not state.pictures.has(viewer.key(picture)) { fail error.not_found() }
     findings = album.load(state, viewer).findings()
     gazetteer = places.gazetteer_of(state, viewer)
