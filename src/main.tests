@@ -234,6 +234,32 @@ test "any member can name someone who is in the pictures" with scenarios {
   })
 }
 
+fn namesake(name: Str) -> Text {
+  json.object().put("name", name).put("is_namesake", true).finish()
+}
+
+test "someone who adds a person again is pointed to the first, unless it's a namesake"
+    with scenarios {
+  with_server(() => {
+    (family, other) = (start_family("rita"), start_family("olga"))
+    (rita, ann, bob) = (family.restorer, family.add_relative("ann").0, family.add_relative("bob").0)
+    people = "{family.path}/people"
+    rose = ann.post(people, named("Rose"))
+    expect rose.status() == 201
+
+    var again = bob.post(people, named(" rose"))
+    expect refusal_in(again) == "409 taken" and again.text_at("person") == rose.text_at("id")
+    expect bob.get(people).int_at("people.size") == 1
+
+    second = bob.post(people, namesake("Rose"))
+    expect second.status() == 201 and second.text_at("id") != rose.text_at("id")
+    again = rita.post(people, named("ROSE"))
+    expect refusal_in(again) == "409 taken" and again.text_at("person") == rose.text_at("id")
+    expect rita.post(people, named("Rose Byrne")).status() == 201
+    expect other.restorer.post("{other.path}/people", named("Rose")).status() == 201
+  })
+}
+
 fn TestFamily.say(self, client: TestClient, statement: Str, comment: Str = "") -> Reply {
   client.post("{@path}/clues", "\{\"says\":{statement},\"comment\":{json.quote(comment)}}")
 }

@@ -52,5 +52,10 @@ try:
     clare, quay = places()["Clare, Munster, Ireland"], places()["Quay, North, Clare, Munster, Ireland"]
     assert clare["within"] == munster["id"] and quay["within"] == clare["id"]
     assert correct(quay, name="Quay") == {"id": quay["id"], "name": "Quay", "within": None}
+
+    roses = call(dan, "GET", family + "/people")["people"]
+    assert [person["name"] for person in roses] == ["Rose", "rose"]
+    assert call(dan, "POST", family + "/people", {"name": "rose"}, refusal=409)["person"] == roses[0]["id"]
+    assert call(dan, "GET", family + "/people")["people"] == roses
 finally:
     server.kill()
