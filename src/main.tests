@@ -260,6 +260,73 @@ test "someone who adds a person again is pointed to the first, unless it's a nam
   })
 }
 
+// Those in one group are the same name.
+const spellings: List<List<Text>> = [
+  ["Rose", "rose", " ROSE ", "\u{a0}Rose\t"],
+  ["Rosé", "ROSÉ", "Rose\u{301}"],
+  ["Rose Byrne", "rose byrne"],
+  ["Rose  Byrne"],
+  ["Ρόζα", "ΡΌΖΑ"],
+]
+
+test "however a name is spelled, it's only added again as a namesake" with scenarios {
+  var rng = random.new(each(0..4))
+  with_server(() => {
+    family = start_family("rita")
+    (members, people) =
+      ([copy family.restorer, family.add_relative("ann").0], "{family.path}/people")
+    var firsts = Map<Int, Text>(), added = 0
+    for _ in 0..40 {
+      (group, is_namesake) = (rng.below(spellings.size), rng.below(3) == 0)
+      name = spellings[group][rng.below(spellings[group].size)]
+      reply =
+        members[rng.below(2)].post(people, if is_namesake { namesake(name) } else { named(name) })
+
+      // Places' names are compared in the same way.
+      expect family.post_place(name).status() == if firsts.has(group) { 409 } else { 201 }
+      if not is_namesake and firsts.get(group) is some(first) {
+        expect refusal_in(reply) == "409 taken" and reply.text_at("person") == first
+      } else {
+        expect reply.status() == 201 and reply.text_at("name") == name
+        _ = firsts.get_or_insert(group, reply.text_at("id"))
+        added += 1
+      }
+
+      expect family.restorer.get(people).int_at("people.size") == added
+    }
+  })
+}
+
+test "of two relatives who add one person at once, one is pointed to the other's" with scenarios {
+  with_server(() => {
+    family = start_family("rita")
+    relatives = [family.add_relative("ann").0, family.add_relative("bob").0]
+    replies = simulate(only: [], () => tasks.map_index(2, i => {
+      relatives[i].post("{family.path}/people", named("Rose"))
+    })).sorted_by(reply => reply.status())
+
+    expect replies.map(reply => reply.status()) == [201, 409]
+    expect replies[1].text_at("person") == replies[0].text_at("id")
+  })
+}
+
+test "a refused person can be sent again as a namesake, and a retry isn't taken for one"
+    with scenarios {
+  with_server(() => {
+    family = start_family("rita")
+    people = "{family.path}/people"
+    keyed = ["a", "b"].map(key => family.restorer.with_header("idempotency-key", key))
+    first = keyed[0].post(people, named("Rose"))
+    expect keyed[0].post(people, named("Rose")).body == first.body
+    expect refusal_in(keyed[1].post(people, named("Rose"))) == "409 taken"
+    for _ in 0..2 {
+      expect keyed[1].post(people, namesake("Rose")).status() == 201
+    }
+
+    expect family.restorer.get(people).int_at("people.size") == 2
+  })
+}
+
 fn TestFamily.say(self, client: TestClient, statement: Str, comment: Str = "") -> Reply {
   client.post("{@path}/clues", "\{\"says\":{statement},\"comment\":{json.quote(comment)}}")
 }
