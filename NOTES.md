@@ -59,5 +59,5 @@
 - The reply to posting a picture has only its `id` and `description`, with no years, places or people.
 - When a member leaves or is removed, their stays, whom they knew and their pick are deleted. Their clues and their passes are kept. The restorer can't leave.
 - After a member leaves or is removed, a repeat of any write that they sent before, to any family, gets 409 `already_done`. An invitation that's canceled or turned down has no such effect.
-- Pictures and people can't be edited or deleted, and nor can a family or an account. Places can't be merged or deleted.
+- Pictures and people can't be edited or deleted, and nor can a family or an account. Places can't be merged or deleted, and people can't be merged.
 - A wrong or missing code gets the same 403 whatever name and password come with it. Accounts that exist need no code to log in, and code holders are trusted, so an account has no limit on its bytes or writes.

@@ -56,7 +56,7 @@ api $ann $f/asks
 | `GET /members`, `DELETE /members/:id` | Lists members. One may leave, or be removed by the restorer |
 | `POST /places`, `GET /places` | A place is added with its own `name`, which can't have a comma, and may be `within` another. It's shown with its full `name`, as in "Cork, Ireland", and the id of the place that it's directly `within`, or null |
 | `PUT /places/:id` | The restorer corrects a place's `name`, and what it's `within` (the top level if left out). Those within it go along, and disputed clues are weighed again |
-| `POST /people`, `GET /people` | Those who appear in pictures, each with a `name` and the years they could have been born |
+| `POST /people`, `GET /people` | Those who appear in pictures, each with a `name` and the years they could have been born. A name that's taken needs `"is_namesake": true` |
 | `PUT /life`, `GET /life` | The caller's `stays` (`place`, `from`, and `to` unless they're still there), and optionally when they were `born`, and the ids of the people they `knew`, whom they'd know in a photograph |
 | `POST /pictures` | The restorer posts a `description` |
 | `GET /pictures`, `GET /pictures/:id` | Possible `years` and `places` (null if anywhere), the `people` in it, its `version`, and whether it `is_contested`. Add `?person=ID` to list only one person's pictures |
@@ -69,6 +69,8 @@ api $ann $f/asks
 | `DELETE /clues/:id` | Its author or the restorer withdraws a clue, which is how a contradiction is resolved |
 
 A correction gets the first of these refusals that applies, and then changes nothing: 403 for another relative, 404 for a place that isn't the family's, 422 `comma` for a `name` that has one, 422 `impossible` for a place put within itself, 409 `quota` if any would be below the sixth level, 409 `taken` if two would have the same full name, and 409 `contradiction`, with the accepted `clues` that couldn't all be true after the move. So to correct Cork, send "Cork" and its `within`, and not its full name. Adding a place gets 422 `comma` too, after any 404. A place that was saved with a comma keeps working, but loses it when it's corrected.
+
+Adding a person whose name one of the family's people already has gets 409 `taken`, with the id of the first who was added with it as `person`. Use that id, or if it's someone else, send `"is_namesake": true`. Names are compared as places' are, ignoring case and any spaces at either end, and 409 `quota` comes first.
 
 A pick gets the first of these refusals that applies, and then changes nothing: 403 for another relative, 404 for a member or a picture that isn't the family's, and 409 `cannot_ask` if one of the member's own clues names the picture, or they didn't recognize it and it has yet to come back.
 

@@ -327,6 +327,18 @@ test "a refused person can be sent again as a namesake, and a retry isn't taken 
   })
 }
 
+test "at 2,000 people, the limit comes before a name that's taken" with scenarios {
+  set_time_limit(2m)
+  with_server(() => {
+    family = start_family("rita")
+    (rita, people) = (family.restorer, "{family.path}/people")
+    for _ in 0..2_000 { expect rita.post(people, namesake("Rose")).status() == 201 }
+    for body in [named("Rose"), namesake("Rose"), named("Nora")] {
+      expect refusal_in(rita.post(people, body)) == "409 quota"
+    }
+  })
+}
+
 fn TestFamily.say(self, client: TestClient, statement: Str, comment: Str = "") -> Reply {
   client.post("{@path}/clues", "\{\"says\":{statement},\"comment\":{json.quote(comment)}}")
 }
@@ -2548,11 +2560,11 @@ fn clues_naming(ours: Subjects, theirs: Subjects) -> List<Text> {
 
 data Subjects { picture: Text, other: Text, person: Text, place: Text }
 
-fn TestFamily.add_subjects(self, place: Str = "Cork") -> Subjects {
+fn TestFamily.add_subjects(self, place: Str = "Cork", person: Str = "Rose") -> Subjects {
   Subjects {
     picture: @add_picture("A pony"),
     other: @add_picture("A porch"),
-    person: @add_person("Rose"),
+    person: @add_person(person),
     place: @add_place(place),
   }
 }
@@ -2600,7 +2612,7 @@ test "an outsider can't tell what a family has stored" with scenarios {
     _ = family.put_life(ann, [(ours.place, 1940, none)])
     outsiders = [other.restorer, ivy, lee, anonymous()]
     _ = worlds.secretly(ann, outsiders, () => {
-      hidden = family.add_subjects("Paris")
+      hidden = family.add_subjects("Paris", "Nora")
       _ = family.put_life(ann, [(hidden.place, 1950, 1960)], 1950, [hidden.person])
       family.pass(ann, ours.picture)
       _ = family.pick(ann_id, ours.other)

@@ -1,6 +1,7 @@
 // The routes for the people who appear in a family's pictures.
 import error
 import json { Json }
+import unicode
 import server/http { Created, Reply, Request, Response, SignedIn }
 import server/private_rows { Private }
 import server/verbs { Verbs }
@@ -20,14 +21,29 @@ pub fn check_exists(state: State, viewer: Viewer, id: Str) {
   if not state.people.has(viewer.key(id)) { fail error.not_found("the family has no such person") }
 }
 
-data NewPerson is Json { name: Name }
+// The id of the first of the family's people who was added with this name.
+fn first_named(state: State, viewer: Viewer, name: Str) -> Text? {
+  key = (viewer.family(), unicode.name_key(name))
+  (try state.people.all_with_key(it => it.name, key).keys().first()).1
+}
+
+data NewPerson is Json { name: Name, is_namesake: Bool = false }
 data Added is Json { id: Text, name: Text }
 
-// Two people may have the same name, as is common in a family.
+// This is an error's usual body, with the person added.
+data Taken is Json { error: Text, message: Text, person: Text }
+
+// Namesakes are common in a family, but a person who is added twice would split their clues.
 fn create(caller: SignedIn<Text>, request: Request, family: Str, new: NewPerson) -> Response {
   database.write(request, caller, (state, tx) => {
     viewer = access.writer_for(state, tx, family)
     quotas.check_room(state.people.count_under(family), quotas.people, "people")
+    if not new.is_namesake and first_named(state, viewer, new.name) is some(person) {
+      message =
+        "the family already has someone of that name; if this is another, send `is_namesake`"
+      return http.json(409, json.encode(Taken { error: "taken", message, person }))
+    }
+
     id = tx.new_id()
     person = Person { name: new.name, added_in: year_of(tx.now) }
     state.people.insert(viewer.key(id), Private(family, person))

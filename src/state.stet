@@ -39,6 +39,15 @@ pub data Picture { description: Description, posted_in: Year }
 // Someone who appears in pictures. They needn't be a member, or still alive.
 pub data Person { name: Name, added_in: Year }
 
+// Namesakes share a `name`.
+pub data PersonIndexes { name: store.Index<(Text, Text)> }
+
+pub PersonIndexes is store.Indexes<(Text, Text), Private<Person>> {
+  fn add_keys(edit self, key: (Text, Text), person: Private<Person>) {
+    @name.add((key.0, unicode.name_key(person.read_for_index(@name).name)))
+  }
+}
+
 // `full_name` ends with the places around it, as in "Cork, Ireland". An old place's own name may
 // have a comma too, so only `area` says where it is.
 pub data Place { full_name: Text, area: Area }
@@ -96,7 +105,8 @@ pub type State {
   pub seats: store.Table<(Text, Text), Private<Seat>, store.InMemory, SeatIndexes> = store.Table(),
   pub lives: store.Table<(Text, Text), Private<Life>> = store.Table(),
   pub pictures: store.Table<(Text, Text), Private<Picture>> = store.Table(),
-  pub people: store.Table<(Text, Text), Private<Person>> = store.Table(),
+  pub people: store.Table<(Text, Text), Private<Person>, store.InMemory, PersonIndexes> =
+    store.Table(),
   pub places: store.Table<(Text, Text), Private<Place>, store.InMemory, PlaceIndexes> =
     store.Table(),
   pub clues: store.Table<(Text, Text), Private<Clue>, store.InMemory, ClueIndexes> = store.Table(),

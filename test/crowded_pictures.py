@@ -17,7 +17,7 @@ try:
     byrnes = Family(rita)
     family, add, say = byrnes.path, byrnes.add, byrnes.say
     pictures = [add("pictures", description="é" * 4000) for _ in range(10)]
-    people = [add("people", name="é" * 200) for _ in range(PEOPLE)]
+    people = [add("people", name="é" * 200, is_namesake=True) for _ in range(PEOPLE)]
     cork = add("places", name="Cork")
     for picture in pictures:
         for person in reversed(people[:-1]):

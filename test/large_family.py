@@ -17,7 +17,10 @@ try:
     byrnes = Family(rita)
     family, add, say = byrnes.path, byrnes.add, byrnes.say
     pictures = [add("pictures", description="é" * 4000) for _ in range(PICTURES)]
-    people = [add("people", name="é" * 200) for _ in range(PEOPLE)]
+    people = [add("people", name="é" * 200, is_namesake=True) for _ in range(PEOPLE - 1)]
+    again = call(rita, "POST", family + "/people", {"name": "É" * 200}, "a name that's taken", refusal=409)
+    assert again["person"] == people[0]
+    people.append(call(rita, "POST", family + "/people", {"name": "ü" * 200}, "the last person")["id"])
 
     # The first five places are each inside the one before, and the rest are inside the fifth.
     places = []
