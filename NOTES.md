@@ -5,8 +5,6 @@
 - **Who accepts a clue?** The spec doesn't say. A clue is accepted as it arrives, unless it contradicts accepted ones. The earlier clue then stands until its author or the restorer withdraws it.
 - **How are pictures sent?** Each relative fetches their own short list, which is chosen afresh every time. No mail is sent.
 - **How is a comment understood?** The relative says what kind of clue it is, and gives its numbers. Their own words are kept and shown, but not interpreted.
-- **May a pick bring back a picture that I didn't recognize?** It's taken that it may not, since rule 4 must always hold. While my pass holds, picking that picture for me gets 409 `cannot_ask`.
-- **What if an earlier pass comes to hold after the pick,** as when a withdrawal restores the evidence that I passed on? It's taken that the pick waits, since I haven't answered it. I'm not asked about the picture or listed among its relatives, and it comes first again once the pass stops holding.
 
 ## Rules that must always hold
 
@@ -33,9 +31,9 @@
 - Someone who is six was born six or seven calendar years ago, so "about six" puts a picture five to eight years after the birth.
 - A person is in a picture just when an accepted `shows` or `age` clue names them both. Being in one picture of an occasion doesn't put them in the others, and `narrowed` speaks only of years and places.
 - When a clue is withdrawn, those that it kept out are weighed again, oldest first. A clue that's accepted stays accepted until it's withdrawn.
-- Only "," counts as a comma in a place's name. A body that can't be read gets 400 first, as does a name of over 200 characters.
 - When a place is moved, the disputed clues that bear on places are weighed again, oldest first. Renaming a place changes no dispute.
 - In a large family either weighing can take some seconds. Nobody else waits for it, and it starts over if another of the family's clues comes or goes meanwhile, or another place is moved. In a huge family whose clues keep arriving, it could then time out, and change nothing.
+- Only "," counts as a comma in a place's name. A body that can't be read gets 400 first, as does a name of over 200 characters.
 - A disputed clue is shown with one chain of clues that rules it out. If there are several, the next appears once that one is broken. Rarely, a chain of years has a clue that isn't needed, because the rest already put a picture before 1826 or a birth before 1700.
 - A pass whose body can't be read gets 400, ahead of its other refusals. 409 `changed` comes after 404 and before `quota`. A `version` of null counts as left out, and one picture's version is never another's.
 - If a withdrawal restores evidence that someone has already passed on, they aren't asked again.
@@ -51,6 +49,7 @@
 - A year's stay in Ireland or in Cork counts in full toward a picture from Cork. Stays in Cork and Dublin, however many, count half toward one from Ireland. A picture that could be from anywhere counts a tenth as much as one from a place where they lived.
 - A picture lists ten relatives at most, even if it's picked for more: those for whom it's picked, then those to whom it's familiar, and then the others, each by likelihood. Those who tie come in no promised order.
 - A member has one pick at most, and the restorer may pick for themselves. It ends for good when the member passes on that picture, or gives a clue that names it, as `picture` or as `other`. A clue or a pass that's refused ends nothing.
+- If an earlier pass comes to hold after a pick, as when a withdrawal restores its evidence, the pick waits. The member isn't asked about the picture or listed among its relatives, and it comes first again once the pass stops holding.
 - A pick whose body can't be read gets 400, ahead of its other refusals.
 - Equally likely pictures are shown in the order they were posted. Any number of relatives may be asked about one picture, so one who never answers holds nobody up.
 - Where people have lived and whom they knew decide only who is asked. Neither narrows a picture.

@@ -7,7 +7,7 @@ An HTTP service that puts a restorer's undated family photographs before the rel
 
 It serves http://127.0.0.1:8080 and keeps its data in data/. Set `HOST`, `PORT` or `DATA` to change those.
 
-Copy data/ before you first run this version on it. An earlier one won't open it once a picture has been picked, and one from before `shows` and `knew` won't open it afterward at all.
+Copy data/ before you first run this version on it. One from before picks won't open it once a picture has been picked, and one from before `shows` and `knew` won't open it afterward at all.
 
 **Set `JOIN_CODE` before strangers can reach the service.** Otherwise anyone can join, and fill the memory that every family needs. It has to have at least 16 characters, or the service won't start. Give it only to people you trust, and restart with another if it gets out. Accounts that exist need no code to log in.
 
@@ -117,7 +117,8 @@ The proofs cover calls that return, and don't say how long one takes. They take 
 - **Who changes what,** on every route, and also checked on every write. Only a family's members change its pictures, people, places and clues, and only its restorer posts pictures or corrects a place. A clue, a pass or a life is saved only in its sender's name. A clue is withdrawn only by its author or the restorer, is never reworded, and names only its own family's pictures, people and places. No place or pass is deleted.
 - **Who picks,** on every route, and also checked on every write. Only the restorer picks a picture, which is one of the family's and for one of its members. Only the restorer or that member can end a pick. It ends when the member leaves, or when a new clue or pass of theirs about that picture is saved.
 - **What a pick changes.** Making or deleting a pick changes nothing that's stored but that member's pick. A picture's years, places and people come out the same whatever is picked.
-- **Who reads.** The membership check lets in just a family's members, and refuses an outsider in the same way whatever is stored. No route can open a family's records without passing it, except that someone who is invited can learn the family's name. It's only tested that no route tells an outsider whether an id or a place's name exists, or shows one member another's life.
+- **Who reads.** The membership check lets in just a family's members, and refuses an outsider in the same way whatever is stored. No route can open a family's records without passing it, except that someone who is invited can learn the family's name. It's only tested that no route tells an outsider whether an id or a place's name exists.
+- **Whose life is read.** The function that reads a stored life is only called for that member, or for the family's restorer. It's only tested that no reply to another relative depends on it in some other way.
 - **Joining.** Only `POST /join` signs anyone up. While a code is set, it does so only for someone who gives that code.
 - **Waiting.** All families' writes take turns, and no turn weighs more than one clue, however many disputes a withdrawal or a move reopens. The withdrawal or move itself can still time out.
 
@@ -128,8 +129,13 @@ The proofs cover calls that return, and don't say how long one takes. They take 
 - The default margin of an age, and that equally likely pictures come in the order they were posted.
 - That one member's pick has no bearing on another's asks, when a pick gets `cannot_ask`, and that it ends only as it should, even with a pass that repeats an earlier one.
 - That a correction takes along the places within it and their names, and that no clue stays disputed without cause after it.
+- That a picture's `version` changes just when its years, places or people do, and that an answer about another version changes nothing. A version is a SHA-256 hash, so two could only match by a collision.
 - All of the above is compared, after every step, with a model that tries every year and place. Its family has nine pictures, nine people, four members and four places that move, but no chain of clues in it joins more than three pictures.
-- That `knew` has only the family's people, and that a life is given back as it was sent, only to its member.
+- That `knew` has only the family's people, and that a life is given back as it was sent, only to its member. A scene compares all that two relatives are sent as a third's life differs. It doesn't measure timing.
+- That an account which can log in can be invited, over drawn names.
+- That a refused name changes no place, and that each place's full name and `within` agree with where the clues find it.
+- That a name is only added again as a namesake, however it's spelled, and even by two relatives at once.
+- That email addresses, commas and shared names in older data still work.
 - That data from before passes kept people still opens, and that those passes hold whoever is in the picture.
 - That a place clue, or a move that's refused, is shown with no needless clue against it.
 - A correction's or a pick's other refusals, and their order. That includes refusing a member who deletes their own pick.
