@@ -819,10 +819,38 @@ test "a member knew only the family's people, up to 500, and nobody once they've
   })
 }
 
-// The ids of the pictures that are before this relative.
-fn TestFamily.asks(self, client: TestClient) -> List<Text> {
-  reply = client.get("{@path}/asks")
-  List.filled_by(reply.int_at("asks.size"), i => reply.text_at("asks.{i}.picture.id"))
+// One of a relative's asks, by its picture's id, or one of a picture's relatives, by their name.
+data Entry { key: Text, is_picked: Bool, is_familiar: Bool, likelihood: F64 }
+
+fn picked(key: Str, likelihood: F64) -> Entry {
+  Entry { key, is_picked: true, is_familiar: true, likelihood }
+}
+
+fn familiar(key: Str, likelihood: F64) -> Entry {
+  Entry { key, is_picked: false, is_familiar: true, likelihood }
+}
+
+fn unfamiliar(key: Str, likelihood: F64) -> Entry {
+  Entry { key, is_picked: false, is_familiar: false, likelihood }
+}
+
+fn keys(entries: [Entry]) -> List<Text> { entries.map(entry => entry.key) }
+
+fn TestFamily.asks(self, client: TestClient) -> List<Entry> {
+  json.decode<List<AskReply>>(client.get("{@path}/asks").json_at("asks")).map(ask => {
+    AskReply { picture, is_picked, is_familiar, likelihood } = ask
+    Entry { key: picture.id, is_picked, is_familiar, likelihood }
+  })
+}
+
+// All of these relatives have to be asked about the picture now.
+fn TestFamily.relatives(self, picture: Str) -> List<Entry> {
+  reply = @restorer.get("{@path}/pictures/{picture}/relatives")
+  json.decode<List<RelativeReply>>(reply.json_at("relatives")).map(relative => {
+    RelativeReply { name, is_picked, is_familiar, likelihood, is_asked, .. } = relative
+    expect is_asked
+    Entry { key: name, is_picked, is_familiar, likelihood }
+  })
 }
 
 test "a clue on one picture changes who is asked about another" with scenarios {
@@ -838,22 +866,16 @@ test "a clue on one picture changes who is asked about another" with scenarios {
 
     _ = family.put_life(ann, [(cork, 1940, 1980)])
     _ = family.put_life(bob, [(cork, 1975, 1980), (boston, 1980, none)])
-    for relative in [ann, bob] { expect family.asks(relative) == [dog, cake, toast] }
+    for relative in [ann, bob] { expect keys(family.asks(relative)) == [dog, cake, toast] }
 
     _ = family.say(rita, taken(cake, 1960, 1965))
-    expect family.asks(ann) == [cake, toast, dog] and family.asks(bob) == [dog]
+    expect keys(family.asks(ann)) == [cake, toast, dog] and keys(family.asks(bob)) == [dog]
 
     _ = family.say(rita, taken_in(dog, [boston]))
     _ = family.say(ann, taken_in(cake, [ireland]))
-    expect family.asks(ann) == [toast] and family.asks(bob) == [dog]
+    expect keys(family.asks(ann)) == [toast] and keys(family.asks(bob)) == [dog]
     expect ann.get("{family.path}/asks").json_at("asks.0.likelihood") == "0.5"
   })
-}
-
-// The same, each with its likelihood.
-fn TestFamily.chances(self, client: TestClient) -> List<(Text, F64)> {
-  asks = json.decode<List<AskReply>>(client.get("{@path}/asks").json_at("asks"))
-  asks.map(ask => (ask.picture.id, ask.likelihood))
 }
 
 // Ann was born in 1945, and lived in this place until 1970.
@@ -883,11 +905,11 @@ test "a picture from a relative's own town comes before one from their country" 
     _ = family.put_life(bob, [(ireland, 1950, none)])
     a = family.add_picture_from([])
     (b, c) = (family.add_picture_from([ireland]), family.add_picture_from([cork]))
-    expect family.chances(ann) == [(c, 1.0), (b, 0.5), (a, 0.1)]
-    expect family.chances(bob) == [(b, 1.0), (c, 1.0), (a, 0.1)]
+    expect family.asks(ann) == [unfamiliar(c, 1.0), unfamiliar(b, 0.5), unfamiliar(a, 0.1)]
+    expect family.asks(bob) == [unfamiliar(b, 1.0), unfamiliar(c, 1.0), unfamiliar(a, 0.1)]
 
     _ = family.put_life(ann, [(cork, 1945, 1970), (ireland, 1958, 1958)], 1945)
-    expect family.chances(ann) == [(c, 1.0), (b, 0.625), (a, 0.1)]
+    expect family.asks(ann) == [unfamiliar(c, 1.0), unfamiliar(b, 0.625), unfamiliar(a, 0.1)]
   })
 }
 
@@ -898,10 +920,10 @@ test "a picture of one year is asked about while its place has another within it
     cork = family.add_place("Cork", ireland)
     ann = family.add_ann(cork)
     (a, b) = (family.add_picture_from([ireland], 1955), family.add_picture_from([cork], 1955))
-    expect family.chances(ann) == [(a, 0.5)]
+    expect family.asks(ann) == [unfamiliar(a, 0.5)]
 
     _ = family.add_place("Cobh", cork)
-    expect family.chances(ann) == [(b, 1.0), (a, 0.5)]
+    expect family.asks(ann) == [unfamiliar(b, 1.0), unfamiliar(a, 0.5)]
   })
 }
 
@@ -913,7 +935,7 @@ test "nobody is asked about the years of their infancy" with scenarios {
     _ = family.say(family.restorer, taken(pram, 1950, 1953))
     _ = family.say(family.restorer, taken(pony, 1950, 1954))
     _ = family.put_life(ann, [(cork, 1950, 1951), (cork, 1952, 1970)], 1950)
-    expect family.asks(ann) == [pony]
+    expect keys(family.asks(ann)) == [pony]
   })
 }
 
@@ -930,7 +952,7 @@ test "a picture that wasn't recognized stays away until its evidence changes" wi
     for relative in [ann, bob] { _ = family.put_life(relative, [(cork, 1940, none)]) }
     _ = family.say(rita, taken(porch, 1950, 1970))
     for picture in [porch, pony] { family.pass(ann, picture) }
-    expect family.asks(ann) == [] and family.asks(bob) == [porch, pony]
+    expect family.asks(ann) == [] and keys(family.asks(bob)) == [porch, pony]
 
     // None of these changes what's known of the porch.
     _ = family.say(bob, kind("remark", porch).finish(), "I love this one")
@@ -942,12 +964,12 @@ test "a picture that wasn't recognized stays away until its evidence changes" wi
     expect family.asks(ann) == []
 
     _ = family.say(rita, precedes(porch, pony))
-    expect family.asks(ann) == [pony]
+    expect keys(family.asks(ann)) == [pony]
     family.pass(ann, pony)
 
     // This one reaches the porch only through the pony.
     id = family.say(rita, taken(pony, 1950, 1960)).text_at("clue.id")
-    expect family.asks(ann) == [porch, pony]
+    expect keys(family.asks(ann)) == [porch, pony]
     family.pass(ann, porch)
 
     // The evidence goes back to what she has already seen.
@@ -955,7 +977,7 @@ test "a picture that wasn't recognized stays away until its evidence changes" wi
     expect family.asks(ann) == []
 
     _ = family.say(rita, taken_in(porch, [cork]))
-    expect family.asks(ann) == [porch]
+    expect keys(family.asks(ann)) == [porch]
     expect ann.post("{family.path}/pictures/nothing/unrecognized", "").status() == 404
   })
 }
@@ -979,9 +1001,9 @@ test "passing on one picture makes room for the next" with scenarios {
     ann = family.add_relative("ann").0
     pictures = List.filled_by(7, i => family.add_picture("Picture {i}"))
     _ = family.put_life(ann, [(family.add_place("Cork"), 1940, none)])
-    expect family.asks(ann) == pictures[..5]
+    expect keys(family.asks(ann)) == pictures[..5]
     family.pass(ann, pictures[0])
-    expect family.asks(ann) == pictures[1..6]
+    expect keys(family.asks(ann)) == pictures[1..6]
   })
 }
 
@@ -1021,7 +1043,7 @@ test "only the restorer lists a picture's relatives" with scenarios {
   with_server(() => {
     b = start_byrnes()
     (picture, outsider) = (b.add_dated(1955, 1957, is_from_cork: true), sign_up("olga"))
-    expect b.relatives(picture) == [("ann", false, 1.0)]
+    expect b.family.relatives(picture) == [unfamiliar("ann", 1.0)]
     for id in [copy picture, "nothing"] {
       path = "{b.family.path}/pictures/{id}/relatives"
       for member in [b.bob, b.ann] { expect refusal_in(member.get(path)) == "403 not_allowed" }
@@ -1029,7 +1051,7 @@ test "only the restorer lists a picture's relatives" with scenarios {
     }
 
     expect b.rita.get("{b.family.path}/pictures/nothing/relatives").status() == 404
-    expect b.family.chances(b.ann) == [(picture, 1.0)]
+    expect b.family.asks(b.ann) == [unfamiliar(picture, 1.0)]
   })
 }
 
@@ -1048,20 +1070,6 @@ test "of twelve relatives, a picture lists the ten likeliest" with scenarios {
       expect shown.text_at("relatives.{rank}.name") == "cousin{11 - rank}"
     }
   })
-}
-
-// The pictures that are before this relative, each with whether it's familiar, and its likelihood.
-fn Byrnes.asks(self, client: TestClient) -> List<(Text, Bool, F64)> {
-  asks = json.decode<List<AskReply>>(client.get("{@family.path}/asks").json_at("asks"))
-  asks.map(ask => (ask.picture.id, ask.is_familiar, ask.likelihood))
-}
-
-// The same of a picture's relatives, by name. All of them have to be asked.
-fn Byrnes.relatives(self, picture: Str) -> List<(Text, Bool, F64)> {
-  reply = @rita.get("{@family.path}/pictures/{picture}/relatives")
-  shown = json.decode<List<RelativeReply>>(reply.json_at("relatives"))
-  expect shown.all(relative => relative.is_asked)
-  shown.map(relative => (relative.name, relative.is_familiar, relative.likelihood))
 }
 
 fn Byrnes.add_dated(self, from: Int, to: Int, is_from_cork: Bool = false) -> Text {
@@ -1083,18 +1091,20 @@ test "a picture from before anyone's time is put to those who knew someone in it
     (family, picture) = (b.family, b.family.add_picture("A lady in a hat"))
     _ = family.put_life(b.bob, [], knew: [b.nora])
     _ = b.tell(b.rita, taken_by(picture, 1930))
-    expect family.people_in(picture) == [] and b.asks(b.ann) == []
+    expect family.people_in(picture) == [] and b.family.asks(b.ann) == []
 
     reply = family.say(b.rita, shows(picture, b.nora))
     expect reply.text_at("clue.status") == "accepted"
     expect reply.json_at("narrowed") == json.encode([picture])
     expect family.years(picture) == "1900-1930" and family.people_in(picture) == ["Nora"]
-    for relative in [b.ann, b.bob] { expect b.asks(relative) == [(picture, true, 0.0)] }
-    expect b.relatives(picture).sorted_by(relative => relative.0[..])
-      == [("ann", true, 0.0), ("bob", true, 0.0)]
+    for relative in [b.ann, b.bob] { expect b.family.asks(relative) == [familiar(picture, 0.0)] }
+    expect b.family.relatives(picture).sorted_by(relative => relative.key[..])
+      == [familiar("ann", 0.0), familiar("bob", 0.0)]
 
     b.withdraw(b.rita, reply.text_at("clue.id"))
-    expect family.years(picture) == "1826-1930" and b.asks(b.ann) == [] and b.asks(b.bob) == []
+    expect family.years(picture) == "1826-1930"
+      and b.family.asks(b.ann) == []
+      and b.family.asks(b.bob) == []
   })
 }
 
@@ -1111,15 +1121,15 @@ test "familiar pictures and relatives come first, unless the picture is closely 
     ]
 
     for picture in pictures[1..] { _ = b.tell(b.rita, shows(picture, b.nora)) }
-    expect b.asks(b.ann) == [
-      (pictures[3], true, 0.6),
-      (pictures[1], true, 0.0),
-      (pictures[0], false, 1.0),
-      (pictures[4], false, 0.1),
+    expect b.family.asks(b.ann) == [
+      familiar(pictures[3], 0.6),
+      familiar(pictures[1], 0.0),
+      unfamiliar(pictures[0], 1.0),
+      unfamiliar(pictures[4], 0.1),
     ]
 
     _ = b.family.put_life(b.bob, [(b.cork, 1940, none)])
-    expect b.relatives(pictures[3]) == [("ann", true, 0.6), ("bob", false, 1.0)]
+    expect b.family.relatives(pictures[3]) == [familiar("ann", 0.6), unfamiliar("bob", 1.0)]
   })
 }
 
@@ -1133,7 +1143,7 @@ test "ten likelier relatives don't keep one who knew someone off a picture's lis
     }
 
     _ = b.family.put_life(b.family.add_relative("zoe").0, [], knew: [b.nora])
-    expect b.relatives(picture).map(relative => (relative.1, relative.2))
+    expect b.family.relatives(picture).map(relative => (relative.is_familiar, relative.likelihood))
       == List.filled(2, (true, 0.0)) + List.filled(8, (false, 1.0))
   })
 }
@@ -1151,12 +1161,12 @@ test "a disputed clue puts nobody in a picture until it's accepted" with scenari
     against =
       List.filled_by(reply.int_at("contradicts.size"), i => reply.text_at("contradicts.{i}.id"))
     expect against.sorted() == [birth, dated]
-    expect family.people_in(picture) == [] and b.asks(b.ann) == []
+    expect family.people_in(picture) == [] and b.family.asks(b.ann) == []
 
     b.withdraw(b.rita, dated)
     expect b.rita.get("{family.path}/clues").text_at("clues.2.status") == "accepted"
     expect family.years(picture) == "1950-2027" and family.people_in(picture) == ["Rose"]
-    expect b.asks(b.ann) == [(picture, true, 0.026924)]
+    expect b.family.asks(b.ann) == [familiar(picture, 0.026924)]
   })
 }
 
@@ -1178,7 +1188,7 @@ test "a picture's people aren't in the others of its occasion" with scenarios {
     expect family.people_in(cake) == ["Nora", "Tom"] and family.people_in(toast) == []
     expect picture_ids(b.ann.get("{family.path}/pictures?person={b.nora}")) == [cake]
     expect picture_ids(b.ann.get("{family.path}/pictures?person={b.rose}")) == []
-    expect family.asks(b.ann) == [cake]
+    expect keys(family.asks(b.ann)) == [cake]
 
     _ = b.tell(b.ann, shows(cake, tom))
     expect family.asks(b.ann) == []
@@ -1191,21 +1201,21 @@ test "a pass holds until someone they knew is named who wasn't in the picture" w
     picture = b.add_dated(1955, 1964, is_from_cork: true)
     b.family.pass(b.ann, picture)
     rose_named = b.tell(b.bob, shows(picture, b.rose))
-    expect b.asks(b.ann) == []
+    expect b.family.asks(b.ann) == []
     nora_named = b.tell(b.bob, shows(picture, b.nora))
-    expect b.asks(b.ann) == [(picture, true, 1.0)]
+    expect b.family.asks(b.ann) == [familiar(picture, 1.0)]
 
     b.family.pass(b.ann, picture)
     for clue in [rose_named, nora_named] {
       b.withdraw(b.bob, clue)
-      expect b.asks(b.ann) == []
+      expect b.family.asks(b.ann) == []
     }
 
     _ = b.tell(b.bob, shows(picture, b.nora))
-    expect b.asks(b.ann) == []
+    expect b.family.asks(b.ann) == []
     kill()
     start([])
-    expect b.asks(b.ann) == []
+    expect b.family.asks(b.ann) == []
   })
 }
 
@@ -1214,14 +1224,14 @@ test "knowing someone who was already in a picture doesn't bring it back" with s
     b = start_byrnes()
     picture = b.add_dated(1955, 1964, is_from_cork: true)
     _ = b.tell(b.rita, shows(picture, b.rose))
-    expect b.asks(b.ann) == [(picture, false, 1.0)]
+    expect b.family.asks(b.ann) == [unfamiliar(picture, 1.0)]
     b.family.pass(b.ann, picture)
     _ = b.ann_knew([b.nora, b.rose])
-    expect b.asks(b.ann) == []
+    expect b.family.asks(b.ann) == []
 
-    for (year, is_familiar) in [(1960, true), (1959, false)] {
+    for (year, entry) in [(1960, familiar(picture, 1.0)), (1959, unfamiliar(picture, 1.0))] {
       _ = b.tell(b.bob, taken_by(picture, year))
-      expect b.asks(b.ann) == [(picture, is_familiar, 1.0)]
+      expect b.family.asks(b.ann) == [entry]
     }
   })
 }
@@ -1237,7 +1247,7 @@ test "a second pass counts though only a stranger has been named since the first
 
     b.family.pass(b.ann, pictures[0])
     _ = b.ann_knew([b.rose])
-    expect b.family.asks(b.ann) == [pictures[1]]
+    expect keys(b.family.asks(b.ann)) == [pictures[1]]
   })
 }
 
@@ -1253,26 +1263,6 @@ fn Byrnes.pick(self, member: Str, picture: Str) {
   expect @family.pick(member, picture).status() == 204
 }
 
-// A picture's id or a relative's name, whether it's picked and familiar, and its likelihood.
-type Entry = (Text, Bool, Bool, F64)
-
-fn picked(name: Str, likelihood: F64) -> Entry { (name, true, true, likelihood) }
-
-fn familiar(name: Str, likelihood: F64) -> Entry { (name, false, true, likelihood) }
-
-fn Byrnes.ask_entries(self, client: TestClient) -> List<Entry> {
-  asks = json.decode<List<AskReply>>(client.get("{@family.path}/asks").json_at("asks"))
-  asks.map(ask => (ask.picture.id, ask.is_picked, ask.is_familiar, ask.likelihood))
-}
-
-// All of these relatives have to be asked.
-fn Byrnes.relative_entries(self, picture: Str) -> List<Entry> {
-  reply = @rita.get("{@family.path}/pictures/{picture}/relatives")
-  shown = json.decode<List<RelativeReply>>(reply.json_at("relatives"))
-  expect shown.all(relative => relative.is_asked)
-  shown.map(one => (one.name, one.is_picked, one.is_familiar, one.likelihood))
-}
-
 // A picture that's familiar to Ann, who was there for all of its years.
 fn Byrnes.add_nora_in_cork(self) -> Text {
   picture = @add_dated(1955, 1964, is_from_cork: true)
@@ -1284,13 +1274,13 @@ test "a picked picture is put before that member alone, until the pick is delete
   with_server(() => {
     b = start_byrnes()
     picture = b.add_dated(1920, 1930)
-    expect b.relative_entries(picture) == []
+    expect b.family.relatives(picture) == []
     unpicked = b.rita.get("{b.family.path}/pictures/{picture}").body
 
     b.pick(b.bob_id, picture)
     for _ in 0..2 {
-      expect b.ask_entries(b.bob) == [picked(picture, 0.0)] and b.ask_entries(b.ann) == []
-      expect b.relative_entries(picture) == [picked("bob", 0.0)]
+      expect b.family.asks(b.bob) == [picked(picture, 0.0)] and b.family.asks(b.ann) == []
+      expect b.family.relatives(picture) == [picked("bob", 0.0)]
       expect b.rita.get("{b.family.path}/pictures/{picture}").body == unpicked
       kill()
       start([])
@@ -1300,7 +1290,7 @@ test "a picked picture is put before that member alone, until the pick is delete
       expect b.rita.delete(b.family.pick_path(b.bob_id)).status() == 204
     }
 
-    expect b.ask_entries(b.bob) == []
+    expect b.family.asks(b.bob) == []
   })
 }
 
@@ -1310,16 +1300,16 @@ test "a pick is the first of five asks, and replaces any other" with scenarios {
     pictures = List.filled_by(5, _ => b.add_nora_in_cork())
     early = b.add_dated(1920, 1922)
     usual = pictures.map(picture => familiar(picture, 1.0))
-    expect b.ask_entries(b.ann) == usual
+    expect b.family.asks(b.ann) == usual
 
     b.pick(b.ann_id, early)
-    expect b.ask_entries(b.ann) == [picked(early, 0.0)] + usual[..4]
+    expect b.family.asks(b.ann) == [picked(early, 0.0)] + usual[..4]
     waiting = b.rita.get("{b.family.path}/pictures/{pictures[4]}/relatives")
     expect waiting.text_at("relatives.0.name") == "ann"
       and waiting.json_at("relatives.0.is_asked") == "false"
 
     b.pick(b.ann_id, pictures[2])
-    expect b.ask_entries(b.ann) == [picked(pictures[2], 1.0)] + usual[..2] + usual[3..]
+    expect b.family.asks(b.ann) == [picked(pictures[2], 1.0)] + usual[..2] + usual[3..]
   })
 }
 
@@ -1356,11 +1346,11 @@ test "a pick gets the first refusal that applies, and ends when its member goes"
     }
 
     expect b.rita.put(bobs, "\{}").status() == 400
-    expect family.asks(b.bob) == [first]
+    expect keys(family.asks(b.bob)) == [first]
 
     expect each(b.bob, b.rita).delete("{family.path}/members/{b.bob_id}").status() == 204
     _ = b.rita.post("{family.path}/invitations", named("bob"))
-    expect b.relative_entries(first) == []
+    expect b.family.relatives(first) == []
     _ = b.bob.post("{family.path}/acceptance", "")
     expect family.asks(b.bob) == []
   })
@@ -1370,15 +1360,15 @@ test "a settled picture can be picked, until the member has commented on it" wit
   with_server(() => {
     b = start_byrnes()
     picture = b.add_dated(1955, 1955, is_from_cork: true)
-    expect b.ask_entries(b.ann) == []
+    expect b.family.asks(b.ann) == []
     b.pick(b.ann_id, picture)
-    expect b.ask_entries(b.ann) == [picked(picture, 1.0)]
+    expect b.family.asks(b.ann) == [picked(picture, 1.0)]
 
     remark = b.tell(b.ann, kind("remark", picture).finish())
-    expect b.ask_entries(b.ann) == []
+    expect b.family.asks(b.ann) == []
     expect refusal_in(b.family.pick(b.ann_id, picture)) == "409 cannot_ask"
     b.withdraw(b.ann, remark)
-    expect b.ask_entries(b.ann) == []
+    expect b.family.asks(b.ann) == []
   })
 }
 
@@ -1388,12 +1378,12 @@ test "a pick outlasts another's clue, and ends for good with a pass" with scenar
     picture = b.add_dated(1920, 1930)
     b.pick(b.bob_id, picture)
     _ = b.tell(b.rita, taken_by(picture, 1925))
-    expect b.ask_entries(b.bob) == [picked(picture, 0.0)]
+    expect b.family.asks(b.bob) == [picked(picture, 0.0)]
 
     b.family.pass(b.bob, picture)
-    expect b.ask_entries(b.bob) == []
+    expect b.family.asks(b.bob) == []
     _ = b.tell(b.rita, taken_by(picture, 1923))
-    expect b.ask_entries(b.bob) == []
+    expect b.family.asks(b.bob) == []
   })
 }
 
@@ -1402,14 +1392,14 @@ test "picked relatives come first, and a disputed clue ends only its author's pi
     b = start_byrnes()
     picture = b.add_nora_in_cork()
     b.pick(b.bob_id, picture)
-    expect b.relative_entries(picture) == [picked("bob", 0.0), familiar("ann", 1.0)]
+    expect b.family.relatives(picture) == [picked("bob", 0.0), familiar("ann", 1.0)]
     b.pick(b.ann_id, picture)
-    expect b.relative_entries(picture) == [picked("ann", 1.0), picked("bob", 0.0)]
+    expect b.family.relatives(picture) == [picked("ann", 1.0), picked("bob", 0.0)]
 
     reply = b.family.say(b.bob, taken(picture, 1970, 1970))
     expect reply.text_at("clue.status") == "disputed"
     b.withdraw(b.bob, reply.text_at("clue.id"))
-    expect b.ask_entries(b.bob) == [] and b.relative_entries(picture) == [picked("ann", 1.0)]
+    expect b.family.asks(b.bob) == [] and b.family.relatives(picture) == [picked("ann", 1.0)]
   })
 }
 
@@ -1423,10 +1413,10 @@ test "a pick ends with a clue that names it second, but not with one that's refu
     b.family.pass(b.bob, other)
     for statement in [taken_by(other, 1929), born(b.nora, 1900)] { _ = b.tell(b.bob, statement) }
     expect refusal_in(b.family.pick(b.bob_id, other)) == "409 cannot_ask"
-    expect b.ask_entries(b.bob) == [picked(picture, 0.0)]
+    expect b.family.asks(b.bob) == [picked(picture, 0.0)]
 
     b.withdraw(b.bob, b.tell(b.bob, each(precedes(other, picture), same_occasion(other, picture))))
-    expect b.ask_entries(b.bob) == []
+    expect b.family.asks(b.bob) == []
   })
 }
 
@@ -1438,17 +1428,17 @@ test "a pick never brings back a picture that wasn't recognized, unless its evid
     b.family.pass(b.bob, picture)
     expect refusal_in(b.family.pick(b.bob_id, picture)) == "409 cannot_ask"
     narrowing = b.tell(b.rita, taken_by(picture, 1925))
-    expect b.ask_entries(b.bob) == []
+    expect b.family.asks(b.bob) == []
     b.pick(b.bob_id, picture)
-    expect b.ask_entries(b.bob) == [picked(picture, 0.0)]
+    expect b.family.asks(b.bob) == [picked(picture, 0.0)]
 
     // The evidence goes back to what he passed on, so the pick waits, unless he passes again.
     b.withdraw(b.rita, narrowing)
-    expect b.ask_entries(b.bob) == [] and b.relative_entries(picture) == []
+    expect b.family.asks(b.bob) == [] and b.family.relatives(picture) == []
     passes_again = each(false, true)
     if passes_again { b.family.pass(b.bob, picture) }
     _ = b.tell(b.rita, taken_by(picture, 1923))
-    expect b.family.asks(b.bob).has(picture) == not passes_again
+    expect keys(b.family.asks(b.bob)).has(picture) == not passes_again
   })
 }
 
@@ -1491,8 +1481,8 @@ test "whatever fails, an acknowledged pick is kept, and a late retry doesn't rev
     (picture, send) = (b.add_dated(1920, 1930), b.rita.with_header("idempotency-key", "k"))
     (path, body) = (b.family.pick_path(b.bob_id), pick_body(picture))
     reply = simulate(() => send.put(path, body))
-    if reply.end is :status(204) { expect b.family.asks(b.bob) == [picture] }
-    expect send.put(path, body).status() == 204 and b.family.asks(b.bob) == [picture]
+    if reply.end is :status(204) { expect keys(b.family.asks(b.bob)) == [picture] }
+    expect send.put(path, body).status() == 204 and keys(b.family.asks(b.bob)) == [picture]
 
     b.withdraw(b.bob, b.tell(b.bob, kind("remark", picture).finish()))
     expect send.put(path, body).status() == 204 and b.family.asks(b.bob) == []
@@ -1520,7 +1510,7 @@ test "a late answer doesn't hide a picture that has since been narrowed" with sc
 
     b.pick(b.ann_id, picture)
     expect refusal_in(family.pass_version(b.ann, picture, undated)) == "409 changed"
-    expect b.ask_entries(b.ann) == [picked(picture, 1.0)]
+    expect b.family.asks(b.ann) == [picked(picture, 1.0)]
     narrowed = b.asked_version()
     expect narrowed != undated
 
@@ -1542,7 +1532,7 @@ test "an answer that's sent as the picture is narrowed never counts for the narr
       family.say(b.rita, taken(picture, 1955, 1957))
     }))
 
-    expect family.asks(b.ann) == [picture]
+    expect keys(family.asks(b.ann)) == [picture]
     b.withdraw(b.rita, replies[1].text_at("clue.id"))
     expect replies[0].status() == if family.asks(b.ann) == [] { 204 } else { 409 }
   })
@@ -1588,7 +1578,7 @@ test "an answer needn't say its version, but one that it says has to be right" w
       expect b.ann.post(paths[0], unreadable).status() == 400
     }
 
-    expect family.asks(b.ann) == pictures
+    expect keys(family.asks(b.ann)) == pictures
     expect family.pass_version(b.ann, theirs, "nonsense").status() == 404
 
     expect b.ann.post(paths[0], "").status() == 204
@@ -1627,7 +1617,7 @@ test "a corrected place lets in the clue that it kept out, and can't then be mov
     expect clues.text_at("clues.2.status") == "accepted"
     expect rita.get("{family.path}/contradictions").int_at("contradictions.size") == 0
     expect family.place_names("pictures/{picture}") == ["Cork, Ireland"]
-    expect family.chances(ann) == [(picture, 1.0)]
+    expect family.asks(ann) == [unfamiliar(picture, 1.0)]
 
     refused = family.correct(cork, "Cork")
     expect refusal_in(refused) == "409 contradiction"
@@ -1801,7 +1791,7 @@ test "a pass on two places holds for the one that takes in the other" with scena
     (cork, ireland) = (family.add_place("Cork"), family.add_place("Ireland"))
     (ann, bob) = (family.add_ann(cork), family.add_relative("bob").0)
     picture = family.add_picture_from([cork, ireland])
-    expect family.chances(ann) == [(picture, 0.5)]
+    expect family.asks(ann) == [unfamiliar(picture, 0.5)]
     family.pass(ann, picture)
 
     expect family.correct(cork, "Cork", ireland).status() == 200
@@ -1814,7 +1804,7 @@ test "a pass on two places holds for the one that takes in the other" with scena
     }
 
     _ = family.say(bob, taken_in(picture, [cork]))
-    expect family.chances(ann) == [(picture, 1.0)]
+    expect family.asks(ann) == [unfamiliar(picture, 1.0)]
   })
 }
 
@@ -1832,7 +1822,7 @@ test "a correction that changes a picture's places brings it back" with scenario
 
     expect family.correct(cork, "Cork", ireland).status() == 200
     expect family.place_names("pictures/{picture}") == ["Cork, Ireland", "Boston"]
-    expect family.chances(bob) == [(picture, 0.5)]
+    expect family.asks(bob) == [unfamiliar(picture, 0.5)]
   })
 }
 
