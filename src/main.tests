@@ -471,15 +471,13 @@ test "withdrawing a clue lets in the oldest one that it kept out" with scenarios
     )
     expect bob.delete("{family.path}/clues/{ids[0]}").status() == 403
 
-    expect ann.delete("{family.path}/clues/{ids[0]}").status() == 204
+    family.withdraw(ann, ids[0])
     expect family.years(pony) == "1960-1960"
     left = ann.get("{family.path}/contradictions")
     expect left.text_at("contradictions.0.disputed.id") == ids[2]
     expect left.text_at("contradictions.0.contradicts.0.id") == ids[1]
 
-    for id in [ids[2], ids[1]] {
-      expect family.restorer.delete("{family.path}/clues/{id}").status() == 204
-    }
+    for id in [ids[2], ids[1]] { family.withdraw(family.restorer, id) }
 
     expect family.years(pony) == "1826-2027"
     expect ann.delete("{family.path}/clues/{ids[0]}").status() == 404
@@ -560,7 +558,7 @@ test "an accepted clue isn't displaced by an older one that was disputed" with s
       family.say(family.restorer, taken(pony, from, to)).text_at("clue.id")
     })
 
-    _ = family.restorer.delete("{family.path}/clues/{ids[0]}")
+    family.withdraw(family.restorer, ids[0])
     expect family.years(pony) == "1940-1952"
     shown = family.restorer.get("{family.path}/contradictions")
     expect shown.text_at("contradictions.0.contradicts.0.id") == ids[2]
@@ -679,11 +677,11 @@ test "a picture has each of its people once, in the order they were added, while
     // This takes the place of the other guess at her age once that's withdrawn.
     disputed = family.say(rita, looks(pony, rose, 60)).text_at("clue.id")
     for id in [ids[0], ids[2]] {
-      _ = rita.delete("{family.path}/clues/{id}")
+      family.withdraw(rita, id)
       expect family.people_in(pony) == ["Tom", "Rose"]
     }
 
-    _ = rita.delete("{family.path}/clues/{disputed}")
+    family.withdraw(rita, disputed)
     expect family.people_in(pony) == ["Tom"]
   })
 }
@@ -784,7 +782,7 @@ fn start_byrnes() -> Byrnes {
     (family.add_place("Cork"), family.add_person("Nora"), family.add_person("Rose"))
   made = Byrnes { family, rita: family.restorer, ann, ann_id, bob, bob_id, cork, nora, rose }
   for (person, year) in [(nora, 1900), (rose, 1950)] {
-    _ = made.tell(made.rita, born(person, year))
+    _ = family.tell(made.rita, born(person, year))
   }
 
   expect made.ann_knew([nora]).status() == 200
@@ -796,26 +794,31 @@ fn Byrnes.ann_knew(self, take people: List<Text>) -> Reply {
 }
 
 // Gives a clue that has to be accepted, and returns its id.
-fn Byrnes.tell(self, author: TestClient, statement: Str) -> Text {
-  reply = @family.say(author, statement)
+fn TestFamily.tell(self, author: TestClient, statement: Str) -> Text {
+  reply = @say(author, statement)
   expect reply.text_at("clue.status") == "accepted"
   reply.text_at("clue.id")
+}
+
+fn TestFamily.withdraw(self, client: TestClient, clue: Str) {
+  expect client.delete("{@path}/clues/{clue}").status() == 204
 }
 
 test "a member knew only the family's people, up to 500, and nobody once they've left"
     with scenarios {
   with_server(() => {
-    b = start_byrnes()
-    (family, joe) = (b.family, start_family("olga").add_person("Joe"))
-    expect b.ann_knew([b.rose, joe]).status() == 404
-    expect b.ann_knew(List.filled(501, b.rose)).status() == 400
-    expect b.ann.get("{family.path}/life").json_at("knew") == json.encode([b.nora])
-    expect family.say(b.rita, shows(family.add_picture("A pony"), joe)).status() == 404
+    byrnes = start_byrnes()
+    Byrnes { family, rita, ann, ann_id, nora, rose, .. } = byrnes
+    joe = start_family("olga").add_person("Joe")
+    expect byrnes.ann_knew([rose, joe]).status() == 404
+    expect byrnes.ann_knew(List.filled(501, rose)).status() == 400
+    expect ann.get("{family.path}/life").json_at("knew") == json.encode([nora])
+    expect family.say(rita, shows(family.add_picture("A pony"), joe)).status() == 404
 
-    expect b.ann.delete("{family.path}/members/{b.ann_id}").status() == 204
-    _ = b.rita.post("{family.path}/invitations", named("ann"))
-    _ = b.ann.post("{family.path}/acceptance", "")
-    expect b.ann.get("{family.path}/life").body == `{"stays":[]}`
+    expect ann.delete("{family.path}/members/{ann_id}").status() == 204
+    _ = rita.post("{family.path}/invitations", named("ann"))
+    _ = ann.post("{family.path}/acceptance", "")
+    expect ann.get("{family.path}/life").body == `{"stays":[]}`
   })
 }
 
@@ -878,21 +881,11 @@ test "a clue on one picture changes who is asked about another" with scenarios {
   })
 }
 
-// Ann was born in 1945, and lived in this place until 1970.
-fn TestFamily.add_ann(self, home: Str) -> TestClient {
-  (ann, _) = @add_relative("ann")
-  expect @put_life(ann, [(home, 1945, 1970)], 1945).status() == 200
-  ann
-}
-
-// A picture that the restorer says is from one of these places, if any are given.
-fn TestFamily.add_picture_from(self, places: List<Text>, latest: Int = 1958) -> Text {
+// A picture that the restorer says is from these years, and from one of any places that are given.
+fn TestFamily.add_dated(self, from: Int, to: Int, places: List<Text> = []) -> Text {
   picture = @add_picture("A street")
-  expect @say(@restorer, taken(picture, 1955, latest)).status() == 201
-  if not places.is_empty() {
-    expect @say(@restorer, taken_in(picture, places)).status() == 201
-  }
-
+  _ = @tell(@restorer, taken(picture, from, to))
+  if not places.is_empty() { _ = @tell(@restorer, taken_in(picture, places)) }
   picture
 }
 
@@ -901,10 +894,11 @@ test "a picture from a relative's own town comes before one from their country" 
     family = start_family("rita")
     ireland = family.add_place("Ireland")
     cork = family.add_place("Cork", ireland)
-    (ann, bob) = (family.add_ann(cork), family.add_relative("bob").0)
+    (ann, bob) = (family.add_relative("ann").0, family.add_relative("bob").0)
+    _ = family.put_life(ann, [(cork, 1945, 1970)], 1945)
     _ = family.put_life(bob, [(ireland, 1950, none)])
-    a = family.add_picture_from([])
-    (b, c) = (family.add_picture_from([ireland]), family.add_picture_from([cork]))
+    a = family.add_dated(1955, 1958)
+    (b, c) = (family.add_dated(1955, 1958, [ireland]), family.add_dated(1955, 1958, [cork]))
     expect family.asks(ann) == [unfamiliar(c, 1.0), unfamiliar(b, 0.5), unfamiliar(a, 0.1)]
     expect family.asks(bob) == [unfamiliar(b, 1.0), unfamiliar(c, 1.0), unfamiliar(a, 0.1)]
 
@@ -918,8 +912,9 @@ test "a picture of one year is asked about while its place has another within it
     family = start_family("rita")
     ireland = family.add_place("Ireland")
     cork = family.add_place("Cork", ireland)
-    ann = family.add_ann(cork)
-    (a, b) = (family.add_picture_from([ireland], 1955), family.add_picture_from([cork], 1955))
+    ann = family.add_relative("ann").0
+    _ = family.put_life(ann, [(cork, 1945, 1970)], 1945)
+    (a, b) = (family.add_dated(1955, 1955, [ireland]), family.add_dated(1955, 1955, [cork]))
     expect family.asks(ann) == [unfamiliar(a, 0.5)]
 
     _ = family.add_place("Cobh", cork)
@@ -939,8 +934,14 @@ test "nobody is asked about the years of their infancy" with scenarios {
   })
 }
 
+// Without a version, the request has no body.
+fn TestFamily.post_pass(self, client: TestClient, picture: Str, version: Str? = none) -> Reply {
+  body = version.map(shown => json.object().put("version", shown).finish()) else ""
+  client.post("{@path}/pictures/{picture}/unrecognized", body)
+}
+
 fn TestFamily.pass(self, client: TestClient, picture: Str) {
-  expect client.post("{@path}/pictures/{picture}/unrecognized", "").status() == 204
+  expect @post_pass(client, picture).status() == 204
 }
 
 test "a picture that wasn't recognized stays away until its evidence changes" with scenarios {
@@ -973,12 +974,12 @@ test "a picture that wasn't recognized stays away until its evidence changes" wi
     family.pass(ann, porch)
 
     // The evidence goes back to what she has already seen.
-    _ = rita.delete("{family.path}/clues/{id}")
+    family.withdraw(rita, id)
     expect family.asks(ann) == []
 
     _ = family.say(rita, taken_in(porch, [cork]))
     expect keys(family.asks(ann)) == [porch]
-    expect ann.post("{family.path}/pictures/nothing/unrecognized", "").status() == 404
+    expect family.post_pass(ann, "nothing").status() == 404
   })
 }
 
@@ -1041,17 +1042,17 @@ test "a picture lists who might remember it, and who is being asked" with scenar
 
 test "only the restorer lists a picture's relatives" with scenarios {
   with_server(() => {
-    b = start_byrnes()
-    (picture, outsider) = (b.add_dated(1955, 1957, is_from_cork: true), sign_up("olga"))
-    expect b.family.relatives(picture) == [unfamiliar("ann", 1.0)]
+    Byrnes { family, rita, ann, bob, cork, .. } = start_byrnes()
+    (picture, outsider) = (family.add_dated(1955, 1957, [cork]), sign_up("olga"))
+    expect family.relatives(picture) == [unfamiliar("ann", 1.0)]
     for id in [copy picture, "nothing"] {
-      path = "{b.family.path}/pictures/{id}/relatives"
-      for member in [b.bob, b.ann] { expect refusal_in(member.get(path)) == "403 not_allowed" }
+      path = "{family.path}/pictures/{id}/relatives"
+      for member in [bob, ann] { expect refusal_in(member.get(path)) == "403 not_allowed" }
       expect outsider.get(path).status() == 404
     }
 
-    expect b.rita.get("{b.family.path}/pictures/nothing/relatives").status() == 404
-    expect b.family.asks(b.ann) == [unfamiliar(picture, 1.0)]
+    expect rita.get("{family.path}/pictures/nothing/relatives").status() == 404
+    expect family.asks(ann) == [unfamiliar(picture, 1.0)]
   })
 }
 
@@ -1072,182 +1073,174 @@ test "of twelve relatives, a picture lists the ten likeliest" with scenarios {
   })
 }
 
-fn Byrnes.add_dated(self, from: Int, to: Int, is_from_cork: Bool = false) -> Text {
-  picture = @family.add_picture("A group")
-  _ = @tell(@rita, taken(picture, from, to))
-  if is_from_cork { _ = @tell(@rita, taken_in(picture, [@cork])) }
-  picture
-}
-
-fn Byrnes.withdraw(self, author: TestClient, clue: Str) {
-  expect author.delete("{@family.path}/clues/{clue}").status() == 204
-}
-
 fn taken_by(picture: Str, year: Int) -> Text { kind("taken", picture).put("to", year).finish() }
 
 test "a picture from before anyone's time is put to those who knew someone in it" with scenarios {
   with_server(() => {
-    b = start_byrnes()
-    (family, picture) = (b.family, b.family.add_picture("A lady in a hat"))
-    _ = family.put_life(b.bob, [], knew: [b.nora])
-    _ = b.tell(b.rita, taken_by(picture, 1930))
-    expect family.people_in(picture) == [] and b.family.asks(b.ann) == []
+    Byrnes { family, rita, ann, bob, nora, .. } = start_byrnes()
+    picture = family.add_picture("A lady in a hat")
+    _ = family.put_life(bob, [], knew: [nora])
+    _ = family.tell(rita, taken_by(picture, 1930))
+    expect family.people_in(picture) == [] and family.asks(ann) == []
 
-    reply = family.say(b.rita, shows(picture, b.nora))
+    reply = family.say(rita, shows(picture, nora))
     expect reply.text_at("clue.status") == "accepted"
     expect reply.json_at("narrowed") == json.encode([picture])
     expect family.years(picture) == "1900-1930" and family.people_in(picture) == ["Nora"]
-    for relative in [b.ann, b.bob] { expect b.family.asks(relative) == [familiar(picture, 0.0)] }
-    expect b.family.relatives(picture).sorted_by(relative => relative.key[..])
+    for relative in [ann, bob] { expect family.asks(relative) == [familiar(picture, 0.0)] }
+    expect family.relatives(picture).sorted_by(relative => relative.key[..])
       == [familiar("ann", 0.0), familiar("bob", 0.0)]
 
-    b.withdraw(b.rita, reply.text_at("clue.id"))
+    family.withdraw(rita, reply.text_at("clue.id"))
     expect family.years(picture) == "1826-1930"
-      and b.family.asks(b.ann) == []
-      and b.family.asks(b.bob) == []
+      and family.asks(ann) == []
+      and family.asks(bob) == []
   })
 }
 
 test "familiar pictures and relatives come first, unless the picture is closely dated"
     with scenarios {
   with_server(() => {
-    b = start_byrnes()
+    Byrnes { family, rita, ann, bob, cork, nora, .. } = start_byrnes()
     pictures = [
-      b.add_dated(1955, 1958, is_from_cork: true),
-      b.add_dated(1920, 1925),
-      b.add_dated(1920, 1924),
-      b.add_dated(1945, 1954, is_from_cork: true),
-      b.add_dated(1955, 1959),
+      family.add_dated(1955, 1958, [cork]),
+      family.add_dated(1920, 1925),
+      family.add_dated(1920, 1924),
+      family.add_dated(1945, 1954, [cork]),
+      family.add_dated(1955, 1959),
     ]
 
-    for picture in pictures[1..] { _ = b.tell(b.rita, shows(picture, b.nora)) }
-    expect b.family.asks(b.ann) == [
+    for picture in pictures[1..] { _ = family.tell(rita, shows(picture, nora)) }
+    expect family.asks(ann) == [
       familiar(pictures[3], 0.6),
       familiar(pictures[1], 0.0),
       unfamiliar(pictures[0], 1.0),
       unfamiliar(pictures[4], 0.1),
     ]
 
-    _ = b.family.put_life(b.bob, [(b.cork, 1940, none)])
-    expect b.family.relatives(pictures[3]) == [familiar("ann", 0.6), unfamiliar("bob", 1.0)]
+    _ = family.put_life(bob, [(cork, 1940, none)])
+    expect family.relatives(pictures[3]) == [familiar("ann", 0.6), unfamiliar("bob", 1.0)]
   })
 }
 
 test "ten likelier relatives don't keep one who knew someone off a picture's list" with scenarios {
   with_server(() => {
-    b = start_byrnes()
-    picture = b.add_dated(1920, 1930, is_from_cork: true)
-    _ = b.tell(b.rita, shows(picture, b.nora))
+    Byrnes { family, rita, cork, nora, .. } = start_byrnes()
+    picture = family.add_dated(1920, 1930, [cork])
+    _ = family.tell(rita, shows(picture, nora))
     for i in 0..10 {
-      _ = b.family.put_life(b.family.add_relative("cousin{i}").0, [(b.cork, 1920, none)])
+      _ = family.put_life(family.add_relative("cousin{i}").0, [(cork, 1920, none)])
     }
 
-    _ = b.family.put_life(b.family.add_relative("zoe").0, [], knew: [b.nora])
-    expect b.family.relatives(picture).map(relative => (relative.is_familiar, relative.likelihood))
+    _ = family.put_life(family.add_relative("zoe").0, [], knew: [nora])
+    expect family.relatives(picture).map(relative => (relative.is_familiar, relative.likelihood))
       == List.filled(2, (true, 0.0)) + List.filled(8, (false, 1.0))
   })
 }
 
 test "a disputed clue puts nobody in a picture until it's accepted" with scenarios {
   with_server(() => {
-    b = start_byrnes()
-    (family, picture) = (b.family, b.family.add_picture("A girl"))
-    _ = b.ann_knew([b.nora, b.rose])
-    dated = b.tell(b.rita, taken(picture, 1940, 1945))
-    birth = b.rita.get("{family.path}/clues").text_at("clues.1.id")
+    byrnes = start_byrnes()
+    Byrnes { family, rita, ann, bob, nora, rose, .. } = byrnes
+    picture = family.add_picture("A girl")
+    _ = byrnes.ann_knew([nora, rose])
+    dated = family.tell(rita, taken(picture, 1940, 1945))
+    birth = rita.get("{family.path}/clues").text_at("clues.1.id")
 
-    reply = family.say(b.bob, shows(picture, b.rose))
+    reply = family.say(bob, shows(picture, rose))
     expect reply.text_at("clue.status") == "disputed"
     against =
       List.filled_by(reply.int_at("contradicts.size"), i => reply.text_at("contradicts.{i}.id"))
     expect against.sorted() == [birth, dated]
-    expect family.people_in(picture) == [] and b.family.asks(b.ann) == []
+    expect family.people_in(picture) == [] and family.asks(ann) == []
 
-    b.withdraw(b.rita, dated)
-    expect b.rita.get("{family.path}/clues").text_at("clues.2.status") == "accepted"
+    family.withdraw(rita, dated)
+    expect rita.get("{family.path}/clues").text_at("clues.2.status") == "accepted"
     expect family.years(picture) == "1950-2027" and family.people_in(picture) == ["Rose"]
-    expect b.family.asks(b.ann) == [familiar(picture, 0.026924)]
+    expect family.asks(ann) == [familiar(picture, 0.026924)]
   })
 }
 
 test "a picture's people aren't in the others of its occasion" with scenarios {
   with_server(() => {
-    b = start_byrnes()
-    (family, cake, toast) = (b.family, b.add_dated(1920, 1930), b.family.add_picture("A toast"))
-    _ = b.tell(b.rita, same_occasion(cake, toast))
+    Byrnes { family, rita, ann, nora, rose, .. } = start_byrnes()
+    (cake, toast) = (family.add_dated(1920, 1930), family.add_picture("A toast"))
+    _ = family.tell(rita, same_occasion(cake, toast))
     tom = family.add_person("Tom")
 
     // Looking about 25 puts Nora 20 to 31 years after her birth.
-    for statement in [shows(cake, tom), looks(cake, b.nora, 25), shows(cake, b.nora)] {
-      reply = family.say(b.rita, statement)
+    for statement in [shows(cake, tom), looks(cake, nora, 25), shows(cake, nora)] {
+      reply = family.say(rita, statement)
       expect reply.text_at("clue.status") == "accepted" and reply.json_at("narrowed") == "[]"
     }
 
-    expect b.ann.get("{family.path}/people").json_at("people.2.born")
+    expect ann.get("{family.path}/people").json_at("people.2.born")
       == `{"earliest":1700,"latest":1930}`
     expect family.people_in(cake) == ["Nora", "Tom"] and family.people_in(toast) == []
-    expect picture_ids(b.ann.get("{family.path}/pictures?person={b.nora}")) == [cake]
-    expect picture_ids(b.ann.get("{family.path}/pictures?person={b.rose}")) == []
-    expect keys(family.asks(b.ann)) == [cake]
+    expect picture_ids(ann.get("{family.path}/pictures?person={nora}")) == [cake]
+    expect picture_ids(ann.get("{family.path}/pictures?person={rose}")) == []
+    expect keys(family.asks(ann)) == [cake]
 
-    _ = b.tell(b.ann, shows(cake, tom))
-    expect family.asks(b.ann) == []
+    _ = family.tell(ann, shows(cake, tom))
+    expect family.asks(ann) == []
   })
 }
 
 test "a pass holds until someone they knew is named who wasn't in the picture" with scenarios {
   with_server(() => {
-    b = start_byrnes()
-    picture = b.add_dated(1955, 1964, is_from_cork: true)
-    b.family.pass(b.ann, picture)
-    rose_named = b.tell(b.bob, shows(picture, b.rose))
-    expect b.family.asks(b.ann) == []
-    nora_named = b.tell(b.bob, shows(picture, b.nora))
-    expect b.family.asks(b.ann) == [familiar(picture, 1.0)]
+    Byrnes { family, ann, bob, cork, nora, rose, .. } = start_byrnes()
+    picture = family.add_dated(1955, 1964, [cork])
+    family.pass(ann, picture)
+    rose_named = family.tell(bob, shows(picture, rose))
+    expect family.asks(ann) == []
+    nora_named = family.tell(bob, shows(picture, nora))
+    expect family.asks(ann) == [familiar(picture, 1.0)]
 
-    b.family.pass(b.ann, picture)
+    family.pass(ann, picture)
     for clue in [rose_named, nora_named] {
-      b.withdraw(b.bob, clue)
-      expect b.family.asks(b.ann) == []
+      family.withdraw(bob, clue)
+      expect family.asks(ann) == []
     }
 
-    _ = b.tell(b.bob, shows(picture, b.nora))
-    expect b.family.asks(b.ann) == []
+    _ = family.tell(bob, shows(picture, nora))
+    expect family.asks(ann) == []
     kill()
     start([])
-    expect b.family.asks(b.ann) == []
+    expect family.asks(ann) == []
   })
 }
 
 test "knowing someone who was already in a picture doesn't bring it back" with scenarios {
   with_server(() => {
-    b = start_byrnes()
-    picture = b.add_dated(1955, 1964, is_from_cork: true)
-    _ = b.tell(b.rita, shows(picture, b.rose))
-    expect b.family.asks(b.ann) == [unfamiliar(picture, 1.0)]
-    b.family.pass(b.ann, picture)
-    _ = b.ann_knew([b.nora, b.rose])
-    expect b.family.asks(b.ann) == []
+    byrnes = start_byrnes()
+    Byrnes { family, rita, ann, bob, cork, nora, rose, .. } = byrnes
+    picture = family.add_dated(1955, 1964, [cork])
+    _ = family.tell(rita, shows(picture, rose))
+    expect family.asks(ann) == [unfamiliar(picture, 1.0)]
+    family.pass(ann, picture)
+    _ = byrnes.ann_knew([nora, rose])
+    expect family.asks(ann) == []
 
     for (year, entry) in [(1960, familiar(picture, 1.0)), (1959, unfamiliar(picture, 1.0))] {
-      _ = b.tell(b.bob, taken_by(picture, year))
-      expect b.family.asks(b.ann) == [entry]
+      _ = family.tell(bob, taken_by(picture, year))
+      expect family.asks(ann) == [entry]
     }
   })
 }
 
 test "a second pass counts though only a stranger has been named since the first" with scenarios {
   with_server(() => {
-    b = start_byrnes()
-    pictures = List.filled_by(2, _ => b.add_dated(1955, 1964, is_from_cork: true))
+    byrnes = start_byrnes()
+    Byrnes { family, ann, bob, cork, rose, .. } = byrnes
+    pictures = List.filled_by(2, _ => family.add_dated(1955, 1964, [cork]))
     for picture in pictures {
-      b.family.pass(b.ann, picture)
-      _ = b.tell(b.bob, shows(picture, b.rose))
+      family.pass(ann, picture)
+      _ = family.tell(bob, shows(picture, rose))
     }
 
-    b.family.pass(b.ann, pictures[0])
-    _ = b.ann_knew([b.rose])
-    expect keys(b.family.asks(b.ann)) == [pictures[1]]
+    family.pass(ann, pictures[0])
+    _ = byrnes.ann_knew([rose])
+    expect keys(family.asks(ann)) == [pictures[1]]
   })
 }
 
@@ -1255,190 +1248,191 @@ fn pick_body(picture: Str) -> Text { json.object().put("picture", picture).finis
 
 fn TestFamily.pick_path(self, member: Str) -> Text { "{@path}/members/{member}/pick" }
 
-fn TestFamily.pick(self, member: Str, picture: Str) -> Reply {
+fn TestFamily.put_pick(self, member: Str, picture: Str) -> Reply {
   @restorer.put(@pick_path(member), pick_body(picture))
 }
 
-fn Byrnes.pick(self, member: Str, picture: Str) {
-  expect @family.pick(member, picture).status() == 204
+fn TestFamily.pick(self, member: Str, picture: Str) {
+  expect @put_pick(member, picture).status() == 204
 }
 
 // A picture that's familiar to Ann, who was there for all of its years.
 fn Byrnes.add_nora_in_cork(self) -> Text {
-  picture = @add_dated(1955, 1964, is_from_cork: true)
-  _ = @tell(@rita, shows(picture, @nora))
+  picture = @family.add_dated(1955, 1964, [@cork])
+  _ = @family.tell(@rita, shows(picture, @nora))
   picture
 }
 
 test "a picked picture is put before that member alone, until the pick is deleted" with scenarios {
   with_server(() => {
-    b = start_byrnes()
-    picture = b.add_dated(1920, 1930)
-    expect b.family.relatives(picture) == []
-    unpicked = b.rita.get("{b.family.path}/pictures/{picture}").body
+    Byrnes { family, rita, ann, bob, bob_id, .. } = start_byrnes()
+    picture = family.add_dated(1920, 1930)
+    expect family.relatives(picture) == []
+    unpicked = rita.get("{family.path}/pictures/{picture}").body
 
-    b.pick(b.bob_id, picture)
+    family.pick(bob_id, picture)
     for _ in 0..2 {
-      expect b.family.asks(b.bob) == [picked(picture, 0.0)] and b.family.asks(b.ann) == []
-      expect b.family.relatives(picture) == [picked("bob", 0.0)]
-      expect b.rita.get("{b.family.path}/pictures/{picture}").body == unpicked
+      expect family.asks(bob) == [picked(picture, 0.0)] and family.asks(ann) == []
+      expect family.relatives(picture) == [picked("bob", 0.0)]
+      expect rita.get("{family.path}/pictures/{picture}").body == unpicked
       kill()
       start([])
     }
 
-    for _ in 0..2 {
-      expect b.rita.delete(b.family.pick_path(b.bob_id)).status() == 204
-    }
+    for _ in 0..2 { expect rita.delete(family.pick_path(bob_id)).status() == 204 }
 
-    expect b.family.asks(b.bob) == []
+    expect family.asks(bob) == []
   })
 }
 
 test "a pick is the first of five asks, and replaces any other" with scenarios {
   with_server(() => {
-    b = start_byrnes()
-    pictures = List.filled_by(5, _ => b.add_nora_in_cork())
-    early = b.add_dated(1920, 1922)
+    byrnes = start_byrnes()
+    Byrnes { family, rita, ann, ann_id, .. } = byrnes
+    pictures = List.filled_by(5, _ => byrnes.add_nora_in_cork())
+    early = family.add_dated(1920, 1922)
     usual = pictures.map(picture => familiar(picture, 1.0))
-    expect b.family.asks(b.ann) == usual
+    expect family.asks(ann) == usual
 
-    b.pick(b.ann_id, early)
-    expect b.family.asks(b.ann) == [picked(early, 0.0)] + usual[..4]
-    waiting = b.rita.get("{b.family.path}/pictures/{pictures[4]}/relatives")
+    family.pick(ann_id, early)
+    expect family.asks(ann) == [picked(early, 0.0)] + usual[..4]
+    waiting = rita.get("{family.path}/pictures/{pictures[4]}/relatives")
     expect waiting.text_at("relatives.0.name") == "ann"
       and waiting.json_at("relatives.0.is_asked") == "false"
 
-    b.pick(b.ann_id, pictures[2])
-    expect b.family.asks(b.ann) == [picked(pictures[2], 1.0)] + usual[..2] + usual[3..]
+    family.pick(ann_id, pictures[2])
+    expect family.asks(ann) == [picked(pictures[2], 1.0)] + usual[..2] + usual[3..]
   })
 }
 
 test "a pick gets the first refusal that applies, and ends when its member goes" with scenarios {
   with_server(() => {
-    b = start_byrnes()
-    (family, other) = (b.family, start_family("olga"))
+    Byrnes { family, rita, ann, bob, bob_id, nora, .. } = start_byrnes()
+    other = start_family("olga")
     (first, second, theirs) =
-      (b.add_dated(1920, 1930), b.add_dated(1920, 1930), other.add_picture("A dog"))
+      (family.add_dated(1920, 1930), family.add_dated(1920, 1930), other.add_picture("A dog"))
     _ = sign_up("cat")
-    cat_id = b.rita.post("{family.path}/invitations", named("cat")).text_at("id")
-    (bobs, olga_id) = (
-      family.pick_path(b.bob_id),
-      other.restorer.get("{other.path}/members").text_at("members.0.id"),
-    )
+    cat_id = rita.post("{family.path}/invitations", named("cat")).text_at("id")
+    (bobs, olga_id) =
+      (family.pick_path(bob_id), other.restorer.get("{other.path}/members").text_at("members.0.id"))
 
-    b.pick(b.bob_id, first)
+    family.pick(bob_id, first)
     for (reply, expected) in [
-      (b.ann.put(bobs, pick_body(second)), "403 not_allowed"),
-      (b.bob.put(bobs, pick_body(second)), "403 not_allowed"),
-      (b.bob.delete(bobs), "403 not_allowed"),
-      (b.ann.put(family.pick_path(cat_id), pick_body(theirs)), "403 not_allowed"),
-      (b.ann.delete(family.pick_path("nobody")), "403 not_allowed"),
+      (ann.put(bobs, pick_body(second)), "403 not_allowed"),
+      (bob.put(bobs, pick_body(second)), "403 not_allowed"),
+      (bob.delete(bobs), "403 not_allowed"),
+      (ann.put(family.pick_path(cat_id), pick_body(theirs)), "403 not_allowed"),
+      (ann.delete(family.pick_path("nobody")), "403 not_allowed"),
       (other.restorer.put(bobs, pick_body(second)), "404 not_found"),
       (other.restorer.delete(bobs), "404 not_found"),
-      (family.pick(b.bob_id, theirs), "404 not_found"),
-      (family.pick(b.bob_id, b.nora), "404 not_found"),
-      (family.pick(cat_id, second), "404 not_found"),
-      (family.pick(olga_id, second), "404 not_found"),
-      (b.rita.delete(family.pick_path(cat_id)), "404 not_found"),
-      (b.rita.delete(family.pick_path(olga_id)), "404 not_found"),
+      (family.put_pick(bob_id, theirs), "404 not_found"),
+      (family.put_pick(bob_id, nora), "404 not_found"),
+      (family.put_pick(cat_id, second), "404 not_found"),
+      (family.put_pick(olga_id, second), "404 not_found"),
+      (rita.delete(family.pick_path(cat_id)), "404 not_found"),
+      (rita.delete(family.pick_path(olga_id)), "404 not_found"),
     ] {
       expect refusal_in(reply) == expected
     }
 
-    expect b.rita.put(bobs, "\{}").status() == 400
-    expect keys(family.asks(b.bob)) == [first]
+    expect rita.put(bobs, "\{}").status() == 400
+    expect keys(family.asks(bob)) == [first]
 
-    expect each(b.bob, b.rita).delete("{family.path}/members/{b.bob_id}").status() == 204
-    _ = b.rita.post("{family.path}/invitations", named("bob"))
-    expect b.family.relatives(first) == []
-    _ = b.bob.post("{family.path}/acceptance", "")
-    expect family.asks(b.bob) == []
+    expect each(bob, rita).delete("{family.path}/members/{bob_id}").status() == 204
+    _ = rita.post("{family.path}/invitations", named("bob"))
+    expect family.relatives(first) == []
+    _ = bob.post("{family.path}/acceptance", "")
+    expect family.asks(bob) == []
   })
 }
 
 test "a settled picture can be picked, until the member has commented on it" with scenarios {
   with_server(() => {
-    b = start_byrnes()
-    picture = b.add_dated(1955, 1955, is_from_cork: true)
-    expect b.family.asks(b.ann) == []
-    b.pick(b.ann_id, picture)
-    expect b.family.asks(b.ann) == [picked(picture, 1.0)]
+    Byrnes { family, ann, ann_id, cork, .. } = start_byrnes()
+    picture = family.add_dated(1955, 1955, [cork])
+    expect family.asks(ann) == []
+    family.pick(ann_id, picture)
+    expect family.asks(ann) == [picked(picture, 1.0)]
 
-    remark = b.tell(b.ann, kind("remark", picture).finish())
-    expect b.family.asks(b.ann) == []
-    expect refusal_in(b.family.pick(b.ann_id, picture)) == "409 cannot_ask"
-    b.withdraw(b.ann, remark)
-    expect b.family.asks(b.ann) == []
+    remark = family.tell(ann, kind("remark", picture).finish())
+    expect family.asks(ann) == []
+    expect refusal_in(family.put_pick(ann_id, picture)) == "409 cannot_ask"
+    family.withdraw(ann, remark)
+    expect family.asks(ann) == []
   })
 }
 
 test "a pick outlasts another's clue, and ends for good with a pass" with scenarios {
   with_server(() => {
-    b = start_byrnes()
-    picture = b.add_dated(1920, 1930)
-    b.pick(b.bob_id, picture)
-    _ = b.tell(b.rita, taken_by(picture, 1925))
-    expect b.family.asks(b.bob) == [picked(picture, 0.0)]
+    Byrnes { family, rita, bob, bob_id, .. } = start_byrnes()
+    picture = family.add_dated(1920, 1930)
+    family.pick(bob_id, picture)
+    _ = family.tell(rita, taken_by(picture, 1925))
+    expect family.asks(bob) == [picked(picture, 0.0)]
 
-    b.family.pass(b.bob, picture)
-    expect b.family.asks(b.bob) == []
-    _ = b.tell(b.rita, taken_by(picture, 1923))
-    expect b.family.asks(b.bob) == []
+    family.pass(bob, picture)
+    expect family.asks(bob) == []
+    _ = family.tell(rita, taken_by(picture, 1923))
+    expect family.asks(bob) == []
   })
 }
 
 test "picked relatives come first, and a disputed clue ends only its author's pick" with scenarios {
   with_server(() => {
-    b = start_byrnes()
-    picture = b.add_nora_in_cork()
-    b.pick(b.bob_id, picture)
-    expect b.family.relatives(picture) == [picked("bob", 0.0), familiar("ann", 1.0)]
-    b.pick(b.ann_id, picture)
-    expect b.family.relatives(picture) == [picked("ann", 1.0), picked("bob", 0.0)]
+    byrnes = start_byrnes()
+    Byrnes { family, ann_id, bob, bob_id, .. } = byrnes
+    picture = byrnes.add_nora_in_cork()
+    family.pick(bob_id, picture)
+    expect family.relatives(picture) == [picked("bob", 0.0), familiar("ann", 1.0)]
+    family.pick(ann_id, picture)
+    expect family.relatives(picture) == [picked("ann", 1.0), picked("bob", 0.0)]
 
-    reply = b.family.say(b.bob, taken(picture, 1970, 1970))
+    reply = family.say(bob, taken(picture, 1970, 1970))
     expect reply.text_at("clue.status") == "disputed"
-    b.withdraw(b.bob, reply.text_at("clue.id"))
-    expect b.family.asks(b.bob) == [] and b.family.relatives(picture) == [picked("ann", 1.0)]
+    family.withdraw(bob, reply.text_at("clue.id"))
+    expect family.asks(bob) == [] and family.relatives(picture) == [picked("ann", 1.0)]
   })
 }
 
 test "a pick ends with a clue that names it second, but not with one that's refused or elsewhere"
     with scenarios {
   with_server(() => {
-    b = start_byrnes()
-    (picture, other) = (b.add_dated(1920, 1930), b.add_dated(1920, 1930))
-    b.pick(b.bob_id, picture)
-    expect b.family.say(b.bob, taken(picture, 2030, 2031)).status() == 422
-    b.family.pass(b.bob, other)
-    for statement in [taken_by(other, 1929), born(b.nora, 1900)] { _ = b.tell(b.bob, statement) }
-    expect refusal_in(b.family.pick(b.bob_id, other)) == "409 cannot_ask"
-    expect b.family.asks(b.bob) == [picked(picture, 0.0)]
+    Byrnes { family, bob, bob_id, nora, .. } = start_byrnes()
+    (picture, other) = (family.add_dated(1920, 1930), family.add_dated(1920, 1930))
+    family.pick(bob_id, picture)
+    expect family.say(bob, taken(picture, 2030, 2031)).status() == 422
+    family.pass(bob, other)
+    for statement in [taken_by(other, 1929), born(nora, 1900)] { _ = family.tell(bob, statement) }
+    expect refusal_in(family.put_pick(bob_id, other)) == "409 cannot_ask"
+    expect family.asks(bob) == [picked(picture, 0.0)]
 
-    b.withdraw(b.bob, b.tell(b.bob, each(precedes(other, picture), same_occasion(other, picture))))
-    expect b.family.asks(b.bob) == []
+    family.withdraw(
+      bob,
+      family.tell(bob, each(precedes(other, picture), same_occasion(other, picture))),
+    )
+    expect family.asks(bob) == []
   })
 }
 
 test "a pick never brings back a picture that wasn't recognized, unless its evidence has changed"
     with scenarios {
   with_server(() => {
-    b = start_byrnes()
-    picture = b.add_dated(1920, 1930)
-    b.family.pass(b.bob, picture)
-    expect refusal_in(b.family.pick(b.bob_id, picture)) == "409 cannot_ask"
-    narrowing = b.tell(b.rita, taken_by(picture, 1925))
-    expect b.family.asks(b.bob) == []
-    b.pick(b.bob_id, picture)
-    expect b.family.asks(b.bob) == [picked(picture, 0.0)]
+    Byrnes { family, rita, bob, bob_id, .. } = start_byrnes()
+    picture = family.add_dated(1920, 1930)
+    family.pass(bob, picture)
+    expect refusal_in(family.put_pick(bob_id, picture)) == "409 cannot_ask"
+    narrowing = family.tell(rita, taken_by(picture, 1925))
+    expect family.asks(bob) == []
+    family.pick(bob_id, picture)
+    expect family.asks(bob) == [picked(picture, 0.0)]
 
     // The evidence goes back to what he passed on, so the pick waits, unless he passes again.
-    b.withdraw(b.rita, narrowing)
-    expect b.family.asks(b.bob) == [] and b.family.relatives(picture) == []
+    family.withdraw(rita, narrowing)
+    expect family.asks(bob) == [] and family.relatives(picture) == []
     passes_again = each(false, true)
-    if passes_again { b.family.pass(b.bob, picture) }
-    _ = b.tell(b.rita, taken_by(picture, 1923))
-    expect keys(b.family.asks(b.bob)).has(picture) == not passes_again
+    if passes_again { family.pass(bob, picture) }
+    _ = family.tell(rita, taken_by(picture, 1923))
+    expect keys(family.asks(bob)).has(picture) == not passes_again
   })
 }
 
@@ -1446,14 +1440,14 @@ type Parting = comment | pass | leave
 
 test "a pick that's sent as its member answers or leaves doesn't outlast that" with scenarios {
   with_server(() => {
-    b = start_byrnes()
-    (family, picture, parting) = (b.family, b.add_dated(1920, 1930), each(Parting.all))
+    Byrnes { family, rita, bob, bob_id, .. } = start_byrnes()
+    (picture, parting) = (family.add_dated(1920, 1930), each(Parting.all))
     replies = simulate(only: [], () => tasks.map_index(2, i => {
-      if i == 0 { return family.pick(b.bob_id, picture) }
+      if i == 0 { return family.put_pick(bob_id, picture) }
       match parting {
-        :comment => family.say(b.bob, kind("remark", picture).finish())
-        :pass => b.bob.post("{family.path}/pictures/{picture}/unrecognized", "")
-        :leave => b.bob.delete("{family.path}/members/{b.bob_id}")
+        :comment => family.say(bob, kind("remark", picture).finish())
+        :pass => family.post_pass(bob, picture)
+        :leave => bob.delete("{family.path}/members/{bob_id}")
       }
     }))
 
@@ -1462,36 +1456,31 @@ test "a pick that's sent as its member answers or leaves doesn't outlast that" w
 
     // Each of these would uncover a pick that had been left behind.
     match parting {
-      :comment => b.withdraw(b.bob, replies[1].text_at("clue.id"))
-      :pass => _ = b.tell(b.rita, taken_by(picture, 1925))
+      :comment => family.withdraw(bob, replies[1].text_at("clue.id"))
+      :pass => _ = family.tell(rita, taken_by(picture, 1925))
       :leave => {
-        _ = b.rita.post("{family.path}/invitations", named("bob"))
-        _ = b.bob.post("{family.path}/acceptance", "")
+        _ = rita.post("{family.path}/invitations", named("bob"))
+        _ = bob.post("{family.path}/acceptance", "")
       }
     }
 
-    expect family.asks(b.bob) == []
+    expect family.asks(bob) == []
   })
 }
 
 test "whatever fails, an acknowledged pick is kept, and a late retry doesn't revive it"
     with scenarios {
   with_server(() => {
-    b = start_byrnes()
-    (picture, send) = (b.add_dated(1920, 1930), b.rita.with_header("idempotency-key", "k"))
-    (path, body) = (b.family.pick_path(b.bob_id), pick_body(picture))
+    Byrnes { family, rita, bob, bob_id, .. } = start_byrnes()
+    (picture, send) = (family.add_dated(1920, 1930), rita.with_header("idempotency-key", "k"))
+    (path, body) = (family.pick_path(bob_id), pick_body(picture))
     reply = simulate(() => send.put(path, body))
-    if reply.end is :status(204) { expect keys(b.family.asks(b.bob)) == [picture] }
-    expect send.put(path, body).status() == 204 and keys(b.family.asks(b.bob)) == [picture]
+    if reply.end is :status(204) { expect keys(family.asks(bob)) == [picture] }
+    expect send.put(path, body).status() == 204 and keys(family.asks(bob)) == [picture]
 
-    b.withdraw(b.bob, b.tell(b.bob, kind("remark", picture).finish()))
-    expect send.put(path, body).status() == 204 and b.family.asks(b.bob) == []
+    family.withdraw(bob, family.tell(bob, kind("remark", picture).finish()))
+    expect send.put(path, body).status() == 204 and family.asks(bob) == []
   })
-}
-
-fn TestFamily.pass_version(self, client: TestClient, picture: Str, version: Str) -> Reply {
-  body = json.object().put("version", version).finish()
-  client.post("{@path}/pictures/{picture}/unrecognized", body)
 }
 
 // The version of the first picture that's before Ann.
@@ -1501,89 +1490,92 @@ fn Byrnes.asked_version(self) -> Text {
 
 test "a late answer doesn't hide a picture that has since been narrowed" with scenarios {
   with_server(() => {
-    b = start_byrnes()
-    (family, picture) = (b.family, b.family.add_picture("A street"))
-    undated = b.asked_version()
-    for statement in [taken_in(picture, [b.cork]), taken(picture, 1955, 1957)] {
-      _ = b.tell(b.rita, statement)
+    byrnes = start_byrnes()
+    Byrnes { family, rita, ann, ann_id, cork, .. } = byrnes
+    picture = family.add_picture("A street")
+    undated = byrnes.asked_version()
+    for statement in [taken_in(picture, [cork]), taken(picture, 1955, 1957)] {
+      _ = family.tell(rita, statement)
     }
 
-    b.pick(b.ann_id, picture)
-    expect refusal_in(family.pass_version(b.ann, picture, undated)) == "409 changed"
-    expect b.family.asks(b.ann) == [picked(picture, 1.0)]
-    narrowed = b.asked_version()
+    family.pick(ann_id, picture)
+    expect refusal_in(family.post_pass(ann, picture, undated)) == "409 changed"
+    expect family.asks(ann) == [picked(picture, 1.0)]
+    narrowed = byrnes.asked_version()
     expect narrowed != undated
 
     kill()
     start([])
-    expect family.pass_version(b.ann, picture, narrowed).status() == 204
-    expect family.asks(b.ann) == []
+    expect family.post_pass(ann, picture, narrowed).status() == 204
+    expect family.asks(ann) == []
   })
 }
 
 test "an answer that's sent as the picture is narrowed never counts for the narrowed one"
     with scenarios {
   with_server(() => {
-    b = start_byrnes()
-    (family, picture) = (b.family, b.family.add_picture("A street"))
-    undated = b.asked_version()
+    byrnes = start_byrnes()
+    Byrnes { family, rita, ann, .. } = byrnes
+    picture = family.add_picture("A street")
+    undated = byrnes.asked_version()
     replies = simulate(only: [], () => tasks.map_index(2, i => {
-      if i == 0 { return family.pass_version(b.ann, picture, undated) }
-      family.say(b.rita, taken(picture, 1955, 1957))
+      if i == 0 { return family.post_pass(ann, picture, undated) }
+      family.say(rita, taken(picture, 1955, 1957))
     }))
 
-    expect keys(family.asks(b.ann)) == [picture]
-    b.withdraw(b.rita, replies[1].text_at("clue.id"))
-    expect replies[0].status() == if family.asks(b.ann) == [] { 204 } else { 409 }
+    expect keys(family.asks(ann)) == [picture]
+    family.withdraw(rita, replies[1].text_at("clue.id"))
+    expect replies[0].status() == if family.asks(ann) == [] { 204 } else { 409 }
   })
 }
 
 test "a picture's version goes by its years, places and people alone" with scenarios {
   with_server(() => {
-    b = start_byrnes()
-    (family, picture) = (b.family, b.add_dated(1955, 1957, is_from_cork: true))
-    version = b.asked_version()
-    expect b.bob.get("{family.path}/pictures").text_at("pictures.0.version") == version
-    expect b.bob.get("{family.path}/pictures/{picture}").text_at("version") == version
+    byrnes = start_byrnes()
+    Byrnes { family, rita, ann, bob, cork, .. } = byrnes
+    picture = family.add_dated(1955, 1957, [cork])
+    version = byrnes.asked_version()
+    expect bob.get("{family.path}/pictures").text_at("pictures.0.version") == version
+    expect bob.get("{family.path}/pictures/{picture}").text_at("version") == version
 
-    _ = b.tell(b.bob, kind("remark", picture).finish())
-    expect b.asked_version() == version
-    expect family.say(b.bob, taken(picture, 1970, 1970)).text_at("clue.status") == "disputed"
-    expect b.asked_version() == version
-    expect family.correct(b.cork, "Corcaigh").status() == 200
-    expect b.asked_version() == version
+    _ = family.tell(bob, kind("remark", picture).finish())
+    expect byrnes.asked_version() == version
+    expect family.say(bob, taken(picture, 1970, 1970)).text_at("clue.status") == "disputed"
+    expect byrnes.asked_version() == version
+    expect family.correct(cork, "Corcaigh").status() == 200
+    expect byrnes.asked_version() == version
 
-    stranger_named = family.say(b.rita, shows(picture, family.add_person("Tom")))
-    expect stranger_named.json_at("narrowed") == "[]" and b.asked_version() != version
-    expect refusal_in(family.pass_version(b.ann, picture, version)) == "409 changed"
+    stranger_named = family.say(rita, shows(picture, family.add_person("Tom")))
+    expect stranger_named.json_at("narrowed") == "[]" and byrnes.asked_version() != version
+    expect refusal_in(family.post_pass(ann, picture, version)) == "409 changed"
 
-    b.withdraw(b.rita, stranger_named.text_at("clue.id"))
-    expect b.asked_version() == version
-    expect family.pass_version(b.ann, picture, version).status() == 204
-    expect family.asks(b.ann) == []
+    family.withdraw(rita, stranger_named.text_at("clue.id"))
+    expect byrnes.asked_version() == version
+    expect family.post_pass(ann, picture, version).status() == 204
+    expect family.asks(ann) == []
   })
 }
 
 test "an answer needn't say its version, but one that it says has to be right" with scenarios {
   with_server(() => {
-    b = start_byrnes()
-    (family, theirs) = (b.family, start_family("olga").add_picture("A dog"))
+    Byrnes { family, ann, .. } = start_byrnes()
+    theirs = start_family("olga").add_picture("A dog")
     pictures = List.filled_by(2, _ => family.add_picture("A street"))
     paths = pictures.map(picture => "{family.path}/pictures/{picture}/unrecognized")
     for wrong in ["nonsense", "", "x".repeat(101)] {
-      expect refusal_in(family.pass_version(b.ann, pictures[0], wrong)) == "409 changed"
+      expect refusal_in(family.post_pass(ann, pictures[0], wrong)) == "409 changed"
     }
 
     for unreadable in [`{"version":3}`, `{"verison":"a"}`, "\{", "[]"] {
-      expect b.ann.post(paths[0], unreadable).status() == 400
+      expect ann.post(paths[0], unreadable).status() == 400
     }
 
-    expect keys(family.asks(b.ann)) == pictures
-    expect family.pass_version(b.ann, theirs, "nonsense").status() == 404
+    expect keys(family.asks(ann)) == pictures
+    expect family.post_pass(ann, theirs, "nonsense").status() == 404
 
-    expect b.ann.post(paths[0], "").status() == 204
-    expect b.ann.post(paths[1], each("\{}", `{"version":null}`)).status() == 204
-    expect family.asks(b.ann) == []
+    expect ann.post(paths[0], "").status() == 204
+    expect ann.post(paths[1], each("\{}", `{"version":null}`)).status() == 204
+    expect family.asks(ann) == []
   })
 }
 
@@ -1602,10 +1594,9 @@ fn refusal_in(reply: Reply) -> Text { "{reply.status()} {reply.text_at("error")}
 test "a corrected place lets in the clue that it kept out, and can't then be moved from under it"
     with scenarios {
   with_server(() => {
-    family = start_family("rita")
-    (rita, cork, ireland) = (family.restorer, family.add_place("Cork"), family.add_place("Ireland"))
-    (ann, bob) = (family.add_ann(cork), family.add_relative("bob").0)
-    picture = family.add_picture_from([ireland])
+    Byrnes { family, rita, ann, bob, cork, .. } = start_byrnes()
+    ireland = family.add_place("Ireland")
+    picture = family.add_dated(1955, 1958, [ireland])
     expect family.say(bob, taken_in(picture, [cork])).text_at("clue.status") == "disputed"
     expect family.asks(ann) == []
 
@@ -1613,7 +1604,7 @@ test "a corrected place lets in the clue that it kept out, and can't then be mov
     expect moved.status() == 200
     expect json.decode<PlaceReply>(moved.body)
       == PlaceReply { id: cork, name: "Cork, Ireland", within: ireland }
-    clues = rita.get("{family.path}/clues")
+    clues = rita.get("{family.path}/clues?picture={picture}")
     expect clues.text_at("clues.2.status") == "accepted"
     expect rita.get("{family.path}/contradictions").int_at("contradictions.size") == 0
     expect family.place_names("pictures/{picture}") == ["Cork, Ireland"]
@@ -1636,7 +1627,7 @@ test "a move lets in a disputed occasion, which then passes on its years" with s
   with_server(() => {
     family = start_family("rita")
     (cork, ireland) = (family.add_place("Cork"), family.add_place("Ireland"))
-    (cake, toast) = (family.add_picture_from([cork], 1955), family.add_picture_from([ireland]))
+    (cake, toast) = (family.add_dated(1955, 1955, [cork]), family.add_dated(1955, 1958, [ireland]))
     expect family.say(family.restorer, same_occasion(cake, toast)).text_at("clue.status")
       == "disputed"
 
@@ -1678,7 +1669,7 @@ test "a correction gets the first refusal that applies, and changes nothing" wit
 
     cork = family.add_place("Cork", ireland)
     _ = family.add_place("Cobh", cork)
-    _ = family.say(ann, taken_in(family.add_picture_from([ireland]), [cork]))
+    _ = family.say(ann, taken_in(family.add_dated(1955, 1958, [ireland]), [cork]))
     (theirs, names) = (other.add_place("Oslo"), family.place_names("places"))
 
     expect ann.put("{family.path}/places/nowhere", named("Cork")).status() == 403
@@ -1734,7 +1725,7 @@ test "a place that's sent back under its full name is refused, and stays where i
     expect listed.json_at("places.0.within") == "null"
     expect listed.text_at("places.1.within") == ireland
 
-    picture = family.add_picture_from([ireland])
+    picture = family.add_dated(1955, 1958, [ireland])
     expect family.say(bob, taken_in(picture, [cork])).text_at("clue.status") == "accepted"
     shown = rita.get("{family.path}/pictures/{picture}")
     expect shown.int_at("places.size") == 1 and shown.text_at("places.0.within") == ireland
@@ -1764,7 +1755,7 @@ fn TestFamily.write_any_place(self, edit rng: random.Rng) {
 
 // Whether the clues take the first place to be inside the second.
 fn TestFamily.is_inside(self, inner: Str, outer: Str) -> Bool {
-  picture = @add_picture_from([inner, outer])
+  picture = @add_dated(1955, 1958, [inner, outer])
   shown = @restorer.get("{@path}/pictures/{picture}")
   inner != outer and shown.int_at("places.size") == 1 and shown.text_at("places.0.id") == outer
 }
@@ -1787,10 +1778,9 @@ test "whatever is added or corrected, the list of places says where each one is"
 
 test "a pass on two places holds for the one that takes in the other" with scenarios {
   with_server(() => {
-    family = start_family("rita")
-    (cork, ireland) = (family.add_place("Cork"), family.add_place("Ireland"))
-    (ann, bob) = (family.add_ann(cork), family.add_relative("bob").0)
-    picture = family.add_picture_from([cork, ireland])
+    Byrnes { family, ann, bob, cork, .. } = start_byrnes()
+    ireland = family.add_place("Ireland")
+    picture = family.add_dated(1955, 1958, [cork, ireland])
     expect family.asks(ann) == [unfamiliar(picture, 0.5)]
     family.pass(ann, picture)
 
@@ -1813,7 +1803,7 @@ test "a correction that changes a picture's places brings it back" with scenario
     family = start_family("rita")
     (cork, ireland, boston) =
       (family.add_place("Cork"), family.add_place("Ireland"), family.add_place("Boston"))
-    (bob, picture) = (family.add_relative("bob").0, family.add_picture_from([cork, boston]))
+    (bob, picture) = (family.add_relative("bob").0, family.add_dated(1955, 1958, [cork, boston]))
     _ = family.say(family.restorer, taken_in(picture, [ireland, boston]))
     _ = family.put_life(bob, [(boston, 1950, none)])
     expect family.place_names("pictures/{picture}") == ["Boston"]
@@ -1828,9 +1818,10 @@ test "a correction that changes a picture's places brings it back" with scenario
 
 test "a second pass holds once a move has parted it from the first" with scenarios {
   with_server(() => {
-    family = start_family("rita")
-    (cork, ireland) = (family.add_place("Cork"), family.add_place("Ireland"))
-    (ann, picture) = (family.add_ann(ireland), family.add_picture_from([cork, ireland]))
+    Byrnes { family, ann, cork, .. } = start_byrnes()
+    ireland = family.add_place("Ireland")
+    expect family.put_life(ann, [(ireland, 1945, 1970)], 1945).status() == 200
+    picture = family.add_dated(1955, 1958, [cork, ireland])
     family.pass(ann, picture)
     expect family.correct(cork, "Cork", ireland).status() == 200
     _ = family.say(family.restorer, taken_in(picture, [ireland]))
@@ -2228,8 +2219,7 @@ fn SmallFamily.take_step(self, step: Step, edit expected: Model) {
       kept = 3 * model.bounds.size
       if expected.entries.size == kept { return }
       index = kept + choice % (expected.entries.size - kept)
-      expect family.restorer.delete("{family.path}/clues/{expected.entries[index].id}").status()
-        == 204
+      family.withdraw(family.restorer, expected.entries[index].id)
       expected.withdraw(index)
     }
     :pass(member, picture) => {
@@ -2239,7 +2229,7 @@ fn SmallFamily.take_step(self, step: Step, edit expected: Model) {
     :pass_as_shown(member, picture, choice) => {
       showings = expected.showings_of(picture)
       shown = showings[showings.size - 1 - choice % showings.size]
-      reply = family.pass_version(@members[Int(member)], @pictures[picture], shown.version)
+      reply = family.post_pass(@members[Int(member)], @pictures[picture], shown.version)
       expect reply.status() == if expected.pass_as_shown(member, shown) { 204 } else { 409 }
     }
     :live(member, life) => {
@@ -2256,7 +2246,7 @@ fn SmallFamily.take_step(self, step: Step, edit expected: Model) {
     }
     :move(place, within) => @move(place, within, edit expected)
     :pick(member, picture) => {
-      reply = family.pick(@member_ids[Int(member)], @pictures[picture])
+      reply = family.put_pick(@member_ids[Int(member)], @pictures[picture])
       expect reply.status() == if expected.pick(member, picture) { 204 } else { 409 }
     }
     :unpick(member) => {
@@ -2477,7 +2467,7 @@ fn set_up_customer(name: Str) -> Customer {
   (relative, relative_id) = family.add_relative("{name}-cousin")
   (leaver, leaver_id) = family.add_relative("{name}-leaver")
   (pony, porch) = (family.add_picture("{name} on a pony"), family.add_picture("{name}'s porch"))
-  _ = family.pick(relative_id, family.add_picture("{name}'s dog"))
+  _ = family.put_pick(relative_id, family.add_picture("{name}'s dog"))
   aunt = family.add_person("{name}'s aunt")
   farm = family.add_place("{name}'s farm", family.add_place("{name}'s county"))
   for statement in [
@@ -2605,7 +2595,7 @@ test "an outsider can't tell what a family has stored" with scenarios {
       hidden = family.add_subjects("Paris", "Nora")
       _ = family.put_life(ann, [(hidden.place, 1950, 1960)], 1950, [hidden.person])
       family.pass(ann, ours.picture)
-      _ = family.pick(ann_id, ours.other)
+      _ = family.put_pick(ann_id, ours.other)
       _ = family.say(ann, born(hidden.person, 1950))
       _ = family.say(ann, shows(ours.picture, hidden.person))
       _ = family.say(ann, taken(hidden.picture, 1950, 1950))
@@ -2621,14 +2611,15 @@ test "nothing that another relative is sent depends on a member's life" with sce
   set_time_limit(5m)
   difference = each(LifeDifference.all)
   two_worlds.run(with_server, worlds => {
-    b = start_byrnes()
-    (family, cal) = (b.family, b.family.add_relative("cal").0)
-    _ = family.put_life(cal, [(b.cork, 1950, none)], knew: [b.nora])
-    _ = b.tell(b.bob, shows(b.add_dated(1950, 1959, is_from_cork: true), b.nora))
-    _ = b.add_nora_in_cork()
-    _ = worlds.secretly(b.ann, [b.bob, cal], () => match difference {
-      :stays => family.put_life(b.ann, [(b.cork, 1945, 1956)], 1945, [b.nora])
-      :knew => b.ann_knew([b.rose])
+    byrnes = start_byrnes()
+    Byrnes { family, ann, bob, cork, nora, rose, .. } = byrnes
+    cal = family.add_relative("cal").0
+    _ = family.put_life(cal, [(cork, 1950, none)], knew: [nora])
+    _ = family.tell(bob, shows(family.add_dated(1950, 1959, [cork]), nora))
+    _ = byrnes.add_nora_in_cork()
+    _ = worlds.secretly(ann, [bob, cal], () => match difference {
+      :stays => family.put_life(ann, [(cork, 1945, 1956)], 1945, [nora])
+      :knew => byrnes.ann_knew([rose])
     })
   })
 }
@@ -2660,7 +2651,7 @@ fn TestFamily.replies_to(self, relative: TestClient, ours: Subjects, clue: Str) 
     keyed[2].post("{@path}/places", named("Paris")),
     @put_life(keyed[3], [(ours.place, 1940, none)]),
     @say(keyed[4], taken(ours.picture, 1950, 1960)),
-    keyed[5].post("{@path}/pictures/{ours.other}/unrecognized", ""),
+    @post_pass(keyed[5], ours.other),
     keyed[6].delete("{@path}/clues/{clue}"),
   ]
 
