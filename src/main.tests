@@ -13,6 +13,11 @@ import ./model { Fact, Member, Model, Place, Position, Roll }
 
 fn with_server(scenario: fn()) { scenarios.run(main, scenario) }
 
+fn restart() {
+  kill()
+  start([])
+}
+
 fn sign_up(name: Str) -> TestClient {
   as_user(name).with_login(anonymous().post("/join", "name={name}&password={name}+password", :form))
 }
@@ -93,11 +98,29 @@ fn start_family(restorer_name: Str) -> TestFamily {
   TestFamily { path: "/families/{id}", restorer }
 }
 
+fn TestFamily.restorer_id(self) -> Text { @restorer.get("{@path}/members").text_at("members.0.id") }
+
+fn TestFamily.invite(self, name: Str) -> Reply {
+  @restorer.post("{@path}/invitations", named(name))
+}
+
+fn TestFamily.accept(self, guest: TestClient) -> Reply { guest.post("{@path}/acceptance", "") }
+
+fn TestFamily.remove(self, client: TestClient, member: Str) -> Reply {
+  client.delete("{@path}/members/{member}")
+}
+
+// Invites someone who has an account, has them accept, and returns their id.
+fn TestFamily.bring_in(self, guest: TestClient) -> Text {
+  id = @invite(guest.name).text_at("id")
+  expect @accept(guest).status() == 204
+  id
+}
+
 // Returns the new relative, and their id.
 fn TestFamily.add_relative(self, name: Str) -> (TestClient, Text) {
   relative = sign_up(name)
-  id = @restorer.post("{@path}/invitations", named(name)).text_at("id")
-  expect relative.post("{@path}/acceptance", "").status() == 204
+  id = @bring_in(relative)
   (relative, id)
 }
 
@@ -127,14 +150,14 @@ test "a restorer has at most 100 families" with scenarios {
 test "a relative gets in by accepting the restorer's invitation" with scenarios {
   with_server(() => {
     (family, ann) = (start_family("rita"), sign_up("ann"))
-    expect ann.post("{family.path}/acceptance", "").status() == 404
-    expect family.restorer.post("{family.path}/invitations", named("nobody")).status() == 404
-    expect family.restorer.post("{family.path}/invitations", named("ann")).status() == 201
-    expect family.restorer.post("{family.path}/invitations", named("Ann")).status() == 409
+    expect family.accept(ann).status() == 404
+    expect family.invite("nobody").status() == 404
+    expect family.invite("ann").status() == 201
+    expect family.invite("Ann").status() == 409
     expect ann.get("/families").text_at("families.0.role") == "invited"
     expect ann.get("{family.path}/members").status() == 404
 
-    expect ann.post("{family.path}/acceptance", "").status() == 204
+    expect family.accept(ann).status() == 204
     expect ann.get("{family.path}/members").int_at("members.size") == 2
     _ = sign_up("bob")
     expect ann.post("{family.path}/invitations", named("bob")).status() == 403
@@ -145,12 +168,11 @@ test "someone who joins under an email address can be invited" with scenarios {
   with_server(() => {
     (family, name) = (start_family("rita"), each("cat@example.com", "Cat @ Cork"))
     cat = as_user("cat").with_login(join_with(name, none))
-    invitations = "{family.path}/invitations"
-    expect family.restorer.post(invitations, named("nobody@example.com")).status() == 404
-    invited = family.restorer.post(invitations, named(name.upper_ascii()))
+    expect family.invite("nobody@example.com").status() == 404
+    invited = family.invite(name.upper_ascii())
     expect invited.status() == 201 and invited.text_at("name") == name
 
-    expect cat.post("{family.path}/acceptance", "").status() == 204
+    expect family.accept(cat).status() == 204
     members = cat.get("{family.path}/members")
     expect members.text_at("members.1.name") == name
     expect members.text_at("members.1.role") == "relative"
@@ -176,8 +198,8 @@ test "anyone who can log in can be invited by that name" (parts: List<NamePart>)
       login = anonymous().post("/login", body)
       if login.status() != 200 { continue }
       id = login.text_at("id")
-      expect family.restorer.post("{family.path}/invitations", named(spelling)).text_at("id") == id
-      expect family.restorer.delete("{family.path}/members/{id}").status() == 204
+      expect family.invite(spelling).text_at("id") == id
+      expect family.remove(family.restorer, id).status() == 204
     }
   })
 }
@@ -185,15 +207,15 @@ test "anyone who can log in can be invited by that name" (parts: List<NamePart>)
 test "a relative can leave or be removed, but the restorer stays" with scenarios {
   with_server(() => {
     family = start_family("rita")
-    rita_id = family.restorer.get("{family.path}/members").text_at("members.0.id")
+    rita_id = family.restorer_id()
     ((ann, ann_id), (bob, bob_id)) = (family.add_relative("ann"), family.add_relative("bob"))
-    expect ann.delete("{family.path}/members/{bob_id}").status() == 403
-    expect ann.delete("{family.path}/members/{ann_id}").status() == 204
-    expect family.restorer.delete("{family.path}/members/{bob_id}").status() == 204
-    expect family.restorer.delete("{family.path}/members/{rita_id}").status() == 409
+    expect family.remove(ann, bob_id).status() == 403
+    expect family.remove(ann, ann_id).status() == 204
+    expect family.remove(family.restorer, bob_id).status() == 204
+    expect family.remove(family.restorer, rita_id).status() == 409
     for gone in [ann, bob] {
       expect gone.get("{family.path}/members").status() == 404
-      expect gone.post("{family.path}/acceptance", "").status() == 404
+      expect family.accept(gone).status() == 404
     }
   })
 }
@@ -738,9 +760,8 @@ test "a member records their own life, which leaves when they do" with scenarios
     expect ann.get("{family.path}/life").int_at("stays.1.from") == 1990
     expect family.restorer.get("{family.path}/life").int_at("stays.size") == 0
 
-    expect family.restorer.delete("{family.path}/members/{ann_id}").status() == 204
-    _ = family.restorer.post("{family.path}/invitations", named("ann"))
-    _ = ann.post("{family.path}/acceptance", "")
+    expect family.remove(family.restorer, ann_id).status() == 204
+    _ = family.bring_in(ann)
     expect ann.get("{family.path}/life").int_at("stays.size") == 0
   })
 }
@@ -815,9 +836,8 @@ test "a member knew only the family's people, up to 500, and nobody once they've
     expect ann.get("{family.path}/life").json_at("knew") == json.encode([nora])
     expect family.say(rita, shows(family.add_picture("A pony"), joe)).status() == 404
 
-    expect ann.delete("{family.path}/members/{ann_id}").status() == 204
-    _ = rita.post("{family.path}/invitations", named("ann"))
-    _ = ann.post("{family.path}/acceptance", "")
+    expect family.remove(ann, ann_id).status() == 204
+    _ = family.bring_in(ann)
     expect ann.get("{family.path}/life").body == `{"stays":[]}`
   })
 }
@@ -960,8 +980,7 @@ test "a picture that wasn't recognized stays away until its evidence changes" wi
     _ = family.say(bob, taken(porch, 1940, 1980))
     _ = family.say(bob, taken(porch, 1990, 1991))
     _ = family.put_life(ann, [(cork, 1930, none)])
-    kill()
-    start([])
+    restart()
     expect family.asks(ann) == []
 
     _ = family.say(rita, precedes(porch, pony))
@@ -1204,8 +1223,7 @@ test "a pass holds until someone they knew is named who wasn't in the picture" w
 
     _ = family.tell(bob, shows(picture, nora))
     expect family.asks(ann) == []
-    kill()
-    start([])
+    restart()
     expect family.asks(ann) == []
   })
 }
@@ -1275,8 +1293,7 @@ test "a picked picture is put before that member alone, until the pick is delete
       expect family.asks(bob) == [picked(picture, 0.0)] and family.asks(ann) == []
       expect family.relatives(picture) == [picked("bob", 0.0)]
       expect rita.get("{family.path}/pictures/{picture}").body == unpicked
-      kill()
-      start([])
+      restart()
     }
 
     for _ in 0..2 { expect rita.delete(family.pick_path(bob_id)).status() == 204 }
@@ -1312,9 +1329,8 @@ test "a pick gets the first refusal that applies, and ends when its member goes"
     (first, second, theirs) =
       (family.add_dated(1920, 1930), family.add_dated(1920, 1930), other.add_picture("A dog"))
     _ = sign_up("cat")
-    cat_id = rita.post("{family.path}/invitations", named("cat")).text_at("id")
-    (bobs, olga_id) =
-      (family.pick_path(bob_id), other.restorer.get("{other.path}/members").text_at("members.0.id"))
+    cat_id = family.invite("cat").text_at("id")
+    (bobs, olga_id) = (family.pick_path(bob_id), other.restorer_id())
 
     family.pick(bob_id, first)
     for (reply, expected) in [
@@ -1338,10 +1354,10 @@ test "a pick gets the first refusal that applies, and ends when its member goes"
     expect rita.put(bobs, "\{}").status() == 400
     expect keys(family.asks(bob)) == [first]
 
-    expect each(bob, rita).delete("{family.path}/members/{bob_id}").status() == 204
-    _ = rita.post("{family.path}/invitations", named("bob"))
+    expect family.remove(each(bob, rita), bob_id).status() == 204
+    _ = family.invite("bob")
     expect family.relatives(first) == []
-    _ = bob.post("{family.path}/acceptance", "")
+    _ = family.accept(bob)
     expect family.asks(bob) == []
   })
 }
@@ -1447,7 +1463,7 @@ test "a pick that's sent as its member answers or leaves doesn't outlast that" w
       match parting {
         :comment => family.say(bob, kind("remark", picture).finish())
         :pass => family.post_pass(bob, picture)
-        :leave => bob.delete("{family.path}/members/{bob_id}")
+        :leave => family.remove(bob, bob_id)
       }
     }))
 
@@ -1458,10 +1474,7 @@ test "a pick that's sent as its member answers or leaves doesn't outlast that" w
     match parting {
       :comment => family.withdraw(bob, replies[1].text_at("clue.id"))
       :pass => _ = family.tell(rita, taken_by(picture, 1925))
-      :leave => {
-        _ = rita.post("{family.path}/invitations", named("bob"))
-        _ = bob.post("{family.path}/acceptance", "")
-      }
+      :leave => _ = family.bring_in(bob)
     }
 
     expect family.asks(bob) == []
@@ -1504,8 +1517,7 @@ test "a late answer doesn't hide a picture that has since been narrowed" with sc
     narrowed = byrnes.asked_version()
     expect narrowed != undated
 
-    kill()
-    start([])
+    restart()
     expect family.post_pass(ann, picture, narrowed).status() == 204
     expect family.asks(ann) == []
   })
@@ -1789,8 +1801,7 @@ test "a pass on two places holds for the one that takes in the other" with scena
     for _ in 0..2 {
       expect family.place_names("places") == ["Cork, Eire", "Eire"]
       expect family.place_names("pictures/{picture}") == ["Eire"] and family.asks(ann) == []
-      kill()
-      start([])
+      restart()
     }
 
     _ = family.say(bob, taken_in(picture, [cork]))
@@ -1979,8 +1990,7 @@ data SmallFamily {
 
 fn small_family() -> SmallFamily {
   family = start_family("rita")
-  rita_id = family.restorer.get("{family.path}/members").text_at("members.0.id")
-  members = [(copy family.restorer, rita_id)]
+  members = [(copy family.restorer, family.restorer_id())]
     + Member.all[1..].map(member => family.add_relative(member.name))
   ireland = family.add_place("ireland")
   SmallFamily {
@@ -2256,9 +2266,8 @@ fn SmallFamily.take_step(self, step: Step, edit expected: Model) {
     :leave_and_return(:rita) => {}
     :leave_and_return(member) => {
       client = @members[Int(member)]
-      expect client.delete("{family.path}/members/{@member_ids[Int(member)]}").status() == 204
-      _ = family.restorer.post("{family.path}/invitations", named(member.name))
-      _ = client.post("{family.path}/acceptance", "")
+      expect family.remove(client, @member_ids[Int(member)]).status() == 204
+      _ = family.bring_in(client)
       expected.lives[Int(member)] = model.Life {}
       _ = expected.picks.swap_remove(member)
     }
@@ -2555,7 +2564,7 @@ test "no kind of clue gets into another family, or names what's theirs" with sce
     (byrnes, olsens) = (start_family("rita"), start_family("olga"))
     (ours, theirs) = (byrnes.add_subjects(), olsens.add_subjects())
     (ann, _) = byrnes.add_relative("ann")
-    _ = olsens.restorer.post("{olsens.path}/invitations", named("ann"))
+    _ = olsens.invite("ann")
     for statement in clues_naming(theirs, theirs) {
       for outsider in [byrnes.restorer, ann] {
         expect olsens.say(outsider, statement).status() == 404
@@ -2563,7 +2572,7 @@ test "no kind of clue gets into another family, or names what's theirs" with sce
     }
 
     // Belonging to both families doesn't let her mix them.
-    expect ann.post("{olsens.path}/acceptance", "").status() == 204
+    expect olsens.accept(ann).status() == 204
     for statement in clues_naming(ours, theirs) {
       expect byrnes.say(ann, statement).status() == 404
     }
@@ -2585,8 +2594,8 @@ test "an outsider can't tell what a family has stored" with scenarios {
   two_worlds.run(with_server, worlds => {
     (family, other, ivy) = (start_family("rita"), start_family("olga"), sign_up("ivy"))
     ((ann, ann_id), (lee, lee_id)) = (family.add_relative("ann"), family.add_relative("lee"))
-    _ = family.restorer.post("{family.path}/invitations", named("ivy"))
-    _ = family.restorer.delete("{family.path}/members/{lee_id}")
+    _ = family.invite("ivy")
+    _ = family.remove(family.restorer, lee_id)
     _ = other.add_subjects()
     ours = family.add_subjects()
     _ = family.put_life(ann, [(ours.place, 1940, none)])
@@ -2632,8 +2641,8 @@ test "a stranger's canceled invitation doesn't cost a relative the reply to a re
     send = ann.with_header("idempotency-key", "k")
     first = byrnes.say(send, taken(pony, 1950, 1960))
 
-    _ = olsens.restorer.post("{olsens.path}/invitations", named("ann"))
-    expect olsens.restorer.delete("{olsens.path}/members/{ann_id}").status() == 204
+    _ = olsens.invite("ann")
+    expect olsens.remove(olsens.restorer, ann_id).status() == 204
     expect byrnes.say(send, taken(pony, 1950, 1960)).body == first.body
   })
 }
@@ -2646,7 +2655,7 @@ type Meddling = invite | uninvite | decline | add_person | withdraw_clue | start
 fn TestFamily.replies_to(self, relative: TestClient, ours: Subjects, clue: Str) -> List<Text> {
   keyed = List.filled_by(7, n => relative.with_header("idempotency-key", "key-{n}"))
   writes: List<Reply> = [
-    keyed[0].post("{@path}/acceptance", ""),
+    @accept(keyed[0]),
     keyed[1].post("{@path}/people", named("Joe")),
     keyed[2].post("{@path}/places", named("Paris")),
     @put_life(keyed[3], [(ours.place, 1940, none)]),
@@ -2679,7 +2688,7 @@ test "nothing that's done outside her family changes what a relative is sent, ev
         _ = match step {
           :invite => olga.post("{path}/invitations", named("ann"))
           :uninvite => olga.delete("{path}/members/{ann_id}")
-          :decline => ann.delete("{olsens.path}/members/{ann_id}")
+          :decline => olsens.remove(ann, ann_id)
           :add_person => olga.post("{path}/people", named("Joe"))
           :withdraw_clue => olga.delete("{path}/clues/{kept}")
           :start_family =>
@@ -2698,7 +2707,7 @@ test "someone who has left or been removed isn't sent a family's replies again" 
     ((ann, ann_id), pony) = (family.add_relative("ann"), family.add_picture("A pony"))
     send = ann.with_header("idempotency-key", "k")
     expect family.say(send, taken(pony, 1950, 1960)).status() == 201
-    expect each(ann, family.restorer).delete("{family.path}/members/{ann_id}").status() == 204
+    expect family.remove(each(ann, family.restorer), ann_id).status() == 204
     expect family.say(send, taken(pony, 1950, 1960)).text_at("error") == "already_done"
   })
 }
