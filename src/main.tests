@@ -2304,41 +2304,49 @@ test "the service agrees with a model that tries every year and place" (steps: L
   compare_with_model(steps.first_items(40))
 }
 
-// A generated scene gets only a few short runs, which seldom build a chain of clues. These walks
-// are long, and keep few enough clues standing that a new one often fits. Most of their clues are
-// Rita's and about one roll, so that chains form and the others still have pictures to be asked.
+// A generated scene gets only a few short runs, which seldom build a chain of clues. A walk is
+// long, and keeps few enough clues standing that a new one often fits.
+data Walk { most_clues: Int, clues: Int = 0, steps: List<Step> = [] }
+
+// If the step gives one clue too many, then a random one is withdrawn after it.
+fn Walk.add(edit self, step: Step, edit rng: random.Rng) {
+  @steps.push(step)
+  if step is :say(_, _, fact) and fact.makes_sense() { @clues += 1 }
+  if @clues > @most_clues {
+    @steps.push(:withdraw(u8(rng.below(256))))
+    @clues -= 1
+  }
+}
+
+// Most of these clues are Rita's and about one roll, so that chains form and the others still have
+// pictures to be asked.
 test "the service agrees with the model over a long walk" with scenarios {
   set_time_limit(5m)
   seed = each(0, 1, 2)
-  var rng = random.new(seed), steps = List<Step>(), standing = 0
+  var rng = random.new(seed), walk = Walk { most_clues: 12 }
   for _ in 0..200 {
     author: Member = if rng.below(4) == 0 { Member.all[rng.below(4)] } else { :rita }
     roll = if rng.below(3) == 0 { rng.below(3) } else { seed }
     fact = model.random_fact(edit rng)
-    steps.push(:say(author, roll, fact))
-    if fact.makes_sense() { standing += 1 }
-    if standing > 12 {
-      steps.push(:withdraw(u8(rng.below(256))))
-      standing -= 1
-    }
+    walk.add(:say(author, roll, fact), edit rng)
 
     relative = Member.all[1 + rng.below(3)]
     match rng.below(40) {
-      0..=9 => steps.push(:pass(relative, rng.below(9)))
-      10..=15 => steps.push(:live(relative, model.random_life(edit rng)))
-      16 => steps.push(:leave_and_return(relative))
+      0..=9 => walk.add(:pass(relative, rng.below(9)), edit rng)
+      10..=15 => walk.add(:live(relative, model.random_life(edit rng)), edit rng)
+      16 => walk.add(:leave_and_return(relative), edit rng)
       else => {}
     }
   }
 
-  compare_with_model(steps)
+  compare_with_model(walk.steps)
 }
 
 // Here most clues are about places, which keep moving, and the relatives pass on their pictures.
 test "the service agrees with the model over a long walk of corrections" with scenarios {
   set_time_limit(5m)
   seed = each(0, 1, 2)
-  var rng = random.new(seed), steps = List<Step>(), standing = 0
+  var rng = random.new(seed), walk = Walk { most_clues: 8 }
   for _ in 0..250 {
     (relative, picture) = (Member.all[1 + rng.below(3)], rng.below(3))
     (place, other) = (Place.all[rng.below(4)], Place.all[rng.below(4)])
@@ -2352,22 +2360,17 @@ test "the service agrees with the model over a long walk of corrections" with sc
       else => :live(relative, model.random_life(edit rng))
     }
 
-    if step is :say(_, _, _) { standing += 1 }
-    steps.push(step)
-    if standing > 8 {
-      steps.push(:withdraw(u8(rng.below(256))))
-      standing -= 1
-    }
+    walk.add(step, edit rng)
   }
 
-  compare_with_model(steps)
+  compare_with_model(walk.steps)
 }
 
 // Here most clues name people, so the pictures stay loosely dated, and who is in them decides.
 test "the service agrees with the model over a long walk of faces" with scenarios {
   set_time_limit(5m)
   seed = each(0, 1, 2)
-  var rng = random.new(seed), steps = List<Step>(), standing = 0
+  var rng = random.new(seed), walk = Walk { most_clues: 16 }
   for _ in 0..250 {
     (relative, picture) = (Member.all[1 + rng.below(3)], rng.below(3))
     roll = if rng.below(2) == 0 { rng.below(3) } else { seed }
@@ -2378,22 +2381,17 @@ test "the service agrees with the model over a long walk of faces" with scenario
       else => :live(relative, model.random_life(edit rng))
     }
 
-    if step is :say(_, _, fact) and fact.makes_sense() { standing += 1 }
-    steps.push(step)
-    if standing > 16 {
-      steps.push(:withdraw(u8(rng.below(256))))
-      standing -= 1
-    }
+    walk.add(step, edit rng)
   }
 
-  compare_with_model(steps)
+  compare_with_model(walk.steps)
 }
 
 // Here picks keep coming, mostly from one roll, so that they meet answers, withdrawals and moves.
 test "the service agrees with the model over a long walk of picks" with scenarios {
   set_time_limit(5m)
   seed = each(0, 1, 2)
-  var rng = random.new(seed), steps = List<Step>(), standing = 0
+  var rng = random.new(seed), walk = Walk { most_clues: 4 }
   for _ in 0..250 {
     (member, roll) = (Member.all[rng.below(4)], if rng.below(4) == 0 { rng.below(3) } else { seed })
     picture = model.position(roll, rng.below(3))
@@ -2408,22 +2406,17 @@ test "the service agrees with the model over a long walk of picks" with scenario
       else => :leave_and_return(member)
     }
 
-    if step is :say(_, _, fact) and fact.makes_sense() { standing += 1 }
-    steps.push(step)
-    if standing > 4 {
-      steps.push(:withdraw(u8(rng.below(256))))
-      standing -= 1
-    }
+    walk.add(step, edit rng)
   }
 
-  compare_with_model(steps)
+  compare_with_model(walk.steps)
 }
 
 // Here relatives answer from lists that they fetched a while ago, as the pictures keep changing.
 test "the service agrees with the model over a long walk of late answers" with scenarios {
   set_time_limit(5m)
   seed = each(0, 1, 2)
-  var rng = random.new(seed), steps = List<Step>(), standing = 0
+  var rng = random.new(seed), walk = Walk { most_clues: 4 }
   for _ in 0..200 {
     (relative, picture) = (Member.all[1 + rng.below(3)], rng.below(3))
     (place, other) = (Place.all[rng.below(4)], Place.all[rng.below(4)])
@@ -2437,15 +2430,10 @@ test "the service agrees with the model over a long walk of late answers" with s
       else => :live(relative, model.random_life(edit rng))
     }
 
-    if step is :say(_, _, fact) and fact.makes_sense() { standing += 1 }
-    steps.push(step)
-    if standing > 4 {
-      steps.push(:withdraw(u8(rng.below(256))))
-      standing -= 1
-    }
+    walk.add(step, edit rng)
   }
 
-  compare_with_model(steps)
+  compare_with_model(walk.steps)
 }
 
 // This runs many times, each with a crash, a power loss or a bad disk at another moment.
