@@ -10,32 +10,20 @@ import server/scenarios {
 }
 import server/two_worlds
 import ./model { Fact, Member, Model, Place, Position, Roll }
-
-fn with_server(scenario: fn()) { scenarios.run(main, scenario) }
-
-fn restart() {
-  kill()
-  start([])
+import ./scenes/helpers/byrnes { Byrnes, start_byrnes }
+import ./scenes/helpers/clients { join_with, log_in, named, restart, sign_up }
+import ./scenes/helpers/replies {
+  AskReply, NameReply, PersonReply, PictureReply, PlaceReply, RelativeReply, SpanReply, familiar,
+  keys, picked, picture_ids, refusal_in, unfamiliar,
 }
-
-fn sign_up(name: Str) -> TestClient {
-  as_user(name).with_login(anonymous().post("/join", "name={name}&password={name}+password", :form))
+import ./scenes/helpers/statements {
+  born, kind, looks, precedes, same_occasion, shows, taken, taken_by, taken_in,
 }
+import ./scenes/helpers/test_family { LifeBody, TestFamily, pick_body, place_body, start_family }
 
-fn log_in(name: Str) -> TestClient {
-  as_user(name)
-    .with_login(anonymous().post("/login", "name={name}&password={name}+password", :form))
-}
-
-fn named(name: Str) -> Text { json.object().put("name", name).finish() }
+pub fn with_server(scenario: fn()) { scenarios.run(main, scenario) }
 
 const join_code = "lantern-slides-1955"
-
-fn join_with(name: Str, code: Str?) -> Reply {
-  var body = json.object().put("name", name).put("password", "{name} password")
-  if code is some(text) { body = body.put("code", text) }
-  anonymous().post("/join", body.finish())
-}
 
 test "while a code is set, nobody joins without it" with scenarios {
   scenarios.run(main, settings: ["JOIN_CODE={join_code}"], () => {
@@ -88,40 +76,6 @@ test "a code of under 16 characters stops the service from starting" with scenar
     start(["JOIN_CODE=lantern-slides-1"])
     expect join_with("rita", "lantern-slides-1").status() == 200
   })
-}
-
-data TestFamily { path: Text, restorer: TestClient }
-
-fn start_family(restorer_name: Str) -> TestFamily {
-  restorer = sign_up(restorer_name)
-  id = restorer.post("/families", named("{restorer_name}'s family")).text_at("id")
-  TestFamily { path: "/families/{id}", restorer }
-}
-
-fn TestFamily.restorer_id(self) -> Text { @restorer.get("{@path}/members").text_at("members.0.id") }
-
-fn TestFamily.invite(self, name: Str) -> Reply {
-  @restorer.post("{@path}/invitations", named(name))
-}
-
-fn TestFamily.accept(self, guest: TestClient) -> Reply { guest.post("{@path}/acceptance", "") }
-
-fn TestFamily.remove(self, client: TestClient, member: Str) -> Reply {
-  client.delete("{@path}/members/{member}")
-}
-
-// Invites someone who has an account, has them accept, and returns their id.
-fn TestFamily.bring_in(self, guest: TestClient) -> Text {
-  id = @invite(guest.name).text_at("id")
-  expect @accept(guest).status() == 204
-  id
-}
-
-// Returns the new relative, and their id.
-fn TestFamily.add_relative(self, name: Str) -> (TestClient, Text) {
-  relative = sign_up(name)
-  id = @bring_in(relative)
-  (relative, id)
 }
 
 test "someone who is signed in can start a family" with scenarios {
@@ -218,21 +172,6 @@ test "a relative can leave or be removed, but the restorer stays" with scenarios
       expect family.accept(gone).status() == 404
     }
   })
-}
-
-fn TestFamily.add_picture(self, description: Str) -> Text {
-  body = json.object().put("description", description).finish()
-  @restorer.post("{@path}/pictures", body).text_at("id")
-}
-
-fn TestFamily.add_person(self, name: Str) -> Text {
-  @restorer.post("{@path}/people", named(name)).text_at("id")
-}
-
-// A picture's possible years, as "1955-1958".
-fn TestFamily.years(self, picture: Str) -> Text {
-  reply = @restorer.get("{@path}/pictures/{picture}")
-  "{reply.int_at("years.earliest")}-{reply.int_at("years.latest")}"
 }
 
 test "the restorer posts pictures, which start undated" with scenarios {
@@ -359,34 +298,6 @@ test "at 2,000 people, the limit comes before a name that's taken" with scenario
       expect refusal_in(rita.post(people, body)) == "409 quota"
     }
   })
-}
-
-fn TestFamily.say(self, client: TestClient, statement: Str, comment: Str = "") -> Reply {
-  client.post("{@path}/clues", "\{\"says\":{statement},\"comment\":{json.quote(comment)}}")
-}
-
-fn kind(name: Str, picture: Str) -> json.Writer {
-  json.object().put("kind", name).put("picture", picture)
-}
-
-fn taken(picture: Str, from: Int, to: Int) -> Text {
-  kind("taken", picture).put("from", from).put("to", to).finish()
-}
-
-fn precedes(picture: Str, other: Str) -> Text {
-  kind("before", picture).put("other", other).finish()
-}
-
-fn looks(picture: Str, person: Str, about: Int) -> Text {
-  kind("age", picture).put("person", person).put("about", about).finish()
-}
-
-fn shows(picture: Str, person: Str) -> Text {
-  kind("shows", picture).put("person", person).finish()
-}
-
-fn born(person: Str, year: Int) -> Text {
-  json.object().put("kind", "born").put("person", person).put("from", year).put("to", year).finish()
 }
 
 test "one clue narrows every picture that's linked to it" with scenarios {
@@ -601,18 +512,6 @@ test "at 200 disputed clues, only a clue that fits is taken" with scenarios {
   })
 }
 
-fn place_body(name: Str, within: Str?) -> Text {
-  json.object().put("name", name).put("within", within else return named(name)).finish()
-}
-
-fn TestFamily.post_place(self, name: Str, within: Str? = none) -> Reply {
-  @restorer.post("{@path}/places", place_body(name, within))
-}
-
-fn TestFamily.add_place(self, name: Str, within: Str? = none) -> Text {
-  @post_place(name, within).text_at("id")
-}
-
 test "a family lists each place once, inside the one around it" with scenarios {
   with_server(() => {
     family = start_family("rita")
@@ -628,14 +527,6 @@ test "a family lists each place once, inside the one around it" with scenarios {
     for _ in 0..5 { inner = family.add_place("Room", inner) }
     expect family.post_place("Cupboard", inner).status() == 409
   })
-}
-
-fn taken_in(picture: Str, places: List<Text>) -> Text {
-  kind("place", picture).put("one_of", places).finish()
-}
-
-fn same_occasion(picture: Str, other: Str) -> Text {
-  kind("same_occasion", picture).put("other", other).finish()
 }
 
 test "pictures of one occasion share their years and places" with scenarios {
@@ -672,16 +563,6 @@ test "a clue that's disputed for its place doesn't pass on its years" with scena
     expect family.say(rita, same_occasion(cake, toast)).text_at("clue.status") == "disputed"
     expect family.years(toast) == "1826-2027"
   })
-}
-
-// The names of those who are in a picture.
-fn TestFamily.people_in(self, picture: Str) -> List<Text> {
-  json.decode<PictureReply>(@restorer.get("{@path}/pictures/{picture}").body).people
-    .map(person => person.name)
-}
-
-fn picture_ids(page: Reply) -> List<Text> {
-  List.filled_by(page.int_at("pictures.size"), i => page.text_at("pictures.{i}.id"))
 }
 
 test "a picture has each of its people once, in the order they were added, while a clue stands"
@@ -728,25 +609,6 @@ test "one person's pictures are listed in the usual order and pages" with scenar
   })
 }
 
-data LifeBody is json.Json { born: Int? = none, stays: List<StayBody>, knew: List<Text>? = none }
-data StayBody { place: Text, from: Int, to: Int? }
-
-fn TestFamily.put_life(
-  self,
-  client: TestClient,
-  stays: [(Str, Int, Int?)],
-  born_in: Int? = none,
-  knew: List<Text>? = none,
-) -> Reply {
-  life = LifeBody {
-    born: born_in,
-    stays: stays.map(((place, from, to)) => StayBody { place, from, to }),
-    knew,
-  }
-
-  client.put("{@path}/life", json.encode(life))
-}
-
 test "a member records their own life, which leaves when they do" with scenarios {
   with_server(() => {
     family = start_family("rita")
@@ -782,49 +644,6 @@ test "whom a member knew is given back as it was sent, only to them, until it's 
   })
 }
 
-// The family of the cases below. Nora was born in 1900 and Rose in 1950. Ann was born in 1945,
-// lived in Cork until 1970, and knew only Nora. Bob has recorded nothing.
-data Byrnes {
-  family: TestFamily,
-  rita: TestClient,
-  ann: TestClient,
-  ann_id: Text,
-  bob: TestClient,
-  bob_id: Text,
-  cork: Text,
-  nora: Text,
-  rose: Text,
-}
-
-fn start_byrnes() -> Byrnes {
-  family = start_family("rita")
-  ((ann, ann_id), (bob, bob_id)) = (family.add_relative("ann"), family.add_relative("bob"))
-  (cork, nora, rose) =
-    (family.add_place("Cork"), family.add_person("Nora"), family.add_person("Rose"))
-  made = Byrnes { family, rita: family.restorer, ann, ann_id, bob, bob_id, cork, nora, rose }
-  for (person, year) in [(nora, 1900), (rose, 1950)] {
-    _ = family.tell(made.rita, born(person, year))
-  }
-
-  expect made.ann_knew([nora]).status() == 200
-  made
-}
-
-fn Byrnes.ann_knew(self, take people: List<Text>) -> Reply {
-  @family.put_life(@ann, [(@cork, 1945, 1970)], 1945, people)
-}
-
-// Gives a clue that has to be accepted, and returns its id.
-fn TestFamily.tell(self, author: TestClient, statement: Str) -> Text {
-  reply = @say(author, statement)
-  expect reply.text_at("clue.status") == "accepted"
-  reply.text_at("clue.id")
-}
-
-fn TestFamily.withdraw(self, client: TestClient, clue: Str) {
-  expect client.delete("{@path}/clues/{clue}").status() == 204
-}
-
 test "a member knew only the family's people, up to 500, and nobody once they've left"
     with scenarios {
   with_server(() => {
@@ -839,40 +658,6 @@ test "a member knew only the family's people, up to 500, and nobody once they've
     expect family.remove(ann, ann_id).status() == 204
     _ = family.bring_in(ann)
     expect ann.get("{family.path}/life").body == `{"stays":[]}`
-  })
-}
-
-// One of a relative's asks, by its picture's id, or one of a picture's relatives, by their name.
-data Entry { key: Text, is_picked: Bool, is_familiar: Bool, likelihood: F64 }
-
-fn picked(key: Str, likelihood: F64) -> Entry {
-  Entry { key, is_picked: true, is_familiar: true, likelihood }
-}
-
-fn familiar(key: Str, likelihood: F64) -> Entry {
-  Entry { key, is_picked: false, is_familiar: true, likelihood }
-}
-
-fn unfamiliar(key: Str, likelihood: F64) -> Entry {
-  Entry { key, is_picked: false, is_familiar: false, likelihood }
-}
-
-fn keys(entries: [Entry]) -> List<Text> { entries.map(entry => entry.key) }
-
-fn TestFamily.asks(self, client: TestClient) -> List<Entry> {
-  json.decode<List<AskReply>>(client.get("{@path}/asks").json_at("asks")).map(ask => {
-    AskReply { picture, is_picked, is_familiar, likelihood } = ask
-    Entry { key: picture.id, is_picked, is_familiar, likelihood }
-  })
-}
-
-// All of these relatives have to be asked about the picture now.
-fn TestFamily.relatives(self, picture: Str) -> List<Entry> {
-  reply = @restorer.get("{@path}/pictures/{picture}/relatives")
-  json.decode<List<RelativeReply>>(reply.json_at("relatives")).map(relative => {
-    RelativeReply { name, is_picked, is_familiar, likelihood, is_asked, .. } = relative
-    expect is_asked
-    Entry { key: name, is_picked, is_familiar, likelihood }
   })
 }
 
@@ -899,14 +684,6 @@ test "a clue on one picture changes who is asked about another" with scenarios {
     expect keys(family.asks(ann)) == [toast] and keys(family.asks(bob)) == [dog]
     expect ann.get("{family.path}/asks").json_at("asks.0.likelihood") == "0.5"
   })
-}
-
-// A picture that the restorer says is from these years, and from one of any places that are given.
-fn TestFamily.add_dated(self, from: Int, to: Int, places: List<Text> = []) -> Text {
-  picture = @add_picture("A street")
-  _ = @tell(@restorer, taken(picture, from, to))
-  if not places.is_empty() { _ = @tell(@restorer, taken_in(picture, places)) }
-  picture
 }
 
 test "a picture from a relative's own town comes before one from their country" with scenarios {
@@ -952,16 +729,6 @@ test "nobody is asked about the years of their infancy" with scenarios {
     _ = family.put_life(ann, [(cork, 1950, 1951), (cork, 1952, 1970)], 1950)
     expect keys(family.asks(ann)) == [pony]
   })
-}
-
-// Without a version, the request has no body.
-fn TestFamily.post_pass(self, client: TestClient, picture: Str, version: Str? = none) -> Reply {
-  body = version.map(shown => json.object().put("version", shown).finish()) else ""
-  client.post("{@path}/pictures/{picture}/unrecognized", body)
-}
-
-fn TestFamily.pass(self, client: TestClient, picture: Str) {
-  expect @post_pass(client, picture).status() == 204
 }
 
 test "a picture that wasn't recognized stays away until its evidence changes" with scenarios {
@@ -1091,8 +858,6 @@ test "of twelve relatives, a picture lists the ten likeliest" with scenarios {
     }
   })
 }
-
-fn taken_by(picture: Str, year: Int) -> Text { kind("taken", picture).put("to", year).finish() }
 
 test "a picture from before anyone's time is put to those who knew someone in it" with scenarios {
   with_server(() => {
@@ -1260,25 +1025,6 @@ test "a second pass counts though only a stranger has been named since the first
     _ = byrnes.ann_knew([rose])
     expect keys(family.asks(ann)) == [pictures[1]]
   })
-}
-
-fn pick_body(picture: Str) -> Text { json.object().put("picture", picture).finish() }
-
-fn TestFamily.pick_path(self, member: Str) -> Text { "{@path}/members/{member}/pick" }
-
-fn TestFamily.put_pick(self, member: Str, picture: Str) -> Reply {
-  @restorer.put(@pick_path(member), pick_body(picture))
-}
-
-fn TestFamily.pick(self, member: Str, picture: Str) {
-  expect @put_pick(member, picture).status() == 204
-}
-
-// A picture that's familiar to Ann, who was there for all of its years.
-fn Byrnes.add_nora_in_cork(self) -> Text {
-  picture = @family.add_dated(1955, 1964, [@cork])
-  _ = @family.tell(@rita, shows(picture, @nora))
-  picture
 }
 
 test "a picked picture is put before that member alone, until the pick is deleted" with scenarios {
@@ -1591,18 +1337,6 @@ test "an answer needn't say its version, but one that it says has to be right" w
   })
 }
 
-fn TestFamily.correct(self, place: Str, name: Str, within: Str? = none) -> Reply {
-  @restorer.put("{@path}/places/{place}", place_body(name, within))
-}
-
-// The full names of the places in a list of the family's, or in one of its pictures.
-fn TestFamily.place_names(self, path: Str) -> List<Text> {
-  shown = json.decode<List<PlaceReply>>(@restorer.get("{@path}/{path}").json_at("places"))
-  shown.map(place => place.name)
-}
-
-fn refusal_in(reply: Reply) -> Text { "{reply.status()} {reply.text_at("error")}" }
-
 test "a corrected place lets in the clue that it kept out, and can't then be moved from under it"
     with scenarios {
   with_server(() => {
@@ -1742,10 +1476,6 @@ test "a place that's sent back under its full name is refused, and stays where i
     shown = rita.get("{family.path}/pictures/{picture}")
     expect shown.int_at("places.size") == 1 and shown.text_at("places.0.within") == ireland
   })
-}
-
-fn TestFamily.places(self) -> List<PlaceReply> {
-  json.decode<List<PlaceReply>>(@restorer.get("{@path}/places").json_at("places"))
 }
 
 // Adds or corrects any place, within any other or none, under a name of its own or a listed one.
@@ -2067,37 +1797,6 @@ fn SmallFamily.check_contradictions(self, expected: Model) -> Set<Position> {
   }
 
   contested
-}
-
-data SpanReply { earliest: Int, latest: Int }
-data PlaceReply is json.Json { id: Text, name: Text, within: Text? }
-data NameReply { id: Text, name: Text }
-
-data PictureReply is json.Json {
-  id: Text,
-  years: SpanReply,
-  places: List<PlaceReply>?,
-  people: List<NameReply>,
-  version: Text,
-  is_contested: Bool,
-}
-
-data PersonReply is json.Json { born: SpanReply }
-
-data AskReply is json.Json {
-  picture: PictureReply,
-  is_picked: Bool,
-  is_familiar: Bool,
-  likelihood: F64,
-}
-
-data RelativeReply is json.Json {
-  id: Text,
-  name: Text,
-  is_picked: Bool,
-  is_familiar: Bool,
-  likelihood: F64,
-  is_asked: Bool,
 }
 
 fn SpanReply.years(self) -> Set<Int> {
