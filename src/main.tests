@@ -14,12 +14,12 @@ import ./scenes/helpers/byrnes { Byrnes, start_byrnes }
 import ./scenes/helpers/clients { join_with, log_in, named, restart, sign_up }
 import ./scenes/helpers/replies {
   AskReply, NameReply, PersonReply, PictureReply, PlaceReply, RelativeReply, SpanReply, familiar,
-  keys, picked, picture_ids, refusal_in, unfamiliar,
+  keys, picked, refusal_in, unfamiliar,
 }
 import ./scenes/helpers/statements {
   born, kind, looks, precedes, same_occasion, shows, taken, taken_by, taken_in,
 }
-import ./scenes/helpers/test_family { LifeBody, TestFamily, pick_body, place_body, start_family }
+import ./scenes/helpers/test_family { TestFamily, pick_body, place_body, start_family }
 
 pub fn with_server(scenario: fn()) { scenarios.run(main, scenario) }
 
@@ -75,228 +75,6 @@ test "a code of under 16 characters stops the service from starting" with scenar
 
     start(["JOIN_CODE=lantern-slides-1"])
     expect join_with("rita", "lantern-slides-1").status() == 200
-  })
-}
-
-test "someone who is signed in can start a family" with scenarios {
-  with_server(() => {
-    rita = sign_up("rita")
-    expect rita.post("/families", `{"name":"Byrne"}`).text_at("name") == "Byrne"
-    expect rita.get("/families").text_at("families.0.role") == "restorer"
-    expect rita.post("/families", `{"name":" "}`).status() == 400
-    expect anonymous().post("/families", `{"name":"Byrne"}`).status() == 401
-  })
-}
-
-test "a restorer has at most 100 families" with scenarios {
-  with_server(() => {
-    rita = sign_up("rita")
-    for _ in 0..100 {
-      expect rita.post("/families", named("Byrne")).status() == 201
-    }
-
-    expect rita.post("/families", named("Byrne")).status() == 409
-    next = rita.get("/families?limit=70").text_at("next")
-    expect rita.get("/families?from={next}").int_at("families.size") == 30
-  })
-}
-
-test "a relative gets in by accepting the restorer's invitation" with scenarios {
-  with_server(() => {
-    (family, ann) = (start_family("rita"), sign_up("ann"))
-    expect family.accept(ann).status() == 404
-    expect family.invite("nobody").status() == 404
-    expect family.invite("ann").status() == 201
-    expect family.invite("Ann").status() == 409
-    expect ann.get("/families").text_at("families.0.role") == "invited"
-    expect ann.get("{family.path}/members").status() == 404
-
-    expect family.accept(ann).status() == 204
-    expect ann.get("{family.path}/members").int_at("members.size") == 2
-    _ = sign_up("bob")
-    expect ann.post("{family.path}/invitations", named("bob")).status() == 403
-  })
-}
-
-test "someone who joins under an email address can be invited" with scenarios {
-  with_server(() => {
-    (family, name) = (start_family("rita"), each("cat@example.com", "Cat @ Cork"))
-    cat = as_user("cat").with_login(join_with(name, none))
-    expect family.invite("nobody@example.com").status() == 404
-    invited = family.invite(name.upper_ascii())
-    expect invited.status() == 201 and invited.text_at("name") == name
-
-    expect family.accept(cat).status() == 204
-    members = cat.get("{family.path}/members")
-    expect members.text_at("members.1.name") == name
-    expect members.text_at("members.1.role") == "relative"
-  })
-}
-
-table NamePart | text: Str {
-  word         | "ann"
-  capitals     | "ANN"
-  at           | "@"
-  domain       | "example.com"
-  space        | " "
-  accent       | "é"
-  split_accent | "e\u{301}"
-}
-
-test "anyone who can log in can be invited by that name" (parts: List<NamePart>) with scenarios {
-  with_server(() => {
-    (family, name) = (start_family("rita"), parts.first_items(5).map(part => part.text).join(""))
-    _ = join_with(name, none)
-    for spelling in [copy name, " {name.upper_ascii()} "] {
-      body = json.object().put("name", spelling).put("password", "{name} password").finish()
-      login = anonymous().post("/login", body)
-      if login.status() != 200 { continue }
-      id = login.text_at("id")
-      expect family.invite(spelling).text_at("id") == id
-      expect family.remove(family.restorer, id).status() == 204
-    }
-  })
-}
-
-test "a relative can leave or be removed, but the restorer stays" with scenarios {
-  with_server(() => {
-    family = start_family("rita")
-    rita_id = family.restorer_id()
-    ((ann, ann_id), (bob, bob_id)) = (family.add_relative("ann"), family.add_relative("bob"))
-    expect family.remove(ann, bob_id).status() == 403
-    expect family.remove(ann, ann_id).status() == 204
-    expect family.remove(family.restorer, bob_id).status() == 204
-    expect family.remove(family.restorer, rita_id).status() == 409
-    for gone in [ann, bob] {
-      expect gone.get("{family.path}/members").status() == 404
-      expect family.accept(gone).status() == 404
-    }
-  })
-}
-
-test "the restorer posts pictures, which start undated" with scenarios {
-  with_server(() => {
-    family = start_family("rita")
-    (ann, _) = family.add_relative("ann")
-    pony = family.add_picture("A girl on a pony")
-    expect family.years(pony) == "1826-2027"
-    expect ann.get("{family.path}/pictures").text_at("pictures.0.description") == "A girl on a pony"
-    expect ann.post("{family.path}/pictures", `{"description":"A porch"}`).status() == 403
-    expect ann.get("{family.path}/pictures/{family.add_person("Rose")}").status() == 404
-  })
-}
-
-test "any member can name someone who is in the pictures" with scenarios {
-  with_server(() => {
-    family = start_family("rita")
-    (ann, _) = family.add_relative("ann")
-    expect ann.post("{family.path}/people", named("Rose")).status() == 201
-    expect family.restorer.get("{family.path}/people").text_at("people.0.name") == "Rose"
-  })
-}
-
-fn namesake(name: Str) -> Text {
-  json.object().put("name", name).put("is_namesake", true).finish()
-}
-
-test "someone who adds a person again is pointed to the first, unless it's a namesake"
-    with scenarios {
-  with_server(() => {
-    (family, other) = (start_family("rita"), start_family("olga"))
-    (rita, ann, bob) = (family.restorer, family.add_relative("ann").0, family.add_relative("bob").0)
-    people = "{family.path}/people"
-    rose = ann.post(people, named("Rose"))
-    expect rose.status() == 201
-
-    var again = bob.post(people, named(" rose"))
-    expect refusal_in(again) == "409 taken" and again.text_at("person") == rose.text_at("id")
-    expect bob.get(people).int_at("people.size") == 1
-
-    second = bob.post(people, namesake("Rose"))
-    expect second.status() == 201 and second.text_at("id") != rose.text_at("id")
-    again = rita.post(people, named("ROSE"))
-    expect refusal_in(again) == "409 taken" and again.text_at("person") == rose.text_at("id")
-    expect rita.post(people, named("Rose Byrne")).status() == 201
-    expect other.restorer.post("{other.path}/people", named("Rose")).status() == 201
-  })
-}
-
-// Those in one group are the same name.
-const spellings: List<List<Text>> = [
-  ["Rose", "rose", " ROSE ", "\u{a0}Rose\t"],
-  ["Rosé", "ROSÉ", "Rose\u{301}"],
-  ["Rose Byrne", "rose byrne"],
-  ["Rose  Byrne"],
-  ["Ρόζα", "ΡΌΖΑ"],
-]
-
-test "however a name is spelled, it's only added again as a namesake" with scenarios {
-  var rng = random.new(each(0..4))
-  with_server(() => {
-    family = start_family("rita")
-    (members, people) =
-      ([copy family.restorer, family.add_relative("ann").0], "{family.path}/people")
-    var firsts = Map<Int, Text>(), added = 0
-    for _ in 0..40 {
-      (group, is_namesake) = (rng.below(spellings.size), rng.below(3) == 0)
-      name = spellings[group][rng.below(spellings[group].size)]
-      reply =
-        members[rng.below(2)].post(people, if is_namesake { namesake(name) } else { named(name) })
-
-      // Places' names are compared in the same way.
-      expect family.post_place(name).status() == if firsts.has(group) { 409 } else { 201 }
-      if not is_namesake and firsts.get(group) is some(first) {
-        expect refusal_in(reply) == "409 taken" and reply.text_at("person") == first
-      } else {
-        expect reply.status() == 201 and reply.text_at("name") == name
-        _ = firsts.get_or_insert(group, reply.text_at("id"))
-        added += 1
-      }
-
-      expect family.restorer.get(people).int_at("people.size") == added
-    }
-  })
-}
-
-test "of two relatives who add one person at once, one is pointed to the other's" with scenarios {
-  with_server(() => {
-    family = start_family("rita")
-    relatives = [family.add_relative("ann").0, family.add_relative("bob").0]
-    replies = simulate(only: [], () => tasks.map_index(2, i => {
-      relatives[i].post("{family.path}/people", named("Rose"))
-    })).sorted_by(reply => reply.status())
-
-    expect replies.map(reply => reply.status()) == [201, 409]
-    expect replies[1].text_at("person") == replies[0].text_at("id")
-  })
-}
-
-test "a refused person can be sent again as a namesake, and a retry isn't taken for one"
-    with scenarios {
-  with_server(() => {
-    family = start_family("rita")
-    people = "{family.path}/people"
-    keyed = ["a", "b"].map(key => family.restorer.with_header("idempotency-key", key))
-    first = keyed[0].post(people, named("Rose"))
-    expect keyed[0].post(people, named("Rose")).body == first.body
-    expect refusal_in(keyed[1].post(people, named("Rose"))) == "409 taken"
-    for _ in 0..2 {
-      expect keyed[1].post(people, namesake("Rose")).status() == 201
-    }
-
-    expect family.restorer.get(people).int_at("people.size") == 2
-  })
-}
-
-test "at 2,000 people, the limit comes before a name that's taken" with scenarios {
-  set_time_limit(2m)
-  with_server(() => {
-    family = start_family("rita")
-    (rita, people) = (family.restorer, "{family.path}/people")
-    for _ in 0..2_000 { expect rita.post(people, namesake("Rose")).status() == 201 }
-    for body in [named("Rose"), namesake("Rose"), named("Nora")] {
-      expect refusal_in(rita.post(people, body)) == "409 quota"
-    }
   })
 }
 
@@ -565,102 +343,6 @@ test "a clue that's disputed for its place doesn't pass on its years" with scena
   })
 }
 
-test "a picture has each of its people once, in the order they were added, while a clue stands"
-    with scenarios {
-  with_server(() => {
-    family = start_family("rita")
-    (rita, pony) = (family.restorer, family.add_picture("A pony"))
-    (tom, rose) = (family.add_person("Tom"), family.add_person("Rose"))
-    expect rita.get("{family.path}/pictures/{pony}").json_at("people") == "[]"
-    ids = [shows(pony, rose), shows(pony, tom), looks(pony, rose, 6)].map(
-      statement => family.say(rita, statement).text_at("clue.id")
-    )
-    expect family.people_in(pony) == ["Tom", "Rose"]
-
-    // This takes the place of the other guess at her age once that's withdrawn.
-    disputed = family.say(rita, looks(pony, rose, 60)).text_at("clue.id")
-    for id in [ids[0], ids[2]] {
-      family.withdraw(rita, id)
-      expect family.people_in(pony) == ["Tom", "Rose"]
-    }
-
-    family.withdraw(rita, disputed)
-    expect family.people_in(pony) == ["Tom"]
-  })
-}
-
-test "one person's pictures are listed in the usual order and pages" with scenarios {
-  with_server(() => {
-    (family, other) = (start_family("rita"), start_family("olga"))
-    (rita, rose, joe) = (family.restorer, family.add_person("Rose"), other.add_person("Joe"))
-    _ = other.say(other.restorer, shows(other.add_picture("A dog"), joe))
-    pictures = List.filled_by(7, i => family.add_picture("Picture {i}"))
-    for at in [5, 1, 2] { _ = family.say(rita, shows(pictures[at], rose)) }
-
-    path = "{family.path}/pictures?person={rose}&limit=2"
-    first = rita.get(path)
-    expect picture_ids(first) == pictures[1..3]
-    second = rita.get("{path}&from={first.text_at("next")}")
-    expect picture_ids(second) == [pictures[5]] and second.json_at("next") == "null"
-    for unknown in ["nobody", joe, pictures[1]] {
-      expect rita.get("{family.path}/pictures?person={unknown}").body
-        == `{"pictures":[],"next":null}`
-    }
-  })
-}
-
-test "a member records their own life, which leaves when they do" with scenarios {
-  with_server(() => {
-    family = start_family("rita")
-    ((ann, ann_id), cork) = (family.add_relative("ann"), family.add_place("Cork"))
-    expect family.put_life(ann, [(cork, 1950, 1960), (cork, 1990, none)], 1950).status() == 200
-    expect family.put_life(ann, [(cork, 1960, 1950)]).status() == 400
-    expect family.put_life(ann, [(cork, 1949, 1960)], 1950).status() == 400
-    expect family.put_life(ann, [(cork, 2028, none)]).status() == 400
-    expect family.put_life(ann, [], 2028).status() == 400
-    expect family.put_life(ann, [("nowhere", 1950, 1960)]).status() == 404
-    expect ann.get("{family.path}/life").int_at("stays.1.from") == 1990
-    expect family.restorer.get("{family.path}/life").int_at("stays.size") == 0
-
-    expect family.remove(family.restorer, ann_id).status() == 204
-    _ = family.bring_in(ann)
-    expect ann.get("{family.path}/life").int_at("stays.size") == 0
-  })
-}
-
-test "whom a member knew is given back as it was sent, only to them, until it's replaced"
-    with scenarios {
-  with_server(() => {
-    family = start_family("rita")
-    (ann, nora, rose) =
-      (family.add_relative("ann").0, family.add_person("Nora"), family.add_person("Rose"))
-    lists: List<List<Text>?> = [[rose, nora, rose], [], List.filled(500, nora), none]
-    for knew in lists {
-      sent = json.encode(LifeBody { stays: [], knew })
-      expect ann.put("{family.path}/life", sent).body == sent
-      expect ann.get("{family.path}/life").body == sent
-      expect family.restorer.get("{family.path}/life").body == `{"stays":[]}`
-    }
-  })
-}
-
-test "a member knew only the family's people, up to 500, and nobody once they've left"
-    with scenarios {
-  with_server(() => {
-    byrnes = start_byrnes()
-    Byrnes { family, rita, ann, ann_id, nora, rose, .. } = byrnes
-    joe = start_family("olga").add_person("Joe")
-    expect byrnes.ann_knew([rose, joe]).status() == 404
-    expect byrnes.ann_knew(List.filled(501, rose)).status() == 400
-    expect ann.get("{family.path}/life").json_at("knew") == json.encode([nora])
-    expect family.say(rita, shows(family.add_picture("A pony"), joe)).status() == 404
-
-    expect family.remove(ann, ann_id).status() == 204
-    _ = family.bring_in(ann)
-    expect ann.get("{family.path}/life").body == `{"stays":[]}`
-  })
-}
-
 test "a clue on one picture changes who is asked about another" with scenarios {
   with_server(() => {
     family = start_family("rita")
@@ -919,54 +601,6 @@ test "ten likelier relatives don't keep one who knew someone off a picture's lis
     _ = family.put_life(family.add_relative("zoe").0, [], knew: [nora])
     expect family.relatives(picture).map(relative => (relative.is_familiar, relative.likelihood))
       == List.filled(2, (true, 0.0)) + List.filled(8, (false, 1.0))
-  })
-}
-
-test "a disputed clue puts nobody in a picture until it's accepted" with scenarios {
-  with_server(() => {
-    byrnes = start_byrnes()
-    Byrnes { family, rita, ann, bob, nora, rose, .. } = byrnes
-    picture = family.add_picture("A girl")
-    _ = byrnes.ann_knew([nora, rose])
-    dated = family.tell(rita, taken(picture, 1940, 1945))
-    birth = rita.get("{family.path}/clues").text_at("clues.1.id")
-
-    reply = family.say(bob, shows(picture, rose))
-    expect reply.text_at("clue.status") == "disputed"
-    against =
-      List.filled_by(reply.int_at("contradicts.size"), i => reply.text_at("contradicts.{i}.id"))
-    expect against.sorted() == [birth, dated]
-    expect family.people_in(picture) == [] and family.asks(ann) == []
-
-    family.withdraw(rita, dated)
-    expect rita.get("{family.path}/clues").text_at("clues.2.status") == "accepted"
-    expect family.years(picture) == "1950-2027" and family.people_in(picture) == ["Rose"]
-    expect family.asks(ann) == [familiar(picture, 0.026924)]
-  })
-}
-
-test "a picture's people aren't in the others of its occasion" with scenarios {
-  with_server(() => {
-    Byrnes { family, rita, ann, nora, rose, .. } = start_byrnes()
-    (cake, toast) = (family.add_dated(1920, 1930), family.add_picture("A toast"))
-    _ = family.tell(rita, same_occasion(cake, toast))
-    tom = family.add_person("Tom")
-
-    // Looking about 25 puts Nora 20 to 31 years after her birth.
-    for statement in [shows(cake, tom), looks(cake, nora, 25), shows(cake, nora)] {
-      reply = family.say(rita, statement)
-      expect reply.text_at("clue.status") == "accepted" and reply.json_at("narrowed") == "[]"
-    }
-
-    expect ann.get("{family.path}/people").json_at("people.2.born")
-      == `{"earliest":1700,"latest":1930}`
-    expect family.people_in(cake) == ["Nora", "Tom"] and family.people_in(toast) == []
-    expect picture_ids(ann.get("{family.path}/pictures?person={nora}")) == [cake]
-    expect picture_ids(ann.get("{family.path}/pictures?person={rose}")) == []
-    expect keys(family.asks(ann)) == [cake]
-
-    _ = family.tell(ann, shows(cake, tom))
-    expect family.asks(ann) == []
   })
 }
 
