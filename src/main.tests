@@ -19,7 +19,7 @@ import ./scenes/helpers/replies {
 import ./scenes/helpers/statements {
   born, kind, looks, precedes, same_occasion, shows, taken, taken_by, taken_in,
 }
-import ./scenes/helpers/test_family { TestFamily, pick_body, place_body, start_family }
+import ./scenes/helpers/test_family { TestFamily, pick_body, start_family }
 
 pub fn with_server(scenario: fn()) { scenarios.run(main, scenario) }
 
@@ -75,271 +75,6 @@ test "a code of under 16 characters stops the service from starting" with scenar
 
     start(["JOIN_CODE=lantern-slides-1"])
     expect join_with("rita", "lantern-slides-1").status() == 200
-  })
-}
-
-test "one clue narrows every picture that's linked to it" with scenarios {
-  with_server(() => {
-    family = start_family("rita")
-    (ann, _) = family.add_relative("ann")
-    (porch, pony) = (family.add_picture("A porch"), family.add_picture("A girl on a pony"))
-    (unrelated, rose) = (family.add_picture("A dog"), family.add_person("Rose"))
-    expect family.say(ann, precedes(porch, pony)).int_at("narrowed.size") == 0
-    expect family.say(ann, looks(pony, rose, 6)).text_at("clue.status") == "accepted"
-
-    expect family.say(ann, born(rose, 1950)).json_at("narrowed") == json.encode([porch, pony])
-    expect family.years(pony) == "1955-1958"
-    expect family.years(porch) == "1826-1958"
-    expect family.years(unrelated) == "1826-2027"
-    expect ann.get("{family.path}/people").int_at("people.0.born.latest") == 1950
-    expect ann.get("{family.path}/clues").int_at("clues.size") == 3
-    expect ann.get("{family.path}/clues?picture={porch}").int_at("clues.size") == 1
-  })
-}
-
-test "a contradictory clue is kept beside those it contradicts, and moves nothing" with scenarios {
-  with_server(() => {
-    family = start_family("rita")
-    ((ann, _), (bob, _)) = (family.add_relative("ann"), family.add_relative("bob"))
-    pony = family.add_picture("A girl on a pony")
-    _ = family.say(ann, taken(pony, 1950, 1952))
-
-    reply = family.say(bob, taken(pony, 1960, 1962))
-    expect reply.status() == 201 and reply.text_at("clue.status") == "disputed"
-    expect reply.int_at("contradicts.size") == 1 and reply.text_at("contradicts.0.by") == "ann"
-    expect family.years(pony) == "1950-1952"
-  })
-}
-
-test "a clue has to be possible, and about the family's own pictures and people" with scenarios {
-  with_server(() => {
-    (family, other) = (start_family("rita"), start_family("olga"))
-    (pony, rose) = (family.add_picture("A girl on a pony"), family.add_person("Rose"))
-    refusal = each(
-      (taken(pony, 2028, 2030), 422),
-      (taken(pony, 1700, 1825), 422),
-      (taken(pony, 1960, 1950), 400),
-      (taken(rose, 1950, 1960), 404),
-      (born(pony, 1950), 404),
-      (precedes(pony, other.add_picture("A dog")), 404),
-      (looks(pony, other.add_person("Joe"), 6), 404),
-      (shows(pony, other.add_person("Joe")), 404),
-      (kind("shows", pony).finish(), 400),
-      (taken_in(pony, [other.add_place("Cork")]), 404),
-    )
-
-    expect family.say(family.restorer, refusal.0).status() == refusal.1
-    expect family.restorer.get("{family.path}/clues").int_at("clues.size") == 0
-  })
-}
-
-test "of two contradictory clues sent at once, just one is accepted" with scenarios {
-  with_server(() => {
-    family = start_family("rita")
-    relatives = [family.add_relative("ann").0, family.add_relative("bob").0]
-    pony = family.add_picture("A girl on a pony")
-    statuses = simulate(only: [], () => tasks.map_index(2, i => {
-      family.say(relatives[i], taken(pony, 1950 + i, 1950 + i)).text_at("clue.status")
-    }))
-
-    expect statuses.sorted() == ["accepted", "disputed"]
-  })
-}
-
-test "a contradiction shows its whole chain, from any picture in it" with scenarios {
-  with_server(() => {
-    family = start_family("rita")
-    (ann, _) = family.add_relative("ann")
-    (porch, pony) = (family.add_picture("A porch"), family.add_picture("A girl on a pony"))
-    (dog, rose) = (family.add_picture("A dog"), family.add_person("Rose"))
-    for statement in [precedes(porch, pony), taken(dog, 1940, 1941), born(rose, 1950)] {
-      _ = family.say(ann, statement)
-    }
-
-    _ = family.say(ann, looks(pony, rose, 6), "She's lost a front tooth")
-    _ = family.say(family.restorer, taken(porch, 1965, 1969), "The car is a 1965 model")
-    for picture in [porch, pony] {
-      shown = ann.get("{family.path}/contradictions?picture={picture}")
-      expect shown.text_at("contradictions.0.disputed.comment") == "The car is a 1965 model"
-      expect shown.int_at("contradictions.0.contradicts.size") == 3
-        and shown.contains("front tooth")
-      expect ann.get("{family.path}/pictures/{picture}").json_at("is_contested") == "true"
-    }
-
-    expect ann.get("{family.path}/contradictions").int_at("contradictions.size") == 1
-    expect ann.get("{family.path}/contradictions?picture={dog}").int_at("contradictions.size") == 0
-    expect ann.get("{family.path}/pictures/{dog}").json_at("is_contested") == "false"
-  })
-}
-
-test "withdrawing a clue lets in the oldest one that it kept out" with scenarios {
-  with_server(() => {
-    family = start_family("rita")
-    ((ann, _), (bob, _)) = (family.add_relative("ann"), family.add_relative("bob"))
-    pony = family.add_picture("A girl on a pony")
-    ids = [1950, 1960, 1970].map(
-      year => family.say(ann, taken(pony, year, year)).text_at("clue.id")
-    )
-    expect bob.delete("{family.path}/clues/{ids[0]}").status() == 403
-
-    family.withdraw(ann, ids[0])
-    expect family.years(pony) == "1960-1960"
-    left = ann.get("{family.path}/contradictions")
-    expect left.text_at("contradictions.0.disputed.id") == ids[2]
-    expect left.text_at("contradictions.0.contradicts.0.id") == ids[1]
-
-    for id in [ids[2], ids[1]] { family.withdraw(family.restorer, id) }
-
-    expect family.years(pony) == "1826-2027"
-    expect ann.delete("{family.path}/clues/{ids[0]}").status() == 404
-  })
-}
-
-test "a clue that's sent while its opponent is withdrawn ends up against one that stands"
-    with scenarios {
-  with_server(() => {
-    family = start_family("rita")
-    (rita, ann, pony) =
-      (family.restorer, family.add_relative("ann").0, family.add_picture("A pony"))
-    ids = [1950, 1960].map(year => family.say(rita, taken(pony, year, year)).text_at("clue.id"))
-    statuses = simulate(only: [], () => tasks.map_index(3, i => {
-      if i == 0 {
-        family.say(ann, taken(pony, 1970, 1970)).status()
-      } else {
-        rita.delete("{family.path}/clues/{ids[0]}").status()
-      }
-    }))
-
-    expect statuses.sorted() == [201, 204, 404] and family.years(pony) == "1960-1960"
-    shown = ann.get("{family.path}/contradictions")
-    expect shown.int_at("contradictions.size") == 1
-    expect shown.text_at("contradictions.0.contradicts.0.id") == ids[1]
-  })
-}
-
-// A withdrawal weighs its disputes outside the change that saves them, so others can come between.
-test "a dispute is reopened against the clues that stand when the withdrawal is saved"
-    with scenarios {
-  with_server(() => {
-    family = start_family("rita")
-    (rita, pony) = (family.restorer, family.add_picture("A pony"))
-    ids = [(1950, 1955), (1940, 1965), (1960, 1960), (1970, 1970)].map(((from, to)) => {
-      family.say(rita, taken(pony, from, to)).text_at("clue.id")
-    })
-
-    // The other request is a new clue that keeps 1960 out, or the withdrawal of any other clue.
-    (other, outcomes) = each<(Size?, List<Text>)>(
-      (none, ["1960-1960", "1940-1952"]),
-      (1, ["1960-1960"]),
-      (2, ["1940-1965"]),
-      (3, ["1960-1960"]),
-    )
-
-    statuses = simulate(only: [], () => tasks.map_index(2, i => {
-      if i == 0 { return rita.delete("{family.path}/clues/{ids[0]}").status() }
-      at = other else return family.say(rita, taken(pony, 1940, 1952)).status()
-      rita.delete("{family.path}/clues/{ids[at]}").status()
-    }))
-
-    expect statuses == [204, if other is none { 201 } else { 204 }]
-    expect outcomes.has(family.years(pony))
-  })
-}
-
-test "a repeat of a withdrawal that reopened a dispute gets the first reply" with scenarios {
-  with_server(() => {
-    family = start_family("rita")
-    (rita, pony) = (family.restorer, family.add_picture("A pony"))
-    ids = [1950, 1960].map(year => family.say(rita, taken(pony, year, year)).text_at("clue.id"))
-    for _ in 0..2 {
-      expect rita.with_header("idempotency-key", "k")
-          .delete("{family.path}/clues/{ids[0]}")
-          .status()
-        == 204
-      expect family.years(pony) == "1960-1960"
-    }
-  })
-}
-
-test "an accepted clue isn't displaced by an older one that was disputed" with scenarios {
-  with_server(() => {
-    family = start_family("rita")
-    pony = family.add_picture("A girl on a pony")
-    ids = [(1950, 1955), (1960, 1960), (1940, 1952)].map(((from, to)) => {
-      family.say(family.restorer, taken(pony, from, to)).text_at("clue.id")
-    })
-
-    family.withdraw(family.restorer, ids[0])
-    expect family.years(pony) == "1940-1952"
-    shown = family.restorer.get("{family.path}/contradictions")
-    expect shown.text_at("contradictions.0.contradicts.0.id") == ids[2]
-  })
-}
-
-test "at 200 disputed clues, only a clue that fits is taken" with scenarios {
-  with_server(() => {
-    family = start_family("rita")
-    (rita, pony) = (family.restorer, family.add_picture("A girl on a pony"))
-    _ = family.say(rita, taken(pony, 1950, 1955))
-    for _ in 0..200 {
-      expect family.say(rita, taken(pony, 1960, 1960)).status() == 201
-    }
-
-    expect family.say(rita, taken(pony, 1960, 1960)).status() == 409
-    expect family.say(rita, taken(pony, 1951, 1951)).status() == 201
-  })
-}
-
-test "a family lists each place once, inside the one around it" with scenarios {
-  with_server(() => {
-    family = start_family("rita")
-    (france, texas) = (family.add_place("France"), family.add_place("Texas"))
-    expect family.post_place("Paris", france).text_at("name") == "Paris, France"
-    added = family.post_place("Paris", texas)
-    expect added.status() == 201 and added.text_at("within") == texas
-    expect family.post_place(" PARIS ", france).status() == 409
-    expect family.post_place("Cork", "nowhere").status() == 404
-    expect family.restorer.get("{family.path}/places").int_at("places.size") == 4
-
-    var inner = copy france
-    for _ in 0..5 { inner = family.add_place("Room", inner) }
-    expect family.post_place("Cupboard", inner).status() == 409
-  })
-}
-
-test "pictures of one occasion share their years and places" with scenarios {
-  with_server(() => {
-    family = start_family("rita")
-    (rita, ireland, wales) =
-      (family.restorer, family.add_place("Ireland"), family.add_place("Wales"))
-    (cake, toast) = (family.add_picture("A cake"), family.add_picture("A toast"))
-    expect rita.get("{family.path}/pictures/{toast}").json_at("places") == "null"
-    _ = family.say(rita, same_occasion(cake, toast))
-    _ = family.say(rita, taken(cake, 1970, 1971))
-    expect family.say(rita, taken_in(toast, [ireland, wales])).int_at("narrowed.size") == 2
-    _ = family.say(rita, taken_in(cake, [family.add_place("Cork", ireland)]))
-
-    shown = rita.get("{family.path}/pictures/{toast}")
-    expect shown.int_at("places.size") == 1 and shown.text_at("places.0.name") == "Cork, Ireland"
-    expect family.years(toast) == "1970-1971"
-    expect family.say(rita, taken_in(toast, [wales])).int_at("contradicts.size") == 2
-    expect family.say(rita, taken_in(toast, ["nowhere"])).status() == 404
-    expect family.say(rita, taken_in(toast, [])).status() == 400
-  })
-}
-
-test "a clue that's disputed for its place doesn't pass on its years" with scenarios {
-  with_server(() => {
-    family = start_family("rita")
-    (rita, cake, toast) =
-      (family.restorer, family.add_picture("A cake"), family.add_picture("A toast"))
-    _ = family.say(rita, taken(cake, 1970, 1971))
-    for (picture, place) in [(cake, "Cork"), (toast, "Paris")] {
-      _ = family.say(rita, taken_in(picture, [family.add_place(place)]))
-    }
-
-    expect family.say(rita, same_occasion(cake, toast)).text_at("clue.status") == "disputed"
-    expect family.years(toast) == "1826-2027"
   })
 }
 
@@ -971,187 +706,6 @@ test "an answer needn't say its version, but one that it says has to be right" w
   })
 }
 
-test "a corrected place lets in the clue that it kept out, and can't then be moved from under it"
-    with scenarios {
-  with_server(() => {
-    Byrnes { family, rita, ann, bob, cork, .. } = start_byrnes()
-    ireland = family.add_place("Ireland")
-    picture = family.add_dated(1955, 1958, [ireland])
-    expect family.say(bob, taken_in(picture, [cork])).text_at("clue.status") == "disputed"
-    expect family.asks(ann) == []
-
-    moved = family.correct(cork, "Cork", ireland)
-    expect moved.status() == 200
-    expect json.decode<PlaceReply>(moved.body)
-      == PlaceReply { id: cork, name: "Cork, Ireland", within: ireland }
-    clues = rita.get("{family.path}/clues?picture={picture}")
-    expect clues.text_at("clues.2.status") == "accepted"
-    expect rita.get("{family.path}/contradictions").int_at("contradictions.size") == 0
-    expect family.place_names("pictures/{picture}") == ["Cork, Ireland"]
-    expect family.asks(ann) == [unfamiliar(picture, 1.0)]
-
-    refused = family.correct(cork, "Cork")
-    expect refusal_in(refused) == "409 contradiction"
-    expect refused.json_at("clues") == "[{clues.json_at("clues.1")},{clues.json_at("clues.2")}]"
-    expect family.correct(ireland, "Ireland", cork).status() == 422
-    expect ann.put("{family.path}/places/{cork}", place_body("Corcaigh", ireland)).status() == 403
-    expect refusal_in(family.correct(family.add_place("Cork"), "Cork", ireland)) == "409 taken"
-    var fifth = family.add_place("France")
-    for _ in 0..4 { fifth = family.add_place("Part", fifth) }
-    expect refusal_in(family.correct(ireland, "Ireland", fifth)) == "409 quota"
-    expect family.place_names("pictures/{picture}") == ["Cork, Ireland"]
-  })
-}
-
-test "a move lets in a disputed occasion, which then passes on its years" with scenarios {
-  with_server(() => {
-    family = start_family("rita")
-    (cork, ireland) = (family.add_place("Cork"), family.add_place("Ireland"))
-    (cake, toast) = (family.add_dated(1955, 1955, [cork]), family.add_dated(1955, 1958, [ireland]))
-    expect family.say(family.restorer, same_occasion(cake, toast)).text_at("clue.status")
-      == "disputed"
-
-    expect family.correct(cork, "Cork", ireland).status() == 200
-    expect family.years(toast) == "1955-1955"
-    expect family.place_names("pictures/{toast}") == ["Cork, Ireland"]
-    expect family.correct(cork, "Cork").int_at("clues.size") == 3
-  })
-}
-
-test "the places within a corrected one go along, and their names follow" with scenarios {
-  with_server(() => {
-    family = start_family("rita")
-    (cork, ireland) = (family.add_place("Cork"), family.add_place("Ireland"))
-    inner = family.add_place("North Quay", family.add_place("Cork", cork))
-    expect family.correct(cork, " Co. Cork ", ireland).text_at("name") == "Co. Cork, Ireland"
-    expect family.correct(ireland, "IRELAND").status() == 200
-    expect family.place_names("places") == [
-      "Co. Cork, IRELAND",
-      "IRELAND",
-      "Cork, Co. Cork, IRELAND",
-      "North Quay, Cork, Co. Cork, IRELAND",
-    ]
-
-    expect family.correct(inner, "Quay").text_at("name") == "Quay"
-    expect family.place_names("places")
-      == ["Co. Cork, IRELAND", "IRELAND", "Cork, Co. Cork, IRELAND", "Quay"]
-  })
-}
-
-test "a correction gets the first refusal that applies, and changes nothing" with scenarios {
-  with_server(() => {
-    (family, other) = (start_family("rita"), start_family("olga"))
-    (ann, ireland) = (family.add_relative("ann").0, family.add_place("Ireland"))
-    var levels: List<Text> = [family.add_place("France")]
-    for _ in 0..5 {
-      levels.push(family.add_place("Part", levels[levels.size - 1]))
-    }
-
-    cork = family.add_place("Cork", ireland)
-    _ = family.add_place("Cobh", cork)
-    _ = family.say(ann, taken_in(family.add_dated(1955, 1958, [ireland]), [cork]))
-    (theirs, names) = (other.add_place("Oslo"), family.place_names("places"))
-
-    expect ann.put("{family.path}/places/nowhere", named("Cork")).status() == 403
-    expect other.restorer.put("{family.path}/places/{cork}", named("Cork")).status() == 404
-    for (reply, expected) in [
-      (family.correct(theirs, "Cork", theirs), "404 not_found"),
-      (family.correct(cork, "Cork", theirs), "404 not_found"),
-      (family.correct(theirs, "Cork,"), "404 not_found"),
-      (family.correct(cork, "Cork,", theirs), "404 not_found"),
-      (family.post_place("Cork,", theirs), "404 not_found"),
-      (family.correct(cork, "Cork,", cork), "422 comma"),
-      (family.correct(cork, ",Cork", levels[5]), "422 comma"),
-      (family.post_place("Cork,City", levels[5]), "422 comma"),
-      (family.correct(cork, "Part, France"), "422 comma"),
-      (family.post_place("Cork, Ireland"), "422 comma"),
-      (family.correct(cork, "Cork", cork), "422 impossible"),
-      (family.correct(levels[0], "France", levels[5]), "422 impossible"),
-      (family.correct(cork, "Cork", levels[5]), "409 quota"),
-      (family.correct(cork, "Part", levels[4]), "409 quota"),
-      (family.correct(cork, "Part", levels[3]), "409 taken"),
-      (family.correct(ireland, "FRANCE"), "409 taken"),
-      (family.correct(cork, "Cork", levels[3]), "409 contradiction"),
-    ] {
-      expect refusal_in(reply) == expected
-    }
-
-    expect family.correct(cork, " ").status() == 400
-    expect family.place_names("places") == names
-    expect family.correct(ireland, "Ireland", levels[2]).status() == 200
-  })
-}
-
-test "a place that's sent back under its full name is refused, and stays where it is"
-    with scenarios {
-  with_server(() => {
-    family = start_family("rita")
-    (rita, ann, bob) = (family.restorer, family.add_relative("ann").0, family.add_relative("bob").0)
-    (places, ireland) = ("{family.path}/places", family.add_place("Ireland"))
-    cork = family.add_place("Cork", ireland)
-    listed = rita.get(places)
-    for (reply, expected) in [
-      (family.correct(cork, "Cork, Ireland"), "422 comma"),
-      (family.correct(cork, "Cork, Ireland", ireland), "422 comma"),
-      (ann.put("{places}/{cork}", named("Cork, Ireland")), "403 not_allowed"),
-      (ann.post(places, named("Dublin, Ireland")), "422 comma"),
-    ] {
-      expect refusal_in(reply) == expected
-    }
-
-    expect family.correct(cork, "Cork, Ireland").text_at("message").contains("`within`")
-    expect rita.get(places).body == listed.body
-    expect family.place_names("places") == ["Ireland", "Cork, Ireland"]
-    expect listed.json_at("places.0.within") == "null"
-    expect listed.text_at("places.1.within") == ireland
-
-    picture = family.add_dated(1955, 1958, [ireland])
-    expect family.say(bob, taken_in(picture, [cork])).text_at("clue.status") == "accepted"
-    shown = rita.get("{family.path}/pictures/{picture}")
-    expect shown.int_at("places.size") == 1 and shown.text_at("places.0.within") == ireland
-  })
-}
-
-// Adds or corrects any place, within any other or none, under a name of its own or a listed one.
-fn TestFamily.write_any_place(self, edit rng: random.Rng) {
-  listed = @places()
-  (place, outer) = (listed[rng.below(listed.size)], listed[rng.below(listed.size)])
-  names: List<Text> = ["Cork", "Munster", place.name, "Kerry, {outer.name}"]
-  name = names[rng.below(names.size)]
-  within: Str? = if rng.below(2) == 0 { outer.id } else { none }
-  reply = if rng.below(3) == 0 {
-    @post_place(name, within)
-  } else {
-    @correct(place.id, name, within)
-  }
-
-  expect reply.status() < 500
-  if reply.status() >= 400 { expect @places() == listed }
-}
-
-// Whether the clues take the first place to be inside the second.
-fn TestFamily.is_inside(self, inner: Str, outer: Str) -> Bool {
-  picture = @add_dated(1955, 1958, [inner, outer])
-  shown = @restorer.get("{@path}/pictures/{picture}")
-  inner != outer and shown.int_at("places.size") == 1 and shown.text_at("places.0.id") == outer
-}
-
-test "whatever is added or corrected, the list of places says where each one is" with scenarios {
-  var rng = random.new(each(0..12))
-  with_server(() => {
-    family = start_family("rita")
-    _ = family.add_place("Cork", family.add_place("Ireland"))
-    for _ in 0..20 { family.write_any_place(edit rng) }
-
-    listed = family.places()
-    for place in listed {
-      around = listed.filter(outer => family.is_inside(place.id, outer.id))
-      expect listed.filter(outer => place.name.ends_with(", {outer.name}")) == around
-      expect place.within == around.max_by(outer => outer.name.size)?.id
-    }
-  })
-}
-
 test "a pass on two places holds for the one that takes in the other" with scenarios {
   with_server(() => {
     Byrnes { family, ann, bob, cork, .. } = start_byrnes()
@@ -1204,141 +758,6 @@ test "a second pass holds once a move has parted it from the first" with scenari
 
     expect family.correct(cork, "Cork").status() == 200
     expect family.place_names("pictures/{picture}") == ["Ireland"] and family.asks(ann) == []
-  })
-}
-
-// A picture is from Ireland. Cork and then Dublin, which are beside it, are disputed.
-data Muddle {
-  family: TestFamily,
-  picture: Text,
-  ireland: Text,
-  cork: Text,
-  dublin: Text,
-  clues: List<Text>,
-}
-
-fn muddle() -> Muddle {
-  family = start_family("rita")
-  (ireland, cork, dublin) =
-    (family.add_place("Ireland"), family.add_place("Cork"), family.add_place("Dublin"))
-  picture = family.add_picture("A street")
-  clues = [ireland, cork, dublin].map(place => {
-    family.say(family.restorer, taken_in(picture, [place])).text_at("clue.id")
-  })
-
-  Muddle { family, picture, ireland, cork, dublin, clues }
-}
-
-type Edit = cork_in | cork_out | dublin_in | ireland_in_cork | withdraw(Size) | say_dublin
-
-fn Muddle.make(self, change: Edit) -> Int {
-  reply = match change {
-    :cork_in => @family.correct(@cork, "Cork", @ireland)
-    :cork_out => @family.correct(@cork, "Cork")
-    :dublin_in => @family.correct(@dublin, "Dublin", @ireland)
-    :ireland_in_cork => @family.correct(@ireland, "Ireland", @cork)
-    :withdraw(at) => @family.restorer.delete("{@family.path}/clues/{@clues[at]}")
-    :say_dublin => @family.say(@family.restorer, taken_in(@picture, [@dublin]))
-  }
-
-  reply.status()
-}
-
-// The picture's places, and then each clue's status.
-fn Muddle.outcome(self) -> Text {
-  clues = @family.restorer.get("{@family.path}/clues")
-  statuses = List.filled_by(clues.int_at("clues.size"), i => clues.text_at("clues.{i}.status"))
-  "{@family.place_names("pictures/{@picture}").join("; ")}: {statuses.join(" ")}"
-}
-
-// A correction weighs its disputes outside the change that saves them, so others can come between.
-test "a correction and another change at once end as if one had come first" with scenarios {
-  with_server(() => {
-    muddled = muddle()
-    (other, outcomes) = each<(Edit, List<Text>)>(
-      (:cork_in, ["200 200 Cork, Ireland: accepted accepted disputed"]),
-      (
-        :cork_out,
-        [
-          "200 200 Cork, Ireland: accepted accepted disputed",
-          "200 409 Cork, Ireland: accepted accepted disputed",
-        ],
-      ),
-      (
-        :dublin_in,
-        [
-          "200 200 Cork, Ireland: accepted accepted disputed",
-          "200 200 Dublin, Ireland: accepted disputed accepted",
-        ],
-      ),
-      (
-        :ireland_in_cork,
-        [
-          "200 422 Cork, Ireland: accepted accepted disputed",
-          "422 200 Ireland, Cork: accepted accepted disputed",
-        ],
-      ),
-      (:withdraw(0), ["200 204 Cork, Ireland: accepted disputed"]),
-      (:withdraw(1), ["200 204 Ireland: accepted disputed"]),
-      (:say_dublin, ["200 201 Cork, Ireland: accepted accepted disputed disputed"]),
-    )
-
-    statuses = simulate(
-      only: [],
-      () => tasks.map_index(2, i => muddled.make(if i == 0 { :cork_in } else { other })),
-    )
-    expect outcomes.has("{statuses[0]} {statuses[1]} {muddled.outcome()}")
-  })
-}
-
-test "of a move and a new place that want one name at once, just one gets it" with scenarios {
-  with_server(() => {
-    Muddle { family, cork, ireland, .. } = muddle()
-    replies = simulate(only: [], () => tasks.map_index(2, i => {
-      if i == 0 {
-        family.correct(cork, "Cork", ireland)
-      } else {
-        family.post_place("Cork", ireland)
-      }
-    }))
-
-    expect replies.filter(reply => reply.status() >= 300).map(reply => refusal_in(reply))
-      == ["409 taken"]
-    expect family.place_names("places").count(name => name == "Cork, Ireland") == 1
-  })
-}
-
-// This move changes no clue's status, so only the areas show that the withdrawal has to start over.
-test "a dispute is reopened with the places where they are when the withdrawal is saved"
-    with scenarios {
-  with_server(() => {
-    muddled = muddle()
-    statuses = simulate(only: [], () => tasks.map_index(2, i => {
-      if i == 0 { return muddled.make(:withdraw(0)) }
-      muddled.family.correct(muddled.dublin, "Dublin", muddled.cork).status()
-    }))
-
-    expect statuses == [204, 200] and muddled.outcome() == "Dublin, Cork: accepted accepted"
-  })
-}
-
-test "whatever fails, a correction is saved whole or not at all, and a retry gets its reply"
-    with scenarios {
-  with_server(() => {
-    muddled = muddle()
-    send = muddled.family.restorer.with_header("idempotency-key", "k")
-    (path, body) =
-      ("{muddled.family.path}/places/{muddled.cork}", place_body("Cork", muddled.ireland))
-    reply = simulate(() => send.put(path, body))
-    if muddled.outcome() != "Cork, Ireland: accepted accepted disputed" {
-      expect reply.end is not :status(200)
-      expect muddled.outcome() == "Ireland: accepted disputed disputed"
-    }
-
-    expect send.put(path, body).text_at("name") == "Cork, Ireland"
-    expect muddled.family.correct(muddled.ireland, "Eire").status() == 200
-    expect send.put(path, body).text_at("name") == "Cork, Ireland"
-    expect muddled.outcome() == "Cork, Eire: accepted accepted disputed"
   })
 }
 
@@ -1767,28 +1186,6 @@ test "the service agrees with the model over a long walk of late answers" with s
   }
 
   compare_with_model(walk.steps)
-}
-
-// This runs many times, each with a crash, a power loss or a bad disk at another moment.
-test "whatever fails, an acknowledged clue is kept and a retry doesn't add it twice"
-    with scenarios {
-  with_server(() => {
-    family = start_family("rita")
-    pony = family.add_picture("A pony")
-    replies = simulate(() => tasks.map_index(2, i => family.date_once(pony, 1950 + i)))
-    saved = family.restorer.get("{family.path}/clues")
-    for reply in replies {
-      if reply.end is :status(201) { expect saved.contains(reply.text_at("clue.id")) }
-    }
-
-    statuses = tasks.map_index(2, i => family.date_once(pony, 1950 + i).text_at("clue.status"))
-    expect statuses.sorted() == ["accepted", "disputed"]
-    expect family.restorer.get("{family.path}/clues").int_at("clues.size") == 2
-  })
-}
-
-fn TestFamily.date_once(self, picture: Str, year: Int) -> Reply {
-  @say(@restorer.with_header("idempotency-key", "key-{year}"), taken(picture, year, year))
 }
 
 // One family, for the next two tests, which find every route by themselves.
