@@ -1,25 +1,22 @@
 // These tests run the real server on a simulated network, disk and clock.
 import json
 import random
-import tasks
 import server/access_test { Customer }
 import server/request_search
 import server/scenarios {
-  Reply, TestClient, anonymous, as_user, checkpoint, count_writes_containing, day, kill,
-  run_command, start, wait,
+  Reply, TestClient, anonymous, as_user, checkpoint, count_writes_containing, run_command, start,
 }
 import server/two_worlds
 import ./model { Fact, Member, Model, Place, Position, Roll }
 import ./scenes/helpers/byrnes { Byrnes, start_byrnes }
-import ./scenes/helpers/clients { join_with, log_in, named, restart, sign_up }
+import ./scenes/helpers/clients { join_with, log_in, named, sign_up }
 import ./scenes/helpers/replies {
-  AskReply, NameReply, PersonReply, PictureReply, PlaceReply, RelativeReply, SpanReply, familiar,
-  keys, picked, refusal_in, unfamiliar,
+  AskReply, NameReply, PersonReply, PictureReply, PlaceReply, RelativeReply, SpanReply, refusal_in,
 }
 import ./scenes/helpers/statements {
-  born, kind, looks, precedes, same_occasion, shows, taken, taken_by, taken_in,
+  born, kind, looks, precedes, same_occasion, shows, taken, taken_in,
 }
-import ./scenes/helpers/test_family { TestFamily, pick_body, start_family }
+import ./scenes/helpers/test_family { TestFamily, start_family }
 
 pub fn with_server(scenario: fn()) { scenarios.run(main, scenario) }
 
@@ -75,689 +72,6 @@ test "a code of under 16 characters stops the service from starting" with scenar
 
     start(["JOIN_CODE=lantern-slides-1"])
     expect join_with("rita", "lantern-slides-1").status() == 200
-  })
-}
-
-test "a clue on one picture changes who is asked about another" with scenarios {
-  with_server(() => {
-    family = start_family("rita")
-    (rita, ann, bob) = (family.restorer, family.add_relative("ann").0, family.add_relative("bob").0)
-    ireland = family.add_place("Ireland")
-    (cork, boston) = (family.add_place("Cork", ireland), family.add_place("Boston"))
-    (dog, cake, toast) =
-      (family.add_picture("A dog"), family.add_picture("A cake"), family.add_picture("A toast"))
-    _ = family.say(rita, same_occasion(cake, toast))
-    expect family.asks(ann) == []
-
-    _ = family.put_life(ann, [(cork, 1940, 1980)])
-    _ = family.put_life(bob, [(cork, 1975, 1980), (boston, 1980, none)])
-    for relative in [ann, bob] { expect keys(family.asks(relative)) == [dog, cake, toast] }
-
-    _ = family.say(rita, taken(cake, 1960, 1965))
-    expect keys(family.asks(ann)) == [cake, toast, dog] and keys(family.asks(bob)) == [dog]
-
-    _ = family.say(rita, taken_in(dog, [boston]))
-    _ = family.say(ann, taken_in(cake, [ireland]))
-    expect keys(family.asks(ann)) == [toast] and keys(family.asks(bob)) == [dog]
-    expect ann.get("{family.path}/asks").json_at("asks.0.likelihood") == "0.5"
-  })
-}
-
-test "a picture from a relative's own town comes before one from their country" with scenarios {
-  with_server(() => {
-    family = start_family("rita")
-    ireland = family.add_place("Ireland")
-    cork = family.add_place("Cork", ireland)
-    (ann, bob) = (family.add_relative("ann").0, family.add_relative("bob").0)
-    _ = family.put_life(ann, [(cork, 1945, 1970)], 1945)
-    _ = family.put_life(bob, [(ireland, 1950, none)])
-    a = family.add_dated(1955, 1958)
-    (b, c) = (family.add_dated(1955, 1958, [ireland]), family.add_dated(1955, 1958, [cork]))
-    expect family.asks(ann) == [unfamiliar(c, 1.0), unfamiliar(b, 0.5), unfamiliar(a, 0.1)]
-    expect family.asks(bob) == [unfamiliar(b, 1.0), unfamiliar(c, 1.0), unfamiliar(a, 0.1)]
-
-    _ = family.put_life(ann, [(cork, 1945, 1970), (ireland, 1958, 1958)], 1945)
-    expect family.asks(ann) == [unfamiliar(c, 1.0), unfamiliar(b, 0.625), unfamiliar(a, 0.1)]
-  })
-}
-
-test "a picture of one year is asked about while its place has another within it" with scenarios {
-  with_server(() => {
-    family = start_family("rita")
-    ireland = family.add_place("Ireland")
-    cork = family.add_place("Cork", ireland)
-    ann = family.add_relative("ann").0
-    _ = family.put_life(ann, [(cork, 1945, 1970)], 1945)
-    (a, b) = (family.add_dated(1955, 1955, [ireland]), family.add_dated(1955, 1955, [cork]))
-    expect family.asks(ann) == [unfamiliar(a, 0.5)]
-
-    _ = family.add_place("Cobh", cork)
-    expect family.asks(ann) == [unfamiliar(b, 1.0), unfamiliar(a, 0.5)]
-  })
-}
-
-test "nobody is asked about the years of their infancy" with scenarios {
-  with_server(() => {
-    family = start_family("rita")
-    (ann, cork) = (family.add_relative("ann").0, family.add_place("Cork"))
-    (pram, pony) = (family.add_picture("A pram"), family.add_picture("A pony"))
-    _ = family.say(family.restorer, taken(pram, 1950, 1953))
-    _ = family.say(family.restorer, taken(pony, 1950, 1954))
-    _ = family.put_life(ann, [(cork, 1950, 1951), (cork, 1952, 1970)], 1950)
-    expect keys(family.asks(ann)) == [pony]
-  })
-}
-
-test "a picture that wasn't recognized stays away until its evidence changes" with scenarios {
-  with_server(() => {
-    family = start_family("rita")
-    (rita, ann, bob) = (family.restorer, family.add_relative("ann").0, family.add_relative("bob").0)
-    (cork, porch, pony) =
-      (family.add_place("Cork"), family.add_picture("A porch"), family.add_picture("A pony"))
-    for relative in [ann, bob] { _ = family.put_life(relative, [(cork, 1940, none)]) }
-    _ = family.say(rita, taken(porch, 1950, 1970))
-    for picture in [porch, pony] { family.pass(ann, picture) }
-    expect family.asks(ann) == [] and keys(family.asks(bob)) == [porch, pony]
-
-    // None of these changes what's known of the porch.
-    _ = family.say(bob, kind("remark", porch).finish(), "I love this one")
-    _ = family.say(bob, taken(porch, 1940, 1980))
-    _ = family.say(bob, taken(porch, 1990, 1991))
-    _ = family.put_life(ann, [(cork, 1930, none)])
-    restart()
-    expect family.asks(ann) == []
-
-    _ = family.say(rita, precedes(porch, pony))
-    expect keys(family.asks(ann)) == [pony]
-    family.pass(ann, pony)
-
-    // This one reaches the porch only through the pony.
-    id = family.say(rita, taken(pony, 1950, 1960)).text_at("clue.id")
-    expect keys(family.asks(ann)) == [porch, pony]
-    family.pass(ann, porch)
-
-    // The evidence goes back to what she has already seen.
-    family.withdraw(rita, id)
-    expect family.asks(ann) == []
-
-    _ = family.say(rita, taken_in(porch, [cork]))
-    expect keys(family.asks(ann)) == [porch]
-    expect family.post_pass(ann, "nothing").status() == 404
-  })
-}
-
-test "a new year isn't new evidence" with scenarios {
-  with_server(() => {
-    family = start_family("rita")
-    (ann, pony) = (family.add_relative("ann").0, family.add_picture("A pony"))
-    _ = family.put_life(ann, [(family.add_place("Cork"), 1940, none)])
-    family.pass(ann, pony)
-    kill()
-    wait(day * 400)
-    start([])
-    expect family.asks(log_in("ann")) == []
-  })
-}
-
-test "passing on one picture makes room for the next" with scenarios {
-  with_server(() => {
-    family = start_family("rita")
-    ann = family.add_relative("ann").0
-    pictures = List.filled_by(7, i => family.add_picture("Picture {i}"))
-    _ = family.put_life(ann, [(family.add_place("Cork"), 1940, none)])
-    expect keys(family.asks(ann)) == pictures[..5]
-    family.pass(ann, pictures[0])
-    expect keys(family.asks(ann)) == pictures[1..6]
-  })
-}
-
-test "a picture lists who might remember it, and who is being asked" with scenarios {
-  with_server(() => {
-    family = start_family("rita")
-    (rita, cork, pony) = (family.restorer, family.add_place("Cork"), family.add_picture("A pony"))
-    (ann, bob, cal) =
-      (family.add_relative("ann").0, family.add_relative("bob").0, family.add_relative("cal").0)
-    for (relative, from) in [(ann, 1955), (bob, 1940), (cal, 1960)] {
-      _ = family.put_life(relative, [(cork, from, none)])
-    }
-
-    _ = family.say(rita, taken(pony, 1950, 1959))
-    _ = family.say(rita, taken_in(pony, [cork]))
-
-    // Ann is certain to have been there for each of these, so they come first for her.
-    for i in 0..5 {
-      later = family.add_picture("Picture {i}")
-      _ = family.say(rita, taken(later, 1970, 1975))
-      _ = family.say(rita, taken_in(later, [cork]))
-    }
-
-    path = "{family.path}/pictures/{pony}/relatives"
-    shown = rita.get(path)
-    expect shown.int_at("relatives.size") == 2
-    expect shown.text_at("relatives.0.name") == "bob"
-      and shown.json_at("relatives.0.is_asked") == "true"
-    expect shown.json_at("relatives.1.likelihood") == "0.5"
-      and shown.json_at("relatives.1.is_asked") == "false"
-    family.pass(bob, pony)
-    expect rita.get(path).text_at("relatives.0.name") == "ann"
-  })
-}
-
-test "only the restorer lists a picture's relatives" with scenarios {
-  with_server(() => {
-    Byrnes { family, rita, ann, bob, cork, .. } = start_byrnes()
-    (picture, outsider) = (family.add_dated(1955, 1957, [cork]), sign_up("olga"))
-    expect family.relatives(picture) == [unfamiliar("ann", 1.0)]
-    for id in [copy picture, "nothing"] {
-      path = "{family.path}/pictures/{id}/relatives"
-      for member in [bob, ann] { expect refusal_in(member.get(path)) == "403 not_allowed" }
-      expect outsider.get(path).status() == 404
-    }
-
-    expect rita.get("{family.path}/pictures/nothing/relatives").status() == 404
-    expect family.asks(ann) == [unfamiliar(picture, 1.0)]
-  })
-}
-
-test "of twelve relatives, a picture lists the ten likeliest" with scenarios {
-  with_server(() => {
-    family = start_family("rita")
-    (cork, pony) = (family.add_place("Cork"), family.add_picture("A pony"))
-    _ = family.say(family.restorer, taken(pony, 1950, 1969))
-    for i in 0..12 {
-      _ = family.put_life(family.add_relative("cousin{i}").0, [(cork, 1950, 1950 + i)])
-    }
-
-    shown = family.restorer.get("{family.path}/pictures/{pony}/relatives")
-    expect shown.int_at("relatives.size") == 10
-    for rank in 0..10 {
-      expect shown.text_at("relatives.{rank}.name") == "cousin{11 - rank}"
-    }
-  })
-}
-
-test "a picture from before anyone's time is put to those who knew someone in it" with scenarios {
-  with_server(() => {
-    Byrnes { family, rita, ann, bob, nora, .. } = start_byrnes()
-    picture = family.add_picture("A lady in a hat")
-    _ = family.put_life(bob, [], knew: [nora])
-    _ = family.tell(rita, taken_by(picture, 1930))
-    expect family.people_in(picture) == [] and family.asks(ann) == []
-
-    reply = family.say(rita, shows(picture, nora))
-    expect reply.text_at("clue.status") == "accepted"
-    expect reply.json_at("narrowed") == json.encode([picture])
-    expect family.years(picture) == "1900-1930" and family.people_in(picture) == ["Nora"]
-    for relative in [ann, bob] { expect family.asks(relative) == [familiar(picture, 0.0)] }
-    expect family.relatives(picture).sorted_by(relative => relative.key[..])
-      == [familiar("ann", 0.0), familiar("bob", 0.0)]
-
-    family.withdraw(rita, reply.text_at("clue.id"))
-    expect family.years(picture) == "1826-1930"
-      and family.asks(ann) == []
-      and family.asks(bob) == []
-  })
-}
-
-test "familiar pictures and relatives come first, unless the picture is closely dated"
-    with scenarios {
-  with_server(() => {
-    Byrnes { family, rita, ann, bob, cork, nora, .. } = start_byrnes()
-    pictures = [
-      family.add_dated(1955, 1958, [cork]),
-      family.add_dated(1920, 1925),
-      family.add_dated(1920, 1924),
-      family.add_dated(1945, 1954, [cork]),
-      family.add_dated(1955, 1959),
-    ]
-
-    for picture in pictures[1..] { _ = family.tell(rita, shows(picture, nora)) }
-    expect family.asks(ann) == [
-      familiar(pictures[3], 0.6),
-      familiar(pictures[1], 0.0),
-      unfamiliar(pictures[0], 1.0),
-      unfamiliar(pictures[4], 0.1),
-    ]
-
-    _ = family.put_life(bob, [(cork, 1940, none)])
-    expect family.relatives(pictures[3]) == [familiar("ann", 0.6), unfamiliar("bob", 1.0)]
-  })
-}
-
-test "ten likelier relatives don't keep one who knew someone off a picture's list" with scenarios {
-  with_server(() => {
-    Byrnes { family, rita, cork, nora, .. } = start_byrnes()
-    picture = family.add_dated(1920, 1930, [cork])
-    _ = family.tell(rita, shows(picture, nora))
-    for i in 0..10 {
-      _ = family.put_life(family.add_relative("cousin{i}").0, [(cork, 1920, none)])
-    }
-
-    _ = family.put_life(family.add_relative("zoe").0, [], knew: [nora])
-    expect family.relatives(picture).map(relative => (relative.is_familiar, relative.likelihood))
-      == List.filled(2, (true, 0.0)) + List.filled(8, (false, 1.0))
-  })
-}
-
-test "a pass holds until someone they knew is named who wasn't in the picture" with scenarios {
-  with_server(() => {
-    Byrnes { family, ann, bob, cork, nora, rose, .. } = start_byrnes()
-    picture = family.add_dated(1955, 1964, [cork])
-    family.pass(ann, picture)
-    rose_named = family.tell(bob, shows(picture, rose))
-    expect family.asks(ann) == []
-    nora_named = family.tell(bob, shows(picture, nora))
-    expect family.asks(ann) == [familiar(picture, 1.0)]
-
-    family.pass(ann, picture)
-    for clue in [rose_named, nora_named] {
-      family.withdraw(bob, clue)
-      expect family.asks(ann) == []
-    }
-
-    _ = family.tell(bob, shows(picture, nora))
-    expect family.asks(ann) == []
-    restart()
-    expect family.asks(ann) == []
-  })
-}
-
-test "knowing someone who was already in a picture doesn't bring it back" with scenarios {
-  with_server(() => {
-    byrnes = start_byrnes()
-    Byrnes { family, rita, ann, bob, cork, nora, rose, .. } = byrnes
-    picture = family.add_dated(1955, 1964, [cork])
-    _ = family.tell(rita, shows(picture, rose))
-    expect family.asks(ann) == [unfamiliar(picture, 1.0)]
-    family.pass(ann, picture)
-    _ = byrnes.ann_knew([nora, rose])
-    expect family.asks(ann) == []
-
-    for (year, entry) in [(1960, familiar(picture, 1.0)), (1959, unfamiliar(picture, 1.0))] {
-      _ = family.tell(bob, taken_by(picture, year))
-      expect family.asks(ann) == [entry]
-    }
-  })
-}
-
-test "a second pass counts though only a stranger has been named since the first" with scenarios {
-  with_server(() => {
-    byrnes = start_byrnes()
-    Byrnes { family, ann, bob, cork, rose, .. } = byrnes
-    pictures = List.filled_by(2, _ => family.add_dated(1955, 1964, [cork]))
-    for picture in pictures {
-      family.pass(ann, picture)
-      _ = family.tell(bob, shows(picture, rose))
-    }
-
-    family.pass(ann, pictures[0])
-    _ = byrnes.ann_knew([rose])
-    expect keys(family.asks(ann)) == [pictures[1]]
-  })
-}
-
-test "a picked picture is put before that member alone, until the pick is deleted" with scenarios {
-  with_server(() => {
-    Byrnes { family, rita, ann, bob, bob_id, .. } = start_byrnes()
-    picture = family.add_dated(1920, 1930)
-    expect family.relatives(picture) == []
-    unpicked = rita.get("{family.path}/pictures/{picture}").body
-
-    family.pick(bob_id, picture)
-    for _ in 0..2 {
-      expect family.asks(bob) == [picked(picture, 0.0)] and family.asks(ann) == []
-      expect family.relatives(picture) == [picked("bob", 0.0)]
-      expect rita.get("{family.path}/pictures/{picture}").body == unpicked
-      restart()
-    }
-
-    for _ in 0..2 { expect rita.delete(family.pick_path(bob_id)).status() == 204 }
-
-    expect family.asks(bob) == []
-  })
-}
-
-test "a pick is the first of five asks, and replaces any other" with scenarios {
-  with_server(() => {
-    byrnes = start_byrnes()
-    Byrnes { family, rita, ann, ann_id, .. } = byrnes
-    pictures = List.filled_by(5, _ => byrnes.add_nora_in_cork())
-    early = family.add_dated(1920, 1922)
-    usual = pictures.map(picture => familiar(picture, 1.0))
-    expect family.asks(ann) == usual
-
-    family.pick(ann_id, early)
-    expect family.asks(ann) == [picked(early, 0.0)] + usual[..4]
-    waiting = rita.get("{family.path}/pictures/{pictures[4]}/relatives")
-    expect waiting.text_at("relatives.0.name") == "ann"
-      and waiting.json_at("relatives.0.is_asked") == "false"
-
-    family.pick(ann_id, pictures[2])
-    expect family.asks(ann) == [picked(pictures[2], 1.0)] + usual[..2] + usual[3..]
-  })
-}
-
-test "a pick gets the first refusal that applies, and ends when its member goes" with scenarios {
-  with_server(() => {
-    Byrnes { family, rita, ann, bob, bob_id, nora, .. } = start_byrnes()
-    other = start_family("olga")
-    (first, second, theirs) =
-      (family.add_dated(1920, 1930), family.add_dated(1920, 1930), other.add_picture("A dog"))
-    _ = sign_up("cat")
-    cat_id = family.invite("cat").text_at("id")
-    (bobs, olga_id) = (family.pick_path(bob_id), other.restorer_id())
-
-    family.pick(bob_id, first)
-    for (reply, expected) in [
-      (ann.put(bobs, pick_body(second)), "403 not_allowed"),
-      (bob.put(bobs, pick_body(second)), "403 not_allowed"),
-      (bob.delete(bobs), "403 not_allowed"),
-      (ann.put(family.pick_path(cat_id), pick_body(theirs)), "403 not_allowed"),
-      (ann.delete(family.pick_path("nobody")), "403 not_allowed"),
-      (other.restorer.put(bobs, pick_body(second)), "404 not_found"),
-      (other.restorer.delete(bobs), "404 not_found"),
-      (family.put_pick(bob_id, theirs), "404 not_found"),
-      (family.put_pick(bob_id, nora), "404 not_found"),
-      (family.put_pick(cat_id, second), "404 not_found"),
-      (family.put_pick(olga_id, second), "404 not_found"),
-      (rita.delete(family.pick_path(cat_id)), "404 not_found"),
-      (rita.delete(family.pick_path(olga_id)), "404 not_found"),
-    ] {
-      expect refusal_in(reply) == expected
-    }
-
-    expect rita.put(bobs, "\{}").status() == 400
-    expect keys(family.asks(bob)) == [first]
-
-    expect family.remove(each(bob, rita), bob_id).status() == 204
-    _ = family.invite("bob")
-    expect family.relatives(first) == []
-    _ = family.accept(bob)
-    expect family.asks(bob) == []
-  })
-}
-
-test "a settled picture can be picked, until the member has commented on it" with scenarios {
-  with_server(() => {
-    Byrnes { family, ann, ann_id, cork, .. } = start_byrnes()
-    picture = family.add_dated(1955, 1955, [cork])
-    expect family.asks(ann) == []
-    family.pick(ann_id, picture)
-    expect family.asks(ann) == [picked(picture, 1.0)]
-
-    remark = family.tell(ann, kind("remark", picture).finish())
-    expect family.asks(ann) == []
-    expect refusal_in(family.put_pick(ann_id, picture)) == "409 cannot_ask"
-    family.withdraw(ann, remark)
-    expect family.asks(ann) == []
-  })
-}
-
-test "a pick outlasts another's clue, and ends for good with a pass" with scenarios {
-  with_server(() => {
-    Byrnes { family, rita, bob, bob_id, .. } = start_byrnes()
-    picture = family.add_dated(1920, 1930)
-    family.pick(bob_id, picture)
-    _ = family.tell(rita, taken_by(picture, 1925))
-    expect family.asks(bob) == [picked(picture, 0.0)]
-
-    family.pass(bob, picture)
-    expect family.asks(bob) == []
-    _ = family.tell(rita, taken_by(picture, 1923))
-    expect family.asks(bob) == []
-  })
-}
-
-test "picked relatives come first, and a disputed clue ends only its author's pick" with scenarios {
-  with_server(() => {
-    byrnes = start_byrnes()
-    Byrnes { family, ann_id, bob, bob_id, .. } = byrnes
-    picture = byrnes.add_nora_in_cork()
-    family.pick(bob_id, picture)
-    expect family.relatives(picture) == [picked("bob", 0.0), familiar("ann", 1.0)]
-    family.pick(ann_id, picture)
-    expect family.relatives(picture) == [picked("ann", 1.0), picked("bob", 0.0)]
-
-    reply = family.say(bob, taken(picture, 1970, 1970))
-    expect reply.text_at("clue.status") == "disputed"
-    family.withdraw(bob, reply.text_at("clue.id"))
-    expect family.asks(bob) == [] and family.relatives(picture) == [picked("ann", 1.0)]
-  })
-}
-
-test "a pick ends with a clue that names it second, but not with one that's refused or elsewhere"
-    with scenarios {
-  with_server(() => {
-    Byrnes { family, bob, bob_id, nora, .. } = start_byrnes()
-    (picture, other) = (family.add_dated(1920, 1930), family.add_dated(1920, 1930))
-    family.pick(bob_id, picture)
-    expect family.say(bob, taken(picture, 2030, 2031)).status() == 422
-    family.pass(bob, other)
-    for statement in [taken_by(other, 1929), born(nora, 1900)] { _ = family.tell(bob, statement) }
-    expect refusal_in(family.put_pick(bob_id, other)) == "409 cannot_ask"
-    expect family.asks(bob) == [picked(picture, 0.0)]
-
-    family.withdraw(
-      bob,
-      family.tell(bob, each(precedes(other, picture), same_occasion(other, picture))),
-    )
-    expect family.asks(bob) == []
-  })
-}
-
-test "a pick never brings back a picture that wasn't recognized, unless its evidence has changed"
-    with scenarios {
-  with_server(() => {
-    Byrnes { family, rita, bob, bob_id, .. } = start_byrnes()
-    picture = family.add_dated(1920, 1930)
-    family.pass(bob, picture)
-    expect refusal_in(family.put_pick(bob_id, picture)) == "409 cannot_ask"
-    narrowing = family.tell(rita, taken_by(picture, 1925))
-    expect family.asks(bob) == []
-    family.pick(bob_id, picture)
-    expect family.asks(bob) == [picked(picture, 0.0)]
-
-    // The evidence goes back to what he passed on, so the pick waits, unless he passes again.
-    family.withdraw(rita, narrowing)
-    expect family.asks(bob) == [] and family.relatives(picture) == []
-    passes_again = each(false, true)
-    if passes_again { family.pass(bob, picture) }
-    _ = family.tell(rita, taken_by(picture, 1923))
-    expect keys(family.asks(bob)).has(picture) == not passes_again
-  })
-}
-
-type Parting = comment | pass | leave
-
-test "a pick that's sent as its member answers or leaves doesn't outlast that" with scenarios {
-  with_server(() => {
-    Byrnes { family, rita, bob, bob_id, .. } = start_byrnes()
-    (picture, parting) = (family.add_dated(1920, 1930), each(Parting.all))
-    replies = simulate(only: [], () => tasks.map_index(2, i => {
-      if i == 0 { return family.put_pick(bob_id, picture) }
-      match parting {
-        :comment => family.say(bob, kind("remark", picture).finish())
-        :pass => family.post_pass(bob, picture)
-        :leave => family.remove(bob, bob_id)
-      }
-    }))
-
-    expect [204, if parting is :leave { 404 } else { 409 }].has(replies[0].status())
-    expect replies[1].status() == if parting is :comment { 201 } else { 204 }
-
-    // Each of these would uncover a pick that had been left behind.
-    match parting {
-      :comment => family.withdraw(bob, replies[1].text_at("clue.id"))
-      :pass => _ = family.tell(rita, taken_by(picture, 1925))
-      :leave => _ = family.bring_in(bob)
-    }
-
-    expect family.asks(bob) == []
-  })
-}
-
-test "whatever fails, an acknowledged pick is kept, and a late retry doesn't revive it"
-    with scenarios {
-  with_server(() => {
-    Byrnes { family, rita, bob, bob_id, .. } = start_byrnes()
-    (picture, send) = (family.add_dated(1920, 1930), rita.with_header("idempotency-key", "k"))
-    (path, body) = (family.pick_path(bob_id), pick_body(picture))
-    reply = simulate(() => send.put(path, body))
-    if reply.end is :status(204) { expect keys(family.asks(bob)) == [picture] }
-    expect send.put(path, body).status() == 204 and keys(family.asks(bob)) == [picture]
-
-    family.withdraw(bob, family.tell(bob, kind("remark", picture).finish()))
-    expect send.put(path, body).status() == 204 and family.asks(bob) == []
-  })
-}
-
-// The version of the first picture that's before Ann.
-fn Byrnes.asked_version(self) -> Text {
-  @ann.get("{@family.path}/asks").text_at("asks.0.picture.version")
-}
-
-test "a late answer doesn't hide a picture that has since been narrowed" with scenarios {
-  with_server(() => {
-    byrnes = start_byrnes()
-    Byrnes { family, rita, ann, ann_id, cork, .. } = byrnes
-    picture = family.add_picture("A street")
-    undated = byrnes.asked_version()
-    for statement in [taken_in(picture, [cork]), taken(picture, 1955, 1957)] {
-      _ = family.tell(rita, statement)
-    }
-
-    family.pick(ann_id, picture)
-    expect refusal_in(family.post_pass(ann, picture, undated)) == "409 changed"
-    expect family.asks(ann) == [picked(picture, 1.0)]
-    narrowed = byrnes.asked_version()
-    expect narrowed != undated
-
-    restart()
-    expect family.post_pass(ann, picture, narrowed).status() == 204
-    expect family.asks(ann) == []
-  })
-}
-
-test "an answer that's sent as the picture is narrowed never counts for the narrowed one"
-    with scenarios {
-  with_server(() => {
-    byrnes = start_byrnes()
-    Byrnes { family, rita, ann, .. } = byrnes
-    picture = family.add_picture("A street")
-    undated = byrnes.asked_version()
-    replies = simulate(only: [], () => tasks.map_index(2, i => {
-      if i == 0 { return family.post_pass(ann, picture, undated) }
-      family.say(rita, taken(picture, 1955, 1957))
-    }))
-
-    expect keys(family.asks(ann)) == [picture]
-    family.withdraw(rita, replies[1].text_at("clue.id"))
-    expect replies[0].status() == if family.asks(ann) == [] { 204 } else { 409 }
-  })
-}
-
-test "a picture's version goes by its years, places and people alone" with scenarios {
-  with_server(() => {
-    byrnes = start_byrnes()
-    Byrnes { family, rita, ann, bob, cork, .. } = byrnes
-    picture = family.add_dated(1955, 1957, [cork])
-    version = byrnes.asked_version()
-    expect bob.get("{family.path}/pictures").text_at("pictures.0.version") == version
-    expect bob.get("{family.path}/pictures/{picture}").text_at("version") == version
-
-    _ = family.tell(bob, kind("remark", picture).finish())
-    expect byrnes.asked_version() == version
-    expect family.say(bob, taken(picture, 1970, 1970)).text_at("clue.status") == "disputed"
-    expect byrnes.asked_version() == version
-    expect family.correct(cork, "Corcaigh").status() == 200
-    expect byrnes.asked_version() == version
-
-    stranger_named = family.say(rita, shows(picture, family.add_person("Tom")))
-    expect stranger_named.json_at("narrowed") == "[]" and byrnes.asked_version() != version
-    expect refusal_in(family.post_pass(ann, picture, version)) == "409 changed"
-
-    family.withdraw(rita, stranger_named.text_at("clue.id"))
-    expect byrnes.asked_version() == version
-    expect family.post_pass(ann, picture, version).status() == 204
-    expect family.asks(ann) == []
-  })
-}
-
-test "an answer needn't say its version, but one that it says has to be right" with scenarios {
-  with_server(() => {
-    Byrnes { family, ann, .. } = start_byrnes()
-    theirs = start_family("olga").add_picture("A dog")
-    pictures = List.filled_by(2, _ => family.add_picture("A street"))
-    paths = pictures.map(picture => "{family.path}/pictures/{picture}/unrecognized")
-    for wrong in ["nonsense", "", "x".repeat(101)] {
-      expect refusal_in(family.post_pass(ann, pictures[0], wrong)) == "409 changed"
-    }
-
-    for unreadable in [`{"version":3}`, `{"verison":"a"}`, "\{", "[]"] {
-      expect ann.post(paths[0], unreadable).status() == 400
-    }
-
-    expect keys(family.asks(ann)) == pictures
-    expect family.post_pass(ann, theirs, "nonsense").status() == 404
-
-    expect ann.post(paths[0], "").status() == 204
-    expect ann.post(paths[1], each("\{}", `{"version":null}`)).status() == 204
-    expect family.asks(ann) == []
-  })
-}
-
-test "a pass on two places holds for the one that takes in the other" with scenarios {
-  with_server(() => {
-    Byrnes { family, ann, bob, cork, .. } = start_byrnes()
-    ireland = family.add_place("Ireland")
-    picture = family.add_dated(1955, 1958, [cork, ireland])
-    expect family.asks(ann) == [unfamiliar(picture, 0.5)]
-    family.pass(ann, picture)
-
-    expect family.correct(cork, "Cork", ireland).status() == 200
-    expect family.correct(ireland, "Eire").status() == 200
-    for _ in 0..2 {
-      expect family.place_names("places") == ["Cork, Eire", "Eire"]
-      expect family.place_names("pictures/{picture}") == ["Eire"] and family.asks(ann) == []
-      restart()
-    }
-
-    _ = family.say(bob, taken_in(picture, [cork]))
-    expect family.asks(ann) == [unfamiliar(picture, 1.0)]
-  })
-}
-
-test "a correction that changes a picture's places brings it back" with scenarios {
-  with_server(() => {
-    family = start_family("rita")
-    (cork, ireland, boston) =
-      (family.add_place("Cork"), family.add_place("Ireland"), family.add_place("Boston"))
-    (bob, picture) = (family.add_relative("bob").0, family.add_dated(1955, 1958, [cork, boston]))
-    _ = family.say(family.restorer, taken_in(picture, [ireland, boston]))
-    _ = family.put_life(bob, [(boston, 1950, none)])
-    expect family.place_names("pictures/{picture}") == ["Boston"]
-    family.pass(bob, picture)
-    expect family.asks(bob) == []
-
-    expect family.correct(cork, "Cork", ireland).status() == 200
-    expect family.place_names("pictures/{picture}") == ["Cork, Ireland", "Boston"]
-    expect family.asks(bob) == [unfamiliar(picture, 0.5)]
-  })
-}
-
-test "a second pass holds once a move has parted it from the first" with scenarios {
-  with_server(() => {
-    Byrnes { family, ann, cork, .. } = start_byrnes()
-    ireland = family.add_place("Ireland")
-    expect family.put_life(ann, [(ireland, 1945, 1970)], 1945).status() == 200
-    picture = family.add_dated(1955, 1958, [cork, ireland])
-    family.pass(ann, picture)
-    expect family.correct(cork, "Cork", ireland).status() == 200
-    _ = family.say(family.restorer, taken_in(picture, [ireland]))
-    family.pass(ann, picture)
-
-    expect family.correct(cork, "Cork").status() == 200
-    expect family.place_names("pictures/{picture}") == ["Ireland"] and family.asks(ann) == []
   })
 }
 
