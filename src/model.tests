@@ -1,5 +1,6 @@
 // A slow model of the service, which tries every year and place of a very small family. It's
-// written from the spec, and uses none of the service's code. main.tests compares the two.
+// written from the spec, and uses none of the service's code. scenes/against_model.tests compares
+// the two.
 
 import random
 
