@@ -6,13 +6,12 @@ The argument is the share of the members and people to add. slow/full_family.sh 
 fills the family's clues.
 """
 import sys
-from service import Family, call, join, start
+from service import Family, call, join, restart, serving
 
 SHARE = float(sys.argv[1]) if len(sys.argv) > 1 else 0.1
 RELATIVES, PEOPLE = int(1000 * SHARE) - 1, int(2000 * SHARE)
 
-server = start()
-try:
+with serving():
     rita = join("rita")
     byrnes = Family(rita)
     family, add, say = byrnes.path, byrnes.add, byrnes.say
@@ -28,9 +27,7 @@ try:
     members, answer = [], {"version": call(rita, "GET", f"{family}/pictures/{pictures[0]}")["version"]}
     for n in range(RELATIVES):
         if n == 500:  # One address may sign up 600 times an hour, and a restart forgets the count.
-            server.kill()
-            server.wait()
-            server = start()
+            restart()
 
         cousin, is_last = join(f"cousin{n}"), n == RELATIVES - 1
         members.append(add("invitations", name=f"cousin{n}"))
@@ -63,5 +60,3 @@ try:
         listed, cursor = listed + page["pictures"], page["next"]
     assert [picture["id"] for picture in listed] == pictures
     assert all([person["id"] for person in picture["people"]] == people for picture in listed)
-finally:
-    server.kill()

@@ -4,15 +4,14 @@
 The argument is the share of each quota to fill. slow/full_family.sh passes 1.
 """
 import random, sys
-from service import Family, call, join, start
+from service import Family, call, join, restart, serving, stop_cleanly
 
 SHARE = float(sys.argv[1]) if len(sys.argv) > 1 else 0.1
 PICTURES, PEOPLE, PLACES, CLUES = (int(n * SHARE) for n in (5000, 2000, 2000, 20000))
 DISPUTES = 200
 rng = random.Random(1)
 
-server = start()
-try:
+with serving():
     rita = join("rita")
     byrnes = Family(rita)
     family, add, say = byrnes.path, byrnes.add, byrnes.say
@@ -81,9 +80,7 @@ try:
     town = byrnes.correct(towns[0], "moving one town", name="Cork", within=places[3])
     assert town["name"].endswith(f"{'ü' * 200}, {'É' * 200}")
 
-    server.kill()
-    server.wait()
-    server = start()
+    restart()
     later_asks = call(relatives[0], "GET", family + "/asks")["asks"]
     assert len(later_asks) == 5 and later_asks[:4] == asks[1:]
     first = call(relatives[1], "GET", family + "/asks", label="asks with a pick")["asks"][0]
@@ -94,7 +91,4 @@ try:
     assert call(rita, "GET", family + "/contradictions")["contradictions"] == []
     assert call(rita, "GET", last)["years"]["latest"] == 1949
 
-    server.terminate()
-    assert server.wait(30) == 0, "the server didn't stop cleanly"
-finally:
-    server.kill()
+    stop_cleanly()

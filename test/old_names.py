@@ -13,13 +13,12 @@ but isn't in it. "Rose" and "rose" are its people. These are its places, each by
       Clare
         Quay, North
 """
-from service import call, log_in, restore, start
+from service import call, log_in, restore, saved_family, serving
 
 restore("saved_before_namesakes.tar.gz")
-server = start()
-try:
+with serving():
     rita, dan = log_in("rita"), log_in("dan@example.com")
-    family = "/families/" + call(rita, "GET", "/families")["families"][0]["id"]
+    family = saved_family(rita)
 
     assert call(rita, "POST", family + "/invitations", {"name": "DAN@example.com"})["name"] == "dan@example.com"
     call(dan, "POST", family + "/acceptance")
@@ -57,5 +56,3 @@ try:
     assert [person["name"] for person in roses] == ["Rose", "rose"]
     assert call(dan, "POST", family + "/people", {"name": "rose"}, refusal=409)["person"] == roses[0]["id"]
     assert call(dan, "GET", family + "/people")["people"] == roses
-finally:
-    server.kill()

@@ -1,21 +1,42 @@
 """Starts and calls the built server, for the scripts in this folder."""
-import http.client, json, os, pathlib, subprocess, tarfile, time
+import contextlib, http.client, json, os, pathlib, subprocess, tarfile, time
 
 
 def restore(archive_name):
-    """Unpacks data that an earlier build saved, for `start` to open."""
+    """Unpacks data that an earlier build saved, for the server to open."""
     with tarfile.open(pathlib.Path(__file__).with_name(archive_name)) as archive:
         pathlib.Path("data").mkdir(0o700)
         for member in archive:
             pathlib.Path(member.name).write_bytes(archive.extractfile(member).read())
 
 
-def start():
+def _start():
+    global server, connection
     server = subprocess.Popen([os.environ["PROGRAM"]], stdout=subprocess.PIPE, stderr=open("log", "a"))
     assert server.stdout.readline(), "the server didn't start"
-    global connection
     connection = http.client.HTTPConnection("127.0.0.1", int(os.environ["PORT"]), timeout=60)
-    return server
+
+
+@contextlib.contextmanager
+def serving():
+    """Runs the server until the block ends."""
+    _start()
+    try:
+        yield
+    finally:
+        server.kill()
+
+
+def restart():
+    """Kills the server, and starts it again on the same data."""
+    server.kill()
+    server.wait()
+    _start()
+
+
+def stop_cleanly():
+    server.terminate()
+    assert server.wait(30) == 0, "the server didn't stop cleanly"
 
 
 def call(token, method, path, body=None, label=None, refusal=None):
@@ -38,6 +59,11 @@ def join(name):
 
 def log_in(name):
     return call(None, "POST", "/login", {"name": name, "password": "a long password"})["token"]
+
+
+def saved_family(token):
+    """The path of the one family in data that was restored."""
+    return "/families/" + call(token, "GET", "/families")["families"][0]["id"]
 
 
 class Family:

@@ -5,7 +5,7 @@ lets as many in by moving a place.
 That takes seconds, which is more than a change to the store may. The disputes are posted early,
 while they're still quick.
 """
-from service import Family, call, join, start
+from service import Family, call, join, serving
 
 DISPUTES = 200
 
@@ -49,8 +49,7 @@ def divided_field(family, parts_by_level):
     return wrong, west, east
 
 
-server = start()
-try:
+with serving():
     rita = join("rita")
     for fill in [slow_years, slow_places]:
         family = Family(rita)
@@ -65,5 +64,3 @@ try:
     family.correct(east, "slow_move", name="East", within=west)
     assert call(rita, "GET", family.path + "/contradictions")["contradictions"] == []
     assert family.correct(east, "slow_refusal", refusal=409, name="East")["error"] == "contradiction"
-finally:
-    server.kill()

@@ -4,13 +4,12 @@
 The build of commit 63cdd0e wrote the archive. Nora was born in 1900 and Rose in 1950. Rita said that
 the one picture is from Cork, and that Rose looks about 10 in it. Ann didn't recognize it.
 """
-from service import call, log_in, restore, start
+from service import call, log_in, restart, restore, saved_family, serving
 
 restore("saved_before_people.tar.gz")
-server = start()
-try:
+with serving():
     ann, bob = log_in("ann"), log_in("bob")
-    family = "/families/" + call(ann, "GET", "/families")["families"][0]["id"]
+    family = saved_family(ann)
     nora, rose = (person["id"] for person in call(ann, "GET", family + "/people")["people"])
     [picture] = call(ann, "GET", family + "/pictures")["pictures"]
     assert picture["years"] == {"earliest": 1958, "latest": 1963}
@@ -30,9 +29,7 @@ try:
     bob_says("shows", person=nora)
     assert asks() == []
 
-    server.kill()
-    server.wait()
-    server = start()
+    restart()
     assert asks() == []
 
     rita = log_in("rita")
@@ -44,5 +41,3 @@ try:
     assert asks() == [(picture["id"], False, 1)]
     call(rita, "PUT", pick, body)
     assert asks() == [(picture["id"], True, 1)]
-finally:
-    server.kill()
