@@ -4,7 +4,7 @@ import json
 import server/scenarios {
   anonymous, as_user, checkpoint, count_writes_containing, run_command, start,
 }
-import ./scenes/helpers/clients { join_with, log_in }
+import ./scenes/helpers/clients { join_with, log_in, restart, sign_up }
 
 pub fn with_server(scenario: fn()) { scenarios.run(main, scenario) }
 
@@ -60,5 +60,26 @@ test "a code of under 16 characters stops the service from starting" with scenar
 
     start(["JOIN_CODE=lantern-slides-1"])
     expect join_with("rita", "lantern-slides-1").status() == 200
+  })
+}
+
+test "anyone can ask whether the service is up" with scenarios {
+  with_server(() => {
+    for _ in 0..2 {
+      reply = anonymous().get("/healthz")
+      expect reply.status() == 200 and reply.body == "ok"
+      restart()
+    }
+  })
+}
+
+test "logging out ends that token, and no other" with scenarios {
+  with_server(() => {
+    (first, second) = (sign_up("ann"), log_in("ann"))
+    expect second.post("/logout", "").status() == 204
+    for _ in 0..2 {
+      expect second.get("/families").status() == 401 and first.get("/families").status() == 200
+      restart()
+    }
   })
 }

@@ -3,6 +3,7 @@ import json
 import tasks
 import server/scenarios { Reply }
 import /src/main { with_server }
+import ./helpers/replies { refusal_in }
 import ./helpers/statements { born, kind, looks, precedes, same_occasion, shows, taken, taken_in }
 import ./helpers/test_family { TestFamily, start_family }
 
@@ -120,6 +121,30 @@ test "a clue has to be possible, and about the family's own pictures and people"
 
     expect family.say(family.restorer, refusal.0).status() == refusal.1
     expect family.restorer.get("{family.path}/clues").int_at("clues.size") == 0
+  })
+}
+
+test "two pictures can be as far apart as photography is old, and no farther" with scenarios {
+  with_server(() => {
+    family = start_family("rita")
+    (rita, first, last) = (family.restorer, family.add_picture("A"), family.add_picture("B"))
+    too_far = kind("before", first).put("other", last).put("at_least", 202).finish()
+    expect refusal_in(family.say(rita, too_far)) == "422 impossible"
+    expect rita.get("{family.path}/clues").int_at("clues.size") == 0
+
+    reply = family.say(rita, kind("before", first).put("other", last).put("at_least", 201).finish())
+    expect reply.status() == 201 and reply.json_at("narrowed") == json.encode([first, last])
+    expect family.years(first) == "1826-1826" and family.years(last) == "2027-2027"
+  })
+}
+
+test "a comment has at most 2,000 characters" with scenarios {
+  with_server(() => {
+    family = start_family("rita")
+    remark = kind("remark", family.add_picture("A pony")).finish()
+    for (length, status) in [(2_000, 201), (2_001, 400)] {
+      expect family.say(family.restorer, remark, "é".repeat(length)).status() == status
+    }
   })
 }
 

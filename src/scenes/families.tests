@@ -3,7 +3,17 @@ import json
 import server/scenarios { anonymous, as_user }
 import /src/main { with_server }
 import ./helpers/clients { join_with, named, sign_up }
-import ./helpers/test_family { start_family }
+import ./helpers/test_family { TestFamily, start_family }
+
+// Each member's name and role, sorted by name.
+fn TestFamily.roles(self) -> List<Text> {
+  listed = @restorer.get("{@path}/members")
+  List
+    .filled_by(listed.int_at("members.size"), i => {
+      "{listed.text_at("members.{i}.name")} {listed.text_at("members.{i}.role")}"
+    })
+    .sorted()
+}
 
 test "someone who is signed in can start a family" with scenarios {
   with_server(() => {
@@ -42,6 +52,22 @@ test "a relative gets in by accepting the restorer's invitation" with scenarios 
     expect ann.get("{family.path}/members").int_at("members.size") == 2
     _ = sign_up("bob")
     expect ann.post("{family.path}/invitations", named("bob")).status() == 403
+  })
+}
+
+test "an invitation can be turned down, and accepting again changes no role" with scenarios {
+  with_server(() => {
+    (family, cat) = (start_family("rita"), sign_up("cat"))
+    ann = family.add_relative("ann").0
+    cat_id = family.invite("cat").text_at("id")
+    expect family.roles() == ["ann relative", "cat invited", "rita restorer"]
+
+    expect family.remove(cat, cat_id).status() == 204
+    expect family.roles() == ["ann relative", "rita restorer"]
+    expect family.accept(cat).status() == 404
+
+    for member in [family.restorer, ann] { expect family.accept(member).status() == 204 }
+    expect family.roles() == ["ann relative", "rita restorer"]
   })
 }
 

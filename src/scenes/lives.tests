@@ -25,6 +25,17 @@ test "a member records their own life, which leaves when they do" with scenarios
   })
 }
 
+test "a life has at most 100 stays" with scenarios {
+  with_server(() => {
+    Byrnes { family, ann, cork, .. } = start_byrnes()
+    for (count, status) in [(100, 200), (101, 400)] {
+      stays = List.filled_by(count, i => (cork[..], 1900 + i, some(1900 + i)))
+      expect family.put_life(ann, stays).status() == status
+      expect ann.get("{family.path}/life").int_at("stays.size") == 100
+    }
+  })
+}
+
 test "whom a member knew is given back as it was sent, only to them, until it's replaced"
     with scenarios {
   with_server(() => {

@@ -21,6 +21,16 @@ test "any member can name someone who is in the pictures" with scenarios {
   })
 }
 
+test "a person's name has at most 200 characters" with scenarios {
+  with_server(() => {
+    family = start_family("rita")
+    for (length, status) in [(200, 201), (201, 400)] {
+      body = named("é".repeat(length))
+      expect family.restorer.post("{family.path}/people", body).status() == status
+    }
+  })
+}
+
 test "someone who adds a person again is pointed to the first, unless it's a namesake"
     with scenarios {
   with_server(() => {

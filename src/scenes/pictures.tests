@@ -1,4 +1,5 @@
 // Posting pictures, and who is in them.
+import json
 import server/scenarios
 import /src/main { with_server }
 import ./helpers/byrnes { Byrnes, start_byrnes }
@@ -15,6 +16,16 @@ test "the restorer posts pictures, which start undated" with scenarios {
     expect ann.get("{family.path}/pictures").text_at("pictures.0.description") == "A girl on a pony"
     expect ann.post("{family.path}/pictures", `{"description":"A porch"}`).status() == 403
     expect ann.get("{family.path}/pictures/{family.add_person("Rose")}").status() == 404
+  })
+}
+
+test "a description has at most 4,000 characters" with scenarios {
+  with_server(() => {
+    family = start_family("rita")
+    for (length, status) in [(4_000, 201), (4_001, 400)] {
+      body = json.object().put("description", "é".repeat(length)).finish()
+      expect family.restorer.post("{family.path}/pictures", body).status() == status
+    }
   })
 }
 

@@ -24,6 +24,19 @@ test "a family lists each place once, inside the one around it" with scenarios {
   })
 }
 
+test "at 2,000 places no more can be added, but one can still be corrected" with scenarios {
+  set_time_limit(2m)
+  with_server(() => {
+    family = start_family("rita")
+    towns = List.filled_by(2_000, i => family.add_place("Town {i}"))
+    for name in ["Cork", "Town 1"] { expect refusal_in(family.post_place(name)) == "409 quota" }
+    expect refusal_in(family.post_place("Cork, Ireland")) == "422 comma"
+
+    moved = family.correct(towns[1_999], "Cork", towns[0])
+    expect moved.status() == 200 and moved.text_at("name") == "Cork, Town 0"
+  })
+}
+
 test "a place that's sent back under its full name is refused, and stays where it is"
     with scenarios {
   with_server(() => {

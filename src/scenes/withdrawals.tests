@@ -43,6 +43,30 @@ test "an accepted clue isn't displaced by an older one that was disputed" with s
   })
 }
 
+test "a removed member's clue stands until the restorer withdraws it" with scenarios {
+  with_server(() => {
+    family = start_family("rita")
+    ((ann, _), (bob, bob_id)) = (family.add_relative("ann"), family.add_relative("bob"))
+    pony = family.add_picture("A girl on a pony")
+    bobs = family.tell(bob, taken(pony, 1950, 1952))
+    anns = family.say(ann, taken(pony, 1960, 1962))
+    expect anns.text_at("clue.status") == "disputed"
+
+    expect family.remove(family.restorer, bob_id).status() == 204
+    expect family.years(pony) == "1950-1952"
+    shown = ann.get("{family.path}/contradictions")
+    expect shown.text_at("contradictions.0.disputed.id") == anns.text_at("clue.id")
+    expect shown.int_at("contradictions.0.contradicts.size") == 1
+    expect shown.text_at("contradictions.0.contradicts.0.by") == "bob"
+
+    for (client, status) in [(bob, 404), (ann, 403), (family.restorer, 204)] {
+      expect client.delete("{family.path}/clues/{bobs}").status() == status
+    }
+
+    expect family.years(pony) == "1960-1962"
+  })
+}
+
 test "a clue that's sent while its opponent is withdrawn ends up against one that stands"
     with scenarios {
   with_server(() => {
