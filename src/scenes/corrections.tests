@@ -30,6 +30,7 @@ test "a corrected place lets in the clue that it kept out, and can't then be mov
 
     refused = family.correct(cork, "Cork")
     expect refusal_in(refused) == "409 contradiction"
+    expect refused.text_at("message") == "these accepted clues would contradict each other"
     expect refused.json_at("clues") == "[{clues.json_at("clues.1")},{clues.json_at("clues.2")}]"
     expect family.correct(ireland, "Ireland", cork).status() == 422
     expect ann.put("{family.path}/places/{cork}", place_body("Corcaigh", ireland)).status() == 403

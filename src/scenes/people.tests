@@ -42,6 +42,7 @@ test "someone who adds a person again is pointed to the first, unless it's a nam
 
     var again = bob.post(people, named(" rose"))
     expect refusal_in(again) == "409 taken" and again.text_at("person") == rose.text_at("id")
+    expect again.text_at("message").ends_with("if this is another, send `is_namesake`")
     expect bob.get(people).int_at("people.size") == 1
 
     second = bob.post(people, namesake("Rose"))

@@ -4,7 +4,7 @@ import server/scenarios
 import /src/main { with_server }
 import ./helpers/byrnes { Byrnes, start_byrnes }
 import ./helpers/replies { familiar, keys, picture_ids }
-import ./helpers/statements { looks, same_occasion, shows, taken }
+import ./helpers/statements { looks, same_occasion, shows, taken, taken_by }
 import ./helpers/test_family { start_family }
 
 test "the restorer posts pictures, which start undated" with scenarios {
@@ -25,6 +25,21 @@ test "a description has at most 4,000 characters" with scenarios {
     for (length, status) in [(4_000, 201), (4_001, 400)] {
       body = json.object().put("description", "é".repeat(length)).finish()
       expect family.restorer.post("{family.path}/pictures", body).status() == status
+    }
+  })
+}
+
+test "a missing picture gets a plain 404 if it's in the path, and is named if it's in the body"
+    with scenarios {
+  with_server(() => {
+    Byrnes { family, rita, ann_id, .. } = start_byrnes()
+    path = "{family.path}/pictures/nothing"
+    for reply in [rita.get(path), rita.get("{path}/relatives"), family.post_pass(rita, "nothing")] {
+      expect reply.status() == 404 and reply.text_at("message") == "it wasn't found"
+    }
+
+    for reply in [family.put_pick(ann_id, "nothing"), family.say(rita, taken_by("nothing", 1950))] {
+      expect reply.status() == 404 and reply.text_at("message") == "the family has no such picture"
     }
   })
 }
