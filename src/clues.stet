@@ -12,7 +12,7 @@ import ./people
 import ./picks
 import ./places
 import ./quotas
-import ./reopening { Reopening }
+import ./reopening
 import ./state { database, Clue, Comment, State }
 
 pub fn add_routes(edit router: http.Router<Text>) {
@@ -103,47 +103,29 @@ fn check_subjects(state: State, viewer: Viewer, says: Statement) {
 
 // This is how a contradiction is resolved. Each clue that it kept out is weighed again.
 fn withdraw(caller: SignedIn<Text>, request: Request, family: Str, clue: Str) -> Response {
-  var weighed: Reopening? = none
-  loop {
-    return database.write(request, caller, (state, tx) => {
-      viewer = access.writer_for(state, tx, family)
-      viewer.permit_withdrawal(viewer.open(error.found(state.clues.get(viewer.key(clue)))))
-      state.clues.remove(viewer.key(clue))
-      disputes = disputed_by(state, viewer, clue)
-      if weighed is some(ready) and ready.is_current(state, viewer, disputes) {
-        reopening.save_standings(edit state, viewer, ready.standings)
-      } else if not disputes.is_empty() {
-        reopening.back_out(edit tx)
-      }
-
-      http.empty(204)
-    }) catch error.Error { code: "unweighed", .. } {
-      weighed = database.read(request, state => {
-        weigh_without(state, access.viewer_for(state, caller, family), clue)
+  cause: reopening.Cause = :withdrawal(clue)
+  reopening.write(
+    request,
+    caller,
+    family,
+    change: (state, tx, viewer, weighed) => {
+      key = viewer.key(clue)
+      viewer.permit_withdrawal(viewer.open(error.found(state.clues.get(key))))
+      reopening.apply(edit state, edit tx, viewer, cause, weighed, edited => {
+        edited.clues.remove(key)
       })
 
-      continue
-    }
-  }
-}
+      http.empty(204)
+    },
+    dry_run: (state, viewer) => {
+      var edited = copy state
 
-fn weigh_without(state: State, viewer: Viewer, withdrawn: Str) -> Reopening {
-  var without = copy state
-
-  // allow(lost-edit): this is a dry run, and `withdraw` makes the change.
-  without.clues.remove(viewer.key(withdrawn))
-  var family_album = album.load(without, viewer)
-  reopening.weigh(without, viewer, edit family_album, disputed_by(without, viewer, withdrawn))
-}
-
-// The ids of the clues that contradict this one, oldest first.
-fn disputed_by(state: State, viewer: Viewer, opponent: Str) -> List<Text> {
-  var found = List<Text>()
-  state.clues.with_prefix(viewer.family(), ((_, id), row) => {
-    if viewer.open(row).standing is :disputed(against) and against.has(opponent) { found.push(id) }
-  })
-
-  found
+      // allow(lost-edit): this is only the dry run.
+      edited.clues.remove(viewer.key(clue))
+      var family_album = album.load(edited, viewer)
+      reopening.weigh(edited, viewer, cause, edit family_album)
+    },
+  )
 }
 
 data About is http.Query { picture: Text? }

@@ -22,37 +22,30 @@ fn correct(
   place: Str,
   new: NewPlace,
 ) -> Response {
-  var weighed: Reopening? = none
-  loop {
-    return database.write(request, caller, (state, tx) => {
-      viewer = access.writer_for(state, tx, family)
-      correction = plan(state, viewer, place, new)
-      if correction.is_move and weighed is none { reopening.back_out(edit tx) }
-      rewrite(edit state, viewer, correction.rows)
-      if correction.is_move and weighed is some(ready) {
-        if not ready.is_current(state, viewer, at_stake(state, viewer)) {
-          reopening.back_out(edit tx)
-        }
-
-        reopening.save_standings(edit state, viewer, ready.standings)
+  reopening.write(
+    request,
+    caller,
+    family,
+    change: (state, tx, viewer, weighed) => {
+      Correction { full_name, is_move, rows } = plan(state, viewer, place, new)
+      if is_move {
+        reopening.apply(edit state, edit tx, viewer, :move, weighed, edited => {
+          rewrite(edit edited, viewer, rows)
+        })
+      } else {
+        rewrite(edit state, viewer, rows)
       }
 
-      http.json_of(200, PlaceView { id: place, name: correction.full_name, within: new.within })
-    }) catch failure {
+      http.json_of(200, PlaceView { id: place, name: full_name, within: new.within })
+    },
+    dry_run: (state, viewer) => try_out(state, viewer, plan(state, viewer, place, new)),
+  ) catch failure {
+    match failure {
+      Contradiction(found) => refusal(found.clues)
+
       // A change leaves this to the store's index, since it's slow to look up many long names.
-      if failure.server_kind() is :duplicate_key { fail places.taken() }
-      if failure.code != "unweighed" { fail failure }
-      trial = database.read(request, state => {
-        viewer = access.viewer_for(state, caller, family)
-        try_out(state, viewer, plan(state, viewer, place, new))
-      })
-
-      match take trial {
-        :agrees(ready) => weighed = ready
-        :contradicts(shown) => return refusal(shown)
-      }
-
-      continue
+      error.Error(other) if other.server_kind() is :duplicate_key => fail places.taken()
+      error.Error(other) => fail other
     }
   }
 }
@@ -117,20 +110,10 @@ spec fn is_kept_or_corrected(
       and now.area.number() == was.area.number())
 }
 
-// The disputed clues that a move could let in, or give other opponents, oldest first.
-fn at_stake(state: State, viewer: Viewer) -> List<Text> {
-  var found = List<Text>()
-  state.clues.with_prefix(viewer.family(), ((_, id), row) => {
-    clue = viewer.open(row)
-    if clue.standing is :disputed(_) and clue.says.bears_on_places() { found.push(id) }
-  })
+// The accepted clues that couldn't all be true after a move.
+data Contradiction { clues: List<ClueView> }
 
-  found
-}
-
-type Trial = agrees(Reopening) | contradicts(List<ClueView>)
-
-fn try_out(state: State, viewer: Viewer, correction: Correction) -> Trial {
+fn try_out(state: State, viewer: Viewer, correction: Correction) -> Reopening {
   // This refusal comes before a contradiction. One of the rows may take a name that another gives
   // up.
   rewritten = Set.of(correction.rows.map(((id, _)) => copy id))
@@ -145,10 +128,10 @@ fn try_out(state: State, viewer: Viewer, correction: Correction) -> Trial {
   rewrite(edit corrected, viewer, correction.rows)
   var family_album = album.load(corrected, viewer)
   if family_album.contradiction_of_places() is some(ids) {
-    return :contradicts(clues.views(state, viewer, ids))
+    fail Contradiction { clues: clues.views(state, viewer, ids) }
   }
 
-  :agrees(reopening.weigh(corrected, viewer, edit family_album, at_stake(corrected, viewer)))
+  reopening.weigh(corrected, viewer, :move, edit family_album)
 }
 
 // This is an error's usual body, with the clues added.
