@@ -8,6 +8,7 @@ import ./access { Viewer }
 import ./album
 import ./clues { ClueView }
 import ./places { NewPlace, PlaceView }
+import ./refusals
 import ./reopening { Reopening }
 import ./state { database, Place, State }
 
@@ -41,7 +42,10 @@ fn correct(
     dry_run: (state, viewer) => try_out(state, viewer, plan(state, viewer, place, new)),
   ) catch failure {
     match failure {
-      Contradiction(found) => refusal(found.clues)
+      Contradiction(details) => {
+        message = "these accepted clues would contradict each other"
+        refusals.conflict(message, code: "contradiction", details: details)
+      }
 
       // A change leaves this to the store's index, since it's slow to look up many long names.
       error.Error(other) if other.server_kind() is :duplicate_key => fail places.taken()
@@ -111,7 +115,7 @@ spec fn is_kept_or_corrected(
 }
 
 // The accepted clues that couldn't all be true after a move.
-data Contradiction { clues: List<ClueView> }
+data Contradiction is Json { clues: List<ClueView> }
 
 fn try_out(state: State, viewer: Viewer, correction: Correction) -> Reopening {
   // This refusal comes before a contradiction. One of the rows may take a name that another gives
@@ -132,12 +136,4 @@ fn try_out(state: State, viewer: Viewer, correction: Correction) -> Reopening {
   }
 
   reopening.weigh(corrected, viewer, :move, edit family_album)
-}
-
-// This is an error's usual body, with the clues added.
-data Refusal is Json { error: Text, message: Text, clues: List<ClueView> }
-
-fn refusal(take shown: List<ClueView>) -> Response {
-  message = "these accepted clues would contradict each other"
-  http.json(409, json.encode(Refusal { error: "contradiction", message, clues: shown }))
 }

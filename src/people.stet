@@ -9,6 +9,7 @@ import ./access { Viewer }
 import ./album
 import ./paging { Paging }
 import ./quotas
+import ./refusals
 import ./state { database, year_of, Name, Person, State }
 import ./timeline { Span }
 
@@ -30,8 +31,8 @@ fn first_named(state: State, viewer: Viewer, name: Str) -> Text? {
 data NewPerson is Json { name: Name, is_namesake: Bool = false }
 data Added is Json { id: Text, name: Text }
 
-// This is an error's usual body, with the person added.
-data Taken is Json { error: Text, message: Text, person: Text }
+// Who already has a name that was sent.
+data NameHolder is Json { person: Text }
 
 // Namesakes are common in a family, but a person who is added twice would split their clues.
 fn create(caller: SignedIn<Text>, request: Request, family: Str, new: NewPerson) -> Response {
@@ -41,7 +42,7 @@ fn create(caller: SignedIn<Text>, request: Request, family: Str, new: NewPerson)
     if not new.is_namesake and first_named(state, viewer, new.name) is some(person) {
       message =
         "the family already has someone of that name; if this is another, send `is_namesake`"
-      return http.json(409, json.encode(Taken { error: "taken", message, person }))
+      return refusals.conflict(message, code: "taken", details: NameHolder { person })
     }
 
     id = tx.new_id()
