@@ -142,7 +142,7 @@ fn pass(
   answer = if body.bytes.is_empty() { Answer {} } else { sent.read() }
   database.write(request, caller, (state, tx) => {
     viewer = access.writer_for(state, tx, family)
-    if not state.pictures.has(viewer.key(picture)) { fail error.not_found() }
+    pictures.check_exists(state, viewer, picture, :in_path)
     findings = album.load(state, viewer).findings()
     (evidence, people) = (findings.evidence(picture), findings.people_in(picture))
     if answer.version is some(shown) and shown != evidence.version(picture, people) {
@@ -192,7 +192,7 @@ fn list_relatives(
   database.read(request, state => {
     viewer = access.viewer_for(state, caller, family)
     viewer.permit_restorer()
-    if not state.pictures.has(viewer.key(picture)) { fail error.not_found() }
+    pictures.check_exists(state, viewer, picture, :in_path)
     findings = album.load(state, viewer).findings()
     gazetteer = places.gazetteer_of(state, viewer)
     var hopefuls = state.seats.all().under(family).filter_map(row => {

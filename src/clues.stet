@@ -10,6 +10,7 @@ import ./clue { Statement }
 import ./paging { Paging }
 import ./people
 import ./picks
+import ./pictures
 import ./places
 import ./quotas
 import ./reopening
@@ -69,8 +70,8 @@ fn create(caller: SignedIn<Text>, request: Request, family: Str, new: NewClue) -
     }
 
     later = family_album.ranges_at_stake(new.says)
-    pictures = state.pictures.all().under(family).map(row => row.key().1)
-    narrowed = pictures.filter(picture => later.differs_at(earlier, picture))
+    picture_ids = state.pictures.all().under(family).map(row => row.key().1)
+    narrowed = picture_ids.filter(picture => later.differs_at(earlier, picture))
 
     clue = Clue {
       author: viewer.id,
@@ -91,10 +92,7 @@ fn create(caller: SignedIn<Text>, request: Request, family: Str, new: NewClue) -
 fn check_subjects(state: State, viewer: Viewer, says: Statement) {
   claim if succeeds { state.has_subjects(viewer.family(), says) }
 
-  if not says.pictures().all(id => state.pictures.has(viewer.key(id))) {
-    fail error.not_found("the family has no such picture")
-  }
-
+  for id in says.pictures() { pictures.check_exists(state, viewer, id, :in_body) }
   if says.person() is some(id) { people.check_exists(state, viewer, id) }
   if says is :place(at) {
     for id in at.one_of { places.check_exists(state, viewer, id) }

@@ -6,6 +6,7 @@ import server/private_rows { Private }
 import server/verbs { Verbs }
 import ./access { Viewer }
 import ./asks
+import ./pictures
 import ./state { database, Pick, State }
 
 pub fn add_routes(edit router: http.Router<Text>) {
@@ -34,10 +35,7 @@ fn replace_pick(
     viewer = access.writer_for(state, tx, family)
     viewer.permit_restorer()
     check_member(state, viewer, member)
-    if not state.pictures.has(viewer.key(new.picture)) {
-      fail error.not_found("the family has no such picture")
-    }
-
+    pictures.check_exists(state, viewer, new.picture, :in_body)
     if not asks.can_ask(state, viewer, member, new.picture) {
       fail error.conflict("they've already answered about that picture", code: "cannot_ask")
     }

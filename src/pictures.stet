@@ -18,6 +18,18 @@ pub fn add_routes(edit router: http.Router<Text>) {
   router.read("GET /families/:family/pictures/:picture", show)
 }
 
+// Where a request names a picture.
+pub type Named = in_path | in_body
+
+// A path that leads nowhere gets the usual 404, but one about a body says what's missing.
+pub fn check_exists(state: State, viewer: Viewer, id: Str, named: Named) {
+  if state.pictures.has(viewer.key(id)) { return }
+  match named {
+    :in_path => fail error.not_found()
+    :in_body => fail error.not_found("the family has no such picture")
+  }
+}
+
 pub data PersonInPicture { id: Text, name: Text }
 
 // `places` is none if the picture could be from anywhere. `version` stands for its years, places
