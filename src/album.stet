@@ -7,6 +7,7 @@ import ./cast { Cast, is_listed }
 import ./clue { Accepted, Standing, Statement, named, names_only, puts_in }
 import ./dating { Dating }
 import ./evidence { Evidence }
+import ./setting { Setting }
 import ./state { State }
 import ./timeline { Span }
 import ./whereabouts { Placing, Whereabouts }
@@ -216,10 +217,15 @@ pub fn Findings.people_in(self, picture: Str) -> [Text] {
 }
 
 pub fn Findings.evidence(self, picture: Str) -> Evidence {
-  claim result.years == @years.get(picture) and result.places == @places.get(picture)
-  claim result.is_canonical()
+  claim result.setting.years == @years.get(picture)
+    and result.setting.places == @places.get(picture)
+  claim result.setting.is_canonical()
+  claim every person: Text {
+    result.people.has(person) == is_listed(@people, picture, person)
+  }
 
-  Evidence { years: @years_of(picture), places: @places.get(picture) }
+  setting = Setting { years: @years_of(picture), places: @places.get(picture) }
+  Evidence { setting, people: @people_in(picture) }
 }
 
 // A pick never changes a picture's years, places or people.

@@ -107,7 +107,7 @@ pub spec fn is_same_ground(first: [Area], second: [Area]) -> Bool {
   every spot: Area { covers(first, spot) == covers(second, spot) }
 }
 
-// Evidence is compared by `==`, so a second way to write the same ground would pass for news.
+// Settings are compared by `==`, so a second way to write the same ground would pass for news.
 pub proof fn ground_has_one_canonical_list(first: [Area], second: [Area]) {
   require is_canonical(first), is_canonical(second)
   claim (first == second) == is_same_ground(first, second)

@@ -66,14 +66,13 @@ fn candidate(
   Candidate {
     picture,
     is_picked: relative.pick == picture,
-    is_settled: evidence.is_settled(gazetteer),
-    evidence,
-    known_faces: findings.people_in(picture).filter(person => relative.knew.has(person)),
+    is_settled: evidence.setting.is_settled(gazetteer),
+    setting: evidence.setting,
+    known_faces: evidence.people.filter(person => relative.knew.has(person)),
     is_contested: findings.is_contested(picture),
     has_commented: state.clues.count_by(it => it.commenter, (viewer.family(), member, picture)) > 0,
-    unrecognized: passes(state, viewer, member, picture).map(seen => {
-      Pass { ..seen, evidence: seen.evidence.relocated(gazetteer) }
-    }),
+    unrecognized: passes(state, viewer, member, picture)
+      .map(seen => { Pass { ..seen, setting: seen.setting.relocated(gazetteer) } }),
   }
 }
 
@@ -130,7 +129,7 @@ fn list_own(caller: SignedIn<Text>, request: Request, family: Str) -> AskList {
 // `version` is the one that the relative was shown.
 data Answer is Json { version: Text? = none }
 
-// Records that the caller doesn't recognize the picture, with its present evidence and people.
+// Records that the caller doesn't recognize the picture, with its present evidence.
 fn pass(
   caller: SignedIn<Text>,
   request: Request,
@@ -144,21 +143,22 @@ fn pass(
     viewer = access.writer_for(state, tx, family)
     pictures.check_exists(state, viewer, picture, :in_path)
     findings = album.load(state, viewer).findings()
-    (evidence, people) = (findings.evidence(picture), findings.people_in(picture))
-    if answer.version is some(shown) and shown != evidence.version(picture, people) {
+    evidence = findings.evidence(picture)
+    if answer.version is some(shown) and shown != evidence.version(picture) {
       fail error.conflict("the picture has changed since that version", code: "changed")
     }
 
     // A pass on "Cork or Ireland" can't stand in for one on "Ireland", as Cork may be moved out.
     // Nor can one that lacks a stranger, whom they may yet add to those they knew.
     is_repeat = passes(state, viewer, viewer.id, picture).any(seen => {
-      seen.evidence.is_always_same_as(evidence) and people.all(person => seen.had(person))
+      seen.setting.is_always_same_as(evidence.setting)
+        and evidence.people.all(person => seen.had(person))
     })
 
     if not is_repeat {
       count = state.passes.count_under((family, viewer.id))
       quotas.check_room(count, quotas.passes_per_member, "unrecognized pictures for one member")
-      seen = Pass { evidence, people: Frozen.of(Set.of(people)) }
+      seen = Pass { setting: evidence.setting, people: Frozen.of(Set.of(evidence.people)) }
       state.passes.insert((family, viewer.id, picture, tx.new_id()), Private(family, seen))
     }
 

@@ -2,8 +2,8 @@
 part proofs/choosing
 
 import ./area { Area }
-import ./evidence { Evidence }
 import ./passing { Pass }
+import ./setting { Setting }
 import ./timeline { Span }
 
 pub const pictures_at_once = 5
@@ -22,11 +22,12 @@ const years_when_closely_dated = 5
 // Somewhere a relative lived, and the years there that they're old enough to remember.
 pub data Residence { area: Area, years: Span }
 
-// One picture, as it stands for one relative. `known_faces` has the ids of those in it whom they
-// knew. `unrecognized` has their passes on it, with the places where they now are.
+// One picture, as it stands for one relative. Of the people in it, only those whom they knew count,
+// and `known_faces` has their ids. `unrecognized` has their passes on it, with the places where
+// they now are.
 pub data Candidate {
   picture: Text,
-  evidence: Evidence,
+  setting: Setting,
   known_faces: List<Text>,
   is_picked: Bool,
   is_settled: Bool,
@@ -39,13 +40,13 @@ pub data Candidate {
 spec fn Candidate.is_familiar(self) -> Bool {
   @is_picked
     or (@known_faces.size > 0
-      and range_list(@evidence.years.earliest, @evidence.years.latest + 1).size > 5)
+      and range_list(@setting.years.earliest, @setting.years.latest + 1).size > 5)
 }
 
 // One of their passes has its years and places, and had everyone in it whom they knew.
 spec fn Candidate.is_passed(self) -> Bool {
   any pass in @unrecognized {
-    pass.evidence == @evidence and every person in @known_faces { pass.had(person) }
+    pass.setting == @setting and every person in @known_faces { pass.had(person) }
   }
 }
 
@@ -88,7 +89,7 @@ pub fn choose(candidates: [Candidate], residences: [Residence]) -> List<Ask> {
   // changed, or someone they knew has since been named in it.
   claim every ask in result {
     every earlier in ask.candidate.unrecognized {
-      earlier.evidence != ask.candidate.evidence
+      earlier.setting != ask.candidate.setting
         or (earlier.people is some(seen)
           and any person in ask.candidate.known_faces { not seen.has(person) })
     }
@@ -98,7 +99,7 @@ pub fn choose(candidates: [Candidate], residences: [Residence]) -> List<Ask> {
   // it's familiar.
   claim every ask in result {
     ask.candidate.is_familiar()
-      or any residence in residences { could_have_seen(residence, ask.candidate.evidence) }
+      or any residence in residences { could_have_seen(residence, ask.candidate.setting) }
   }
 
   // Nobody is asked about an unfamiliar picture while a familiar one is left out.
@@ -142,55 +143,55 @@ pub fn consider(candidate: Candidate, residences: [Residence]) -> Ask? {
       and not candidate.is_passed()
       and (candidate.is_picked or candidate.is_contested or not candidate.is_settled)
       and (candidate.is_familiar()
-        or any residence in residences { could_have_seen(residence, candidate.evidence) }))
+        or any residence in residences { could_have_seen(residence, candidate.setting) }))
 
   claim if result is some(ask) {
     ask.candidate == candidate
       and ask.is_familiar == candidate.is_familiar()
-      and ask.likelihood == likelihood(candidate.evidence, residences)
+      and ask.likelihood == likelihood(candidate.setting, residences)
   }
 
-  evidence = candidate.evidence
+  setting = candidate.setting
   has_passed = candidate.unrecognized.any(pass => {
-    pass.evidence == evidence and candidate.known_faces.all(person => pass.had(person))
+    pass.setting == setting and candidate.known_faces.all(person => pass.had(person))
   })
 
   if candidate.has_commented or has_passed { return none }
   if candidate.is_settled and not candidate.is_contested and not candidate.is_picked { return none }
   is_familiar = candidate.is_picked
     or (not candidate.known_faces.is_empty()
-      and evidence.years.latest - evidence.years.earliest + 1 > years_when_closely_dated)
-  if not is_familiar and not residences.any(residence => could_have_seen(residence, evidence)) {
+      and setting.years.latest - setting.years.earliest + 1 > years_when_closely_dated)
+  if not is_familiar and not residences.any(residence => could_have_seen(residence, setting)) {
     return none
   }
 
-  Ask { candidate, is_familiar, likelihood: likelihood(evidence, residences) }
+  Ask { candidate, is_familiar, likelihood: likelihood(setting, residences) }
 }
 
-pub fn could_have_seen(residence: Residence, evidence: Evidence) -> Bool {
+pub fn could_have_seen(residence: Residence, setting: Setting) -> Bool {
   // The picture could be from a year in which they lived there, and from a spot in that place.
   claim result
-    == ((any year: Int { residence.years.has(year) and evidence.years.has(year) })
+    == ((any year: Int { residence.years.has(year) and setting.years.has(year) })
       and any spot: Area {
-        residence.area.contains(spot) and area.allows(evidence.places, spot)
+        residence.area.contains(spot) and area.allows(setting.places, spot)
       })
 
-  spec first_shared = max(residence.years.earliest, evidence.years.earliest)
-  prove (residence.years.has(first_shared) and evidence.years.has(first_shared))
-    == (residence.years.earliest <= evidence.years.latest
-      and evidence.years.earliest <= residence.years.latest)
+  spec first_shared = max(residence.years.earliest, setting.years.earliest)
+  prove (residence.years.has(first_shared) and setting.years.has(first_shared))
+    == (residence.years.earliest <= setting.years.latest
+      and setting.years.earliest <= residence.years.latest)
 
-  residence.years.earliest <= evidence.years.latest
-    and evidence.years.earliest <= residence.years.latest
-    and (evidence.places else return true).any(place => place.overlaps(residence.area))
+  residence.years.earliest <= setting.years.latest
+    and setting.years.earliest <= residence.years.latest
+    and (setting.places else return true).any(place => place.overlaps(residence.area))
 }
 
 // The share of the picture's possible years and places in which the relative was there to see it.
-fn likelihood(evidence: Evidence, residences: [Residence]) -> Int {
-  spec span = evidence.years
+fn likelihood(setting: Setting, residences: [Residence]) -> Int {
+  spec span = setting.years
   spec year_count = span.latest - span.earliest + 1
   claim result
-    == if evidence.places is some(places) {
+    == if setting.places is some(places) {
       in_millionths(
         places.sum(place => halves_for(place, span, residences)),
         2 * year_count * places.size,
@@ -199,8 +200,8 @@ fn likelihood(evidence: Evidence, residences: [Residence]) -> Int {
       in_millionths(years_near(area.world, span, residences), year_count * 10)
     }
 
-  years = evidence.years
-  (seen, most_in_a_year) = if evidence.places is some(places) {
+  years = setting.years
+  (seen, most_in_a_year) = if setting.places is some(places) {
     (places.sum(place => half_years_lived(place, years, residences)), 2 * places.size)
   } else {
     (years_lived(area.world, years, residences), unknown_place_odds)

@@ -5,15 +5,15 @@ fn lived(area: Area, earliest: Int, latest: Int) -> Residence {
   Residence { area, years: Span { earliest, latest } }
 }
 
-fn known(earliest: Int, latest: Int, take places: List<Area>?) -> Evidence {
-  Evidence { years: Span { earliest, latest }, places }
+fn known(earliest: Int, latest: Int, take places: List<Area>?) -> Setting {
+  Setting { years: Span { earliest, latest }, places }
 }
 
-fn fresh(picture: Str, take evidence: Evidence) -> Candidate {
-  is_settled = evidence.is_settled(Gazetteer([ireland, cork, dublin]))
+fn fresh(picture: Str, take setting: Setting) -> Candidate {
+  is_settled = setting.is_settled(Gazetteer([ireland, cork, dublin]))
   Candidate {
     picture,
-    evidence,
+    setting,
     known_faces: [],
     is_picked: false,
     is_settled,
@@ -61,11 +61,11 @@ test "familiar pictures come first, however unlikely, and there are still five i
   expect chosen([likely] + faces) == ["5", "0", "1", "2", "3"]
   expect chosen([likely] + faces[..2]) == ["0", "1", "likely"]
   expect chosen([Candidate { ..faces[0], has_commented: true }]) == []
-  expect chosen([Candidate { ..faces[0], evidence: known(1900, 1904, none) }]) == []
+  expect chosen([Candidate { ..faces[0], setting: known(1900, 1904, none) }]) == []
 }
 
-fn passed(take evidence: Evidence, people: [Text] = []) -> Pass {
-  Pass { evidence, people: Frozen.of(Set.of(people)) }
+fn passed(take setting: Setting, people: [Text] = []) -> Pass {
+  Pass { setting, people: Frozen.of(Set.of(people)) }
 }
 
 test "a picture that wasn't recognized comes back only with evidence that's new to them" {
@@ -82,8 +82,8 @@ test "one pass has to have a picture's years and places, and everyone in it whom
     ([passed(now, ["nora", "joe"])], true),
     ([passed(now, ["nora"]), passed(now, ["rose"])], true),
     ([passed(now), passed(other, ["nora", "rose"])], true),
-    ([Pass { evidence: now, people: none }], false),
-    ([Pass { evidence: other, people: none }], true),
+    ([Pass { setting: now, people: none }], false),
+    ([Pass { setting: other, people: none }], true),
   )
 
   candidate = Candidate { ..fresh("a", now), known_faces: ["nora", "rose"], unrecognized }
@@ -107,7 +107,7 @@ test "a picked picture comes first, even if it's settled, but not once they've a
   expect chosen(faces + [picked]) == ["picked", "0", "1", "2", "3"]
   expect choose([picked], []) == [Ask { candidate: picked, is_familiar: true, likelihood: 0 }]
   expect chosen([Candidate { ..picked, has_commented: true }]) == []
-  expect chosen([Candidate { ..picked, unrecognized: [passed(picked.evidence)] }]) == []
+  expect chosen([Candidate { ..picked, unrecognized: [passed(picked.setting)] }]) == []
 }
 
 test "homes within a place count half, however many, unless another takes in all of it" {
@@ -132,9 +132,9 @@ test "a likelihood is the share of years and places, counted one by one" (
   residences = stays.map(
     ((in_cork, a, b)) => lived(if in_cork { cork } else { america }, min(a, b), max(a, b))
   )
-  evidence = known(min(first, second), max(first, second), [france, ireland, boston])
+  setting = known(min(first, second), max(first, second), [france, ireland, boston])
   var seen = 0, cases = 0  // in halves, since Cork is only part of Ireland
-  for year in evidence.years.earliest..=evidence.years.latest {
+  for year in setting.years.earliest..=setting.years.latest {
     cases += 6
     for in_cork in [true, false] {
       if stays.any(((where_, a, b)) => where_ == in_cork and min(a, b) <= year <= max(a, b)) {
@@ -143,7 +143,7 @@ test "a likelihood is the share of years and places, counted one by one" (
     }
   }
 
-  ask = consider(fresh("a", evidence), residences)
+  ask = consider(fresh("a", setting), residences)
   expect (ask is none) == (seen == 0)
   expect (ask?.likelihood else 0) == (seen * 1_000_000).ceil_div(cases)
 }

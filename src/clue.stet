@@ -99,8 +99,8 @@ pub spec fn puts_in(says: Statement, picture: Str, person: Str) -> Bool {
     or (says is :age(look) and look.picture == picture and look.person == person)
 }
 
-// An accepted clue counts toward the pictures' years and places, and a disputed one doesn't count
-// at all. `against` has the ids of the accepted clues that it contradicts.
+// An accepted clue counts toward the pictures' years, places and people, and a disputed one doesn't
+// count at all. `against` has the ids of the accepted clues that it contradicts.
 pub type Standing = accepted | disputed(against: List<Text>)
 
 // A clue that counts. Claims use this to speak of all the clues so far.

@@ -2,80 +2,19 @@
 import codec
 import json { Json }
 import sha256
-import ./area { Area, allows, covers, is_canonical }
-import ./gazetteer { Gazetteer, has_within }
+import ./setting { Setting }
 import ./timeline { Span }
 
-// `places` is none if the picture could be from anywhere.
-pub data Evidence { years: Span, places: List<Area>? }
+// `people` has the ids of those in the picture, in the order that they were added to the family.
+// They're borrowed, since there may be thousands, and each relative's asks look at every picture.
+pub data Evidence { setting: Setting, people: [Text] }
 
-// Whether it's down to one year, and one place that has no other within it.
-pub fn Evidence.is_settled(self, gazetteer: Gazetteer) -> Bool {
-  claim result
-    == (@years.earliest == @years.latest
-      and @places is some([only])
-      and not has_within(only, gazetteer.places))
+// What a version is the hash of. Clients hold on to versions, so this JSON must never change.
+data Hashed is Json { picture: Text, years: Span, places: List<u16>?, people: List<Text> }
 
-  @years.earliest == @years.latest and @places is some([only]) and not gazetteer.is_wide(only)
-}
-
-// Reads earlier evidence with its places where they now are.
-pub fn Evidence.relocated(take self, gazetteer: Gazetteer) -> Evidence {
-  claim result.years == old @years
-  claim every spot: Area {
-    allows(result.places, spot)
-      == if old @places is some(earlier) {
-        any place in earlier { gazetteer.locate(place).contains(spot) }
-      } else {
-        true
-      }
-  }
-
-  // So `differs_only_if_changed` applies to it.
-  claim if (old self).is_canonical() { result.is_canonical() }
-
-  if @places is some(earlier) and earlier.any(place => gazetteer.locate(place) != place) {
-    places = area.outermost(earlier.map(place => gazetteer.locate(place)))
-    return Evidence { years: @years, places }
-  }
-
-  self
-}
-
-// Whether the two will be the same wherever their places are moved.
-pub fn Evidence.is_always_same_as(self, other: Evidence) -> Bool {
-  @years == other.years and @place_numbers() == other.place_numbers()
-}
-
-data Sight is Json { picture: Text, years: Span, places: List<u16>?, people: List<Text> }
-
-// Names a picture as it's shown with this evidence and these people, whose ids are in order. A
-// place counts by its number, which it keeps when it's renamed or moved.
-pub fn Evidence.version(self, picture: Str, people: [Text]) -> Text {
-  sight = Sight { picture, years: @years, places: @place_numbers(), people }
-  codec.hex(sha256.sha256(json.encode(sight)))
-}
-
-fn Evidence.place_numbers(self) -> List<u16>? {
-  (try @places).map(place => place.number()).sorted()
-}
-
-// "Anywhere" is always none, and never a list that has the whole world.
-pub spec fn Evidence.is_canonical(self) -> Bool {
-  if @places is some(areas) { is_canonical(areas) and not covers(areas, area.world) }
-}
-
-// So a picture can't come back to a relative just because its evidence is written another way.
-pub proof fn differs_only_if_changed(first: Evidence, second: Evidence) {
-  require first.is_canonical(), second.is_canonical()
-  claim (first == second)
-    == ((every year: Int { first.years.has(year) == second.years.has(year) })
-      and every spot: Area { allows(first.places, spot) == allows(second.places, spot) })
-
-  prove first.years.has(first.years.earliest) and first.years.has(first.years.latest)
-  prove second.years.has(second.years.earliest) and second.years.has(second.years.latest)
-
-  if first.places is some(a) and second.places is some(b) {
-    area.ground_has_one_canonical_list(a, b)
-  }
+// Names a picture as it's shown with this evidence. A place counts by its number, which it keeps
+// when it's renamed or moved.
+pub fn Evidence.version(self, picture: Str) -> Text {
+  (years, places) = (@setting.years, @setting.place_numbers())
+  codec.hex(sha256.sha256(json.encode(Hashed { picture, years, places, people: @people })))
 }

@@ -1,15 +1,16 @@
 // What's kept when a relative doesn't recognize a picture.
 import server/store
-import ./evidence { Evidence }
+import ./setting { Setting }
 
 // `people` has the ids of everyone who was in the picture, whether or not the relative knew them.
 // It's none in a pass from before they were kept. It's Frozen so that reading a pass is quick
 // however crowded the picture was.
-pub data Pass { evidence: Evidence, people: Frozen<Set<Text>>? }
+pub data Pass { setting: Setting, people: Frozen<Set<Text>>? }
 
 pub Pass is store.Row {
   version = 2
-  fn upgrade(take old: Evidence) -> Pass { Pass { evidence: old, people: none } }
+  setting as "evidence"
+  fn upgrade(take old: Setting) -> Pass { Pass { setting: old, people: none } }
 }
 
 // Whether this person was in the picture. A pass that didn't keep its people holds for anyone.

@@ -49,17 +49,18 @@ pub PictureView is Json { writes_null = true }
 // Fails with 404 if the family has no such picture.
 pub fn view(state: State, viewer: Viewer, findings: Findings, id: Str) -> PictureView {
   stored = error.found(state.pictures.get(viewer.key(id)))
-  (evidence, people) = (findings.evidence(id), findings.people_in(id))
+  evidence = findings.evidence(id)
+  setting = evidence.setting
   PictureView {
     id,
     description: viewer.open(stored).description,
-    years: evidence.years,
-    places: evidence.places.map(areas => areas.map(each => places.view(state, viewer, each))),
-    people: people.map(person => {
+    years: setting.years,
+    places: setting.places.map(areas => areas.map(each => places.view(state, viewer, each))),
+    people: evidence.people.map(person => {
       row = state.people.get(viewer.key(person)) else panic("a clue names only stored people")
       PersonInPicture { id: person, name: viewer.open(row).name }
     }),
-    version: evidence.version(id, people),
+    version: evidence.version(id),
     is_contested: findings.is_contested(id),
   }
 }

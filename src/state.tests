@@ -1,6 +1,6 @@
 // These tests break each rule in `State.rules` on purpose, which the routes never do.
 import ./atlas
-import ./evidence { Evidence }
+import ./setting { Setting }
 import ./timeline
 
 fn seat(edit state: State, member: Str, role: Role) {
@@ -26,8 +26,8 @@ fn add_life(edit state: State, member: Str) {
 }
 
 fn add_pass(edit state: State, member: Str) {
-  seen = Evidence { years: timeline.Span { earliest: 1826, latest: 2027 }, places: none }
-  pass = Pass { evidence: seen, people: Frozen.of(Set.of(["rose"])) }
+  seen = Setting { years: timeline.Span { earliest: 1826, latest: 2027 }, places: none }
+  pass = Pass { setting: seen, people: Frozen.of(Set.of(["rose"])) }
   state.passes.put(("byrne", member, "pony", "1"), Private("byrne", pass))
 }
 

@@ -1,8 +1,8 @@
 import ./area { world }
 import ./atlas { cork, cork_quay, dublin, france, ireland }
 
-fn known(latest: Int, take places: List<Area>?) -> Evidence {
-  Evidence { years: Span { earliest: 1955, latest }, places }
+fn known(latest: Int, take places: List<Area>?) -> Setting {
+  Setting { years: Span { earliest: 1955, latest }, places }
 }
 
 test "a picture is settled at one year and one place that has no other within it" {
@@ -16,7 +16,7 @@ test "a picture is settled at one year and one place that has no other within it
 
 const stray_cork = world.inner(cork.number())
 
-test "earlier evidence is read with its places where they now are" {
+test "an earlier setting is read with its places where they now are" {
   gazetteer = Gazetteer([ireland, france, cork])
   expect known(1958, [ireland, stray_cork]).relocated(gazetteer) == known(1958, [ireland])
   expect known(1958, [france, stray_cork]).relocated(gazetteer) == known(1958, [cork, france])
@@ -24,7 +24,7 @@ test "earlier evidence is read with its places where they now are" {
   expect unmoved.relocated(gazetteer) == unmoved
 }
 
-test "evidence stays the same through any move only if it names the same places" {
+test "a setting stays the same through any move only if it names the same places" {
   expect known(1958, [france, stray_cork]).is_always_same_as(known(1958, [cork, france]))
   expect not known(1958, [ireland, stray_cork]).is_always_same_as(known(1958, [ireland]))
   expect not known(1958, [cork]).is_always_same_as(each(known(1957, [cork]), known(1958, none)))
