@@ -1,26 +1,21 @@
 // The routes that put pictures before relatives.
-import error
 import json { Json }
-import server/http { Request, Response, SignedIn }
-import server/private_rows { Private }
+import server/http { Request, SignedIn }
 import server/verbs { Verbs }
 import ./access { Viewer }
 import ./album { Findings }
+import ./answers
 import ./choosing { Ask, Candidate, Residence }
 import ./clue { last_year }
 import ./gazetteer { Gazetteer }
 import ./lives
-import ./passing { Pass }
-import ./picks
 import ./pictures { PictureView }
 import ./places
-import ./quotas
 import ./state { database, State }
 import ./timeline { Span }
 
 pub fn add_routes(edit router: http.Router<Text>) {
   router.read("GET /families/:family/asks", list_own)
-  router.write("POST /families/:family/pictures/:picture/unrecognized", pass)
   router.read("GET /families/:family/pictures/:picture/relatives", list_relatives)
 }
 
@@ -46,12 +41,8 @@ fn relative_of(state: State, viewer: Viewer, member: Str) -> Relative {
     Residence { area: places.area_of(state, viewer, stay.place), years: Span { earliest, latest } }
   })
 
-  pick = picks.picture_for(state, viewer, member)
+  pick = answers.pick_for(state, viewer, member)
   Relative { id: member, residences, knew: Set.of(life.knew else []), pick }
-}
-
-fn passes(state: State, viewer: Viewer, member: Str, picture: Str) -> List<Pass> {
-  state.passes.all().under((viewer.family(), member, picture)).map(row => viewer.open(row.value()))
 }
 
 fn candidate(
@@ -70,9 +61,9 @@ fn candidate(
     setting: evidence.setting,
     known_faces: evidence.people.filter(person => relative.knew.has(person)),
     is_contested: findings.is_contested(picture),
-    has_commented: state.clues.count_by(it => it.commenter, (viewer.family(), member, picture)) > 0,
-    unrecognized: passes(state, viewer, member, picture)
-      .map(seen => { Pass { ..seen, setting: seen.setting.relocated(gazetteer) } }),
+    has_commented: answers.has_commented(state, viewer, member, picture),
+    unrecognized: answers.passes_on(state, viewer, member, picture)
+      .map(pass => pass.relocated(gazetteer)),
   }
 }
 
@@ -123,47 +114,6 @@ fn list_own(caller: SignedIn<Text>, request: Request, family: Str) -> AskList {
     })
 
     AskList { asks }
-  })
-}
-
-// `version` is the one that the relative was shown.
-data Answer is Json { version: Text? = none }
-
-// Records that the caller doesn't recognize the picture, with its present evidence.
-fn pass(
-  caller: SignedIn<Text>,
-  request: Request,
-  family: Str,
-  picture: Str,
-  body: http.Body,
-  sent: http.Later<Answer>,
-) -> Response {
-  answer = if body.bytes.is_empty() { Answer {} } else { sent.read() }
-  database.write(request, caller, (state, tx) => {
-    viewer = access.writer_for(state, tx, family)
-    pictures.check_exists(state, viewer, picture, :in_path)
-    findings = album.load(state, viewer).findings()
-    evidence = findings.evidence(picture)
-    if answer.version is some(shown) and shown != evidence.version(picture) {
-      fail error.conflict("the picture has changed since that version", code: "changed")
-    }
-
-    // A pass on "Cork or Ireland" can't stand in for one on "Ireland", as Cork may be moved out.
-    // Nor can one that lacks a stranger, whom they may yet add to those they knew.
-    is_repeat = passes(state, viewer, viewer.id, picture).any(seen => {
-      seen.setting.is_always_same_as(evidence.setting)
-        and evidence.people.all(person => seen.had(person))
-    })
-
-    if not is_repeat {
-      count = state.passes.count_under((family, viewer.id))
-      quotas.check_room(count, quotas.passes_per_member, "unrecognized pictures for one member")
-      seen = Pass { setting: evidence.setting, people: Frozen.of(Set.of(evidence.people)) }
-      state.passes.insert((family, viewer.id, picture, tx.new_id()), Private(family, seen))
-    }
-
-    picks.end_if_answered(edit state, viewer, [picture])
-    http.empty(204)
   })
 }
 

@@ -6,10 +6,10 @@ import server/private_rows { Private }
 import server/verbs { Verbs }
 import ./access { Viewer }
 import ./album
+import ./answers
 import ./clue { Statement }
 import ./paging { Paging }
 import ./people
-import ./picks
 import ./pictures
 import ./places
 import ./quotas
@@ -82,7 +82,7 @@ fn create(caller: SignedIn<Text>, request: Request, family: Str, new: NewClue) -
     }
 
     state.clues.insert(viewer.key(id), Private(family, clue))
-    picks.end_if_answered(edit state, viewer, new.says.pictures())
+    answers.end_pick(edit state, viewer, new.says.pictures())
     Created(Weighed { clue: view(id, clue), contradicts: opponents(state, viewer, clue), narrowed })
       .respond()
   })

@@ -19,6 +19,7 @@ import ./clues
 import ./corrections
 import ./families
 import ./lives
+import ./passes
 import ./people
 import ./picks
 import ./pictures
@@ -51,6 +52,7 @@ fn add_routes(edit router: http.Router<Text>) {
   lives.add_routes(edit router)
   clues.add_routes(edit router)
   asks.add_routes(edit router)
+  passes.add_routes(edit router)
   picks.add_routes(edit router)
   router.health("/healthz", () => true)
 }

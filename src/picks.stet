@@ -63,15 +63,3 @@ fn check_member(state: State, viewer: Viewer, member: Str) {
     fail error.not_found("the family has no such member")
   }
 }
-
-// The id of the picture that's picked for a member.
-pub fn picture_for(state: State, viewer: Viewer, member: Str) -> Text? {
-  viewer.open(try state.picks.get(viewer.key(member))).picture
-}
-
-// Ends the viewer's own pick, if it's one of the pictures that they've just answered about.
-pub fn end_if_answered(edit state: State, viewer: Viewer, answered: [Text]) {
-  if picture_for(state, viewer, viewer.id) is some(picture) and answered.has(picture) {
-    state.picks.remove(viewer.key(viewer.id))
-  }
-}
