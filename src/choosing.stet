@@ -52,6 +52,11 @@ spec fn Candidate.is_passed(self) -> Bool {
 
 pub data Ask { candidate: Candidate, is_familiar: Bool, likelihood: Int }
 
+// Sorts a picked ask first, then the familiar ones and then the others, each group by likelihood.
+pub fn Ask.rank(self) -> (Bool, Bool, Int) {
+  (not @candidate.is_picked, not @is_familiar, -@likelihood)
+}
+
 spec fn outranks(ask: Ask, other: Ask, candidates: [Candidate]) -> Bool {
   if ask.candidate.is_picked != other.candidate.is_picked { return ask.candidate.is_picked }
   if ask.is_familiar != other.is_familiar { return ask.is_familiar }
@@ -126,7 +131,7 @@ pub fn choose(candidates: [Candidate], residences: [Residence]) -> List<Ask> {
     }
   }
 
-  asks.sort_by(ask => (not ask.candidate.is_picked, not ask.is_familiar, -ask.likelihood))
+  asks.sort_by(ask => ask.rank())
 
   prove every later in 0..asks.size {
     every earlier in 0..later { outranks(asks[earlier], asks[later], candidates) }

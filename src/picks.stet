@@ -5,9 +5,9 @@ import server/http { Request, Response, SignedIn }
 import server/private_rows { Private }
 import server/verbs { Verbs }
 import ./access { Viewer }
-import ./asks
 import ./pictures
 import ./state { database, Pick, State }
+import ./survey { Survey }
 
 pub fn add_routes(edit router: http.Router<Text>) {
   router.write("PUT /families/:family/members/:member/pick", replace_pick)
@@ -36,7 +36,7 @@ fn replace_pick(
     viewer.permit_restorer()
     check_member(state, viewer, member)
     pictures.check_exists(state, viewer, new.picture, :in_body)
-    if not asks.can_ask(state, viewer, member, new.picture) {
+    if not Survey(state, viewer).can_pick(member, new.picture) {
       fail error.conflict("they've already answered about that picture", code: "cannot_ask")
     }
 
