@@ -1,4 +1,6 @@
-// The stored data, and the rules that every change to it follows.
+// The stored data. rules.stet has the rules that every change to it follows.
+part rules
+
 import json { Json }
 import time
 import unicode
@@ -121,215 +123,3 @@ pub type State {
 pub State is store.Tables
 
 pub const database = saved_state.Database<State>.new()
-
-fn State.role(self, reader: Reader, member: Str) -> Role? {
-  @seats.get((reader.owner, member))?.read(reader)?.role
-}
-
-fn State.belongs(self, reader: Reader, member: Str) -> Bool {
-  @role(reader, member) is some(:restorer | :relative)
-}
-
-fn State.is_picked(self, reader: Reader, member: Str, picture: Str) -> Bool {
-  @picks.get((reader.owner, member))?.read(reader) is some(pick) and pick.picture == picture
-}
-
-pub fn State.has_subjects(self, family: Str, says: Statement) -> Bool {
-  says.pictures().all(id => @pictures.has((family, id)))
-    and (if says.person() is some(id) { @people.has((family, id)) } else { true })
-    and (if says is :place(at) { at.one_of.all(id => @places.has((family, id))) } else { true })
-}
-
-// Reads the clues of each family that had one changed or a place moved, just as a later request
-// will. A proof can't follow that reading, so these rules are only checked.
-fn guard_clues(before: State, after: State, edit tx: Tx) {
-  var newly_accepted = Map<Text, List<Statement>>()  // by family
-  _ = after.clues.all_changes(before.clues, ((family, _), _, new_row) => {
-    edit statements = newly_accepted.get_or_insert(family, [])
-    if new_row?.read(private_rows.read_as(family)) is some(clue) and clue.standing is :accepted {
-      statements.push(clue.says)
-    }
-
-    true
-  })
-
-  var with_moves = Set<Text>()
-  _ = after.places.all_changes(before.places, ((family, _), old_row, new_row) => {
-    reader = private_rows.read_as(family)
-    if old_row?.read(reader) is some(was) and new_row?.read(reader)?.area != was.area {
-      with_moves.add(family)
-      _ = newly_accepted.get_or_insert(family, [])
-    }
-
-    true
-  })
-
-  for family, statements in newly_accepted {
-    viewer = access.writer_for(after, tx, family) catch _ {
-      return tx.guard_rule("only a member changes a family's clues", false)
-    }
-
-    family_album = album.load(after, viewer)
-    do_agree = family_album.still_agrees(statements, with_moves.has(family))
-    tx.guard_rule("a family's accepted clues agree", do_agree)
-    tx.guard_rule("a dispute names accepted clues that still stand", family_album.do_disputes_stand)
-  }
-}
-
-pub State is saved_state.Stored {
-  keeps_members = true
-
-  fn rules(before: State, after: State, edit tx: Tx) {
-    // A new table won't compile until it's listed here.
-    State { families, seats, lives, pictures, people, places, clues, passes, picks } = after
-
-    kept_families = tx.keeps_rule(
-      "a family is never replaced",
-      families.all_old_rows(before.families, _ => false),
-    )
-    proved require kept_families
-
-    by_right = seats.all_changes(before.seats, ((family, member), old_seat, new_seat) => {
-      reader = private_rows.read_as(family)
-      is_own = member == tx.user_id
-      by_restorer = before.role(reader, tx.user_id) == :restorer
-      match (old_seat?.read(reader)?.role, new_seat?.read(reader)?.role) {
-        (none, some(:restorer)) => is_own and not before.families.has(family)
-        (none, some(:invited)) => by_restorer
-        (some(:invited), some(:relative)) =>
-          is_own and old_seat?.read(reader)?.name == new_seat?.read(reader)?.name
-        (some(:invited) | some(:relative), none) => is_own or by_restorer
-        else => false
-      }
-    })
-
-    kept_by_right =
-      tx.keeps_rule("a relative joins by accepting the restorer's invitation", by_right)
-    proved require kept_by_right
-
-    lives_are_own = lives.all_changes(before.lives, ((family, member), _, new_row) => {
-      is_member = after.belongs(private_rows.read_as(family), member)
-      if is_member { member == tx.user_id } else { new_row is none }
-    })
-
-    kept_lives_are_own = tx.keeps_rule("a member records only their own life", lives_are_own)
-    proved require kept_lives_are_own
-
-    lives_leave =
-      seats.all_changes(before.seats, (key, _, _) => seats.has(key) or not lives.has(key))
-    kept_lives_leave = tx.keeps_rule("a member's life isn't kept once they've left", lives_leave)
-    proved require kept_lives_leave
-
-    // Clues name pictures and people, and were weighed against them as they are.
-    pictures_stay = pictures.all_changes(before.pictures, ((family, _), old_row, _) => {
-      old_row is none and before.role(private_rows.read_as(family), tx.user_id) == :restorer
-    })
-
-    kept_pictures_stay =
-      tx.keeps_rule("the restorer adds pictures, and nobody changes them", pictures_stay)
-    proved require kept_pictures_stay
-
-    people_stay = people.all_changes(before.people, ((family, _), old_row, _) => {
-      old_row is none and before.belongs(private_rows.read_as(family), tx.user_id)
-    })
-
-    kept_people_stay = tx.keeps_rule("members add people, and nobody changes them", people_stay)
-    proved require kept_people_stay
-
-    // Clues and stays name a place by its id, and passes by its number.
-    places_stay = places.all_changes(before.places, ((family, _), old_row, new_row) => {
-      reader = private_rows.read_as(family)
-      if old_row is none { return before.belongs(reader, tx.user_id) }
-      before.role(reader, tx.user_id) == :restorer
-        and old_row?.read(reader) is some(was)
-        and new_row?.read(reader) is some(now)
-        and now.area.number() == was.area.number()
-    })
-
-    kept_places_stay =
-      tx.keeps_rule("members add places, and only the restorer corrects them", places_stay)
-    proved require kept_places_stay
-
-    clues_are_own = clues.all_changes(before.clues, ((family, _), old_row, new_row) => {
-      reader = private_rows.read_as(family)
-      before.belongs(reader, tx.user_id) and match (old_row?.read(reader), new_row?.read(reader)) {
-        (none, some(added)) => added.author == tx.user_id
-          and before.seats.get((family, tx.user_id))?.read(reader)?.name == added.author_name
-        (some(removed), none) =>
-          removed.author == tx.user_id or before.role(reader, tx.user_id) == :restorer
-        (some(was), some(now)) => was.standing is :disputed(_)
-          and now == Clue { ..was, standing: now.standing }
-        (none, none) => false
-      }
-    })
-
-    kept_clues_are_own =
-      tx.keeps_rule("a clue is its author's, and nobody rewrites it", clues_are_own)
-    proved require kept_clues_are_own
-
-    passes_stay = passes.all_changes(before.passes, ((family, member, _, _), old_row, _) => {
-      old_row is none
-        and member == tx.user_id
-        and before.belongs(private_rows.read_as(family), member)
-    })
-
-    kept_passes_stay = tx.keeps_rule(
-      "a member passes on a picture for themselves, and that's never forgotten",
-      passes_stay,
-    )
-    proved require kept_passes_stay
-
-    picked_by_right = picks.all_changes(before.picks, ((family, member), _, new_row) => {
-      reader = private_rows.read_as(family)
-      by_restorer = before.role(reader, tx.user_id) == :restorer
-      if new_row is none { return by_restorer or member == tx.user_id }
-      by_restorer
-        and after.belongs(reader, member)
-        and new_row?.read(reader) is some(pick)
-        and pictures.has((family, pick.picture))
-    })
-
-    kept_picked_by_right = tx.keeps_rule(
-      "only the restorer picks one of the family's pictures for a member",
-      picked_by_right,
-    )
-    proved require kept_picked_by_right
-
-    picks_leave =
-      seats.all_changes(before.seats, (key, _, _) => seats.has(key) or not picks.has(key))
-    kept_picks_leave = tx.keeps_rule("a member's pick ends when they leave", picks_leave)
-    proved require kept_picks_leave
-
-    clues_end_picks = clues.all_changes(before.clues, ((family, _), old_row, new_row) => {
-      reader = private_rows.read_as(family)
-      if old_row is none and new_row?.read(reader) is some(clue) {
-        clue.says.pictures().all(picture => not after.is_picked(reader, clue.author, picture))
-      } else {
-        true
-      }
-    })
-
-    passes_end_picks = passes.all_changes(before.passes, ((family, member, picture, _), _, _) => {
-      not after.is_picked(private_rows.read_as(family), member, picture)
-    })
-
-    kept_answers_end_picks =
-      tx.keeps_rule("a pick ends when its member answers it", clues_end_picks and passes_end_picks)
-    proved require kept_answers_end_picks
-
-    subjects_exist = clues.all_changes(before.clues, ((family, _), old_row, new_row) => {
-      if old_row is none and new_row is some(row) {
-        row.read(private_rows.read_as(family)) is some(clue)
-          and after.has_subjects(family, clue.says)
-      } else {
-        true
-      }
-    })
-
-    kept_subjects_exist =
-      tx.keeps_rule("a clue names only its family's pictures, people and places", subjects_exist)
-    proved require kept_subjects_exist
-
-    if subjects_exist and clues_are_own and places_stay { guard_clues(before, after, edit tx) }
-  }
-}
