@@ -10,7 +10,7 @@ import ./clues { ClueView }
 import ./places { NewPlace, PlaceView }
 import ./refusals
 import ./reopening { Reopening }
-import ./state { database, Place, State }
+import ./state { Place, State }
 
 pub fn add_routes(edit router: http.Router<Text>) {
   router.write("PUT /families/:family/places/:place", correct)
