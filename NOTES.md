@@ -34,7 +34,7 @@
 
 - A relative counts as remembering from the year they turn four, if they've given their year of birth.
 - Any number of relatives may be asked about one picture, so one who never answers holds nobody up.
-- A picture lists ten relatives at most, even if it's picked for more. Those who tie come in no promised order.
+- Relatives who tie in a picture's list come in no promised order, and it stops at ten even if the picture is picked for more.
 
 ### Passes
 
@@ -59,6 +59,6 @@
 ### Requests
 
 - A wrong or missing join code gets the same 403 whatever name and password come with it.
-- A pass, a pick or a place whose body can't be read gets 400 ahead of its other refusals, as does a place's name of over 200 characters. A pass gets 409 `changed` after 404, and before `quota`.
-- A clue that's impossible by itself gets 422. Only "," counts as a comma in a place's name.
+- A pass, a pick or a place whose body can't be read gets 400 ahead of its other refusals, as does a place's name of over 200 characters.
+- Only "," counts as a comma in a place's name.
 - A page of pictures ends before its `limit` once it's large, as it may with crowded pictures, and its `next` goes on from there.
